@@ -1,0 +1,27 @@
+// Why the machine turns work down.
+
+import ./shape { Axis }
+
+// The operation is the name of the call at fault, such as "subtract".
+pub data Refusal { operation: Text, reason: Reason }
+
+pub type Reason =
+  | mismatch(Axis, Int, Int)  // The two lengths that don't fit each other.
+  | empty(Axis)
+  | repeated_axis(Axis)
+  | wrong_pixel_count(Int, Int)  // How many the axes call for, and how many were given.
+  | too_large
+
+Refusal is Shown {
+  fn text(self) -> Text { "{@operation}: {explanation(@reason)}" }
+}
+
+fn explanation(reason: Reason) -> Text {
+  match reason {
+    :mismatch(axis, a, b) => "the {axis.name} axis has length {a}, which doesn't fit length {b}"
+    :empty(axis) => "the {axis.name} axis would have no pixels"
+    :repeated_axis(axis) => "the {axis.name} axis is listed twice"
+    :wrong_pixel_count(wanted, given) => "the axes call for {wanted} pixels, but there are {given}"
+    :too_large => "the array would have more than 2^48 pixels"
+  }
+}
