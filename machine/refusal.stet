@@ -11,6 +11,8 @@ pub type Reason =
   | repeated_axis(Axis)
   | wrong_pixel_count(Int, Int)  // How many the axes call for, and how many were given.
   | too_large
+  | may_overflow
+  | may_divide_by_less_than_one
 
 Refusal is Shown {
   fn text(self) -> Text { "{@operation}: {explanation(@reason)}" }
@@ -23,5 +25,7 @@ fn explanation(reason: Reason) -> Text {
     :repeated_axis(axis) => "the {axis.name} axis is listed twice"
     :wrong_pixel_count(wanted, given) => "the axes call for {wanted} pixels, but there are {given}"
     :too_large => "the array would have more than 2^48 pixels"
+    :may_overflow => "the result might not fit in 64 bits, so convert or limit an operand first"
+    :may_divide_by_less_than_one => "the divisor might be less than 1, so limit it with at_least"
   }
 }
