@@ -2,6 +2,7 @@
 
 pub module
 
+import ./machine/recipe
 import ./machine/refusal
 import ./machine/shape
 import ./machine/stack
@@ -12,5 +13,6 @@ pub type Axis = shape.Axis
 pub type PixelType = stack.PixelType
 pub type Pixels = stack.Pixels
 pub type Stack = stack.Stack
+pub type Recipe = recipe.Recipe
 pub type Refusal = refusal.Refusal
 pub type Reason = refusal.Reason

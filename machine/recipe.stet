@@ -1,0 +1,154 @@
+// Recipes: the calls that users make, and the bytecode that those calls build.
+
+import ./bounds { Operator }
+import ./shape { Axis }
+import ./stack { PixelType }
+
+// An operand is the position of an earlier instruction.
+internal type Instruction =
+  | input(Text)
+  | integer(Int)
+  | float(u32)  // The number's bits, so that an instruction can be a key.
+  | rearrange(Size, Rearrangement)
+  | combine(Operator, Size, Size)
+  | convert(Size, PixelType)
+
+internal type Rearrangement =
+  | slice(Axis, Span)
+  | pick(Axis, Int)
+  | flip(Axis)
+  | transpose(Axis, Axis)
+  | broadcast(Axis, Int)
+
+internal data Span { from: Int, to: Int?, step: Int }
+
+// A formula over named stacks. It holds no pixels, so one recipe serves stacks of any size.
+// Building one never fails: the machine checks all of it before it runs any.
+pub type Recipe {
+  // The last instruction gives the result, and no instruction appears twice.
+  internal code: List<Instruction>,
+  positions: Map<Instruction, Size>,
+}
+
+// The stack that has this name when the recipe is run.
+pub fn Recipe.input(name: Str) -> Recipe { starting_with(:input(name)) }
+
+// A constant, which stretches to fit anything.
+pub fn Recipe.integer(value: Int) -> Recipe { starting_with(:integer(value)) }
+
+pub fn Recipe.float(value: F32) -> Recipe { starting_with(:float(value.bits())) }
+
+// Keeps the positions from, from + step and so on, up to but not including `to`, which is the end
+// of the axis if it's left out.
+pub fn Recipe.slice(
+  take self,
+  axis: Axis,
+  from: Int = 0,
+  to: Int? = none,
+  step: Int = 1,
+) -> Recipe {
+  @rearranged(:slice(axis, Span { from, to, step }))
+}
+
+// Keeps one position, which leaves the axis with a length of 1.
+pub fn Recipe.pick(take self, axis: Axis, index: Int) -> Recipe { @rearranged(:pick(axis, index)) }
+
+pub fn Recipe.flip(take self, axis: Axis) -> Recipe { @rearranged(:flip(axis)) }
+
+// Exchanges two axes. For a side view of a stack, exchange depth and row.
+pub fn Recipe.transpose(take self, a: Axis, b: Axis) -> Recipe { @rearranged(:transpose(a, b)) }
+
+// Stretches an axis of length 1. Arithmetic does that by itself where it's needed.
+pub fn Recipe.broadcast(take self, axis: Axis, length: Int) -> Recipe {
+  @rearranged(:broadcast(axis, length))
+}
+
+// Arithmetic on two integers is exact. If either side is a float, both are taken as 32-bit floats.
+pub fn Recipe.add(take self, other: Recipe) -> Recipe { @combined(:add, other) }
+
+pub fn Recipe.subtract(take self, other: Recipe) -> Recipe { @combined(:subtract, other) }
+
+pub fn Recipe.multiply(take self, other: Recipe) -> Recipe { @combined(:multiply, other) }
+
+// Always gives floats. Dividing by zero gives an infinity, or NaN for 0 / 0.
+pub fn Recipe.divide(take self, other: Recipe) -> Recipe { @combined(:divide, other) }
+
+// Divides integers and rounds down. It's refused unless the divisor is sure to be 1 or more.
+pub fn Recipe.floor_divide(take self, other: Recipe) -> Recipe { @combined(:floor_divide, other) }
+
+// The larger of the two. If one of them is NaN, it's the other.
+pub fn Recipe.at_least(take self, other: Recipe) -> Recipe { @combined(:at_least, other) }
+
+// The smaller of the two. If one of them is NaN, it's the other.
+pub fn Recipe.at_most(take self, other: Recipe) -> Recipe { @combined(:at_most, other) }
+
+// A mask: the integer 1 where this is greater than the other, and 0 elsewhere.
+pub fn Recipe.above(take self, other: Recipe) -> Recipe { @combined(:above, other) }
+
+// Gives the nearest value that a pixel type can hold, so it clamps. Floats that become integers are
+// rounded, with a half going to the even neighbor, and NaN becomes 0.
+pub fn Recipe.convert(take self, pixel_type: PixelType) -> Recipe {
+  last = @last()
+  @followed_by(:convert(last, pixel_type))
+}
+
+fn starting_with(take instruction: Instruction) -> Recipe {
+  Recipe { code: [], positions: Map() }.followed_by(instruction)
+}
+
+fn Recipe.last(self) -> Size { @code.size - 1 }
+
+fn Recipe.rearranged(take self, how: Rearrangement) -> Recipe {
+  last = @last()
+  @followed_by(:rearrange(last, how))
+}
+
+// The two recipes share the instructions that they have in common, so a part that's used twice is
+// still one piece of code.
+fn Recipe.combined(take self, operator: Operator, other: Recipe) -> Recipe {
+  left = @last()
+  var merged = self, moved_to = List<Size>()
+  for instruction in other.code {
+    moved_to.push(merged.include(renumbered(instruction, moved_to)))
+  }
+
+  merged.followed_by(:combine(operator, left, moved_to[other.last()]))
+}
+
+fn Recipe.followed_by(take self, take instruction: Instruction) -> Recipe {
+  var longer = self
+  longer.positions[instruction] = longer.code.size
+  longer.code.push(instruction)
+  longer
+}
+
+fn Recipe.include(edit self, take instruction: Instruction) -> Size {
+  position = @positions.get_or_insert(instruction, @code.size)
+  if position == @code.size { @code.push(instruction) }
+  position
+}
+
+fn renumbered(instruction: Instruction, moved_to: [Size]) -> Instruction {
+  match instruction {
+    :input(_) | :integer(_) | :float(_) => instruction
+    :rearrange(of, how) => :rearrange(moved_to[of], how)
+    :combine(operator, a, b) => :combine(operator, moved_to[a], moved_to[b])
+    :convert(of, pixel_type) => :convert(moved_to[of], pixel_type)
+  }
+}
+
+// The name of the call that made an instruction.
+internal fn Instruction.operation(self) -> Str {
+  match self {
+    :input(_) => "input"
+    :integer(_) => "integer"
+    :float(_) => "float"
+    :rearrange(_, :slice(_, _)) => "slice"
+    :rearrange(_, :pick(_, _)) => "pick"
+    :rearrange(_, :flip(_)) => "flip"
+    :rearrange(_, :transpose(_, _)) => "transpose"
+    :rearrange(_, :broadcast(_, _)) => "broadcast"
+    :combine(operator, _, _) => operator.name
+    :convert(_, _) => "convert"
+  }
+}
