@@ -6,7 +6,9 @@ import ./shape { Axis }
 pub data Refusal { operation: Text, reason: Reason }
 
 pub type Reason =
-  | mismatch(Axis, Int, Int)  // The two lengths that don't fit each other.
+  | mismatch(Axis, Int, Int)      // The two lengths that don't fit each other.
+  | out_of_range(Axis, Int, Int)  // The position, and the axis's length.
+  | bad_step(Axis, Int)
   | empty(Axis)
   | repeated_axis(Axis)
   | wrong_pixel_count(Int, Int)  // How many the axes call for, and how many were given.
@@ -21,6 +23,8 @@ Refusal is Shown {
 fn explanation(reason: Reason) -> Text {
   match reason {
     :mismatch(axis, a, b) => "the {axis.name} axis has length {a}, which doesn't fit length {b}"
+    :out_of_range(axis, at, length) => "{at} is outside the {axis.name} axis, of length {length}"
+    :bad_step(axis, step) => "the step along the {axis.name} axis is {step}, which is less than 1"
     :empty(axis) => "the {axis.name} axis would have no pixels"
     :repeated_axis(axis) => "the {axis.name} axis is listed twice"
     :wrong_pixel_count(wanted, given) => "the axes call for {wanted} pixels, but there are {given}"

@@ -1,0 +1,98 @@
+// Views, which say where in an array each step of some loops lands. They never touch a pixel.
+
+import arrays
+import ./recipe { Rearrangement, Span }
+import ./refusal { Reason }
+import ./shape { Axis, Length, Shape, axis_count, check_stretch, checked_length, with_length }
+
+// The index along one axis is start + step * (the counter of a loop). If the step is 0, so is the
+// loop's number, so that equal views compare equal.
+pub data Track { start: Int, step: Int, counter: Size }
+
+// A track for each of an array's axes. The first five counters are the axes of a result.
+pub type View = [Track; axis_count]
+
+pub fn fixed_at(index: Int) -> Track { Track { start: index, step: 0, counter: 0 } }
+
+// A track that takes so many steps.
+pub fn track(start: Int, step: Int, counter: Size, length: Length) -> Track {
+  if length == 1 { fixed_at(start) } else { Track { start, step, counter } }
+}
+
+// The view of a whole array, as it is.
+pub fn whole(shape: Shape) -> View {
+  var view = [fixed_at(0); axis_count]
+  for i, length in shape { view[i] = track(0, 1, i, length) }
+  view
+}
+
+// Follows a track whose own counter moves along another track.
+fn Track.through(self, outer: Track) -> Track {
+  claim every n: Int { result.index(n) == @index(outer.index(n)) }
+  claim result.step == 0 or result.counter == outer.counter
+
+  start = @start + @step * outer.start
+  step = @step * outer.step
+  if step == 0 { fixed_at(start) } else { Track { start, step, counter: outer.counter } }
+}
+
+// If `inner` views an array, and `outer` views what that shows, returns the one view that does
+// both.
+pub fn compose(inner: View, outer: View) -> View {
+  arrays.map(inner, each => each.through(outer[each.counter]))
+}
+
+// Where an operand is read for a view of its result. An axis of length 1 stays at its only pixel.
+pub fn stretched(operand: Shape, view: View) -> View { compose(whole(operand), view) }
+
+// Returns the shape of a rearranged array, and its view of the original.
+internal fn rearranged(shape: Shape, how: Rearrangement) -> (Shape, View) fails Reason {
+  match how {
+    :slice(axis, span) => {
+      along(shape, axis, span.from, span.step, slice_length(axis, shape[Int(axis)], span))
+    }
+    :pick(axis, index) => {
+      if not 0 <= index < shape[Int(axis)] { fail :out_of_range(axis, index, shape[Int(axis)]) }
+      along(shape, axis, index, 0, 1)
+    }
+    :flip(axis) => along(shape, axis, shape[Int(axis)] - 1, -1, shape[Int(axis)])
+    :transpose(a, b) => {
+      var turned = shape
+      turned.swap(Int(a), Int(b))
+      var view = whole(turned)
+      view.swap(Int(a), Int(b))
+      (turned, view)
+    }
+    :broadcast(axis, length) => {
+      longer = with_length(shape, axis, checked_length(axis, length))
+      check_stretch(shape, longer)
+      (longer, whole(shape))
+    }
+  }
+}
+
+fn along(shape: Shape, axis: Axis, start: Int, step: Int, length: Length) -> (Shape, View) {
+  var view = whole(shape)
+  view[Int(axis)] = track(start, step, Int(axis), length)
+  (with_length(shape, axis, length), view)
+}
+
+fn slice_length(axis: Axis, length: Length, span: Span) -> Length fails Reason {
+  spec end = span.to else length
+
+  claim succeeds == (0 <= span.from < end <= length and span.step >= 1)
+
+  // The last position that's kept is before the end, and the next one wouldn't be.
+  claim if succeeds {
+    span.from + span.step * (result - 1) < end <= span.from + span.step * result
+  }
+
+  to = span.to else length
+  if not 0 <= span.from <= length { fail :out_of_range(axis, span.from, length) }
+  if not 0 <= to <= length { fail :out_of_range(axis, to, length) }
+  if span.step < 1 { fail :bad_step(axis, span.step) }
+  if to <= span.from { fail :empty(axis) }
+  (to - span.from - 1) / span.step + 1
+}
+
+spec fn Track.index(self, count: Int) -> Int { @start + @step * count }
