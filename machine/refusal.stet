@@ -13,6 +13,8 @@ pub type Reason =
   | repeated_axis(Axis)
   | wrong_pixel_count(Int, Int)  // How many the axes call for, and how many were given.
   | too_large
+  | unknown_stack(Text)
+  | needs_integers
   | may_overflow
   | may_divide_by_less_than_one
 
@@ -29,6 +31,8 @@ fn explanation(reason: Reason) -> Text {
     :repeated_axis(axis) => "the {axis.name} axis is listed twice"
     :wrong_pixel_count(wanted, given) => "the axes call for {wanted} pixels, but there are {given}"
     :too_large => "the array would have more than 2^48 pixels"
+    :unknown_stack(name) => "there's no stack named \"{name}\""
+    :needs_integers => "it needs integers and has floats, so convert them first"
     :may_overflow => "the result might not fit in 64 bits, so convert or limit an operand first"
     :may_divide_by_less_than_one => "the divisor might be less than 1, so limit it with at_least"
   }

@@ -1,0 +1,107 @@
+// Checks a recipe against the stacks that it names, and works out each instruction's shape and
+// bounds. Whatever passes can be run without failing.
+
+import ./bounds { Bounds, Operator, bounds_of_type, combine, measured_bounds }
+import ./recipe { Instruction, Recipe }
+import ./refusal { Reason, Refusal }
+import ./shape { Shape, common_shape, pixel_count, single_pixel }
+import ./stack { PixelType, Stack }
+import ./view { View, rearranged }
+
+// A checked instruction. It has bounds if it gives integers, and none if it gives floats.
+pub data Node { work: Work, shape: Shape, bounds: Bounds? }
+
+pub type Work =
+  | input(Size)  // The stack's position.
+  | integer(Int)
+  | float(F32)
+  | view(Size, View)
+  | combine(Operator, Size, Size)
+  | convert(Size, PixelType)
+
+// Where the bounds of an input come from.
+type Evidence = pixel_type | measurement
+
+// Returns a node for each instruction. `names` has the name of each of the stacks.
+pub fn check(recipe: Recipe, names: [Text], stacks: [Stack]) -> List<Node> fails Refusal {
+  check_by(:pixel_type, recipe, names, stacks) catch refusal {
+    // Measuring reads every pixel, so it's only done if it might save the recipe.
+    if refusal.reason is not :may_overflow | :may_divide_by_less_than_one { fail refusal }
+    check_by(:measurement, recipe, names, stacks)
+  }
+}
+
+fn check_by(evidence: Evidence, recipe: Recipe, names: [Text], stacks: [Stack]) -> List<Node>
+    fails Refusal {
+  var nodes = List<Node>()
+  for instruction in recipe.code {
+    node = checked(instruction, nodes, evidence, names, stacks) catch reason {
+      fail Refusal { operation: instruction.operation(), reason }
+    }
+
+    nodes.push(node)
+  }
+
+  nodes
+}
+
+fn checked(
+  instruction: Instruction,
+  earlier: [Node],
+  evidence: Evidence,
+  names: [Text],
+  stacks: [Stack],
+) -> Node fails Reason {
+  node = match instruction {
+    :input(name) => {
+      position = names.find(name) else fail :unknown_stack(name)
+      input(position, stacks[position], evidence)
+    }
+    :integer(n) => Node {
+      work: :integer(n),
+      shape: single_pixel,
+      bounds: Bounds { low: n, high: n },
+    }
+    :float(bits) => Node { work: :float(F32.from_bits(bits)), shape: single_pixel, bounds: none }
+    :rearrange(of, how) => {
+      (shape, view) = rearranged(earlier[of].shape, how)
+      Node { work: :view(of, view), shape, bounds: earlier[of].bounds }
+    }
+    :combine(operator, a, b) => Node {
+      work: :combine(operator, a, b),
+      shape: common_shape(earlier[a].shape, earlier[b].shape),
+      bounds: combined_bounds(operator, earlier[a].bounds, earlier[b].bounds),
+    }
+    :convert(of, pixel_type) => Node {
+      work: :convert(of, pixel_type),
+      shape: earlier[of].shape,
+      bounds: converted_bounds(earlier[of].bounds, pixel_type),
+    }
+  }
+
+  _ = pixel_count(node.shape)
+  node
+}
+
+fn input(position: Size, stack: Stack, evidence: Evidence) -> Node {
+  bounds = match evidence {
+    :pixel_type => bounds_of_type(stack.storage.pixel_type())
+    :measurement => measured_bounds(stack.storage)
+  }
+
+  Node { work: :input(position), shape: stack.shape, bounds }
+}
+
+fn combined_bounds(operator: Operator, left: Bounds?, right: Bounds?) -> Bounds? fails Reason {
+  if left is some(a) and right is some(b) { return combine(operator, a, b) }
+  match operator {
+    :floor_divide => fail :needs_integers
+    :above => Bounds { low: 0, high: 1 }
+    :add | :subtract | :multiply | :divide | :at_least | :at_most => none
+  }
+}
+
+fn converted_bounds(from: Bounds?, pixel_type: PixelType) -> Bounds? {
+  limits = try bounds_of_type(pixel_type)
+  if from is some(bounds) { bounds.clamped(limits) } else { limits }
+}
