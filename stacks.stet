@@ -2,6 +2,7 @@
 
 pub module
 
+import ./machine/machine
 import ./machine/recipe
 import ./machine/refusal
 import ./machine/shape
@@ -14,5 +15,6 @@ pub type PixelType = stack.PixelType
 pub type Pixels = stack.Pixels
 pub type Stack = stack.Stack
 pub type Recipe = recipe.Recipe
+pub type Machine = machine.Machine
 pub type Refusal = refusal.Refusal
 pub type Reason = refusal.Reason

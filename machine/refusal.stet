@@ -1,6 +1,7 @@
 // Why the machine turns work down.
 
 import ./shape { Axis }
+import ./stack { PixelType }
 
 // The operation is the name of the call at fault, such as "subtract".
 pub data Refusal { operation: Text, reason: Reason }
@@ -15,6 +16,7 @@ pub type Reason =
   | too_large
   | unknown_stack(Text)
   | needs_integers
+  | does_not_fit(PixelType, Int)  // A value that the pixel type can't hold.
   | may_overflow
   | may_divide_by_less_than_one
 
@@ -33,6 +35,7 @@ fn explanation(reason: Reason) -> Text {
     :too_large => "the array would have more than 2^48 pixels"
     :unknown_stack(name) => "there's no stack named \"{name}\""
     :needs_integers => "it needs integers and has floats, so convert them first"
+    :does_not_fit(pixel_type, n) => "{n} doesn't fit in {pixel_type.name}, so convert it first"
     :may_overflow => "the result might not fit in 64 bits, so convert or limit an operand first"
     :may_divide_by_less_than_one => "the divisor might be less than 1, so limit it with at_least"
   }

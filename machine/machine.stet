@@ -1,0 +1,59 @@
+// The machine, which holds named stacks and runs recipes over them.
+
+import ./bounds { bounds_of_type }
+import ./check { Node, check }
+import ./execute { execute }
+import ./lower { Target, lower }
+import ./recipe { Recipe }
+import ./refusal { Refusal }
+import ./stack { PixelType, Stack }
+import ./view { whole }
+
+pub type Machine { names: List<Text>, stacks: List<Stack> } where names.size == stacks.size
+
+pub fn Machine.new() -> Machine { Machine { names: [], stacks: [] } }
+
+// Gives the machine a stack, in place of any that had this name.
+pub fn Machine.put(edit self, name: Str, take stack: Stack) {
+  if @names.find(name) is some(position) {
+    @stacks[position] = stack
+  } else {
+    @names.push(name)
+    @stacks.push(stack)
+  }
+}
+
+pub fn Machine.get(self, name: Str) -> read Stack? { @stacks[try @names.find(name)] }
+
+pub fn Machine.remove(edit self, name: Str) -> Stack? {
+  position = try @names.find(name)
+  @names.remove(position)
+  @stacks.remove(position)
+}
+
+// Returns a recipe's result as a new stack, whose pixels lie in the order time, depth, color, row,
+// column. It's refused if the pixel type can't hold the result, which `convert` prevents.
+pub fn Machine.run(self, recipe: Recipe, pixel_type: PixelType) -> Stack fails Refusal {
+  nodes = check(recipe, @names, @stacks)
+  root = nodes[nodes.size - 1]
+  check_fit("run", root, pixel_type)
+
+  var result = Stack.blank(root.shape, pixel_type)
+  target = Target {
+    shape: root.shape,
+    view: whole(root.shape),
+    strides: result.strides,
+    pixel_type,
+  }
+
+  execute(lower(nodes, @stacks, target), @stacks, edit result.storage)
+  result
+}
+
+fn check_fit(operation: Str, root: Node, pixel_type: PixelType) fails Refusal {
+  limits = bounds_of_type(pixel_type) else return
+  bounds = root.bounds else fail Refusal { operation, reason: :needs_integers }
+  if limits.contains(bounds) { return }
+  value = if bounds.low < limits.low { bounds.low } else { bounds.high }
+  fail Refusal { operation, reason: :does_not_fit(pixel_type, value) }
+}

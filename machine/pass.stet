@@ -1,0 +1,48 @@
+// A pass is one nest of loops, with the code that it runs on each tile.
+
+import ./bounds { Operator }
+import ./registers { Constant, Register, lane_count }
+import ./stack { Strides }
+import ./view { View }
+
+// A view of memory: an offset, and a step for each of a pass's counters.
+pub data Access { offset: Int, strides: List<Int> }
+
+pub type Source = stack(Size)
+
+pub data Load { source: Source, access: Access }
+
+// The first register is the one that's written.
+pub type Step =
+  | load(Register, Size)  // The position of a Load.
+  | fill(Register, Constant)
+  | combine(Register, Operator, Register, Register)
+  | cast(Register, Register)
+
+pub data Pass {
+  // How far each counter goes.
+  lengths: List<Int>,
+  loads: List<Load>,
+  code: List<Step>,
+  // The steps before this one set up constants, and needn't be run for each tile.
+  entry: Size,
+  register_counts: [Size; lane_count],
+  result: Register,
+  target: Access,
+}
+
+pub fn access_of(view: View, strides: Strides, counter_count: Size) -> Access {
+  var access = Access { offset: 0, strides: List.filled(counter_count, 0) }
+  for i, track in view {
+    access.offset += track.start * strides[i]
+    access.strides[track.counter] += track.step * strides[i]
+  }
+
+  access
+}
+
+pub fn Access.address(self, counters: [Int]) -> Int {
+  var address = @offset
+  for i, stride in @strides { address += stride * counters[i] }
+  address
+}

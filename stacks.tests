@@ -1,0 +1,49 @@
+fn machine_with(take raw: Stack) -> Machine {
+  var machine = Machine()
+  machine.put("raw", raw)
+  machine
+}
+
+// Two rows of three pixels.
+fn small_plane() -> Machine {
+  machine_with(Stack([(:row, 2), (:column, 3)], :uint16([1, 2, 3, 4, 5, 65_535])))
+}
+
+fn raw() -> Recipe { Recipe.input("raw") }
+
+test "views rearrange a stack" {
+  machine = small_plane()
+  expect machine.run(raw().transpose(:row, :column), :uint16).pixels()
+    == :uint16([1, 4, 2, 5, 3, 65_535])
+  expect machine.run(raw().flip(:column).slice(:column, step: 2), :uint16).pixels()
+    == :uint16([3, 1, 65_535, 4])
+  expect machine.run(raw().pick(:row, 0).broadcast(:time, 2), :uint16).pixels()
+    == :uint16([1, 2, 3, 1, 2, 3])
+}
+
+test "integers don't wrap at 16 or at 32 bits" {
+  machine = small_plane()
+  expect machine.run(raw().subtract(Recipe.integer(3)), :int32).pixels()
+    == :int32([-2, -1, 0, 1, 2, 65_532])
+  expect machine.run(raw().multiply(raw()), :int64).pixels()
+    == :int64([1, 4, 9, 16, 25, 4_294_836_225])
+}
+
+test "a conversion in the middle of a recipe takes effect there" {
+  recipe = raw().subtract(Recipe.integer(3)).convert(:uint8).add(Recipe.integer(10))
+  expect small_plane().run(recipe, :uint16).pixels() == :uint16([10, 10, 10, 11, 12, 265])
+}
+
+test "a result that its pixel type can't hold is refused" {
+  machine = small_plane()
+  expect machine.run(raw(), :uint8) fails Refusal { reason: :does_not_fit(:uint8, 65_535), .. }
+  expect machine.run(raw().divide(raw()), :uint8) fails Refusal { reason: :needs_integers, .. }
+}
+
+test "stacks are replaced and taken back by name" {
+  var machine = small_plane()
+  machine.put("dark", Stack([], :uint8([7])))
+  machine.put("raw", Stack([], :uint8([9])))
+  expect machine.remove("raw")?.at() == 9.0
+  expect machine.get("raw") is none and machine.get("dark")?.at() == 7.0
+}
