@@ -1,0 +1,207 @@
+// Makes up stacks and recipes, each beside its plain version.
+
+import arrays
+import random
+import ./machine { Machine }
+import ./model { Array, Number, Point, changed, converted, points, swapped }
+import ./recipe { Recipe }
+import ./shape { Axis }
+import ./stack { PixelType, Pixels, Stack }
+
+// If it gives integers, the machine can tell that none is larger than 2^bits.
+pub data Sample { recipe: Recipe, expected: Array, bits: Int }
+
+pub data Lab { rng: random.Rng, machine: Machine, inputs: List<Sample> = [] }
+
+pub fn Lab.new(seed: u32) -> Lab { Lab { rng: random.new(seed), machine: Machine() } }
+
+pub fn Lab.below(edit self, n: Int) -> Int { @rng.below(n) }
+
+pub fn Lab.any_type(edit self) -> PixelType { PixelType.all[@below(PixelType.all.size)] }
+
+pub fn Lab.any_lengths(edit self) -> Point {
+  var lengths = [1; 5]
+  for _ in 0..3 { lengths[@below(5)] = 1 + @below(4) }
+  lengths[@below(5)] = 1 + @below(11)
+  lengths
+}
+
+// Adds a stack to the machine, with its axes in any order in memory.
+pub fn Lab.new_input(edit self, lengths: Point, pixel_type: PixelType) -> Sample {
+  var numbers = List<Number>(), order = [0, 1, 2, 3, 4]
+  for _ in points(lengths) { numbers.push(converted(@any_number(), pixel_type.name)) }
+  expected = Array { lengths, numbers }
+  if @below(2) == 0 { @rng.shuffle(edit order) }
+
+  in_memory = points(arrays.map(order, axis => lengths[axis])).map(place => {
+    var point = [0; 5]
+    for i, axis in order { point[axis] = place[i] }
+    expected.at(point)
+  })
+
+  name = "stack {@inputs.size}"
+  axes = order.map(axis => (Axis.all[axis], lengths[axis]))
+  @machine.put(name, Stack(axes, pixels_of(in_memory, pixel_type)))
+  input = Sample { recipe: Recipe.input(name), expected, bits: min(8 * pixel_type.bytes, 41) }
+  @inputs.push(input)
+  input
+}
+
+// Ties, zeros and the ends of each type are all common.
+fn Lab.any_number(edit self) -> Number {
+  match @below(12) {
+    0 => :real([F32.nan(), -0.0, 0.5, -2.5][@below(4)])
+    1 => :whole([255, 65_535, (1 << 31) - 1, -(1 << 31), 1 << 40][@below(5)])
+    2..=5 => :whole(@below(5) - 2)
+    else => :real(F32(@below(140_000) - 20_000) / F32(1 + @below(300)))
+  }
+}
+
+// Makes a recipe whose result has these lengths.
+pub fn Lab.any_sample(edit self, lengths: Point, depth: Int) -> Sample {
+  if depth == 0 { return @any_leaf(lengths) }
+  axis = @below(5)
+  match @below(9) {
+    0 => {
+      var larger = lengths
+      larger[axis] += @below(lengths[axis] + 2)
+      @cropped(@any_sample(larger, depth - 1), lengths)
+    }
+    1 => @any_sample(lengths, depth - 1).flip(axis)
+    2 => {
+      other = @below(5)
+      @any_sample(swapped(lengths, axis, other), depth - 1).transpose(axis, other)
+    }
+    3 => @any_sample(changed(lengths, axis, 1), depth - 1).broadcast(axis, lengths[axis])
+    4 => @any_sample(lengths, depth - 1).convert(@any_type())
+    5 => {
+      shared = @any_sample(lengths, depth - 1)
+      @any_combination(shared, shared.flip(axis))
+    }
+    else => {
+      var smaller = lengths
+      for _ in 0..@below(6) { smaller[@below(5)] = 1 }
+      (a, b) = (@any_sample(lengths, depth - 1), @any_sample(smaller, @below(depth)))
+      if @below(2) == 0 { @any_combination(a, b) } else { @any_combination(b, a) }
+    }
+  }
+}
+
+fn Lab.any_leaf(edit self, lengths: Point) -> Sample {
+  if lengths == [1; 5] and @below(2) == 0 {
+    number = @any_number()
+    recipe = match number {
+      :whole(n) => Recipe.integer(Int(n))
+      :real(x) => Recipe.float(x)
+    }
+
+    return Sample { recipe, expected: Array { lengths, numbers: [number] }, bits: 41 }
+  }
+
+  roomy =
+    @inputs.first_where(input => [0, 1, 2, 3, 4].all(i => input.expected.lengths[i] >= lengths[i]))
+  if roomy is some(input) and @below(3) > 0 { return @cropped(input, lengths) }
+  @new_input(lengths, @any_type())
+}
+
+// Slices each axis down to its length, from any start and at any step that fits.
+pub fn Lab.cropped(edit self, sample: Sample, lengths: Point) -> Sample {
+  var result = sample
+  for axis, length in lengths {
+    full = sample.expected.lengths[axis]
+    if full == length { continue }
+    step = 1 + @below((full - 1) / max(length - 1, 1))
+    from = @below(full - step * (length - 1))
+    result.expected = result.expected.select(axis, List.filled_by(length, i => from + i * step))
+    result.recipe = if length == 1 {
+      result.recipe.pick(Axis.all[axis], from)
+    } else {
+      result.recipe.slice(Axis.all[axis], from, min(from + step * length, full), step)
+    }
+  }
+
+  result
+}
+
+pub fn Lab.any_combination(edit self, left: Sample, right: Sample) -> Sample {
+  // Narrowing keeps the recipe from being refused as one that might overflow.
+  is_wide = left.bits + right.bits > 62
+  a = if is_wide { left.convert(:int32) } else { left }
+  b = if is_wide { right.convert(:uint16) } else { right }
+  (name, recipe) = match @below(8) {
+    0 => ("add", a.recipe.add(b.recipe))
+    1 => ("multiply", a.recipe.multiply(b.recipe))
+    2 => ("divide", a.recipe.divide(b.recipe))
+    3 => ("at_least", a.recipe.at_least(b.recipe))
+    4 => ("at_most", a.recipe.at_most(b.recipe))
+    5 => ("above", a.recipe.above(b.recipe))
+    6 if a.expected.is_whole() and b.expected.is_whole() => return a.floor_divide(b)
+    else => ("subtract", a.recipe.subtract(b.recipe))
+  }
+
+  bits = if name == "multiply" { a.bits + b.bits } else { max(a.bits, b.bits) + 1 }
+  Sample { recipe, expected: a.expected.combine(name, b.expected), bits }
+}
+
+fn Sample.floor_divide(self, other: Sample) -> Sample {
+  divisor = other.expected.combine("at_least", Array { lengths: [1; 5], numbers: [:whole(1)] })
+  Sample {
+    recipe: @recipe.floor_divide(other.recipe.at_least(Recipe.integer(1))),
+    expected: @expected.combine("floor_divide", divisor),
+    bits: @bits,
+  }
+}
+
+pub fn Sample.flip(self, axis: Int) -> Sample {
+  length = @expected.lengths[axis]
+  expected = @expected.select(axis, List.filled_by(length, i => length - 1 - i))
+  Sample { recipe: @recipe.flip(Axis.all[axis]), expected, bits: @bits }
+}
+
+pub fn Sample.transpose(self, a: Int, b: Int) -> Sample {
+  recipe = @recipe.transpose(Axis.all[a], Axis.all[b])
+  Sample { recipe, expected: @expected.transpose(a, b), bits: @bits }
+}
+
+fn Sample.broadcast(self, axis: Int, length: Int) -> Sample {
+  expected = @expected.select(axis, List.filled(length, 0))
+  Sample { recipe: @recipe.broadcast(Axis.all[axis], length), expected, bits: @bits }
+}
+
+pub fn Sample.convert(self, pixel_type: PixelType) -> Sample {
+  // A float might become any int64 at all, so that's done by way of int32.
+  if pixel_type is :int64 and not @expected.is_whole() { return @convert(:int32).convert(:int64) }
+  Sample {
+    recipe: @recipe.convert(pixel_type),
+    expected: @expected.convert(pixel_type.name),
+    bits: if pixel_type is :int64 { @bits } else { 8 * pixel_type.bytes },
+  }
+}
+
+fn pixels_of(numbers: [Number], pixel_type: PixelType) -> Pixels {
+  wholes = numbers.filter_map(number => if number is :whole(n) { some(Int(n)) } else { none })
+  match pixel_type {
+    :uint8 => :uint8(wholes.map(n => u8(n)))
+    :uint16 => :uint16(wholes.map(n => u16(n)))
+    :int32 => :int32(wholes.map(n => i32(n)))
+    :int64 => :int64(wholes)
+    :float32 =>
+      :float32(numbers.filter_map(number => if number is :real(x) { some(x) } else { none }))
+  }
+}
+
+// Whether a stack holds exactly these numbers, down to the bits of a float.
+pub fn holds(stack: Stack, expected: Array) -> Bool {
+  if Axis.all.any(axis => stack.length(axis) != expected.lengths[Int(axis)]) { return false }
+  points(expected.lengths).all(point => {
+    address = [0, 1, 2, 3, 4].sum(axis => point[axis] * stack.strides[axis])
+    match (stack.pixels(), expected.at(point)) {
+      (:uint8(items), :whole(n)) => items[address] == n
+      (:uint16(items), :whole(n)) => items[address] == n
+      (:int32(items), :whole(n)) => items[address] == n
+      (:int64(items), :whole(n)) => items[address] == n
+      (:float32(items), :real(x)) => items[address].bits() == x.bits()
+      else => false
+    }
+  })
+}
