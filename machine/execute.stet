@@ -2,58 +2,80 @@
 
 import ./pass { Access, Pass, Step }
 import ./registers { Registers }
-import ./shape { axis_count }
+import ./schedule { Schedule, schedule }
 import ./stack { Pixels, Stack }
 import ./tiles { Pixel, Window, load }
+import ./tuning { Tuning }
 
-const tile_size = 2048
+// The tile that's being worked on. The counters are those of its first pixel.
+type Cursor { counters: List<Int>, width: Size, height: Size }
 
-pub fn execute(pass: Pass, stacks: [Stack], edit target: Pixels) {
+pub fn execute(pass: Pass, stacks: [Stack], edit target: Pixels, tuning: Tuning) {
+  loops = schedule(pass, tuning)
   match edit target {
-    :uint8(items) => run_tiles(pass, stacks, edit items)
-    :uint16(items) => run_tiles(pass, stacks, edit items)
-    :int32(items) => run_tiles(pass, stacks, edit items)
-    :int64(items) => run_tiles(pass, stacks, edit items)
-    :float32(items) => run_tiles(pass, stacks, edit items)
+    :uint8(items) => run_tiles(pass, loops, stacks, edit items)
+    :uint16(items) => run_tiles(pass, loops, stacks, edit items)
+    :int32(items) => run_tiles(pass, loops, stacks, edit items)
+    :int64(items) => run_tiles(pass, loops, stacks, edit items)
+    :float32(items) => run_tiles(pass, loops, stacks, edit items)
   }
 }
 
-fn run_tiles<T: Pixel>(pass: Pass, stacks: [Stack], edit items: [T]) {
-  var registers = Registers(pass.register_counts, tile_size), counters = [0; axis_count]
-  for step in pass.code[..pass.entry] {
-    if step is :fill(to, constant) { registers.fill(to, constant, tile_size) }
-  }
+fn run_tiles<T: Pixel>(pass: Pass, loops: Schedule, stacks: [Stack], edit items: [T]) {
+  (across, down) = (loops.across, loops.down)
+  tile_size = loops.extents[across] * loops.extents[down]
+  var registers = Registers(pass.register_counts, tile_size)
+  var cursor = Cursor { counters: List.filled(pass.lengths.size, 0), width: tile_size, height: 1 }
+  run_code(pass.code[..pass.entry], pass, loops, stacks, cursor, edit registers)
 
   loop {
-    size = min(tile_size, pass.lengths[4] - counters[4])
-    for step in pass.code[pass.entry..] {
-      match step {
-        :load(to, position) => {
-          :stack(stack) = pass.loads[position].source
-          from = window(pass.loads[position].access, counters, size)
-          load(stacks[stack].storage, from, edit registers, to.number)
-        }
-        :fill(to, constant) => registers.fill(to, constant, size)
-        :combine(to, operator, a, b) => registers.combine(operator, to, a.number, b.number, size)
-        :cast(to, from) => registers.cast(to, from, size)
-      }
-    }
-
-    T.store(edit items, window(pass.target, counters, size), registers, pass.result.number)
-    if not advance(edit counters, pass.lengths) { return }
+    cursor.width = min(loops.extents[across], loops.lengths[across] - cursor.counters[across])
+    cursor.height = min(loops.extents[down], loops.lengths[down] - cursor.counters[down])
+    run_code(pass.code[pass.entry..], pass, loops, stacks, cursor, edit registers)
+    T.store(edit items, cursor.window(pass.target, loops), registers, pass.result.number)
+    if not cursor.advance(loops) { return }
   }
 }
 
-fn window(access: Access, counters: [Int], width: Size) -> Window {
-  Window { start: access.address(counters), across: access.strides[4], down: 0, width, height: 1 }
+fn run_code(
+  code: [Step],
+  pass: Pass,
+  loops: Schedule,
+  stacks: [Stack],
+  cursor: Cursor,
+  edit registers: Registers,
+) {
+  size = cursor.width * cursor.height
+  for step in code {
+    match step {
+      :load(to, position) => {
+        :stack(stack) = pass.loads[position].source
+        window = cursor.window(pass.loads[position].access, loops)
+        load(stacks[stack].storage, window, edit registers, to.number)
+      }
+      :fill(to, constant) => registers.fill(to, constant, size)
+      :combine(to, operator, a, b) => registers.combine(operator, to, a.number, b.number, size)
+      :cast(to, from) => registers.cast(to, from, size)
+    }
+  }
+}
+
+fn Cursor.window(self, access: Access, loops: Schedule) -> Window {
+  Window {
+    start: access.address(@counters),
+    across: access.strides[loops.across],
+    down: access.strides[loops.down],
+    width: @width,
+    height: @height,
+  }
 }
 
 // Moves to the next tile. Returns false if there isn't one.
-fn advance(edit counters: [Int], lengths: [Int]) -> Bool {
-  for i in reverse 0..axis_count {
-    counters[i] += if i == 4 { tile_size } else { 1 }
-    if counters[i] < lengths[i] { return true }
-    counters[i] = 0
+fn Cursor.advance(edit self, loops: Schedule) -> Bool {
+  for i in reverse loops.order {
+    @counters[i] += loops.extents[i]
+    if @counters[i] < loops.lengths[i] { return true }
+    @counters[i] = 0
   }
 
   false

@@ -7,9 +7,11 @@ import ./lower { Target, lower }
 import ./recipe { Recipe }
 import ./refusal { Refusal }
 import ./stack { PixelType, Stack }
+import ./tuning { Tuning }
 import ./view { whole }
 
-pub type Machine { names: List<Text>, stacks: List<Stack> } where names.size == stacks.size
+pub type Machine { names: List<Text>, stacks: List<Stack>, internal tuning: Tuning = Tuning {} }
+  where names.size == stacks.size
 
 pub fn Machine.new() -> Machine { Machine { names: [], stacks: [] } }
 
@@ -46,7 +48,7 @@ pub fn Machine.run(self, recipe: Recipe, pixel_type: PixelType) -> Stack fails R
     pixel_type,
   }
 
-  execute(lower(nodes, @stacks, target), @stacks, edit result.storage)
+  execute(lower(nodes, @stacks, target), @stacks, edit result.storage, @tuning)
   result
 }
 

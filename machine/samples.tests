@@ -7,13 +7,25 @@ import ./model { Array, Number, Point, changed, converted, points, swapped }
 import ./recipe { Recipe }
 import ./shape { Axis }
 import ./stack { PixelType, Pixels, Stack }
+import ./tuning { Tuning }
 
 // If it gives integers, the machine can tell that none is larger than 2^bits.
 pub data Sample { recipe: Recipe, expected: Array, bits: Int }
 
 pub data Lab { rng: random.Rng, machine: Machine, inputs: List<Sample> = [] }
 
-pub fn Lab.new(seed: u32) -> Lab { Lab { rng: random.new(seed), machine: Machine() } }
+// Most machines are tuned to cut even small stacks into many pieces.
+pub fn Lab.new(seed: u32) -> Lab {
+  var lab = Lab { rng: random.new(seed), machine: Machine() }
+  if lab.below(4) == 0 { return lab }
+  lab.machine.tuning = Tuning {
+    tile_size: 1 + lab.below(40),
+    min_run: 1 + lab.below(5),
+    turned_height: 1 + lab.below(10),
+  }
+
+  lab
+}
 
 pub fn Lab.below(edit self, n: Int) -> Int { @rng.below(n) }
 

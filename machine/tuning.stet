@@ -1,0 +1,13 @@
+// The sizes that decide how work is cut up. None of them changes a result, and tests shrink them so
+// that small stacks take the paths that large ones do.
+
+pub type Count = Int where 1 <= it <= 1 << 30
+
+pub data Tuning {
+  // How many pixels a register holds. A few registers should fit in the first-level cache.
+  tile_size: Count = 2048,
+  // A loop that's shorter than this isn't worth running as vector code.
+  min_run: Count = 16,
+  // The height of a tile that's read along one loop and written along another.
+  turned_height: Count = 32,
+}
