@@ -47,3 +47,27 @@ test "stacks are replaced and taken back by name" {
   expect machine.remove("raw")?.at() == 9.0
   expect machine.get("raw") is none and machine.get("dark")?.at() == 7.0
 }
+
+test "subtract a background, divide two channels and take the brightest value through depth" {
+  var machine = machine_with(Stack([(:depth, 2), (:color, 2), (:column, 3)], :uint16([
+    30, 50, 30, 20, 40, 30, 70, 30, 90, 30, 60, 50,
+  ])))
+
+  machine.put("dark", Stack([(:column, 3)], :uint16([10, 20, 30])))
+  clean = raw().subtract(Recipe.input("dark"))
+  brightest = clean.pick(:color, 0).divide(clean.pick(:color, 1)).max_along(:depth)
+
+  // The last column's first ratio is 0 / 0, which is skipped.
+  expect machine.run(brightest, :float32).pixels() == :float32([3.0, 1.5, 3.0])
+}
+
+test "sums outgrow the pixel type" {
+  machine = small_plane()
+  expect machine.run(raw().sum_along(:row), :int32).pixels() == :int32([5, 7, 65_538])
+  expect machine.run(raw().mean_along(:row), :float32).pixels() == :float32([2.5, 3.5, 32_769.0])
+}
+
+test "a sum of floats doesn't lose small values beside a large one" {
+  machine = machine_with(Stack([(:time, 5)], :float32([16_777_216.0, 1.0, 1.0, 1.0, 1.0])))
+  expect machine.run(raw().sum_along(:time), :float32).at() == 16_777_220.0
+}

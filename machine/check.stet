@@ -1,29 +1,30 @@
 // Checks a recipe against the stacks that it names, and works out each instruction's shape and
 // bounds. Whatever passes can be run without failing.
 
-import ./bounds { Bounds, Operator, bounds_of_type, combine, measured_bounds }
-import ./recipe { Instruction, Recipe }
+import ./bounds { Bounds, Operator, bounds_of_type, combine, measured_bounds, total }
+import ./recipe { Instruction, Recipe, Reducer }
 import ./refusal { Reason, Refusal }
-import ./shape { Shape, common_shape, pixel_count, single_pixel }
+import ./shape { Axis, Shape, common_shape, pixel_count, single_pixel, with_length }
 import ./stack { PixelType, Stack }
 import ./view { View, rearranged }
 
 // A checked instruction. It has bounds if it gives integers, and none if it gives floats.
-pub data Node { work: Work, shape: Shape, bounds: Bounds? }
+internal data Node { work: Work, shape: Shape, bounds: Bounds? }
 
-pub type Work =
+internal type Work =
   | input(Size)  // The stack's position.
   | integer(Int)
   | float(F32)
   | view(Size, View)
   | combine(Operator, Size, Size)
   | convert(Size, PixelType)
+  | reduce(Reducer, Size, Axis)
 
 // Where the bounds of an input come from.
 type Evidence = pixel_type | measurement
 
 // Returns a node for each instruction. `names` has the name of each of the stacks.
-pub fn check(recipe: Recipe, names: [Text], stacks: [Stack]) -> List<Node> fails Refusal {
+internal fn check(recipe: Recipe, names: [Text], stacks: [Stack]) -> List<Node> fails Refusal {
   check_by(:pixel_type, recipe, names, stacks) catch refusal {
     // Measuring reads every pixel, so it's only done if it might save the recipe.
     if refusal.reason is not :may_overflow | :may_divide_by_less_than_one { fail refusal }
@@ -57,11 +58,7 @@ fn checked(
       position = names.find(name) else fail :unknown_stack(name)
       input(position, stacks[position], evidence)
     }
-    :integer(n) => Node {
-      work: :integer(n),
-      shape: single_pixel,
-      bounds: Bounds { low: n, high: n },
-    }
+    :integer(n) => integer(n)
     :float(bits) => Node { work: :float(F32.from_bits(bits)), shape: single_pixel, bounds: none }
     :rearrange(of, how) => {
       (shape, view) = rearranged(earlier[of].shape, how)
@@ -77,10 +74,20 @@ fn checked(
       shape: earlier[of].shape,
       bounds: converted_bounds(earlier[of].bounds, pixel_type),
     }
+    :reduce(reducer, of, axis) => Node {
+      work: :reduce(reducer, of, axis),
+      shape: with_length(earlier[of].shape, axis, 1),
+      bounds: reduced_bounds(reducer, earlier[of].bounds, earlier[of].shape[Int(axis)]),
+    }
+    :length(of, axis) => integer(earlier[of].shape[Int(axis)])
   }
 
   _ = pixel_count(node.shape)
   node
+}
+
+fn integer(n: Int) -> Node {
+  Node { work: :integer(n), shape: single_pixel, bounds: Bounds { low: n, high: n } }
 }
 
 fn input(position: Size, stack: Stack, evidence: Evidence) -> Node {
@@ -104,4 +111,11 @@ fn combined_bounds(operator: Operator, left: Bounds?, right: Bounds?) -> Bounds?
 fn converted_bounds(from: Bounds?, pixel_type: PixelType) -> Bounds? {
   limits = try bounds_of_type(pixel_type)
   if from is some(bounds) { bounds.clamped(limits) } else { limits }
+}
+
+fn reduced_bounds(reducer: Reducer, each: Bounds?, length: Size) -> Bounds? fails Reason {
+  match reducer {
+    :sum_along => total(try each, length)
+    :max_along | :min_along => each
+  }
 }

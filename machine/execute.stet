@@ -26,12 +26,12 @@ fn run_tiles<T: Pixel>(pass: Pass, loops: Schedule, stacks: [Stack], edit items:
   tile_size = loops.extents[across] * loops.extents[down]
   var registers = Registers(pass.register_counts, tile_size)
   var cursor = Cursor { counters: List.filled(pass.lengths.size, 0), width: tile_size, height: 1 }
-  run_code(pass.code[..pass.entry], pass, loops, stacks, cursor, edit registers)
+  run_code(pass.code[..pass.entry], pass, loops, stacks, edit cursor, edit registers)
 
   loop {
     cursor.width = min(loops.extents[across], loops.lengths[across] - cursor.counters[across])
     cursor.height = min(loops.extents[down], loops.lengths[down] - cursor.counters[down])
-    run_code(pass.code[pass.entry..], pass, loops, stacks, cursor, edit registers)
+    run_code(pass.code[pass.entry..], pass, loops, stacks, edit cursor, edit registers)
     T.store(edit items, cursor.window(pass.target, loops), registers, pass.result.number)
     if not cursor.advance(loops) { return }
   }
@@ -42,11 +42,13 @@ fn run_code(
   pass: Pass,
   loops: Schedule,
   stacks: [Stack],
-  cursor: Cursor,
+  edit cursor: Cursor,
   edit registers: Registers,
 ) {
   size = cursor.width * cursor.height
-  for step in code {
+  var next = 0
+  while code.get(next) is some(step) {
+    next += 1
     match step {
       :load(to, position) => {
         :stack(stack) = pass.loads[position].source
@@ -56,6 +58,14 @@ fn run_code(
       :fill(to, constant) => registers.fill(to, constant, size)
       :combine(to, operator, a, b) => registers.combine(operator, to, a.number, b.number, size)
       :cast(to, from) => registers.cast(to, from, size)
+      :repeat(counter, body_size) => {
+        cursor.counters[counter] += 1
+        if cursor.counters[counter] < pass.lengths[counter] {
+          next -= body_size + 1
+        } else {
+          cursor.counters[counter] = 0
+        }
+      }
     }
   }
 }

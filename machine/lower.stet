@@ -1,11 +1,11 @@
-// Merges a checked recipe into one pass.
-//
-// A backward sweep pushes each view down through the arithmetic, until only the inputs are viewed.
-// A forward sweep then emits a step for each instruction, in each view that it's needed in.
+// Merges a checked recipe into one pass, by emitting a step for each instruction in each view that
+// it's needed in.
 
 import ./bounds { Bounds, Operator, bounds_of_type }
 import ./check { Node }
+import ./needs { Needs, needs_of, scope_of, scope_of_loop, setup_scope, with_loop }
 import ./pass { Load, Pass, Step, access_of }
+import ./recipe { Reducer }
 import ./registers { Constant, Lane, Register, lane_count, lane_for }
 import ./shape { Shape }
 import ./stack { PixelType, Stack, Strides }
@@ -16,66 +16,56 @@ import ./view { View, compose, stretched, whole }
 pub data Target { shape: Shape, view: View, strides: Strides, pixel_type: PixelType }
 
 // A constant gets no register until it's known which lane it's needed in.
-type Value = constant(Constant) | register(Register)
+type Value = constant(Constant) | held(Held)
+
+// A register, and the scope whose code writes it.
+data Held { register: Register, scope: Size }
 
 type Emitter {
-  lengths: List<Int>,
+  // The code of each scope. A step goes in the outermost one that has its operands, so work that a
+  // loop doesn't change is done before that loop.
+  scopes: List<List<Step>>,
   loads: List<Load> = [],
-  setup: List<Step> = [],
-  body: List<Step> = [],
   register_counts: [Size; lane_count] = [0; lane_count],
   values: Map<(Size, View), Value> = Map(),
 }
 
 pub fn lower(nodes: [Node], stacks: [Stack], target: Target) -> Pass {
-  root = nodes.size - 1
-  var emitter = Emitter { lengths: target.shape.map(length => Int(length)) }
-  for position, views in needed_views(nodes) {
+  needs = needs_of(nodes, target.shape)
+  var emitter = Emitter { scopes: List.filled(scope_of_loop(needs.lengths.size), []) }
+  for position, views in needs.views {
     for view in views {
-      value = emitter.emit(nodes, stacks, position, view)
+      value = emitter.emit(nodes, stacks, needs, position, view)
       emitter.values[(position, view)] = value
     }
   }
 
-  value = emitter.operand(nodes, root, whole(target.shape))
+  value = emitter.operand(nodes, nodes.size - 1, whole(target.shape))
   result = emitter.in_lane(value, lane_of(target.pixel_type))
   Pass {
-    lengths: emitter.lengths,
+    lengths: needs.lengths,
     loads: emitter.loads,
-    code: emitter.setup + emitter.body,
-    entry: emitter.setup.size,
+    code: emitter.scopes.flatten(),
+    entry: emitter.scopes[setup_scope].size,
     register_counts: emitter.register_counts,
-    result,
-    target: access_of(target.view, target.strides, emitter.lengths.size),
+    result: result.register,
+    target: access_of(target.view, target.strides, needs.lengths.size),
   }
 }
 
-fn needed_views(nodes: [Node]) -> List<Set<View>> {
-  var needed = List.filled(nodes.size, Set<View>())
-  needed[nodes.size - 1].add(whole(nodes[nodes.size - 1].shape))
-  for position, node in reverse nodes {
-    for view in needed[position].keys() {
-      match node.work {
-        :input(_) | :integer(_) | :float(_) => {}
-        :view(of, inner) => needed[of].add(compose(inner, view))
-        :combine(_, a, b) => for of in [a, b] { needed[of].add(stretched(nodes[of].shape, view)) }
-        :convert(of, _) => needed[of].add(view)
-      }
-    }
-  }
-
-  needed
-}
-
-fn Emitter.emit(edit self, nodes: [Node], stacks: [Stack], position: Size, view: View) -> Value {
+fn Emitter.emit(
+  edit self,
+  nodes: [Node],
+  stacks: [Stack],
+  needs: Needs,
+  position: Size,
+  view: View,
+) -> Value {
   node = nodes[position]
   match node.work {
     :input(stack) => {
-      to = @new_register(lane_of(stacks[stack].storage.pixel_type()))
-      @body.push(:load(to, @loads.size))
-      access = access_of(view, stacks[stack].strides, @lengths.size)
-      @loads.push(Load { source: :stack(stack), access })
-      :register(to)
+      access = access_of(view, stacks[stack].strides, needs.lengths.size)
+      @load(Load { source: :stack(stack), access }, stacks[stack].storage.pixel_type(), view)
     }
     :integer(n) => :constant(:integer(n))
     :float(x) => :constant(:float(x))
@@ -86,9 +76,15 @@ fn Emitter.emit(edit self, nodes: [Node], stacks: [Stack], position: Size, view:
       combined = @combine(operator, lane, left, right)
 
       // A mask of floats is made in their lane, but is an integer.
-      if operator is :above { :register(@in_lane(combined, :int32)) } else { combined }
+      if operator is :above { :held(@in_lane(combined, :int32)) } else { combined }
     }
     :convert(of, pixel_type) => @convert(@operand(nodes, of, view), nodes[of].bounds, pixel_type)
+    :reduce(reducer, of, axis) => {
+      counter = needs.loops.get((position, view)) else panic("each reduction is given a loop")
+      each = @operand(nodes, of, with_loop(view, axis, counter))
+      total = @reduce(reducer, node.bounds, each, scope_of(view), counter)
+      :held(@in_lane(total, lane_for(node.bounds)))
+    }
   }
 }
 
@@ -97,19 +93,63 @@ fn Emitter.operand(self, nodes: [Node], position: Size, view: View) -> Value {
     else panic("an operand is emitted in each view that it's needed in")
 }
 
+fn Emitter.load(edit self, take load: Load, pixel_type: PixelType, view: View) -> Value {
+  to = Held { register: @new_register(lane_of(pixel_type)), scope: scope_of(view) }
+  @scopes[to.scope].push(:load(to.register, @loads.size))
+  @loads.push(load)
+  :held(to)
+}
+
 fn Emitter.combine(edit self, operator: Operator, lane: Lane, left: Value, right: Value) -> Value {
   (a, b) = (@in_lane(left, lane), @in_lane(right, lane))
-  to = @new_register(lane)
-  @body.push(:combine(to, operator, a, b))
-  :register(to)
+  to = Held { register: @new_register(lane), scope: max(a.scope, b.scope) }
+  @scopes[to.scope].push(:combine(to.register, operator, a.register, b.register))
+  :held(to)
+}
+
+// Finishes a reduction's loop, and moves its code into the scope around it.
+fn Emitter.reduce(
+  edit self,
+  reducer: Reducer,
+  bounds: Bounds?,
+  each: Value,
+  scope: Size,
+  counter: Size,
+) -> Value {
+  lane = total_lane(reducer, bounds, each)
+  (total, next) = (@new_register(lane), @in_lane(each, lane).register)
+  var body = @scopes[scope_of_loop(counter)].take()
+  body.push(:combine(total, reducer.operator, total, next))
+  body.push(:repeat(counter, body.size))
+  @scopes[scope].push(:fill(total, starting_value(reducer, bounds)))
+  @scopes[scope].append(body)
+  :held(Held { register: total, scope })
+}
+
+// In 32 bits, a long sum of floats would stop growing once it dwarfed each pixel.
+fn total_lane(reducer: Reducer, bounds: Bounds?, each: Value) -> Lane {
+  if reducer is :sum_along and bounds is none {
+    :float64
+  } else {
+    wider(lane_for(bounds), each.lane())
+  }
+}
+
+fn starting_value(reducer: Reducer, bounds: Bounds?) -> Constant {
+  match (reducer, bounds) {
+    (:sum_along, _) => :integer(0)
+    (:max_along, some(range)) => :integer(range.low)
+    (:min_along, some(range)) => :integer(range.high)
+    (:max_along | :min_along, none) => :float(F32.nan())
+  }
 }
 
 fn Emitter.convert(edit self, from: Value, known: Bounds?, pixel_type: PixelType) -> Value {
   lane = lane_of(pixel_type)
-  limits = bounds_of_type(pixel_type) else return :register(@in_lane(from, lane))
+  limits = bounds_of_type(pixel_type) else return :held(@in_lane(from, lane))
 
   // A cast clamps a float to its lane, which may still be wider than the pixel type.
-  var value = if known is none { :register(@in_lane(from, lane)) } else { from }
+  var value = if known is none { :held(@in_lane(from, lane)) } else { from }
   bounds = known else bounds_of_type(if lane is :int64 { :int64 } else { :int32 }) else limits
   if bounds.low < limits.low {
     value = @combine(:at_least, value.lane(), value, :constant(:integer(limits.low)))
@@ -119,22 +159,22 @@ fn Emitter.convert(edit self, from: Value, known: Bounds?, pixel_type: PixelType
     value = @combine(:at_most, value.lane(), value, :constant(:integer(limits.high)))
   }
 
-  :register(@in_lane(value, lane))
+  :held(@in_lane(value, lane))
 }
 
-fn Emitter.in_lane(edit self, value: Value, lane: Lane) -> Register {
+fn Emitter.in_lane(edit self, value: Value, lane: Lane) -> Held {
   from = match value {
-    :register(register) => register
+    :held(held) => held
     :constant(constant) => {
-      to = @new_register(wider(value.lane(), lane))
-      @setup.push(:fill(to, constant))
-      to
+      register = @new_register(value.lane())
+      @scopes[setup_scope].push(:fill(register, constant))
+      Held { register, scope: setup_scope }
     }
   }
 
-  if from.lane == lane { return from }
-  to = @new_register(lane)
-  @body.push(:cast(to, from))
+  if from.register.lane == lane { return from }
+  to = Held { register: @new_register(lane), scope: from.scope }
+  @scopes[to.scope].push(:cast(to.register, from.register))
   to
 }
 
@@ -145,7 +185,7 @@ fn Emitter.new_register(edit self, lane: Lane) -> Register {
 
 fn Value.lane(self) -> Lane {
   match self {
-    :register(register) => register.lane
+    :held(held) => held.register.lane
     :constant(:integer(n)) => lane_for(Bounds { low: n, high: n })
     :constant(:float(_)) => :float32
   }

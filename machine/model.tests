@@ -65,6 +65,21 @@ pub fn Array.convert(self, type_name: Str) -> Array {
   Array.of(@lengths, point => converted(@at(point), type_name))
 }
 
+pub fn Array.reduce(self, operation: Str, axis: Int) -> Array {
+  Array.of(changed(@lengths, axis, 1), point => {
+    line = List.filled_by(@lengths[axis], i => @at(changed(point, axis, i)))
+    if operation == "add" and not @is_whole() {
+      var sum = 0.0
+      for number in line { sum += F64(as_real(number)) }
+      return :real(F32(sum))
+    }
+
+    var total = line[0]
+    for number in line[1..] { total = apply(operation, total, number) }
+    total
+  })
+}
+
 fn apply(operation: Str, left: Number, right: Number) -> Number {
   if left is :whole(a) and right is :whole(b) and operation != "divide" {
     return :whole(match operation {

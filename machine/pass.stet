@@ -18,9 +18,10 @@ pub type Step =
   | fill(Register, Constant)
   | combine(Register, Operator, Register, Register)
   | cast(Register, Register)
+  | repeat(Size, Size)  // Advances a counter, and goes back so many steps unless it's at its end.
 
 pub data Pass {
-  // How far each counter goes.
+  // How far each counter goes. The five of the outer loops come first.
   lengths: List<Int>,
   loads: List<Load>,
   code: List<Step>,

@@ -12,6 +12,14 @@ internal type Instruction =
   | rearrange(Size, Rearrangement)
   | combine(Operator, Size, Size)
   | convert(Size, PixelType)
+  | reduce(Reducer, Size, Axis)
+  | length(Size, Axis)
+
+internal table Reducer | operator: Operator {
+  sum_along            | :add
+  max_along            | :at_least
+  min_along            | :at_most
+}
 
 internal type Rearrangement =
   | slice(Axis, Span)
@@ -92,6 +100,25 @@ pub fn Recipe.convert(take self, pixel_type: PixelType) -> Recipe {
   @followed_by(:convert(last, pixel_type))
 }
 
+// The brightest value along an axis, which is left with a length of 1. It's NaN only if all are.
+pub fn Recipe.max_along(take self, axis: Axis) -> Recipe { @reduced(:max_along, axis) }
+
+// The darkest value along an axis. It's NaN only if all are.
+pub fn Recipe.min_along(take self, axis: Axis) -> Recipe { @reduced(:min_along, axis) }
+
+// A sum of integers is exact. Floats are added in order, in 64 bits, and then rounded to 32.
+pub fn Recipe.sum_along(take self, axis: Axis) -> Recipe { @reduced(:sum_along, axis) }
+
+// The sum divided by the axis's length, as a float.
+pub fn Recipe.mean_along(self, axis: Axis) -> Recipe {
+  @sum_along(axis).divide(@followed_by(:length(@last(), axis)))
+}
+
+fn Recipe.reduced(take self, reducer: Reducer, axis: Axis) -> Recipe {
+  last = @last()
+  @followed_by(:reduce(reducer, last, axis))
+}
+
 fn starting_with(take instruction: Instruction) -> Recipe {
   Recipe { code: [], positions: Map() }.followed_by(instruction)
 }
@@ -134,6 +161,8 @@ fn renumbered(instruction: Instruction, moved_to: [Size]) -> Instruction {
     :rearrange(of, how) => :rearrange(moved_to[of], how)
     :combine(operator, a, b) => :combine(operator, moved_to[a], moved_to[b])
     :convert(of, pixel_type) => :convert(moved_to[of], pixel_type)
+    :reduce(reducer, of, axis) => :reduce(reducer, moved_to[of], axis)
+    :length(of, axis) => :length(moved_to[of], axis)
   }
 }
 
@@ -150,5 +179,7 @@ internal fn Instruction.operation(self) -> Str {
     :rearrange(_, :broadcast(_, _)) => "broadcast"
     :combine(operator, _, _) => operator.name
     :convert(_, _) => "convert"
+    :reduce(reducer, _, _) => reducer.name
+    :length(_, _) => "mean_along"
   }
 }

@@ -52,10 +52,9 @@ pub fn Registers.fill(edit self, to: Register, constant: Constant, size: Size) {
   match (to.lane, constant) {
     (:int32, :integer(n)) => fill(edit @int32.tiles[to.number][..size], i32(n))
     (:int64, :integer(n)) => fill(edit @int64.tiles[to.number][..size], n)
-    (:float32, :integer(n)) => fill(edit @float32.tiles[to.number][..size], F32(n))
     (:float64, :integer(n)) => fill(edit @float64.tiles[to.number][..size], F64(n))
     (:float32, :float(x)) => fill(edit @float32.tiles[to.number][..size], x)
-    else => panic("a float constant is only put in a float32 register")
+    else => panic("no instruction puts this constant in this lane")
   }
 }
 

@@ -73,7 +73,7 @@ fn Lab.any_number(edit self) -> Number {
 pub fn Lab.any_sample(edit self, lengths: Point, depth: Int) -> Sample {
   if depth == 0 { return @any_leaf(lengths) }
   axis = @below(5)
-  match @below(9) {
+  match @below(13) {
     0 => {
       var larger = lengths
       larger[axis] += @below(lengths[axis] + 2)
@@ -89,6 +89,15 @@ pub fn Lab.any_sample(edit self, lengths: Point, depth: Int) -> Sample {
     5 => {
       shared = @any_sample(lengths, depth - 1)
       @any_combination(shared, shared.flip(axis))
+    }
+    6..=8 => {
+      along = if lengths[axis] == 1 { axis } else { lengths.find(1) else axis }
+      inner = @any_sample(changed(lengths, along, 1 + @below(7)), depth - 1)
+      @any_reduction(inner, along).broadcast(along, lengths[along])
+    }
+    9 => {
+      shared = @any_sample(lengths, depth - 1)
+      @any_combination(shared, @any_reduction(shared, axis))
     }
     else => {
       var smaller = lengths
@@ -153,6 +162,20 @@ pub fn Lab.any_combination(edit self, left: Sample, right: Sample) -> Sample {
 
   bits = if name == "multiply" { a.bits + b.bits } else { max(a.bits, b.bits) + 1 }
   Sample { recipe, expected: a.expected.combine(name, b.expected), bits }
+}
+
+fn Lab.any_reduction(edit self, sample: Sample, axis: Int) -> Sample {
+  Sample { recipe, expected, bits } = if sample.bits > 52 { sample.convert(:int32) } else { sample }
+  (along, length) = (Axis.all[axis], expected.lengths[axis])
+  count = Array { lengths: [1; 5], numbers: [:whole(length)] }
+  (reduced, plain) = match @below(4) {
+    0 => (recipe.max_along(along), expected.reduce("at_least", axis))
+    1 => (recipe.min_along(along), expected.reduce("at_most", axis))
+    2 => (recipe.sum_along(along), expected.reduce("add", axis))
+    else => (recipe.mean_along(along), expected.reduce("add", axis).combine("divide", count))
+  }
+
+  Sample { recipe: reduced, expected: plain, bits: bits + length.bit_width() }
 }
 
 fn Sample.floor_divide(self, other: Sample) -> Sample {
