@@ -16,5 +16,6 @@ pub type Pixels = stack.Pixels
 pub type Stack = stack.Stack
 pub type Recipe = recipe.Recipe
 pub type Machine = machine.Machine
+pub type Cost = machine.Cost
 pub type Refusal = refusal.Refusal
 pub type Reason = refusal.Reason

@@ -71,3 +71,26 @@ test "a sum of floats doesn't lose small values beside a large one" {
   machine = machine_with(Stack([(:time, 5)], :float32([16_777_216.0, 1.0, 1.0, 1.0, 1.0])))
   expect machine.run(raw().sum_along(:time), :float32).at() == 16_777_220.0
 }
+
+// Its pixels are bytes, so it takes 384,000.
+fn time_lapse() -> Machine {
+  axes: [(Axis, Int); 5] = [(:time, 6), (:depth, 20), (:color, 2), (:row, 40), (:column, 40)]
+  machine_with(Stack(axes, :uint8(List.filled(384_000, u8(1)))))
+}
+
+const one_pass = Cost { passes: 1, temporary_bytes: 0 }
+
+test "views, arithmetic and projections merge into one pass with no temporary array" {
+  clean = raw().subtract(raw().pick(:time, 0).pick(:depth, 0)).flip(:row)
+  ratio = clean.pick(:color, 0).divide(clean.pick(:color, 1))
+  machine = time_lapse()
+  expect machine.cost(ratio.transpose(:depth, :row).broadcast(:color, 3)) == one_pass
+  expect machine.cost(ratio.max_along(:depth).multiply(Recipe.float(2.0)).mean_along(:time))
+    == one_pass
+  expect machine.cost(raw().divide(raw().sum_along(:color))) == one_pass
+}
+
+test "a projection that's stretched far is worked out once" {
+  recipe = raw().subtract(raw().min_along(:depth))
+  expect time_lapse().cost(recipe) == Cost { passes: 2, temporary_bytes: 4 * 384_000 / 20 }
+}

@@ -7,31 +7,34 @@ import ./stack { Pixels, Stack }
 import ./tiles { Pixel, Window, load }
 import ./tuning { Tuning }
 
+// The arrays that a pass can read.
+pub data Memory { stacks: [Stack], temporaries: read Map<Size, Stack> }
+
 // The tile that's being worked on. The counters are those of its first pixel.
 type Cursor { counters: List<Int>, width: Size, height: Size }
 
-pub fn execute(pass: Pass, stacks: [Stack], edit target: Pixels, tuning: Tuning) {
+pub fn execute(pass: Pass, memory: Memory, edit target: Pixels, tuning: Tuning) {
   loops = schedule(pass, tuning)
   match edit target {
-    :uint8(items) => run_tiles(pass, loops, stacks, edit items)
-    :uint16(items) => run_tiles(pass, loops, stacks, edit items)
-    :int32(items) => run_tiles(pass, loops, stacks, edit items)
-    :int64(items) => run_tiles(pass, loops, stacks, edit items)
-    :float32(items) => run_tiles(pass, loops, stacks, edit items)
+    :uint8(items) => run_tiles(pass, loops, memory, edit items)
+    :uint16(items) => run_tiles(pass, loops, memory, edit items)
+    :int32(items) => run_tiles(pass, loops, memory, edit items)
+    :int64(items) => run_tiles(pass, loops, memory, edit items)
+    :float32(items) => run_tiles(pass, loops, memory, edit items)
   }
 }
 
-fn run_tiles<T: Pixel>(pass: Pass, loops: Schedule, stacks: [Stack], edit items: [T]) {
+fn run_tiles<T: Pixel>(pass: Pass, loops: Schedule, memory: Memory, edit items: [T]) {
   (across, down) = (loops.across, loops.down)
   tile_size = loops.extents[across] * loops.extents[down]
   var registers = Registers(pass.register_counts, tile_size)
   var cursor = Cursor { counters: List.filled(pass.lengths.size, 0), width: tile_size, height: 1 }
-  run_code(pass.code[..pass.entry], pass, loops, stacks, edit cursor, edit registers)
+  run_code(pass.code[..pass.entry], pass, loops, memory, edit cursor, edit registers)
 
   loop {
     cursor.width = min(loops.extents[across], loops.lengths[across] - cursor.counters[across])
     cursor.height = min(loops.extents[down], loops.lengths[down] - cursor.counters[down])
-    run_code(pass.code[pass.entry..], pass, loops, stacks, edit cursor, edit registers)
+    run_code(pass.code[pass.entry..], pass, loops, memory, edit cursor, edit registers)
     T.store(edit items, cursor.window(pass.target, loops), registers, pass.result.number)
     if not cursor.advance(loops) { return }
   }
@@ -41,7 +44,7 @@ fn run_code(
   code: [Step],
   pass: Pass,
   loops: Schedule,
-  stacks: [Stack],
+  memory: Memory,
   edit cursor: Cursor,
   edit registers: Registers,
 ) {
@@ -51,9 +54,13 @@ fn run_code(
     next += 1
     match step {
       :load(to, position) => {
-        :stack(stack) = pass.loads[position].source
         window = cursor.window(pass.loads[position].access, loops)
-        load(stacks[stack].storage, window, edit registers, to.number)
+        stack = match pass.loads[position].source {
+          :stack(stack) => memory.stacks[stack]
+          :temporary(node) => memory.temporaries.get(node) else panic("an earlier pass stored it")
+        }
+
+        load(stack.storage, window, edit registers, to.number)
       }
       :fill(to, constant) => registers.fill(to, constant, size)
       :combine(to, operator, a, b) => registers.combine(operator, to, a.number, b.number, size)

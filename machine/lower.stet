@@ -8,7 +8,8 @@ import ./pass { Load, Pass, Step, access_of }
 import ./recipe { Reducer }
 import ./registers { Constant, Lane, Register, lane_count, lane_for }
 import ./shape { Shape }
-import ./stack { PixelType, Stack, Strides }
+import ./stack { PixelType, Stack, Strides, standard_strides }
+import ./tuning { Tuning }
 import ./tiles { lane_of }
 import ./view { View, compose, stretched, whole }
 
@@ -30,8 +31,8 @@ type Emitter {
   values: Map<(Size, View), Value> = Map(),
 }
 
-pub fn lower(nodes: [Node], stacks: [Stack], target: Target) -> Pass {
-  needs = needs_of(nodes, target.shape)
+pub fn lower(nodes: [Node], stacks: [Stack], target: Target, tuning: Tuning) -> Pass {
+  needs = needs_of(nodes, target.shape, tuning)
   var emitter = Emitter { scopes: List.filled(scope_of_loop(needs.lengths.size), []) }
   for position, views in needs.views {
     for view in views {
@@ -50,6 +51,21 @@ pub fn lower(nodes: [Node], stacks: [Stack], target: Target) -> Pass {
     register_counts: emitter.register_counts,
     result: result.register,
     target: access_of(target.view, target.strides, needs.lengths.size),
+    temporaries: needs.stored.keys(),
+  }
+}
+
+// A whole new array, with standard strides.
+pub fn Target.blank(shape: Shape, pixel_type: PixelType) -> Target {
+  Target { shape, view: whole(shape), strides: standard_strides(shape), pixel_type }
+}
+
+// The pixel type of a temporary array that holds an instruction's result.
+pub fn temporary_type(node: Node) -> PixelType {
+  match lane_for(node.bounds) {
+    :int32 => :int32
+    :int64 => :int64
+    :float32 | :float64 => :float32
   }
 }
 
@@ -79,6 +95,10 @@ fn Emitter.emit(
       if operator is :above { :held(@in_lane(combined, :int32)) } else { combined }
     }
     :convert(of, pixel_type) => @convert(@operand(nodes, of, view), nodes[of].bounds, pixel_type)
+    :reduce(_, _, _) if needs.stored.has(position) => {
+      access = access_of(view, standard_strides(node.shape), needs.lengths.size)
+      @load(Load { source: :temporary(position), access }, temporary_type(node), view)
+    }
     :reduce(reducer, of, axis) => {
       counter = needs.loops.get((position, view)) else panic("each reduction is given a loop")
       each = @operand(nodes, of, with_loop(view, axis, counter))

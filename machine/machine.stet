@@ -2,13 +2,12 @@
 
 import ./bounds { bounds_of_type }
 import ./check { Node, check }
-import ./execute { execute }
-import ./lower { Target, lower }
+import ./lower { Target, temporary_type }
+import ./plan { plan }
 import ./recipe { Recipe }
 import ./refusal { Refusal }
 import ./stack { PixelType, Stack }
 import ./tuning { Tuning }
-import ./view { whole }
 
 pub type Machine { names: List<Text>, stacks: List<Stack>, internal tuning: Tuning = Tuning {} }
   where names.size == stacks.size
@@ -41,15 +40,20 @@ pub fn Machine.run(self, recipe: Recipe, pixel_type: PixelType) -> Stack fails R
   check_fit("run", root, pixel_type)
 
   var result = Stack.blank(root.shape, pixel_type)
-  target = Target {
-    shape: root.shape,
-    view: whole(root.shape),
-    strides: result.strides,
-    pixel_type,
-  }
-
-  execute(lower(nodes, @stacks, target), @stacks, edit result.storage, @tuning)
+  steps = plan(nodes, @stacks, Target.blank(root.shape, pixel_type), @tuning)
+  steps.run(@stacks, edit result.storage, @tuning)
   result
+}
+
+// What running a recipe takes, beyond its result and a few tiles for each core.
+pub data Cost { passes: Int, temporary_bytes: i128 }
+
+// Checks a recipe, and says what `run` would take without running it.
+pub fn Machine.cost(self, recipe: Recipe) -> Cost fails Refusal {
+  nodes = check(recipe, @names, @stacks)
+  root = nodes[nodes.size - 1]
+  steps = plan(nodes, @stacks, Target.blank(root.shape, temporary_type(root)), @tuning)
+  Cost { passes: steps.earlier.size + 1, temporary_bytes: steps.temporary_bytes() }
 }
 
 fn check_fit(operation: Str, root: Node, pixel_type: PixelType) fails Refusal {

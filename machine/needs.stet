@@ -1,10 +1,12 @@
 // Works out which views of each instruction a pass needs.
 //
 // It sweeps backward from the result, and pushes each view down through the arithmetic until only
-// the inputs are viewed. A reduction adds a loop, which runs inside each tile.
+// the inputs are viewed. A reduction adds a loop, which runs inside each tile, unless it's
+// better stored by an earlier pass.
 
 import ./check { Node }
 import ./shape { Axis, Shape, axis_count }
+import ./tuning { Tuning }
 import ./view { Track, View, compose, stretched, whole }
 
 pub data Needs {
@@ -14,6 +16,8 @@ pub data Needs {
   lengths: List<Int>,
   // The counter of each reduction's loop, in each of its views.
   loops: Map<(Size, View), Size> = Map(),
+  // The reductions that have no loop, and are read from temporary arrays.
+  stored: Set<Size> = Set(),
 }
 
 // A scope is a stretch of code that runs once for the pass, once for each tile, or once for each
@@ -40,10 +44,21 @@ pub fn with_loop(view: View, axis: Axis, counter: Size) -> View {
 }
 
 // The result is the last node, stretched to the given shape.
-pub fn needs_of(nodes: [Node], shape: Shape) -> Needs {
+pub fn needs_of(nodes: [Node], shape: Shape, tuning: Tuning) -> Needs {
   var needs = Needs { views: List.filled(nodes.size, Set()), lengths: shape.map(n => Int(n)) }
   needs.add(nodes, nodes.size - 1, whole(shape))
+
+  // How many pixels each scope computes in all. These are estimates, which can outgrow an Int.
+  var work = [0.0, pixels_in(shape)].list()
   for position, node in reverse nodes {
+    if node.work is :reduce(_, _, _) {
+      cost = needs.views[position].keys().sum(view => work[scope_of(view)])
+      if cost > F64(tuning.max_repeats) * pixels_in(node.shape) {
+        needs.stored.add(position)
+        continue
+      }
+    }
+
     for view in needs.views[position].keys() {
       match node.work {
         :input(_) | :integer(_) | :float(_) => {}
@@ -53,6 +68,7 @@ pub fn needs_of(nodes: [Node], shape: Shape) -> Needs {
         :reduce(_, of, axis) => {
           counter = needs.lengths.size
           needs.lengths.push(nodes[of].shape[Int(axis)])
+          work.push(work[scope_of(view)] * F64(needs.lengths[counter]))
           needs.loops[(position, view)] = counter
           needs.add(nodes, of, with_loop(view, axis, counter))
         }
@@ -65,4 +81,10 @@ pub fn needs_of(nodes: [Node], shape: Shape) -> Needs {
 
 fn Needs.add(edit self, nodes: [Node], position: Size, view: View) {
   @views[position].add(stretched(nodes[position].shape, view))
+}
+
+fn pixels_in(shape: Shape) -> F64 {
+  var count = 1.0
+  for length in shape { count *= F64(length) }
+  count
 }

@@ -8,7 +8,8 @@ import ./view { View }
 // A view of memory: an offset, and a step for each of a pass's counters.
 pub data Access { offset: Int, strides: List<Int> }
 
-pub type Source = stack(Size)
+// A temporary array is known by the position of the instruction whose result it holds.
+pub type Source = stack(Size) | temporary(Size)
 
 pub data Load { source: Source, access: Access }
 
@@ -30,6 +31,8 @@ pub data Pass {
   register_counts: [Size; lane_count],
   result: Register,
   target: Access,
+  // The instructions whose results it reads from temporary arrays.
+  temporaries: List<Size>,
 }
 
 pub fn access_of(view: View, strides: Strides, counter_count: Size) -> Access {

@@ -3,7 +3,6 @@ import ./lower { Target, lower }
 import ./recipe { Recipe }
 import ./shape { Axis }
 import ./stack { Stack }
-import ./view { whole }
 
 const standard: [(Axis, Int); 3] = [(:depth, 20), (:row, 50), (:column, 100)]
 
@@ -12,9 +11,7 @@ fn pass_for(recipe: Recipe, axes: [(Axis, Int)]) -> Pass {
   stacks = [Stack(axes, :uint8(List.filled(100_000, u8(0))))]
   names: List<Text> = ["raw"]
   nodes = check(recipe, names, stacks)
-  shape = nodes[nodes.size - 1].shape
-  strides = Stack.blank(shape, :uint8).strides
-  lower(nodes, stacks, Target { shape, view: whole(shape), strides, pixel_type: :uint8 })
+  lower(nodes, stacks, Target.blank(nodes[nodes.size - 1].shape, :uint8), Tuning {})
 }
 
 // The step that the first input takes in each loop that runs, outermost first.

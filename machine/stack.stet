@@ -66,14 +66,17 @@ fn layout(axes: [(Axis, Int)], given: Size) -> (Shape, Strides) fails Reason {
   (shape, strides)
 }
 
-// Makes a stack of zeros, with its axes in the order time, depth, color, row, column.
-internal fn Stack.blank(shape: Shape, pixel_type: PixelType) -> Stack {
-  var strides = [0; axis_count], count = 1
-  for i in reverse 0..axis_count {
-    strides[i] = count
-    count *= shape[i]
-  }
+// The strides of pixels that lie in the order time, depth, color, row, column.
+pub fn standard_strides(shape: Shape) -> Strides {
+  var strides = [1; axis_count]
+  for i in reverse 1..axis_count { strides[i - 1] = strides[i] * shape[i] }
+  strides
+}
 
+// Makes a stack of zeros, with standard strides.
+internal fn Stack.blank(shape: Shape, pixel_type: PixelType) -> Stack {
+  strides = standard_strides(shape)
+  count = strides[0] * shape[0]
   storage: Pixels = match pixel_type {
     :uint8 => :uint8(List.filled(count, u8(0)))
     :uint16 => :uint16(List.filled(count, u16(0)))

@@ -10,4 +10,6 @@ pub data Tuning {
   min_run: Count = 16,
   // The height of a tile that's read along one loop and written along another.
   turned_height: Count = 32,
+  // A reduction is stored once it would otherwise be worked out more than this many times.
+  max_repeats: Count = 4,
 }
