@@ -94,3 +94,11 @@ test "a projection that's stretched far is worked out once" {
   recipe = raw().subtract(raw().min_along(:depth))
   expect time_lapse().cost(recipe) == Cost { passes: 2, temporary_bytes: 4 * 384_000 / 20 }
 }
+
+test "a whole stack is summed by way of one total for each line" {
+  var total = raw()
+  for axis in reverse Axis.all { total = total.sum_along(axis) }
+  machine = time_lapse()
+  expect machine.run(total, :int32).at() == 384_000.0
+  expect machine.cost(total).temporary_bytes == 4 * (384_000 / 40 + 384_000 / 1600 + 6)
+}

@@ -2,14 +2,15 @@
 // bounds. Whatever passes can be run without failing.
 
 import ./bounds { Bounds, Operator, bounds_of_type, combine, measured_bounds, total }
+import ./grain { grain_of }
 import ./recipe { Instruction, Recipe, Reducer }
 import ./refusal { Reason, Refusal }
-import ./shape { Axis, Shape, common_shape, pixel_count, single_pixel, with_length }
-import ./stack { PixelType, Stack }
+import ./shape { Axis, Shape, axis_count, common_shape, pixel_count, single_pixel, with_length }
+import ./stack { PixelType, Stack, Strides }
 import ./view { View, rearranged }
 
 // A checked instruction. It has bounds if it gives integers, and none if it gives floats.
-internal data Node { work: Work, shape: Shape, bounds: Bounds? }
+internal data Node { work: Work, shape: Shape, bounds: Bounds?, grain: Strides = [0; axis_count] }
 
 internal type Work =
   | input(Size)  // The stack's position.
@@ -83,7 +84,7 @@ fn checked(
   }
 
   _ = pixel_count(node.shape)
-  node
+  Node { ..node, grain: grain_of(node, earlier, stacks) }
 }
 
 fn integer(n: Int) -> Node {

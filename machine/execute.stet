@@ -1,7 +1,7 @@
 // Runs a pass, a tile at a time.
 
-import ./pass { Access, Pass, Step }
-import ./registers { Registers }
+import ./pass { Access, Fold, Pass, Step }
+import ./registers { Register, Registers }
 import ./schedule { Schedule, schedule }
 import ./stack { Pixels, Stack }
 import ./tiles { Pixel, Window, load }
@@ -35,9 +35,35 @@ fn run_tiles<T: Pixel>(pass: Pass, loops: Schedule, memory: Memory, edit items: 
     cursor.width = min(loops.extents[across], loops.lengths[across] - cursor.counters[across])
     cursor.height = min(loops.extents[down], loops.lengths[down] - cursor.counters[down])
     run_code(pass.code[pass.entry..], pass, loops, memory, edit cursor, edit registers)
-    T.store(edit items, cursor.window(pass.target, loops), registers, pass.result.number)
+    window = cursor.window(pass.target, loops)
+    if pass.fold is some(fold) {
+      if fold_tile(fold, pass.result, loops, cursor, edit registers) {
+        totals = Window { ..window, across: window.down, width: window.height, height: 1 }
+        T.store(edit items, totals, registers, fold.stored.number)
+      }
+    } else {
+      T.store(edit items, window, registers, pass.result.number)
+    }
+
     if not cursor.advance(loops) { return }
   }
+}
+
+// Returns true once the tile's lines have been folded to their ends. The loop that's folded is the
+// innermost, so the tiles of those lines come one after another.
+fn fold_tile(
+  fold: Fold,
+  tile: Register,
+  loops: Schedule,
+  cursor: Cursor,
+  edit registers: Registers,
+) -> Bool {
+  done = cursor.counters[fold.along]
+  if done == 0 { registers.fill(fold.totals, fold.start, cursor.height) }
+  registers.fold(fold.operator, fold.totals, tile.number, cursor.width, cursor.height)
+  if done + cursor.width < loops.lengths[fold.along] { return false }
+  if fold.stored != fold.totals { registers.cast(fold.stored, fold.totals, cursor.height) }
+  true
 }
 
 fn run_code(

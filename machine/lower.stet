@@ -3,8 +3,9 @@
 
 import ./bounds { Bounds, Operator, bounds_of_type }
 import ./check { Node }
+import ./grain { goes_with_grain }
 import ./needs { Needs, needs_of, scope_of, scope_of_loop, setup_scope, with_loop }
-import ./pass { Load, Pass, Step, access_of }
+import ./pass { Fold, Load, Pass, Step, access_of }
 import ./recipe { Reducer }
 import ./registers { Constant, Lane, Register, lane_count, lane_for }
 import ./shape { Shape }
@@ -32,6 +33,34 @@ type Emitter {
 }
 
 pub fn lower(nodes: [Node], stacks: [Stack], target: Target, tuning: Tuning) -> Pass {
+  merge(nodes, stacks, target, tuning, _ => lane_of(target.pixel_type))
+}
+
+// The pass that stores the last node, which is a reduction, in a temporary array.
+pub fn lower_reduction(nodes: [Node], stacks: [Stack], target: Target, tuning: Tuning) -> Pass {
+  node = nodes[nodes.size - 1]
+  :reduce(reducer, of, axis) = node.work else panic("only reductions are stored")
+  if not goes_with_grain(nodes[of], axis, tuning) { return lower(nodes, stacks, target, tuning) }
+
+  // The target's view stays at its only position along the axis, while the operand's moves.
+  longer = Target { ..target, shape: nodes[of].shape }
+  var pass =
+    merge(nodes[..of + 1], stacks, longer, tuning, each => total_lane(reducer, node.bounds, each))
+  totals = pass.new_register(pass.result.lane)
+  lane = lane_of(target.pixel_type)
+  stored = if totals.lane == lane { totals } else { pass.new_register(lane) }
+  start = starting_value(reducer, node.bounds)
+  pass.fold = Fold { along: Int(axis), operator: reducer.operator, start, totals, stored }
+  pass
+}
+
+fn merge(
+  nodes: [Node],
+  stacks: [Stack],
+  target: Target,
+  tuning: Tuning,
+  result_lane: fn(Value) -> Lane,
+) -> Pass {
   needs = needs_of(nodes, target.shape, tuning)
   var emitter = Emitter { scopes: List.filled(scope_of_loop(needs.lengths.size), []) }
   for position, views in needs.views {
@@ -42,7 +71,7 @@ pub fn lower(nodes: [Node], stacks: [Stack], target: Target, tuning: Tuning) -> 
   }
 
   value = emitter.operand(nodes, nodes.size - 1, whole(target.shape))
-  result = emitter.in_lane(value, lane_of(target.pixel_type))
+  result = emitter.in_lane(value, result_lane(value))
   Pass {
     lengths: needs.lengths,
     loads: emitter.loads,

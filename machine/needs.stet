@@ -5,6 +5,7 @@
 // better stored by an earlier pass.
 
 import ./check { Node }
+import ./grain { goes_with_grain }
 import ./shape { Axis, Shape, axis_count }
 import ./tuning { Tuning }
 import ./view { Track, View, compose, stretched, whole }
@@ -51,9 +52,10 @@ pub fn needs_of(nodes: [Node], shape: Shape, tuning: Tuning) -> Needs {
   // How many pixels each scope computes in all. These are estimates, which can outgrow an Int.
   var work = [0.0, pixels_in(shape)].list()
   for position, node in reverse nodes {
-    if node.work is :reduce(_, _, _) {
+    if node.work is :reduce(_, of, axis) and not needs.views[position].is_empty() {
       cost = needs.views[position].keys().sum(view => work[scope_of(view)])
-      if cost > F64(tuning.max_repeats) * pixels_in(node.shape) {
+      is_repeated = cost > F64(tuning.max_repeats) * pixels_in(node.shape)
+      if is_repeated or goes_with_grain(nodes[of], axis, tuning) {
         needs.stored.add(position)
         continue
       }

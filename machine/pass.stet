@@ -1,7 +1,7 @@
 // A pass is one nest of loops, with the code that it runs on each tile.
 
 import ./bounds { Operator }
-import ./registers { Constant, Register, lane_count }
+import ./registers { Constant, Lane, Register, lane_count }
 import ./stack { Strides }
 import ./view { View }
 
@@ -21,6 +21,16 @@ pub type Step =
   | cast(Register, Register)
   | repeat(Size, Size)  // Advances a counter, and goes back so many steps unless it's at its end.
 
+// Reduces the result along one of the outer loops, along which the target stands still. Each line
+// of a tile is folded into one value of `totals`, which is in the same lane as the result.
+pub data Fold {
+  along: Int,
+  operator: Operator,
+  start: Constant,
+  totals: Register,
+  stored: Register,
+}
+
 pub data Pass {
   // How far each counter goes. The five of the outer loops come first.
   lengths: List<Int>,
@@ -30,6 +40,7 @@ pub data Pass {
   entry: Size,
   register_counts: [Size; lane_count],
   result: Register,
+  fold: Fold? = none,
   target: Access,
   // The instructions whose results it reads from temporary arrays.
   temporaries: List<Size>,
@@ -49,4 +60,9 @@ pub fn Access.address(self, counters: [Int]) -> Int {
   var address = @offset
   for i, stride in @strides { address += stride * counters[i] }
   address
+}
+
+pub fn Pass.new_register(edit self, lane: Lane) -> Register {
+  @register_counts[Int(lane)] += 1
+  Register { lane, number: @register_counts[Int(lane)] - 1 }
 }

@@ -2,7 +2,7 @@
 
 import ./check { Node }
 import ./execute { Memory, execute }
-import ./lower { Target, lower, temporary_type }
+import ./lower { Target, lower, lower_reduction, temporary_type }
 import ./pass { Pass }
 import ./stack { Pixels, Stack }
 import ./tuning { Tuning }
@@ -18,7 +18,7 @@ pub fn plan(nodes: [Node], stacks: [Stack], target: Target, tuning: Tuning) -> P
   for position, node in reverse nodes {
     if not wanted.has(position) { continue }
     temporary = Target.blank(node.shape, temporary_type(node))
-    pass = lower(nodes[..position + 1], stacks, temporary, tuning)
+    pass = lower_reduction(nodes[..position + 1], stacks, temporary, tuning)
     wanted.extend(pass.temporaries)
     earlier.push(Stage { position, target: temporary, pass })
   }

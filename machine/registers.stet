@@ -128,6 +128,33 @@ pub simd fn Registers.cast(edit self, to: Register, from: Register, size: Size) 
   }
 }
 
+// Folds each line of a tile into one of the totals, with the result of doing so in order.
+pub fn Registers.fold(
+  edit self,
+  operator: Operator,
+  to: Register,
+  from: Size,
+  width: Size,
+  height: Size,
+) {
+  lines = Lines { from, to: to.number, width, height }
+  match to.lane {
+    :int32 => @int32.fold(lines, (start, line) => fold_int32(operator, start, line))
+    :int64 => @int64.fold(lines, (start, line) => fold_int64(operator, start, line))
+    :float32 => @float32.fold(lines, (start, line) => fold_float32(operator, start, line))
+    :float64 => @float64.fold(lines, (start, line) => in_order(start, line, (x, y) => x + y))
+  }
+}
+
+data Lines { from: Size, to: Size, width: Size, height: Size }
+
+inline fn Bank.fold(edit self, lines: Lines, kernel: fn(T, [T]) -> T) {
+  for row in 0..lines.height {
+    total = kernel(@tiles[lines.to][row], @tiles[lines.from].chunk(row, lines.width))
+    @tiles[lines.to][row] = total
+  }
+}
+
 inline fn nearest_int32(x: F32) -> i32 {
   number = if x.is_nan() { 0.0 } else { x.round_half_even() }
   i32(number.to_int_clamped(i32.min_value(), i32.max_value()))
@@ -182,6 +209,60 @@ simd fn combine_float64(operator: Operator, a: [F64], b: [F64], edit out: [F64])
   require operator is :add
 
   zip(a, b, edit out, (x, y) => x + y)
+}
+
+simd fn fold_int32(operator: Operator, start: i32, line: [i32]) -> i32 {
+  match operator {
+    :add => in_order(start, line, (x, y) => x +% y)
+    :at_least => in_order(start, line, (x, y) => max(x, y))
+    :at_most => in_order(start, line, (x, y) => min(x, y))
+    else => panic("no reduction uses this operator")
+  }
+}
+
+simd fn fold_int64(operator: Operator, start: Int, line: [Int]) -> Int {
+  match operator {
+    :add => in_order(start, line, (x, y) => x +% y)
+    :at_least => in_order(start, line, (x, y) => max(x, y))
+    :at_most => in_order(start, line, (x, y) => min(x, y))
+    else => panic("no reduction uses this operator")
+  }
+}
+
+simd fn fold_float32(operator: Operator, start: F32, line: [F32]) -> F32 {
+  match operator {
+    :at_least => extreme(start, line, larger)
+    :at_most => extreme(start, line, smaller)
+    else => panic("floats are added up in float64")
+  }
+}
+
+inline fn in_order<T: Plain>(start: T, line: [T], f: fn(T, T) -> T) -> T {
+  var total = start
+  for value in line { total = f(total, value) }
+  total
+}
+
+// The compiler keeps floats in order, so this runs 32 searches side by side itself.
+inline fn extreme(start: F32, line: [F32], better: fn(F32, F32) -> F32) -> F32 {
+  var best = [F32.nan(); 32], at: Size = 0
+  while at + 32 <= line.size {
+    for k in 0..32 { best[k] = better(best[k], line[at + k]) }
+    at += 32
+  }
+
+  var halved = [F32(0); 8]
+  for k in 0..8 {
+    halved[k] = better(better(best[k], best[k + 8]), better(best[k + 16], best[k + 24]))
+  }
+
+  found = in_order(in_order(F32.nan(), halved, better), line[at..], better)
+
+  // Only a zero can show the order of the search, by its sign.
+  better(
+    start,
+    if found == 0.0 and line.first_where(x => x == 0.0) is some(zero) { zero } else { found },
+  )
 }
 
 // These skip NaN. In a tie they keep the first, which only shows between 0 and -0.

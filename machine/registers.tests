@@ -28,3 +28,12 @@ test "a lane is widened as soon as 32 bits might not do" {
   expect lane_for(Bounds { low: -(1 << 31), high: (1 << 31) - 1 }) == :int32
   expect lane_for(Bounds { low: 0, high: 1 << 31 }) == :int64
 }
+
+test "a long line of floats folds as it would in order" (picks: [u8; 75]) {
+  choices = [F32.nan(), 0.0, -0.0, -1.0, 1.0, -7.5, 7.5]
+  kinds = each(1..=7)
+  line = picks.map(pick => choices[Int(pick) % kinds])
+  start = choices[Int(picks[0]) / 2 % kinds]
+  expect fold_float32(:at_least, start, line).bits() == in_order(start, line, larger).bits()
+  expect fold_float32(:at_most, start, line).bits() == in_order(start, line, smaller).bits()
+}

@@ -23,9 +23,11 @@ pub fn schedule(pass: Pass, tuning: Tuning) -> Schedule {
   lengths = merged_lengths(pass)
   streams = streams_of(pass, lengths)
   var order = [0, 1, 2, 3, 4]
-  order.sort_by(i => (lengths[i] > 1, -streams[0].strides[i].abs()))
+  folded = pass.fold?.along
+  order.sort_by(i => (folded == i, lengths[i] > 1, -streams[0].strides[i].abs()))
 
-  across = order.last_where(i => lengths[i] >= tuning.min_run)
+  across = folded
+    else order.last_where(i => lengths[i] >= tuning.min_run)
     else order.max_by(i => lengths[i])
     else panic("there are five loops")
 
@@ -73,13 +75,14 @@ fn carries_on(access: Access, inner: Int, length: Int, outer: Int) -> Bool {
   access.strides[outer] == access.strides[inner] * length
 }
 
-// The accesses that move along every loop, and then the target. The first reads the most pixels, so
-// it decides the order. One that's stretched is smaller, and is likely to stay in the cache.
+// The loads that move along every loop, and then the target, unless a fold makes it small. The
+// first reads the most pixels, so it decides the order. One that's stretched is smaller, and is
+// likely to stay in the cache.
 fn streams_of(pass: Pass, lengths: PerLoop) -> List<Access> {
   var streams = pass.loads.map(load => load.access)
   streams.retain(access => [0, 1, 2, 3, 4].all(i => lengths[i] == 1 or access.strides[i] != 0))
   streams.sort_by(access => -pixels_read(access, pass.lengths))
-  streams.push(pass.target)
+  if pass.fold is none or streams.is_empty() { streams.push(pass.target) }
   streams
 }
 

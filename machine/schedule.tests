@@ -1,5 +1,5 @@
 import ./check { check }
-import ./lower { Target, lower }
+import ./lower { Target, lower, lower_reduction }
 import ./recipe { Recipe }
 import ./shape { Axis }
 import ./stack { Stack }
@@ -11,7 +11,10 @@ fn pass_for(recipe: Recipe, axes: [(Axis, Int)]) -> Pass {
   stacks = [Stack(axes, :uint8(List.filled(100_000, u8(0))))]
   names: List<Text> = ["raw"]
   nodes = check(recipe, names, stacks)
-  lower(nodes, stacks, Target.blank(nodes[nodes.size - 1].shape, :uint8), Tuning {})
+  root = nodes[nodes.size - 1]
+  target = Target.blank(root.shape, :int32)
+  if root.work is :reduce(_, _, _) { return lower_reduction(nodes, stacks, target, Tuning {}) }
+  lower(nodes, stacks, target, Tuning {})
 }
 
 // The step that the first input takes in each loop that runs, outermost first.
@@ -50,4 +53,15 @@ test "interleaved colors are read in the same tile" {
   pass = pass_for(Recipe.input("raw"), [(:row, 250), (:column, 200), (:color, 2)])
   loops = schedule(pass, Tuning {})
   expect loops.down == Int(Axis.color) and loops.extents[loops.down] == 2
+}
+
+test "whichever axis is reduced, each line of a tile is read from consecutive pixels" {
+  var axes = standard
+  axes.swap(each(0..3), 2)
+  axis = each(Axis.depth, :row, :column)
+  pass = pass_for(Recipe.input("raw").sum_along(axis), axes)
+  loops = schedule(pass, Tuning {})
+  expect (pass.fold is not none) == (axis == axes[2].0)
+  expect pass.loads[0].access.strides[loops.across] == 1
+  expect steps_read(pass, loops).reversed().is_sorted()
 }

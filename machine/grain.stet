@@ -1,0 +1,52 @@
+// The grain of an instruction is the strides of its largest input, as seen along its own axes. It
+// tells whether a reduction goes with the order of memory or across it.
+
+import ./check { Node }
+import ./pass { access_of }
+import ./shape { Axis, Shape, axis_count }
+import ./stack { Stack, Strides }
+import ./tuning { Tuning }
+import ./view { View, whole }
+
+// A stride is 0 along an axis that has one pixel, or that's stretched.
+internal fn grain_of(node: Node, earlier: [Node], stacks: [Stack]) -> Strides {
+  match node.work {
+    :input(stack) => seen_through(whole(node.shape), stacks[stack].strides)
+    :integer(_) | :float(_) => [0; axis_count]
+    :view(of, view) => seen_through(view, earlier[of].grain)
+    :combine(_, a, b) => {
+      earlier[if pixels_read(earlier[b]) > pixels_read(earlier[a]) { b } else { a }].grain
+    }
+    :convert(of, _) => earlier[of].grain
+    :reduce(_, of, _) => seen_through(whole(node.shape), earlier[of].grain)
+  }
+}
+
+// Whether a reduction's axis is the one that vector code should run along, because too few pixels
+// lie side by side in memory before that axis takes a step.
+internal fn goes_with_grain(operand: Node, axis: Axis, tuning: Tuning) -> Bool {
+  step = operand.grain[Int(axis)].abs()
+  var side_by_side = 1
+  for i, stride in operand.grain {
+    if i != Int(axis) and (step == 0 or 0 < stride.abs() < step) {
+      side_by_side *= operand.shape[i]
+    }
+  }
+
+  side_by_side < tuning.min_run <= operand.shape[Int(axis)]
+}
+
+fn seen_through(view: View, strides: Strides) -> Strides {
+  var seen = [0; axis_count]
+  seen.copy_from(access_of(view, strides, axis_count).strides)
+  seen
+}
+
+fn pixels_read(node: Node) -> Int {
+  var count = 1
+  for i, stride in node.grain {
+    if stride != 0 { count *= node.shape[i] }
+  }
+
+  count
+}
