@@ -40,6 +40,16 @@ test "a result that its pixel type can't hold is refused" {
   expect machine.run(raw().divide(raw()), :uint8) fails Refusal { reason: :needs_integers, .. }
 }
 
+test "it's the values themselves that have to fit, and not their bounds" {
+  machine = small_plane()
+  top = raw().pick(:row, 0)
+  expect machine.run(top.subtract(Recipe.integer(1)), :uint8).pixels() == :uint8([0, 1, 2])
+  expect machine.run(top.subtract(Recipe.integer(2)), :uint8) fails Refusal {
+    reason: :does_not_fit(:uint8, -1),
+    ..,
+  }
+}
+
 test "stacks are replaced and taken back by name" {
   var machine = small_plane()
   machine.put("dark", Stack([], :uint8([7])))

@@ -4,8 +4,9 @@ import ./bounds { bounds_of_type }
 import ./check { Node, check }
 import ./lower { Target, temporary_type }
 import ./plan { plan }
-import ./recipe { Recipe }
+import ./recipe { Recipe, Reducer }
 import ./refusal { Refusal }
+import ./shape { Axis }
 import ./stack { PixelType, Stack }
 import ./tuning { Tuning }
 
@@ -33,16 +34,12 @@ pub fn Machine.remove(edit self, name: Str) -> Stack? {
 }
 
 // Returns a recipe's result as a new stack, whose pixels lie in the order time, depth, color, row,
-// column. It's refused if the pixel type can't hold the result, which `convert` prevents.
+// column. It's refused if the pixel type can't hold some value of the result. Finding that out can
+// take two more passes, unless the recipe ends in `convert` or is otherwise sure to fit.
 pub fn Machine.run(self, recipe: Recipe, pixel_type: PixelType) -> Stack fails Refusal {
   nodes = check(recipe, @names, @stacks)
-  root = nodes[nodes.size - 1]
-  check_fit("run", root, pixel_type)
-
-  var result = Stack.blank(root.shape, pixel_type)
-  steps = plan(nodes, @stacks, Target.blank(root.shape, pixel_type), @tuning)
-  steps.run(@stacks, edit result.storage, @tuning)
-  result
+  @check_fit("run", recipe, nodes[nodes.size - 1], pixel_type)
+  @evaluate(nodes, pixel_type)
 }
 
 // What running a recipe takes, beyond its result and a few tiles for each core.
@@ -56,10 +53,33 @@ pub fn Machine.cost(self, recipe: Recipe) -> Cost fails Refusal {
   Cost { passes: steps.earlier.size + 1, temporary_bytes: steps.temporary_bytes() }
 }
 
-fn check_fit(operation: Str, root: Node, pixel_type: PixelType) fails Refusal {
+// Where the bounds leave room for doubt, this finds the actual extremes before anything is stored.
+fn Machine.check_fit(self, operation: Str, recipe: Recipe, root: Node, pixel_type: PixelType)
+    fails Refusal {
   limits = bounds_of_type(pixel_type) else return
   bounds = root.bounds else fail Refusal { operation, reason: :needs_integers }
-  if limits.contains(bounds) { return }
-  value = if bounds.low < limits.low { bounds.low } else { bounds.high }
-  fail Refusal { operation, reason: :does_not_fit(pixel_type, value) }
+  for (reducer, bound) in [(Reducer.min_along, bounds.low), (Reducer.max_along, bounds.high)] {
+    if limits.low <= bound <= limits.high { continue }
+    value = @extreme(recipe, reducer)
+    if not limits.low <= value <= limits.high {
+      fail Refusal { operation, reason: :does_not_fit(pixel_type, value) }
+    }
+  }
+}
+
+fn Machine.extreme(self, recipe: Recipe, reducer: Reducer) -> Int fails Refusal {
+  var reduced = recipe
+  for axis in reverse Axis.all { reduced = reduced.reduced(reducer, axis) }
+  :int64([value]) = @evaluate(check(reduced, @names, @stacks), :int64).into_pixels()
+    else panic("every axis was reduced")
+
+  value
+}
+
+fn Machine.evaluate(self, nodes: [Node], pixel_type: PixelType) -> Stack {
+  shape = nodes[nodes.size - 1].shape
+  var result = Stack.blank(shape, pixel_type)
+  steps = plan(nodes, @stacks, Target.blank(shape, pixel_type), @tuning)
+  steps.run(@stacks, edit result.storage, @tuning)
+  result
 }

@@ -12,3 +12,17 @@ test "a recipe gives what its instructions give one at a time" (seed: u32) {
     expect holds(converted, sample.expected.convert(pixel_type.name))
   }
 }
+
+test "integers are stored unchanged, or else refused" (seed: u32) {
+  var lab = Lab(seed)
+  sample = lab.any_sample(lab.any_lengths(), 2)
+  pixel_type = each(PixelType.uint8, :uint16, :int32)
+  if sample.expected.is_whole() and sample.expected.convert(pixel_type.name) == sample.expected {
+    expect holds(lab.machine.run(sample.recipe, pixel_type), sample.expected)
+  } else {
+    expect lab.machine.run(sample.recipe, pixel_type) fails Refusal {
+      reason: :does_not_fit(_, _) | :needs_integers,
+      ..,
+    }
+  }
+}

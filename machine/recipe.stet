@@ -114,7 +114,7 @@ pub fn Recipe.mean_along(self, axis: Axis) -> Recipe {
   @sum_along(axis).divide(@followed_by(:length(@last(), axis)))
 }
 
-fn Recipe.reduced(take self, reducer: Reducer, axis: Axis) -> Recipe {
+internal fn Recipe.reduced(take self, reducer: Reducer, axis: Axis) -> Recipe {
   last = @last()
   @followed_by(:reduce(reducer, last, axis))
 }
