@@ -112,3 +112,55 @@ test "a whole stack is summed by way of one total for each line" {
   expect machine.run(total, :int32).at() == 384_000.0
   expect machine.cost(total).temporary_bytes == 4 * (384_000 / 40 + 384_000 / 1600 + 6)
 }
+
+fn after_write(view: Recipe, recipe: Recipe) -> Pixels? {
+  // It's long enough to take several tiles.
+  var machine =
+    machine_with(Stack([(:column, 10_000)], :uint16(List.filled_by(10_000, i => u16(i)))))
+  machine.write(view, recipe)
+  machine.remove("raw")?.into_pixels()
+}
+
+test "a stack is shifted or flipped onto itself" {
+  expect after_write(raw().slice(:column, 1), raw().slice(:column, 0, 9_999))
+    == :uint16(List.filled_by(10_000, i => u16(max(i - 1, 0))))
+  expect after_write(raw(), raw().flip(:column))
+    == :uint16(List.filled_by(10_000, i => u16(9_999 - i)))
+}
+
+test "a pixel that's stretched over its own stack keeps its old value throughout" {
+  expect after_write(raw(), raw().add(raw().pick(:column, 7)))
+    == :uint16(List.filled_by(10_000, i => u16(i + 7)))
+}
+
+test "only a write that overlaps its input makes a copy" {
+  machine = time_lapse()
+  (green, red) = (raw().pick(:color, 0), raw().pick(:color, 1))
+  expect machine.cost_of_write(green, green.subtract(red).convert(:uint8)) == one_pass
+  expect machine.cost_of_write(raw().slice(:row, 0, step: 2), raw().slice(:row, 1, step: 2))
+    == one_pass
+  expect machine.cost_of_write(green, green.flip(:row))
+    == Cost { passes: 2, temporary_bytes: 192_000 }
+}
+
+test "a refused write says why, and changes nothing" {
+  var machine = small_plane()
+  one = Recipe.integer(1)
+  expect machine.write(raw(), raw().add(one)) fails Refusal {
+    reason: :does_not_fit(:uint16, 65_536),
+    ..,
+  }
+
+  expect machine.write(raw().pick(:row, 0), raw()) fails Refusal {
+    reason: :mismatch(:row, 2, 1),
+    ..,
+  }
+
+  expect machine.write(raw().add(one), one) fails Refusal { reason: :not_a_view, .. }
+  expect machine.write(raw().broadcast(:time, 2), one) fails Refusal {
+    reason: :stretched_view(:time),
+    ..,
+  }
+
+  expect machine.get("raw")?.pixels() == small_plane().get("raw")?.pixels()
+}

@@ -29,12 +29,12 @@ fn run_tiles<T: Pixel>(pass: Pass, loops: Schedule, memory: Memory, edit items: 
   tile_size = loops.extents[across] * loops.extents[down]
   var registers = Registers(pass.register_counts, tile_size)
   var cursor = Cursor { counters: List.filled(pass.lengths.size, 0), width: tile_size, height: 1 }
-  run_code(pass.code[..pass.entry], pass, loops, memory, edit cursor, edit registers)
+  run_code(pass.code[..pass.entry], pass, loops, memory, items, edit cursor, edit registers)
 
   loop {
     cursor.width = min(loops.extents[across], loops.lengths[across] - cursor.counters[across])
     cursor.height = min(loops.extents[down], loops.lengths[down] - cursor.counters[down])
-    run_code(pass.code[pass.entry..], pass, loops, memory, edit cursor, edit registers)
+    run_code(pass.code[pass.entry..], pass, loops, memory, items, edit cursor, edit registers)
     window = cursor.window(pass.target, loops)
     if pass.fold is some(fold) {
       if fold_tile(fold, pass.result, loops, cursor, edit registers) {
@@ -66,11 +66,12 @@ fn fold_tile(
   true
 }
 
-fn run_code(
+fn run_code<T: Pixel>(
   code: [Step],
   pass: Pass,
   loops: Schedule,
   memory: Memory,
+  target: [T],
   edit cursor: Cursor,
   edit registers: Registers,
 ) {
@@ -84,6 +85,10 @@ fn run_code(
         stack = match pass.loads[position].source {
           :stack(stack) => memory.stacks[stack]
           :temporary(node) => memory.temporaries.get(node) else panic("an earlier pass stored it")
+          :target => {
+            T.load(target, window, edit registers, to.number)
+            continue
+          }
         }
 
         load(stack.storage, window, edit registers, to.number)

@@ -8,7 +8,7 @@ import ./needs { Needs, needs_of, scope_of, scope_of_loop, setup_scope, with_loo
 import ./pass { Fold, Load, Pass, Step, access_of }
 import ./recipe { Reducer }
 import ./registers { Constant, Lane, Register, lane_count, lane_for }
-import ./shape { Shape }
+import ./shape { Shape, axis_count }
 import ./stack { PixelType, Stack, Strides, standard_strides }
 import ./tuning { Tuning }
 import ./tiles { lane_of }
@@ -84,6 +84,26 @@ fn merge(
   }
 }
 
+// The pass that copies a temporary array to a target of the same pixel type, stretching it to fit.
+pub fn lower_copy(position: Size, temporary: Target, target: Target) -> Pass {
+  register = Register { lane: lane_of(target.pixel_type), number: 0 }
+  var register_counts: [Size; lane_count] = [0; lane_count]
+  register_counts[Int(register.lane)] = 1
+  Target { view, strides, .. } = temporary
+  Pass {
+    lengths: target.shape.map(length => Int(length)),
+    loads: [
+      Load { source: :temporary(position), view, access: access_of(view, strides, axis_count) },
+    ],
+    code: [:load(register, 0)],
+    entry: 0,
+    register_counts,
+    result: register,
+    target: access_of(target.view, target.strides, axis_count),
+    temporaries: [position],
+  }
+}
+
 // A whole new array, with standard strides.
 pub fn Target.blank(shape: Shape, pixel_type: PixelType) -> Target {
   Target { shape, view: whole(shape), strides: standard_strides(shape), pixel_type }
@@ -110,7 +130,7 @@ fn Emitter.emit(
   match node.work {
     :input(stack) => {
       access = access_of(view, stacks[stack].strides, needs.lengths.size)
-      @load(Load { source: :stack(stack), access }, stacks[stack].storage.pixel_type(), view)
+      @load(Load { source: :stack(stack), view, access }, stacks[stack].storage.pixel_type())
     }
     :integer(n) => :constant(:integer(n))
     :float(x) => :constant(:float(x))
@@ -126,7 +146,7 @@ fn Emitter.emit(
     :convert(of, pixel_type) => @convert(@operand(nodes, of, view), nodes[of].bounds, pixel_type)
     :reduce(_, _, _) if needs.stored.has(position) => {
       access = access_of(view, standard_strides(node.shape), needs.lengths.size)
-      @load(Load { source: :temporary(position), access }, temporary_type(node), view)
+      @load(Load { source: :temporary(position), view, access }, temporary_type(node))
     }
     :reduce(reducer, of, axis) => {
       counter = needs.loops.get((position, view)) else panic("each reduction is given a loop")
@@ -142,8 +162,8 @@ fn Emitter.operand(self, nodes: [Node], position: Size, view: View) -> Value {
     else panic("an operand is emitted in each view that it's needed in")
 }
 
-fn Emitter.load(edit self, take load: Load, pixel_type: PixelType, view: View) -> Value {
-  to = Held { register: @new_register(lane_of(pixel_type)), scope: scope_of(view) }
+fn Emitter.load(edit self, take load: Load, pixel_type: PixelType) -> Value {
+  to = Held { register: @new_register(lane_of(pixel_type)), scope: scope_of(load.view) }
   @scopes[to.scope].push(:load(to.register, @loads.size))
   @loads.push(load)
   :held(to)

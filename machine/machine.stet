@@ -3,12 +3,13 @@
 import ./bounds { bounds_of_type }
 import ./check { Node, check }
 import ./lower { Target, temporary_type }
-import ./plan { plan }
+import ./plan { Plan, plan, plan_write }
 import ./recipe { Recipe, Reducer }
-import ./refusal { Refusal }
-import ./shape { Axis }
+import ./refusal { Reason, Refusal }
+import ./shape { Axis, Shape, check_stretch }
 import ./stack { PixelType, Stack }
 import ./tuning { Tuning }
+import ./view { compose, whole }
 
 pub type Machine { names: List<Text>, stacks: List<Stack>, internal tuning: Tuning = Tuning {} }
   where names.size == stacks.size
@@ -42,6 +43,18 @@ pub fn Machine.run(self, recipe: Recipe, pixel_type: PixelType) -> Stack fails R
   @evaluate(nodes, pixel_type)
 }
 
+// Writes a recipe's result into a view of one of the machine's stacks, stretching it to fit. The
+// view is an input with any slices, picks, flips and transposes. The recipe may read the same
+// pixels, and sees them as they were before the call. Its values have to fit, as they do for `run`.
+pub fn Machine.write(edit self, view: Recipe, recipe: Recipe) fails Refusal {
+  claim if fails { identical(self, old self) }
+
+  nodes = check(recipe, @names, @stacks)
+  (written, target) = @target_of(view, nodes[nodes.size - 1])
+  @check_fit("write", recipe, nodes[nodes.size - 1], target.pixel_type)
+  plan_write(nodes, @stacks, written, target, @tuning).write(edit @stacks, written, @tuning)
+}
+
 // What running a recipe takes, beyond its result and a few tiles for each core.
 pub data Cost { passes: Int, temporary_bytes: i128 }
 
@@ -49,8 +62,45 @@ pub data Cost { passes: Int, temporary_bytes: i128 }
 pub fn Machine.cost(self, recipe: Recipe) -> Cost fails Refusal {
   nodes = check(recipe, @names, @stacks)
   root = nodes[nodes.size - 1]
-  steps = plan(nodes, @stacks, Target.blank(root.shape, temporary_type(root)), @tuning)
+  cost_of(plan(nodes, @stacks, Target.blank(root.shape, temporary_type(root)), @tuning))
+}
+
+// The same for `write`.
+pub fn Machine.cost_of_write(self, view: Recipe, recipe: Recipe) -> Cost fails Refusal {
+  nodes = check(recipe, @names, @stacks)
+  root = nodes[nodes.size - 1]
+  (written, target) = @target_of(view, root)
+  cost_of(plan_write(nodes, @stacks, written, target, @tuning))
+}
+
+fn cost_of(steps: Plan) -> Cost {
   Cost { passes: steps.earlier.size + 1, temporary_bytes: steps.temporary_bytes() }
+}
+
+// Returns the position of the stack that's viewed, and the pixels to write.
+fn Machine.target_of(self, view: Recipe, source: Node) -> (Size, Target) fails Refusal {
+  nodes = check(view, @names, @stacks)
+  writable(nodes, @stacks, source.shape) catch reason {
+    fail Refusal { operation: "write", reason }
+  }
+}
+
+fn writable(nodes: [Node], stacks: [Stack], source: Shape) -> (Size, Target) fails Reason {
+  shape = nodes[nodes.size - 1].shape
+  var view = whole(shape), position = nodes.size - 1
+  while nodes[position].work is :view(of, inner) { (view, position) = (compose(inner, view), of) }
+  :input(written) = nodes[position].work else fail :not_a_view
+
+  // Several values would land on the same pixel.
+  for i, length in shape {
+    if length > 1 and not view.any(track => track.step != 0 and track.counter == i) {
+      fail :stretched_view(Axis.all[i])
+    }
+  }
+
+  check_stretch(source, shape)
+  stack = stacks[written]
+  (written, Target { shape, view, strides: stack.strides, pixel_type: stack.storage.pixel_type() })
 }
 
 // Where the bounds leave room for doubt, this finds the actual extremes before anything is stored.

@@ -1,4 +1,5 @@
-import ./samples { Lab, holds }
+import ./model { Array, changed, points }
+import ./samples { Lab, Sample, holds }
 
 test "a recipe gives what its instructions give one at a time" (seed: u32) {
   var lab = Lab(seed)
@@ -24,5 +25,44 @@ test "integers are stored unchanged, or else refused" (seed: u32) {
       reason: :does_not_fit(_, _) | :needs_integers,
       ..,
     }
+  }
+}
+
+test "a write acts as if its input had been copied first, and changes only its view" (seed: u32) {
+  var lab = Lab(seed)
+  (lengths, pixel_type) = (lab.any_lengths(), lab.any_type())
+  stack = lab.new_input(lengths, pixel_type)
+  var inner = copy lengths
+  for _ in 0..lab.below(4) {
+    axis = lab.below(5)
+    inner[axis] = 1 + lab.below(inner[axis])
+  }
+
+  // The same choices are made twice, once to see the pixels and once to see where each came from.
+  numbered = Array { lengths, numbers: List.filled_by(points(lengths).size, i => :whole(i)) }
+  choices = lab.rng
+  places = lab.any_view(Sample { ..stack, expected: numbered }, inner).expected
+  lab.rng = choices
+  view = lab.any_view(stack, inner)
+
+  other = match lab.below(3) {
+    0 => lab.any_view(stack, inner)
+    1 => lab.any_sample(inner, lab.below(4))
+    else => lab.any_sample(changed(inner, lab.below(5), 1), lab.below(3))
+  }
+
+  source =
+    (if lab.below(2) == 0 { other } else { lab.any_combination(view, other) }).convert(pixel_type)
+  lab.machine.write(view.recipe, source.recipe)
+
+  var expected = stack.expected
+  for point in points(inner) {
+    :whole(place) = places.at(point) else panic("places are numbered")
+    expected.numbers[Int(place)] = source.expected.at(point)
+  }
+
+  expect lab.machine.get("stack 0") is some(written) and holds(written, expected)
+  for i, input in lab.inputs[1..] {
+    expect lab.machine.get("stack {i + 1}") is some(untouched) and holds(untouched, input.expected)
   }
 }

@@ -9,9 +9,9 @@ import ./view { View }
 pub data Access { offset: Int, strides: List<Int> }
 
 // A temporary array is known by the position of the instruction whose result it holds.
-pub type Source = stack(Size) | temporary(Size)
+pub type Source = stack(Size) | temporary(Size) | target
 
-pub data Load { source: Source, access: Access }
+pub data Load { source: Source, view: View, access: Access }
 
 // The first register is the one that's written.
 pub type Step =

@@ -15,6 +15,8 @@ pub type Reason =
   | wrong_pixel_count(Int, Int)  // How many the axes call for, and how many were given.
   | too_large
   | unknown_stack(Text)
+  | not_a_view
+  | stretched_view(Axis)
   | needs_integers
   | does_not_fit(PixelType, Int)  // A value that the pixel type can't hold.
   | may_overflow
@@ -34,6 +36,9 @@ fn explanation(reason: Reason) -> Text {
     :wrong_pixel_count(wanted, given) => "the axes call for {wanted} pixels, but there are {given}"
     :too_large => "the array would have more than 2^48 pixels"
     :unknown_stack(name) => "there's no stack named \"{name}\""
+    :not_a_view => "only a stack can be written, or a slice, pick, flip or transpose of one"
+    :stretched_view(axis) =>
+      "the view is broadcast along the {axis.name} axis, so it can't be written"
     :needs_integers => "it needs integers and has floats, so convert them first"
     :does_not_fit(pixel_type, n) => "{n} doesn't fit in {pixel_type.name}, so convert it first"
     :may_overflow => "the result might not fit in 64 bits, so convert or limit an operand first"

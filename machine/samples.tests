@@ -109,6 +109,14 @@ pub fn Lab.any_sample(edit self, lengths: Point, depth: Int) -> Sample {
   }
 }
 
+// A slice of a sample, perhaps flipped and transposed, that has these lengths.
+pub fn Lab.any_view(edit self, sample: Sample, lengths: Point) -> Sample {
+  turned = sample.transpose(@below(5), @below(5))
+  fits = [0, 1, 2, 3, 4].all(i => turned.expected.lengths[i] >= lengths[i])
+  view = @cropped(if fits { turned } else { sample }, lengths)
+  if @below(2) == 0 { view } else { view.flip(@below(5)) }
+}
+
 fn Lab.any_leaf(edit self, lengths: Point) -> Sample {
   if lengths == [1; 5] and @below(2) == 0 {
     number = @any_number()
