@@ -8,6 +8,7 @@ import ./needs { Needs, needs_of, scope_of, scope_of_loop, setup_scope, with_loo
 import ./pass { Fold, Load, Pass, Step, access_of }
 import ./recipe { Reducer }
 import ./registers { Constant, Lane, Register, lane_count, lane_for }
+import ./reuse { reuse_registers }
 import ./shape { Shape, axis_count }
 import ./stack { PixelType, Stack, Strides, standard_strides }
 import ./tuning { Tuning }
@@ -72,7 +73,7 @@ fn merge(
 
   value = emitter.operand(nodes, nodes.size - 1, whole(target.shape))
   result = emitter.in_lane(value, result_lane(value))
-  Pass {
+  var pass = Pass {
     lengths: needs.lengths,
     loads: emitter.loads,
     code: emitter.scopes.flatten(),
@@ -82,6 +83,9 @@ fn merge(
     target: access_of(target.view, target.strides, needs.lengths.size),
     temporaries: needs.stored.keys(),
   }
+
+  reuse_registers(edit pass)
+  pass
 }
 
 // The pass that copies a temporary array to a target of the same pixel type, stretching it to fit.

@@ -23,6 +23,8 @@ pub fn Lab.new(seed: u32) -> Lab {
     min_run: 1 + lab.below(5),
     turned_height: 1 + lab.below(10),
     max_repeats: 1 + lab.below(6),
+    job_size: 1 + lab.below(10),
+    max_jobs: 1 + lab.below(40),
   }
 
   lab

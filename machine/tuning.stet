@@ -12,4 +12,7 @@ pub data Tuning {
   turned_height: Count = 32,
   // A reduction is stored once it would otherwise be worked out more than this many times.
   max_repeats: Count = 4,
+  // How many pixels make a job that's worth giving to another core, and how many jobs to aim for.
+  job_size: Count = 1 << 17,
+  max_jobs: Count = 32,
 }

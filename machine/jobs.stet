@@ -1,0 +1,85 @@
+// Divides a pass among the processor's cores. Each job gets a stretch of the target to itself.
+
+import ./pass { Access, Pass }
+import ./schedule { PerLoop, Schedule }
+import ./shape { axis_count }
+import ./tuning { Tuning }
+
+// A part of the outer loops: from these counters, up to but not including those.
+pub data Block { from: PerLoop, to: PerLoop }
+
+// Its blocks read and write the target only at the addresses start..end.
+pub data Job { blocks: List<Block>, start: Int, end: Int }
+
+// Returns jobs in the order of their addresses, none of which overlap.
+pub fn jobs_of(pass: Pass, loops: Schedule, tuning: Tuning) -> List<Job> {
+  singles = blocks_of(pass, loops, tuning).map(block => job_for(block, pass))
+  var jobs = List<Job>()
+  for job in singles.sorted_by(job => job.start) {
+    if edit jobs.last() is some(last) and job.start < last.end {
+      last.blocks.extend(job.blocks)
+      last.end = max(last.end, job.end)
+    } else {
+      jobs.push(job)
+    }
+  }
+
+  jobs
+}
+
+// Cuts along the target's outermost loops, so that blocks seldom interleave in it.
+fn blocks_of(pass: Pass, loops: Schedule, tuning: Tuning) -> List<Block> {
+  wanted = (work_of(pass) / F64(tuning.job_size)).to_int_clamped(1, tuning.max_jobs)
+  var blocks: List<Block> = [Block { from: [0; axis_count], to: loops.lengths }]
+  for i in [0, 1, 2, 3, 4].sorted_by(i => -pass.target.strides[i].abs()) {
+    length = loops.lengths[i]
+    if length == 1 or pass.fold?.along == i { continue }
+
+    // Cutting through a tile has several jobs fetch the same memory, which still beats idle cores.
+    unit = if blocks.size == 1 and length < tuning.min_run { 1 } else { loops.extents[i] }
+    piece = length.ceil_div(wanted.ceil_div(blocks.size)).round_up(unit)
+    blocks = blocks.flat_map(block => block.cut(i, piece))
+    if piece > 1 { break }
+  }
+
+  blocks
+}
+
+fn Block.cut(self, along: Int, piece: Int) -> List<Block> {
+  var pieces = List<Block>()
+  for from in 0..@to[along] by piece {
+    var part = self
+    (part.from[along], part.to[along]) = (from, min(from + piece, @to[along]))
+    pieces.push(part)
+  }
+
+  pieces
+}
+
+fn job_for(block: Block, pass: Pass) -> Job {
+  var job = Job { blocks: [block], start: Int.max_value(), end: 0 }
+  job.cover(pass.target, block, pass.lengths)
+  for load in pass.loads {
+    if load.source is :target { job.cover(load.access, block, pass.lengths) }
+  }
+
+  job
+}
+
+fn Job.cover(edit self, access: Access, block: Block, lengths: [Int]) {
+  var low = access.offset, high = access.offset
+  for i, stride in access.strides {
+    (from, to) = if i < axis_count { (block.from[i], block.to[i]) } else { (0, lengths[i]) }
+    low += min(stride * from, stride * (to - 1))
+    high += max(stride * from, stride * (to - 1))
+  }
+
+  (@start, @end) = (min(@start, low), max(@end, high + 1))
+}
+
+// Roughly how much work a pass is: its outer loops, times the longest reduction inside them.
+fn work_of(pass: Pass) -> F64 {
+  var count = F64(pass.lengths[axis_count..].max() else 1)
+  for length in pass.lengths[..axis_count] { count *= F64(length) }
+  count
+}

@@ -1,0 +1,27 @@
+import ./check { check }
+import ./lower { Target }
+import ./plan { plan_write }
+import ./recipe { Recipe }
+import ./schedule { schedule }
+import ./stack { Stack }
+
+// The stretches of a stack of 4 planes, each with 2 colors of 100 pixels, that jobs take in order
+// to write its first color.
+fn stretches(recipe: Recipe) -> List<(Int, Int)> {
+  names: List<Text> = ["raw"]
+  stacks = [Stack([(:depth, 4), (:color, 2), (:column, 100)], :uint8(List.filled(800, u8(0))))]
+  target = Target { ..Target.blank([1, 4, 1, 1, 100], :uint8), strides: stacks[0].strides }
+  tuning = Tuning { tile_size: 100, job_size: 100 }
+  pass = plan_write(check(recipe, names, stacks), stacks, 0, target, tuning).last
+  jobs_of(pass, schedule(pass, tuning), tuning).map(job => (job.start, job.end))
+}
+
+test "a job's stretch covers what it reads of the target as well as what it writes" {
+  expect stretches(Recipe.integer(1)) == [(0, 100), (200, 300), (400, 500), (600, 700)]
+  expect stretches(Recipe.input("raw").pick(:color, 1))
+    == [(0, 200), (200, 400), (400, 600), (600, 800)]
+}
+
+test "blocks that reach into each other's stretches are one job" {
+  expect stretches(Recipe.input("raw").pick(:color, 1).flip(:depth)) == [(0, 800)]
+}
