@@ -172,11 +172,17 @@ simd fn combine_int32(operator: Operator, a: [i32], b: [i32], edit out: [i32]) {
     :subtract => zip(a, b, edit out, (x, y) => x -% y)
     :multiply => zip(a, b, edit out, (x, y) => x *% y)
     :divide => panic("division is done in floats")
-    :floor_divide => zip(a, b, edit out, (x, y) => x.floor_div(y))
+    :floor_divide => zip(a, b, edit out, floor_quotient)
     :at_least => zip(a, b, edit out, (x, y) => max(x, y))
     :at_most => zip(a, b, edit out, (x, y) => min(x, y))
     :above => zip(a, b, edit out, (x, y) => if x > y { 1 } else { 0 })
   }
+}
+
+// Processors have no vector division of integers. This is exact: a quotient that isn't whole is at
+// least 1 / y from a whole number, and rounding it to 64 bits moves it by less than 2^-22 / y.
+inline fn floor_quotient(x: i32, y: i32) -> i32 {
+  i32((F64(x) / F64(y)).floor().to_int_clamped(i32.min_value(), i32.max_value()))
 }
 
 simd fn combine_int64(operator: Operator, a: [Int], b: [Int], edit out: [Int]) {

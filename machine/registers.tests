@@ -37,3 +37,11 @@ test "a long line of floats folds as it would in order" (picks: [u8; 75]) {
   expect fold_float32(:at_least, start, line).bits() == in_order(start, line, larger).bits()
   expect fold_float32(:at_most, start, line).bits() == in_order(start, line, smaller).bits()
 }
+
+test "dividing by way of floats is exact" (x: i32, y: i32) {
+  divisor = max(y, 1)
+  multiple = x / divisor * divisor
+  for near in [x, multiple, multiple.saturating_sub(1), i32.min_value(), i32.max_value()] {
+    expect floor_quotient(near, divisor) == near.floor_div(divisor)
+  }
+}

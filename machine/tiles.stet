@@ -103,12 +103,27 @@ simd fn gather<A: Plain, B: Plain>(items: [A], window: Window, edit tile: [B], w
   for y in 0..height {
     first = start + y * down
     edit line = tile.chunk(y, width)
+
+    // Only a constant step is vectorized. These are a mirror image, and two or three colors.
     match across {
       0 => line.fill(widen(items[first]))
       1 => map(items[first..], edit line, widen)
-      else => for x in 0..width { line[x] = widen(items[first + x * across]) }
+      -1 => map_at_step(items[first + 1 - width..first + 1], width - 1, -1, edit line, widen)
+      2 => map_at_step(items[first..first + 2 * width - 1], 0, 2, edit line, widen)
+      3 => map_at_step(items[first..first + 3 * width - 2], 0, 3, edit line, widen)
+      else => map_at_step(items, first, across, edit line, widen)
     }
   }
+}
+
+inline fn map_at_step<A: Plain, B: Plain>(
+  items: [A],
+  first: Int,
+  step: Int,
+  edit line: [B],
+  widen: fn(A) -> B,
+) {
+  for x in 0..line.size { line[x] = widen(items[first + x * step]) }
 }
 
 simd fn scatter<A: Plain, B: Plain>(

@@ -1,5 +1,5 @@
 test "a tile is loaded and stored at any steps" {
-  (across, down) = each((1, 10), (-1, -10), (2, 20), (10, 1), (-20, 2))
+  (across, down) = each((1, 10), (-1, -10), (2, 20), (3, 20), (10, 1), (-20, 2))
   window = Window { start: 100, across, down, width: 3, height: each(1, 4, 9) }
   var registers = Registers([1, 0, 0, 0], 27), stored = List.filled(300, u16(0))
   load(:uint16(List.filled_by(300, i => u16(i))), window, edit registers, 0)
