@@ -58,7 +58,8 @@ pub fn Machine.write(edit self, view: Recipe, recipe: Recipe) fails Refusal {
 // What running a recipe takes, beyond its result and a few tiles for each core.
 pub data Cost { passes: Int, temporary_bytes: i128 }
 
-// Checks a recipe, and says what `run` would take without running it.
+// Checks a recipe, and says what `run` would take without running it. That leaves out any passes
+// that find out whether the result fits its pixel type.
 pub fn Machine.cost(self, recipe: Recipe) -> Cost fails Refusal {
   nodes = check(recipe, @names, @stacks)
   root = nodes[nodes.size - 1]

@@ -1,6 +1,5 @@
 // Makes up stacks and recipes, each beside its plain version.
 
-import arrays
 import random
 import ./machine { Machine }
 import ./model { Array, Number, Point, changed, converted, points, swapped }
@@ -48,7 +47,9 @@ pub fn Lab.new_input(edit self, lengths: Point, pixel_type: PixelType) -> Sample
   expected = Array { lengths, numbers }
   if @below(2) == 0 { @rng.shuffle(edit order) }
 
-  in_memory = points(arrays.map(order, axis => lengths[axis])).map(place => {
+  var turned = [0; 5]
+  for i, axis in order { turned[i] = lengths[axis] }
+  in_memory = points(turned).map(place => {
     var point = [0; 5]
     for i, axis in order { point[axis] = place[i] }
     expected.at(point)

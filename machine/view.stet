@@ -1,6 +1,5 @@
 // Views, which say where in an array each step of some loops lands. They never touch a pixel.
 
-import arrays
 import ./recipe { Rearrangement, Span }
 import ./refusal { Reason }
 import ./shape { Axis, Length, Shape, axis_count, check_stretch, checked_length, with_length }
@@ -39,7 +38,9 @@ fn Track.through(self, outer: Track) -> Track {
 // If `inner` views an array, and `outer` views what that shows, returns the one view that does
 // both.
 pub fn compose(inner: View, outer: View) -> View {
-  arrays.map(inner, each => each.through(outer[each.counter]))
+  var both = inner
+  for edit each in both { each = each.through(outer[each.counter]) }
+  both
 }
 
 // Where an operand is read for a view of its result. An axis of length 1 stays at its only pixel.
