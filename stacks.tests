@@ -164,3 +164,32 @@ test "a refused write says why, and changes nothing" {
 
   expect machine.get("raw")?.pixels() == small_plane().get("raw")?.pixels()
 }
+
+test "64-bit integers are exact up to their ends, and refused beyond them" {
+  (least, most) = (Int.min_value(), Int.max_value())
+  machine = machine_with(Stack([(:column, 3)], :int64([least, 0, most - 1])))
+  one = Recipe.integer(1)
+  expect machine.run(raw().add(one), :int64).pixels() == :int64([least + 1, 1, most])
+  expect machine.run(raw().min_along(:column), :int64).pixels() == :int64([least])
+  expect machine.run(raw().convert(:uint8), :uint8).pixels() == :uint8([0, 0, 255])
+  expect machine.run(raw().subtract(one), :int64) fails Refusal {
+    operation: "subtract",
+    reason: :may_overflow,
+  }
+}
+
+test "a mismatch on any axis is refused by that axis's name" {
+  axis = each(Axis.all)
+  var machine = machine_with(Stack([(axis, 4)], :uint8([1, 2, 3, 4])))
+  half = raw().slice(axis, 0, 2)
+  expected = "the {axis.name} axis has length 2, which doesn't fit length 4"
+  expect refusal_of(() => { _ = machine.run(half.add(raw()), :int32) }) == "add: {expected}"
+  expect refusal_of(() => { _ = machine.run(half.broadcast(axis, 4), :int32) })
+    == "broadcast: {expected}"
+  expect refusal_of(() => machine.write(raw(), half)) == "write: {expected}"
+}
+
+fn refusal_of(call: fn() fails Refusal) -> Text {
+  call() catch refusal { return "{refusal}" }
+  "accepted"
+}
