@@ -19,3 +19,21 @@
 4. A recipe that's refused leaves my stacks as they were.
 5. Slicing, transposing, broadcasting and arithmetic make no large temporary arrays.
 6. My stacks are read in the order that they lie in memory, however a recipe turns them.
+
+## Other rules that a user would notice
+- Every axis has at least one pixel, so an empty stack or slice is refused.
+- A position counts from 0. One that's negative or past the end is refused, and never clipped.
+- A slice's step is 1 or more. `flip` reverses an axis.
+- `floor_divide` takes only integers, rounds down, and is refused unless the divisor is sure to be 1
+  or more. `at_least(Recipe.integer(1))` makes it so.
+- Whether a recipe might outgrow 64 bits, or divide by less than 1, is judged from the darkest and
+  brightest pixel of each whole input. So it can be refused though no one pixel would go wrong.
+- `divide` by zero gives an infinity, or NaN for 0 / 0. `convert` takes an infinity to the end of an
+  integer type, NaN to 0, and a half to its even neighbor.
+- Floats are summed in the order of their axis, in 64 bits, so no result depends on a stack's layout
+  or on the number of cores.
+- A write stretches the recipe to fit the view, and never the view. A broadcast view can't be written.
+- An array of more than 2^48 pixels is refused. A smaller result that memory can't hold ends the
+  program, as any allocation does.
+- Reading in order is done a tile at a time, by the layout of the largest input. A flipped axis is
+  read backward, and a projection reads the same tile of each plane before it moves on.
