@@ -1,0 +1,88 @@
+// Arithmetic on rectangles of pixels, as vector code.
+
+import cpu/simd512
+import ./bounds { Operator }
+import ./lane { Lane, reads_directly }
+import ./pixel { Pixel }
+import ./stack { Pixels }
+import ./window { Area, Window, fill_by, line }
+
+// Every `across` is 1, except that `b` may have 0, and so one number for each line.
+pub data Layout { a: Window, b: Window, to: Window, area: Area }
+
+// The operands have types that the lane reads directly. If `b` has one number for each line, it's
+// in the lane itself.
+pub fn combine<T: Lane>(operator: Operator, a: Pixels, b: Pixels, edit out: [T], layout: Layout) {
+  if reads_directly(T.pixel_type, :uint16) and a is :uint16(xs) {
+    combine_with(operator, xs, b, edit out, layout)
+  } else if reads_directly(T.pixel_type, :int32) and a is :int32(xs) {
+    combine_with(operator, xs, b, edit out, layout)
+  } else {
+    combine_with(operator, T.items(a), b, edit out, layout)
+  }
+}
+
+inline fn combine_with<A: Pixel, T: Lane>(
+  operator: Operator,
+  xs: [A],
+  b: Pixels,
+  edit out: [T],
+  layout: Layout,
+) {
+  if layout.b.across == 0 {
+    combine_with_numbers(operator, xs, T.items(b), edit out, layout)
+  } else if reads_directly(T.pixel_type, :uint16) and b is :uint16(ys) {
+    combine_lines(operator, xs, ys, edit out, layout)
+  } else if reads_directly(T.pixel_type, :int32) and b is :int32(ys) {
+    combine_lines(operator, xs, ys, edit out, layout)
+  } else {
+    combine_lines(operator, xs, T.items(b), edit out, layout)
+  }
+}
+
+simd fn combine_lines<A: Pixel, B: Pixel, T: Lane>(
+  operator: Operator,
+  xs: [A],
+  ys: [B],
+  edit out: [T],
+  layout: Layout,
+) {
+  simd512.enable()
+  width = layout.area.width
+  for y in 0..layout.area.height {
+    (left, right) = (line(xs, layout.a, y, width), line(ys, layout.b, y, width))
+    apply(
+      operator,
+      edit line(edit out, layout.to, y, width),
+      x => left[x].into<T>(),
+      x => right[x].into<T>(),
+    )
+  }
+}
+
+simd fn combine_with_numbers<A: Pixel, T: Lane>(
+  operator: Operator,
+  xs: [A],
+  numbers: [T],
+  edit out: [T],
+  layout: Layout,
+) {
+  simd512.enable()
+  width = layout.area.width
+  for y in 0..layout.area.height {
+    (left, right) = (line(xs, layout.a, y, width), numbers[layout.b.line_start(y)])
+    apply(operator, edit line(edit out, layout.to, y, width), x => left[x].into<T>(), _ => right)
+  }
+}
+
+inline fn apply<T: Lane>(operator: Operator, edit out: [T], a: fn(Size) -> T, b: fn(Size) -> T) {
+  match operator {
+    :add => fill_by(edit out, x => a(x).plus(b(x)))
+    :subtract => fill_by(edit out, x => a(x).minus(b(x)))
+    :multiply => fill_by(edit out, x => a(x).times(b(x)))
+    :divide | :floor_divide => fill_by(edit out, x => a(x).over(b(x)))
+    :at_least => fill_by(edit out, x => a(x).larger(b(x)))
+    :at_most => fill_by(edit out, x => a(x).smaller(b(x)))
+    :above => fill_by(edit out, x => if a(x) > b(x) { T.of_uint16(1) } else { T.of_uint16(0) })
+  }
+}

@@ -1,0 +1,120 @@
+// Conversions between the five types of pixel. Each gives the nearest value that its type can hold.
+
+import cpu/simd512
+import ./stack { Pixels }
+import ./window { Area, Window, fill_by, line }
+
+pub trait Pixel: Plain {
+  // The items of pixels that are known to have this type.
+  items(pixels: Pixels) -> [Self]
+  of_uint16(n: u16) -> Self
+  of_int32(n: i32) -> Self
+  of_int64(n: Int) -> Self
+
+  // A half goes to its even neighbor, and NaN becomes 0.
+  of_float32(x: F32) -> Self
+  into<T: Pixel>(self) -> T
+}
+
+pub u8 is Pixel {
+  fn items(pixels: Pixels) -> [u8] {
+    if pixels is :uint8(items) { items } else { wrong_type() }
+  }
+
+  inline fn into<T: Pixel>(self) -> T { T.of_uint16(self) }
+  inline fn of_uint16(n: u16) -> u8 { u8(min(n, 255)) }
+  inline fn of_int32(n: i32) -> u8 { u8(n.clamp(0, 255)) }
+  inline fn of_int64(n: Int) -> u8 { u8(n.clamp(0, 255)) }
+  inline fn of_float32(x: F32) -> u8 { u8.wrap(nearest_up_to(x, 255.0)) }
+}
+
+pub u16 is Pixel {
+  fn items(pixels: Pixels) -> [u16] {
+    if pixels is :uint16(items) { items } else { wrong_type() }
+  }
+
+  inline fn into<T: Pixel>(self) -> T { T.of_uint16(self) }
+  inline fn of_uint16(n: u16) -> u16 { n }
+  inline fn of_int32(n: i32) -> u16 { u16(n.clamp(0, 65_535)) }
+  inline fn of_int64(n: Int) -> u16 { u16(n.clamp(0, 65_535)) }
+  inline fn of_float32(x: F32) -> u16 { u16.wrap(nearest_up_to(x, 65_535.0)) }
+}
+
+pub i32 is Pixel {
+  fn items(pixels: Pixels) -> [i32] {
+    if pixels is :int32(items) { items } else { wrong_type() }
+  }
+
+  inline fn into<T: Pixel>(self) -> T { T.of_int32(self) }
+  inline fn of_uint16(n: u16) -> i32 { i32(n) }
+  inline fn of_int32(n: i32) -> i32 { n }
+  inline fn of_int64(n: Int) -> i32 { i32(n.clamp(i32.min_value(), i32.max_value())) }
+
+  inline fn of_float32(x: F32) -> i32 {
+    number = if x.is_nan() { 0.0 } else { x.round_half_even() }
+    i32(number.to_int_clamped(i32.min_value(), i32.max_value()))
+  }
+}
+
+pub Int is Pixel {
+  fn items(pixels: Pixels) -> [Int] {
+    if pixels is :int64(items) { items } else { wrong_type() }
+  }
+
+  inline fn into<T: Pixel>(self) -> T { T.of_int64(self) }
+  inline fn of_uint16(n: u16) -> Int { Int(n) }
+  inline fn of_int32(n: i32) -> Int { Int(n) }
+  inline fn of_int64(n: Int) -> Int { n }
+
+  inline fn of_float32(x: F32) -> Int {
+    if x.is_nan() { 0 } else { x.round_half_even().to_int_clamped() }
+  }
+}
+
+pub F32 is Pixel {
+  fn items(pixels: Pixels) -> [F32] {
+    if pixels is :float32(items) { items } else { wrong_type() }
+  }
+
+  inline fn into<T: Pixel>(self) -> T { T.of_float32(self) }
+  inline fn of_uint16(n: u16) -> F32 { F32(i32(n)) }
+  inline fn of_int32(n: i32) -> F32 { F32(n) }
+  inline fn of_int64(n: Int) -> F32 { F32(n) }
+  inline fn of_float32(x: F32) -> F32 { x }
+}
+
+fn wrong_type() -> never { panic("no instruction takes pixels of this type") }
+
+// Returns the nearest whole number from 0 to the limit, in the low 16 bits. From 2^23 on, floats
+// are 1 apart, so adding that rounds a number and leaves it in the last bits.
+inline fn nearest_up_to(x: F32, limit: F32) -> u32 {
+  positive = if x > 0.0 { x } else { 0.0 }
+  ((if positive < limit { positive } else { limit }) + 8_388_608.0).bits()
+}
+
+// Both windows have an `across` of 1.
+pub simd fn convert<T: Pixel>(pixels: Pixels, from: Window, edit out: [T], to: Window, area: Area) {
+  simd512.enable()
+  match pixels {
+    :uint8(items) => map(items, from, edit out, to, area, n => T.of_uint16(n))
+    :uint16(items) => map(items, from, edit out, to, area, n => T.of_uint16(n))
+    :int32(items) => map(items, from, edit out, to, area, n => T.of_int32(n))
+    :int64(items) => map(items, from, edit out, to, area, n => T.of_int64(n))
+    :float32(items) => map(items, from, edit out, to, area, x => T.of_float32(x))
+  }
+}
+
+pub inline fn map<A: Plain, T: Plain>(
+  items: [A],
+  from: Window,
+  edit out: [T],
+  to: Window,
+  area: Area,
+  f: fn(A) -> T,
+) {
+  width = area.width
+  for y in 0..area.height {
+    source = line(items, from, y, width)
+    fill_by(edit line(edit out, to, y, width), x => f(source[x]))
+  }
+}
