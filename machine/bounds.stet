@@ -32,6 +32,8 @@ pub fn measured_bounds(pixels: Pixels) -> Bounds? {
   }
 }
 
+pub fn Bounds.includes(self, other: Bounds) -> Bool { @low <= other.low and other.high <= @high }
+
 // The bounds of values that have been clamped to some limits.
 pub fn Bounds.clamped(self, limits: Bounds) -> Bounds {
   claim limits.low <= result.low and result.high <= limits.high

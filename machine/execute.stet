@@ -1,154 +1,211 @@
 // Runs a pass, a tile at a time, on all cores.
 
 import parallel
-import ./jobs { Block, Job, jobs_of }
-import ./pass { Access, Fold, Pass, Step }
-import ./registers { Registers }
-import ./schedule { Schedule, schedule }
+import ./arithmetic { Layout, combine }
+import ./jobs { Block, Job }
+import ./lane { Lane }
+import ./moves { move }
+import ./nest { PerLoop, Source }
+import ./pass {
+  Action, Constant, Extent, Operand, Pass, Register, Step, Task, first_load_stream, target_stream,
+}
+import ./pixel { Pixel, convert }
+import ./schedule { PerSide }
 import ./stack { Pixels, Stack }
-import ./tiles { Pixel, Window, load }
-import ./tuning { Tuning }
+import ./totals { Reduction, reduce, round_sums }
+import ./window { Area, Window }
 
 // The arrays that a pass can read, apart from its target.
-pub data Memory { stacks: [Stack], temporaries: read Map<Size, Stack> }
+pub data Memory { stacks: [Stack], temporaries: [Pixels] }
 
 // One job's state.
 type Worker {
   pass: read Pass,
-  loops: Schedule,
   memory: Memory,
   // The address in the target at which the job's stretch begins.
   base: Int,
-  registers: Registers,
-  // The tile that's being worked on. The counters are those of its first pixel.
+  registers: List<Pixels>,
+  // The lengths of this tile's sides, and each stream's address at its first pixel.
+  tile: PerSide = [0, 0, 0],
+  addresses: List<Int>,
+  // How far each reduction's loop has come.
   counters: List<Int>,
-  width: Size,
-  height: Size,
 }
 
-pub fn execute(pass: Pass, memory: Memory, edit target: Pixels, tuning: Tuning) {
-  loops = schedule(pass, tuning)
-  jobs = jobs_of(pass, loops, tuning)
+pub fn execute(pass: Pass, memory: Memory, edit target: Pixels) {
   match edit target {
-    :uint8(items) => run_jobs(jobs, pass, loops, memory, edit items)
-    :uint16(items) => run_jobs(jobs, pass, loops, memory, edit items)
-    :int32(items) => run_jobs(jobs, pass, loops, memory, edit items)
-    :int64(items) => run_jobs(jobs, pass, loops, memory, edit items)
-    :float32(items) => run_jobs(jobs, pass, loops, memory, edit items)
+    :uint8(items) => run_jobs(pass, memory, edit items)
+    :uint16(items) => run_jobs(pass, memory, edit items)
+    :int32(items) => run_jobs(pass, memory, edit items)
+    :int64(items) => run_jobs(pass, memory, edit items)
+    :float32(items) => run_jobs(pass, memory, edit items)
   }
 }
 
-fn run_jobs<T: Pixel>(jobs: [Job], pass: Pass, loops: Schedule, memory: Memory, edit target: [T]) {
+fn run_jobs<T: Lane>(pass: Pass, memory: Memory, edit target: [T]) {
+  jobs = pass.jobs
   bounds = jobs.map(job => job.start) + [jobs[jobs.size - 1].end]
   parallel.parts(
     edit target,
     bounds,
-    (k, edit stretch) => run_job(jobs[k], pass, loops, memory, edit stretch),
+    (k, edit stretch) => run_job(jobs[k], pass, memory, edit stretch),
   )
 }
 
-fn run_job<T: Pixel>(job: Job, pass: Pass, loops: Schedule, memory: Memory, edit stretch: [T]) {
-  (width, height) = (loops.extents[loops.across], loops.extents[loops.down])
+fn run_job<T: Lane>(job: Job, pass: Pass, memory: Memory, edit stretch: [T]) {
   var worker = Worker {
     pass,
-    loops,
     memory,
     base: job.start,
-    registers: Registers(pass.register_counts, width * height),
-    counters: List.filled(pass.lengths.size, 0),
-    width,
-    height,
+    registers: pass.code.registers.map(register => new_register(register)),
+    addresses: List.filled(first_load_stream + pass.nest.loads.size, 0),
+    counters: List.filled(pass.nest.lengths.size, 0),
   }
 
-  worker.run_code(pass.code[..pass.entry], stretch)
   for block in job.blocks { worker.run_block(block, edit stretch) }
 }
 
-fn Worker.run_block<T: Pixel>(edit self, block: Block, edit stretch: [T]) {
-  Schedule { across, down, extents, .. } = @loops
-  code = @pass.code[@pass.entry..]
-  @counters[..block.from.size].copy_from(block.from)
-  loop {
-    @width = min(extents[across], block.to[across] - @counters[across])
-    @height = min(extents[down], block.to[down] - @counters[down])
-    @run_code(code, stretch)
-    window = @window(@pass.target, @base)
-    if @pass.fold is some(fold) {
-      if @fold(fold) {
-        totals = Window { ..window, across: window.down, width: window.height, height: 1 }
-        T.store(edit stretch, totals, @registers, fold.stored.number)
-      }
-    } else {
-      T.store(edit stretch, window, @registers, @pass.result.number)
-    }
-
-    if not @advance(block) { return }
+fn new_register(register: Register) -> Pixels {
+  constant = register.constant else :integer(0)
+  match register.lane {
+    :uint8 => :uint8(filled(register.size, constant))
+    :uint16 => :uint16(filled(register.size, constant))
+    :int32 => :int32(filled(register.size, constant))
+    :int64 => :int64(filled(register.size, constant))
+    :float32 => :float32(filled(register.size, constant))
   }
 }
 
-fn Worker.run_code<T: Pixel>(edit self, code: [Step], stretch: [T]) {
-  size = @width * @height
+fn filled<T: Pixel>(size: Size, constant: Constant) -> List<T> {
+  List.filled(size, match constant {
+    :integer(n) => T.of_int64(n)
+    :float(x) => T.of_float32(x)
+  })
+}
+
+fn Worker.run_block<T: Lane>(edit self, block: Block, edit stretch: [T]) {
+  Pass { code, loops, .. } = @pass
+  across = loops.sides[0]
+  var corner = block.from
+  loop {
+    @go_to(corner, block)
+    if corner[across] == 0 { @run_code(code.opening, edit stretch) }
+    @run_code(code.body, edit stretch)
+    if corner[across] + @tile[0] == block.to[across] { @run_code(code.closing, edit stretch) }
+    corner = loops.next_tile(corner, block.from, block.to) else return
+  }
+}
+
+fn Worker.go_to(edit self, corner: PerLoop, block: Block) {
+  Pass { nest, loops, .. } = @pass
+  for side, i in loops.sides { @tile[side] = min(loops.extents[i], block.to[i] - corner[i]) }
+  @addresses[target_stream] = nest.target.address(corner) - @base
+  for i, load in nest.loads {
+    base = if load.source is :target { @base } else { 0 }
+    @addresses[first_load_stream + i] = load.access.address(corner) - base
+  }
+}
+
+fn Worker.run_code<T: Lane>(edit self, code: [Step], edit stretch: [T]) {
   var next = 0
   while code.get(next) is some(step) {
     next += 1
     match step {
-      :load(to, position) => @load(position, to.number, stretch)
-      :fill(to, constant) => @registers.fill(to, constant, size)
-      :combine(to, operator, a, b) => @registers.combine(operator, to, a.number, b.number, size)
-      :cast(to, from) => @registers.cast(to, from, size)
-      :repeat(counter, body_size) => {
-        @counters[counter] += 1
-        if @counters[counter] < @pass.lengths[counter] {
-          next -= body_size + 1
-        } else {
-          @counters[counter] = 0
-        }
-      }
+      :task(task) => @run_task(task, edit stretch)
+      :repeat(counter, body_size) => if @repeats(counter) { next -= body_size + 1 }
     }
   }
 }
 
-fn Worker.load<T: Pixel>(edit self, position: Size, to: Size, stretch: [T]) {
-  source = @pass.loads[position].source
-  window = @window(@pass.loads[position].access, if source is :target { @base } else { 0 })
+// Takes a step of a reduction's loop. At its end, it goes back to the start and returns false.
+fn Worker.repeats(edit self, counter: Size) -> Bool {
+  nest = @pass.nest
+  is_done = @counters[counter] + 1 == nest.lengths[counter]
+  steps = if is_done { -@counters[counter] } else { 1 }
+  @counters[counter] += steps
+  for i, load in nest.loads {
+    @addresses[first_load_stream + i] += steps * load.access.strides[counter]
+  }
+
+  not is_done
+}
+
+fn Worker.run_task<T: Lane>(edit self, task: Task, edit stretch: [T]) {
+  area = Area { width: @length(task.extents[0]), height: @length(task.extents[1]) }
+  for layer in 0..@length(task.extents[2]) {
+    layout = Layout {
+      a: @window(task.a, layer),
+      b: @window(task.b, layer),
+      to: @window(task.to, layer),
+      area,
+    }
+
+    @perform(task, flattened(layout), edit stretch)
+  }
+}
+
+inline fn Worker.length(self, extent: Extent) -> Size {
+  if extent.side is some(side) { @tile[side] } else { 1 }
+}
+
+inline fn Worker.window(self, operand: Operand, layer: Int) -> Window {
+  strides = operand.strides
+  start = @addresses[operand.stream] + operand.offset + layer * strides[2]
+  Window { start, across: strides[0], down: strides[1] }
+}
+
+// Lines that lie end to end in every operand are one long line.
+inline fn flattened(layout: Layout) -> Layout {
+  Layout { a, b, to, area } = layout
+  if area.height == 1 or [a, b, to].any(window => window.down != window.across * area.width) {
+    return layout
+  }
+
+  Layout { ..layout, area: Area { width: area.width * area.height, height: 1 } }
+}
+
+inline fn Worker.perform<T: Lane>(edit self, task: Task, layout: Layout, edit stretch: [T]) {
+  :register(number) = task.to.source else return @compute(task, layout, edit stretch)
+
+  // The register is taken out, so that the others can be read while it's written.
+  var out = replace(edit @registers[number], :uint8([]))
+  if task.action is :reduce(reducer, grouping) {
+    reduction = Reduction { reducer, grouping, from: layout.a, to: layout.to, area: layout.area }
+    reduce(@pixels(task.a.source), edit out, reduction)
+  } else if task.a.source is :target {
+    T.edit_items(
+      edit out,
+      (edit items) => move(stretch, layout.a, edit items, layout.to, layout.area),
+    )
+  } else {
+    match edit out {
+      :uint8(items) => @compute(task, layout, edit items)
+      :uint16(items) => @compute(task, layout, edit items)
+      :int32(items) => @compute(task, layout, edit items)
+      :int64(items) => @compute(task, layout, edit items)
+      :float32(items) => @compute(task, layout, edit items)
+    }
+  }
+
+  @registers[number] = out
+}
+
+fn Worker.compute<T: Lane>(self, task: Task, layout: Layout, edit out: [T]) {
+  a = @pixels(task.a.source)
+  match task.action {
+    :move => move(T.items(a), layout.a, edit out, layout.to, layout.area)
+    :convert => convert(a, layout.a, edit out, layout.to, layout.area)
+    :round_sums => round_sums(Int.items(a), layout.a, edit out, layout.to, layout.area)
+    :combine(operator) => combine(operator, a, @pixels(task.b.source), edit out, layout)
+    :reduce(_, _) => panic("totals are kept in a register")
+  }
+}
+
+inline fn Worker.pixels(self, source: Source) -> read Pixels {
   match source {
-    :stack(stack) => load(@memory.stacks[stack].storage, window, edit @registers, to)
-    :temporary(node) => {
-      array = @memory.temporaries.get(node) else panic("an earlier pass stored it")
-      load(array.storage, window, edit @registers, to)
-    }
-    :target => T.load(stretch, window, edit @registers, to)
+    :register(number) => @registers[number]
+    :stack(position) => @memory.stacks[position].storage
+    :temporary(number) => @memory.temporaries[number]
+    :target => panic("the target is copied to a register before it's read")
   }
-}
-
-// Returns true once the tile's lines have been folded to their ends. The loop that's folded is the
-// innermost, so the tiles of those lines come one after another.
-fn Worker.fold(edit self, fold: Fold) -> Bool {
-  done = @counters[fold.along]
-  if done == 0 { @registers.fill(fold.totals, fold.start, @height) }
-  @registers.fold(fold.operator, fold.totals, @pass.result.number, @width, @height)
-  if done + @width < @loops.lengths[fold.along] { return false }
-  if fold.stored != fold.totals { @registers.cast(fold.stored, fold.totals, @height) }
-  true
-}
-
-fn Worker.window(self, access: Access, base: Int) -> Window {
-  Window {
-    start: access.address(@counters) - base,
-    across: access.strides[@loops.across],
-    down: access.strides[@loops.down],
-    width: @width,
-    height: @height,
-  }
-}
-
-// Moves to the block's next tile. Returns false if there isn't one.
-fn Worker.advance(edit self, block: Block) -> Bool {
-  for i in reverse @loops.order {
-    @counters[i] += @loops.extents[i]
-    if @counters[i] < block.to[i] { return true }
-    @counters[i] = block.from[i]
-  }
-
-  false
 }

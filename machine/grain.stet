@@ -2,7 +2,6 @@
 // tells whether a reduction goes with the order of memory or across it.
 
 import ./check { Node }
-import ./pass { access_of }
 import ./shape { Axis, Shape, axis_count }
 import ./stack { Stack, Strides }
 import ./tuning { Tuning }
@@ -38,7 +37,7 @@ internal fn goes_with_grain(operand: Node, axis: Axis, tuning: Tuning) -> Bool {
 
 fn seen_through(view: View, strides: Strides) -> Strides {
   var seen = [0; axis_count]
-  seen.copy_from(access_of(view, strides, axis_count).strides)
+  for i, track in view { seen[track.counter] += track.step * strides[i] }
   seen
 }
 

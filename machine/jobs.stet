@@ -1,7 +1,7 @@
 // Divides a pass among the processor's cores. Each job gets a stretch of the target to itself.
 
-import ./pass { Access, Pass }
-import ./schedule { PerLoop, Schedule }
+import ./nest { Access, Nest, PerLoop }
+import ./schedule { Schedule }
 import ./shape { axis_count }
 import ./tuning { Tuning }
 
@@ -12,8 +12,8 @@ pub data Block { from: PerLoop, to: PerLoop }
 pub data Job { blocks: List<Block>, start: Int, end: Int }
 
 // Returns jobs in the order of their addresses, none of which overlap.
-pub fn jobs_of(pass: Pass, loops: Schedule, tuning: Tuning) -> List<Job> {
-  singles = blocks_of(pass, loops, tuning).map(block => job_for(block, pass))
+pub fn jobs_of(nest: Nest, loops: Schedule, tuning: Tuning) -> List<Job> {
+  singles = blocks_of(nest, loops, tuning).map(block => job_for(block, nest))
   var jobs = List<Job>()
   for job in singles.sorted_by(job => job.start) {
     if edit jobs.last() is some(last) and job.start < last.end {
@@ -28,12 +28,12 @@ pub fn jobs_of(pass: Pass, loops: Schedule, tuning: Tuning) -> List<Job> {
 }
 
 // Cuts along the target's outermost loops, so that blocks seldom interleave in it.
-fn blocks_of(pass: Pass, loops: Schedule, tuning: Tuning) -> List<Block> {
-  wanted = (work_of(pass) / F64(tuning.job_size)).to_int_clamped(1, tuning.max_jobs)
+fn blocks_of(nest: Nest, loops: Schedule, tuning: Tuning) -> List<Block> {
+  wanted = (work_of(nest) / F64(tuning.job_size)).to_int_clamped(1, tuning.max_jobs)
   var blocks: List<Block> = [Block { from: [0; axis_count], to: loops.lengths }]
-  for i in [0, 1, 2, 3, 4].sorted_by(i => -pass.target.strides[i].abs()) {
+  for i in [0, 1, 2, 3, 4].sorted_by(i => -nest.target.strides[i].abs()) {
     length = loops.lengths[i]
-    if length == 1 or pass.fold?.along == i { continue }
+    if length == 1 or nest.fold == i { continue }
 
     // Cutting through a tile has several jobs fetch the same memory, which still beats idle cores.
     unit = if blocks.size == 1 and length < tuning.min_run { 1 } else { loops.extents[i] }
@@ -56,11 +56,11 @@ fn Block.cut(self, along: Int, piece: Int) -> List<Block> {
   pieces
 }
 
-fn job_for(block: Block, pass: Pass) -> Job {
+fn job_for(block: Block, nest: Nest) -> Job {
   var job = Job { blocks: [block], start: Int.max_value(), end: 0 }
-  job.cover(pass.target, block, pass.lengths)
-  for load in pass.loads {
-    if load.source is :target { job.cover(load.access, block, pass.lengths) }
+  job.cover(nest.target, block, nest.lengths)
+  for load in nest.loads {
+    if load.source is :target { job.cover(load.access, block, nest.lengths) }
   }
 
   job
@@ -78,8 +78,8 @@ fn Job.cover(edit self, access: Access, block: Block, lengths: [Int]) {
 }
 
 // Roughly how much work a pass is: its outer loops, times the longest reduction inside them.
-fn work_of(pass: Pass) -> F64 {
-  var count = F64(pass.lengths[axis_count..].max() else 1)
-  for length in pass.lengths[..axis_count] { count *= F64(length) }
+fn work_of(nest: Nest) -> F64 {
+  var count = F64(nest.lengths[axis_count..].max() else 1)
+  for length in nest.lengths[..axis_count] { count *= F64(length) }
   count
 }

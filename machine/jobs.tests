@@ -1,8 +1,6 @@
 import ./check { check }
-import ./lower { Target }
-import ./plan { plan_write }
+import ./plan { Target, plan_write }
 import ./recipe { Recipe }
-import ./schedule { schedule }
 import ./stack { Stack }
 
 // The stretches of a stack of 4 planes, each with 2 colors of 100 pixels, that jobs take in order
@@ -11,9 +9,9 @@ fn stretches(recipe: Recipe) -> List<(Int, Int)> {
   names: List<Text> = ["raw"]
   stacks = [Stack([(:depth, 4), (:color, 2), (:column, 100)], :uint8(List.filled(800, u8(0))))]
   target = Target { ..Target.blank([1, 4, 1, 1, 100], :uint8), strides: stacks[0].strides }
-  tuning = Tuning { tile_size: 100, job_size: 100 }
+  tuning = Tuning { tile_size: 100, min_width: 1, job_size: 100 }
   pass = plan_write(check(recipe, names, stacks), stacks, 0, target, tuning).last
-  jobs_of(pass, schedule(pass, tuning), tuning).map(job => (job.start, job.end))
+  pass.jobs.map(job => (job.start, job.end))
 }
 
 test "a job's stretch covers what it reads of the target as well as what it writes" {

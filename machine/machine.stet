@@ -2,8 +2,7 @@
 
 import ./bounds { bounds_of_type }
 import ./check { Node, check }
-import ./lower { Target, temporary_type }
-import ./plan { Plan, plan, plan_write }
+import ./plan { Plan, Target, plan, plan_write, temporary_type }
 import ./recipe { Recipe, Reducer }
 import ./refusal { Reason, Refusal }
 import ./shape { Axis, Shape, check_stretch }
@@ -52,7 +51,7 @@ pub fn Machine.write(edit self, view: Recipe, recipe: Recipe) fails Refusal {
   nodes = check(recipe, @names, @stacks)
   (written, target) = @target_of(view, nodes[nodes.size - 1])
   @check_fit("write", recipe, nodes[nodes.size - 1], target.pixel_type)
-  plan_write(nodes, @stacks, written, target, @tuning).write(edit @stacks, written, @tuning)
+  plan_write(nodes, @stacks, written, target, @tuning).write(edit @stacks, written)
 }
 
 // What running a recipe takes, beyond its result and a few tiles for each core.
@@ -131,6 +130,6 @@ fn Machine.evaluate(self, nodes: [Node], pixel_type: PixelType) -> Stack {
   shape = nodes[nodes.size - 1].shape
   var result = Stack.blank(shape, pixel_type)
   steps = plan(nodes, @stacks, Target.blank(shape, pixel_type), @tuning)
-  steps.run(@stacks, edit result.storage, @tuning)
+  steps.run(@stacks, edit result.storage)
   result
 }

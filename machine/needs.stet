@@ -10,26 +10,43 @@ import ./shape { Axis, Shape, axis_count }
 import ./tuning { Tuning }
 import ./view { Track, View, compose, stretched, whole }
 
+// An instruction that's worked out, or else loaded, in one view.
+pub data Need {
+  position: Size,
+  view: View,
+  is_loaded: Bool,
+  // The numbers of its requests for its operands.
+  operands: [Size; 2] = [0, 0],
+  // The counter of a reduction's loop.
+  counter: Size = 0,
+}
+
 pub data Needs {
-  // The views that are needed of each instruction.
-  views: List<Set<View>>,
+  // Each comes before those that it reads.
+  items: List<Need> = [],
+  // The need that answers each request. The first request is for the result.
+  answers: List<Size> = [],
   // How far each counter goes. The five of the outer loops come first.
   lengths: List<Int>,
-  // The counter of each reduction's loop, in each of its views.
-  loops: Map<(Size, View), Size> = Map(),
-  // The reductions that have no loop, and are read from temporary arrays.
-  stored: Set<Size> = Set(),
 }
 
-// A scope is a stretch of code that runs once for the pass, once for each tile, or once for each
-// step of a reduction. It has a higher number than those around it.
-pub const setup_scope = 0
+data Request { number: Size, view: View }
 
-const tile_scope = 1
-
-pub fn scope_of_loop(counter: Size) -> Size {
-  if counter < axis_count { tile_scope } else { tile_scope + 1 + counter - axis_count }
+type Sweep {
+  nodes: [Node],
+  tuning: Tuning,
+  needs: Needs,
+  // The requests for each instruction.
+  waiting: List<List<Request>>,
+  // How many pixels each scope computes in all. These are estimates, which can outgrow an Int.
+  work: List<F64>,
 }
+
+// A scope is a stretch of code that runs once for each tile, or once for each step of a reduction.
+// It has a higher number than those around it.
+pub const tile_scope = 0
+
+pub fn scope_of_loop(counter: Size) -> Size { max(counter + 1 - axis_count, tile_scope) }
 
 // The scope of the innermost loop that moves a view.
 pub fn scope_of(view: View) -> Size {
@@ -38,51 +55,94 @@ pub fn scope_of(view: View) -> Size {
   scope
 }
 
-pub fn with_loop(view: View, axis: Axis, counter: Size) -> View {
+// The result is the last node, stretched to the given shape. If `is_stored`, the pass is the one
+// that stores that node, so it works it out in any case.
+pub fn needs_of(nodes: [Node], shape: Shape, is_stored: Bool, tuning: Tuning) -> Needs {
+  var sweep = Sweep {
+    nodes,
+    tuning,
+    needs: Needs { lengths: shape.map(n => Int(n)) },
+    waiting: List.filled(nodes.size, []),
+    work: [pixels_in(shape)],
+  }
+
+  _ = sweep.request(nodes.size - 1, whole(shape))
+  for position in reverse 0..nodes.size {
+    sweep.answer(position, is_stored and position == nodes.size - 1)
+  }
+
+  take sweep.needs
+}
+
+// A view of a view is a view of the original, so no need is ever for a rearrangement.
+fn Sweep.request(edit self, position: Size, view: View) -> Size {
+  var of = position, seen = stretched(@nodes[position].shape, view)
+  while @nodes[of].work is :view(original, inner) { (of, seen) = (original, compose(inner, seen)) }
+
+  number = @needs.answers.size
+  @needs.answers.push(0)
+  @waiting[of].push(Request { number, view: seen })
+  number
+}
+
+fn Sweep.answer(edit self, position: Size, is_result: Bool) {
+  requests = @waiting[position].take()
+  if requests.is_empty() { return }
+
+  first = @needs.items.size
+  var places = Map<View, Size>()
+  for request in requests {
+    place = if requests.size == 1 {
+      first
+    } else {
+      places.get_or_insert(request.view, @needs.items.size)
+    }
+
+    if place == @needs.items.size {
+      @needs.items.push(Need { position, view: request.view, is_loaded: false })
+    }
+
+    @needs.answers[request.number] = place
+  }
+
+  is_loaded = not is_result and @is_in_memory(@nodes[position], @needs.items[first..])
+  for place in first..@needs.items.size {
+    need = @needs.items[place]
+    @needs.items[place] = if is_loaded { Need { ..need, is_loaded } } else { @with_operands(need) }
+  }
+}
+
+fn Sweep.is_in_memory(self, node: Node, needed: [Need]) -> Bool {
+  :reduce(_, of, axis) = node.work else return node.work is :input(_)
+  cost = needed.sum(need => @work[scope_of(need.view)])
+  cost > F64(@tuning.max_repeats) * pixels_in(node.shape)
+    or goes_with_grain(@nodes[of], axis, @tuning)
+}
+
+fn Sweep.with_operands(edit self, need: Need) -> Need {
+  view = need.view
+  work = @nodes[need.position].work
+  match work {
+    :input(_) | :integer(_) | :float(_) | :view(_, _) => need
+    :combine(_, a, b) => Need { ..need, operands: [@request(a, view), @request(b, view)] }
+    :convert(of, _) => Need { ..need, operands: [@request(of, view); 2] }
+    :reduce(_, of, axis) => {
+      counter = @new_loop(scope_of(view), @nodes[of].shape[Int(axis)])
+      Need { ..need, operands: [@request(of, with_loop(view, axis, counter)); 2], counter }
+    }
+  }
+}
+
+fn Sweep.new_loop(edit self, scope: Size, length: Int) -> Size {
+  @work.push(@work[scope] * F64(length))
+  @needs.lengths.push(length)
+  @needs.lengths.size - 1
+}
+
+fn with_loop(view: View, axis: Axis, counter: Size) -> View {
   var inside = view
   inside[Int(axis)] = Track { start: 0, step: 1, counter }
   inside
-}
-
-// The result is the last node, stretched to the given shape.
-pub fn needs_of(nodes: [Node], shape: Shape, tuning: Tuning) -> Needs {
-  var needs = Needs { views: List.filled(nodes.size, Set()), lengths: shape.map(n => Int(n)) }
-  needs.add(nodes, nodes.size - 1, whole(shape))
-
-  // How many pixels each scope computes in all. These are estimates, which can outgrow an Int.
-  var work = [0.0, pixels_in(shape)].list()
-  for position, node in reverse nodes {
-    if node.work is :reduce(_, of, axis) and not needs.views[position].is_empty() {
-      cost = needs.views[position].keys().sum(view => work[scope_of(view)])
-      is_repeated = cost > F64(tuning.max_repeats) * pixels_in(node.shape)
-      if is_repeated or goes_with_grain(nodes[of], axis, tuning) {
-        needs.stored.add(position)
-        continue
-      }
-    }
-
-    for view in needs.views[position].keys() {
-      match node.work {
-        :input(_) | :integer(_) | :float(_) => {}
-        :view(of, inner) => needs.add(nodes, of, compose(inner, view))
-        :combine(_, a, b) => for of in [a, b] { needs.add(nodes, of, view) }
-        :convert(of, _) => needs.add(nodes, of, view)
-        :reduce(_, of, axis) => {
-          counter = needs.lengths.size
-          needs.lengths.push(nodes[of].shape[Int(axis)])
-          work.push(work[scope_of(view)] * F64(needs.lengths[counter]))
-          needs.loops[(position, view)] = counter
-          needs.add(nodes, of, with_loop(view, axis, counter))
-        }
-      }
-    }
-  }
-
-  needs
-}
-
-fn Needs.add(edit self, nodes: [Node], position: Size, view: View) {
-  @views[position].add(stretched(nodes[position].shape, view))
 }
 
 fn pixels_in(shape: Shape) -> F64 {

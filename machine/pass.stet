@@ -1,68 +1,45 @@
 // A pass is one nest of loops, with the code that it runs on each tile.
 
 import ./bounds { Operator }
-import ./registers { Constant, Lane, Register, lane_count }
-import ./stack { Strides }
-import ./view { View }
+import ./jobs { Job }
+import ./nest { Nest, Source }
+import ./recipe { Reducer }
+import ./schedule { PerSide, Schedule, side_count }
+import ./stack { PixelType }
+import ./totals { Grouping }
 
-// A view of memory: an offset, and a step for each of a pass's counters.
-pub data Access { offset: Int, strides: List<Int> }
+pub type Constant = integer(Int) | float(F32)
 
-// A temporary array is known by the position of the instruction whose result it holds.
-pub type Source = stack(Size) | temporary(Size) | target
+// An array that's small enough to stay in the processor's cache. Each job has its own.
+pub data Register { lane: PixelType, size: Size, constant: Constant? = none }
 
-pub data Load { source: Source, view: View, access: Access }
+// A stream is an address that moves with the loops. Each load has one, and these two come first.
+pub const still_stream = 0
+pub const target_stream = 1
+pub const first_load_stream = 2
 
-// The first register is the one that's written.
+// A tile of pixels, whose first is at an offset from a stream's address.
+pub data Operand { source: Source, stream: Size = still_stream, offset: Int = 0, strides: PerSide }
+
+// How far a task goes in one direction: as far as a side of the tile, or else one pixel.
+pub data Extent { side: Int? }
+
+// Only a move takes any strides. For the others, pixels lie side by side along the first extent.
+pub type Action = move | convert | round_sums | combine(Operator) | reduce(Reducer, Grouping)
+
+// An action that has one operand has it as both `a` and `b`.
+pub data Task { action: Action, to: Operand, a: Operand, b: Operand, extents: [Extent; side_count] }
+
 pub type Step =
-  | load(Register, Size)  // The position of a Load.
-  | fill(Register, Constant)
-  | combine(Register, Operator, Register, Register)
-  | cast(Register, Register)
+  | task(Task)
   | repeat(Size, Size)  // Advances a counter, and goes back so many steps unless it's at its end.
 
-// Reduces the result along one of the outer loops, along which the target stands still. Each line
-// of a tile is folded into one value of `totals`, which is in the same lane as the result.
-pub data Fold {
-  along: Int,
-  operator: Operator,
-  start: Constant,
-  totals: Register,
-  stored: Register,
+pub data Code {
+  // These run before the first tile of the lines that are folded, and after the last.
+  opening: List<Step> = [],
+  closing: List<Step> = [],
+  body: List<Step>,
+  registers: List<Register>,
 }
 
-pub data Pass {
-  // How far each counter goes. The five of the outer loops come first.
-  lengths: List<Int>,
-  loads: List<Load>,
-  code: List<Step>,
-  // The steps before this one set up constants, and needn't be run for each tile.
-  entry: Size,
-  register_counts: [Size; lane_count],
-  result: Register,
-  fold: Fold? = none,
-  target: Access,
-  // The instructions whose results it reads from temporary arrays.
-  temporaries: List<Size>,
-}
-
-pub fn access_of(view: View, strides: Strides, counter_count: Size) -> Access {
-  var access = Access { offset: 0, strides: List.filled(counter_count, 0) }
-  for i, track in view {
-    access.offset += track.start * strides[i]
-    access.strides[track.counter] += track.step * strides[i]
-  }
-
-  access
-}
-
-pub fn Access.address(self, counters: [Int]) -> Int {
-  var address = @offset
-  for i, stride in @strides { address += stride * counters[i] }
-  address
-}
-
-pub fn Pass.new_register(edit self, lane: Lane) -> Register {
-  @register_counts[Int(lane)] += 1
-  Register { lane, number: @register_counts[Int(lane)] - 1 }
-}
+pub data Pass { nest: Nest, loops: Schedule, jobs: List<Job>, code: Code }

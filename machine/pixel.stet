@@ -7,6 +7,7 @@ import ./window { Area, Window, fill_by, line }
 pub trait Pixel: Plain {
   // The items of pixels that are known to have this type.
   items(pixels: Pixels) -> [Self]
+  edit_items(edit pixels: Pixels, f: fn(edit [Self]))
   of_uint16(n: u16) -> Self
   of_int32(n: i32) -> Self
   of_int64(n: Int) -> Self
@@ -21,6 +22,10 @@ pub u8 is Pixel {
     if pixels is :uint8(items) { items } else { wrong_type() }
   }
 
+  fn edit_items(edit pixels: Pixels, f: fn(edit [u8])) {
+    if edit pixels is :uint8(items) { f(edit items) } else { wrong_type() }
+  }
+
   inline fn into<T: Pixel>(self) -> T { T.of_uint16(self) }
   inline fn of_uint16(n: u16) -> u8 { u8(min(n, 255)) }
   inline fn of_int32(n: i32) -> u8 { u8(n.clamp(0, 255)) }
@@ -33,6 +38,10 @@ pub u16 is Pixel {
     if pixels is :uint16(items) { items } else { wrong_type() }
   }
 
+  fn edit_items(edit pixels: Pixels, f: fn(edit [u16])) {
+    if edit pixels is :uint16(items) { f(edit items) } else { wrong_type() }
+  }
+
   inline fn into<T: Pixel>(self) -> T { T.of_uint16(self) }
   inline fn of_uint16(n: u16) -> u16 { n }
   inline fn of_int32(n: i32) -> u16 { u16(n.clamp(0, 65_535)) }
@@ -43,6 +52,10 @@ pub u16 is Pixel {
 pub i32 is Pixel {
   fn items(pixels: Pixels) -> [i32] {
     if pixels is :int32(items) { items } else { wrong_type() }
+  }
+
+  fn edit_items(edit pixels: Pixels, f: fn(edit [i32])) {
+    if edit pixels is :int32(items) { f(edit items) } else { wrong_type() }
   }
 
   inline fn into<T: Pixel>(self) -> T { T.of_int32(self) }
@@ -61,6 +74,10 @@ pub Int is Pixel {
     if pixels is :int64(items) { items } else { wrong_type() }
   }
 
+  fn edit_items(edit pixels: Pixels, f: fn(edit [Int])) {
+    if edit pixels is :int64(items) { f(edit items) } else { wrong_type() }
+  }
+
   inline fn into<T: Pixel>(self) -> T { T.of_int64(self) }
   inline fn of_uint16(n: u16) -> Int { Int(n) }
   inline fn of_int32(n: i32) -> Int { Int(n) }
@@ -74,6 +91,10 @@ pub Int is Pixel {
 pub F32 is Pixel {
   fn items(pixels: Pixels) -> [F32] {
     if pixels is :float32(items) { items } else { wrong_type() }
+  }
+
+  fn edit_items(edit pixels: Pixels, f: fn(edit [F32])) {
+    if edit pixels is :float32(items) { f(edit items) } else { wrong_type() }
   }
 
   inline fn into<T: Pixel>(self) -> T { T.of_float32(self) }

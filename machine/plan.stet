@@ -3,30 +3,52 @@
 
 import ./check { Node }
 import ./execute { Memory, execute }
-import ./lower { Target, lower, lower_copy, lower_reduction, temporary_type }
+import ./grain { goes_with_grain }
+import ./jobs { jobs_of }
+import ./lane { lane_for, wider }
+import ./lower { lower }
+import ./needs { Needs, needs_of }
+import ./nest { Array, Load, Nest }
 import ./overlap { is_safe }
 import ./pass { Pass }
-import ./stack { Pixels, Stack }
+import ./schedule { schedule }
+import ./shape { Shape }
+import ./stack { PixelType, Pixels, Stack, Strides, standard_strides }
 import ./tuning { Tuning }
+import ./view { View, whole }
 
-// A pass that fills a temporary array with the result of the instruction at a position.
-pub data Stage { position: Size, target: Target, pass: Pass }
+// The pixels that a pass writes: a view, of this shape, of an array with these strides.
+pub data Target { shape: Shape, view: View, strides: Strides, pixel_type: PixelType }
+
+// A pass that fills a temporary array.
+pub data Stage { target: Target, pass: Pass }
 
 pub data Plan { earlier: List<Stage>, last: Pass }
 
-pub fn plan(nodes: [Node], stacks: [Stack], target: Target, tuning: Tuning) -> Plan {
-  last = lower(nodes, stacks, target, tuning)
-  var wanted = Set.of(last.temporaries), earlier = List<Stage>()
-  for position, node in reverse nodes {
-    if not wanted.has(position) { continue }
-    temporary = Target.blank(node.shape, temporary_type(node))
-    pass = lower_reduction(nodes[..position + 1], stacks, temporary, tuning)
-    wanted.extend(pass.temporaries)
-    earlier.push(Stage { position, target: temporary, pass })
-  }
+// A reduction that's stored, and what the pass that stores it needs.
+data Stored { position: Size, needs: Needs, fold: Int? }
 
-  earlier.reverse()
-  Plan { earlier, last }
+type Planner {
+  nodes: [Node],
+  tuning: Tuning,
+  // Where each instruction's pixels are, if they're in memory.
+  arrays: List<Array?>,
+  earlier: List<Stage> = [],
+}
+
+// A whole new array, with standard strides.
+pub fn Target.blank(shape: Shape, pixel_type: PixelType) -> Target {
+  Target { shape, view: whole(shape), strides: standard_strides(shape), pixel_type }
+}
+
+// The pixel type of a temporary array that holds an instruction's result.
+pub fn temporary_type(node: Node) -> PixelType { wider(lane_for(node.bounds), :int32) }
+
+pub fn plan(nodes: [Node], stacks: [Stack], target: Target, tuning: Tuning) -> Plan {
+  needs = needs_of(nodes, target.shape, false, tuning)
+  planner = Planner(nodes, stacks, needs, tuning)
+  last = pass_of(nodes, needs, planner.nest(needs, target), target, tuning)
+  Plan { earlier: take planner.earlier, last }
 }
 
 // Plans to write a view of the stack at position `written`.
@@ -38,24 +60,120 @@ pub fn plan_write(
   tuning: Tuning,
 ) -> Plan {
   // The earlier passes finish before anything is written, so only the last can go wrong.
-  var direct = plan(nodes, stacks, target, tuning)
-  for edit load in direct.last.loads {
+  needs = needs_of(nodes, target.shape, false, tuning)
+  planner = Planner(nodes, stacks, needs, tuning)
+  var nest = planner.nest(needs, target)
+  for edit load in nest.loads {
     if load.source == :stack(written) { load.source = :target }
   }
 
-  Pass { loads, lengths, .. } = direct.last
-  if loads.all(load => load.source is not :target or is_safe(load.view, target.view, lengths)) {
-    return direct
+  if nest.loads.all(
+    load => load.source is not :target or is_safe(load.view, target.view, nest.lengths)
+  ) {
+    return Plan { earlier: take planner.earlier, last: pass_of(nodes, needs, nest, target, tuning) }
   }
 
   // Finishing the result first has the same effect as copying the input, and takes no more memory
   // than the view.
-  temporary = Target.blank(nodes[nodes.size - 1].shape, target.pixel_type)
+  root = nodes[nodes.size - 1]
+  temporary = Target.blank(root.shape, target.pixel_type)
   Plan { earlier, last } = plan(nodes, stacks, temporary, tuning)
-  Plan {
-    earlier: earlier + [Stage { position: nodes.size, target: temporary, pass: last }],
-    last: lower_copy(nodes.size, temporary, target),
+  copier = Planner {
+    nodes: [Node { ..root, work: :input(0) }],
+    tuning,
+    arrays: [temporary.array(earlier.size)],
   }
+
+  copied = needs_of(copier.nodes, target.shape, false, tuning)
+  Plan {
+    earlier: earlier + [Stage { target: temporary, pass: last }],
+    last: pass_of(copier.nodes, copied, copier.nest(copied, target), target, tuning),
+  }
+}
+
+// Plans the passes that come before the one with these needs.
+fn Planner.new(nodes: [Node], stacks: [Stack], needs: Needs, tuning: Tuning) -> Planner {
+  from nodes
+
+  var planner = Planner { nodes, tuning, arrays: nodes.map(node => array_of(node, stacks)) }
+  for Stored { position, needs: stage_needs, fold } in reverse stored_for(nodes, needs, tuning) {
+    target = Target.blank(nodes[position].shape, temporary_type(nodes[position]))
+    nest = Nest { ..planner.nest(stage_needs, target), fold }
+    pass = pass_of(nodes[..position + 1], stage_needs, nest, target, tuning)
+    planner.arrays[position] = target.array(planner.earlier.size)
+    planner.earlier.push(Stage { target, pass })
+  }
+
+  planner
+}
+
+// The reductions that a pass reads from memory, and those that they read, last first.
+fn stored_for(nodes: [Node], needs: Needs, tuning: Tuning) -> List<Stored> {
+  var is_wanted = List.filled(nodes.size, false), stored = List<Stored>()
+  mark_loaded(needs, edit is_wanted)
+  for position, node in reverse nodes {
+    if not is_wanted[position] { continue }
+    :reduce(_, of, axis) = node.work else continue
+    stage = if goes_with_grain(nodes[of], axis, tuning) {
+      Stored {
+        position,
+        needs: needs_of(nodes[..of + 1], nodes[of].shape, false, tuning),
+        fold: Int(axis),
+      }
+    } else {
+      Stored {
+        position,
+        needs: needs_of(nodes[..position + 1], node.shape, true, tuning),
+        fold: none,
+      }
+    }
+
+    mark_loaded(stage.needs, edit is_wanted)
+    stored.push(stage)
+  }
+
+  stored
+}
+
+fn mark_loaded(needs: Needs, edit is_wanted: [Bool]) {
+  for need in needs.items {
+    if need.is_loaded { is_wanted[need.position] = true }
+  }
+}
+
+fn array_of(node: Node, stacks: [Stack]) -> Array? {
+  :input(position) = node.work else return none
+  stack = stacks[position]
+  Array { source: :stack(position), pixel_type: stack.storage.pixel_type(), strides: stack.strides }
+}
+
+// The temporary array that the pass with this number fills.
+fn Target.array(self, number: Size) -> Array {
+  Array { source: :temporary(number), pixel_type: @pixel_type, strides: @strides }
+}
+
+fn Planner.nest(self, needs: Needs, target: Target) -> Nest {
+  var loads = List<Load>()
+  for need in needs.items {
+    if not need.is_loaded { continue }
+    array = @arrays[need.position] else panic("an earlier pass stores it")
+    access = array.access(need.view, needs.lengths.size)
+    loads.push(Load { source: array.source, pixel_type: array.pixel_type, view: need.view, access })
+  }
+
+  written = Array { source: :target, pixel_type: target.pixel_type, strides: target.strides }
+  Nest {
+    lengths: needs.lengths,
+    loads,
+    target: written.access(target.view, needs.lengths.size),
+    fold: none,
+  }
+}
+
+fn pass_of(nodes: [Node], needs: Needs, take nest: Nest, target: Target, tuning: Tuning) -> Pass {
+  loops = schedule(nest, tuning)
+  code = lower(nodes, needs, nest, loops, target.pixel_type)
+  Pass { jobs: jobs_of(nest, loops, tuning), nest, loops, code }
 }
 
 pub fn Plan.temporary_bytes(self) -> i128 {
@@ -65,25 +183,25 @@ pub fn Plan.temporary_bytes(self) -> i128 {
   })
 }
 
-pub fn Plan.run(self, stacks: [Stack], edit result: Pixels, tuning: Tuning) {
-  execute(@last, Memory { stacks, temporaries: @run_earlier(stacks, tuning) }, edit result, tuning)
+pub fn Plan.run(self, stacks: [Stack], edit result: Pixels) {
+  execute(@last, Memory { stacks, temporaries: @run_earlier(stacks) }, edit result)
 }
 
-pub fn Plan.write(self, edit stacks: [Stack], written: Size, tuning: Tuning) {
-  temporaries = @run_earlier(stacks, tuning)
+pub fn Plan.write(self, edit stacks: [Stack], written: Size) {
+  temporaries = @run_earlier(stacks)
 
   // The pixels are lent to the last pass as its target, which is also how it reads them.
   var pixels = replace(edit stacks[written].storage, :uint8([]))
-  execute(@last, Memory { stacks, temporaries }, edit pixels, tuning)
+  execute(@last, Memory { stacks, temporaries }, edit pixels)
   stacks[written].storage = pixels
 }
 
-fn Plan.run_earlier(self, stacks: [Stack], tuning: Tuning) -> Map<Size, Stack> {
-  var temporaries = Map<Size, Stack>()
+fn Plan.run_earlier(self, stacks: [Stack]) -> List<Pixels> {
+  var temporaries = List<Pixels>()
   for stage in @earlier {
-    var array = Stack.blank(stage.target.shape, stage.target.pixel_type)
-    execute(stage.pass, Memory { stacks, temporaries }, edit array.storage, tuning)
-    temporaries[stage.position] = array
+    var array = Stack.blank(stage.target.shape, stage.target.pixel_type).into_pixels()
+    execute(stage.pass, Memory { stacks, temporaries }, edit array)
+    temporaries.push(array)
   }
 
   temporaries

@@ -1,90 +1,81 @@
 // Lets values share registers, so that a long recipe still works in the first-level cache.
 
-import ./pass { Pass, Step }
-import ./registers { Register, lane_count }
+import ./pass { Code, Operand, Register, Step }
 
-// The steps from which to which a register's value is needed.
-data Life { born: Size, last_read: Size }
+// The steps of the body from which to which a register's value is needed.
+data Life { born: Int, last_used: Int }
 
-// Renumbers a pass in which each value has a register of its own.
-pub fn reuse_registers(edit pass: Pass) {
-  lives = lives_of(pass)
-  var dying = List.filled(pass.code.size + 1, List<Register>())
-  for register, life in lives { dying[life.last_read].push(register) }
+data Slot { register: Register, busy_until: Int }
 
-  var renamed = Map<Register, Register>(), free = List.filled(lane_count, List<Register>())
-  pass.register_counts = [0; lane_count]
-  for at, step in copy pass.code {
-    // A step may write to a register that it's the last to read.
-    for register in dying[at] { free[Int(register.lane)].push(name_of(renamed, register)) }
-    if written_by(step) is some(to) and not renamed.has(to) {
-      renamed[to] = free[Int(to.lane)].pop() else pass.new_register(to.lane)
-    }
+// Renumbers code in which each value has a register of its own. Only values that are made and used
+// up within the body share one.
+pub fn reuse_registers(edit code: Code) {
+  lives = lives_of(code)
+  var slots = List<Slot>(), names = List.filled(lives.size, 0)
+  for number in List.filled_by(lives.size, i => i).sorted_by(i => lives[i].born) {
+    (register, life) = (code.registers[number], lives[number])
+    if life.last_used < life.born { continue }
 
-    pass.code[at] = with_names(step, renamed)
+    // A task never writes to a register that it reads.
+    free =
+      slots.find_where(slot => slot.busy_until < life.born and slot.register.lane == register.lane)
+    names[number] = free else slots.size
+    if free is none { slots.push(Slot { register, busy_until: 0 }) }
+
+    edit slot = slots[names[number]]
+    (slot.register.size, slot.busy_until) = (max(slot.register.size, register.size), life.last_used)
   }
 
-  pass.result = name_of(renamed, pass.result)
+  code.registers = slots.map(slot => slot.register)
+  rename(edit code.opening, names)
+  rename(edit code.body, names)
+  rename(edit code.closing, names)
 }
 
-fn lives_of(pass: Pass) -> Map<Register, Life> {
-  var lives = Map<Register, Life>()
-  for at, step in pass.code {
-    for register in operands_of(step) { life_of(edit lives, register).last_read = at }
-    if written_by(step) is some(to) {
-      _ = lives.get_or_insert(to, Life { born: at, last_read: pass.code.size })
-    }
+fn lives_of(code: Code) -> List<Life> {
+  always = Life { born: -1, last_used: code.body.size }
+  var lives = code.registers.map(register => {
+    if register.constant is none { Life { born: code.body.size, last_used: -1 } } else { always }
+  })
 
-    if step is :repeat(_, body_size) {
-      keep_through_loop(edit lives, pass.code, at - body_size, at)
+  for step in code.opening + code.closing {
+    for_registers(step, n => { lives[n] = always })
+  }
+
+  for at, step in code.body {
+    for_registers(step, n => {
+      lives[n] = Life { born: min(lives[n].born, at), last_used: max(lives[n].last_used, at) }
+    })
+
+    // A value from before a loop is read again each time around.
+    :repeat(_, body_size) = step else continue
+    for inner in code.body[at - body_size..at] {
+      for_registers(inner, n => {
+        if lives[n].born < at - body_size { lives[n].last_used = max(lives[n].last_used, at) }
+      })
     }
   }
 
-  keep_through_loop(edit lives, pass.code, pass.entry, pass.code.size)
-  life_of(edit lives, pass.result).last_read = pass.code.size
   lives
 }
 
-// A value from before a loop is read again each time around.
-fn keep_through_loop(edit lives: Map<Register, Life>, code: [Step], start: Size, end: Size) {
-  for step in code[start..end] {
-    for register in operands_of(step) {
-      edit life = life_of(edit lives, register)
-      if life.born < start { life.last_read = end }
+fn for_registers(step: Step, visit: fn(Size)) {
+  :task(task) = step else return
+  for source in [task.to.source, task.a.source, task.b.source] {
+    if source is :register(number) { visit(number) }
+  }
+}
+
+fn rename(edit steps: [Step], names: [Int]) {
+  for edit step in steps {
+    if edit step is :task(task) {
+      (task.to, task.a, task.b) =
+        (renamed(task.to, names), renamed(task.a, names), renamed(task.b, names))
     }
   }
 }
 
-fn life_of(lives: Map<Register, Life>, register: Register) -> edit Life {
-  lives.get(register) else panic("a register is written before it's read")
-}
-
-fn name_of(renamed: Map<Register, Register>, register: Register) -> Register {
-  renamed.get(register) else panic("a register is written before it's read")
-}
-
-fn written_by(step: Step) -> Register? {
-  match step {
-    :load(to, _) | :fill(to, _) | :combine(to, _, _, _) | :cast(to, _) => to
-    :repeat(_, _) => none
-  }
-}
-
-fn operands_of(step: Step) -> List<Register> {
-  match step {
-    :combine(_, _, a, b) => [a, b]
-    :cast(_, from) => [from]
-    :load(_, _) | :fill(_, _) | :repeat(_, _) => []
-  }
-}
-
-fn with_names(step: Step, names: Map<Register, Register>) -> Step {
-  match step {
-    :load(to, position) => :load(name_of(names, to), position)
-    :fill(to, constant) => :fill(name_of(names, to), constant)
-    :combine(to, operator, a, b) =>
-      :combine(name_of(names, to), operator, name_of(names, a), name_of(names, b))
-    :cast(to, from) => :cast(name_of(names, to), name_of(names, from))
-    :repeat(_, _) => step
-  }
+fn renamed(operand: Operand, names: [Int]) -> Operand {
+  :register(number) = operand.source else return operand
+  Operand { ..operand, source: :register(names[number]) }
 }

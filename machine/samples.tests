@@ -21,6 +21,7 @@ pub fn Lab.new(seed: u32) -> Lab {
     tile_size: 1 + lab.below(40),
     min_run: 1 + lab.below(5),
     turned_height: 1 + lab.below(10),
+    min_width: 1 + lab.below(4),
     max_repeats: 1 + lab.below(6),
     job_size: 1 + lab.below(10),
     max_jobs: 1 + lab.below(40),

@@ -1,31 +1,32 @@
 import ./check { check }
-import ./lower { Target, lower, lower_reduction }
+import ./pass { Pass }
+import ./plan { Target, plan }
 import ./recipe { Recipe }
 import ./shape { Axis }
 import ./stack { Stack }
 
 const standard: [(Axis, Int); 3] = [(:depth, 20), (:row, 50), (:column, 100)]
 
-// The pass that runs a recipe over one stack, named "raw", of 100,000 pixels.
+// The first pass that runs a recipe over one stack, named "raw", of 100,000 pixels.
 fn pass_for(recipe: Recipe, axes: [(Axis, Int)]) -> Pass {
   stacks = [Stack(axes, :uint8(List.filled(100_000, u8(0))))]
   names: List<Text> = ["raw"]
   nodes = check(recipe, names, stacks)
   root = nodes[nodes.size - 1]
   target = Target.blank(root.shape, :int32)
-  if root.work is :reduce(_, _, _) { return lower_reduction(nodes, stacks, target, Tuning {}) }
-  lower(nodes, stacks, target, Tuning {})
+  passes = plan(nodes, stacks, target, Tuning {})
+  passes.earlier.first()?.pass else passes.last
 }
 
 // The step that the first input takes in each loop that runs, outermost first.
 fn steps_read(pass: Pass, loops: Schedule) -> List<Int> {
-  loops.order.filter(i => loops.lengths[i] > 1).map(i => pass.loads[0].access.strides[i])
+  loops.order.filter(i => loops.lengths[i] > 1).map(i => pass.nest.loads[0].access.strides[i])
 }
 
 test "a stack that's read as it lies takes one loop" {
   pass = pass_for(Recipe.input("raw"), standard)
-  loops = schedule(pass, Tuning {})
-  expect steps_read(pass, loops) == [1] and loops.extents[loops.across] == 2048
+  loops = pass.loops
+  expect steps_read(pass, loops) == [1] and loops.extents[loops.sides[0]] == Tuning {}.tile_size
 }
 
 test "however a stack is laid out and turned, it's read in the order of its memory" {
@@ -33,26 +34,27 @@ test "however a stack is laid out and turned, it's read in the order of its memo
   axes.swap(each(0..3), 2)
   (a, b) = (each(Axis.all), each(Axis.all))
   pass = pass_for(Recipe.input("raw").transpose(a, b).transpose(:depth, each(Axis.all)), axes)
-  loops = schedule(pass, Tuning {})
+  loops = pass.loops
   expect steps_read(pass, loops).reversed().is_sorted()
-  expect pass.loads[0].access.strides[loops.across] == 1
+  expect pass.nest.loads[0].access.strides[loops.sides[0]] == 1
 }
 
 test "a transposed tile is read along its lines and written along its columns" {
   pass = pass_for(Recipe.input("raw").transpose(:row, :column), standard)
-  loops = schedule(pass, Tuning {})
-  expect pass.target.strides[loops.down] == 1 and loops.extents[loops.down] >= 32
+  loops = pass.loops
+  expect pass.nest.target.strides[loops.sides[1]] == 1 and loops.extents[loops.sides[1]] >= 32
 }
 
 test "a narrow crop fills its tiles with several lines" {
-  loops = schedule(pass_for(Recipe.input("raw").slice(:column, 0, 32), standard), Tuning {})
-  expect loops.extents[loops.across] == 32 and loops.extents[loops.down] == 64
+  loops = pass_for(Recipe.input("raw").slice(:column, 0, 32), standard).loops
+  expect loops.extents[loops.sides[0]] == 32
+    and loops.extents[loops.sides[1]] == Tuning {}.tile_size / 32
 }
 
 test "interleaved colors are read in the same tile" {
   pass = pass_for(Recipe.input("raw"), [(:row, 250), (:column, 200), (:color, 2)])
-  loops = schedule(pass, Tuning {})
-  expect loops.down == Int(Axis.color) and loops.extents[loops.down] == 2
+  loops = pass.loops
+  expect loops.sides[1] == Int(Axis.color) and loops.extents[loops.sides[1]] == 2
 }
 
 test "whichever axis is reduced, each line of a tile is read from consecutive pixels" {
@@ -60,8 +62,8 @@ test "whichever axis is reduced, each line of a tile is read from consecutive pi
   axes.swap(each(0..3), 2)
   axis = each(Axis.depth, :row, :column)
   pass = pass_for(Recipe.input("raw").sum_along(axis), axes)
-  loops = schedule(pass, Tuning {})
-  expect (pass.fold is not none) == (axis == axes[2].0)
-  expect pass.loads[0].access.strides[loops.across] == 1
+  loops = pass.loops
+  expect (pass.nest.fold is not none) == (axis == axes[2].0)
+  expect pass.nest.loads[0].access.strides[loops.sides[0]] == 1
   expect steps_read(pass, loops).reversed().is_sorted()
 }

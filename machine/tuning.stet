@@ -5,11 +5,13 @@ pub type Count = Int where 1 <= it <= 1 << 30
 
 pub data Tuning {
   // How many pixels a register holds. A few registers should fit in the first-level cache.
-  tile_size: Count = 2048,
+  tile_size: Count = 1024,
   // A loop that's shorter than this isn't worth running as vector code.
   min_run: Count = 16,
   // The height of a tile that's read along one loop and written along another.
   turned_height: Count = 32,
+  // A tile's lines are at least this long, even if that makes it larger.
+  min_width: Count = 128,
   // A reduction is stored once it would otherwise be worked out more than this many times.
   max_repeats: Count = 4,
   // How many pixels make a job that's worth giving to another core, and how many jobs to aim for.

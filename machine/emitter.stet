@@ -1,0 +1,134 @@
+// Builds a pass's code a task at a time, and gives each value a register of its own.
+
+import ./bounds { Bounds, Operator }
+import ./lane { lane_for, reads_directly }
+import ./pass { Action, Constant, Extent, Operand, Register, Step, Task }
+import ./needs { tile_scope }
+import ./schedule { PerSide, side_count }
+import ./stack { PixelType }
+
+// A tile of pixels, and the scope whose code gives them. It has a stride of 0 along a side where it
+// doesn't change, and so is worked out only once.
+pub data Held { operand: Operand, lane: PixelType, scope: Size }
+
+// A constant gets no register until it's known which lane it's needed in.
+pub type Value = constant(Constant) | held(Held)
+
+// Whether a value changes along each side of the tile.
+pub type Motion = [Bool; side_count]
+
+pub data Emitter {
+  // The lengths of a whole tile's sides.
+  tile: PerSide,
+  // The code of each scope. A task goes in the innermost one that has one of its operands, so work
+  // that a loop doesn't change is done before that loop.
+  scopes: List<List<Step>>,
+  registers: List<Register> = [],
+}
+
+pub fn Value.lane(self) -> PixelType {
+  match self {
+    :held(held) => held.lane
+    :constant(:integer(n)) => lane_for(Bounds { low: n, high: n })
+    :constant(:float(_)) => :float32
+  }
+}
+
+pub fn motion_of(operand: Operand) -> Motion {
+  [operand.strides[0] != 0, operand.strides[1] != 0, operand.strides[2] != 0]
+}
+
+pub fn Emitter.new_register(edit self, lane: PixelType, motion: Motion, scope: Size) -> Held {
+  var strides = [0; side_count], size = 1
+  for side, moves in motion {
+    if moves { (strides[side], size) = (size, size * @tile[side]) }
+  }
+
+  @registers.push(Register { lane, size })
+  Held { operand: Operand { source: :register(@registers.size - 1), strides }, lane, scope }
+}
+
+pub fn Emitter.constant(edit self, constant: Constant, lane: PixelType) -> Held {
+  held = @new_register(lane, [false; side_count], tile_scope)
+  @registers[@registers.size - 1].constant = constant
+  held
+}
+
+// The task covers the sides along which any of its operands changes.
+pub fn task(action: Action, to: Operand, a: Operand, b: Operand) -> Step {
+  var extents = [Extent { side: none }; side_count]
+  for side in 0..side_count {
+    if to.strides[side] != 0 or a.strides[side] != 0 { extents[side].side = side }
+  }
+
+  :task(Task { action, to, a, b, extents })
+}
+
+// Puts the result of an action on one operand in a new register.
+pub fn Emitter.apply(
+  edit self,
+  action: Action,
+  from: Held,
+  lane: PixelType,
+  motion: Motion,
+) -> Held {
+  to = @new_register(lane, motion, from.scope)
+  @scopes[to.scope].push(task(action, to.operand, from.operand, from.operand))
+  to
+}
+
+// Converts a value, which clamps and rounds it if the lane can't hold it.
+pub fn Emitter.in_lane(edit self, value: Value, lane: PixelType) -> Held {
+  match value {
+    :constant(constant) => @constant(constant, lane)
+    :held(held) if held.lane == lane => held
+    :held(held) => @apply(:convert, held, lane, motion_of(held.operand))
+  }
+}
+
+// The value in a form that arithmetic in this lane can read.
+pub fn Emitter.readable(edit self, value: Value, lane: PixelType) -> Held {
+  if value is :held(held) and reads_directly(lane, held.lane) {
+    held
+  } else {
+    @in_lane(value, lane)
+  }
+}
+
+// Repeats a value that has one number for each line along the whole line.
+pub fn Emitter.spread(edit self, held: Held) -> Held {
+  motion = motion_of(held.operand)
+  if motion[0] { held } else { @apply(:move, held, held.lane, [true, motion[1], motion[2]]) }
+}
+
+pub fn Emitter.combine(
+  edit self,
+  operator: Operator,
+  lane: PixelType,
+  left: Value,
+  right: Value,
+) -> Held {
+  if not moves_across(left) and moves_across(right) and commutes(operator, lane) {
+    return @combine(operator, lane, right, left)
+  }
+
+  readable = @readable(left, lane)
+  (a, b) = if moves_across(right) {
+    (@spread(readable), @readable(right, lane))
+  } else {
+    (readable, @in_lane(right, lane))
+  }
+
+  var motion = motion_of(a.operand)
+  for side, moves in motion_of(b.operand) { motion[side] = motion[side] or moves }
+  to = @new_register(lane, motion, max(a.scope, b.scope))
+  @scopes[to.scope].push(task(:combine(operator), to.operand, a.operand, b.operand))
+  to
+}
+
+fn moves_across(value: Value) -> Bool { value is :held(held) and held.operand.strides[0] != 0 }
+
+// Of two floats that tie, `at_least` keeps the first, which shows between 0 and -0.
+fn commutes(operator: Operator, lane: PixelType) -> Bool {
+  operator is :add | :multiply or operator is :at_least | :at_most and lane is not :float32
+}

@@ -1,0 +1,45 @@
+// The loops of one pass, and the memory that they read and write.
+
+import ./shape { axis_count }
+import ./stack { PixelType, Strides }
+import ./view { View }
+
+// A number for each of the five outer loops.
+pub type PerLoop = [Int; axis_count]
+
+// A temporary array is known by the number of the pass that fills it.
+pub type Source = stack(Size) | temporary(Size) | target | register(Size)
+
+// Where in memory an instruction's pixels are.
+pub data Array { source: Source, pixel_type: PixelType, offset: Int = 0, strides: Strides }
+
+// A view of memory: an offset, and a step for each of a pass's counters.
+pub data Access { offset: Int, strides: List<Int> }
+
+pub data Load { source: Source, pixel_type: PixelType, view: View, access: Access }
+
+pub data Nest {
+  // How far each counter goes. The five of the outer loops come first.
+  lengths: List<Int>,
+  loads: List<Load>,
+  target: Access,
+  // An outer loop that's reduced, and along which the target stands still.
+  fold: Int?,
+}
+
+pub fn Array.access(self, view: View, counter_count: Size) -> Access {
+  var access = Access { offset: @offset, strides: List.filled(counter_count, 0) }
+  for i, track in view {
+    access.offset += track.start * @strides[i]
+    access.strides[track.counter] += track.step * @strides[i]
+  }
+
+  access
+}
+
+// The address at these counters of the outer loops, with the inner ones at 0.
+pub fn Access.address(self, counters: PerLoop) -> Int {
+  var address = @offset
+  for i, stride in @strides[..axis_count] { address += stride * counters[i] }
+  address
+}
