@@ -9,13 +9,15 @@ import ./stack { PixelType }
 
 // A tile of pixels, and the scope whose code gives them. It has a stride of 0 along a side where it
 // doesn't change, and so is worked out only once.
-pub data Held { operand: Operand, lane: PixelType, scope: Size }
+pub data Held { operand: Operand, lane: PixelType, scope: Size, margins: PerSide = [0; side_count] }
 
 // A constant gets no register until it's known which lane it's needed in.
 pub type Value = constant(Constant) | held(Held)
 
-// Whether a value changes along each side of the tile.
-pub type Motion = [Bool; side_count]
+// For each side of the tile, a value's margin, or none if it doesn't change along that side.
+pub type Motion = [Int?; side_count]
+
+const still: Motion = [none; side_count]
 
 pub data Emitter {
   // The lengths of a whole tile's sides.
@@ -34,34 +36,47 @@ pub fn Value.lane(self) -> PixelType {
   }
 }
 
-pub fn motion_of(operand: Operand) -> Motion {
-  [operand.strides[0] != 0, operand.strides[1] != 0, operand.strides[2] != 0]
+pub fn Held.motion(self) -> Motion {
+  var motion = still
+  for side, stride in @operand.strides {
+    if stride != 0 { motion[side] = @margins[side] }
+  }
+
+  motion
 }
 
 pub fn Emitter.new_register(edit self, lane: PixelType, motion: Motion, scope: Size) -> Held {
-  var strides = [0; side_count], size = 1
-  for side, moves in motion {
-    if moves { (strides[side], size) = (size, size * @tile[side]) }
+  var strides = [0; side_count], margins = [0; side_count], size = 1
+  for side, reach in motion {
+    margin = reach else continue
+    (strides[side], margins[side]) = (size, margin)
+    size *= @tile[side] + margin
   }
 
   @registers.push(Register { lane, size })
-  Held { operand: Operand { source: :register(@registers.size - 1), strides }, lane, scope }
+  Held {
+    operand: Operand { source: :register(@registers.size - 1), strides },
+    lane,
+    scope,
+    margins,
+  }
 }
 
 pub fn Emitter.constant(edit self, constant: Constant, lane: PixelType) -> Held {
-  held = @new_register(lane, [false; side_count], tile_scope)
+  held = @new_register(lane, still, tile_scope)
   @registers[@registers.size - 1].constant = constant
   held
 }
 
 // The task covers the sides along which any of its operands changes.
-pub fn task(action: Action, to: Operand, a: Operand, b: Operand) -> Step {
+pub fn task(action: Action, to: Held, a: Held, b: Held) -> Step {
+  (written, read) = (to.motion(), a.motion())
   var extents = [Extent { side: none }; side_count]
   for side in 0..side_count {
-    if to.strides[side] != 0 or a.strides[side] != 0 { extents[side].side = side }
+    if (written[side] else read[side]) is some(margin) { extents[side] = Extent { side, margin } }
   }
 
-  :task(Task { action, to, a, b, extents })
+  :task(Task { action, to: to.operand, a: a.operand, b: b.operand, extents })
 }
 
 // Puts the result of an action on one operand in a new register.
@@ -73,7 +88,7 @@ pub fn Emitter.apply(
   motion: Motion,
 ) -> Held {
   to = @new_register(lane, motion, from.scope)
-  @scopes[to.scope].push(task(action, to.operand, from.operand, from.operand))
+  @scopes[to.scope].push(task(action, to, from, from))
   to
 }
 
@@ -82,7 +97,7 @@ pub fn Emitter.in_lane(edit self, value: Value, lane: PixelType) -> Held {
   match value {
     :constant(constant) => @constant(constant, lane)
     :held(held) if held.lane == lane => held
-    :held(held) => @apply(:convert, held, lane, motion_of(held.operand))
+    :held(held) => @apply(:convert, held, lane, held.motion())
   }
 }
 
@@ -96,9 +111,13 @@ pub fn Emitter.readable(edit self, value: Value, lane: PixelType) -> Held {
 }
 
 // Repeats a value that has one number for each line along the whole line.
-pub fn Emitter.spread(edit self, held: Held) -> Held {
-  motion = motion_of(held.operand)
-  if motion[0] { held } else { @apply(:move, held, held.lane, [true, motion[1], motion[2]]) }
+pub fn Emitter.spread(edit self, held: Held, margin: Int) -> Held {
+  motion = held.motion()
+  if motion[0] is not none {
+    held
+  } else {
+    @apply(:move, held, held.lane, [margin, motion[1], motion[2]])
+  }
 }
 
 pub fn Emitter.combine(
@@ -112,17 +131,14 @@ pub fn Emitter.combine(
     return @combine(operator, lane, right, left)
   }
 
-  readable = @readable(left, lane)
-  (a, b) = if moves_across(right) {
-    (@spread(readable), @readable(right, lane))
-  } else {
-    (readable, @in_lane(right, lane))
-  }
+  var a = @readable(left, lane)
+  b = if moves_across(right) { @readable(right, lane) } else { @in_lane(right, lane) }
+  if moves_across(right) { a = @spread(a, b.margins[0]) }
 
-  var motion = motion_of(a.operand)
-  for side, moves in motion_of(b.operand) { motion[side] = motion[side] or moves }
+  var motion = a.motion()
+  for side, reach in b.motion() { motion[side] = motion[side] else reach }
   to = @new_register(lane, motion, max(a.scope, b.scope))
-  @scopes[to.scope].push(task(:combine(operator), to.operand, a.operand, b.operand))
+  @scopes[to.scope].push(task(:combine(operator), to, a, b))
   to
 }
 

@@ -145,7 +145,7 @@ fn Worker.run_task<T: Lane>(edit self, task: Task, edit stretch: [T]) {
 }
 
 inline fn Worker.length(self, extent: Extent) -> Size {
-  if extent.side is some(side) { @tile[side] } else { 1 }
+  if extent.side is some(side) { @tile[side] + extent.margin } else { 1 }
 }
 
 inline fn Worker.window(self, operand: Operand, layer: Int) -> Window {

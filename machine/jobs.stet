@@ -60,7 +60,10 @@ fn job_for(block: Block, nest: Nest) -> Job {
   var job = Job { blocks: [block], start: Int.max_value(), end: 0 }
   job.cover(nest.target, block, nest.lengths)
   for load in nest.loads {
-    if load.source is :target { job.cover(load.access, block, nest.lengths) }
+    if load.source is not :target { continue }
+    var reached = block
+    for i, margin in load.region.margins { reached.to[i] += margin }
+    job.cover(load.access, reached, nest.lengths)
   }
 
   job

@@ -3,9 +3,9 @@
 
 import ./bounds { Bounds, bounds_of_type }
 import ./check { Node }
-import ./emitter { Emitter, Held, Value, motion_of, task }
+import ./emitter { Emitter, Held, Value, task }
 import ./lane { lane_for, wider }
-import ./needs { Need, Needs, scope_of, scope_of_loop, tile_scope }
+import ./needs { Answer, Need, Needs, scope_of, scope_of_loop, tile_scope }
 import ./nest { Access, Load, Nest }
 import ./pass { Code, Constant, Operand, Step, first_load_stream, target_stream }
 import ./recipe { Reducer }
@@ -56,21 +56,37 @@ pub fn lower(
   code
 }
 
-fn Lowering.value(self, request: Size) -> Value { @values[@needs.answers[request]] }
+// The part of a need's value that a request is for.
+fn Lowering.value(self, request: Size) -> Value {
+  Answer { need, shift, margins } = @needs.answers[request]
+  :held(whole) = @values[need] else return @values[need]
+  var part = Held { ..whole, margins: @loops.along_sides(margins) }
+  for side, i in @loops.sides {
+    part.operand.offset += shift[i] * whole.operand.strides[side]
+  }
+
+  :held(part)
+}
 
 // Arithmetic reads memory where it lies, if its lines are sequential. The target is always copied,
 // since it can't be read while it's written.
 fn Lowering.load(edit self, number: Size) -> Value {
-  Load { source, pixel_type, view, access } = @nest.loads[number]
+  Load { source, pixel_type, region, access } = @nest.loads[number]
   operand = Operand {
     source,
     stream: first_load_stream + number,
-    strides: @loops.along_sides(access),
+    strides: @loops.along_sides(access.strides),
   }
 
-  held = Held { operand, lane: pixel_type, scope: scope_of(view) }
+  held = Held {
+    operand,
+    lane: pixel_type,
+    scope: scope_of(region.view),
+    margins: @loops.along_sides(region.margins),
+  }
+
   if operand.strides[0] is 0 | 1 and source is not :target { return :held(held) }
-  :held(@emitter.apply(:move, held, pixel_type, motion_of(operand)))
+  :held(@emitter.apply(:move, held, pixel_type, held.motion()))
 }
 
 fn Lowering.emit(edit self, need: Need) -> Value {
@@ -108,14 +124,14 @@ fn fits(bounds: Bounds?, pixel_type: PixelType) -> Bool {
 fn Lowering.reduce(edit self, reducer: Reducer, bounds: Bounds?, need: Need) -> Held {
   (each, start) = @prepare(reducer, bounds, @value(need.operands[0]))
   edit emitter = @emitter
-  totals = emitter.new_register(start.lane, motion_of(each.operand), scope_of(need.view))
+  totals = emitter.new_register(start.lane, each.motion(), scope_of(need.region.view))
   var body = emitter.scopes[scope_of_loop(need.counter)].take()
-  body.push(task(:reduce(reducer, :by_pixel), totals.operand, each.operand, each.operand))
+  body.push(task(:reduce(reducer, :by_pixel), totals, each, each))
   body.push(:repeat(need.counter, body.size))
-  emitter.scopes[totals.scope].push(task(:move, totals.operand, start.operand, start.operand))
+  emitter.scopes[totals.scope].push(task(:move, totals, start, start))
   emitter.scopes[totals.scope].append(body)
   if not is_float_sum(reducer, bounds) { return totals }
-  emitter.apply(:round_sums, totals, :float32, motion_of(totals.operand))
+  emitter.apply(:round_sums, totals, :float32, totals.motion())
 }
 
 // Returns a reduction's operand in a form that it can read, and the value that its totals start at.
@@ -146,15 +162,15 @@ fn Lowering.fold(edit self, pixel_type: PixelType) -> Code {
   node = @nodes[@nodes.size - 1]
   :reduce(reducer, _, _) = node.work else panic("only a reduction is folded")
   (readable, start) = @prepare(reducer, node.bounds, @value(0))
-  each = @emitter.spread(readable)
-  motion = motion_of(each.operand)
-  var totals = @emitter.new_register(start.lane, [false, motion[1], motion[2]], tile_scope)
-  opening: List<Step> = [task(:move, totals.operand, start.operand, start.operand)]
+  each = @emitter.spread(readable, 0)
+  motion = each.motion()
+  var totals = @emitter.new_register(start.lane, [none, motion[1], motion[2]], tile_scope)
+  opening: List<Step> = [task(:move, totals, start, start)]
   var body = @emitter.scopes[tile_scope].take()
-  body.push(task(:reduce(reducer, :by_line), totals.operand, each.operand, each.operand))
+  body.push(task(:reduce(reducer, :by_line), totals, each, each))
 
   if is_float_sum(reducer, node.bounds) {
-    totals = @emitter.apply(:round_sums, totals, :float32, motion_of(totals.operand))
+    totals = @emitter.apply(:round_sums, totals, :float32, totals.motion())
   }
 
   @store(:held(totals), pixel_type)
@@ -164,15 +180,21 @@ fn Lowering.fold(edit self, pixel_type: PixelType) -> Code {
 
 // The task that gives the result writes it straight to the target, if it can.
 fn Lowering.store(edit self, value: Value, pixel_type: PixelType) {
-  from = @emitter.in_lane(value, pixel_type).operand
-  to = Operand { source: :target, stream: target_stream, strides: @loops.along_sides(@nest.target) }
+  from = @emitter.in_lane(value, pixel_type)
+  strides = @loops.along_sides(@nest.target.strides)
+  to = Held {
+    operand: Operand { source: :target, stream: target_stream, strides },
+    lane: pixel_type,
+    scope: tile_scope,
+  }
+
   edit code = @emitter.scopes[tile_scope]
   if edit code.last() is some(:task(last))
-      and last.to == from
+      and last.to == from.operand
       and last.a.source is not :target
-      and to.strides[0] == 1
-      and motion_of(to) == motion_of(from) {
-    last.to = to
+      and strides[0] == 1
+      and to.motion() == from.motion() {
+    last.to = to.operand
   } else {
     code.push(task(:move, to, from, from))
   }

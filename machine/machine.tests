@@ -45,9 +45,10 @@ test "a write acts as if its input had been copied first, and changes only its v
   lab.rng = choices
   view = lab.any_view(stack, inner)
 
-  other = match lab.below(3) {
+  other = match lab.below(4) {
     0 => lab.any_view(stack, inner)
     1 => lab.any_sample(inner, lab.below(4))
+    2 => lab.any_combination(lab.cropped(stack, inner), lab.cropped(stack, inner))
     else => lab.any_sample(changed(inner, lab.below(5), 1), lab.below(3))
   }
 

@@ -6,35 +6,41 @@
 
 import ./check { Node }
 import ./grain { goes_with_grain }
+import ./nest { PerLoop }
+import ./regions { Region, merge, shiftable_loops }
 import ./shape { Axis, Shape, axis_count }
 import ./tuning { Tuning }
 import ./view { Track, View, compose, stretched, whole }
 
-// An instruction that's worked out, or else loaded, in one view.
+// An instruction that's worked out, or else loaded, in one region.
 pub data Need {
   position: Size,
-  view: View,
-  is_loaded: Bool,
+  region: Region,
+  is_loaded: Bool = false,
   // The numbers of its requests for its operands.
   operands: [Size; 2] = [0, 0],
   // The counter of a reduction's loop.
   counter: Size = 0,
 }
 
+// The need that answers a request, and the part of it that was asked for.
+pub data Answer { need: Size = 0, shift: PerLoop = [0; axis_count], margins: PerLoop }
+
 pub data Needs {
   // Each comes before those that it reads.
   items: List<Need> = [],
-  // The need that answers each request. The first request is for the result.
-  answers: List<Size> = [],
+  // The first request is for the result.
+  answers: List<Answer> = [],
   // How far each counter goes. The five of the outer loops come first.
   lengths: List<Int>,
 }
 
-data Request { number: Size, view: View }
+data Request { number: Size, region: Region }
 
 type Sweep {
   nodes: [Node],
   tuning: Tuning,
+  shiftable: List<Int>,
   needs: Needs,
   // The requests for each instruction.
   waiting: List<List<Request>>,
@@ -61,12 +67,13 @@ pub fn needs_of(nodes: [Node], shape: Shape, is_stored: Bool, tuning: Tuning) ->
   var sweep = Sweep {
     nodes,
     tuning,
+    shiftable: shiftable_loops(nodes[nodes.size - 1].grain, shape, tuning),
     needs: Needs { lengths: shape.map(n => Int(n)) },
     waiting: List.filled(nodes.size, []),
     work: [pixels_in(shape)],
   }
 
-  _ = sweep.request(nodes.size - 1, whole(shape))
+  _ = sweep.request(nodes.size - 1, Region { view: whole(shape) })
   for position in reverse 0..nodes.size {
     sweep.answer(position, is_stored and position == nodes.size - 1)
   }
@@ -75,13 +82,20 @@ pub fn needs_of(nodes: [Node], shape: Shape, is_stored: Bool, tuning: Tuning) ->
 }
 
 // A view of a view is a view of the original, so no need is ever for a rearrangement.
-fn Sweep.request(edit self, position: Size, view: View) -> Size {
-  var of = position, seen = stretched(@nodes[position].shape, view)
-  while @nodes[of].work is :view(original, inner) { (of, seen) = (original, compose(inner, seen)) }
+fn Sweep.request(edit self, position: Size, region: Region) -> Size {
+  var of = position, view = stretched(@nodes[position].shape, region.view)
+  while @nodes[of].work is :view(original, inner) { (of, view) = (original, compose(inner, view)) }
+
+  var margins = [0; axis_count]
+  for track in view {
+    if track.step != 0 and track.counter < axis_count {
+      margins[track.counter] = region.margins[track.counter]
+    }
+  }
 
   number = @needs.answers.size
-  @needs.answers.push(0)
-  @waiting[of].push(Request { number, view: seen })
+  @needs.answers.push(Answer { margins })
+  @waiting[of].push(Request { number, region: Region { view, margins } })
   number
 }
 
@@ -90,19 +104,11 @@ fn Sweep.answer(edit self, position: Size, is_result: Bool) {
   if requests.is_empty() { return }
 
   first = @needs.items.size
-  var places = Map<View, Size>()
-  for request in requests {
-    place = if requests.size == 1 {
-      first
-    } else {
-      places.get_or_insert(request.view, @needs.items.size)
-    }
-
-    if place == @needs.items.size {
-      @needs.items.push(Need { position, view: request.view, is_loaded: false })
-    }
-
-    @needs.answers[request.number] = place
+  (regions, placings) = merge(requests.map(request => request.region), @shiftable, @tuning)
+  for region in regions { @needs.items.push(Need { position, region }) }
+  for i, placing in placings {
+    edit answer = @needs.answers[requests[i].number]
+    (answer.need, answer.shift) = (first + placing.region, placing.shift)
   }
 
   is_loaded = not is_result and @is_in_memory(@nodes[position], @needs.items[first..])
@@ -114,21 +120,21 @@ fn Sweep.answer(edit self, position: Size, is_result: Bool) {
 
 fn Sweep.is_in_memory(self, node: Node, needed: [Need]) -> Bool {
   :reduce(_, of, axis) = node.work else return node.work is :input(_)
-  cost = needed.sum(need => @work[scope_of(need.view)])
+  cost = needed.sum(need => @work[scope_of(need.region.view)])
   cost > F64(@tuning.max_repeats) * pixels_in(node.shape)
     or goes_with_grain(@nodes[of], axis, @tuning)
 }
 
 fn Sweep.with_operands(edit self, need: Need) -> Need {
-  view = need.view
+  region = need.region
   work = @nodes[need.position].work
   match work {
     :input(_) | :integer(_) | :float(_) | :view(_, _) => need
-    :combine(_, a, b) => Need { ..need, operands: [@request(a, view), @request(b, view)] }
-    :convert(of, _) => Need { ..need, operands: [@request(of, view); 2] }
+    :combine(_, a, b) => Need { ..need, operands: [@request(a, region), @request(b, region)] }
+    :convert(of, _) => Need { ..need, operands: [@request(of, region); 2] }
     :reduce(_, of, axis) => {
-      counter = @new_loop(scope_of(view), @nodes[of].shape[Int(axis)])
-      Need { ..need, operands: [@request(of, with_loop(view, axis, counter)); 2], counter }
+      counter = @new_loop(scope_of(region.view), @nodes[of].shape[Int(axis)])
+      Need { ..need, operands: [@request(of, with_loop(region, axis, counter)); 2], counter }
     }
   }
 }
@@ -139,9 +145,9 @@ fn Sweep.new_loop(edit self, scope: Size, length: Int) -> Size {
   @needs.lengths.size - 1
 }
 
-fn with_loop(view: View, axis: Axis, counter: Size) -> View {
-  var inside = view
-  inside[Int(axis)] = Track { start: 0, step: 1, counter }
+fn with_loop(region: Region, axis: Axis, counter: Size) -> Region {
+  var inside = region
+  inside.view[Int(axis)] = Track { start: 0, step: 1, counter }
   inside
 }
 

@@ -1,5 +1,6 @@
 // The loops of one pass, and the memory that they read and write.
 
+import ./regions { Region }
 import ./shape { axis_count }
 import ./stack { PixelType, Strides }
 import ./view { View }
@@ -16,7 +17,7 @@ pub data Array { source: Source, pixel_type: PixelType, offset: Int = 0, strides
 // A view of memory: an offset, and a step for each of a pass's counters.
 pub data Access { offset: Int, strides: List<Int> }
 
-pub data Load { source: Source, pixel_type: PixelType, view: View, access: Access }
+pub data Load { source: Source, pixel_type: PixelType, region: Region, access: Access }
 
 pub data Nest {
   // How far each counter goes. The five of the outer loops come first.
@@ -25,6 +26,16 @@ pub data Nest {
   target: Access,
   // An outer loop that's reduced, and along which the target stands still.
   fold: Int?,
+}
+
+// How far the loads reach beyond a tile, along each loop.
+pub fn Nest.margins(self) -> PerLoop {
+  var margins = [0; axis_count]
+  for load in @loads {
+    for i, margin in load.region.margins { margins[i] = max(margins[i], margin) }
+  }
+
+  margins
 }
 
 pub fn Array.access(self, view: View, counter_count: Size) -> Access {

@@ -21,8 +21,9 @@ pub const first_load_stream = 2
 // A tile of pixels, whose first is at an offset from a stream's address.
 pub data Operand { source: Source, stream: Size = still_stream, offset: Int = 0, strides: PerSide }
 
-// How far a task goes in one direction: as far as a side of the tile, or else one pixel.
-pub data Extent { side: Int? }
+// How far a task goes in one direction: as far as a side of the tile and a margin, or else one
+// pixel.
+pub data Extent { side: Int?, margin: Int = 0 }
 
 // Only a move takes any strides. For the others, pixels lie side by side along the first extent.
 pub type Action = move | convert | round_sums | combine(Operator) | reduce(Reducer, Grouping)

@@ -68,7 +68,7 @@ pub fn plan_write(
   }
 
   if nest.loads.all(
-    load => load.source is not :target or is_safe(load.view, target.view, nest.lengths)
+    load => load.source is not :target or is_safe(load.region, target.view, nest.lengths)
   ) {
     return Plan { earlier: take planner.earlier, last: pass_of(nodes, needs, nest, target, tuning) }
   }
@@ -157,8 +157,13 @@ fn Planner.nest(self, needs: Needs, target: Target) -> Nest {
   for need in needs.items {
     if not need.is_loaded { continue }
     array = @arrays[need.position] else panic("an earlier pass stores it")
-    access = array.access(need.view, needs.lengths.size)
-    loads.push(Load { source: array.source, pixel_type: array.pixel_type, view: need.view, access })
+    access = array.access(need.region.view, needs.lengths.size)
+    loads.push(Load {
+      source: array.source,
+      pixel_type: array.pixel_type,
+      region: need.region,
+      access,
+    })
   }
 
   written = Array { source: :target, pixel_type: target.pixel_type, strides: target.strides }

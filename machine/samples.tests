@@ -22,6 +22,9 @@ pub fn Lab.new(seed: u32) -> Lab {
     min_run: 1 + lab.below(5),
     turned_height: 1 + lab.below(10),
     min_width: 1 + lab.below(4),
+    max_shift: 1 + lab.below(8),
+    margin_ratio: 1 + lab.below(3),
+    max_height: 1 + lab.below(6),
     max_repeats: 1 + lab.below(6),
     job_size: 1 + lab.below(10),
     max_jobs: 1 + lab.below(40),
@@ -78,7 +81,7 @@ fn Lab.any_number(edit self) -> Number {
 pub fn Lab.any_sample(edit self, lengths: Point, depth: Int) -> Sample {
   if depth == 0 { return @any_leaf(lengths) }
   axis = @below(5)
-  match @below(13) {
+  match @below(16) {
     0 => {
       var larger = lengths
       larger[axis] += @below(lengths[axis] + 2)
@@ -104,6 +107,7 @@ pub fn Lab.any_sample(edit self, lengths: Point, depth: Int) -> Sample {
       shared = @any_sample(lengths, depth - 1)
       @any_combination(shared, @any_reduction(shared, axis))
     }
+    10..=12 => @any_filter(lengths, depth)
     else => {
       var smaller = lengths
       for _ in 0..@below(6) { smaller[@below(5)] = 1 }
@@ -111,6 +115,25 @@ pub fn Lab.any_sample(edit self, lengths: Point, depth: Int) -> Sample {
       if @below(2) == 0 { @any_combination(a, b) } else { @any_combination(b, a) }
     }
   }
+}
+
+// Combines a few shifted slices of one sample, as a blur does.
+fn Lab.any_filter(edit self, lengths: Point, depth: Int) -> Sample {
+  var larger = lengths
+  for _ in 0..2 {
+    axis = @below(5)
+    if lengths[axis] > 1 { larger[axis] += 1 + @below(2) }
+  }
+
+  shared = @any_sample(larger, depth - 1)
+  is_sum = @below(2) == 0 and shared.bits < 50
+  var result = @cropped(shared, lengths)
+  for _ in 0..1 + @below(4) {
+    shifted = @cropped(shared, lengths)
+    result = if is_sum { result.add(shifted) } else { @any_combination(result, shifted) }
+  }
+
+  result
 }
 
 // A slice of a sample, perhaps flipped and transposed, that has these lengths.
@@ -189,6 +212,11 @@ fn Lab.any_reduction(edit self, sample: Sample, axis: Int) -> Sample {
   }
 
   Sample { recipe: reduced, expected: plain, bits: bits + length.bit_width() }
+}
+
+fn Sample.add(self, other: Sample) -> Sample {
+  expected = @expected.combine("add", other.expected)
+  Sample { recipe: @recipe.add(other.recipe), expected, bits: max(@bits, other.bits) + 1 }
 }
 
 fn Sample.floor_divide(self, other: Sample) -> Sample {

@@ -25,14 +25,14 @@ pub fn Schedule.tile(self) -> PerSide {
   [@extents[@sides[0]], @extents[@sides[1]], @extents[@sides[2]]]
 }
 
-// The steps that an access takes within a tile.
-pub fn Schedule.along_sides(self, access: Access) -> PerSide {
-  var strides = [0; side_count]
+// Picks the strides or margins of a tile's sides out of those of the loops.
+pub fn Schedule.along_sides(self, per_loop: [Int]) -> PerSide {
+  var picked = [0; side_count]
   for side, i in @sides {
-    if @extents[i] > 1 { strides[side] = access.strides[i] }
+    if @lengths[i] > 1 { picked[side] = per_loop[i] }
   }
 
-  strides
+  picked
 }
 
 pub fn schedule(nest: Nest, tuning: Tuning) -> Schedule {
@@ -46,9 +46,17 @@ pub fn schedule(nest: Nest, tuning: Tuning) -> Schedule {
     else order.max_by(i => lengths[i])
     else panic("there are five loops")
 
+  // The work in a margin is done twice, so the tile is made large beside it.
+  margins = nest.margins()
+  var sides: List<Int> = [across], extents = [1; axis_count], lines = 1
+  for i, margin in margins {
+    if margin == 0 or i == across { continue }
+    sides.push(i)
+    extents[i] = min(lengths[i], min(tuning.margin_ratio * margin, tuning.max_height))
+  }
+
   // If a stream is sequential along some other loop, tiles cover that one too. Otherwise each cache
   // line would be fetched for the sake of one pixel.
-  var sides: List<Int> = [across], extents = [1; axis_count], lines = 1
   for stream in streams {
     if fastest_loop(stream, lengths) is some(i) and not sides.has(i) and sides.size < side_count {
       sides.push(i)
@@ -57,7 +65,11 @@ pub fn schedule(nest: Nest, tuning: Tuning) -> Schedule {
     }
   }
 
-  extents[across] = min(lengths[across], max(tuning.tile_size / lines, tuning.min_width))
+  width = max(
+    tuning.tile_size / lines,
+    max(tuning.min_width, min(tuning.margin_ratio * margins[across], tuning.tile_size)),
+  )
+  extents[across] = min(lengths[across], width)
 
   // If its lines are short, a tile has more of them.
   for i in reverse order {
@@ -65,9 +77,8 @@ pub fn schedule(nest: Nest, tuning: Tuning) -> Schedule {
   }
 
   for i in sides[1..] {
-    lines /= extents[i]
-    extents[i] = max(extents[i], min(lengths[i], tuning.tile_size / (extents[across] * lines)))
-    lines *= extents[i]
+    others = extents[sides[0]] * extents[sides[1]] * extents[sides[2]] / extents[i]
+    extents[i] = max(extents[i], min(lengths[i], tuning.tile_size / others))
   }
 
   Schedule { lengths, order, sides: [sides[0], sides[1], sides[2]], extents }
@@ -88,9 +99,10 @@ fn merged_lengths(nest: Nest) -> PerLoop {
 }
 
 fn continuation(nest: Nest, lengths: PerLoop, inner: Int) -> Int? {
-  if lengths[inner] == 1 { return none }
+  margins = nest.margins()
+  if lengths[inner] == 1 or margins[inner] > 0 { return none }
   for outer, length in lengths {
-    if outer == inner or length == 1 { continue }
+    if outer == inner or length == 1 or margins[outer] > 0 { continue }
     if carries_on(nest.target, inner, lengths[inner], outer)
         and nest.loads.all(load => carries_on(load.access, inner, lengths[inner], outer)) {
       return outer

@@ -12,6 +12,11 @@ pub data Tuning {
   turned_height: Count = 32,
   // A tile's lines are at least this long, even if that makes it larger.
   min_width: Count = 128,
+  // Views that are shifted by up to this many pixels share a tile with a margin. Its sides are so
+  // many times their margins, though it has no more lines than the limit.
+  max_shift: Count = 16,
+  margin_ratio: Count = 8,
+  max_height: Count = 128,
   // A reduction is stored once it would otherwise be worked out more than this many times.
   max_repeats: Count = 4,
   // How many pixels make a job that's worth giving to another core, and how many jobs to aim for.

@@ -1,0 +1,102 @@
+// Finds views of an instruction that are only shifted by a few pixels, as those of a blur are. One
+// slightly larger tile serves them all, so the work is done once and not once for each.
+
+import ./nest { PerLoop }
+import ./shape { Shape, axis_count }
+import ./stack { Strides }
+import ./tuning { Tuning }
+import ./view { View }
+
+// A view, whose tiles go on for so many more steps of each outer loop.
+pub data Region { view: View, margins: PerLoop = [0; axis_count] }
+
+// Says which region holds another, and how many steps in from its start.
+pub data Placing { region: Size, shift: PerLoop = [0; axis_count] }
+
+// The steps of each loop at which regions start and at which their margins end, counted from a view
+// that they share.
+data Cluster { origin: View, low: PerLoop, high: PerLoop }
+
+// The loops that may have margins. Those have to be sides of a tile, so they're the two that are
+// nearest to sequential in memory.
+pub fn shiftable_loops(grain: Strides, shape: Shape, tuning: Tuning) -> List<Int> {
+  var loops = [0, 1, 2, 3, 4].filter(i => grain[i] != 0 and shape[i] >= tuning.min_run)
+  loops.sort_by(i => grain[i].abs())
+  loops.truncate(2)
+  loops
+}
+
+// Returns regions that hold all the wanted ones, and where each of those is.
+pub fn merge(wanted: [Region], loops: [Int], tuning: Tuning) -> (List<Region>, List<Placing>) {
+  if wanted.size == 1 { return (wanted, [Placing { region: 0 }]) }
+
+  singles = wanted.map(region => cluster_of(region, loops))
+  var clusters = List<Cluster>(), by_origin = Map<View, List<Size>>(), homes = List<Size>()
+  for single in singles {
+    edit alike = by_origin.get_or_insert(single.origin, [])
+    if alike.last_where(i => clusters[i].is_near(single, tuning)) is some(home) {
+      clusters[home] = clusters[home].joined(single)
+      homes.push(home)
+    } else {
+      alike.push(clusters.size)
+      homes.push(clusters.size)
+      clusters.push(single)
+    }
+  }
+
+  placings = List.filled_by(wanted.size, i => {
+    Placing { region: homes[i], shift: difference(singles[i].low, clusters[homes[i]].low) }
+  })
+
+  (clusters.map(cluster => cluster.region()), placings)
+}
+
+fn cluster_of(region: Region, loops: [Int]) -> Cluster {
+  var cluster = Cluster { origin: region.view, low: [0; axis_count], high: region.margins }
+  for edit track in cluster.origin {
+    if track.step == 0 or not loops.has(track.counter) { continue }
+    first = track.start.floor_mod(track.step.abs())
+    steps = (track.start - first) / track.step
+    track.start = first
+    cluster.low[track.counter] += steps
+    cluster.high[track.counter] += steps
+  }
+
+  cluster
+}
+
+// Each loop moves along one axis, so this lies within the array if all that it holds do.
+fn Cluster.region(self) -> Region {
+  var view = @origin
+  for edit track in view {
+    if track.counter < axis_count { track.start += track.step * @low[track.counter] }
+  }
+
+  Region { view, margins: difference(@high, @low) }
+}
+
+fn Cluster.joined(self, other: Cluster) -> Cluster {
+  var both = self
+  for i in 0..axis_count {
+    (both.low[i], both.high[i]) = (min(@low[i], other.low[i]), max(@high[i], other.high[i]))
+  }
+
+  both
+}
+
+// Whether one tile for both is no larger than a tile for each, even if tiles are small.
+fn Cluster.is_near(self, other: Cluster, tuning: Tuning) -> Bool {
+  @joined(other).size(tuning) <= @size(tuning) + other.size(tuning)
+}
+
+fn Cluster.size(self, tuning: Tuning) -> F64 {
+  var size = 1.0
+  for margin in difference(@high, @low) { size *= F64(tuning.max_shift + margin) }
+  size
+}
+
+fn difference(a: PerLoop, b: PerLoop) -> PerLoop {
+  var result = a
+  for i, n in b { result[i] -= n }
+  result
+}
