@@ -76,7 +76,14 @@ pub fn task(action: Action, to: Held, a: Held, b: Held) -> Step {
     if (written[side] else read[side]) is some(margin) { extents[side] = Extent { side, margin } }
   }
 
-  :task(Task { action, to: to.operand, a: a.operand, b: b.operand, extents })
+  :task(Task {
+    action,
+    to: to.operand,
+    a: a.operand,
+    b: b.operand,
+    extents,
+    scope: max(to.scope, a.scope),
+  })
 }
 
 // Puts the result of an action on one operand in a new register.

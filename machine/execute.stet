@@ -7,10 +7,11 @@ import ./lane { Lane }
 import ./moves { move }
 import ./nest { PerLoop, Source }
 import ./pass {
-  Action, Constant, Extent, Operand, Pass, Register, Step, Task, first_load_stream, target_stream,
+  Action, Constant, Fetch, Operand, Pass, Register, Step, Task, first_load_stream, target_stream,
 }
 import ./pixel { Pixel, convert }
 import ./schedule { PerSide }
+import ./shape { axis_count }
 import ./stack { Pixels, Stack }
 import ./totals { Reduction, reduce, round_sums }
 import ./window { Area, Window }
@@ -28,6 +29,8 @@ type Worker {
   // The lengths of this tile's sides, and each stream's address at its first pixel.
   tile: PerSide = [0, 0, 0],
   addresses: List<Int>,
+  // Each stream's address in the next tile.
+  upcoming: List<Int>,
   // How far each reduction's loop has come.
   counters: List<Int>,
 }
@@ -59,6 +62,7 @@ fn run_job<T: Lane>(job: Job, pass: Pass, memory: Memory, edit stretch: [T]) {
     base: job.start,
     registers: pass.code.registers.map(register => new_register(register)),
     addresses: List.filled(first_load_stream + pass.nest.loads.size, 0),
+    upcoming: List.filled(first_load_stream + pass.nest.loads.size, 0),
     counters: List.filled(pass.nest.lengths.size, 0),
   }
 
@@ -87,22 +91,26 @@ fn Worker.run_block<T: Lane>(edit self, block: Block, edit stretch: [T]) {
   Pass { code, loops, .. } = @pass
   across = loops.sides[0]
   var corner = block.from
+  @look_ahead(corner)
   loop {
-    @go_to(corner, block)
+    for side, i in loops.sides { @tile[side] = min(loops.extents[i], block.to[i] - corner[i]) }
+    swap(edit @addresses, edit @upcoming)
+    next = loops.next_tile(corner, block.from, block.to)
+    @look_ahead(next else corner)
+
     if corner[across] == 0 { @run_code(code.opening, edit stretch) }
     @run_code(code.body, edit stretch)
     if corner[across] + @tile[0] == block.to[across] { @run_code(code.closing, edit stretch) }
-    corner = loops.next_tile(corner, block.from, block.to) else return
+    corner = next else return
   }
 }
 
-fn Worker.go_to(edit self, corner: PerLoop, block: Block) {
-  Pass { nest, loops, .. } = @pass
-  for side, i in loops.sides { @tile[side] = min(loops.extents[i], block.to[i] - corner[i]) }
-  @addresses[target_stream] = nest.target.address(corner) - @base
+fn Worker.look_ahead(edit self, corner: PerLoop) {
+  nest = @pass.nest
+  @upcoming[target_stream] = nest.target.address(corner) - @base
   for i, load in nest.loads {
     base = if load.source is :target { @base } else { 0 }
-    @addresses[first_load_stream + i] = load.access.address(corner) - base
+    @upcoming[first_load_stream + i] = load.access.address(corner) - base
   }
 }
 
@@ -131,26 +139,64 @@ fn Worker.repeats(edit self, counter: Size) -> Bool {
 }
 
 fn Worker.run_task<T: Lane>(edit self, task: Task, edit stretch: [T]) {
-  area = Area { width: @length(task.extents[0]), height: @length(task.extents[1]) }
-  for layer in 0..@length(task.extents[2]) {
-    layout = Layout {
-      a: @window(task.a, layer),
-      b: @window(task.b, layer),
-      to: @window(task.to, layer),
-      area,
-    }
+  Task { a, b, to, extents, pace, .. } = task
+  (width, height) = (extents[0].length(@tile), extents[1].length(@tile))
+  var fetched = pace.from
+  for layer in 0..extents[2].length(@tile) {
+    var top = 0
+    while top < height {
+      end = min(fetched + pace.per_band, pace.to)
+      for fetch in @pass.code.fetches[fetched..end] { @fetch(fetch, stretch) }
+      fetched = end
 
-    @perform(task, flattened(layout), edit stretch)
+      layout = Layout {
+        a: @window(a, layer, top),
+        b: @window(b, layer, top),
+        to: @window(to, layer, top),
+        area: Area { width, height: min(pace.band, height - top) },
+      }
+
+      @perform(task, flattened(layout), edit stretch)
+      top += pace.band
+    }
   }
 }
 
-inline fn Worker.length(self, extent: Extent) -> Size {
-  if extent.side is some(side) { @tile[side] + extent.margin } else { 1 }
+fn Worker.fetch<T: Plain>(self, fetch: Fetch, stretch: [T]) {
+  start = @next_address(fetch.stream)
+  if fetch.source is :target { return prefetch(stretch, start, fetch.offsets) }
+  match @pixels(fetch.source) {
+    :uint8(items) => prefetch(items, start, fetch.offsets)
+    :uint16(items) => prefetch(items, start, fetch.offsets)
+    :int32(items) => prefetch(items, start, fetch.offsets)
+    :int64(items) => prefetch(items, start, fetch.offsets)
+    :float32(items) => prefetch(items, start, fetch.offsets)
+  }
 }
 
-inline fn Worker.window(self, operand: Operand, layer: Int) -> Window {
+inline fn prefetch<T: Plain>(items: [T], start: Int, offsets: [Int]) {
+  for offset in offsets { items.prefetch(start + offset) }
+}
+
+// Where a stream goes next: a step along the innermost reduction that has one left, or else to the
+// next tile.
+inline fn Worker.next_address(self, stream: Size) -> Int {
+  nest = @pass.nest
+  if stream == target_stream or nest.lengths.size == axis_count { return @upcoming[stream] }
+  var address = @addresses[stream]
+  strides = nest.loads[stream - first_load_stream].access.strides
+  for counter in reverse axis_count..strides.size {
+    if strides[counter] == 0 { continue }
+    if @counters[counter] + 1 < nest.lengths[counter] { return address + strides[counter] }
+    address -= @counters[counter] * strides[counter]
+  }
+
+  @upcoming[stream]
+}
+
+inline fn Worker.window(self, operand: Operand, layer: Int, top: Int) -> Window {
   strides = operand.strides
-  start = @addresses[operand.stream] + operand.offset + layer * strides[2]
+  start = @addresses[operand.stream] + operand.offset + layer * strides[2] + top * strides[1]
   Window { start, across: strides[0], down: strides[1] }
 }
 

@@ -7,10 +7,10 @@ import ./emitter { Emitter, Held, Value, task }
 import ./lane { lane_for, wider }
 import ./needs { Answer, Need, Needs, scope_of, scope_of_loop, tile_scope }
 import ./nest { Access, Load, Nest }
-import ./pass { Code, Constant, Operand, Step, first_load_stream, target_stream }
+import ./pass { Code, Constant, Operand, Step, Task, first_load_stream, target_stream }
 import ./recipe { Reducer }
 import ./reuse { reuse_registers }
-import ./schedule { Schedule }
+import ./schedule { PerSide, Schedule }
 import ./stack { PixelType }
 
 type Lowering {
@@ -53,7 +53,28 @@ pub fn lower(
 
   var code = if nest.fold is none { lowering.finish(pixel_type) } else { lowering.fold(pixel_type) }
   reuse_registers(edit code)
+  for edit step in code.body {
+    if edit step is :task(task) { orient(edit task, loops.tile()) }
+  }
+
   code
+}
+
+// The vector code gets a task's first two extents. The second should be the one along which a
+// strided array is sequential, or else the longer.
+fn orient(edit task: Task, tile: PerSide) {
+  strided = [task.to, task.a].first_where(operand => operand.strides[0].abs() > 1)
+  is_better_turned = if strided is some(Operand { strides, .. }) {
+    strides[1] == 0 or 0 < strides[2].abs() < strides[1].abs()
+  } else {
+    task.extents[1].length(tile) < task.extents[2].length(tile)
+  }
+
+  if not is_better_turned { return }
+  task.extents.swap(1, 2)
+  task.to.strides.swap(1, 2)
+  task.a.strides.swap(1, 2)
+  task.b.strides.swap(1, 2)
 }
 
 // The part of a need's value that a request is for.
@@ -126,7 +147,8 @@ fn Lowering.reduce(edit self, reducer: Reducer, bounds: Bounds?, need: Need) -> 
   edit emitter = @emitter
   totals = emitter.new_register(start.lane, each.motion(), scope_of(need.region.view))
   var body = emitter.scopes[scope_of_loop(need.counter)].take()
-  body.push(task(:reduce(reducer, :by_pixel), totals, each, each))
+  inside = Held { ..each, scope: scope_of_loop(need.counter) }
+  body.push(task(:reduce(reducer, :by_pixel), totals, inside, inside))
   body.push(:repeat(need.counter, body.size))
   emitter.scopes[totals.scope].push(task(:move, totals, start, start))
   emitter.scopes[totals.scope].append(body)

@@ -54,3 +54,12 @@ pub fn Access.address(self, counters: PerLoop) -> Int {
   for i, stride in @strides[..axis_count] { address += stride * counters[i] }
   address
 }
+
+pub fn Access.pixel_count(self, lengths: [Int]) -> Int {
+  var count = 1
+  for i, stride in @strides {
+    if stride != 0 { count *= lengths[i] }
+  }
+
+  count
+}

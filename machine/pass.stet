@@ -25,11 +25,29 @@ pub data Operand { source: Source, stream: Size = still_stream, offset: Int = 0,
 // pixel.
 pub data Extent { side: Int?, margin: Int = 0 }
 
+pub inline fn Extent.length(self, tile: PerSide) -> Size {
+  if @side is some(side) { tile[side] + @margin } else { 1 }
+}
+
 // Only a move takes any strides. For the others, pixels lie side by side along the first extent.
 pub type Action = move | convert | round_sums | combine(Operator) | reduce(Reducer, Grouping)
 
+// A few cache lines of the tile that a stream comes to next.
+pub data Fetch { source: Source, stream: Size, offsets: List<Int> }
+
+// A task does the fetches from..to, so many of them before each band of so many lines.
+pub data Pace { from: Size = 0, to: Size = 0, per_band: Size = 0, band: Size = 1 << 48 }
+
 // An action that has one operand has it as both `a` and `b`.
-pub data Task { action: Action, to: Operand, a: Operand, b: Operand, extents: [Extent; side_count] }
+pub data Task {
+  action: Action,
+  to: Operand,
+  a: Operand,
+  b: Operand,
+  extents: [Extent; side_count],
+  scope: Size,
+  pace: Pace = Pace {},
+}
 
 pub type Step =
   | task(Task)
@@ -41,6 +59,7 @@ pub data Code {
   closing: List<Step> = [],
   body: List<Step>,
   registers: List<Register>,
+  fetches: List<Fetch> = [],
 }
 
 pub data Pass { nest: Nest, loops: Schedule, jobs: List<Job>, code: Code }

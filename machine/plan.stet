@@ -11,6 +11,7 @@ import ./needs { Needs, needs_of }
 import ./nest { Array, Load, Nest }
 import ./overlap { is_safe }
 import ./pass { Pass }
+import ./prefetch { add_prefetches }
 import ./schedule { schedule }
 import ./shape { Shape }
 import ./stack { PixelType, Pixels, Stack, Strides, standard_strides }
@@ -177,7 +178,8 @@ fn Planner.nest(self, needs: Needs, target: Target) -> Nest {
 
 fn pass_of(nodes: [Node], needs: Needs, take nest: Nest, target: Target, tuning: Tuning) -> Pass {
   loops = schedule(nest, tuning)
-  code = lower(nodes, needs, nest, loops, target.pixel_type)
+  var code = lower(nodes, needs, nest, loops, target.pixel_type)
+  add_prefetches(edit code, nest, loops, target.pixel_type, tuning)
   Pass { jobs: jobs_of(nest, loops, tuning), nest, loops, code }
 }
 

@@ -25,6 +25,8 @@ pub fn Lab.new(seed: u32) -> Lab {
     max_shift: 1 + lab.below(8),
     margin_ratio: 1 + lab.below(3),
     max_height: 1 + lab.below(6),
+    min_fetched: 1 + lab.below(50),
+    fetch_size: 1 + lab.below(3),
     max_repeats: 1 + lab.below(6),
     job_size: 1 + lab.below(10),
     max_jobs: 1 + lab.below(40),

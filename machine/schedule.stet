@@ -122,18 +122,9 @@ fn carries_on(access: Access, inner: Int, length: Int, outer: Int) -> Bool {
 fn streams_of(nest: Nest, lengths: PerLoop) -> List<Access> {
   var streams = nest.loads.map(load => load.access)
   streams.retain(access => [0, 1, 2, 3, 4].all(i => lengths[i] == 1 or access.strides[i] != 0))
-  streams.sort_by(access => -pixels_read(access, nest.lengths))
+  streams.sort_by(access => -access.pixel_count(nest.lengths))
   if nest.fold is none or streams.is_empty() { streams.push(nest.target) }
   streams
-}
-
-fn pixels_read(access: Access, lengths: [Int]) -> Int {
-  var count = 1
-  for i, stride in access.strides {
-    if stride != 0 { count *= lengths[i] }
-  }
-
-  count
 }
 
 fn fastest_loop(access: Access, lengths: PerLoop) -> Int? {

@@ -17,9 +17,12 @@ pub data Tuning {
   max_shift: Count = 16,
   margin_ratio: Count = 8,
   max_height: Count = 128,
+  // A pass prefetches if it has this many pixels, and does so this many cache lines at a time.
+  min_fetched: Count = 1 << 16,
+  fetch_size: Count = 8,
   // A reduction is stored once it would otherwise be worked out more than this many times.
   max_repeats: Count = 4,
   // How many pixels make a job that's worth giving to another core, and how many jobs to aim for.
-  job_size: Count = 1 << 17,
+  job_size: Count = 1 << 15,
   max_jobs: Count = 32,
 }

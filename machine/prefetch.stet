@@ -1,0 +1,164 @@
+// Has each task ask for a share of the memory that's needed next, so that it arrives while the
+// arithmetic runs. The processor doesn't look that far ahead by itself, and it stalls if it's asked
+// for more than a few cache lines at once.
+
+import ./needs { scope_of, scope_of_loop, tile_scope }
+import ./nest { Access, Nest, Source }
+import ./pass { Code, Fetch, Pace, Task, first_load_stream, target_stream }
+import ./schedule { PerSide, Schedule, side_count }
+import ./stack { PixelType }
+import ./tuning { Tuning }
+
+const cache_line = 64
+
+data Stream {
+  number: Size,
+  source: Source,
+  pixel_type: PixelType,
+  access: read Access,
+  scope: Size,
+  box: PerSide,
+}
+
+pub fn add_prefetches(
+  edit code: Code,
+  nest: Nest,
+  loops: Schedule,
+  pixel_type: PixelType,
+  tuning: Tuning,
+) {
+  streams = streams_of(nest, loops, pixel_type, tuning)
+  if streams.is_empty() { return }
+
+  var places = List.filled(scope_of_loop(nest.lengths.size), List<Size>())
+  for at, step in code.body {
+    if step is :task(task) { places[task.scope].push(at) }
+  }
+
+  for scope, tasks in places {
+    first = code.fetches.size
+    for stream in streams {
+      if stream.scope != scope { continue }
+      for offsets in cache_lines(stream, loops).chunks(tuning.fetch_size) {
+        code.fetches.push(Fetch { source: stream.source, stream: stream.number, offsets })
+      }
+    }
+
+    share_out(edit code, tasks, first, loops.tile())
+  }
+}
+
+// An array that's small, or that's stretched, is likely to be in the cache already.
+fn streams_of(nest: Nest, loops: Schedule, pixel_type: PixelType, tuning: Tuning) -> List<Stream> {
+  var largest = nest.target.pixel_count(nest.lengths), streams = List<Stream>()
+  for load in nest.loads {
+    largest = max(largest, load.access.pixel_count(nest.lengths))
+  }
+
+  if largest < tuning.min_fetched { return streams }
+
+  for i, load in nest.loads {
+    if load.access.pixel_count(nest.lengths) <= largest / 4 { continue }
+    var box = loops.tile()
+    for side, margin in loops.along_sides(load.region.margins) { box[side] += margin }
+    stream = Stream {
+      number: first_load_stream + i,
+      source: load.source,
+      pixel_type: load.pixel_type,
+      access: load.access,
+      scope: scope_of(load.region.view),
+      box,
+    }
+
+    if not streams.any(other => other.is_beside(stream)) { streams.push(stream) }
+  }
+
+  target = Stream {
+    number: target_stream,
+    source: :target,
+    pixel_type,
+    access: nest.target,
+    scope: tile_scope,
+    box: loops.tile(),
+  }
+
+  if nest.fold is none and not streams.any(other => other.is_beside(target)) {
+    streams.push(target)
+  }
+
+  streams
+}
+
+// Whether two streams share most of their cache lines, as interleaved colors do.
+fn Stream.is_beside(self, other: Stream) -> Bool {
+  @source == other.source
+    and (@access.offset - other.access.offset).abs() * @pixel_type.bytes < cache_line
+    and @access.strides == other.access.strides
+}
+
+// The offset of a pixel in each cache line that a tile touches, in the order of memory.
+fn cache_lines(stream: Stream, loops: Schedule) -> List<Int> {
+  per_line = cache_line / stream.pixel_type.bytes
+  strides = loops.along_sides(stream.access.strides)
+  var sides = [0, 1, 2], first = 0, run = 1, starts: List<Int> = [0]
+  sides.sort_by(side => strides[side].abs())
+  for side in sides {
+    (stride, steps) = (strides[side].abs(), stream.box[side])
+    first += min(strides[side] * (steps - 1), 0)
+    if stride < run + per_line {
+      run += stride * (steps - 1)
+    } else {
+      starts =
+        List.filled_by(steps * starts.size, i => i / starts.size * stride + starts[i % starts.size])
+    }
+  }
+
+  var offsets = List<Int>()
+  for start in starts {
+    for at in 0..run - 1 by per_line { offsets.push(first + start + at) }
+    offsets.push(first + start + run - 1)
+  }
+
+  offsets
+}
+
+// Divides the fetches from `first` on among the tasks at these places, by how long each takes.
+fn share_out(edit code: Code, places: [Size], first: Size, tile: PerSide) {
+  count = code.fetches.size - first
+  if count == 0 { return }
+  total = places.sum(at => if code.body[at] is :task(task) { duration(task, tile) } else { 0 })
+  var elapsed = 0
+  for at in places {
+    if edit code.body[at] is :task(task) {
+      from = first + (count * elapsed).ceil_div(total)
+      elapsed += duration(task, tile)
+      to = first + (count * elapsed).ceil_div(total)
+
+      // A tall task is done in bands, with a few fetches before each.
+      (height, layers) = (task.extents[1].length(tile), task.extents[2].length(tile))
+      bands = (to - from).ceil_div(2 * layers).clamp(1, height)
+      band = height.ceil_div(bands).round_up(if is_transposition(task) { 16 } else { 1 })
+      task.pace = Pace {
+        from,
+        to,
+        band,
+        per_band: (to - from).ceil_div(layers * height.ceil_div(band)),
+      }
+    }
+  }
+}
+
+fn duration(task: Task, tile: PerSide) -> Int {
+  var pixels = if task.action is :combine(:divide | :floor_divide) or is_transposition(task) {
+    4
+  } else {
+    1
+  }
+
+  for extent in task.extents { pixels *= extent.length(tile) }
+  pixels
+}
+
+fn is_transposition(task: Task) -> Bool {
+  task.action is :move and [task.a, task.to].any(operand => operand.strides[0].abs() > 4)
+}
