@@ -143,6 +143,15 @@ test "only a write that overlaps its input makes a copy" {
     == Cost { passes: 2, temporary_bytes: 192_000 }
 }
 
+test "a shift or a mirror image is written in place with no copy" {
+  machine = time_lapse()
+  (early, late) =
+    (raw().slice(:row, 0, 37).slice(:column, 5), raw().slice(:row, 3).slice(:column, 0, 35))
+  expect machine.cost_of_write(late, early) == one_pass
+  expect machine.cost_of_write(early, late) == one_pass
+  expect machine.cost_of_write(raw(), raw().flip(:column)) == one_pass
+}
+
 test "a refused write says why, and changes nothing" {
   var machine = small_plane()
   one = Recipe.integer(1)

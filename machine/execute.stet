@@ -90,7 +90,7 @@ fn filled<T: Pixel>(size: Size, constant: Constant) -> List<T> {
 fn Worker.run_block<T: Lane>(edit self, block: Block, edit stretch: [T]) {
   Pass { code, loops, .. } = @pass
   across = loops.sides[0]
-  var corner = block.from
+  var corner = loops.first_tile(block.from, block.to)
   @look_ahead(corner)
   loop {
     for side, i in loops.sides { @tile[side] = min(loops.extents[i], block.to[i] - corner[i]) }

@@ -27,13 +27,22 @@ pub fn jobs_of(nest: Nest, loops: Schedule, tuning: Tuning) -> List<Job> {
   jobs
 }
 
+// Whether there are enough jobs to keep a few cores busy, or too little work for that to matter.
+pub fn is_shared_well(jobs: [Job], nest: Nest, tuning: Tuning) -> Bool {
+  jobs.size >= min(jobs_wanted(nest, tuning) / 8, 4)
+}
+
+fn jobs_wanted(nest: Nest, tuning: Tuning) -> Int {
+  (work_of(nest) / F64(tuning.job_size)).to_int_clamped(1, tuning.max_jobs)
+}
+
 // Cuts along the target's outermost loops, so that blocks seldom interleave in it.
 fn blocks_of(nest: Nest, loops: Schedule, tuning: Tuning) -> List<Block> {
-  wanted = (work_of(nest) / F64(tuning.job_size)).to_int_clamped(1, tuning.max_jobs)
+  wanted = jobs_wanted(nest, tuning)
   var blocks: List<Block> = [Block { from: [0; axis_count], to: loops.lengths }]
   for i in [0, 1, 2, 3, 4].sorted_by(i => -nest.target.strides[i].abs()) {
     length = loops.lengths[i]
-    if length == 1 or nest.fold == i { continue }
+    if length == 1 or nest.fold == i or loops.orders[i] is not :any { continue }
 
     // Cutting through a tile has several jobs fetch the same memory, which still beats idle cores.
     unit = if blocks.size == 1 and length < tuning.min_run { 1 } else { loops.extents[i] }

@@ -1,5 +1,6 @@
 // The loops of one pass, and the memory that they read and write.
 
+import ./overlap { Orders, any_orders }
 import ./regions { Region }
 import ./shape { axis_count }
 import ./stack { PixelType, Strides }
@@ -26,6 +27,8 @@ pub data Nest {
   target: Access,
   // An outer loop that's reduced, and along which the target stands still.
   fold: Int?,
+  // How each outer loop has to be run, if the pass reads its own target.
+  orders: Orders = any_orders,
 }
 
 // How far the loads reach beyond a tile, along each loop.

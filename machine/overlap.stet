@@ -1,13 +1,67 @@
-// Decides whether a pass may write a view of a stack while it reads another view of the same one.
+// Decides how a pass may write a view of a stack while it reads another view of the same one.
 
 import ./regions { Region }
 import ./shape { axis_count }
 import ./view { Track, View }
 
+// How a loop has to be run, for no pixel to be read after it has been written. `at_once` means that
+// one tile has to cover all of it, since a tile is loaded before it's stored.
+pub type Order = any | forward | backward | at_once
+
+pub type Orders = [Order; axis_count]
+
+pub const any_orders: Orders = [:any; axis_count]
+
+// An order that meets both needs.
+pub fn Order.and_also(self, other: Order) -> Order {
+  if self is :any { other } else if other is :any or other == self { self } else { :at_once }
+}
+
+// A pixel that's both read and written has one index along each axis. So if each loop reaches that
+// index as a reader no later than as a writer, then so does the whole nest.
+pub fn orders_for(region: Region, written: View, lengths: [Int]) -> Orders {
+  var orders = any_orders
+  if is_safe(region, written, lengths) { return orders }
+  for axis, track in written {
+    if track.step == 0 { continue }
+    orders[track.counter] = order_along(region.view[axis], region.margins[track.counter], track)
+  }
+
+  orders
+}
+
+fn order_along(reading: Track, margin: Int, writing: Track) -> Order {
+  require writing.step != 0
+
+  // If step j of the loop reads the index that step i writes, then j isn't run after i.
+  claim every i: Int, j: Int, extra: Int {
+    if 0 <= extra <= margin
+        and reading.start + reading.step * (j + extra) == writing.start + writing.step * i {
+      match result {
+        :any => j == i
+        :forward => j <= i
+        :backward => j >= i
+        :at_once => true
+      }
+    }
+  }
+
+  claim result is :at_once or reading.counter == writing.counter
+
+  if reading.step != writing.step or reading.counter != writing.counter { return :at_once }
+  nearest = (reading.start - writing.start) / writing.step
+  match (nearest < 0, nearest + margin > 0) {
+    (false, false) => :any
+    (false, true) => :forward
+    (true, false) => :backward
+    (true, true) => :at_once
+  }
+}
+
 // Returns true if no pixel can be read after it has been written. `lengths` says how far each
 // counter goes. The same view is safe, because a tile is loaded before it's stored, and never
 // again.
-pub fn is_safe(region: Region, written: View, lengths: [Int]) -> Bool {
+fn is_safe(region: Region, written: View, lengths: [Int]) -> Bool {
   claim if result and region != (Region { view: written }) {
     any axis in 0..axis_count {
       never_meet(

@@ -4,12 +4,12 @@
 import ./check { Node }
 import ./execute { Memory, execute }
 import ./grain { goes_with_grain }
-import ./jobs { jobs_of }
+import ./jobs { is_shared_well, jobs_of }
 import ./lane { lane_for, wider }
 import ./lower { lower }
 import ./needs { Needs, needs_of }
 import ./nest { Array, Load, Nest }
-import ./overlap { is_safe }
+import ./overlap { any_orders, orders_for }
 import ./pass { Pass }
 import ./prefetch { add_prefetches }
 import ./schedule { schedule }
@@ -65,13 +65,17 @@ pub fn plan_write(
   planner = Planner(nodes, stacks, needs, tuning)
   var nest = planner.nest(needs, target)
   for edit load in nest.loads {
-    if load.source == :stack(written) { load.source = :target }
+    if load.source != :stack(written) { continue }
+    load.source = :target
+    for i, order in orders_for(load.region, target.view, nest.lengths) {
+      nest.orders[i] = nest.orders[i].and_also(order)
+    }
   }
 
-  if nest.loads.all(
-    load => load.source is not :target or is_safe(load.region, target.view, nest.lengths)
-  ) {
-    return Plan { earlier: take planner.earlier, last: pass_of(nodes, needs, nest, target, tuning) }
+  direct = pass_of(nodes, needs, nest, target, tuning)
+  if nest.orders == any_orders
+      or direct.loops.keeps_orders() and is_shared_well(direct.jobs, nest, tuning) {
+    return Plan { earlier: take planner.earlier, last: direct }
   }
 
   // Finishing the result first has the same effect as copying the input, and takes no more memory

@@ -27,6 +27,7 @@ pub fn Lab.new(seed: u32) -> Lab {
     max_height: 1 + lab.below(6),
     min_fetched: 1 + lab.below(50),
     fetch_size: 1 + lab.below(3),
+    max_line: 1 + lab.below(12),
     max_repeats: 1 + lab.below(6),
     job_size: 1 + lab.below(10),
     max_jobs: 1 + lab.below(40),

@@ -1,6 +1,7 @@
 // Orders a pass's loops so that memory is read sequentially, and chooses the shape of its tiles.
 
 import ./nest { Access, Nest, PerLoop }
+import ./overlap { Orders }
 import ./shape { axis_count }
 import ./tuning { Tuning }
 
@@ -13,11 +14,12 @@ pub data Schedule {
   // A loop that was merged into another has a length of 1.
   lengths: PerLoop,
   // The loops' numbers, outermost first.
-  order: PerLoop,
+  nesting: PerLoop,
   // The loop that each side of a tile runs along.
   sides: PerSide,
   // How many steps of each loop a tile covers.
   extents: PerLoop,
+  orders: Orders,
 }
 
 // The lengths of a whole tile's sides.
@@ -36,14 +38,14 @@ pub fn Schedule.along_sides(self, per_loop: [Int]) -> PerSide {
 }
 
 pub fn schedule(nest: Nest, tuning: Tuning) -> Schedule {
-  lengths = merged_lengths(nest)
+  (lengths, orders) = merged_loops(nest, tuning)
   streams = streams_of(nest, lengths)
-  var order = [0, 1, 2, 3, 4]
-  order.sort_by(i => (nest.fold == i, lengths[i] > 1, -streams[0].strides[i].abs()))
+  var nesting = [0, 1, 2, 3, 4]
+  nesting.sort_by(i => (nest.fold == i, lengths[i] > 1, -streams[0].strides[i].abs()))
 
   across = nest.fold
-    else order.last_where(i => lengths[i] >= tuning.min_run)
-    else order.max_by(i => lengths[i])
+    else nesting.last_where(i => lengths[i] >= tuning.min_run)
+    else nesting.max_by(i => lengths[i])
     else panic("there are five loops")
 
   // The work in a margin is done twice, so the tile is made large beside it.
@@ -69,10 +71,11 @@ pub fn schedule(nest: Nest, tuning: Tuning) -> Schedule {
     tuning.tile_size / lines,
     max(tuning.min_width, min(tuning.margin_ratio * margins[across], tuning.tile_size)),
   )
-  extents[across] = min(lengths[across], width)
+  extents[across] =
+    min(lengths[across], if orders[across] is :at_once { tuning.max_line } else { width })
 
   // If its lines are short, a tile has more of them.
-  for i in reverse order {
+  for i in reverse nesting {
     if sides.size < side_count { sides.push_unique(i) }
   }
 
@@ -81,35 +84,38 @@ pub fn schedule(nest: Nest, tuning: Tuning) -> Schedule {
     extents[i] = max(extents[i], min(lengths[i], tuning.tile_size / others))
   }
 
-  Schedule { lengths, order, sides: [sides[0], sides[1], sides[2]], extents }
+  Schedule { lengths, nesting, orders, sides: [sides[0], sides[1], sides[2]], extents }
 }
 
 // Where one loop carries on from the end of another in every array, the two become one.
-fn merged_lengths(nest: Nest) -> PerLoop {
-  var lengths = [1; axis_count]
+fn merged_loops(nest: Nest, tuning: Tuning) -> (PerLoop, Orders) {
+  var lengths = [1; axis_count], orders = nest.orders
   lengths.copy_from(nest.lengths[..axis_count])
+  margins = nest.margins()
   for inner in 0..axis_count {
-    while continuation(nest, lengths, inner) is some(outer) {
+    while lengths[inner] > 1 and margins[inner] == 0 and orders[inner] is :any {
+      outer = continuation(nest, lengths, inner) else break
+
+      // Taking in a loop that has an order would bind this one too.
+      if margins[outer] > 0 or orders[outer] is not :any and lengths[inner] >= tuning.min_run {
+        break
+      }
+
       lengths[inner] *= lengths[outer]
-      lengths[outer] = 1
+      (lengths[outer], orders[inner], orders[outer]) = (1, orders[outer], :any)
     }
   }
 
-  lengths
+  (lengths, orders)
 }
 
 fn continuation(nest: Nest, lengths: PerLoop, inner: Int) -> Int? {
-  margins = nest.margins()
-  if lengths[inner] == 1 or margins[inner] > 0 { return none }
-  for outer, length in lengths {
-    if outer == inner or length == 1 or margins[outer] > 0 { continue }
-    if carries_on(nest.target, inner, lengths[inner], outer)
-        and nest.loads.all(load => carries_on(load.access, inner, lengths[inner], outer)) {
-      return outer
-    }
-  }
-
-  none
+  [0, 1, 2, 3, 4].find_where(outer => {
+    outer != inner
+      and lengths[outer] > 1
+      and carries_on(nest.target, inner, lengths[inner], outer)
+      and nest.loads.all(load => carries_on(load.access, inner, lengths[inner], outer))
+  })
 }
 
 fn carries_on(access: Access, inner: Int, length: Int, outer: Int) -> Bool {
@@ -131,14 +137,31 @@ fn fastest_loop(access: Access, lengths: PerLoop) -> Int? {
   [0, 1, 2, 3, 4].filter(i => lengths[i] > 1).min_by(i => access.strides[i].abs())
 }
 
-// The first counters of the tile after this one, among the loops from..to.
+// Whether each loop that has to be done at once is one line of a tile.
+pub fn Schedule.keeps_orders(self) -> Bool {
+  [0, 1, 2, 3, 4].all(
+    i => @orders[i] is not :at_once or i == @sides[0] and @extents[i] == @lengths[i]
+  )
+}
+
+// The counters at which the first tile starts, among the loops from..to.
+pub fn Schedule.first_tile(self, from: PerLoop, to: PerLoop) -> PerLoop {
+  var first = from
+  for i in 0..axis_count { first[i] = @start_of(i, from[i], to[i]) }
+  first
+}
+
 pub fn Schedule.next_tile(self, corner: PerLoop, from: PerLoop, to: PerLoop) -> PerLoop? {
   var next = corner
-  for i in reverse @order {
-    next[i] += @extents[i]
-    if next[i] < to[i] { return next }
-    next[i] = from[i]
+  for i in reverse @nesting {
+    next[i] += if @orders[i] is :backward { -@extents[i] } else { @extents[i] }
+    if from[i] <= next[i] < to[i] { return next }
+    next[i] = @start_of(i, from[i], to[i])
   }
 
   none
+}
+
+fn Schedule.start_of(self, i: Int, from: Int, to: Int) -> Int {
+  if @orders[i] is :backward { from + (to - 1 - from).round_down(@extents[i]) } else { from }
 }

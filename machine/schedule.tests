@@ -20,7 +20,7 @@ fn pass_for(recipe: Recipe, axes: [(Axis, Int)]) -> Pass {
 
 // The step that the first input takes in each loop that runs, outermost first.
 fn steps_read(pass: Pass, loops: Schedule) -> List<Int> {
-  loops.order.filter(i => loops.lengths[i] > 1).map(i => pass.nest.loads[0].access.strides[i])
+  loops.nesting.filter(i => loops.lengths[i] > 1).map(i => pass.nest.loads[0].access.strides[i])
 }
 
 test "a stack that's read as it lies takes one loop" {

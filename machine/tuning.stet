@@ -12,6 +12,8 @@ pub data Tuning {
   turned_height: Count = 32,
   // A tile's lines are at least this long, even if that makes it larger.
   min_width: Count = 128,
+  // The longest line that's loaded whole, so that it can be written over itself in any order.
+  max_line: Count = 1 << 14,
   // Views that are shifted by up to this many pixels share a tile with a margin. Its sides are so
   // many times their margins, though it has no more lines than the limit.
   max_shift: Count = 16,
