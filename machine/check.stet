@@ -10,7 +10,15 @@ import ./stack { PixelType, Stack, Strides }
 import ./view { View, rearranged }
 
 // A checked instruction. It has bounds if it gives integers, and none if it gives floats.
-internal data Node { work: Work, shape: Shape, bounds: Bounds?, grain: Strides = [0; axis_count] }
+internal data Node {
+  work: Work,
+  shape: Shape,
+  bounds: Bounds?,
+  grain: Strides = [0; axis_count],
+  // A reduction's rank is odd, and higher than its operand's. So those of one rank don't depend on
+  // each other, and can share a loop.
+  rank: Size = 0,
+}
 
 internal type Work =
   | input(Size)  // The stack's position.
@@ -84,7 +92,24 @@ fn checked(
   }
 
   _ = pixel_count(node.shape)
-  Node { ..node, grain: grain_of(node, earlier, stacks) }
+  placed(node, earlier, stacks)
+}
+
+// Fills in a node's grain and rank.
+internal fn placed(node: Node, earlier: [Node], stacks: [Stack]) -> Node {
+  rank = match node.work {
+    :input(_) | :integer(_) | :float(_) => 0
+    :view(of, _) | :convert(of, _) => earlier[of].rank.round_up(2)
+    :combine(_, a, b) => max(earlier[a].rank, earlier[b].rank).round_up(2)
+    :reduce(_, of, _) => earlier[of].rank.round_up(2) + 1
+  }
+
+  Node { ..node, grain: grain_of(node, earlier, stacks), rank }
+}
+
+// The positions of the nodes, with each before its operands and those of one rank together.
+internal fn from_the_top(nodes: [Node]) -> List<Size> {
+  List.filled_by(nodes.size, i => Size(nodes.size - 1 - i)).sorted_by(i => -nodes[i].rank)
 }
 
 fn integer(n: Int) -> Node {

@@ -68,6 +68,7 @@ fn Block.cut(self, along: Int, piece: Int) -> List<Block> {
 fn job_for(block: Block, nest: Nest) -> Job {
   var job = Job { blocks: [block], start: Int.max_value(), end: 0 }
   job.cover(nest.target, block, nest.lengths)
+  job.end += nest.results - 1
   for load in nest.loads {
     if load.source is not :target { continue }
     var reached = block

@@ -23,10 +23,11 @@ type Lowering {
   values: List<Value>,
 }
 
-// The nest has a load for each need that's loaded, in the same order. If it has a fold, that works
-// out the last node.
+// The nest has a load for each need that's loaded, in the same order. If it has a fold, the results
+// are the reductions that it works out, and the needs are those of their operands.
 pub fn lower(
   nodes: [Node],
+  results: [Size],
   needs: Needs,
   nest: Nest,
   loops: Schedule,
@@ -44,14 +45,24 @@ pub fn lower(
     values: List.filled(needs.items.size, :constant(:integer(0))),
   }
 
-  var loads_left = nest.loads.size
+  var loads_left = nest.loads.size, rank_end = needs.items.size
   for place, need in reverse needs.items {
     if need.is_loaded { loads_left -= 1 }
     value = if need.is_loaded { lowering.load(loads_left) } else { lowering.emit(need) }
     lowering.values[place] = value
+
+    rank = nodes[need.position].rank
+    if place > 0 and nodes[needs.items[place - 1].position].rank == rank { continue }
+    if rank % 2 == 1 { lowering.close_loops(place, rank_end) }
+    rank_end = place
   }
 
-  var code = if nest.fold is none { lowering.finish(pixel_type) } else { lowering.fold(pixel_type) }
+  var code = if nest.fold is none {
+    lowering.finish(pixel_type)
+  } else {
+    lowering.fold(results, pixel_type)
+  }
+
   reuse_registers(edit code)
   for edit step in code.body {
     if edit step is :task(task) { orient(edit task, loops.tile()) }
@@ -141,19 +152,37 @@ fn fits(bounds: Bounds?, pixel_type: PixelType) -> Bool {
   bounds is some(range) and bounds_of_type(pixel_type) is some(limits) and limits.includes(range)
 }
 
-// Finishes a reduction's loop, and moves its code into the scope around it.
+// Adds a reduction to its loop, and returns its totals.
 fn Lowering.reduce(edit self, reducer: Reducer, bounds: Bounds?, need: Need) -> Held {
   (each, start) = @prepare(reducer, bounds, @value(need.operands[0]))
+  inside = Held { ..each, scope: scope_of_loop(need.counter) }
   edit emitter = @emitter
   totals = emitter.new_register(start.lane, each.motion(), scope_of(need.region.view))
-  var body = emitter.scopes[scope_of_loop(need.counter)].take()
-  inside = Held { ..each, scope: scope_of_loop(need.counter) }
-  body.push(task(:reduce(reducer, :by_pixel), totals, inside, inside))
-  body.push(:repeat(need.counter, body.size))
   emitter.scopes[totals.scope].push(task(:move, totals, start, start))
-  emitter.scopes[totals.scope].append(body)
-  if not is_float_sum(reducer, bounds) { return totals }
-  emitter.apply(:round_sums, totals, :float32, totals.motion())
+  emitter.scopes[inside.scope].push(task(:reduce(reducer, :by_pixel), totals, inside, inside))
+  totals
+}
+
+// Ends the loops of the needs at these places, and moves their code into the scopes around them.
+fn Lowering.close_loops(edit self, from: Size, to: Size) {
+  for place in from..to {
+    need = @needs.items[place]
+    if need.is_loaded { continue }
+    var body = @emitter.scopes[scope_of_loop(need.counter)].take()
+    if not body.is_empty() { body.push(:repeat(need.counter, body.size)) }
+    @emitter.scopes[scope_of(need.region.view)].append(body)
+
+    :held(totals) = @values[place] else panic("totals are in a register")
+    @values[place] = :held(@finished(@nodes[need.position], totals))
+  }
+}
+
+fn Lowering.finished(edit self, node: Node, totals: Held) -> Held {
+  if node.work is :reduce(reducer, _, _) and is_float_sum(reducer, node.bounds) {
+    @emitter.apply(:round_sums, totals, :float32, totals.motion())
+  } else {
+    totals
+  }
 }
 
 // Returns a reduction's operand in a form that it can read, and the value that its totals start at.
@@ -179,33 +208,37 @@ fn Lowering.finish(edit self, pixel_type: PixelType) -> Code {
   Code { body: @emitter.scopes[tile_scope].take(), registers: @emitter.registers.take() }
 }
 
-// Folds each line of the tile into one total, which is stored after the line's last tile.
-fn Lowering.fold(edit self, pixel_type: PixelType) -> Code {
-  node = @nodes[@nodes.size - 1]
-  :reduce(reducer, _, _) = node.work else panic("only a reduction is folded")
-  (readable, start) = @prepare(reducer, node.bounds, @value(0))
-  each = @emitter.spread(readable, 0)
-  motion = each.motion()
-  var totals = @emitter.new_register(start.lane, [none, motion[1], motion[2]], tile_scope)
-  opening: List<Step> = [task(:move, totals, start, start)]
-  var body = @emitter.scopes[tile_scope].take()
-  body.push(task(:reduce(reducer, :by_line), totals, each, each))
-
-  if is_float_sum(reducer, node.bounds) {
-    totals = @emitter.apply(:round_sums, totals, :float32, totals.motion())
+// Folds each line of the tile into one total for each result, which is stored after the line's last
+// tile. The results' pixels take turns in the target.
+fn Lowering.fold(edit self, results: [Size], pixel_type: PixelType) -> Code {
+  var opening = List<Step>(), all_totals = List<Held>()
+  for request, position in results {
+    node = @nodes[position]
+    :reduce(reducer, _, _) = node.work else panic("only a reduction is folded")
+    (readable, start) = @prepare(reducer, node.bounds, @value(request))
+    each = @emitter.spread(readable, 0)
+    motion = each.motion()
+    totals = @emitter.new_register(start.lane, [none, motion[1], motion[2]], tile_scope)
+    opening.push(task(:move, totals, start, start))
+    @emitter.scopes[tile_scope].push(task(:reduce(reducer, :by_line), totals, each, each))
+    all_totals.push(totals)
   }
 
-  @store(:held(totals), pixel_type)
+  body = @emitter.scopes[tile_scope].take()
+  for i, totals in all_totals {
+    @store(:held(@finished(@nodes[results[i]], totals)), pixel_type, i)
+  }
+
   closing = @emitter.scopes[tile_scope].take()
   Code { opening, body, closing, registers: @emitter.registers.take() }
 }
 
 // The task that gives the result writes it straight to the target, if it can.
-fn Lowering.store(edit self, value: Value, pixel_type: PixelType) {
+fn Lowering.store(edit self, value: Value, pixel_type: PixelType, offset: Int = 0) {
   from = @emitter.in_lane(value, pixel_type)
   strides = @loops.along_sides(@nest.target.strides)
   to = Held {
-    operand: Operand { source: :target, stream: target_stream, strides },
+    operand: Operand { source: :target, stream: target_stream, offset, strides },
     lane: pixel_type,
     scope: tile_scope,
   }

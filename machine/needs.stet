@@ -4,7 +4,7 @@
 // the inputs are viewed. A reduction adds a loop, which runs inside each tile, unless it's
 // better stored by an earlier pass.
 
-import ./check { Node }
+import ./check { Node, from_the_top }
 import ./grain { goes_with_grain }
 import ./nest { PerLoop }
 import ./regions { Region, merge, shiftable_loops }
@@ -29,7 +29,7 @@ pub data Answer { need: Size = 0, shift: PerLoop = [0; axis_count], margins: Per
 pub data Needs {
   // Each comes before those that it reads.
   items: List<Need> = [],
-  // The first request is for the result.
+  // The first requests are for the results.
   answers: List<Answer> = [],
   // How far each counter goes. The five of the outer loops come first.
   lengths: List<Int>,
@@ -46,6 +46,8 @@ type Sweep {
   waiting: List<List<Request>>,
   // How many pixels each scope computes in all. These are estimates, which can outgrow an Int.
   work: List<F64>,
+  // The counter of the loop for reductions of each rank, scope and length.
+  loops: Map<(Size, Size, Int), Size> = Map(),
 }
 
 // A scope is a stretch of code that runs once for each tile, or once for each step of a reduction.
@@ -61,21 +63,27 @@ pub fn scope_of(view: View) -> Size {
   scope
 }
 
-// The result is the last node, stretched to the given shape. If `is_stored`, the pass is the one
-// that stores that node, so it works it out in any case.
-pub fn needs_of(nodes: [Node], shape: Shape, is_stored: Bool, tuning: Tuning) -> Needs {
+// The results are the nodes at some positions, stretched to the given shape. If `is_stored`, the
+// pass is the one that stores them, so it works them out in any case.
+pub fn needs_of(
+  nodes: [Node],
+  results: [Size],
+  shape: Shape,
+  is_stored: Bool,
+  tuning: Tuning,
+) -> Needs {
   var sweep = Sweep {
     nodes,
     tuning,
-    shiftable: shiftable_loops(nodes[nodes.size - 1].grain, shape, tuning),
+    shiftable: shiftable_loops(nodes[results[0]].grain, shape, tuning),
     needs: Needs { lengths: shape.map(n => Int(n)) },
     waiting: List.filled(nodes.size, []),
     work: [pixels_in(shape)],
   }
 
-  _ = sweep.request(nodes.size - 1, Region { view: whole(shape) })
-  for position in reverse 0..nodes.size {
-    sweep.answer(position, is_stored and position == nodes.size - 1)
+  for result in results { _ = sweep.request(result, Region { view: whole(shape) }) }
+  for position in from_the_top(nodes) {
+    sweep.answer(position, is_stored and position == results[0])
   }
 
   take sweep.needs
@@ -133,16 +141,21 @@ fn Sweep.with_operands(edit self, need: Need) -> Need {
     :combine(_, a, b) => Need { ..need, operands: [@request(a, region), @request(b, region)] }
     :convert(of, _) => Need { ..need, operands: [@request(of, region); 2] }
     :reduce(_, of, axis) => {
-      counter = @new_loop(scope_of(region.view), @nodes[of].shape[Int(axis)])
+      counter =
+        @loop_for(@nodes[need.position].rank, scope_of(region.view), @nodes[of].shape[Int(axis)])
       Need { ..need, operands: [@request(of, with_loop(region, axis, counter)); 2], counter }
     }
   }
 }
 
-fn Sweep.new_loop(edit self, scope: Size, length: Int) -> Size {
-  @work.push(@work[scope] * F64(length))
-  @needs.lengths.push(length)
-  @needs.lengths.size - 1
+fn Sweep.loop_for(edit self, rank: Size, scope: Size, length: Int) -> Size {
+  counter = @loops.get_or_insert((rank, scope, length), @needs.lengths.size)
+  if counter == @needs.lengths.size {
+    @work.push(@work[scope] * F64(length))
+    @needs.lengths.push(length)
+  }
+
+  counter
 }
 
 fn with_loop(region: Region, axis: Axis, counter: Size) -> Region {

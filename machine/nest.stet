@@ -27,6 +27,8 @@ pub data Nest {
   target: Access,
   // An outer loop that's reduced, and along which the target stands still.
   fold: Int?,
+  // How many pixels it writes side by side, which is one for each reduction that it folds.
+  results: Size = 1,
   // How each outer loop has to be run, if the pass reads its own target.
   orders: Orders = any_orders,
 }

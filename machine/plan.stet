@@ -1,7 +1,7 @@
 // All the passes that a recipe takes. There's just one, unless some reductions are stored, or a
 // write overlaps its own input.
 
-import ./check { Node }
+import ./check { Node, from_the_top }
 import ./execute { Memory, execute }
 import ./grain { goes_with_grain }
 import ./jobs { is_shared_well, jobs_of }
@@ -13,7 +13,7 @@ import ./overlap { any_orders, orders_for }
 import ./pass { Pass }
 import ./prefetch { add_prefetches }
 import ./schedule { schedule }
-import ./shape { Shape }
+import ./shape { Axis, Shape }
 import ./stack { PixelType, Pixels, Stack, Strides, standard_strides }
 import ./tuning { Tuning }
 import ./view { View, whole }
@@ -26,8 +26,8 @@ pub data Stage { target: Target, pass: Pass }
 
 pub data Plan { earlier: List<Stage>, last: Pass }
 
-// A reduction that's stored, and what the pass that stores it needs.
-data Stored { position: Size, needs: Needs, fold: Int? }
+// The reductions that one pass stores, and what it needs.
+data Stored { positions: List<Size>, needs: Needs, fold: Int? }
 
 type Planner {
   nodes: [Node],
@@ -46,9 +46,9 @@ pub fn Target.blank(shape: Shape, pixel_type: PixelType) -> Target {
 pub fn temporary_type(node: Node) -> PixelType { wider(lane_for(node.bounds), :int32) }
 
 pub fn plan(nodes: [Node], stacks: [Stack], target: Target, tuning: Tuning) -> Plan {
-  needs = needs_of(nodes, target.shape, false, tuning)
+  needs = needs_of(nodes, [nodes.size - 1], target.shape, false, tuning)
   planner = Planner(nodes, stacks, needs, tuning)
-  last = pass_of(nodes, needs, planner.nest(needs, target), target, tuning)
+  last = pass_of(nodes, [nodes.size - 1], needs, planner.nest(needs, target), target, tuning)
   Plan { earlier: take planner.earlier, last }
 }
 
@@ -61,7 +61,7 @@ pub fn plan_write(
   tuning: Tuning,
 ) -> Plan {
   // The earlier passes finish before anything is written, so only the last can go wrong.
-  needs = needs_of(nodes, target.shape, false, tuning)
+  needs = needs_of(nodes, [nodes.size - 1], target.shape, false, tuning)
   planner = Planner(nodes, stacks, needs, tuning)
   var nest = planner.nest(needs, target)
   for edit load in nest.loads {
@@ -72,7 +72,7 @@ pub fn plan_write(
     }
   }
 
-  direct = pass_of(nodes, needs, nest, target, tuning)
+  direct = pass_of(nodes, [nodes.size - 1], needs, nest, target, tuning)
   if nest.orders == any_orders
       or direct.loops.keeps_orders() and is_shared_well(direct.jobs, nest, tuning) {
     return Plan { earlier: take planner.earlier, last: direct }
@@ -84,15 +84,15 @@ pub fn plan_write(
   temporary = Target.blank(root.shape, target.pixel_type)
   Plan { earlier, last } = plan(nodes, stacks, temporary, tuning)
   copier = Planner {
-    nodes: [Node { ..root, work: :input(0) }],
+    nodes: [Node { ..root, work: :input(0), rank: 0 }],
     tuning,
     arrays: [temporary.array(earlier.size)],
   }
 
-  copied = needs_of(copier.nodes, target.shape, false, tuning)
+  copied = needs_of(copier.nodes, [0], target.shape, false, tuning)
   Plan {
     earlier: earlier + [Stage { target: temporary, pass: last }],
-    last: pass_of(copier.nodes, copied, copier.nest(copied, target), target, tuning),
+    last: pass_of(copier.nodes, [0], copied, copier.nest(copied, target), target, tuning),
   }
 }
 
@@ -101,43 +101,77 @@ fn Planner.new(nodes: [Node], stacks: [Stack], needs: Needs, tuning: Tuning) -> 
   from nodes
 
   var planner = Planner { nodes, tuning, arrays: nodes.map(node => array_of(node, stacks)) }
-  for Stored { position, needs: stage_needs, fold } in reverse stored_for(nodes, needs, tuning) {
-    target = Target.blank(nodes[position].shape, temporary_type(nodes[position]))
-    nest = Nest { ..planner.nest(stage_needs, target), fold }
-    pass = pass_of(nodes[..position + 1], stage_needs, nest, target, tuning)
-    planner.arrays[position] = target.array(planner.earlier.size)
-    planner.earlier.push(Stage { target, pass })
+  for stored in reverse stored_for(nodes, needs, tuning) { planner.add_stage(stored) }
+  planner
+}
+
+fn Planner.add_stage(edit self, stored: Stored) {
+  Stored { positions, needs, fold } = stored
+  var target = Target.blank(@nodes[positions[0]].shape, :int32)
+  for position in positions {
+    target.pixel_type = wider(target.pixel_type, temporary_type(@nodes[position]))
   }
 
-  planner
+  for edit stride in target.strides { stride *= positions.size }
+
+  nest = Nest { ..@nest(needs, target), fold, results: positions.size }
+  pass = pass_of(@nodes, positions, needs, nest, target, @tuning)
+  for offset, position in positions {
+    @arrays[position] = Array { ..target.array(@earlier.size), offset }
+  }
+
+  @earlier.push(Stage { target, pass })
 }
 
 // The reductions that a pass reads from memory, and those that they read, last first.
 fn stored_for(nodes: [Node], needs: Needs, tuning: Tuning) -> List<Stored> {
   var is_wanted = List.filled(nodes.size, false), stored = List<Stored>()
   mark_loaded(needs, edit is_wanted)
-  for position, node in reverse nodes {
-    if not is_wanted[position] { continue }
-    :reduce(_, of, axis) = node.work else continue
-    stage = if goes_with_grain(nodes[of], axis, tuning) {
-      Stored {
-        position,
-        needs: needs_of(nodes[..of + 1], nodes[of].shape, false, tuning),
-        fold: Int(axis),
-      }
-    } else {
-      Stored {
-        position,
-        needs: needs_of(nodes[..position + 1], node.shape, true, tuning),
-        fold: none,
-      }
+  reductions = from_the_top(nodes).filter(position => nodes[position].work is :reduce(_, _, _))
+  for of_one_rank in reductions.chunks_by(position => nodes[position].rank) {
+    for position in of_one_rank {
+      if not is_wanted[position] { continue }
+      stage = stage_for(nodes, position, of_one_rank.filter(other => is_wanted[other]), tuning)
+      for done in stage.positions { is_wanted[done] = false }
+      mark_loaded(stage.needs, edit is_wanted)
+      stored.push(stage)
     }
-
-    mark_loaded(stage.needs, edit is_wanted)
-    stored.push(stage)
   }
 
   stored
+}
+
+// A fold takes along any of the others that read memory the same way, as the darkest and brightest
+// pixels of a stack do.
+fn stage_for(nodes: [Node], position: Size, others: [Size], tuning: Tuning) -> Stored {
+  (of, axis) = reduced_by(nodes[position])
+  if not goes_with_grain(nodes[of], axis, tuning) {
+    return Stored {
+      positions: [position],
+      needs: needs_of(nodes, [position], nodes[position].shape, true, tuning),
+      fold: none,
+    }
+  }
+
+  positions = others.filter(other => {
+    (operand, along) = reduced_by(nodes[other])
+    along == axis
+      and nodes[operand].shape == nodes[of].shape
+      and nodes[operand].grain == nodes[of].grain
+      and (nodes[other].bounds is none) == (nodes[position].bounds is none)
+  })
+
+  operands = positions.map(other => reduced_by(nodes[other]).0)
+  Stored {
+    positions,
+    needs: needs_of(nodes, operands, nodes[of].shape, false, tuning),
+    fold: Int(axis),
+  }
+}
+
+fn reduced_by(node: Node) -> (Size, Axis) {
+  :reduce(_, of, axis) = node.work else panic("only reductions are stored")
+  (of, axis)
 }
 
 fn mark_loaded(needs: Needs, edit is_wanted: [Bool]) {
@@ -151,6 +185,9 @@ fn array_of(node: Node, stacks: [Stack]) -> Array? {
   stack = stacks[position]
   Array { source: :stack(position), pixel_type: stack.storage.pixel_type(), strides: stack.strides }
 }
+
+// The size of a new array that the target fills.
+fn Target.pixel_count(self) -> Int { @strides[0] * @shape[0] }
 
 // The temporary array that the pass with this number fills.
 fn Target.array(self, number: Size) -> Array {
@@ -180,18 +217,22 @@ fn Planner.nest(self, needs: Needs, target: Target) -> Nest {
   }
 }
 
-fn pass_of(nodes: [Node], needs: Needs, take nest: Nest, target: Target, tuning: Tuning) -> Pass {
+fn pass_of(
+  nodes: [Node],
+  results: [Size],
+  needs: Needs,
+  take nest: Nest,
+  target: Target,
+  tuning: Tuning,
+) -> Pass {
   loops = schedule(nest, tuning)
-  var code = lower(nodes, needs, nest, loops, target.pixel_type)
+  var code = lower(nodes, results, needs, nest, loops, target.pixel_type)
   add_prefetches(edit code, nest, loops, target.pixel_type, tuning)
   Pass { jobs: jobs_of(nest, loops, tuning), nest, loops, code }
 }
 
 pub fn Plan.temporary_bytes(self) -> i128 {
-  @earlier.sum(stage => {
-    Target { shape, strides, pixel_type, .. } = stage.target
-    i128(strides[0] * shape[0] * pixel_type.bytes)
-  })
+  @earlier.sum(stage => i128(stage.target.pixel_count()) * stage.target.pixel_type.bytes)
 }
 
 pub fn Plan.run(self, stacks: [Stack], edit result: Pixels) {
@@ -210,7 +251,7 @@ pub fn Plan.write(self, edit stacks: [Stack], written: Size) {
 fn Plan.run_earlier(self, stacks: [Stack]) -> List<Pixels> {
   var temporaries = List<Pixels>()
   for stage in @earlier {
-    var array = Stack.blank(stage.target.shape, stage.target.pixel_type).into_pixels()
+    var array = Pixels.blank(stage.target.pixel_count(), stage.target.pixel_type)
     execute(stage.pass, Memory { stacks, temporaries }, edit array)
     temporaries.push(array)
   }

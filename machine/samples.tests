@@ -108,7 +108,15 @@ pub fn Lab.any_sample(edit self, lengths: Point, depth: Int) -> Sample {
     }
     9 => {
       shared = @any_sample(lengths, depth - 1)
-      @any_combination(shared, @any_reduction(shared, axis))
+      reduced = @any_reduction(shared, axis)
+      @any_combination(
+        shared,
+        if @below(2) == 0 {
+          reduced
+        } else {
+          @any_combination(reduced, @any_reduction(shared, axis))
+        },
+      )
     }
     10..=12 => @any_filter(lengths, depth)
     else => {

@@ -76,16 +76,17 @@ pub fn standard_strides(shape: Shape) -> Strides {
 // Makes a stack of zeros, with standard strides.
 internal fn Stack.blank(shape: Shape, pixel_type: PixelType) -> Stack {
   strides = standard_strides(shape)
-  count = strides[0] * shape[0]
-  storage: Pixels = match pixel_type {
+  Stack { shape, strides, storage: Pixels.blank(strides[0] * shape[0], pixel_type) }
+}
+
+internal fn Pixels.blank(count: Size, pixel_type: PixelType) -> Pixels {
+  match pixel_type {
     :uint8 => :uint8(List.filled(count, u8(0)))
     :uint16 => :uint16(List.filled(count, u16(0)))
     :int32 => :int32(List.filled(count, i32(0)))
     :int64 => :int64(List.filled(count, 0))
     :float32 => :float32(List.filled(count, F32(0)))
   }
-
-  Stack { shape, strides, storage }
 }
 
 pub fn Stack.length(self, axis: Axis) -> Length { @shape[Int(axis)] }
