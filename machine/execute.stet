@@ -66,7 +66,13 @@ fn run_job<T: Lane>(job: Job, pass: Pass, memory: Memory, edit stretch: [T]) {
     counters: List.filled(pass.nest.lengths.size, 0),
   }
 
-  for block in job.blocks { worker.run_block(block, edit stretch) }
+  for block in job.blocks {
+    if pass.loops.strips is some(strips) {
+      for strip in block.cut(strips.along, strips.length) { worker.run_block(strip, edit stretch) }
+    } else {
+      worker.run_block(block, edit stretch)
+    }
+  }
 }
 
 fn new_register(register: Register) -> Pixels {

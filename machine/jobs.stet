@@ -54,9 +54,9 @@ fn blocks_of(nest: Nest, loops: Schedule, tuning: Tuning) -> List<Block> {
   blocks
 }
 
-fn Block.cut(self, along: Int, piece: Int) -> List<Block> {
+pub fn Block.cut(self, along: Int, piece: Int) -> List<Block> {
   var pieces = List<Block>()
-  for from in 0..@to[along] by piece {
+  for from in @from[along]..@to[along] by piece {
     var part = self
     (part.from[along], part.to[along]) = (from, min(from + piece, @to[along]))
     pieces.push(part)

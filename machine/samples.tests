@@ -28,6 +28,7 @@ pub fn Lab.new(seed: u32) -> Lab {
     min_fetched: 1 + lab.below(50),
     fetch_size: 1 + lab.below(3),
     max_line: 1 + lab.below(12),
+    strip_bytes: 1 + lab.below(60),
     max_repeats: 1 + lab.below(6),
     job_size: 1 + lab.below(10),
     max_jobs: 1 + lab.below(40),

@@ -20,7 +20,12 @@ pub data Schedule {
   // How many steps of each loop a tile covers.
   extents: PerLoop,
   orders: Orders,
+  strips: Strips? = none,
 }
+
+// The other loops are finished for so many steps of one loop, before it goes on to the next so
+// many.
+pub data Strips { along: Int, length: Int }
 
 // The lengths of a whole tile's sides.
 pub fn Schedule.tile(self) -> PerSide {
@@ -84,7 +89,27 @@ pub fn schedule(nest: Nest, tuning: Tuning) -> Schedule {
     extents[i] = max(extents[i], min(lengths[i], tuning.tile_size / others))
   }
 
-  Schedule { lengths, nesting, orders, sides: [sides[0], sides[1], sides[2]], extents }
+  loops = Schedule { lengths, nesting, orders, sides: [sides[0], sides[1], sides[2]], extents }
+  Schedule { ..loops, strips: strips_of(nest, loops, tuning) }
+}
+
+// A frame that's stretched over many planes would be fetched again for each. So it's used a strip
+// at a time, which stays in the second-level cache.
+fn strips_of(nest: Nest, loops: Schedule, tuning: Tuning) -> Strips? {
+  outermost = try loops.nesting.first_where(i => loops.lengths[i] > 1)
+  frames = nest.loads.filter(load => load.access.strides[outermost] == 0)
+  bytes = frames.sum(load => F64(load.access.pixel_count(nest.lengths) * load.pixel_type.bytes))
+  if bytes <= F64(tuning.strip_bytes) { return none }
+
+  along = try loops.nesting.first_where(
+    i => loops.lengths[i] > 1 and frames.any(load => load.access.strides[i] != 0)
+  )
+  if nest.fold == along or loops.orders[along] is not :any { return none }
+  length = (F64(loops.lengths[along]) * F64(tuning.strip_bytes) / bytes).to_int_clamped(
+    1,
+    loops.lengths[along],
+  )
+  Strips { along, length: length.round_up(loops.extents[along]) }
 }
 
 // Where one loop carries on from the end of another in every array, the two become one.

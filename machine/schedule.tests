@@ -67,3 +67,11 @@ test "whichever axis is reduced, each line of a tile is read from consecutive pi
   expect pass.nest.loads[0].access.strides[loops.sides[0]] == 1
   expect steps_read(pass, loops).reversed().is_sorted()
 }
+
+test "a frame that's stretched over planes is used a strip at a time" {
+  raw = Recipe.input("raw")
+  pass = pass_for(raw.subtract(raw.pick(:depth, 0)), standard)
+  expect pass.loops.strips is none
+  expect schedule(pass.nest, Tuning { strip_bytes: 2000 }).strips
+    == Strips { along: Int(Axis.column), length: 2048 }
+}

@@ -19,6 +19,8 @@ pub data Tuning {
   max_shift: Count = 16,
   margin_ratio: Count = 8,
   max_height: Count = 128,
+  // How much of the arrays that are stretched can stay in the second-level cache.
+  strip_bytes: Count = 1 << 19,
   // A pass prefetches if it has this many pixels, and does so this many cache lines at a time.
   min_fetched: Count = 1 << 16,
   fetch_size: Count = 8,
