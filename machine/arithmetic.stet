@@ -4,8 +4,8 @@ import cpu/simd512
 import ./bounds { Operator }
 import ./lane { Lane, reads_directly }
 import ./pixel { Pixel }
-import ./stack { Pixels }
-import ./window { Area, Window, fill_by, line }
+import ./stack { PixelType, Pixels }
+import ./window { Area, Window, block, fill_by, line }
 
 // Every `across` is 1, except that `b` may have 0, and so one number for each line.
 pub data Layout { a: Window, b: Window, to: Window, area: Area }
@@ -84,5 +84,56 @@ inline fn apply<T: Lane>(operator: Operator, edit out: [T], a: fn(Size) -> T, b:
     :at_least => fill_by(edit out, x => a(x).larger(b(x)))
     :at_most => fill_by(edit out, x => a(x).smaller(b(x)))
     :above => fill_by(edit out, x => if a(x) > b(x) { T.of_uint16(1) } else { T.of_uint16(0) })
+  }
+}
+
+// Adds up windows of one array, in order. They're at these offsets from `layout.a`.
+pub fn sum<T: Lane>(pixels: Pixels, offsets: [Int], edit out: [T], layout: Layout) {
+  if T.pixel_type is :uint16 | :int32 and pixels is :uint8(items) {
+    sum_items(items, offsets, edit out, layout)
+  } else if T.pixel_type is :int32 and pixels is :uint16(items) {
+    sum_items(items, offsets, edit out, layout)
+  } else {
+    sum_items(T.items(pixels), offsets, edit out, layout)
+  }
+}
+
+// The pairs of types that `sum` takes.
+pub table can_sum(lane: PixelType, term: PixelType) -> Bool {
+  :uint16 or :int32 | :uint8  => true
+  :int32            | :uint16 => true
+  _                 | _       => lane == term
+}
+
+simd fn sum_items<A: Pixel, T: Lane>(items: [A], offsets: [Int], edit out: [T], layout: Layout) {
+  simd512.enable()
+  width = layout.area.width
+  for y in 0..layout.area.height {
+    start = layout.a.line_start(y)
+    edit totals = line(edit out, layout.to, y, width)
+    if width >= 4 * block {
+      sum_line<A, T, 128>(items, start, offsets, edit totals)
+    } else if width >= block {
+      sum_line<A, T, block>(items, start, offsets, edit totals)
+    } else {
+      sum_line<A, T, 1>(items, start, offsets, edit totals)
+    }
+  }
+}
+
+// Keeps n totals at a time in the processor's registers. The last n overlap those before them.
+inline fn sum_line<A: Pixel, T: Lane, n>(items: [A], start: Int, offsets: [Int], edit out: [T]) {
+  for next in 0..out.size by n {
+    at = min(next, out.size - n)
+    var totals = [T.of_uint16(0); n]
+    first = items[start + at + offsets[0]..][..n]
+    for k in 0..n { totals[k] = first[k].into<T>() }
+    for offset in offsets[1..] {
+      term = items[start + at + offset..][..n]
+      for k in 0..n { totals[k] = totals[k].plus(term[k].into<T>()) }
+    }
+
+    edit part = out[at..][..n]
+    for k in 0..n { part[k] = totals[k] }
   }
 }

@@ -17,3 +17,20 @@ test "lines of any length are combined, with narrower operands or with a number 
     expect difference == 100 - 100 * y + x - 1000 * (3 + 80 * y + across * x)
   }
 }
+
+test "windows of one array are added up" {
+  width = each(1, 31, 32, 70, 128, 300)
+  from = Window { start: 5, across: 1, down: 400 }
+  layout = Layout {
+    a: from,
+    b: from,
+    to: Window { start: 0, across: 1, down: width },
+    area: Area { width, height: 2 },
+  }
+
+  var out = List.filled(2 * width, i32(0))
+  sum(:uint16(List.filled_by(800, i => u16(60_000 + i))), [-5, 0, 20], edit out, layout)
+  for i, total in out {
+    expect total == 3 * (60_005 + i / width * 400 + i % width) + 15
+  }
+}

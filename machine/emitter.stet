@@ -1,5 +1,6 @@
 // Builds a pass's code a task at a time, and gives each value a register of its own.
 
+import ./arithmetic { can_sum }
 import ./bounds { Bounds, Operator }
 import ./lane { lane_for, reads_directly }
 import ./pass { Action, Constant, Extent, Operand, Register, Step, Task }
@@ -148,6 +149,25 @@ pub fn Emitter.combine(
   @scopes[to.scope].push(task(:combine(operator), to, a, b))
   to
 }
+
+// Adds two parts of one array in a single task. If `may_extend`, and the left one is a sum of such
+// parts that has only just been emitted, that task takes on another. Returns none otherwise.
+pub fn Emitter.sum(edit self, lane: PixelType, left: Held, right: Held, may_extend: Bool) -> Held? {
+  if right.operand.strides[0] == 0 or not can_sum(lane, right.lane) { return none }
+  offsets: List<Int> = if is_same_array(left.operand, right.operand) {
+    [left.operand.offset - right.operand.offset, 0]
+  } else {
+    :task(Task { action: :sum(earlier), to, a, .. }) =
+      try @scopes[right.scope].last() else return none
+    if not may_extend or to != left.operand or not is_same_array(a, right.operand) { return none }
+    earlier.map(offset => offset + a.offset - right.operand.offset) + [0]
+  }
+
+  if offsets.size > 2 { @scopes[right.scope].pop() }
+  @apply(:sum(offsets), right, lane, right.motion())
+}
+
+fn is_same_array(a: Operand, b: Operand) -> Bool { Operand { ..a, offset: b.offset } == b }
 
 fn moves_across(value: Value) -> Bool { value is :held(held) and held.operand.strides[0] != 0 }
 

@@ -1,7 +1,7 @@
 // Runs a pass, a tile at a time, on all cores.
 
 import parallel
-import ./arithmetic { Layout, combine }
+import ./arithmetic { Layout, combine, sum }
 import ./jobs { Block, Job }
 import ./lane { Lane }
 import ./moves { move }
@@ -249,6 +249,7 @@ fn Worker.compute<T: Lane>(self, task: Task, layout: Layout, edit out: [T]) {
     :convert => convert(a, layout.a, edit out, layout.to, layout.area)
     :round_sums => round_sums(Int.items(a), layout.a, edit out, layout.to, layout.area)
     :combine(operator) => combine(operator, a, @pixels(task.b.source), edit out, layout)
+    :sum(offsets) => sum(a, offsets, edit out, layout)
     :reduce(_, _) => panic("totals are kept in a register")
   }
 }

@@ -130,6 +130,7 @@ fn Lowering.emit(edit self, need: Need) -> Value {
     :combine(operator, _, _) => {
       (left, right) = (@value(need.operands[0]), @value(need.operands[1]))
       lane = wider(lane_for(node.bounds), wider(left.lane(), right.lane()))
+      if operator is :add and @sum(need, lane, left, right) is some(sum) { return sum }
       combined = @emitter.combine(operator, lane, left, right)
 
       // A mask of floats is made in their lane, but is an integer.
@@ -146,6 +147,17 @@ fn Lowering.emit(edit self, need: Need) -> Value {
     }
     :reduce(reducer, _, _) => :held(@reduce(reducer, node.bounds, need))
   }
+}
+
+// The terms of a blur are added up together, and without storing the sums on the way.
+fn Lowering.sum(edit self, need: Need, lane: PixelType, left: Value, right: Value) -> Value? {
+  if lane is not :float32 and left == :constant(:integer(0)) { return right }
+  (:held(a), :held(b)) = (left, right) else return none
+  earlier = @needs.items[@needs.answers[need.operands[0]].need]
+  may_extend = earlier.readers == 1
+    and @nodes[earlier.position].work is :combine(:add, _, _)
+    and @value(earlier.operands[0]) != :constant(:integer(0))
+  :held(try @emitter.sum(lane, a, b, may_extend))
 }
 
 fn fits(bounds: Bounds?, pixel_type: PixelType) -> Bool {

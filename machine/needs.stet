@@ -17,6 +17,8 @@ pub data Need {
   position: Size,
   region: Region,
   is_loaded: Bool = false,
+  // How many requests it answers.
+  readers: Size = 0,
   // The numbers of its requests for its operands.
   operands: [Size; 2] = [0, 0],
   // The counter of a reduction's loop.
@@ -117,6 +119,7 @@ fn Sweep.answer(edit self, position: Size, is_result: Bool) {
   for i, placing in placings {
     edit answer = @needs.answers[requests[i].number]
     (answer.need, answer.shift) = (first + placing.region, placing.shift)
+    @needs.items[first + placing.region].readers += 1
   }
 
   is_loaded = not is_result and @is_in_memory(@nodes[position], @needs.items[first..])

@@ -30,7 +30,13 @@ pub inline fn Extent.length(self, tile: PerSide) -> Size {
 }
 
 // Only a move takes any strides. For the others, pixels lie side by side along the first extent.
-pub type Action = move | convert | round_sums | combine(Operator) | reduce(Reducer, Grouping)
+pub type Action =
+  | move
+  | convert
+  | round_sums
+  | combine(Operator)
+  | sum(List<Int>)  // Adds up the tiles at these offsets from its operand.
+  | reduce(Reducer, Grouping)
 
 // A few cache lines of the tile that a stream comes to next.
 pub data Fetch { source: Source, stream: Size, offsets: List<Int> }
