@@ -6,6 +6,7 @@ import ./plan { Plan, Target, plan, plan_write, temporary_type }
 import ./recipe { Recipe, Reducer }
 import ./refusal { Reason, Refusal }
 import ./shape { Axis, Shape, check_stretch }
+import ./simplify { simplified }
 import ./stack { PixelType, Stack }
 import ./tuning { Tuning }
 import ./view { compose, whole }
@@ -37,7 +38,7 @@ pub fn Machine.remove(edit self, name: Str) -> Stack? {
 // column. It's refused if the pixel type can't hold some value of the result. Finding that out can
 // take two more passes, unless the recipe ends in `convert` or is otherwise sure to fit.
 pub fn Machine.run(self, recipe: Recipe, pixel_type: PixelType) -> Stack fails Refusal {
-  nodes = check(recipe, @names, @stacks)
+  nodes = @nodes_of(recipe)
   @check_fit("run", recipe, nodes[nodes.size - 1], pixel_type)
   @evaluate(nodes, pixel_type)
 }
@@ -48,7 +49,7 @@ pub fn Machine.run(self, recipe: Recipe, pixel_type: PixelType) -> Stack fails R
 pub fn Machine.write(edit self, view: Recipe, recipe: Recipe) fails Refusal {
   claim if fails { identical(self, old self) }
 
-  nodes = check(recipe, @names, @stacks)
+  nodes = @nodes_of(recipe)
   (written, target) = @target_of(view, nodes[nodes.size - 1])
   @check_fit("write", recipe, nodes[nodes.size - 1], target.pixel_type)
   plan_write(nodes, @stacks, written, target, @tuning).write(edit @stacks, written)
@@ -60,17 +61,21 @@ pub data Cost { passes: Int, temporary_bytes: i128 }
 // Checks a recipe, and says what `run` would take without running it. That leaves out any passes
 // that find out whether the result fits its pixel type.
 pub fn Machine.cost(self, recipe: Recipe) -> Cost fails Refusal {
-  nodes = check(recipe, @names, @stacks)
+  nodes = @nodes_of(recipe)
   root = nodes[nodes.size - 1]
   cost_of(plan(nodes, @stacks, Target.blank(root.shape, temporary_type(root)), @tuning))
 }
 
 // The same for `write`.
 pub fn Machine.cost_of_write(self, view: Recipe, recipe: Recipe) -> Cost fails Refusal {
-  nodes = check(recipe, @names, @stacks)
+  nodes = @nodes_of(recipe)
   root = nodes[nodes.size - 1]
   (written, target) = @target_of(view, root)
   cost_of(plan_write(nodes, @stacks, written, target, @tuning))
+}
+
+fn Machine.nodes_of(self, recipe: Recipe) -> List<Node> fails Refusal {
+  simplified(check(recipe, @names, @stacks), @stacks)
 }
 
 fn cost_of(steps: Plan) -> Cost {
@@ -120,8 +125,8 @@ fn Machine.check_fit(self, operation: Str, recipe: Recipe, root: Node, pixel_typ
 fn Machine.extreme(self, recipe: Recipe, reducer: Reducer) -> Int fails Refusal {
   var reduced = recipe
   for axis in reverse Axis.all { reduced = reduced.reduced(reducer, axis) }
-  :int64([value]) = @evaluate(check(reduced, @names, @stacks), :int64).into_pixels()
-    else panic("every axis was reduced")
+  :int64([value]) =
+    @evaluate(@nodes_of(reduced), :int64).into_pixels() else panic("every axis was reduced")
 
   value
 }

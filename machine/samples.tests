@@ -105,7 +105,8 @@ pub fn Lab.any_sample(edit self, lengths: Point, depth: Int) -> Sample {
     6..=8 => {
       along = if lengths[axis] == 1 { axis } else { lengths.find(1) else axis }
       inner = @any_sample(changed(lengths, along, 1 + @below(7)), depth - 1)
-      @any_reduction(inner, along).broadcast(along, lengths[along])
+      @any_reduction(if @below(3) == 0 { @any_scaling(inner) } else { inner }, along)
+        .broadcast(along, lengths[along])
     }
     9 => {
       shared = @any_sample(lengths, depth - 1)
@@ -127,6 +128,12 @@ pub fn Lab.any_sample(edit self, lengths: Point, depth: Int) -> Sample {
       if @below(2) == 0 { @any_combination(a, b) } else { @any_combination(b, a) }
     }
   }
+}
+
+// Combines a sample with a constant, and perhaps converts it.
+fn Lab.any_scaling(edit self, sample: Sample) -> Sample {
+  scaled = @any_combination(sample, @any_constant())
+  if @below(2) == 0 { scaled } else { scaled.convert(@any_type()) }
 }
 
 // Combines a few shifted slices of one sample, as a blur does.
@@ -156,16 +163,19 @@ pub fn Lab.any_view(edit self, sample: Sample, lengths: Point) -> Sample {
   if @below(2) == 0 { view } else { view.flip(@below(5)) }
 }
 
-fn Lab.any_leaf(edit self, lengths: Point) -> Sample {
-  if lengths == [1; 5] and @below(2) == 0 {
-    number = @any_number()
-    recipe = match number {
-      :whole(n) => Recipe.integer(Int(n))
-      :real(x) => Recipe.float(x)
-    }
-
-    return Sample { recipe, expected: Array { lengths, numbers: [number] }, bits: 41 }
+fn Lab.any_constant(edit self) -> Sample {
+  number = @any_number()
+  recipe = match number {
+    :whole(n) => Recipe.integer(Int(n))
+    :real(x) => Recipe.float(x)
   }
+
+  bits = if number is :whole(n) { Int(n).abs().bit_width() } else { 41 }
+  Sample { recipe, expected: Array { lengths: [1; 5], numbers: [number] }, bits }
+}
+
+fn Lab.any_leaf(edit self, lengths: Point) -> Sample {
+  if lengths == [1; 5] and @below(2) == 0 { return @any_constant() }
 
   roomy =
     @inputs.first_where(input => [0, 1, 2, 3, 4].all(i => input.expected.lengths[i] >= lengths[i]))
