@@ -50,6 +50,14 @@ test "it's the values themselves that have to fit, and not their bounds" {
   }
 }
 
+test "a result that's larger than its inputs is refused for the same value" {
+  stretched = raw().max_along(:row).max_along(:column).broadcast(:time, 100)
+  expect small_plane().run(stretched, :uint8) fails Refusal {
+    reason: :does_not_fit(:uint8, 65_535),
+    ..,
+  }
+}
+
 test "stacks are replaced and taken back by name" {
   var machine = small_plane()
   machine.put("dark", Stack([], :uint8([7])))

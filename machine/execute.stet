@@ -9,7 +9,7 @@ import ./nest { PerLoop, Source }
 import ./pass {
   Action, Constant, Fetch, Operand, Pass, Register, Step, Task, first_load_stream, target_stream,
 }
-import ./pixel { Pixel, convert }
+import ./pixel { Pixel, convert, fits }
 import ./schedule { PerSide }
 import ./shape { axis_count }
 import ./stack { Pixels, Stack }
@@ -33,9 +33,11 @@ type Worker {
   upcoming: List<Int>,
   // How far each reduction's loop has come.
   counters: List<Int>,
+  all_fit: Bool = true,
 }
 
-pub fn execute(pass: Pass, memory: Memory, edit target: Pixels) {
+// Returns false, and leaves the target unfinished, if an integer doesn't fit its pixel type.
+pub fn execute(pass: Pass, memory: Memory, edit target: Pixels) -> Bool {
   match edit target {
     :uint8(items) => run_jobs(pass, memory, edit items)
     :uint16(items) => run_jobs(pass, memory, edit items)
@@ -45,17 +47,19 @@ pub fn execute(pass: Pass, memory: Memory, edit target: Pixels) {
   }
 }
 
-fn run_jobs<T: Lane>(pass: Pass, memory: Memory, edit target: [T]) {
+fn run_jobs<T: Lane>(pass: Pass, memory: Memory, edit target: [T]) -> Bool {
   jobs = pass.jobs
   bounds = jobs.map(job => job.start) + [jobs[jobs.size - 1].end]
-  parallel.parts(
+  fits = parallel.map_parts(
     edit target,
     bounds,
     (k, edit stretch) => run_job(jobs[k], pass, memory, edit stretch),
   )
+
+  fits.all(fit => fit)
 }
 
-fn run_job<T: Lane>(job: Job, pass: Pass, memory: Memory, edit stretch: [T]) {
+fn run_job<T: Lane>(job: Job, pass: Pass, memory: Memory, edit stretch: [T]) -> Bool {
   var worker = Worker {
     pass,
     memory,
@@ -73,6 +77,8 @@ fn run_job<T: Lane>(job: Job, pass: Pass, memory: Memory, edit stretch: [T]) {
       worker.run_block(block, edit stretch)
     }
   }
+
+  worker.all_fit
 }
 
 fn new_register(register: Register) -> Pixels {
@@ -98,7 +104,7 @@ fn Worker.run_block<T: Lane>(edit self, block: Block, edit stretch: [T]) {
   across = loops.sides[0]
   var corner = loops.first_tile(block.from, block.to)
   @look_ahead(corner)
-  loop {
+  while @all_fit {
     for side, i in loops.sides { @tile[side] = min(loops.extents[i], block.to[i] - corner[i]) }
     swap(edit @addresses, edit @upcoming)
     next = loops.next_tile(corner, block.from, block.to)
@@ -217,6 +223,11 @@ inline fn flattened(layout: Layout) -> Layout {
 }
 
 inline fn Worker.perform<T: Lane>(edit self, task: Task, layout: Layout, edit stretch: [T]) {
+  if task.action is :test_fit {
+    if not fits<T>(@pixels(task.a.source), layout.a, layout.area) { @all_fit = false }
+    return
+  }
+
   :register(number) = task.to.source else return @compute(task, layout, edit stretch)
 
   // The register is taken out, so that the others can be read while it's written.
@@ -250,7 +261,7 @@ fn Worker.compute<T: Lane>(self, task: Task, layout: Layout, edit out: [T]) {
     :round_sums => round_sums(Int.items(a), layout.a, edit out, layout.to, layout.area)
     :combine(operator) => combine(operator, a, @pixels(task.b.source), edit out, layout)
     :sum(offsets) => sum(a, offsets, edit out, layout)
-    :reduce(_, _) => panic("totals are kept in a register")
+    :reduce(_, _) | :test_fit => panic("these give no pixels")
   }
 }
 

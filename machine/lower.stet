@@ -58,7 +58,7 @@ pub fn lower(
   }
 
   var code = if nest.fold is none {
-    lowering.finish(pixel_type)
+    lowering.finish(nodes[results[0]].bounds, pixel_type)
   } else {
     lowering.fold(results, pixel_type)
   }
@@ -215,8 +215,14 @@ fn is_float_sum(reducer: Reducer, bounds: Bounds?) -> Bool {
   reducer is :sum_along and bounds is none
 }
 
-fn Lowering.finish(edit self, pixel_type: PixelType) -> Code {
-  @store(@value(0), pixel_type)
+fn Lowering.finish(edit self, bounds: Bounds?, pixel_type: PixelType) -> Code {
+  value = @value(0)
+  if bounds is not none and pixel_type is not :float32 and not fits(bounds, pixel_type) {
+    held = @emitter.in_lane(value, value.lane())
+    @emitter.scopes[tile_scope].push(task(:test_fit, held, held, held))
+  }
+
+  @store(value, pixel_type)
   Code { body: @emitter.scopes[tile_scope].take(), registers: @emitter.registers.take() }
 }
 
@@ -258,6 +264,7 @@ fn Lowering.store(edit self, value: Value, pixel_type: PixelType, offset: Int = 
   edit code = @emitter.scopes[tile_scope]
   if edit code.last() is some(:task(last))
       and last.to == from.operand
+      and last.action is not :test_fit
       and last.a.source is not :target
       and strides[0] == 1
       and to.motion() == from.motion() {

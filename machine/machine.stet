@@ -7,7 +7,7 @@ import ./recipe { Recipe, Reducer }
 import ./refusal { Reason, Refusal }
 import ./shape { Axis, Shape, check_stretch }
 import ./simplify { simplified }
-import ./stack { PixelType, Stack }
+import ./stack { PixelType, Stack, standard_strides }
 import ./tuning { Tuning }
 import ./view { compose, whole }
 
@@ -35,17 +35,26 @@ pub fn Machine.remove(edit self, name: Str) -> Stack? {
 }
 
 // Returns a recipe's result as a new stack, whose pixels lie in the order time, depth, color, row,
-// column. It's refused if the pixel type can't hold some value of the result. Finding that out can
-// take two more passes, unless the recipe ends in `convert` or is otherwise sure to fit.
+// column. It's refused if the pixel type can't hold some value of the result.
 pub fn Machine.run(self, recipe: Recipe, pixel_type: PixelType) -> Stack fails Refusal {
   nodes = @nodes_of(recipe)
-  @check_fit("run", recipe, nodes[nodes.size - 1], pixel_type)
-  @evaluate(nodes, pixel_type)
+  root = nodes[nodes.size - 1]
+
+  // Values are tested as they're stored. But a result that's larger than its inputs might not fit
+  // in memory, and that mustn't end the program if it's going to be refused anyway.
+  is_modest =
+    standard_strides(root.shape)[0] * root.shape[0] <= @stacks.sum(stack => stack.storage.count())
+  if root.bounds is none or not is_modest { @check_fit("run", recipe, root, pixel_type) }
+  if @evaluate(nodes, pixel_type) is some(result) { return result }
+
+  @check_fit("run", recipe, root, pixel_type)
+  panic("some value didn't fit, so the darkest or the brightest doesn't")
 }
 
 // Writes a recipe's result into a view of one of the machine's stacks, stretching it to fit. The
 // view is an input with any slices, picks, flips and transposes. The recipe may read the same
 // pixels, and sees them as they were before the call. Its values have to fit, as they do for `run`.
+// Finding that out can take two more passes, unless the recipe ends in `convert` or is sure to fit.
 pub fn Machine.write(edit self, view: Recipe, recipe: Recipe) fails Refusal {
   claim if fails { identical(self, old self) }
 
@@ -125,16 +134,16 @@ fn Machine.check_fit(self, operation: Str, recipe: Recipe, root: Node, pixel_typ
 fn Machine.extreme(self, recipe: Recipe, reducer: Reducer) -> Int fails Refusal {
   var reduced = recipe
   for axis in reverse Axis.all { reduced = reduced.reduced(reducer, axis) }
-  :int64([value]) =
-    @evaluate(@nodes_of(reduced), :int64).into_pixels() else panic("every axis was reduced")
+  some(:int64([value])) =
+    @evaluate(@nodes_of(reduced), :int64)?.into_pixels() else panic("every axis was reduced")
 
   value
 }
 
-fn Machine.evaluate(self, nodes: [Node], pixel_type: PixelType) -> Stack {
+// Returns none if an integer doesn't fit the pixel type.
+fn Machine.evaluate(self, nodes: [Node], pixel_type: PixelType) -> Stack? {
   shape = nodes[nodes.size - 1].shape
   var result = Stack.blank(shape, pixel_type)
   steps = plan(nodes, @stacks, Target.blank(shape, pixel_type), @tuning)
-  steps.run(@stacks, edit result.storage)
-  result
+  if steps.run(@stacks, edit result.storage) { result } else { none }
 }

@@ -34,6 +34,7 @@ pub type Action =
   | move
   | convert
   | round_sums
+  | test_fit  // Tests whether the target's type can hold some integers, and writes nothing.
   | combine(Operator)
   | sum(List<Int>)  // Adds up the tiles at these offsets from its operand.
   | reduce(Reducer, Grouping)

@@ -125,6 +125,30 @@ pub simd fn convert<T: Pixel>(pixels: Pixels, from: Window, edit out: [T], to: W
   }
 }
 
+// Whether the type T can hold each of a window's integers. Its `across` is 1.
+pub simd fn fits<T: Pixel>(pixels: Pixels, from: Window, area: Area) -> Bool {
+  simd512.enable()
+  match pixels {
+    :uint8(items) => survive<u8, T>(items, from, area)
+    :uint16(items) => survive<u16, T>(items, from, area)
+    :int32(items) => survive<i32, T>(items, from, area)
+    :int64(items) => survive<Int, T>(items, from, area)
+    :float32(_) => wrong_type()
+  }
+}
+
+// Whether the least and the greatest item come back the same from the type T.
+inline fn survive<A: Pixel + Ordered, T: Pixel>(items: [A], from: Window, area: Area) -> Bool {
+  var least = items[from.start], greatest = least
+  for y in 0..area.height {
+    for item in line(items, from, y, area.width) {
+      (least, greatest) = (min(least, item), max(greatest, item))
+    }
+  }
+
+  [least, greatest].all(item => item.into<T>().into<A>() == item)
+}
+
 pub inline fn map<A: Plain, T: Plain>(
   items: [A],
   from: Window,

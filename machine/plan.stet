@@ -235,7 +235,8 @@ pub fn Plan.temporary_bytes(self) -> i128 {
   @earlier.sum(stage => i128(stage.target.pixel_count()) * stage.target.pixel_type.bytes)
 }
 
-pub fn Plan.run(self, stacks: [Stack], edit result: Pixels) {
+// Returns false, and leaves the result unfinished, if an integer doesn't fit its pixel type.
+pub fn Plan.run(self, stacks: [Stack], edit result: Pixels) -> Bool {
   execute(@last, Memory { stacks, temporaries: @run_earlier(stacks) }, edit result)
 }
 
@@ -244,7 +245,7 @@ pub fn Plan.write(self, edit stacks: [Stack], written: Size) {
 
   // The pixels are lent to the last pass as its target, which is also how it reads them.
   var pixels = replace(edit stacks[written].storage, :uint8([]))
-  execute(@last, Memory { stacks, temporaries }, edit pixels)
+  store(@last, Memory { stacks, temporaries }, edit pixels)
   stacks[written].storage = pixels
 }
 
@@ -252,9 +253,13 @@ fn Plan.run_earlier(self, stacks: [Stack]) -> List<Pixels> {
   var temporaries = List<Pixels>()
   for stage in @earlier {
     var array = Pixels.blank(stage.target.pixel_count(), stage.target.pixel_type)
-    execute(stage.pass, Memory { stacks, temporaries }, edit array)
+    store(stage.pass, Memory { stacks, temporaries }, edit array)
     temporaries.push(array)
   }
 
   temporaries
+}
+
+fn store(pass: Pass, memory: Memory, edit target: Pixels) {
+  if not execute(pass, memory, edit target) { panic("the values are known to fit") }
 }
