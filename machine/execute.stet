@@ -2,19 +2,17 @@
 
 import parallel
 import ./arithmetic { Layout, combine, sum }
-import ./jobs { Block, Job }
+import ./jobs { Block, Job, even_groups }
 import ./lane { Lane }
 import ./moves { move }
 import ./nest { PerLoop, Source }
-import ./pass {
-  Action, Constant, Fetch, Operand, Pass, Register, Step, Task, first_load_stream, target_stream,
-}
+import ./pass { Constant, Fetch, Pass, Register, Task, first_load_stream, target_stream }
 import ./pixel { Pixel, convert, fits }
-import ./schedule { PerSide }
+import ./schedule { Strips, side_count }
+import ./script { Call, Cue, Script }
 import ./shape { axis_count }
 import ./stack { Pixels, Stack }
 import ./totals { Reduction, reduce, round_sums }
-import ./window { Area, Window }
 
 // The arrays that a pass can read, apart from its target.
 pub data Memory { stacks: [Stack], temporaries: [Pixels] }
@@ -26,8 +24,7 @@ type Worker {
   // The address in the target at which the job's stretch begins.
   base: Int,
   registers: List<Pixels>,
-  // The lengths of this tile's sides, and each stream's address at its first pixel.
-  tile: PerSide = [0, 0, 0],
+  // Each stream's address at this tile's first pixel.
   addresses: List<Int>,
   // Each stream's address in the next tile.
   upcoming: List<Int>,
@@ -39,22 +36,37 @@ type Worker {
 // Returns false, and leaves the target unfinished, if an integer doesn't fit its pixel type.
 pub fn execute(pass: Pass, memory: Memory, edit target: Pixels) -> Bool {
   match edit target {
-    :uint8(items) => run_jobs(pass, memory, edit items)
-    :uint16(items) => run_jobs(pass, memory, edit items)
-    :int32(items) => run_jobs(pass, memory, edit items)
-    :int64(items) => run_jobs(pass, memory, edit items)
-    :float32(items) => run_jobs(pass, memory, edit items)
+    :uint8(items) => run_jobs(pass.jobs, 0, pass, memory, edit items)
+    :uint16(items) => run_jobs(pass.jobs, 0, pass, memory, edit items)
+    :int32(items) => run_jobs(pass.jobs, 0, pass, memory, edit items)
+    :int64(items) => run_jobs(pass.jobs, 0, pass, memory, edit items)
+    :float32(items) => run_jobs(pass.jobs, 0, pass, memory, edit items)
   }
 }
 
-fn run_jobs<T: Lane>(pass: Pass, memory: Memory, edit target: [T]) -> Bool {
-  jobs = pass.jobs
-  bounds = jobs.map(job => job.start) + [jobs[jobs.size - 1].end]
-  fits = parallel.map_parts(
-    edit target,
-    bounds,
-    (k, edit stretch) => run_job(jobs[k], pass, memory, edit stretch),
-  )
+// `base` is the address at which the items begin. Even chunks keep more cores busy than uneven
+// parts do, so those come first.
+fn run_jobs<T: Lane>(jobs: [Job], base: Int, pass: Pass, memory: Memory, edit items: [T]) -> Bool {
+  start = jobs[0].start
+  edit target = items[start - base..jobs[jobs.size - 1].end - base]
+  if jobs.size == 1 { return run_job(jobs[0], pass, memory, edit target) }
+
+  (group, spacing) = even_groups(jobs) else {
+    bounds = jobs.map(job => job.start - start) + [target.size]
+    return parallel
+      .map_parts(
+        edit target,
+        bounds,
+        (k, edit stretch) => run_job(jobs[k], pass, memory, edit stretch),
+      )
+      .all(fit => fit)
+  }
+
+  var fits = List.filled(jobs.size.ceil_div(group), true)
+  parallel.each_index(fits.size, k => {
+    edit stretch = target.chunk_up_to(k, spacing)
+    fits[k] = run_jobs(jobs.chunk_up_to(k, group), start + k * spacing, pass, memory, edit stretch)
+  })
 
   fits.all(fit => fit)
 }
@@ -70,12 +82,15 @@ fn run_job<T: Lane>(job: Job, pass: Pass, memory: Memory, edit stretch: [T]) -> 
     counters: List.filled(pass.nest.lengths.size, 0),
   }
 
+  var scripts = List<Script>()
   for block in job.blocks {
-    if pass.loops.strips is some(strips) {
-      for strip in block.cut(strips.along, strips.length) { worker.run_block(strip, edit stretch) }
+    strips = if pass.loops.strips is some(Strips { along, length }) {
+      block.cut(along, length)
     } else {
-      worker.run_block(block, edit stretch)
+      [block]
     }
+
+    for strip in strips { worker.run_block(strip, pass, edit scripts, edit stretch) }
   }
 
   worker.all_fit
@@ -99,21 +114,54 @@ fn filled<T: Pixel>(size: Size, constant: Constant) -> List<T> {
   })
 }
 
-fn Worker.run_block<T: Lane>(edit self, block: Block, edit stretch: [T]) {
-  Pass { code, loops, .. } = @pass
-  across = loops.sides[0]
-  var corner = loops.first_tile(block.from, block.to)
+// Tiles at the block's edges are smaller, so there's a script for each size that has come up.
+fn Worker.run_block<T: Lane>(
+  edit self,
+  block: Block,
+  pass: Pass,
+  edit scripts: List<Script>,
+  edit stretch: [T],
+) {
+  from pass
+
+  loops = pass.loops
+  (across, inner) = (loops.sides[0], loops.innermost(block.from, block.to))
+  step = loops.step(inner)
+  var corner = loops.first_tile(block.from, block.to), tile = [0; side_count]
   @look_ahead(corner)
   while @all_fit {
-    for side, i in loops.sides { @tile[side] = min(loops.extents[i], block.to[i] - corner[i]) }
-    swap(edit @addresses, edit @upcoming)
-    next = loops.next_tile(corner, block.from, block.to)
-    @look_ahead(next else corner)
+    for side, i in loops.sides { tile[side] = min(loops.extents[i], block.to[i] - corner[i]) }
+    known = scripts.find_where(script => script.tile == tile)
+    if known is none { scripts.push(Script(pass.code, tile, pass.tuning)) }
+    script = scripts[known else scripts.size - 1]
+    (is_first, is_last) = (corner[across] == 0, corner[across] + tile[0] == block.to[across])
 
-    if corner[across] == 0 { @run_code(code.opening, edit stretch) }
-    @run_code(code.body, edit stretch)
-    if corner[across] + @tile[0] == block.to[across] { @run_code(code.closing, edit stretch) }
-    corner = next else return
+    swap(edit @addresses, edit @upcoming)
+    var has_next = true
+    if block.from[inner] <= corner[inner] + step < block.to[inner] {
+      corner[inner] += step
+      @look_along(inner, step)
+    } else if loops.next_tile(corner, block.from, block.to) is some(next) {
+      corner = copy next
+      @look_ahead(corner)
+    } else {
+      has_next = false
+    }
+
+    if is_first and not script.opening.is_empty() { @follow(script.opening, edit stretch) }
+    @follow(script.body, edit stretch)
+    if is_last and not script.closing.is_empty() { @follow(script.closing, edit stretch) }
+    if not has_next { return }
+  }
+}
+
+// The next tile is so many steps along one loop.
+inline fn Worker.look_along(edit self, counter: Size, steps: Int) {
+  nest = @pass.nest
+  @upcoming[target_stream] = @addresses[target_stream] + steps * nest.target.strides[counter]
+  for i, load in nest.loads {
+    @upcoming[first_load_stream + i] =
+      @addresses[first_load_stream + i] + steps * load.access.strides[counter]
   }
 }
 
@@ -126,12 +174,19 @@ fn Worker.look_ahead(edit self, corner: PerLoop) {
   }
 }
 
-fn Worker.run_code<T: Lane>(edit self, code: [Step], edit stretch: [T]) {
-  var next = 0
-  while code.get(next) is some(step) {
+fn Worker.follow<T: Lane>(edit self, cues: [Cue], edit stretch: [T]) {
+  var next: Size = 0
+  while cues.get(next) is some(cue) {
     next += 1
-    match step {
-      :task(task) => @run_task(task, edit stretch)
+    match cue {
+      :call(Call { task, layout }) => {
+        var placed = layout
+        placed.a.start += @addresses[task.a.stream]
+        placed.b.start += @addresses[task.b.stream]
+        placed.to.start += @addresses[task.to.stream]
+        @perform(task, placed, edit stretch)
+      }
+      :fetch(fetch, offsets) => @fetch(fetch, offsets, stretch)
       :repeat(counter, body_size) => if @repeats(counter) { next -= body_size + 1 }
     }
   }
@@ -150,39 +205,15 @@ fn Worker.repeats(edit self, counter: Size) -> Bool {
   not is_done
 }
 
-fn Worker.run_task<T: Lane>(edit self, task: Task, edit stretch: [T]) {
-  Task { a, b, to, extents, pace, .. } = task
-  (width, height) = (extents[0].length(@tile), extents[1].length(@tile))
-  var fetched = pace.from
-  for layer in 0..extents[2].length(@tile) {
-    var top = 0
-    while top < height {
-      end = min(fetched + pace.per_band, pace.to)
-      for fetch in @pass.code.fetches[fetched..end] { @fetch(fetch, stretch) }
-      fetched = end
-
-      layout = Layout {
-        a: @window(a, layer, top),
-        b: @window(b, layer, top),
-        to: @window(to, layer, top),
-        area: Area { width, height: min(pace.band, height - top) },
-      }
-
-      @perform(task, flattened(layout), edit stretch)
-      top += pace.band
-    }
-  }
-}
-
-fn Worker.fetch<T: Plain>(self, fetch: Fetch, stretch: [T]) {
+inline fn Worker.fetch<T: Plain>(self, fetch: Fetch, offsets: [Int], stretch: [T]) {
   start = @next_address(fetch.stream)
-  if fetch.source is :target { return prefetch(stretch, start, fetch.offsets) }
+  if fetch.source is :target { return prefetch(stretch, start, offsets) }
   match @pixels(fetch.source) {
-    :uint8(items) => prefetch(items, start, fetch.offsets)
-    :uint16(items) => prefetch(items, start, fetch.offsets)
-    :int32(items) => prefetch(items, start, fetch.offsets)
-    :int64(items) => prefetch(items, start, fetch.offsets)
-    :float32(items) => prefetch(items, start, fetch.offsets)
+    :uint8(items) => prefetch(items, start, offsets)
+    :uint16(items) => prefetch(items, start, offsets)
+    :int32(items) => prefetch(items, start, offsets)
+    :int64(items) => prefetch(items, start, offsets)
+    :float32(items) => prefetch(items, start, offsets)
   }
 }
 
@@ -204,22 +235,6 @@ inline fn Worker.next_address(self, stream: Size) -> Int {
   }
 
   @upcoming[stream]
-}
-
-inline fn Worker.window(self, operand: Operand, layer: Int, top: Int) -> Window {
-  strides = operand.strides
-  start = @addresses[operand.stream] + operand.offset + layer * strides[2] + top * strides[1]
-  Window { start, across: strides[0], down: strides[1] }
-}
-
-// Lines that lie end to end in every operand are one long line.
-inline fn flattened(layout: Layout) -> Layout {
-  Layout { a, b, to, area } = layout
-  if area.height == 1 or [a, b, to].any(window => window.down != window.across * area.width) {
-    return layout
-  }
-
-  Layout { ..layout, area: Area { width: area.width * area.height, height: 1 } }
 }
 
 inline fn Worker.perform<T: Lane>(edit self, task: Task, layout: Layout, edit stretch: [T]) {
@@ -253,7 +268,7 @@ inline fn Worker.perform<T: Lane>(edit self, task: Task, layout: Layout, edit st
   @registers[number] = out
 }
 
-fn Worker.compute<T: Lane>(self, task: Task, layout: Layout, edit out: [T]) {
+inline fn Worker.compute<T: Lane>(self, task: Task, layout: Layout, edit out: [T]) {
   a = @pixels(task.a.source)
   match task.action {
     :move => move(T.items(a), layout.a, edit out, layout.to, layout.area)

@@ -27,6 +27,23 @@ pub fn jobs_of(nest: Nest, loops: Schedule, tuning: Tuning) -> List<Job> {
   jobs
 }
 
+// Finds the smallest groups of jobs whose stretches are evenly spaced. Returns how many jobs each
+// has, and how far apart they start.
+pub fn even_groups(jobs: [Job]) -> (Size, Size)? {
+  for group in 1..jobs.size {
+    spacing = jobs[group].start - jobs[0].start
+    var is_even = true
+    for i, job in jobs {
+      from = jobs[0].start + i / group * spacing
+      is_even = is_even and from <= job.start and job.end <= from + spacing
+    }
+
+    if is_even { return (group, spacing) }
+  }
+
+  none
+}
+
 // Whether there are enough jobs to keep a few cores busy, or too little work for that to matter.
 pub fn is_shared_well(jobs: [Job], nest: Nest, tuning: Tuning) -> Bool {
   jobs.size >= min(jobs_wanted(nest, tuning) / 8, 4)

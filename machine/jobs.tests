@@ -23,3 +23,13 @@ test "a job's stretch covers what it reads of the target as well as what it writ
 test "blocks that reach into each other's stretches are one job" {
   expect stretches(Recipe.input("raw").pick(:color, 1).flip(:depth)) == [(0, 800)]
 }
+
+fn starting_at(starts: [Int]) -> List<Job> {
+  starts.map(start => Job { blocks: [], start, end: start + 3 })
+}
+
+test "jobs are grouped until they're evenly spaced" {
+  expect even_groups(starting_at([5, 10, 15])) == (1, 5)
+  expect even_groups(starting_at([0, 4, 20, 24, 40])) == (2, 20)
+  expect even_groups(starting_at([0]) + [Job { blocks: [], start: 4, end: 20 }]) is none
+}

@@ -12,12 +12,14 @@ import ./recipe { Reducer }
 import ./reuse { reuse_registers }
 import ./schedule { PerSide, Schedule }
 import ./stack { PixelType }
+import ./tuning { Tuning }
 
 type Lowering {
   nodes: [Node],
   needs: read Needs,
   nest: read Nest,
   loops: Schedule,
+  tuning: Tuning,
   emitter: Emitter,
   // The value of each need that has been emitted.
   values: List<Value>,
@@ -32,12 +34,14 @@ pub fn lower(
   nest: Nest,
   loops: Schedule,
   pixel_type: PixelType,
+  tuning: Tuning,
 ) -> Code {
   var lowering = Lowering {
     nodes,
     needs,
     nest,
     loops,
+    tuning,
     emitter: Emitter {
       tile: loops.tile(),
       scopes: List.filled(scope_of_loop(nest.lengths.size), []),
@@ -100,8 +104,8 @@ fn Lowering.value(self, request: Size) -> Value {
   :held(part)
 }
 
-// Arithmetic reads memory where it lies, if its lines are sequential. The target is always copied,
-// since it can't be read while it's written.
+// Arithmetic reads memory where it lies, if its lines are sequential and long. The target is always
+// copied, since it can't be read while it's written.
 fn Lowering.load(edit self, number: Size) -> Value {
   Load { source, pixel_type, region, access } = @nest.loads[number]
   operand = Operand {
@@ -117,7 +121,10 @@ fn Lowering.load(edit self, number: Size) -> Value {
     margins: @loops.along_sides(region.margins),
   }
 
-  if operand.strides[0] is 0 | 1 and source is not :target { return :held(held) }
+  width = @emitter.tile[0]
+  is_long = width >= @tuning.min_direct or operand.strides[1] == width or operand.strides[1] == 0
+  is_direct = operand.strides[0] == 0 or operand.strides[0] == 1 and is_long
+  if is_direct and source is not :target { return :held(held) }
   :held(@emitter.apply(:move, held, pixel_type, held.motion()))
 }
 

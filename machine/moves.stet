@@ -2,10 +2,10 @@
 
 import hint
 import cpu/simd512
-import ./window { Area, Window, fill_by, line }
+import ./window { Area, Window, block, fill_by, line }
 
 // The side of the squares in which a rectangle is transposed.
-const square = 16
+pub const square = 16
 
 pub fn move<T: Plain>(items: [T], from: Window, edit out: [T], to: Window, area: Area) {
   if min(area.width, area.height) >= square and from.across.abs() != to.across.abs() {
@@ -61,6 +61,23 @@ inline fn gather_by<T: Plain>(
   width = area.width
   reach = step.abs() * (width - 1)
   first = if step < 0 { reach } else { 0 }
+  if width == block {
+    // The lines of a small crop are worth a loop of their own, which keeps more of them in flight.
+    span = step.abs() * (block - 1)
+    var source_at = from.start - first, target_at = to.start
+    for _ in 0..area.height {
+      source = items[source_at..source_at + span + 1]
+      edit target = out[target_at..target_at + block]
+      for k in 0..block {
+        target[k] = source[if step < 0 { span + k * step } else { k * step }]
+      }
+
+      (source_at, target_at) = (source_at + from.down, target_at + to.down)
+    }
+
+    return
+  }
+
   for y in 0..area.height {
     source = items[from.line_start(y) - first..][..reach + 1]
     fill_by(edit line(edit out, to, y, width), x => source[first + x * step])

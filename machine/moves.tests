@@ -18,6 +18,7 @@ fn end_of(window: Window, area: Area) -> Int {
 test "a rectangle is copied from any steps to any others, and nothing else is touched" {
   area = each(
     Area { width: 3, height: 9 },
+    Area { width: 32, height: 3 },
     Area { width: 70, height: 2 },
     Area { width: 33, height: 17 },
   )

@@ -2,11 +2,13 @@
 
 import ./bounds { Operator }
 import ./jobs { Job }
+import ./moves { square }
 import ./nest { Nest, Source }
 import ./recipe { Reducer }
 import ./schedule { PerSide, Schedule, side_count }
 import ./stack { PixelType }
 import ./totals { Grouping }
+import ./tuning { Tuning }
 
 pub type Constant = integer(Int) | float(F32)
 
@@ -39,11 +41,8 @@ pub type Action =
   | sum(List<Int>)  // Adds up the tiles at these offsets from its operand.
   | reduce(Reducer, Grouping)
 
-// A few cache lines of the tile that a stream comes to next.
+// The offset of a pixel in each cache line of the tile that a stream comes to next.
 pub data Fetch { source: Source, stream: Size, offsets: List<Int> }
-
-// A task does the fetches from..to, so many of them before each band of so many lines.
-pub data Pace { from: Size = 0, to: Size = 0, per_band: Size = 0, band: Size = 1 << 48 }
 
 // An action that has one operand has it as both `a` and `b`.
 pub data Task {
@@ -53,7 +52,17 @@ pub data Task {
   b: Operand,
   extents: [Extent; side_count],
   scope: Size,
-  pace: Pace = Pace {},
+  // The range of cache lines that it prefetches, counting through all the pass's fetches.
+  fetches: (Size, Size) = (0, 0),
+}
+
+pub fn Task.is_slow(self) -> Bool { @action is :combine(:divide | :floor_divide) }
+
+// How many lines the vector code has to be given at once, to transpose or to interleave them.
+pub fn Task.least_band(self) -> Size {
+  if @action is not :move { return 1 }
+  if [@a, @to].any(operand => operand.strides[0].abs() > 4) { return square }
+  if @to.strides[0].abs() == 2 { 2 } else { 1 }
 }
 
 pub type Step =
@@ -69,4 +78,4 @@ pub data Code {
   fetches: List<Fetch> = [],
 }
 
-pub data Pass { nest: Nest, loops: Schedule, jobs: List<Job>, code: Code }
+pub data Pass { nest: Nest, loops: Schedule, jobs: List<Job>, code: Code, tuning: Tuning }

@@ -226,9 +226,9 @@ fn pass_of(
   tuning: Tuning,
 ) -> Pass {
   loops = schedule(nest, tuning)
-  var code = lower(nodes, results, needs, nest, loops, target.pixel_type)
+  var code = lower(nodes, results, needs, nest, loops, target.pixel_type, tuning)
   add_prefetches(edit code, nest, loops, target.pixel_type, tuning)
-  Pass { jobs: jobs_of(nest, loops, tuning), nest, loops, code }
+  Pass { jobs: jobs_of(nest, loops, tuning), nest, loops, code, tuning }
 }
 
 pub fn Plan.temporary_bytes(self) -> i128 {

@@ -4,7 +4,7 @@
 
 import ./needs { scope_of, scope_of_loop, tile_scope }
 import ./nest { Access, Nest, Source }
-import ./pass { Code, Fetch, Pace, Task, first_load_stream, target_stream }
+import ./pass { Code, Fetch, Step, Task, first_load_stream, target_stream }
 import ./schedule { PerSide, Schedule, side_count }
 import ./stack { PixelType }
 import ./tuning { Tuning }
@@ -35,16 +35,19 @@ pub fn add_prefetches(
     if step is :task(task) { places[task.scope].push(at) }
   }
 
+  var end = 0
   for scope, tasks in places {
-    first = code.fetches.size
+    first = end
     for stream in streams {
       if stream.scope != scope { continue }
-      for offsets in cache_lines(stream, loops).chunks(tuning.fetch_size) {
-        code.fetches.push(Fetch { source: stream.source, stream: stream.number, offsets })
-      }
+      offsets = cache_lines(stream, loops)
+      end += offsets.size
+      code.fetches.push(Fetch { source: stream.source, stream: stream.number, offsets })
     }
 
-    share_out(edit code, tasks, first, loops.tile())
+    if first < end {
+      share_out(edit code.body, tasks, first, end - first, loops.tile())
+    }
   }
 }
 
@@ -122,43 +125,25 @@ fn cache_lines(stream: Stream, loops: Schedule) -> List<Int> {
   offsets
 }
 
-// Divides the fetches from `first` on among the tasks at these places, by how long each takes.
-fn share_out(edit code: Code, places: [Size], first: Size, tile: PerSide) {
-  count = code.fetches.size - first
-  if count == 0 { return }
-  total = places.sum(at => if code.body[at] is :task(task) { duration(task, tile) } else { 0 })
+// Divides some cache lines among the tasks at these places, by how long each takes.
+fn share_out(edit body: [Step], places: [Size], first: Size, count: Size, tile: PerSide) {
+  total = places.sum(at => if body[at] is :task(task) { duration(task, tile) } else { 0 })
   var elapsed = 0
   for at in places {
-    if edit code.body[at] is :task(task) {
-      from = first + (count * elapsed).ceil_div(total)
+    if edit body[at] is :task(task) {
+      from = first + count * elapsed / total
       elapsed += duration(task, tile)
-      to = first + (count * elapsed).ceil_div(total)
-
-      // A tall task is done in bands, with a few fetches before each.
-      (height, layers) = (task.extents[1].length(tile), task.extents[2].length(tile))
-      bands = (to - from).ceil_div(2 * layers).clamp(1, height)
-      band = height.ceil_div(bands).round_up(if is_transposition(task) { 16 } else { 1 })
-      task.pace = Pace {
-        from,
-        to,
-        band,
-        per_band: (to - from).ceil_div(layers * height.ceil_div(band)),
-      }
+      task.fetches = (from, first + count * elapsed / total)
     }
   }
 }
 
 fn duration(task: Task, tile: PerSide) -> Int {
-  var pixels = if task.action is :combine(:divide | :floor_divide) or is_transposition(task) {
-    4
-  } else {
-    1
+  var time = match task.action {
+    :sum(offsets) => offsets.size.ceil_div(2)
+    else => if task.is_slow() or task.least_band() > 2 { 4 } else { 1 }
   }
 
-  for extent in task.extents { pixels *= extent.length(tile) }
-  pixels
-}
-
-fn is_transposition(task: Task) -> Bool {
-  task.action is :move and [task.a, task.to].any(operand => operand.strides[0].abs() > 4)
+  for extent in task.extents { time *= extent.length(tile) }
+  time
 }

@@ -179,12 +179,22 @@ pub fn Schedule.first_tile(self, from: PerLoop, to: PerLoop) -> PerLoop {
 pub fn Schedule.next_tile(self, corner: PerLoop, from: PerLoop, to: PerLoop) -> PerLoop? {
   var next = corner
   for i in reverse @nesting {
-    next[i] += if @orders[i] is :backward { -@extents[i] } else { @extents[i] }
+    next[i] += @step(i)
     if from[i] <= next[i] < to[i] { return next }
     next[i] = @start_of(i, from[i], to[i])
   }
 
   none
+}
+
+// How far a loop's counter goes from one tile to the next.
+pub fn Schedule.step(self, i: Int) -> Int {
+  if @orders[i] is :backward { -@extents[i] } else { @extents[i] }
+}
+
+// The loop that most often leads to the next tile.
+pub fn Schedule.innermost(self, from: PerLoop, to: PerLoop) -> Int {
+  @nesting.last_where(i => to[i] - from[i] > @extents[i]) else @sides[0]
 }
 
 fn Schedule.start_of(self, i: Int, from: Int, to: Int) -> Int {

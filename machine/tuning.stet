@@ -12,6 +12,8 @@ pub data Tuning {
   turned_height: Count = 32,
   // A tile's lines are at least this long, even if that makes it larger.
   min_width: Count = 128,
+  // Shorter lines are copied end to end before there's any arithmetic on them.
+  min_direct: Count = 96,
   // The longest line that's loaded whole, so that it can be written over itself in any order.
   max_line: Count = 1 << 14,
   // Views that are shifted by up to this many pixels share a tile with a margin. Its sides are so
@@ -23,10 +25,10 @@ pub data Tuning {
   strip_bytes: Count = 1 << 19,
   // A pass prefetches if it has this many pixels, and does so this many cache lines at a time.
   min_fetched: Count = 1 << 16,
-  fetch_size: Count = 8,
+  fetch_size: Count = 16,
   // A reduction is stored once it would otherwise be worked out more than this many times.
   max_repeats: Count = 4,
   // How many pixels make a job that's worth giving to another core, and how many jobs to aim for.
   job_size: Count = 1 << 15,
-  max_jobs: Count = 32,
+  max_jobs: Count = 128,
 }
