@@ -227,8 +227,9 @@ fn pass_of(
 ) -> Pass {
   loops = schedule(nest, tuning)
   var code = lower(nodes, results, needs, nest, loops, target.pixel_type, tuning)
-  add_prefetches(edit code, nest, loops, target.pixel_type, tuning)
-  Pass { jobs: jobs_of(nest, loops, tuning), nest, loops, code, tuning }
+  jobs = jobs_of(nest, loops, tuning)
+  add_prefetches(edit code, nest, loops, jobs[0].blocks[0], target.pixel_type, tuning)
+  Pass { jobs, nest, loops, code, tuning }
 }
 
 pub fn Plan.temporary_bytes(self) -> i128 {

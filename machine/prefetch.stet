@@ -2,6 +2,7 @@
 // arithmetic runs. The processor doesn't look that far ahead by itself, and it stalls if it's asked
 // for more than a few cache lines at once.
 
+import ./jobs { Block }
 import ./needs { scope_of, scope_of_loop, tile_scope }
 import ./nest { Access, Nest, Source }
 import ./pass { Code, Fetch, Step, Task, first_load_stream, target_stream }
@@ -20,14 +21,16 @@ data Stream {
   box: PerSide,
 }
 
+// The block is typical of the pass's jobs.
 pub fn add_prefetches(
   edit code: Code,
   nest: Nest,
   loops: Schedule,
+  block: Block,
   pixel_type: PixelType,
   tuning: Tuning,
 ) {
-  streams = streams_of(nest, loops, pixel_type, tuning)
+  streams = streams_of(nest, loops, block, pixel_type, tuning)
   if streams.is_empty() { return }
 
   var places = List.filled(scope_of_loop(nest.lengths.size), List<Size>())
@@ -51,8 +54,14 @@ pub fn add_prefetches(
   }
 }
 
-// An array that's small, or that's stretched, is likely to be in the cache already.
-fn streams_of(nest: Nest, loops: Schedule, pixel_type: PixelType, tuning: Tuning) -> List<Stream> {
+// An array that's stretched is in the cache already, if it's small or a job goes over it again.
+fn streams_of(
+  nest: Nest,
+  loops: Schedule,
+  block: Block,
+  pixel_type: PixelType,
+  tuning: Tuning,
+) -> List<Stream> {
   var largest = nest.target.pixel_count(nest.lengths), streams = List<Stream>()
   for load in nest.loads {
     largest = max(largest, load.access.pixel_count(nest.lengths))
@@ -61,7 +70,15 @@ fn streams_of(nest: Nest, loops: Schedule, pixel_type: PixelType, tuning: Tuning
   if largest < tuning.min_fetched { return streams }
 
   for i, load in nest.loads {
-    if load.access.pixel_count(nest.lengths) <= largest / 4 { continue }
+    count = load.access.pixel_count(nest.lengths)
+    is_repeated = [0, 1, 2, 3, 4].any(
+      k => load.access.strides[k] == 0 and block.to[k] - block.from[k] > loops.extents[k]
+    )
+    if count <= largest / 4
+        and (is_repeated or count * load.pixel_type.bytes <= tuning.strip_bytes) {
+      continue
+    }
+
     var box = loops.tile()
     for side, margin in loops.along_sides(load.region.margins) { box[side] += margin }
     stream = Stream {

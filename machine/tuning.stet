@@ -9,7 +9,7 @@ pub data Tuning {
   // A loop that's shorter than this isn't worth running as vector code.
   min_run: Count = 16,
   // The height of a tile that's read along one loop and written along another.
-  turned_height: Count = 32,
+  turned_height: Count = 128,
   // A tile's lines are at least this long, even if that makes it larger.
   min_width: Count = 128,
   // Shorter lines are copied end to end before there's any arithmetic on them.
@@ -19,7 +19,7 @@ pub data Tuning {
   // Views that are shifted by up to this many pixels share a tile with a margin. Its sides are so
   // many times their margins, though it has no more lines than the limit.
   max_shift: Count = 16,
-  margin_ratio: Count = 8,
+  margin_ratio: Count = 4,
   max_height: Count = 128,
   // How much of the arrays that are stretched can stay in the second-level cache.
   strip_bytes: Count = 1 << 19,
@@ -30,5 +30,5 @@ pub data Tuning {
   max_repeats: Count = 4,
   // How many pixels make a job that's worth giving to another core, and how many jobs to aim for.
   job_size: Count = 1 << 15,
-  max_jobs: Count = 128,
+  max_jobs: Count = 64,
 }
