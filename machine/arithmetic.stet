@@ -71,7 +71,9 @@ simd fn combine_with_numbers<A: Pixel, T: Lane>(
   width = layout.area.width
   for y in 0..layout.area.height {
     (left, right) = (line(xs, layout.a, y, width), numbers[layout.b.line_start(y)])
-    apply(operator, edit line(edit out, layout.to, y, width), x => left[x].into<T>(), _ => right)
+    edit results = line(edit out, layout.to, y, width)
+    if operator is :divide | :floor_divide and T.divide_all(left, right, edit results) { continue }
+    apply(operator, edit results, x => left[x].into<T>(), _ => right)
   }
 }
 

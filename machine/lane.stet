@@ -1,8 +1,10 @@
 // Arithmetic on one pixel. An instruction's *lane* is the pixel type that it's worked out in.
 
 import ./bounds { Bounds }
+import ./inverse { divide_floats, floor_quotient }
 import ./pixel { Pixel }
 import ./stack { PixelType }
+import ./window { fill_by }
 
 // The narrowest lane for values with these bounds, or for floats if there are none.
 pub fn lane_for(bounds: Bounds?) -> PixelType {
@@ -41,6 +43,9 @@ pub trait Lane: Pixel + Ordered {
 
   // Integers are rounded down, and their divisor is 1 or more.
   over(self, other: Self) -> Self
+
+  // Divides each item by one number, if there's a quicker way than `over`, or else returns false.
+  divide_all<A: Pixel>(_items: [A], _divisor: Self, edit _out: [Self]) -> Bool { false }
 
   // These skip NaN. In a tie they keep `self`, which only shows between 0 and -0.
   larger(self, other: Self) -> Self
@@ -91,6 +96,13 @@ pub i32 is Lane {
     i32((F64(self) / F64(other)).floor().to_int_clamped(i32.min_value(), i32.max_value()))
   }
 
+  inline fn divide_all<A: Pixel>(items: [A], divisor: i32, edit out: [i32]) -> Bool {
+    inverse = 1.0 / F64(divisor)
+    source = items[..out.size]
+    fill_by(edit out, x => floor_quotient(source[x].into<i32>(), inverse))
+    true
+  }
+
   inline fn larger(self, other: i32) -> i32 { max(self, other) }
   inline fn smaller(self, other: i32) -> i32 { min(self, other) }
 }
@@ -113,6 +125,10 @@ pub F32 is Lane {
   inline fn minus(self, other: F32) -> F32 { self - other }
   inline fn times(self, other: F32) -> F32 { self * other }
   inline fn over(self, other: F32) -> F32 { self / other }
+
+  inline fn divide_all<A: Pixel>(items: [A], divisor: F32, edit out: [F32]) -> Bool {
+    divide_floats(items, divisor, edit out)
+  }
 
   inline fn larger(self, other: F32) -> F32 {
     if (other > self) | @is_nan() { other } else { self }

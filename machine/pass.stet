@@ -56,7 +56,10 @@ pub data Task {
   fetches: (Size, Size) = (0, 0),
 }
 
-pub fn Task.is_slow(self) -> Bool { @action is :combine(:divide | :floor_divide) }
+// Dividing by one number for each line is done by multiplying.
+pub fn Task.is_slow(self) -> Bool {
+  @action is :combine(:divide | :floor_divide) and @b.strides[0] != 0
+}
 
 // How many lines the vector code has to be given at once, to transpose or to interleave them.
 pub fn Task.least_band(self) -> Size {

@@ -5,6 +5,8 @@ import ./stack { Pixels }
 import ./window { Area, Window, fill_by, line }
 
 pub trait Pixel: Plain {
+  const is_float: Bool = false
+
   // The items of pixels that are known to have this type.
   items(pixels: Pixels) -> [Self]
   edit_items(edit pixels: Pixels, f: fn(edit [Self]))
@@ -89,6 +91,8 @@ pub Int is Pixel {
 }
 
 pub F32 is Pixel {
+  is_float = true
+
   fn items(pixels: Pixels) -> [F32] {
     if pixels is :float32(items) { items } else { wrong_type() }
   }
