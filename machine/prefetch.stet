@@ -102,9 +102,9 @@ fn streams_of(
     box: loops.tile(),
   }
 
-  if nest.fold is none and not streams.any(other => other.is_beside(target)) {
-    streams.push(target)
-  }
+  // The processor keeps up with a target that's written in order.
+  is_scattered = nest.target.strides[loops.sides[0]].abs() > 1
+  if is_scattered and not streams.any(other => other.is_beside(target)) { streams.push(target) }
 
   streams
 }

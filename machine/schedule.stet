@@ -84,9 +84,12 @@ pub fn schedule(nest: Nest, tuning: Tuning) -> Schedule {
     if sides.size < side_count { sides.push_unique(i) }
   }
 
+  // A fold has totals to start and store for each tile, so a simple one takes several lines at
+  // once.
+  size = if nest.fold is not none and lines == 1 { 4 * tuning.tile_size } else { tuning.tile_size }
   for i in sides[1..] {
     others = extents[sides[0]] * extents[sides[1]] * extents[sides[2]] / extents[i]
-    extents[i] = max(extents[i], min(lengths[i], tuning.tile_size / others))
+    extents[i] = max(extents[i], min(lengths[i], size / others))
   }
 
   loops = Schedule { lengths, nesting, orders, sides: [sides[0], sides[1], sides[2]], extents }
