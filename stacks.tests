@@ -121,6 +121,11 @@ test "a whole stack is summed by way of one total for each line" {
   expect machine.cost(total).temporary_bytes == 4 * (384_000 / 40 + 384_000 / 1600 + 6)
 }
 
+test "only the part of a projection that's read is stored" {
+  recipe = raw().subtract(raw().min_along(:depth)).pick(:time, 2)
+  expect time_lapse().cost(recipe) == Cost { passes: 2, temporary_bytes: 4 * 384_000 / 20 / 6 }
+}
+
 test "the darkest and brightest pixels are found together" {
   range = raw().max_along(:column).subtract(raw().min_along(:column))
   expect time_lapse().cost(range) == Cost { passes: 2, temporary_bytes: 2 * 4 * 384_000 / 40 }

@@ -2,11 +2,12 @@
 
 import ./bounds { bounds_of_type }
 import ./check { Node, check }
-import ./plan { Plan, Target, plan, plan_write, temporary_type }
+import ./plan { Plan, Target, plan_write, temporary_type }
 import ./recipe { Recipe, Reducer }
 import ./refusal { Reason, Refusal }
 import ./shape { Axis, Shape, check_stretch }
 import ./simplify { simplified }
+import ./slabs { for_each_slab }
 import ./stack { PixelType, Stack, standard_strides }
 import ./tuning { Tuning }
 import ./view { compose, whole }
@@ -71,8 +72,18 @@ pub data Cost { passes: Int, temporary_bytes: i128 }
 // that find out whether the result fits its pixel type.
 pub fn Machine.cost(self, recipe: Recipe) -> Cost fails Refusal {
   nodes = @nodes_of(recipe)
-  root = nodes[nodes.size - 1]
-  cost_of(plan(nodes, @stacks, Target.blank(root.shape, temporary_type(root)), @tuning))
+  var most = Cost { passes: 1, temporary_bytes: 0 }
+  _ = for_each_slab(nodes, @stacks, temporary_type(nodes[nodes.size - 1]), @tuning, steps => {
+    Cost { passes, temporary_bytes } = cost_of(steps)
+    most = Cost {
+      passes: max(most.passes, passes),
+      temporary_bytes: max(most.temporary_bytes, temporary_bytes),
+    }
+
+    true
+  })
+
+  most
 }
 
 // The same for `write`.
@@ -144,6 +155,12 @@ fn Machine.extreme(self, recipe: Recipe, reducer: Reducer) -> Int fails Refusal 
 fn Machine.evaluate(self, nodes: [Node], pixel_type: PixelType) -> Stack? {
   shape = nodes[nodes.size - 1].shape
   var result = Stack.blank(shape, pixel_type)
-  steps = plan(nodes, @stacks, Target.blank(shape, pixel_type), @tuning)
-  if steps.run(@stacks, edit result.storage) { result } else { none }
+  fits = for_each_slab(
+    nodes,
+    @stacks,
+    pixel_type,
+    @tuning,
+    steps => steps.run(@stacks, edit result.storage),
+  )
+  if fits { result } else { none }
 }

@@ -7,10 +7,11 @@
 import ./check { Node, from_the_top }
 import ./grain { goes_with_grain }
 import ./nest { PerLoop }
+import ./part { Part }
 import ./regions { Region, merge, shiftable_loops }
 import ./shape { Axis, Shape, axis_count }
 import ./tuning { Tuning }
-import ./view { Track, View, compose, stretched, whole }
+import ./view { Track, View, compose, stretched }
 
 // An instruction that's worked out, or else loaded, in one region.
 pub data Need {
@@ -65,15 +66,16 @@ pub fn scope_of(view: View) -> Size {
   scope
 }
 
-// The results are the nodes at some positions, stretched to the given shape. If `is_stored`, the
-// pass is the one that stores them, so it works them out in any case.
+// The results are a part of the nodes at some positions, which are stretched to fit it. If
+// `is_stored`, the pass is the one that stores them, so it works them out in any case.
 pub fn needs_of(
   nodes: [Node],
   results: [Size],
-  shape: Shape,
+  part: Part,
   is_stored: Bool,
   tuning: Tuning,
 ) -> Needs {
+  shape = part.shape
   var sweep = Sweep {
     nodes,
     tuning,
@@ -83,7 +85,7 @@ pub fn needs_of(
     work: [pixels_in(shape)],
   }
 
-  for result in results { _ = sweep.request(result, Region { view: whole(shape) }) }
+  for result in results { _ = sweep.request(result, Region { view: part.view() }) }
   for position in from_the_top(nodes) {
     sweep.answer(position, is_stored and position == results[0])
   }
@@ -132,7 +134,9 @@ fn Sweep.answer(edit self, position: Size, is_result: Bool) {
 fn Sweep.is_in_memory(self, node: Node, needed: [Need]) -> Bool {
   :reduce(_, of, axis) = node.work else return node.work is :input(_)
   cost = needed.sum(need => @work[scope_of(need.region.view)])
-  cost > F64(@tuning.max_repeats) * pixels_in(node.shape)
+  var part = Part.around(needed[0].region, @needs.lengths)
+  for need in needed { part = part.joined(Part.around(need.region, @needs.lengths)) }
+  cost > F64(@tuning.max_repeats) * pixels_in(part.shape)
     or goes_with_grain(@nodes[of], axis, @tuning)
 }
 

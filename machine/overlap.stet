@@ -66,7 +66,7 @@ fn is_safe(region: Region, written: View, lengths: [Int]) -> Bool {
     any axis in 0..axis_count {
       never_meet(
         region.view[axis],
-        steps_of(region, axis, lengths),
+        region.steps(axis, lengths),
         written[axis],
         lengths[written[axis].counter],
       )
@@ -77,7 +77,7 @@ fn is_safe(region: Region, written: View, lengths: [Int]) -> Bool {
   for axis in 0..axis_count {
     if are_apart(
       region.view[axis],
-      steps_of(region, axis, lengths),
+      region.steps(axis, lengths),
       written[axis],
       lengths[written[axis].counter],
     ) {
@@ -86,12 +86,6 @@ fn is_safe(region: Region, written: View, lengths: [Int]) -> Bool {
   }
 
   false
-}
-
-// How many steps a region takes along an axis, with its margin.
-fn steps_of(region: Region, axis: Int, lengths: [Int]) -> Int {
-  counter = region.view[axis].counter
-  lengths[counter] + if counter < axis_count { region.margins[counter] } else { 0 }
 }
 
 // It finds tracks that lie side by side, such as two channels, and those that interleave, such as

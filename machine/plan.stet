@@ -8,12 +8,13 @@ import ./jobs { is_shared_well, jobs_of }
 import ./lane { lane_for, wider }
 import ./lower { lower }
 import ./needs { Needs, needs_of }
-import ./nest { Array, Load, Nest }
+import ./nest { Array, Load, Nest, PerLoop }
 import ./overlap { any_orders, orders_for }
+import ./part { Part }
 import ./pass { Pass }
 import ./prefetch { add_prefetches }
 import ./schedule { schedule }
-import ./shape { Axis, Shape }
+import ./shape { Axis, Shape, axis_count }
 import ./stack { PixelType, Pixels, Stack, Strides, standard_strides }
 import ./tuning { Tuning }
 import ./view { View, whole }
@@ -26,8 +27,8 @@ pub data Stage { target: Target, pass: Pass }
 
 pub data Plan { earlier: List<Stage>, last: Pass }
 
-// The reductions that one pass stores, and what it needs.
-data Stored { positions: List<Size>, needs: Needs, fold: Int? }
+// The reductions that one pass stores, the part of them that's read, and what the pass needs.
+data Stored { positions: List<Size>, part: Part, needs: Needs, fold: Int? }
 
 type Planner {
   nodes: [Node],
@@ -45,8 +46,15 @@ pub fn Target.blank(shape: Shape, pixel_type: PixelType) -> Target {
 // The pixel type of a temporary array that holds an instruction's result.
 pub fn temporary_type(node: Node) -> PixelType { wider(lane_for(node.bounds), :int32) }
 
-pub fn plan(nodes: [Node], stacks: [Stack], target: Target, tuning: Tuning) -> Plan {
-  needs = needs_of(nodes, [nodes.size - 1], target.shape, false, tuning)
+// The target gets the part of the result that begins at `starts`.
+pub fn plan(
+  nodes: [Node],
+  stacks: [Stack],
+  target: Target,
+  tuning: Tuning,
+  starts: PerLoop = [0; axis_count],
+) -> Plan {
+  needs = needs_of(nodes, [nodes.size - 1], Part { starts, shape: target.shape }, false, tuning)
   planner = Planner(nodes, stacks, needs, tuning)
   last = pass_of(nodes, [nodes.size - 1], needs, planner.nest(needs, target), target, tuning)
   Plan { earlier: take planner.earlier, last }
@@ -61,7 +69,7 @@ pub fn plan_write(
   tuning: Tuning,
 ) -> Plan {
   // The earlier passes finish before anything is written, so only the last can go wrong.
-  needs = needs_of(nodes, [nodes.size - 1], target.shape, false, tuning)
+  needs = needs_of(nodes, [nodes.size - 1], Part { shape: target.shape }, false, tuning)
   planner = Planner(nodes, stacks, needs, tuning)
   var nest = planner.nest(needs, target)
   for edit load in nest.loads {
@@ -89,7 +97,7 @@ pub fn plan_write(
     arrays: [temporary.array(earlier.size)],
   }
 
-  copied = needs_of(copier.nodes, [0], target.shape, false, tuning)
+  copied = needs_of(copier.nodes, [0], Part { shape: target.shape }, false, tuning)
   Plan {
     earlier: earlier + [Stage { target: temporary, pass: last }],
     last: pass_of(copier.nodes, [0], copied, copier.nest(copied, target), target, tuning),
@@ -106,8 +114,8 @@ fn Planner.new(nodes: [Node], stacks: [Stack], needs: Needs, tuning: Tuning) -> 
 }
 
 fn Planner.add_stage(edit self, stored: Stored) {
-  Stored { positions, needs, fold } = stored
-  var target = Target.blank(@nodes[positions[0]].shape, :int32)
+  Stored { positions, part, needs, fold } = stored
+  var target = Target.blank(part.shape, :int32)
   for position in positions {
     target.pixel_type = wider(target.pixel_type, temporary_type(@nodes[position]))
   }
@@ -116,8 +124,9 @@ fn Planner.add_stage(edit self, stored: Stored) {
 
   nest = Nest { ..@nest(needs, target), fold, results: positions.size }
   pass = pass_of(@nodes, positions, needs, nest, target, @tuning)
-  for offset, position in positions {
-    @arrays[position] = Array { ..target.array(@earlier.size), offset }
+  origin = [0, 1, 2, 3, 4].sum(i => part.starts[i] * target.strides[i])
+  for i, position in positions {
+    @arrays[position] = Array { ..target.array(@earlier.size), offset: i - origin }
   }
 
   @earlier.push(Stage { target, pass })
@@ -125,15 +134,18 @@ fn Planner.add_stage(edit self, stored: Stored) {
 
 // The reductions that a pass reads from memory, and those that they read, last first.
 fn stored_for(nodes: [Node], needs: Needs, tuning: Tuning) -> List<Stored> {
-  var is_wanted = List.filled(nodes.size, false), stored = List<Stored>()
-  mark_loaded(needs, edit is_wanted)
+  var wanted = List<Part?>.filled(nodes.size, none), stored = List<Stored>()
+  mark_loaded(needs, nodes, edit wanted)
+  if wanted.all(part => part is none) { return stored }
+
   reductions = from_the_top(nodes).filter(position => nodes[position].work is :reduce(_, _, _))
   for of_one_rank in reductions.chunks_by(position => nodes[position].rank) {
     for position in of_one_rank {
-      if not is_wanted[position] { continue }
-      stage = stage_for(nodes, position, of_one_rank.filter(other => is_wanted[other]), tuning)
-      for done in stage.positions { is_wanted[done] = false }
-      mark_loaded(stage.needs, edit is_wanted)
+      part = wanted[position] else continue
+      stage =
+        stage_for(nodes, position, part, of_one_rank.filter(other => wanted[other] == part), tuning)
+      for done in stage.positions { wanted[done] = none }
+      mark_loaded(stage.needs, nodes, edit wanted)
       stored.push(stage)
     }
   }
@@ -143,14 +155,11 @@ fn stored_for(nodes: [Node], needs: Needs, tuning: Tuning) -> List<Stored> {
 
 // A fold takes along any of the others that read memory the same way, as the darkest and brightest
 // pixels of a stack do.
-fn stage_for(nodes: [Node], position: Size, others: [Size], tuning: Tuning) -> Stored {
+fn stage_for(nodes: [Node], position: Size, part: Part, others: [Size], tuning: Tuning) -> Stored {
   (of, axis) = reduced_by(nodes[position])
   if not goes_with_grain(nodes[of], axis, tuning) {
-    return Stored {
-      positions: [position],
-      needs: needs_of(nodes, [position], nodes[position].shape, true, tuning),
-      fold: none,
-    }
+    needs = needs_of(nodes, [position], part, true, tuning)
+    return Stored { positions: [position], part, needs, fold: none }
   }
 
   positions = others.filter(other => {
@@ -162,9 +171,11 @@ fn stage_for(nodes: [Node], position: Size, others: [Size], tuning: Tuning) -> S
   })
 
   operands = positions.map(other => reduced_by(nodes[other]).0)
+  lines = part.with_range(Int(axis), 0, nodes[of].shape[Int(axis)])
   Stored {
     positions,
-    needs: needs_of(nodes, operands, nodes[of].shape, false, tuning),
+    part,
+    needs: needs_of(nodes, operands, lines, false, tuning),
     fold: Int(axis),
   }
 }
@@ -174,9 +185,12 @@ fn reduced_by(node: Node) -> (Size, Axis) {
   (of, axis)
 }
 
-fn mark_loaded(needs: Needs, edit is_wanted: [Bool]) {
+// Widens the part that's wanted of each reduction that a pass loads.
+fn mark_loaded(needs: Needs, nodes: [Node], edit wanted: [Part?]) {
   for need in needs.items {
-    if need.is_loaded { is_wanted[need.position] = true }
+    if not need.is_loaded or nodes[need.position].work is :input(_) { continue }
+    part = Part.around(need.region, needs.lengths)
+    wanted[need.position] = wanted[need.position]?.joined(part) else part
   }
 }
 
@@ -187,7 +201,7 @@ fn array_of(node: Node, stacks: [Stack]) -> Array? {
 }
 
 // The size of a new array that the target fills.
-fn Target.pixel_count(self) -> Int { @strides[0] * @shape[0] }
+pub fn Target.pixel_count(self) -> Int { @strides[0] * @shape[0] }
 
 // The temporary array that the pass with this number fills.
 fn Target.array(self, number: Size) -> Array {

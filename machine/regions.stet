@@ -17,6 +17,13 @@ pub data Placing { region: Size, shift: PerLoop = [0; axis_count] }
 // that they share.
 data Cluster { origin: View, low: PerLoop, high: PerLoop }
 
+// How many steps a region takes along an axis, with its margin. `lengths` says how far each counter
+// goes.
+pub fn Region.steps(self, axis: Int, lengths: [Int]) -> Int {
+  counter = @view[axis].counter
+  lengths[counter] + if counter < axis_count { @margins[counter] } else { 0 }
+}
+
 // The loops that may have margins. Those have to be sides of a tile, so they're the two that are
 // nearest to sequential in memory.
 pub fn shiftable_loops(grain: Strides, shape: Shape, tuning: Tuning) -> List<Int> {

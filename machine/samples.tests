@@ -30,6 +30,7 @@ pub fn Lab.new(seed: u32) -> Lab {
     max_line: 1 + lab.below(12),
     strip_bytes: 1 + lab.below(60),
     min_direct: 1 + lab.below(4),
+    slab_bytes: 1 + lab.below(200),
     max_repeats: 1 + lab.below(6),
     job_size: 1 + lab.below(10),
     max_jobs: 1 + lab.below(40),

@@ -26,6 +26,8 @@ pub data Tuning {
   // A pass prefetches if it has this many pixels, and does so this many cache lines at a time.
   min_fetched: Count = 1 << 16,
   fetch_size: Count = 16,
+  // A result is worked out in slabs if that brings its temporary arrays down toward this size.
+  slab_bytes: Count = 1 << 22,
   // A reduction is stored once it would otherwise be worked out more than this many times.
   max_repeats: Count = 4,
   // How many pixels make a job that's worth giving to another core, and how many jobs to aim for.

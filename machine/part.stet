@@ -1,0 +1,41 @@
+// A part of an array: a range of positions along each axis.
+
+import ./regions { Region }
+import ./shape { Shape, axis_count }
+import ./view { View, track }
+
+pub data Part { starts: [Int; axis_count] = [0; axis_count], shape: Shape }
+
+// The smallest part that holds a region. `lengths` says how far each counter goes.
+pub fn Part.around(region: Region, lengths: [Int]) -> Part {
+  var part = Part { shape: [1; axis_count] }
+  for axis, each in region.view {
+    reach = each.step * (region.steps(axis, lengths) - 1)
+    (part.starts[axis], part.shape[axis]) = (each.start + min(reach, 0), reach.abs() + 1)
+  }
+
+  part
+}
+
+// The smallest part that holds both.
+pub fn Part.joined(self, other: Part) -> Part {
+  var both = self
+  for i in 0..axis_count {
+    both.starts[i] = min(@starts[i], other.starts[i])
+    both.shape[i] = max(@starts[i] + @shape[i], other.starts[i] + other.shape[i]) - both.starts[i]
+  }
+
+  both
+}
+
+pub fn Part.with_range(self, axis: Int, start: Int, length: Int) -> Part {
+  var part = self
+  (part.starts[axis], part.shape[axis]) = (start, length)
+  part
+}
+
+pub fn Part.view(self) -> View {
+  var view = [track(0, 0, 0, 1); axis_count]
+  for i, length in @shape { view[i] = track(@starts[i], 1, i, length) }
+  view
+}
