@@ -220,3 +220,20 @@ fn refusal_of(call: fn() fails Refusal) -> Text {
   call() catch refusal { return "{refusal}" }
   "accepted"
 }
+
+test "a box blur adds up each pixel's neighbors, however wide the plane is" {
+  width = each(20, 40, 300)
+  pixels = List.filled_by(20 * width, i => u16(i * 7919 % 65_536))
+  machine = machine_with(Stack([(:row, 20), (:column, width)], :uint16(pixels)))
+  var sum = Recipe.integer(0)
+  for i in 0..9 {
+    sum = sum.add(raw().slice(:row, i / 3, 18 + i / 3).slice(:column, i % 3, width - 2 + i % 3))
+  }
+
+  expected = List.filled_by(18 * (width - 2), at => {
+    corner = at / (width - 2) * width + at % (width - 2)
+    List.filled_by(9, i => Int(pixels[corner + i / 3 * width + i % 3])).sum()
+  })
+
+  expect machine.run(sum, :int64).pixels() == :int64(expected)
+}

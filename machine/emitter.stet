@@ -7,6 +7,7 @@ import ./pass { Action, Constant, Extent, Operand, Register, Step, Task }
 import ./needs { tile_scope }
 import ./schedule { PerSide, side_count }
 import ./stack { PixelType }
+import ./window { block }
 
 // A tile of pixels, and the scope whose code gives them. It has a stride of 0 along a side where it
 // doesn't change, and so is worked out only once.
@@ -165,6 +166,53 @@ pub fn Emitter.sum(edit self, lane: PixelType, left: Held, right: Held, may_exte
 
   if offsets.size > 2 { @scopes[right.scope].pop() }
   @apply(:sum(offsets), right, lane, right.motion())
+}
+
+// Takes a scope's finished code.
+pub fn Emitter.close(edit self, scope: Size) -> List<Step> {
+  var steps = List<Step>()
+  for step in @scopes[scope].take() {
+    if step is :task(sum) and sum.scope == scope and @separated(sum) is some(pair) {
+      steps.append(pair)
+    } else {
+      steps.push(step)
+    }
+  }
+
+  steps
+}
+
+// Integers can be added in any order, so a box of them is added down its columns and then across.
+// That takes 6 terms for a box of 3 x 3, and 10 for one of 5 x 5.
+fn Emitter.separated(edit self, sum: Task) -> List<Step>? {
+  (:sum(offsets), :register(number)) = (sum.action, sum.to.source) else return none
+  lane = @registers[number].lane
+  if lane is :float32 { return none }
+  (down, across) = try as_box(offsets.sorted())
+
+  var wider = sum.extents, motion = still
+  wider[0].margin += across[across.size - 1]
+  for side, extent in wider {
+    if extent.side is not none { motion[side] = extent.margin }
+  }
+
+  columns = @new_register(lane, motion, sum.scope).operand
+  [
+    :task(Task { ..sum, action: :sum(down), to: columns, extents: wider }),
+    :task(Task { ..sum, action: :sum(across), a: columns, b: columns }),
+  ]
+}
+
+// Finds two lists whose sums of pairs are these sorted offsets. The second starts at 0, and stays
+// near it.
+fn as_box(offsets: [Int]) -> (List<Int>, List<Int>)? {
+  width = offsets.count(offset => offset - offsets[0] < block)
+  height = offsets.size / width
+  if width + height >= offsets.size - 1 { return none }
+
+  down = List.filled_by(height, y => offsets[y * width])
+  across = offsets[..width].map(offset => offset - offsets[0])
+  if down.flat_map(y => across.map(x => y + x)) == offsets { (down, across) } else { none }
 }
 
 fn is_same_array(a: Operand, b: Operand) -> Bool { Operand { ..a, offset: b.offset } == b }

@@ -187,7 +187,7 @@ fn Lowering.close_loops(edit self, from: Size, to: Size) {
   for place in from..to {
     need = @needs.items[place]
     if need.is_loaded { continue }
-    var body = @emitter.scopes[scope_of_loop(need.counter)].take()
+    var body = @emitter.close(scope_of_loop(need.counter))
     if not body.is_empty() { body.push(:repeat(need.counter, body.size)) }
     @emitter.scopes[scope_of(need.region.view)].append(body)
 
@@ -230,7 +230,8 @@ fn Lowering.finish(edit self, bounds: Bounds?, pixel_type: PixelType) -> Code {
   }
 
   @store(value, pixel_type)
-  Code { body: @emitter.scopes[tile_scope].take(), registers: @emitter.registers.take() }
+  body = @emitter.close(tile_scope)
+  Code { body, registers: @emitter.registers.take() }
 }
 
 // Folds each line of the tile into one total for each result, which is stored after the line's last
@@ -249,12 +250,12 @@ fn Lowering.fold(edit self, results: [Size], pixel_type: PixelType) -> Code {
     all_totals.push(totals)
   }
 
-  body = @emitter.scopes[tile_scope].take()
+  body = @emitter.close(tile_scope)
   for i, totals in all_totals {
     @store(:held(@finished(@nodes[results[i]], totals)), pixel_type, i)
   }
 
-  closing = @emitter.scopes[tile_scope].take()
+  closing = @emitter.close(tile_scope)
   Code { opening, body, closing, registers: @emitter.registers.take() }
 }
 

@@ -19,7 +19,7 @@ pub data Tuning {
   // Views that are shifted by up to this many pixels share a tile with a margin. Its sides are so
   // many times their margins, though it has no more lines than the limit.
   max_shift: Count = 16,
-  margin_ratio: Count = 4,
+  margin_ratio: Count = 3,
   max_height: Count = 128,
   // How much of the arrays that are stretched can stay in the second-level cache.
   strip_bytes: Count = 1 << 19,
