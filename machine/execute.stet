@@ -132,7 +132,7 @@ fn Worker.run_block<T: Lane>(
   while @all_fit {
     for side, i in loops.sides { tile[side] = min(loops.extents[i], block.to[i] - corner[i]) }
     known = scripts.find_where(script => script.tile == tile)
-    if known is none { scripts.push(Script(pass.code, tile, pass.tuning)) }
+    if known is none { scripts.push(Script(pass.code, tile)) }
     script = scripts[known else scripts.size - 1]
     (is_first, is_last) = (corner[across] == 0, corner[across] + tile[0] == block.to[across])
 

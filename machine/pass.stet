@@ -8,7 +8,6 @@ import ./recipe { Reducer }
 import ./schedule { PerSide, Schedule, side_count }
 import ./stack { PixelType }
 import ./totals { Grouping }
-import ./tuning { Tuning }
 
 pub type Constant = integer(Int) | float(F32)
 
@@ -54,6 +53,8 @@ pub data Task {
   scope: Size,
   // The range of cache lines that it prefetches, counting through all the pass's fetches.
   fetches: (Size, Size) = (0, 0),
+  // About how many pieces it's done in, with some of those before each.
+  pieces: Size = 1,
 }
 
 // Dividing by one number for each line is done by multiplying.
@@ -81,4 +82,4 @@ pub data Code {
   fetches: List<Fetch> = [],
 }
 
-pub data Pass { nest: Nest, loops: Schedule, jobs: List<Job>, code: Code, tuning: Tuning }
+pub data Pass { nest: Nest, loops: Schedule, jobs: List<Job>, code: Code }

@@ -243,7 +243,7 @@ fn pass_of(
   var code = lower(nodes, results, needs, nest, loops, target.pixel_type, tuning)
   jobs = jobs_of(nest, loops, tuning)
   add_prefetches(edit code, nest, loops, jobs[0].blocks[0], target.pixel_type, tuning)
-  Pass { jobs, nest, loops, code, tuning }
+  Pass { jobs, nest, loops, code }
 }
 
 pub fn Plan.temporary_bytes(self) -> i128 {

@@ -48,9 +48,17 @@ pub fn add_prefetches(
       code.fetches.push(Fetch { source: stream.source, stream: stream.number, offsets })
     }
 
-    if first < end {
-      share_out(edit code.body, tasks, first, end - first, loops.tile())
+    if first == end { continue }
+    tile = loops.tile()
+    if tile[0] >= tuning.min_direct {
+      share_out(edit code.body, tasks, first, end - first, tile, tuning)
+      continue
     }
+
+    // Short lines are each in a page of their own, and arrive soonest if they're all asked for at
+    // once.
+    slowest = tasks.max_by(at => duration(code.body[at], tile)) else panic("a scope has a task")
+    if edit code.body[slowest] is :task(task) { task.fetches = (first, end) }
   }
 }
 
@@ -143,19 +151,28 @@ fn cache_lines(stream: Stream, loops: Schedule) -> List<Int> {
 }
 
 // Divides some cache lines among the tasks at these places, by how long each takes.
-fn share_out(edit body: [Step], places: [Size], first: Size, count: Size, tile: PerSide) {
-  total = places.sum(at => if body[at] is :task(task) { duration(task, tile) } else { 0 })
+fn share_out(
+  edit body: [Step],
+  places: [Size],
+  first: Size,
+  count: Size,
+  tile: PerSide,
+  tuning: Tuning,
+) {
+  total = places.sum(at => duration(body[at], tile))
   var elapsed = 0
   for at in places {
+    from = first + count * elapsed / total
+    elapsed += duration(body[at], tile)
+    to = first + count * elapsed / total
     if edit body[at] is :task(task) {
-      from = first + count * elapsed / total
-      elapsed += duration(task, tile)
-      task.fetches = (from, first + count * elapsed / total)
+      (task.fetches, task.pieces) = ((from, to), max((to - from).ceil_div(tuning.fetch_size), 1))
     }
   }
 }
 
-fn duration(task: Task, tile: PerSide) -> Int {
+fn duration(step: Step, tile: PerSide) -> Int {
+  :task(task) = step else return 0
   var time = match task.action {
     :sum(offsets) => offsets.size.ceil_div(2)
     else => if task.is_slow() or task.least_band() > 2 { 4 } else { 1 }

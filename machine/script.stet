@@ -4,7 +4,6 @@
 import ./arithmetic { Layout }
 import ./pass { Code, Fetch, Operand, Step, Task }
 import ./schedule { PerSide }
-import ./tuning { Tuning }
 import ./window { Area, Window, block }
 
 // A rectangle of a task. Its windows start at offsets from their streams' addresses.
@@ -17,18 +16,18 @@ pub type Cue =
 
 pub data Script { tile: PerSide, opening: List<Cue>, body: List<Cue>, closing: List<Cue> }
 
-pub fn Script.new(code: Code, tile: PerSide, tuning: Tuning) -> Script {
+pub fn Script.new(code: Code, tile: PerSide) -> Script {
   from code
 
   Script {
     tile,
-    opening: cues_for(code.opening, code.fetches, tile, tuning),
-    body: cues_for(code.body, code.fetches, tile, tuning),
-    closing: cues_for(code.closing, code.fetches, tile, tuning),
+    opening: cues_for(code.opening, code.fetches, tile),
+    body: cues_for(code.body, code.fetches, tile),
+    closing: cues_for(code.closing, code.fetches, tile),
   }
 }
 
-fn cues_for(steps: [Step], fetches: [Fetch], tile: PerSide, tuning: Tuning) -> List<Cue> {
+fn cues_for(steps: [Step], fetches: [Fetch], tile: PerSide) -> List<Cue> {
   from steps, fetches
 
   var cues = List<Cue>(), starts = List<Size>()
@@ -37,9 +36,8 @@ fn cues_for(steps: [Step], fetches: [Fetch], tile: PerSide, tuning: Tuning) -> L
     match step {
       :repeat(counter, body_size) => cues.push(:repeat(counter, cues.size - starts[at - body_size]))
       :task(task) => {
-        // A task with many cache lines to fetch is done in pieces, with a few before each.
         (from, count) = (task.fetches.0, task.fetches.1 - task.fetches.0)
-        pieces = pieces_of(task, tile, max(count.ceil_div(tuning.fetch_size), 1))
+        pieces = pieces_of(task, tile)
         for i, layout in pieces {
           (first, end) = (from + count * i / pieces.size, from + count * (i + 1) / pieces.size)
           add_fetches(edit cues, fetches, first, end)
@@ -65,11 +63,11 @@ fn add_fetches(edit cues: List<Cue>, fetches: [Fetch], from: Int, to: Int) {
   }
 }
 
-// Cuts a task into about this many rectangles, and at least one for each layer.
-fn pieces_of(task: Task, tile: PerSide, wanted: Int) -> List<Layout> {
+// Cuts a task into rectangles, with at least one for each layer.
+fn pieces_of(task: Task, tile: PerSide) -> List<Layout> {
   (width, height) = (task.extents[0].length(tile), task.extents[1].length(tile))
   layers = task.extents[2].length(tile)
-  per_layer = wanted.ceil_div(layers)
+  per_layer = task.pieces.ceil_div(layers)
   band = height.ceil_div(per_layer).round_up(task.least_band())
 
   // Only a division takes long enough for part of a line to be worth a call.
