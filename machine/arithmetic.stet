@@ -5,7 +5,7 @@ import ./bounds { Operator }
 import ./lane { Lane, reads_directly }
 import ./pixel { Pixel }
 import ./stack { PixelType, Pixels }
-import ./window { Area, Window, block, fill_by, line }
+import ./window { Area, Window, fill_by, line }
 
 // Every `across` is 1, except that `b` may have 0, and so one number for each line.
 pub data Layout { a: Window, b: Window, to: Window, area: Area }
@@ -82,7 +82,9 @@ inline fn apply<T: Lane>(operator: Operator, edit out: [T], a: fn(Size) -> T, b:
     :add => fill_by(edit out, x => a(x).plus(b(x)))
     :subtract => fill_by(edit out, x => a(x).minus(b(x)))
     :multiply => fill_by(edit out, x => a(x).times(b(x)))
-    :divide | :floor_divide => fill_by(edit out, x => a(x).over(b(x)))
+    :divide => fill_by(edit out, x => a(x).over(b(x)))
+    // The compiler only vectorizes this one as a plain loop.
+    :floor_divide => for x in 0..out.size { out[x] = a(x).over(b(x)) }
     :at_least => fill_by(edit out, x => a(x).larger(b(x)))
     :at_most => fill_by(edit out, x => a(x).smaller(b(x)))
     :above => fill_by(edit out, x => if a(x) > b(x) { T.of_uint16(1) } else { T.of_uint16(0) })
@@ -113,10 +115,10 @@ simd fn sum_items<A: Pixel, T: Lane>(items: [A], offsets: [Int], edit out: [T], 
   for y in 0..layout.area.height {
     start = layout.a.line_start(y)
     edit totals = line(edit out, layout.to, y, width)
-    if width >= 4 * block {
+    if width >= 128 {
       sum_line<A, T, 128>(items, start, offsets, edit totals)
-    } else if width >= block {
-      sum_line<A, T, block>(items, start, offsets, edit totals)
+    } else if width >= 16 {
+      sum_line<A, T, 16>(items, start, offsets, edit totals)
     } else {
       sum_line<A, T, 1>(items, start, offsets, edit totals)
     }

@@ -19,7 +19,7 @@ test "lines of any length are combined, with narrower operands or with a number 
 }
 
 test "windows of one array are added up" {
-  width = each(1, 31, 32, 70, 128, 300)
+  width = each(1, 15, 16, 31, 32, 70, 128, 300)
   from = Window { start: 5, across: 1, down: 400 }
   layout = Layout {
     a: from,

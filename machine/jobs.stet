@@ -5,6 +5,9 @@ import ./schedule { Schedule }
 import ./shape { axis_count }
 import ./tuning { Tuning }
 
+// A pass makes sacrifices to have work for this many cores, and no more.
+const few_cores = 4
+
 // A part of the outer loops: from these counters, up to but not including those.
 pub data Block { from: PerLoop, to: PerLoop }
 
@@ -44,9 +47,23 @@ pub fn even_groups(jobs: [Job]) -> (Size, Size)? {
   none
 }
 
+// A tile need be no larger than the blocks that it's cut from.
+pub fn fitted_to(loops: Schedule, jobs: [Job]) -> Schedule {
+  var extents = [1; axis_count]
+  for job in jobs {
+    for block in job.blocks {
+      for i in loops.sides {
+        extents[i] = max(extents[i], min(block.to[i] - block.from[i], loops.extents[i]))
+      }
+    }
+  }
+
+  Schedule { ..loops, extents }
+}
+
 // Whether there are enough jobs to keep a few cores busy, or too little work for that to matter.
 pub fn is_shared_well(jobs: [Job], nest: Nest, tuning: Tuning) -> Bool {
-  jobs.size >= min(jobs_wanted(nest, tuning) / 8, 4)
+  jobs.size >= min(jobs_wanted(nest, tuning) / 8, few_cores)
 }
 
 fn jobs_wanted(nest: Nest, tuning: Tuning) -> Int {
@@ -62,7 +79,17 @@ fn blocks_of(nest: Nest, loops: Schedule, tuning: Tuning) -> List<Block> {
     if length == 1 or nest.fold == i or loops.orders[i] is not :any { continue }
 
     // Cutting through a tile has several jobs fetch the same memory, which still beats idle cores.
-    unit = if blocks.size == 1 and length < tuning.min_run { 1 } else { loops.extents[i] }
+    is_enough = blocks.size * length.ceil_div(loops.extents[i]) >= min(wanted, few_cores)
+    unit = if is_enough {
+      loops.extents[i]
+    } else if length <= tuning.min_run {
+      1
+    } else if i == loops.sides[0] {
+      tuning.min_width
+    } else {
+      tuning.min_run
+    }
+
     piece = length.ceil_div(wanted.ceil_div(blocks.size)).round_up(unit)
     blocks = blocks.flat_map(block => block.cut(i, piece))
     if piece > 1 { break }

@@ -4,7 +4,6 @@ import ./bounds { Bounds }
 import ./inverse { divide_floats, floor_quotient }
 import ./pixel { Pixel }
 import ./stack { PixelType }
-import ./window { fill_by }
 
 // The narrowest lane for values with these bounds, or for floats if there are none.
 pub fn lane_for(bounds: Bounds?) -> PixelType {
@@ -99,7 +98,7 @@ pub i32 is Lane {
   inline fn divide_all<A: Pixel>(items: [A], divisor: i32, edit out: [i32]) -> Bool {
     inverse = 1.0 / F64(divisor)
     source = items[..out.size]
-    fill_by(edit out, x => floor_quotient(source[x].into<i32>(), inverse))
+    for x in 0..out.size { out[x] = floor_quotient(source[x].into<i32>(), inverse) }
     true
   }
 

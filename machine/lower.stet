@@ -146,7 +146,7 @@ fn Lowering.emit(edit self, need: Need) -> Value {
     }
     :convert(of, pixel_type) => {
       value = @value(need.operands[0])
-      if fits(@nodes[of].bounds, pixel_type) {
+      if fits(@nodes[of].bounds, pixel_type) and wider(value.lane(), pixel_type) == pixel_type {
         value
       } else {
         :held(@emitter.in_lane(value, pixel_type))

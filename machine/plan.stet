@@ -4,7 +4,7 @@
 import ./check { Node, from_the_top }
 import ./execute { Memory, execute }
 import ./grain { goes_with_grain }
-import ./jobs { is_shared_well, jobs_of }
+import ./jobs { fitted_to, is_shared_well, jobs_of }
 import ./lane { lane_for, wider }
 import ./lower { lower }
 import ./needs { Needs, needs_of }
@@ -239,9 +239,10 @@ fn pass_of(
   target: Target,
   tuning: Tuning,
 ) -> Pass {
-  loops = schedule(nest, tuning)
+  uncut = schedule(nest, tuning)
+  jobs = jobs_of(nest, uncut, tuning)
+  loops = fitted_to(uncut, jobs)
   var code = lower(nodes, results, needs, nest, loops, target.pixel_type, tuning)
-  jobs = jobs_of(nest, loops, tuning)
   add_prefetches(edit code, nest, loops, jobs[0].blocks[0], target.pixel_type, tuning)
   Pass { jobs, nest, loops, code }
 }

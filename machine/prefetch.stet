@@ -44,6 +44,9 @@ pub fn add_prefetches(
     for stream in streams {
       if stream.scope != scope { continue }
       offsets = cache_lines(stream, loops)
+
+      // A tile that uses little of each cache line is likely to share them with the next.
+      if offsets.size > stream.box[0] * stream.box[1] * stream.box[2] / tuning.min_use { continue }
       end += offsets.size
       code.fetches.push(Fetch { source: stream.source, stream: stream.number, offsets })
     }
@@ -78,6 +81,7 @@ fn streams_of(
   if largest < tuning.min_fetched { return streams }
 
   for i, load in nest.loads {
+    if not is_far_flung(load.access, load.pixel_type, nest, tuning) { continue }
     count = load.access.pixel_count(nest.lengths)
     is_repeated = [0, 1, 2, 3, 4].any(
       k => load.access.strides[k] == 0 and block.to[k] - block.from[k] > loops.extents[k]
@@ -112,9 +116,20 @@ fn streams_of(
 
   // The processor keeps up with a target that's written in order.
   is_scattered = nest.target.strides[loops.sides[0]].abs() > 1
-  if is_scattered and not streams.any(other => other.is_beside(target)) { streams.push(target) }
+  if is_scattered
+      and is_far_flung(nest.target, pixel_type, nest, tuning)
+      and not streams.any(other => other.is_beside(target)) {
+    streams.push(target)
+  }
 
   streams
+}
+
+// Whether an access ranges over more memory than the cache is likely to be holding.
+fn is_far_flung(access: Access, pixel_type: PixelType, nest: Nest, tuning: Tuning) -> Bool {
+  var span = 1
+  for i, stride in access.strides { span += stride.abs() * (nest.lengths[i] - 1) }
+  span * pixel_type.bytes >= tuning.cached_bytes
 }
 
 // Whether two streams share most of their cache lines, as interleaved colors do.

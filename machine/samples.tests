@@ -31,6 +31,8 @@ pub fn Lab.new(seed: u32) -> Lab {
     strip_bytes: 1 + lab.below(60),
     min_direct: 1 + lab.below(4),
     slab_bytes: 1 + lab.below(200),
+    cached_bytes: 1 + lab.below(50),
+    min_use: 1,
     max_repeats: 1 + lab.below(6),
     job_size: 1 + lab.below(10),
     max_jobs: 1 + lab.below(40),

@@ -67,7 +67,7 @@ pub fn schedule(nest: Nest, tuning: Tuning) -> Schedule {
   for stream in streams {
     if fastest_loop(stream, lengths) is some(i) and not sides.has(i) and sides.size < side_count {
       sides.push(i)
-      extents[i] = min(lengths[i], tuning.turned_height)
+      extents[i] = min(lengths[i], max(tuning.turned_height / lines, tuning.min_run))
       lines *= extents[i]
     }
   }

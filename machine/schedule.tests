@@ -53,7 +53,7 @@ test "a narrow crop fills its tiles with several lines" {
 
 test "interleaved colors are read in the same tile" {
   pass = pass_for(Recipe.input("raw"), [(:row, 250), (:column, 200), (:color, 2)])
-  loops = pass.loops
+  loops = schedule(pass.nest, Tuning {})
   expect loops.sides[1] == Int(Axis.color) and loops.extents[loops.sides[1]] == 2
 }
 

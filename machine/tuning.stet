@@ -26,6 +26,10 @@ pub data Tuning {
   // A pass prefetches if it has this many pixels, and does so this many cache lines at a time.
   min_fetched: Count = 1 << 16,
   fetch_size: Count = 16,
+  // Memory that spans less than this isn't prefetched.
+  cached_bytes: Count = 1 << 22,
+  // Nor is a tile that has fewer than this many pixels for each cache line.
+  min_use: Count = 4,
   // A result is worked out in slabs if that brings its temporary arrays down toward this size.
   slab_bytes: Count = 1 << 22,
   // A reduction is stored once it would otherwise be worked out more than this many times.
