@@ -136,13 +136,13 @@ pub fn Emitter.combine(
   left: Value,
   right: Value,
 ) -> Held {
-  if not moves_across(left) and moves_across(right) and commutes(operator, lane) {
-    return @combine(operator, lane, right, left)
-  }
+  // Only the second operand can be one number for each line.
+  is_swapped = not moves_across(left) and commutes(operator, lane)
+  (first, second) = if is_swapped { (right, left) } else { (left, right) }
 
-  var a = @readable(left, lane)
-  b = if moves_across(right) { @readable(right, lane) } else { @in_lane(right, lane) }
-  if moves_across(right) { a = @spread(a, b.margins[0]) }
+  var a = @readable(first, lane)
+  b = if moves_across(second) { @readable(second, lane) } else { @in_lane(second, lane) }
+  if moves_across(second) { a = @spread(a, b.margins[0]) }
 
   var motion = a.motion()
   for side, reach in b.motion() { motion[side] = motion[side] else reach }

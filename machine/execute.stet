@@ -65,6 +65,8 @@ fn run_jobs<T: Lane>(jobs: [Job], base: Int, pass: Pass, memory: Memory, edit it
   var fits = List.filled(jobs.size.ceil_div(group), true)
   parallel.each_index(fits.size, k => {
     edit stretch = target.chunk_up_to(k, spacing)
+
+    // allow(may-not-terminate): a group has fewer jobs than the whole.
     fits[k] = run_jobs(jobs.chunk_up_to(k, group), start + k * spacing, pass, memory, edit stretch)
   })
 

@@ -7,7 +7,7 @@ import ./recipe { Recipe, Reducer }
 import ./refusal { Reason, Refusal }
 import ./shape { Axis, Shape, check_stretch }
 import ./simplify { simplified }
-import ./slabs { for_each_slab }
+import ./slabs { first_slab, for_each_slab }
 import ./stack { PixelType, Stack, standard_strides }
 import ./tuning { Tuning }
 import ./view { compose, whole }
@@ -72,18 +72,8 @@ pub data Cost { passes: Int, temporary_bytes: i128 }
 // that find out whether the result fits its pixel type.
 pub fn Machine.cost(self, recipe: Recipe) -> Cost fails Refusal {
   nodes = @nodes_of(recipe)
-  var most = Cost { passes: 1, temporary_bytes: 0 }
-  _ = for_each_slab(nodes, @stacks, temporary_type(nodes[nodes.size - 1]), @tuning, steps => {
-    Cost { passes, temporary_bytes } = cost_of(steps)
-    most = Cost {
-      passes: max(most.passes, passes),
-      temporary_bytes: max(most.temporary_bytes, temporary_bytes),
-    }
-
-    true
-  })
-
-  most
+  (_, steps) = first_slab(nodes, @stacks, temporary_type(nodes[nodes.size - 1]), @tuning)
+  cost_of(steps)
 }
 
 // The same for `write`.

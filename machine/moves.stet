@@ -19,9 +19,13 @@ pub fn move<T: Plain>(items: [T], from: Window, edit out: [T], to: Window, area:
   }
 
   if to.across < 0 {
-    return move(items, from.mirrored(area), edit out, to.mirrored(area), area)
+    move_forward(items, from.mirrored(area), edit out, to.mirrored(area), area)
+  } else {
+    move_forward(items, from, edit out, to, area)
   }
+}
 
+fn move_forward<T: Plain>(items: [T], from: Window, edit out: [T], to: Window, area: Area) {
   if to.across == 1 {
     gather(items, from, edit out, to, area)
   } else if to.across == 2 and to.down == 1 and area.height == 2 and from.across == 1 {
@@ -95,9 +99,13 @@ simd fn interleave<T: Plain>(even: [T], odd: [T], edit out: [T]) {
 fn move_singly<T: Plain>(items: [T], from: Window, edit out: [T], to: Window, area: Area) {
   hint.no_inline()
   if area.height >= 8 and from.down.abs() + to.down.abs() < from.across.abs() + to.across.abs() {
-    return move_singly(items, from.turned(), edit out, to.turned(), area.turned())
+    move_by_lines(items, from.turned(), edit out, to.turned(), area.turned())
+  } else {
+    move_by_lines(items, from, edit out, to, area)
   }
+}
 
+fn move_by_lines<T: Plain>(items: [T], from: Window, edit out: [T], to: Window, area: Area) {
   for y in 0..area.height {
     (source, target) = (from.line_start(y), to.line_start(y))
     for x in 0..area.width {
@@ -108,14 +116,16 @@ fn move_singly<T: Plain>(items: [T], from: Window, edit out: [T], to: Window, ar
 
 // Copies lines that are sequential in `items` to columns that are sequential in `out`.
 fn transpose<T: Plain>(items: [T], from: Window, edit out: [T], to: Window, area: Area) {
-  if from.across < 0 {
-    transpose(items, from.mirrored(area), edit out, to.mirrored(area), area)
-  } else if to.down < 0 {
-    (source, target) = (from.turned().mirrored(area.turned()), to.turned().mirrored(area.turned()))
-    transpose(items, source.turned(), edit out, target.turned(), area)
-  } else {
-    transpose_squares(items, from, edit out, to, area)
+  var source = from, target = to
+  if source.across < 0 {
+    (source, target) = (source.mirrored(area), target.mirrored(area))
   }
+
+  if target.down < 0 {
+    (source, target) = (source.upside_down(area), target.upside_down(area))
+  }
+
+  transpose_squares(items, source, edit out, target, area)
 }
 
 // The last square in each direction overlaps the one before it.

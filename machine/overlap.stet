@@ -63,14 +63,7 @@ fn order_along(reading: Track, margin: Int, writing: Track) -> Order {
 // again.
 fn is_safe(region: Region, written: View, lengths: [Int]) -> Bool {
   claim if result and region != (Region { view: written }) {
-    any axis in 0..axis_count {
-      never_meet(
-        region.view[axis],
-        region.steps(axis, lengths),
-        written[axis],
-        lengths[written[axis].counter],
-      )
-    }
+    any axis in 0..axis_count { is_clear_along(axis, region, written[axis], lengths) }
   }
 
   if region == (Region { view: written }) { return true }
@@ -107,4 +100,16 @@ spec fn never_meet(a: Track, a_steps: Int, b: Track, b_steps: Int) -> Bool {
   every i in 0..a_steps {
     every j in 0..b_steps { a.start + a.step * i != b.start + b.step * j }
   }
+}
+
+spec fn is_clear_along(axis: Int, region: Region, written: Track, lengths: [Int]) -> Bool {
+  0 <= axis < axis_count
+    and region.view[axis].counter < lengths.size
+    and written.counter < lengths.size
+    and never_meet(
+      region.view[axis],
+      lengths[region.view[axis].counter] + (region.margins.get(region.view[axis].counter) else 0),
+      written,
+      lengths[written.counter],
+    )
 }

@@ -8,14 +8,13 @@ import ./shape { Shape, axis_count }
 import ./stack { PixelType, Stack }
 import ./tuning { Tuning }
 
-// Calls `visit` with the plan for each slab, for as long as it returns true.
-pub fn for_each_slab(
+// Returns the first slab, which is the largest, and its plan.
+pub fn first_slab(
   nodes: [Node],
   stacks: [Stack],
   pixel_type: PixelType,
   tuning: Tuning,
-  visit: fn(Plan) -> Bool,
-) -> Bool {
+) -> (Part, Plan) {
   shape = nodes[nodes.size - 1].shape
   var slab = Part { shape }, steps = plan_slab(slab, nodes, stacks, pixel_type, tuning)
   for axis in 0..axis_count - 1 {
@@ -34,6 +33,20 @@ pub fn for_each_slab(
     steps = plan_slab(slab, nodes, stacks, pixel_type, tuning)
   }
 
+  (slab, steps)
+}
+
+// Calls `visit` with the plan for each slab, for as long as it returns true.
+pub fn for_each_slab(
+  nodes: [Node],
+  stacks: [Stack],
+  pixel_type: PixelType,
+  tuning: Tuning,
+  visit: fn(Plan) -> Bool,
+) -> Bool {
+  shape = nodes[nodes.size - 1].shape
+  (first, steps) = first_slab(nodes, stacks, pixel_type, tuning)
+  var slab = copy first
   if not visit(steps) { return false }
   while next_slab(slab, shape) is some(starts) {
     slab.starts = starts

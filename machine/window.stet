@@ -15,6 +15,11 @@ pub fn Window.mirrored(self, area: Area) -> Window {
   Window { start: @start + (area.width - 1) * @across, across: -@across, down: @down }
 }
 
+// The same pixels, with the lines in the opposite order.
+pub fn Window.upside_down(self, area: Area) -> Window {
+  Window { start: @line_start(area.height - 1), across: @across, down: -@down }
+}
+
 // The same pixels, with columns as lines.
 pub fn Window.turned(self) -> Window { Window { start: @start, across: @down, down: @across } }
 
