@@ -14,6 +14,14 @@ test "a recipe gives what its instructions give one at a time" (seed: u32) {
   }
 }
 
+test "so does one over planes that are large enough for the vector code" (seed: u32) {
+  var lab = Lab(seed)
+  lab.machine.tuning = Tuning {}
+  sample = lab.any_sample([1, 1, 1 + lab.below(2), 16 + lab.below(3), 31 + lab.below(5)], 2)
+  widest: PixelType = if sample.expected.is_whole() { :int64 } else { :float32 }
+  expect holds(lab.machine.run(sample.recipe, widest), sample.expected)
+}
+
 test "integers are stored unchanged, or else refused" (seed: u32) {
   var lab = Lab(seed)
   sample = lab.any_sample(lab.any_lengths(), 2)

@@ -20,21 +20,37 @@ fn noise(n: Int) -> Int { Int((u32.wrap(n) *% 2_654_435_761) >> 20) }
 
 fn main() {
   times = Env.args().first()?.to_int() else 2
+  for is_interleaved in [false, true] {
+    layout = if is_interleaved { "interleaved" } else { "in planes" }
+    Console.print("{(times * planes * 2 * area).with_commas()} pixels, with the colors {layout}")
+    var machine = Machine()
+    machine.put("raw", time_lapse(times, is_interleaved))
+    dark = List.filled_by(area, i => u16(dark_at(0, i)))
+    machine.put("dark", Stack([(:row, side), (:column, side)], :uint16(dark)))
+
+    try_projections(machine)
+    try_corrections(machine, times)
+    try_blurs(machine)
+    try_rearrangements(machine)
+    try_writes(edit machine)
+
+    _ = machine.remove("raw")
+    machine.put("raw", time_lapse(times, is_interleaved))
+    try_moving_in_place(edit machine)
+  }
+}
+
+fn time_lapse(times: Int, is_interleaved: Bool) -> Stack {
+  volumes: List<(Axis, Int)> = [(:time, times), (:depth, planes)]
+  plane: List<(Axis, Int)> = [(:row, side), (:column, side)]
+  colors: List<(Axis, Int)> = [(:color, 2)]
   count = times * planes * 2 * area
-  axes: [(Axis, Int); 5] = [
-    (:time, times),
-    (:depth, planes),
-    (:color, 2),
-    (:row, side),
-    (:column, side),
-  ]
-  var machine = Machine()
-  machine.put("raw", Stack(axes, :uint16(List.filled_by(count, i => u16(noise(i))))))
-  machine.put("dark", Stack(axes[3..], :uint16(List.filled_by(area, i => u16(noise(i) / 32)))))
-  Console.print("{count.with_commas()} pixels")
-  try_projections(machine)
-  try_rearrangements(machine)
-  try_writes(edit machine)
+  if not is_interleaved {
+    return Stack(volumes + colors + plane, :uint16(List.filled_by(count, i => u16(noise(i)))))
+  }
+
+  pixels = List.filled_by(count, i => u16(raw_at(0, i / (2 * area), i % 2, 0, i / 2 % area)))
+  Stack(volumes + plane + colors, :uint16(pixels))
 }
 
 fn try_projections(machine: Machine) {
@@ -79,6 +95,72 @@ fn try_projections(machine: Machine) {
   })
 }
 
+fn try_corrections(machine: Machine, times: Int) {
+  raw = Recipe.input("raw")
+  (green, red) = (raw.pick(:color, 0), raw.pick(:color, 1))
+  flat = Recipe.input("dark").add(Recipe.integer(1)).divide(Recipe.integer(100))
+  try_run("flat field", machine, raw.divide(flat).convert(:uint16), :uint16, (t, z, c, y, x) => {
+    level = F32(raw_at(t, z, c, y, x)) / (F32(dark_at(y, x) + 1) / 100.0)
+    F64(min(level.round_half_even(), 65_535.0))
+  })
+
+  // It's stretched over enough time points for its means to be stored, a slab at a time.
+  mean = green.slice(:time, 0, min(times, 2)).mean_along(:time)
+  change = red.pick(:time, 0).broadcast(:time, 5).subtract(mean)
+  try_run("change from a mean", machine, change, :float32, (_, z, _, y, x) => {
+    sum = raw_at(0, z, 0, y, x) + raw_at(min(times - 1, 1), z, 0, y, x)
+    F64(F32(raw_at(0, z, 1, y, x)) - F32(sum) / 2.0)
+  })
+
+  mask = red.above(Recipe.integer(2000))
+  sums = [green.multiply(mask), mask].map(each => each.sum_along(:column).sum_along(:row))
+  try_run("masked mean", machine, sums[0].divide(sums[1]), :float32, (t, z, _, _, _) => {
+    var sum = 0, count = 0
+    for i in 0..area {
+      if raw_at(t, z, 1, 0, i) > 2000 { (sum, count) = (sum + raw_at(t, z, 0, 0, i), count + 1) }
+    }
+
+    F64(F32(sum) / F32(count))
+  })
+}
+
+fn try_blurs(machine: Machine) {
+  raw = Recipe.input("raw")
+  var box = Recipe.integer(0)
+  for i in 0..9 {
+    box = box.add(raw.slice(:row, i / 3, side - 2 + i / 3).slice(:column, i % 3, side - 2 + i % 3))
+  }
+
+  projected = box.divide(Recipe.integer(9)).max_along(:depth)
+  try_run("blur and project", machine, projected, :float32, (t, _, c, y, x) => {
+    var best = F32(0)
+    for z in 0..planes {
+      var sum = 0
+      for i in 0..9 { sum += raw_at(t, z, c, y + i / 3, x + i % 3) }
+      best = max(best, F32(sum) / 9.0)
+    }
+
+    F64(best)
+  })
+
+  smooth = mean_of_three(mean_of_three(raw.pick(:color, 1), :column), :row)
+  try_run("blur in two steps", machine, smooth, :float32, (t, z, _, y, x) => {
+    var total = F32(0)
+    for down in y..y + 3 {
+      total += F32(
+        raw_at(t, z, 1, down, x) + raw_at(t, z, 1, down, x + 1) + raw_at(t, z, 1, down, x + 2)
+      ) / 3.0
+    }
+
+    F64(total / 3.0)
+  })
+}
+
+fn mean_of_three(recipe: Recipe, axis: Axis) -> Recipe {
+  terms = [0, 1, 2].map(i => recipe.slice(axis, i, side - 2 + i))
+  terms[0].add(terms[1]).add(terms[2]).divide(Recipe.integer(3))
+}
+
 fn try_rearrangements(machine: Machine) {
   raw = Recipe.input("raw")
   try_run("copy", machine, raw, :uint16, (t, z, c, y, x) => F64(raw_at(t, z, c, y, x)))
@@ -89,6 +171,15 @@ fn try_rearrangements(machine: Machine) {
   try_run("transpose", machine, raw.transpose(:row, :column), :uint16, (t, z, c, y, x) => {
     F64(raw_at(t, z, c, x, y))
   })
+
+  turned = raw.transpose(:row, :column).flip(:column)
+  try_run(
+    "quarter turn",
+    machine,
+    turned,
+    :uint16,
+    (t, z, c, y, x) => F64(raw_at(t, z, c, side - 1 - x, y)),
+  )
 
   try_run("side view", machine, raw.transpose(:depth, :column), :uint16, (t, z, c, y, x) => {
     F64(raw_at(t, x, c, y, z))
@@ -121,6 +212,20 @@ fn try_writes(edit machine: Machine) {
   compare("writes", machine.get("raw") else panic("it was put there"), (t, z, c, y, x) => {
     if c == 1 { return F64(raw_at(t, max(z - 1, 0), 1, y, x)) }
     F64(max(raw_at(t, z, 0, y, x) - raw_at(t, z, 1, y, x), 0))
+  })
+}
+
+fn try_moving_in_place(edit machine: Machine) {
+  raw = Recipe.input("raw")
+  drifted = raw.slice(:row, 0, side - 3).slice(:column, 5)
+  timed(
+    "shift in place",
+    () => machine.write(raw.slice(:row, 3).slice(:column, 0, side - 5), drifted),
+  )
+  timed("mirror in place", () => machine.write(raw, raw.flip(:column)))
+  compare("moves", machine.get("raw") else panic("it was put there"), (t, z, c, y, mirrored) => {
+    x = side - 1 - mirrored
+    F64(if y >= 3 and x < side - 5 { raw_at(t, z, c, y - 3, x + 5) } else { raw_at(t, z, c, y, x) })
   })
 }
 
