@@ -1,6 +1,5 @@
 // Copies a rectangle of pixels from any steps to any others.
 
-import hint
 import cpu/simd512
 import ./window { Area, Window, block, fill_by, line }
 
@@ -97,7 +96,6 @@ simd fn interleave<T: Plain>(even: [T], odd: [T], edit out: [T]) {
 
 // The inner loop is the one with the shorter steps, unless it's too short to be worth it.
 fn move_singly<T: Plain>(items: [T], from: Window, edit out: [T], to: Window, area: Area) {
-  hint.no_inline()
   if area.height >= 8 and from.down.abs() + to.down.abs() < from.across.abs() + to.across.abs() {
     move_by_lines(items, from.turned(), edit out, to.turned(), area.turned())
   } else {

@@ -128,7 +128,11 @@ fn try_blurs(machine: Machine) {
   raw = Recipe.input("raw")
   var box = Recipe.integer(0)
   for i in 0..9 {
-    box = box.add(raw.slice(:row, i / 3, side - 2 + i / 3).slice(:column, i % 3, side - 2 + i % 3))
+    box = box.add(
+      Recipe.input("raw")
+        .slice(:row, i / 3, side - 2 + i / 3)
+        .slice(:column, i % 3, side - 2 + i % 3)
+    )
   }
 
   projected = box.divide(Recipe.integer(9)).max_along(:depth)
