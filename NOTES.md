@@ -36,4 +36,6 @@
 - An array of more than 2^48 pixels is refused. A smaller result that memory can't hold ends the
   program, as any allocation does.
 - Reading in order is done a tile at a time, by the layout of the largest input. A flipped axis is
-  read backward, and a projection reads the same tile of each plane before it moves on.
+  read backward, and so is one that a shift in place moves forward along. A projection reads the same
+  tile of each plane before it moves on, and a recipe with a large dark frame reads the same strip of
+  a few planes.

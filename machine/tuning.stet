@@ -4,7 +4,7 @@
 pub type Count = Int where 1 <= it <= 1 << 30
 
 pub data Tuning {
-  // How many pixels a register holds. A few registers should fit in the first-level cache.
+  // How many pixels a tile usually has. A few registers should fit in the first-level cache.
   tile_size: Count = 1024,
   // A loop that's shorter than this isn't worth running as vector code.
   min_run: Count = 16,
