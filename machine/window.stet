@@ -41,6 +41,7 @@ pub inline fn fill_by<T: Plain>(edit out: [T], f: fn(Size) -> T) {
   last = out.size - block
   var at: Size = 0
   loop {
+    // So each block lies inside the line.
     invariant at <= last
 
     for k in 0..block { out[at + k] = f(at + k) }
