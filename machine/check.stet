@@ -18,6 +18,8 @@ internal data Node {
   // A reduction's rank is odd, and higher than its operand's. So those of one rank don't depend on
   // each other, and can share a loop.
   rank: Size = 0,
+  // Whether it's a reduction along an axis that its operand has been filtered along.
+  follows_filter: Bool = false,
 }
 
 internal type Work =

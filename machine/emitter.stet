@@ -119,14 +119,12 @@ pub fn Emitter.readable(edit self, value: Value, lane: PixelType) -> Held {
   }
 }
 
-// Repeats a value that has one number for each line along the whole line.
-pub fn Emitter.spread(edit self, held: Held, margin: Int) -> Held {
-  motion = held.motion()
-  if motion[0] is not none {
-    held
-  } else {
-    @apply(:move, held, held.lane, [margin, motion[1], motion[2]])
-  }
+// Repeats a value along a side of the tile, if it doesn't change along that side.
+pub fn Emitter.spread(edit self, held: Held, side: Size, margin: Int) -> Held {
+  var motion = held.motion()
+  if motion[side] is not none { return held }
+  motion[side] = margin
+  @apply(:move, held, held.lane, motion)
 }
 
 pub fn Emitter.combine(
@@ -142,7 +140,7 @@ pub fn Emitter.combine(
 
   var a = @readable(first, lane)
   b = if moves_across(second) { @readable(second, lane) } else { @in_lane(second, lane) }
-  if moves_across(second) { a = @spread(a, b.margins[0]) }
+  if moves_across(second) { a = @spread(a, 0, b.margins[0]) }
 
   var motion = a.motion()
   for side, reach in b.motion() { motion[side] = motion[side] else reach }

@@ -127,7 +127,7 @@ fn Worker.run_block<T: Lane>(
   from pass
 
   loops = pass.loops
-  (across, inner) = (loops.sides[0], loops.innermost(block.from, block.to))
+  inner = loops.innermost(block.from, block.to)
   step = loops.step(inner)
   var corner = loops.first_tile(block.from, block.to), tile = [0; side_count]
   @look_ahead(corner)
@@ -136,7 +136,11 @@ fn Worker.run_block<T: Lane>(
     known = scripts.find_where(script => script.tile == tile)
     if known is none { scripts.push(Script(pass.code, tile)) }
     script = scripts[known else scripts.size - 1]
-    (is_first, is_last) = (corner[across] == 0, corner[across] + tile[0] == block.to[across])
+    (is_first, is_last) = if pass.nest.fold is some(fold) {
+      (corner[fold] == 0, corner[fold] + loops.extents[fold] >= block.to[fold])
+    } else {
+      (false, false)
+    }
 
     swap(edit @addresses, edit @upcoming)
     var has_next = true
@@ -150,9 +154,9 @@ fn Worker.run_block<T: Lane>(
       has_next = false
     }
 
-    if is_first and not script.opening.is_empty() { @follow(script.opening, edit stretch) }
+    if is_first { @follow(script.opening, edit stretch) }
     @follow(script.body, edit stretch)
-    if is_last and not script.closing.is_empty() { @follow(script.closing, edit stretch) }
+    if is_last { @follow(script.closing, edit stretch) }
     if not has_next { return }
   }
 }

@@ -21,6 +21,13 @@ internal fn grain_of(node: Node, earlier: [Node], stacks: [Stack]) -> Strides {
   }
 }
 
+// Whether a node is a reduction that's worked out by a pass of its own, along one of that pass's
+// outer loops.
+internal fn is_folded(node: Node, nodes: [Node], tuning: Tuning) -> Bool {
+  :reduce(_, of, axis) = node.work else return false
+  node.follows_filter or goes_with_grain(nodes[of], axis, tuning)
+}
+
 // Whether a reduction's axis is the one that vector code should run along, because too few pixels
 // lie side by side in memory before that axis takes a step.
 internal fn goes_with_grain(operand: Node, axis: Axis, tuning: Tuning) -> Bool {

@@ -12,6 +12,7 @@ import ./recipe { Reducer }
 import ./reuse { reuse_registers }
 import ./schedule { PerSide, Schedule }
 import ./stack { PixelType }
+import ./totals { Grouping }
 import ./tuning { Tuning }
 
 type Lowering {
@@ -61,10 +62,10 @@ pub fn lower(
     rank_end = place
   }
 
-  var code = if nest.fold is none {
-    lowering.finish(nodes[results[0]].bounds, pixel_type)
+  var code = if nest.fold is some(along) {
+    lowering.fold(results, loops.sides.find(along), pixel_type)
   } else {
-    lowering.fold(results, pixel_type)
+    lowering.finish(nodes[results[0]].bounds, pixel_type)
   }
 
   reuse_registers(edit code)
@@ -234,19 +235,22 @@ fn Lowering.finish(edit self, bounds: Bounds?, pixel_type: PixelType) -> Code {
   Code { body, registers: @emitter.registers.take() }
 }
 
-// Folds each line of the tile into one total for each result, which is stored after the line's last
-// tile. The results' pixels take turns in the target.
-fn Lowering.fold(edit self, results: [Size], pixel_type: PixelType) -> Code {
+// Folds the tile into totals for each result, which are stored after the folded loop's last tile.
+// `side` is the tile's side along that loop, if it has one. The results' pixels take turns in the
+// target.
+fn Lowering.fold(edit self, results: [Size], side: Size?, pixel_type: PixelType) -> Code {
+  grouping: Grouping = if side == 0 { :by_line } else { :by_pixel }
   var opening = List<Step>(), all_totals = List<Held>()
   for request, position in results {
     node = @nodes[position]
     :reduce(reducer, _, _) = node.work else panic("only a reduction is folded")
     (readable, start) = @prepare(reducer, node.bounds, @value(request))
-    each = @emitter.spread(readable, 0)
-    motion = each.motion()
-    totals = @emitter.new_register(start.lane, [none, motion[1], motion[2]], tile_scope)
+    each = if side is some(folded) { @emitter.spread(readable, folded, 0) } else { readable }
+    var motion = each.motion()
+    if side is some(folded) { motion[folded] = none }
+    totals = @emitter.new_register(start.lane, motion, tile_scope)
     opening.push(task(:move, totals, start, start))
-    @emitter.scopes[tile_scope].push(task(:reduce(reducer, :by_line), totals, each, each))
+    @emitter.scopes[tile_scope].push(task(:reduce(reducer, grouping), totals, each, each))
     all_totals.push(totals)
   }
 

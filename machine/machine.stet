@@ -2,6 +2,7 @@
 
 import ./bounds { bounds_of_type }
 import ./check { Node, check }
+import ./filters { with_filters_marked }
 import ./plan { Plan, Target, plan_write, temporary_type }
 import ./recipe { Recipe, Reducer }
 import ./refusal { Reason, Refusal }
@@ -85,7 +86,7 @@ pub fn Machine.cost_of_write(self, view: Recipe, recipe: Recipe) -> Cost fails R
 }
 
 fn Machine.nodes_of(self, recipe: Recipe) -> List<Node> fails Refusal {
-  simplified(check(recipe, @names, @stacks), @stacks)
+  with_filters_marked(simplified(check(recipe, @names, @stacks), @stacks), @tuning)
 }
 
 fn cost_of(steps: Plan) -> Cost {

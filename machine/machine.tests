@@ -22,6 +22,19 @@ test "so does one over planes that are large enough for the vector code" (seed: 
   expect holds(lab.machine.run(sample.recipe, widest), sample.expected)
 }
 
+test "so does a projection of a filter, along any axis" (seed: u32) {
+  var lab = Lab(seed)
+  lab.machine.tuning.max_repeats = 1
+  lab.machine.tuning.min_run = 1 + lab.below(4)
+  lengths = [1, 1 + lab.below(3), 1, 2 + lab.below(7), 2 + lab.below(7)]
+  filtered = lab.any_filter(lengths, 1 + lab.below(2))
+  for axis in [1, 3, 4] {
+    sample = lab.any_reduction(filtered, axis)
+    widest: PixelType = if sample.expected.is_whole() { :int64 } else { :float32 }
+    expect holds(lab.machine.run(sample.recipe, widest), sample.expected)
+  }
+}
+
 test "integers are stored unchanged, or else refused" (seed: u32) {
   var lab = Lab(seed)
   sample = lab.any_sample(lab.any_lengths(), 2)

@@ -5,7 +5,7 @@
 // better stored by an earlier pass.
 
 import ./check { Node, from_the_top }
-import ./grain { goes_with_grain }
+import ./grain { is_folded }
 import ./nest { PerLoop }
 import ./part { Part }
 import ./regions { Region, merge, shiftable_loops }
@@ -132,12 +132,11 @@ fn Sweep.answer(edit self, position: Size, is_result: Bool) {
 }
 
 fn Sweep.is_in_memory(self, node: Node, needed: [Need]) -> Bool {
-  :reduce(_, of, axis) = node.work else return node.work is :input(_)
+  if node.work is not :reduce(_, _, _) { return node.work is :input(_) }
   cost = needed.sum(need => @work[scope_of(need.region.view)])
   var part = Part.around(needed[0].region, @needs.lengths)
   for need in needed { part = part.joined(Part.around(need.region, @needs.lengths)) }
-  cost > F64(@tuning.max_repeats) * pixels_in(part.shape)
-    or goes_with_grain(@nodes[of], axis, @tuning)
+  cost > F64(@tuning.max_repeats) * pixels_in(part.shape) or is_folded(node, @nodes, @tuning)
 }
 
 fn Sweep.with_operands(edit self, need: Need) -> Need {

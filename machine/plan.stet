@@ -3,7 +3,7 @@
 
 import ./check { Node, from_the_top }
 import ./execute { Memory, execute }
-import ./grain { goes_with_grain }
+import ./grain { is_folded }
 import ./jobs { fitted_to, is_shared_well, jobs_of }
 import ./lane { lane_for, wider }
 import ./lower { lower }
@@ -157,7 +157,7 @@ fn stored_for(nodes: [Node], needs: Needs, tuning: Tuning) -> List<Stored> {
 // pixels of a stack do.
 fn stage_for(nodes: [Node], position: Size, part: Part, others: [Size], tuning: Tuning) -> Stored {
   (of, axis) = reduced_by(nodes[position])
-  if not goes_with_grain(nodes[of], axis, tuning) {
+  if not is_folded(nodes[position], nodes, tuning) {
     needs = needs_of(nodes, [position], part, true, tuning)
     return Stored { positions: [position], part, needs, fold: none }
   }

@@ -141,7 +141,7 @@ fn Lab.any_scaling(edit self, sample: Sample) -> Sample {
 }
 
 // Combines a few shifted slices of one sample, as a blur does.
-fn Lab.any_filter(edit self, lengths: Point, depth: Int) -> Sample {
+pub fn Lab.any_filter(edit self, lengths: Point, depth: Int) -> Sample {
   var larger = lengths
   for _ in 0..2 {
     axis = @below(5)
@@ -226,7 +226,7 @@ pub fn Lab.any_combination(edit self, left: Sample, right: Sample) -> Sample {
   Sample { recipe, expected: a.expected.combine(name, b.expected), bits }
 }
 
-fn Lab.any_reduction(edit self, sample: Sample, axis: Int) -> Sample {
+pub fn Lab.any_reduction(edit self, sample: Sample, axis: Int) -> Sample {
   Sample { recipe, expected, bits } = if sample.bits > 52 { sample.convert(:int32) } else { sample }
   (along, length) = (Axis.all[axis], expected.lengths[axis])
   count = Array { lengths: [1; 5], numbers: [:whole(length)] }

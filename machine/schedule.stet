@@ -46,12 +46,13 @@ pub fn schedule(nest: Nest, tuning: Tuning) -> Schedule {
   (lengths, orders) = merged_loops(nest, tuning)
   streams = streams_of(nest, lengths)
   var nesting = [0, 1, 2, 3, 4]
-  nesting.sort_by(i => (nest.fold == i, lengths[i] > 1, -streams[0].strides[i].abs()))
-
-  across = nest.fold
-    else nesting.last_where(i => lengths[i] >= tuning.min_run)
+  nesting.sort_by(i => (lengths[i] > 1, -streams[0].strides[i].abs()))
+  across = nesting.last_where(i => lengths[i] >= tuning.min_run)
     else nesting.max_by(i => lengths[i])
     else panic("there are five loops")
+
+  // One tile's totals are finished before the next are started.
+  if nest.fold is some(fold) { nesting.sort_by(i => i == fold) }
 
   // The work in a margin is done twice, so the tile is made large beside it.
   margins = nest.margins()

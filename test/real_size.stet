@@ -158,6 +158,17 @@ fn try_blurs(machine: Machine) {
 
     F64(total / 3.0)
   })
+
+  var tall = raw.slice(:row, 0, side - 6)
+  for i in 1..7 { tall = tall.add(raw.slice(:row, i, side - 6 + i)) }
+  try_run("blur and side view", machine, tall.max_along(:row), :int32, (t, z, c, _, x) => {
+    var best = 0
+    for y in 0..side - 6 {
+      best = max(best, [0, 1, 2, 3, 4, 5, 6].sum(i => raw_at(t, z, c, y + i, x)))
+    }
+
+    F64(best)
+  })
 }
 
 fn mean_of_three(recipe: Recipe, axis: Axis) -> Recipe {

@@ -1,0 +1,47 @@
+import ./check { check }
+import ./plan { Plan, Target, plan }
+import ./recipe { Recipe }
+import ./stack { Stack }
+
+const side = 200
+
+// So many box blurs of a plane, each along its columns and then its rows.
+fn blurs(count: Int, width: Int) -> Recipe {
+  var recipe = Recipe.input("raw")
+  for done in 0..count {
+    kept = side - (done + 1) * (width - 1)
+    for axis in [Axis.column, :row] {
+      terms = List.filled_by(width, i => recipe.slice(axis, i, i + kept))
+      recipe = terms[0]
+      for term in terms[1..] { recipe = recipe.add(term) }
+    }
+
+    recipe = recipe.floor_divide(Recipe.integer(width * width))
+  }
+
+  recipe
+}
+
+fn plan_for(recipe: Recipe) -> Plan {
+  names: List<Text> = ["raw"]
+  stacks = [Stack([(:row, side), (:column, side)], :uint16(List.filled(side * side, u16(0))))]
+  nodes = with_filters_marked(check(recipe, names, stacks), Tuning {})
+  plan(nodes, stacks, Target.blank(nodes[nodes.size - 1].shape, :int32), Tuning {})
+}
+
+test "a chain of blurs is worked out once, whichever way it's projected" {
+  blurred = blurs(10, 5)
+  tasks = plan_for(blurred).last.code.body.size
+  axis = each(Axis.row, :column)
+  [stage] = plan_for(each(blurred.max_along(axis), blurred.sum_along(axis))).earlier
+    else panic("the projection is stored")
+  expect stage.pass.nest.loads.size == 1 and stage.pass.code.body.size <= tasks + 1
+
+  // Its lines still run along memory.
+  expect stage.pass.loops.sides[0] == Int(Axis.column)
+}
+
+test "a projection of a narrow blur takes no temporary array" {
+  expect plan_for(blurs(1, 4).max_along(:row)).earlier.is_empty()
+  expect plan_for(blurs(1, 5).max_along(:row)).temporary_bytes() == 4 * (side - 4)
+}
