@@ -1,4 +1,4 @@
-import ./model { Array, changed, points }
+import ./model { Array, Number, changed, points }
 import ./samples { Lab, Sample, holds }
 
 test "a recipe gives what its instructions give one at a time" (seed: u32) {
@@ -18,6 +18,14 @@ test "so does one over planes that are large enough for the vector code" (seed: 
   var lab = Lab(seed)
   lab.machine.tuning = Tuning {}
   sample = lab.any_sample([1, 1, 1 + lab.below(2), 16 + lab.below(3), 31 + lab.below(5)], 2)
+  widest: PixelType = if sample.expected.is_whole() { :int64 } else { :float32 }
+  expect holds(lab.machine.run(sample.recipe, widest), sample.expected)
+}
+
+test "so does one whose lines take several blocks, tiles and jobs" (seed: u32) {
+  var lab = Lab(seed)
+  lab.tune_for_blocks()
+  sample = lab.any_sample([1, 1, 1 + lab.below(2), 1 + lab.below(18), 33 + lab.below(100)], 2)
   widest: PixelType = if sample.expected.is_whole() { :int64 } else { :float32 }
   expect holds(lab.machine.run(sample.recipe, widest), sample.expected)
 }
@@ -60,9 +68,8 @@ test "a write acts as if its input had been copied first, and changes only its v
   }
 
   // The same choices are made twice, once to see the pixels and once to see where each came from.
-  numbered = Array { lengths, numbers: List.filled_by(points(lengths).size, i => :whole(i)) }
   choices = lab.rng
-  places = lab.any_view(Sample { ..stack, expected: numbered }, inner).expected
+  places = lab.any_view(numbered(stack), inner)
   lab.rng = choices
   view = lab.any_view(stack, inner)
 
@@ -73,18 +80,107 @@ test "a write acts as if its input had been copied first, and changes only its v
     else => lab.any_sample(changed(inner, lab.below(5), 1), lab.below(3))
   }
 
-  source =
-    (if lab.below(2) == 0 { other } else { lab.any_combination(view, other) }).convert(pixel_type)
-  lab.machine.write(view.recipe, source.recipe)
+  source = if lab.below(2) == 0 { other } else { lab.any_combination(view, other) }
+  expect writes_as_if_copied(edit lab, places, source.convert(pixel_type))
+}
 
-  var expected = stack.expected
-  for point in points(inner) {
-    :whole(place) = places.at(point) else panic("places are numbered")
-    expected.numbers[Int(place)] = source.expected.at(point)
+test "so does a shift, a blur or a mirror image of lines that take several blocks" (seed: u32) {
+  var lab = Lab(seed)
+  lab.tune_for_blocks()
+  lengths = [1, 1 + lab.below(2), 1 + lab.below(2), 2 + lab.below(20), 33 + lab.below(110)]
+  pixel_type = lab.any_type()
+  stack = lab.new_input(lengths, pixel_type)
+  var inner = copy lengths
+  for axis in [1, 3, 4] {
+    if lab.below(3) > 0 {
+      inner[axis] -= lab.below(min(inner[axis], [3, 8, 40][lab.below(3)]))
+    }
   }
 
-  expect lab.machine.get("stack 0") is some(written) and holds(written, expected)
-  for i, input in lab.inputs[1..] {
-    expect lab.machine.get("stack {i + 1}") is some(untouched) and holds(untouched, input.expected)
+  var places = lab.shifted(numbered(stack), inner), source = lab.shifted(stack, inner)
+  for _ in 0..[0, 0, 1, 2][lab.below(4)] {
+    source = lab.any_combination(source, lab.shifted(stack, inner))
   }
+
+  axis = 3 + lab.below(2)
+  if lab.below(3) == 0 { places = places.flip(axis) }
+  if lab.below(3) == 0 { source = source.flip(axis) }
+  expect writes_as_if_copied(edit lab, places, source.convert(pixel_type))
+}
+
+test "a shift by any distance near a block's is written in place, on several cores" {
+  var lab = Lab(7)
+  lab.machine.tuning = Tuning { tile_size: 128, min_width: 64, min_direct: 32, job_size: 200 }
+  stack = lab.new_input([1, 4, 1, 3, 150], :uint16)
+  (down, across) = (each(-1, 0, 1), each(-65, -32, -1, 1, 31, 33))
+  inner = [1, 4, 1, 3 - down.abs(), 150 - across.abs()]
+  places = numbered(stack).window([0, 0, 0, max(down, 0), max(across, 0)], inner)
+  source = stack.window([0, 0, 0, max(-down, 0), max(-across, 0)], inner)
+  expect lab.machine.cost_of_write(places.recipe, source.recipe).passes == 1
+  expect writes_as_if_copied(edit lab, places, source)
+}
+
+// The same stack, with each pixel's place in the model instead of its value.
+fn numbered(stack: Sample) -> Sample {
+  numbers = List.filled_by(stack.expected.numbers.size, i => Number.whole(i))
+  Sample { ..stack, expected: Array { ..stack.expected, numbers } }
+}
+
+// Writes a view of the lab's first stack, which has been `numbered`, and looks at every stack.
+fn writes_as_if_copied(edit lab: Lab, places: Sample, source: Sample) -> Bool {
+  lab.machine.write(places.recipe, source.recipe)
+  for point in points(places.expected.lengths) {
+    :whole(place) = places.expected.at(point) else panic("places are numbered")
+    lab.inputs[0].expected.numbers[Int(place)] = source.expected.at(point)
+  }
+
+  every i, input in lab.inputs {
+    lab.machine.get("stack {i}") is some(stack) and holds(stack, input.expected)
+  }
+}
+
+test "arithmetic is exact where its result is at the edge of a lane" {
+  edge = each(1 << 8, 1 << 16, 1 << 31, -(1 << 31), 0) + each(-1, 0, 1)
+  (pixel_type, top) = each((PixelType.uint8, 255), (PixelType.uint16, 65_535))
+
+  // The line is longer than a block, and has both ends of its type.
+  values = List.filled_by(40, i => [0, top, 1, top - 1][i % 4])
+  var machine = Machine()
+  machine.put(
+    "raw",
+    Stack(
+      [(:column, 40)],
+      if pixel_type is :uint8 {
+        :uint8(values.map(n => u8(n)))
+      } else {
+        :uint16(values.map(n => u16(n)))
+      },
+    ),
+  )
+
+  raw = Recipe.input("raw")
+  for (recipe, expected) in [
+    (raw.add(Recipe.integer(edge - top)), values.map(n => n + edge - top)),
+    (Recipe.integer(edge + top).subtract(raw), values.map(n => edge + top - n)),
+    (raw.multiply(Recipe.integer(edge / top + 1)), values.map(n => n * (edge / top + 1))),
+    (raw.at_least(Recipe.integer(edge)), values.map(n => max(n, edge))),
+    (raw.at_most(Recipe.integer(edge)), values.map(n => min(n, edge))),
+    (raw.above(Recipe.integer(edge)), values.map(n => if n > edge { 1 } else { 0 })),
+    (raw.floor_divide(Recipe.integer(max(edge, 1))), values.map(n => n / max(edge, 1))),
+    (
+      Recipe.integer(edge).floor_divide(raw.add(Recipe.integer(1))),
+      values.map(n => edge.floor_div(n + 1)),
+    ),
+  ] {
+    expect machine.run(recipe, :int64).pixels() == :int64(expected)
+  }
+}
+
+test "a sum is exact where it's at the edge of a lane" {
+  (top, count) =
+    each((1, 255), (1, 256), (255, 257), (255, 258), (65_535, 32_768), (65_535, 32_769))
+  var machine = Machine()
+  machine.put("raw", Stack([(:column, count)], :uint16(List.filled(count, u16(top)))))
+  limited = Recipe.input("raw").at_most(Recipe.integer(top))
+  expect machine.run(limited.sum_along(:column), :int64).pixels() == :int64([top * count])
 }

@@ -41,6 +41,23 @@ pub fn Lab.new(seed: u32) -> Lab {
   lab
 }
 
+// Keeps lines long enough for the vector code's blocks, but still cuts a plane into several tiles
+// and jobs.
+pub fn Lab.tune_for_blocks(edit self) {
+  @machine.tuning = Tuning {
+    tile_size: 32 + @below(400),
+    turned_height: 16 + @below(20),
+    min_width: 32 + @below(40),
+    min_direct: 32 + @below(64),
+    max_height: 2 + @below(16),
+    max_line: 64 + @below(200),
+    min_fetched: 1 + @below(4000),
+    cached_bytes: 1,
+    job_size: 100 + @below(4000),
+    max_jobs: 1 + @below(16),
+  }
+}
+
 pub fn Lab.below(edit self, n: Int) -> Int { @rng.below(n) }
 
 pub fn Lab.any_type(edit self) -> PixelType { PixelType.all[@below(PixelType.all.size)] }
@@ -201,6 +218,24 @@ pub fn Lab.cropped(edit self, sample: Sample, lengths: Point) -> Sample {
     } else {
       result.recipe.slice(Axis.all[axis], from, min(from + step * length, full), step)
     }
+  }
+
+  result
+}
+
+// A box of a sample that has these lengths, from any corner.
+pub fn Lab.shifted(edit self, sample: Sample, lengths: Point) -> Sample {
+  var corner = [0; 5]
+  for axis, full in sample.expected.lengths { corner[axis] = @below(full - lengths[axis] + 1) }
+  sample.window(corner, lengths)
+}
+
+pub fn Sample.window(self, corner: Point, lengths: Point) -> Sample {
+  var result = self
+  for axis, from in corner {
+    if lengths[axis] == @expected.lengths[axis] { continue }
+    result.expected = result.expected.select(axis, List.filled_by(lengths[axis], i => from + i))
+    result.recipe = result.recipe.slice(Axis.all[axis], from, from + lengths[axis])
   }
 
   result
