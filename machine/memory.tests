@@ -1,0 +1,126 @@
+// How much memory a recipe really takes, and the order in which it's read.
+
+import arrays
+import random
+import sim
+import ./check { check }
+import ./machine { Machine }
+import ./plan { Target, plan }
+import ./recipe { Recipe }
+import ./samples { Lab }
+import ./shape { Axis }
+import ./stack { Stack }
+import ./tuning { Tuning }
+
+const side = 48
+
+// A recipe over "raw" whose result is as large as it, but for 4 rows and columns.
+fn any_recipe(edit rng: random.Rng, depth: Int, may_reduce: Bool) -> Recipe {
+  if depth == 0 {
+    (y, x) = (rng.below(5), rng.below(5))
+    return Recipe.input("raw").slice(:row, y, y + side).slice(:column, x, x + side)
+  }
+
+  (a, b) = (
+    any_recipe(edit rng, depth - 1, may_reduce),
+    any_recipe(edit rng, rng.below(depth), may_reduce),
+  )
+  axis = Axis.all[rng.below(5)]
+  match rng.below(if may_reduce { 9 } else { 7 }) {
+    0 => a.flip(axis)
+    1 => a.transpose(:row, :column).at_least(b)
+    2 => a.transpose(:depth, :color)
+    3 => a.subtract(b.pick(axis, 1))
+    4 => a.multiply(b).convert(:uint16)
+    5 => a.divide(b)
+    6 => a.add(b)
+    7 => a.subtract(b.max_along(axis))
+    else => a.divide(b.mean_along(axis))
+  }
+}
+
+// It has one job, since each has its own few tiles and they'd all be counted. Those are small
+// enough to be full in a short time-lapse too, even if a pass reads one line of each plane.
+fn time_lapse(times: Int) -> Machine {
+  axes: [(Axis, Int); 5] = [
+    (:time, times),
+    (:depth, 2),
+    (:color, 2),
+    (:row, side + 4),
+    (:column, side + 4),
+  ]
+  var machine = Machine()
+  machine.tuning = Tuning { max_jobs: 1, tile_size: 64 }
+  machine.put("raw", Stack(axes, :uint8(List.filled(times * 4 * (side + 4) * (side + 4), u8(1)))))
+  machine
+}
+
+// The bytes that a run asks the heap for, beyond its result and the arrays that `cost` owns up to.
+fn unreported_by_run(recipe: Recipe, times: Int) -> i128 {
+  machine = time_lapse(times)
+  bytes = sim.bytes_allocated(() => { _ = machine.run(recipe, :float32) })
+  bytes - 4 * times * 4 * side * side - machine.cost(recipe).temporary_bytes
+}
+
+fn unreported_by_write(recipe: Recipe, times: Int) -> i128 {
+  var machine = time_lapse(times)
+  view = Recipe.input("raw").slice(:row, 2, 2 + side).slice(:column, 2, 2 + side)
+  reported = machine.cost_of_write(view, recipe).temporary_bytes
+  sim.bytes_allocated(() => machine.write(view, recipe)) - reported
+}
+
+// Six more time points have 24 more planes, and may not take even one more plane of bytes.
+test "views and arithmetic take no more memory for a longer time-lapse" (seed: u32) {
+  var rng = random.new(seed)
+  recipe = any_recipe(edit rng, 1 + rng.below(4), false)
+  expect time_lapse(6).cost(recipe).temporary_bytes == 0
+  expect 0 <= unreported_by_run(recipe, 12) < unreported_by_run(recipe, 6) + side * side
+}
+
+test "nor do projections and writes, beyond the arrays that their cost reports" (seed: u32) {
+  var rng = random.new(seed)
+  recipe = any_recipe(edit rng, 1 + rng.below(3), true).convert(:uint8)
+  expect 0 <= unreported_by_run(recipe, 12) < unreported_by_run(recipe, 6) + side * side
+  expect 0 <= unreported_by_write(recipe, 12) < unreported_by_write(recipe, 6) + side * side
+}
+
+test "a stack is put, read and taken back without a copy" {
+  var machine = time_lapse(6)
+  expect sim.bytes_allocated(() => {
+    machine.put("moved", machine.remove("raw") else panic("it was put there"))
+    expect machine.get("moved")?.pixels().count() == 24 * (side + 4) * (side + 4)
+    _ = machine.remove("moved")?.into_pixels()
+  }) < side * side
+}
+
+test "however a stack lies and is sliced and turned, each tile is further on in it" (seed: u32) {
+  var lab = Lab(seed)
+  raw = lab.new_input(arrays.map([0; 5], _ => 2 + lab.below(4)), :uint8)
+  var view = raw
+  for _ in 0..3 {
+    var lengths = copy view.expected.lengths
+    axis = lab.below(5)
+    lengths[axis] = 1 + lab.below(lengths[axis])
+    view = lab.cropped(view, lengths).transpose(lab.below(5), lab.below(5))
+  }
+
+  names: List<Text> = ["stack 0"]
+  stacks = [lab.machine.remove("stack 0") else panic("it was put there")]
+  nodes = check(view.recipe.multiply(Recipe.integer(3)), names, stacks)
+  target = Target.blank(nodes[nodes.size - 1].shape, :int32)
+  pass = plan(nodes, stacks, target, lab.machine.tuning).last
+  (loops, [load]) = (pass.loops, pass.nest.loads) else panic("there's one input")
+  for block in pass.jobs.flat_map(job => job.blocks) {
+    var corner = loops.first_tile(block.from, block.to)
+    while loops.next_tile(corner, block.from, block.to) is some(next) {
+      expect load.access.address(next) > load.access.address(corner)
+      corner = copy next
+    }
+  }
+
+  // A tile's lines take the shortest steps of any loop that's long enough for vector code.
+  steps = load.access.strides
+  expect every i in 0..5 {
+    loops.lengths[i] < max(lab.machine.tuning.min_run, 2) or steps[loops.sides[0]] <= steps[i]
+  }
+}
