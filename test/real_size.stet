@@ -160,7 +160,10 @@ fn try_blurs(machine: Machine) {
   })
 
   var tall = raw.slice(:row, 0, side - 6)
-  for i in 1..7 { tall = tall.add(raw.slice(:row, i, side - 6 + i)) }
+  for i in 1..7 {
+    tall = tall.add(Recipe.input("raw").slice(:row, i, side - 6 + i))
+  }
+
   try_run("blur and side view", machine, tall.max_along(:row), :int32, (t, z, c, _, x) => {
     var best = 0
     for y in 0..side - 6 {
