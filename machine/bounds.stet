@@ -12,6 +12,11 @@ pub type Operator = add | subtract | multiply | divide | floor_divide | at_least
 
 // Returns none for floats.
 pub fn bounds_of_type(pixel_type: PixelType) -> Bounds? {
+  claim (result is none) == (pixel_type is :float32)
+  claim if result is some(limits) {
+    every x: Int { has(limits, x) == can_hold(pixel_type, x) }
+  }
+
   match pixel_type {
     :uint8 => Bounds { low: 0, high: 255 }
     :uint16 => Bounds { low: 0, high: 65_535 }
@@ -23,6 +28,8 @@ pub fn bounds_of_type(pixel_type: PixelType) -> Bounds? {
 
 // Reads every pixel. Returns none for floats.
 pub fn measured_bounds(pixels: Pixels) -> Bounds? {
+  claim if pixels.count() > 0 { has_pixels(result, pixels) }
+
   match pixels {
     :uint8(items) => Bounds { low: try items.min(), high: try items.max() }
     :uint16(items) => Bounds { low: try items.min(), high: try items.max() }
@@ -98,12 +105,35 @@ fn fitted(low: i128, high: i128) -> Bounds fails Reason {
   Bounds { low: Int(low), high: Int(high) }
 }
 
-spec fn has(bounds: Bounds, x: Int) -> Bool { bounds.low <= x <= bounds.high }
+pub spec fn has(bounds: Bounds, x: Int) -> Bool { bounds.low <= x <= bounds.high }
+
+// Floats have no bounds, and integers do.
+pub spec fn has_pixels(bounds: Bounds?, pixels: Pixels) -> Bool {
+  range = bounds else return pixels is :float32(_)
+  match pixels {
+    :uint8(items) => every n in items { has(range, n) }
+    :uint16(items) => every n in items { has(range, n) }
+    :int32(items) => every n in items { has(range, n) }
+    :int64(items) => every n in items { has(range, n) }
+    :float32(_) => false
+  }
+}
+
+// Whether a pixel type has this integer among its values. A float would round it.
+pub spec fn can_hold(pixel_type: PixelType, x: Int) -> Bool {
+  match pixel_type {
+    :uint8 => 0 <= x < 1 << 8
+    :uint16 => 0 <= x < 1 << 16
+    :int32 => -(1 << 31) <= x < 1 << 31
+    :int64 => -(1 << 63) <= x < 1 << 63
+    :float32 => false
+  }
+}
 
 spec fn is_32_bits(bounds: Bounds) -> Bool { -(1 << 31) <= bounds.low and bounds.high < 1 << 31 }
 
 // What an operator means on whole numbers of any size.
-spec fn exact(operator: Operator, x: Int, y: Int) -> Int {
+pub spec fn exact(operator: Operator, x: Int, y: Int) -> Int {
   match operator {
     :add => x + y
     :subtract => x - y

@@ -1,7 +1,9 @@
 // Checks a recipe against the stacks that it names, and works out each instruction's shape and
 // bounds. Whatever passes can be run without failing.
 
-import ./bounds { Bounds, Operator, bounds_of_type, combine, measured_bounds, total }
+import ./bounds {
+  Bounds, Operator, bounds_of_type, combine, exact, has, has_pixels, measured_bounds, total,
+}
 import ./grain { grain_of }
 import ./recipe { Instruction, Recipe, Reducer }
 import ./refusal { Reason, Refusal }
@@ -36,6 +38,10 @@ type Evidence = pixel_type | measurement
 
 // Returns a node for each instruction. `names` has the name of each of the stacks.
 internal fn check(recipe: Recipe, names: [Text], stacks: [Stack]) -> List<Node> fails Refusal {
+  claim if succeeds {
+    are_bounded(result, stacks) and are_made_from(recipe.code, result)
+  }
+
   check_by(:pixel_type, recipe, names, stacks) catch refusal {
     // Measuring reads every pixel, so it's only done if it might save the recipe.
     if refusal.reason is not :may_overflow | :may_divide_by_less_than_one { fail refusal }
@@ -45,8 +51,16 @@ internal fn check(recipe: Recipe, names: [Text], stacks: [Stack]) -> List<Node> 
 
 fn check_by(evidence: Evidence, recipe: Recipe, names: [Text], stacks: [Stack]) -> List<Node>
     fails Refusal {
+  claim if succeeds {
+    are_bounded(result, stacks) and are_made_from(recipe.code, result)
+  }
+
   var nodes = List<Node>()
-  for instruction in recipe.code {
+  for done, instruction in recipe.code {
+    invariant nodes.size == done
+    invariant are_bounded(nodes, stacks)
+    invariant are_made_from(recipe.code[..done], nodes)
+
     node = checked(instruction, nodes, evidence, names, stacks) catch reason {
       fail Refusal { operation: instruction.operation(), reason }
     }
@@ -64,6 +78,9 @@ fn checked(
   names: [Text],
   stacks: [Stack],
 ) -> Node fails Reason {
+  claim if succeeds { is_bounded(result, earlier, stacks) }
+  claim if succeeds { is_made_from(instruction, result, earlier) }
+
   node = match instruction {
     :input(name) => {
       position = names.find(name) else fail :unknown_stack(name)
@@ -99,6 +116,8 @@ fn checked(
 
 // Fills in a node's grain and rank.
 internal fn placed(node: Node, earlier: [Node], stacks: [Stack]) -> Node {
+  claim identical(result, Node { ..node, grain: result.grain, rank: result.rank })
+
   rank = match node.work {
     :input(_) | :integer(_) | :float(_) => 0
     :view(of, _) | :convert(of, _) => earlier[of].rank.round_up(2)
@@ -128,6 +147,8 @@ fn input(position: Size, stack: Stack, evidence: Evidence) -> Node {
 }
 
 fn combined_bounds(operator: Operator, left: Bounds?, right: Bounds?) -> Bounds? fails Reason {
+  claim if succeeds { has_combinations(result, operator, left, right) }
+
   if left is some(a) and right is some(b) { return combine(operator, a, b) }
   match operator {
     :floor_divide => fail :needs_integers
@@ -137,13 +158,125 @@ fn combined_bounds(operator: Operator, left: Bounds?, right: Bounds?) -> Bounds?
 }
 
 fn converted_bounds(from: Bounds?, pixel_type: PixelType) -> Bounds? {
+  claim has_conversions(result, from, pixel_type)
+
   limits = try bounds_of_type(pixel_type)
   if from is some(bounds) { bounds.clamped(limits) } else { limits }
 }
 
 fn reduced_bounds(reducer: Reducer, each: Bounds?, length: Size) -> Bounds? fails Reason {
+  claim if succeeds {
+    if reducer is :sum_along { has_sums(result, each, length) } else { result == each }
+  }
+
   match reducer {
     :sum_along => total(try each, length)
     :max_along | :min_along => each
+  }
+}
+
+// Each node's bounds hold all that it can give while its operands keep to theirs, and operands come
+// first. So no value of a recipe is ever outside its bounds.
+internal spec fn are_bounded(nodes: [Node], stacks: [Stack]) -> Bool {
+  every i in 0..nodes.size { is_bounded(nodes[i], nodes[..i], stacks) }
+}
+
+internal spec fn is_bounded(node: Node, earlier: [Node], stacks: [Stack]) -> Bool {
+  opaque
+
+  match node.work {
+    :input(stack) => {
+      stack < stacks.size
+        and (stacks[stack].storage.count() == 0 or has_pixels(node.bounds, stacks[stack].storage))
+    }
+    :integer(n) => node.bounds is some(bounds) and has(bounds, n)
+    :float(_) => node.bounds is none
+    :view(of, _) => of < earlier.size and node.bounds == earlier[of].bounds
+    :combine(operator, a, b) => {
+      max(a, b) < earlier.size
+        and has_combinations(node.bounds, operator, earlier[a].bounds, earlier[b].bounds)
+    }
+    :convert(of, pixel_type) => {
+      of < earlier.size and has_conversions(node.bounds, earlier[of].bounds, pixel_type)
+    }
+    :reduce(:sum_along, of, axis) => {
+      of < earlier.size and has_sums(node.bounds, earlier[of].bounds, earlier[of].shape[Int(axis)])
+    }
+    :reduce(:max_along | :min_along, of, _) => {
+      of < earlier.size and node.bounds == earlier[of].bounds
+    }
+  }
+}
+
+spec fn has_combinations(bounds: Bounds?, operator: Operator, a: Bounds?, b: Bounds?) -> Bool {
+  if a is some(left) and b is some(right) and operator is not :divide {
+    bounds is some(range)
+      and (operator is not :floor_divide or right.low >= 1)
+      and every x: Int, y: Int {
+        if has(left, x) and has(right, y) { has(range, exact(operator, x, y)) }
+      }
+  } else if operator is :above {
+    bounds is some(range) and has(range, 0) and has(range, 1)
+  } else {
+    bounds is none and operator is not :floor_divide
+  }
+}
+
+// An integer is clamped, and a float may become any integer of the type.
+spec fn has_conversions(bounds: Bounds?, from: Bounds?, pixel_type: PixelType) -> Bool {
+  limits = bounds_of_type(pixel_type) else return bounds is none
+  range = bounds else return false
+  limits.includes(range) and every x: Int {
+    if has(from else limits, x) { has(range, min(max(x, limits.low), limits.high)) }
+  }
+}
+
+spec fn has_sums(bounds: Bounds?, each: Bounds?, length: Int) -> Bool {
+  term = each else return bounds is none
+  bounds is some(range) and every line: List<Int> {
+    if line.size == length and line.all(x => has(term, x)) { has(range, line.sum()) }
+  }
+}
+
+spec fn are_made_from(code: [Instruction], nodes: [Node]) -> Bool {
+  nodes.size == code.size
+    and every i in 0..nodes.size { is_made_from(code[i], nodes[i], nodes[..i]) }
+}
+
+// A node does its instruction's work on the same operands, and stretches only an axis of length 1.
+spec fn is_made_from(instruction: Instruction, node: Node, earlier: [Node]) -> Bool {
+  opaque
+
+  match instruction {
+    :input(_) => node.work is :input(_)
+    :integer(n) => node.work == :integer(n)
+    :float(_) => node.work is :float(_)
+    :rearrange(of, how) => {
+      of < earlier.size
+        and node.work is :view(original, view)
+        and original == of
+        and rearranged(earlier[of].shape, how) returns both
+        and both == (node.shape, view)
+    }
+    :combine(operator, a, b) => {
+      max(a, b) < earlier.size
+        and node.work == :combine(operator, a, b)
+        and every i in 0..axis_count {
+          (earlier[a].shape[i] == node.shape[i] or earlier[a].shape[i] == 1)
+            and (earlier[b].shape[i] == node.shape[i] or earlier[b].shape[i] == 1)
+            and node.shape[i] == max(earlier[a].shape[i], earlier[b].shape[i])
+        }
+    }
+    :convert(of, pixel_type) => {
+      of < earlier.size
+        and node.work == :convert(of, pixel_type)
+        and node.shape == earlier[of].shape
+    }
+    :reduce(reducer, of, axis) => {
+      of < earlier.size
+        and node.work == :reduce(reducer, of, axis)
+        and node.shape == with_length(earlier[of].shape, axis, 1)
+    }
+    :length(of, axis) => of < earlier.size and node.work == :integer(earlier[of].shape[Int(axis)])
   }
 }
