@@ -1,7 +1,7 @@
 // Arithmetic on one pixel. An instruction's *lane* is the pixel type that it's worked out in.
 
 import ./bounds { Bounds }
-import ./inverse { divide_floats, floor_quotient }
+import ./inverse { divide_floats, floor_quotient, rounds_down }
 import ./pixel { Pixel }
 import ./stack { PixelType }
 
@@ -72,7 +72,8 @@ pub u16 is Lane {
   inline fn minus(self, other: u16) -> u16 { self -% other }
   inline fn times(self, other: u16) -> u16 { self *% other }
 
-  // This is exact for the same reason as it is for i32.
+  // A quotient that isn't whole is at least 1 / other from a whole number, and rounding moves it by
+  // at most 2^-8 / other. slow/every_value.stet tries every pair.
   inline fn over(self, other: u16) -> u16 {
     u16.of_float32((F32.of_uint16(self) / F32.of_uint16(other)).floor())
   }
@@ -88,14 +89,21 @@ pub i32 is Lane {
   inline fn minus(self, other: i32) -> i32 { self -% other }
   inline fn times(self, other: i32) -> i32 { self *% other }
 
-  // Processors have no vector division of integers. This is exact: a quotient that isn't whole is
-  // at least 1 / other from a whole number, and rounding it to 64 bits moves it by under 2^-22 /
-  // other.
+  // Processors have no vector division of integers. The half keeps the quotient clear of any whole
+  // number, so that rounding can't take it past one.
   inline fn over(self, other: i32) -> i32 {
-    i32((F64(self) / F64(other)).floor().to_int_clamped(i32.min_value(), i32.max_value()))
+    claim if other >= 1 { result == @floor_div(other) } by {
+      rounds_down((F64(self) + 0.5) / F64(other), self, other)
+    }
+
+    i32(((F64(self) + 0.5) / F64(other)).floor().to_int_clamped(i32.min_value(), i32.max_value()))
   }
 
   inline fn divide_all<A: Pixel>(items: [A], divisor: i32, edit out: [i32]) -> Bool {
+    claim if divisor >= 1 {
+      every x in 0..out.size { out[x] == items[x].into<i32>().floor_div(divisor) }
+    }
+
     inverse = 1.0 / F64(divisor)
     source = items[..out.size]
     for x in 0..out.size { out[x] = floor_quotient(source[x].into<i32>(), inverse) }

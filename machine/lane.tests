@@ -27,3 +27,21 @@ test "so is dividing 16 bits by way of 32" (x: u16, y: u16) {
     expect near.over(divisor) == near / divisor
   }
 }
+
+// A larger number never has a smaller quotient, so these are the only places where it could slip.
+test "every quotient of 16 bits changes at a multiple of its divisor" {
+  for divisor in 1..65_536 {
+    for multiple in divisor..65_536 by divisor {
+      expect u16(multiple).over(u16(divisor)) == multiple / divisor
+      expect u16(multiple - 1).over(u16(divisor)) == multiple / divisor - 1
+    }
+
+    expect u16.max_value().over(u16(divisor)) == 65_535 / divisor
+  }
+}
+
+test "every quotient of 8 bits is exact" {
+  for divisor in 1..256 {
+    expect every n in 0..256 { u8(n).over(u8(divisor)) == n / divisor }
+  }
+}

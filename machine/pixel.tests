@@ -25,3 +25,11 @@ test "an integer is clamped" {
   expect converted<u16>(:int32([-1, 7, 65_536])) == [0, 7, 65_535]
   expect converted<i32>(:int64([-(1 << 40), 7])) == [i32.min_value(), 7]
 }
+
+test "every half up to 16 bits goes to its even neighbor, and the floats beside it don't" {
+  for n in 0..65_535 {
+    half = (F32(n) + 0.5).bits()
+    expect [half - 1, half, half + 1].map(bits => Int(u16.of_float32(F32.from_bits(bits))))
+      == [n, n + n % 2, n + 1]
+  }
+}
