@@ -1,7 +1,7 @@
 // Arithmetic on rectangles of pixels, as vector code.
 
 import cpu/simd512
-import ./bounds { Operator }
+import ./bounds { Operator, can_hold, exact }
 import ./lane { Lane, reads_directly }
 import ./pixel { Pixel }
 import ./stack { PixelType, Pixels }
@@ -13,6 +13,18 @@ pub data Layout { a: Window, b: Window, to: Window, area: Area }
 // The operands have types that the lane reads directly. If `b` has one number for each line, it's
 // in the lane itself.
 pub fn combine<T: Lane>(operator: Operator, a: Pixels, b: Pixels, edit out: [T], layout: Layout) {
+  claim if not T.is_float and layout.is_regular() {
+    are_exact(
+      operator,
+      T.pixel_type,
+      integers(a),
+      integers(b),
+      widened(out),
+      layout,
+      layout.area.height,
+    )
+  }
+
   if reads_directly(T.pixel_type, :uint16) and a is :uint16(xs) {
     combine_with(operator, xs, b, edit out, layout)
   } else if reads_directly(T.pixel_type, :int32) and a is :int32(xs) {
@@ -47,9 +59,27 @@ simd fn combine_lines<A: Pixel, B: Pixel, T: Lane>(
   edit out: [T],
   layout: Layout,
 ) {
+  spec is_covered = not T.is_float and layout.is_regular() and layout.b.across == 1
+
+  claim if is_covered {
+    are_exact(
+      operator,
+      T.pixel_type,
+      widened(xs),
+      widened(ys),
+      widened(out),
+      layout,
+      layout.area.height,
+    )
+  }
+
   simd512.enable()
   width = layout.area.width
   for y in 0..layout.area.height {
+    invariant if is_covered {
+      are_exact(operator, T.pixel_type, widened(xs), widened(ys), widened(out), layout, y)
+    }
+
     (left, right) = (line(xs, layout.a, y, width), line(ys, layout.b, y, width))
     apply(
       operator,
@@ -67,9 +97,27 @@ simd fn combine_with_numbers<A: Pixel, T: Lane>(
   edit out: [T],
   layout: Layout,
 ) {
+  spec is_covered = not T.is_float and layout.is_regular() and layout.b.across == 0
+
+  claim if is_covered {
+    are_exact(
+      operator,
+      T.pixel_type,
+      widened(xs),
+      widened(numbers),
+      widened(out),
+      layout,
+      layout.area.height,
+    )
+  }
+
   simd512.enable()
   width = layout.area.width
   for y in 0..layout.area.height {
+    invariant if is_covered {
+      are_exact(operator, T.pixel_type, widened(xs), widened(numbers), widened(out), layout, y)
+    }
+
     (left, right) = (line(xs, layout.a, y, width), numbers[layout.b.line_start(y)])
     edit results = line(edit out, layout.to, y, width)
     if operator is :divide | :floor_divide and T.divide_all(left, right, edit results) { continue }
@@ -78,6 +126,12 @@ simd fn combine_with_numbers<A: Pixel, T: Lane>(
 }
 
 inline fn apply<T: Lane>(operator: Operator, edit out: [T], a: fn(Size) -> T, b: fn(Size) -> T) {
+  claim if not T.is_float {
+    every x in 0..out.size {
+      is_exact(operator, T.pixel_type, a(x).into<Int>(), b(x).into<Int>(), out[x].into<Int>())
+    }
+  }
+
   match operator {
     :add => fill_by(edit out, x => a(x).plus(b(x)))
     :subtract => fill_by(edit out, x => a(x).minus(b(x)))
@@ -139,5 +193,57 @@ inline fn sum_line<A: Pixel, T: Lane, n>(items: [A], start: Int, offsets: [Int],
 
     edit part = out[at..][..n]
     for k in 0..n { part[k] = totals[k] }
+  }
+}
+
+// Its lines are sequential, and those that it writes don't overlap.
+spec fn Layout.is_regular(self) -> Bool {
+  @a.across == 1 and @b.across is 0 | 1 and @to.has_lines_apart(@area)
+}
+
+// Whether the first so many lines of `out` have the exact results.
+spec fn are_exact(
+  operator: Operator,
+  lane: PixelType,
+  a: [Int],
+  b: [Int],
+  out: [Int],
+  layout: Layout,
+  lines: Int,
+) -> Bool {
+  every y in 0..lines {
+    every x in 0..layout.area.width {
+      a.get(layout.a.at(x, y)) is some(left)
+        and b.get(layout.b.at(x, y)) is some(right)
+        and out.get(layout.to.at(x, y)) is some(result)
+        and is_exact(operator, lane, left, right, result)
+    }
+  }
+}
+
+// A result is the true one, if the lane can hold that and the operands. Division in 8 or 16 bits is
+// left to slow/every_value.stet.
+spec fn is_exact(operator: Operator, lane: PixelType, a: Int, b: Int, result: Int) -> Bool {
+  if operator is :divide or operator is :floor_divide and (lane is :uint8 | :uint16 or b < 1) {
+    return true
+  }
+
+  wanted = exact(operator, a, b)
+  if can_hold(lane, a) and can_hold(lane, b) and can_hold(lane, wanted) {
+    result == wanted
+  } else {
+    true
+  }
+}
+
+spec fn widened<T: Pixel>(items: [T]) -> [Int] { items.map(item => item.into<Int>()) }
+
+spec fn integers(pixels: Pixels) -> [Int] {
+  match pixels {
+    :uint8(items) => widened(items)
+    :uint16(items) => widened(items)
+    :int32(items) => widened(items)
+    :int64(items) => widened(items)
+    :float32(_) => []
   }
 }

@@ -33,8 +33,15 @@ pub fn line<T: Plain>(items: [T], window: Window, y: Int, width: Size) -> edit [
 // Sets each item to `f` of its index. Rather than finish an item at a time, the last block overlaps
 // the one before it, so `f` may be called twice for an index.
 pub inline fn fill_by<T: Plain>(edit out: [T], f: fn(Size) -> T) {
+  claim every i in 0..out.size { identical(out[i], f(i)) }
+
   if out.size < block {
-    for i in 0..out.size { out[i] = f(i) }
+    for i in 0..out.size {
+      invariant every done in 0..i { identical(out[done], f(done)) }
+
+      out[i] = f(i)
+    }
+
     return
   }
 
@@ -43,9 +50,22 @@ pub inline fn fill_by<T: Plain>(edit out: [T], f: fn(Size) -> T) {
   loop {
     // So each block lies inside the line.
     invariant at <= last
+    invariant every i in 0..at { identical(out[i], f(i)) }
 
-    for k in 0..block { out[at + k] = f(at + k) }
+    for k in 0..block {
+      invariant every i in 0..at + k { identical(out[i], f(i)) }
+
+      out[at + k] = f(at + k)
+    }
+
     if at == last { return }
     at = min(at + block, last)
   }
+}
+
+pub spec fn Window.at(self, x: Int, y: Int) -> Int { @start + y * @down + x * @across }
+
+// Whether each line is sequential, and ends before the next begins.
+pub spec fn Window.has_lines_apart(self, area: Area) -> Bool {
+  @across == 1 and (area.height <= 1 or @down >= area.width or -@down >= area.width)
 }
