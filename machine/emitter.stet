@@ -1,8 +1,8 @@
 // Builds a pass's code a task at a time, and gives each value a register of its own.
 
 import ./arithmetic { can_sum }
-import ./bounds { Bounds, Operator }
-import ./lane { lane_for, reads_directly }
+import ./bounds { Bounds, Operator, can_hold }
+import ./lane { lane_for, reads_directly, takes_in }
 import ./pass { Action, Constant, Extent, Operand, Register, Step, Task }
 import ./needs { tile_scope }
 import ./schedule { PerSide, side_count }
@@ -31,6 +31,8 @@ pub data Emitter {
 }
 
 pub fn Value.lane(self) -> PixelType {
+  claim if self is :constant(:integer(n)) { can_hold(result, n) }
+
   match self {
     :held(held) => held.lane
     :constant(:integer(n)) => lane_for(Bounds { low: n, high: n })
@@ -48,6 +50,8 @@ pub fn Held.motion(self) -> Motion {
 }
 
 pub fn Emitter.new_register(edit self, lane: PixelType, motion: Motion, scope: Size) -> Held {
+  claim @has_register_for(result, lane)
+
   var strides = [0; side_count], margins = [0; side_count], size = 1
   for side, reach in motion {
     margin = reach else continue
@@ -103,6 +107,8 @@ pub fn Emitter.apply(
 
 // Converts a value, which clamps and rounds it if the lane can't hold it.
 pub fn Emitter.in_lane(edit self, value: Value, lane: PixelType) -> Held {
+  claim result.lane == lane
+
   match value {
     :constant(constant) => @constant(constant, lane)
     :held(held) if held.lane == lane => held
@@ -112,6 +118,8 @@ pub fn Emitter.in_lane(edit self, value: Value, lane: PixelType) -> Held {
 
 // The value in a form that arithmetic in this lane can read.
 pub fn Emitter.readable(edit self, value: Value, lane: PixelType) -> Held {
+  proved require takes_in(lane, value.lane())
+
   if value is :held(held) and reads_directly(lane, held.lane) {
     held
   } else {
@@ -134,6 +142,9 @@ pub fn Emitter.combine(
   left: Value,
   right: Value,
 ) -> Held {
+  proved require takes_in(lane, left.lane()) and takes_in(lane, right.lane())
+  claim @has_register_for(result, lane)
+
   // Only the second operand can be one number for each line.
   is_swapped = not moves_across(left) and commutes(operator, lane)
   (first, second) = if is_swapped { (right, left) } else { (left, right) }
@@ -152,6 +163,9 @@ pub fn Emitter.combine(
 // Adds two parts of one array in a single task. If `may_extend`, and the left one is a sum of such
 // parts that has only just been emitted, that task takes on another. Returns none otherwise.
 pub fn Emitter.sum(edit self, lane: PixelType, left: Held, right: Held, may_extend: Bool) -> Held? {
+  proved require takes_in(lane, left.lane) and takes_in(lane, right.lane)
+  claim if result is some(total) { @has_register_for(total, lane) }
+
   if right.operand.strides[0] == 0 or not can_sum(lane, right.lane) { return none }
   offsets: List<Int> = if is_same_array(left.operand, right.operand) {
     [left.operand.offset - right.operand.offset, 0]
@@ -220,4 +234,12 @@ fn moves_across(value: Value) -> Bool { value is :held(held) and held.operand.st
 // Of two floats that tie, `at_least` keeps the first, which shows between 0 and -0.
 fn commutes(operator: Operator, lane: PixelType) -> Bool {
   operator is :add | :multiply or operator is :at_least | :at_most and lane is not :float32
+}
+
+// A task is worked out in the lane of the register that it writes.
+pub spec fn Emitter.has_register_for(self, held: Held, lane: PixelType) -> Bool {
+  held.lane == lane
+    and held.operand.source is :register(number)
+    and number < @registers.size
+    and @registers[number].lane == lane
 }

@@ -1,6 +1,6 @@
 // Arithmetic on one pixel. An instruction's *lane* is the pixel type that it's worked out in.
 
-import ./bounds { Bounds }
+import ./bounds { Bounds, bounds_of_type, can_hold }
 import ./inverse { divide_floats, floor_quotient, rounds_down }
 import ./pixel { Pixel }
 import ./stack { PixelType }
@@ -8,6 +8,7 @@ import ./stack { PixelType }
 // The narrowest lane for values with these bounds, or for floats if there are none.
 pub fn lane_for(bounds: Bounds?) -> PixelType {
   claim (result is :float32) == (bounds is none)
+  claim if bounds is some(range) { holds(result, range) }
   claim if bounds is some(range) {
     (if result is :uint8 { 0 <= range.low and range.high < 1 << 8 })
       and (if result is :uint16 { 0 <= range.low and range.high < 1 << 16 })
@@ -22,7 +23,18 @@ pub fn lane_for(bounds: Bounds?) -> PixelType {
 
 // PixelType lists its cases so that each can take in those before it.
 pub fn wider(a: PixelType, b: PixelType) -> PixelType {
+  claim takes_in(result, a) and takes_in(result, b) and (result == a or result == b)
+
   if Int(a) < Int(b) { b } else { a }
+}
+
+pub spec fn holds(lane: PixelType, bounds: Bounds) -> Bool {
+  can_hold(lane, bounds.low) and can_hold(lane, bounds.high)
+}
+
+// Whether a value can be moved to a lane without being clamped. Only floats round.
+pub spec fn takes_in(lane: PixelType, from: PixelType) -> Bool {
+  lane is :float32 or bounds_of_type(from) is some(limits) and holds(lane, limits)
 }
 
 // Whether arithmetic in a lane can widen an operand as it reads it. Each pair is more machine code,

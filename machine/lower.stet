@@ -4,7 +4,7 @@
 import ./bounds { Bounds, bounds_of_type }
 import ./check { Node }
 import ./emitter { Emitter, Held, Value, task }
-import ./lane { lane_for, wider }
+import ./lane { holds, lane_for, takes_in, wider }
 import ./needs { Answer, Need, Needs, scope_of, scope_of_loop, tile_scope }
 import ./nest { Access, Load, Nest }
 import ./pass { Code, Constant, Operand, Step, Task, first_load_stream, target_stream }
@@ -130,6 +130,27 @@ fn Lowering.load(edit self, number: Size) -> Value {
 }
 
 fn Lowering.emit(edit self, need: Need) -> Value {
+  spec planned = (old @nodes)[need.position]
+  spec first = (old self).value(need.operands[0])
+  spec second = (old self).value(need.operands[1])
+
+  // Integer arithmetic is given a register that holds its bounds, unless it only adds to 0.
+  claim if planned.work is :combine(operator, _, _)
+      and planned.bounds is some(bounds)
+      and first.lane() is not :float32
+      and second.lane() is not :float32 {
+    result is :held(held)
+        and @emitter.has_register_for(held, held.lane)
+        and holds(held.lane, bounds)
+      or operator is :add and first == :constant(:integer(0)) and result == second
+  }
+
+  // A conversion is only left out if it would change nothing.
+  claim if planned.work is :convert(of, pixel_type) {
+    result.lane() == pixel_type
+      or result == first and @nodes[of].bounds is some(bounds) and holds(pixel_type, bounds)
+  }
+
   node = @nodes[need.position]
   match node.work {
     :input(_) | :view(_, _) => panic("an input is loaded, and a view is never needed")
@@ -159,6 +180,8 @@ fn Lowering.emit(edit self, need: Need) -> Value {
 
 // The terms of a blur are added up together, and without storing the sums on the way.
 fn Lowering.sum(edit self, need: Need, lane: PixelType, left: Value, right: Value) -> Value? {
+  proved require takes_in(lane, left.lane()) and takes_in(lane, right.lane())
+
   if lane is not :float32 and left == :constant(:integer(0)) { return right }
   (:held(a), :held(b)) = (left, right) else return none
   earlier = @needs.items[@needs.answers[need.operands[0]].need]
@@ -169,11 +192,17 @@ fn Lowering.sum(edit self, need: Need, lane: PixelType, left: Value, right: Valu
 }
 
 fn fits(bounds: Bounds?, pixel_type: PixelType) -> Bool {
+  claim result == (bounds is some(range) and holds(pixel_type, range))
+
   bounds is some(range) and bounds_of_type(pixel_type) is some(limits) and limits.includes(range)
 }
 
 // Adds a reduction to its loop, and returns its totals.
 fn Lowering.reduce(edit self, reducer: Reducer, bounds: Bounds?, need: Need) -> Held {
+  claim if bounds is some(range) and (old self).value(need.operands[0]).lane() is not :float32 {
+    @emitter.has_register_for(result, result.lane) and holds(result.lane, range)
+  }
+
   (each, start) = @prepare(reducer, bounds, @value(need.operands[0]))
   inside = Held { ..each, scope: scope_of_loop(need.counter) }
   edit emitter = @emitter
@@ -207,6 +236,8 @@ fn Lowering.finished(edit self, node: Node, totals: Held) -> Held {
 
 // Returns a reduction's operand in a form that it can read, and the value that its totals start at.
 fn Lowering.prepare(edit self, reducer: Reducer, bounds: Bounds?, each: Value) -> (Held, Held) {
+  claim if bounds is some(range) and each.lane() is not :float32 { holds(result.1.lane, range) }
+
   lane = wider(lane_for(bounds), each.lane())
   start: Constant = match (reducer, bounds) {
     (:sum_along, _) => :integer(0)

@@ -1,6 +1,6 @@
 // The machine, which holds named stacks and runs recipes over them.
 
-import ./bounds { bounds_of_type }
+import ./bounds { bounds_of_type, can_hold }
 import ./check { Node, check }
 import ./filters { with_filters_marked }
 import ./plan { Plan, Target, plan_write, temporary_type }
@@ -122,6 +122,24 @@ fn writable(nodes: [Node], stacks: [Stack], source: Shape) -> (Size, Target) fai
 // Where the bounds leave room for doubt, this finds the actual extremes before anything is stored.
 fn Machine.check_fit(self, operation: Str, recipe: Recipe, root: Node, pixel_type: PixelType)
     fails Refusal {
+  claim if pixel_type is :float32 { succeeds }
+
+  // At each end, either the bound fits or the value that was found does.
+  claim if succeeds and pixel_type is not :float32 {
+    root.bounds is some(bounds)
+      and (can_hold(pixel_type, bounds.low) or can_hold(pixel_type, @extreme(recipe, :min_along)))
+      and (can_hold(pixel_type, bounds.high) or can_hold(pixel_type, @extreme(recipe, :max_along)))
+  }
+
+  // A result is never refused for its bounds alone.
+  claim if root.bounds is not none
+      and @extreme(recipe, :min_along) returns darkest
+      and @extreme(recipe, :max_along) returns brightest
+      and can_hold(pixel_type, darkest)
+      and can_hold(pixel_type, brightest) {
+    succeeds
+  }
+
   limits = bounds_of_type(pixel_type) else return
   bounds = root.bounds else fail Refusal { operation, reason: :needs_integers }
   for (reducer, bound) in [(Reducer.min_along, bounds.low), (Reducer.max_along, bounds.high)] {

@@ -5,7 +5,7 @@ import ./check { Node, from_the_top }
 import ./execute { Memory, execute }
 import ./grain { is_folded }
 import ./jobs { fitted_to, is_shared_well, jobs_of }
-import ./lane { lane_for, wider }
+import ./lane { holds, lane_for, wider }
 import ./lower { lower }
 import ./needs { Needs, needs_of }
 import ./nest { Array, Load, Nest, PerLoop }
@@ -44,7 +44,11 @@ pub fn Target.blank(shape: Shape, pixel_type: PixelType) -> Target {
 }
 
 // The pixel type of a temporary array that holds an instruction's result.
-pub fn temporary_type(node: Node) -> PixelType { wider(lane_for(node.bounds), :int32) }
+pub fn temporary_type(node: Node) -> PixelType {
+  claim if node.bounds is some(bounds) { holds(result, bounds) } else { result is :float32 }
+
+  wider(lane_for(node.bounds), :int32)
+}
 
 // The target gets the part of the result that begins at `starts`.
 pub fn plan(
