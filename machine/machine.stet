@@ -3,10 +3,11 @@
 import ./bounds { bounds_of_type, can_hold }
 import ./check { Node, check }
 import ./filters { with_filters_marked }
+import ./overlap { moves_with_every_loop }
 import ./plan { Plan, Target, plan_write, temporary_type }
 import ./recipe { Recipe, Reducer }
 import ./refusal { Reason, Refusal }
-import ./shape { Axis, Shape, check_stretch }
+import ./shape { Axis, Shape, axis_count, check_stretch }
 import ./simplify { simplified }
 import ./slabs { first_slab, for_each_slab }
 import ./stack { PixelType, Stack, standard_strides }
@@ -95,6 +96,10 @@ fn cost_of(steps: Plan) -> Cost {
 
 // Returns the position of the stack that's viewed, and the pixels to write.
 fn Machine.target_of(self, view: Recipe, source: Node) -> (Size, Target) fails Refusal {
+  claim if succeeds {
+    moves_with_every_loop(result.1.view, result.1.shape.map(n => Int(n)))
+  }
+
   nodes = check(view, @names, @stacks)
   writable(nodes, @stacks, source.shape) catch reason {
     fail Refusal { operation: "write", reason }
@@ -102,6 +107,20 @@ fn Machine.target_of(self, view: Recipe, source: Node) -> (Size, Target) fails R
 }
 
 fn writable(nodes: [Node], stacks: [Stack], source: Shape) -> (Size, Target) fails Reason {
+  claim if succeeds {
+    any node in nodes { node.work == :input(result.0) }
+  }
+
+  claim if succeeds {
+    moves_with_every_loop(result.1.view, result.1.shape.map(n => Int(n)))
+  }
+
+  // The recipe is stretched to fit the view, and never the view to fit the recipe.
+  claim if succeeds {
+    result.1.shape == nodes[nodes.size - 1].shape
+      and every i in 0..axis_count { source[i] == result.1.shape[i] or source[i] == 1 }
+  }
+
   shape = nodes[nodes.size - 1].shape
   var view = whole(shape), position = nodes.size - 1
   while nodes[position].work is :view(of, inner) { (view, position) = (compose(inner, view), of) }

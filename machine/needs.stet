@@ -52,6 +52,7 @@ type Sweep {
   // The counter of the loop for reductions of each rank, scope and length.
   loops: Map<(Size, Size, Int), Size> = Map(),
 }
+  claim every method { (old self).needs.lengths.is_prefix_of(@needs.lengths) }
 
 // A scope is a stretch of code that runs once for each tile, or once for each step of a reduction.
 // It has a higher number than those around it.
@@ -75,6 +76,9 @@ pub fn needs_of(
   is_stored: Bool,
   tuning: Tuning,
 ) -> Needs {
+  claim result.lengths.size >= axis_count
+    and every i in 0..axis_count { result.lengths[i] == part.shape[i] }
+
   shape = part.shape
   var sweep = Sweep {
     nodes,

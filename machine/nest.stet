@@ -1,6 +1,6 @@
 // The loops of one pass, and the memory that they read and write.
 
-import ./overlap { Orders, any_orders }
+import ./overlap { Orders, any_orders, are_safe, both_orders, moves_with_every_loop, orders_for }
 import ./regions { Region }
 import ./shape { axis_count }
 import ./stack { PixelType, Strides }
@@ -31,6 +31,38 @@ pub data Nest {
   results: Size = 1,
   // How each outer loop has to be run, if the pass reads its own target.
   orders: Orders = any_orders,
+}
+
+// Has the nest read the stack at position `written` as its target, of which it writes this view,
+// and orders its loops to suit.
+pub fn Nest.write_in_place(edit self, written: Size, view: View) {
+  proved require every load in @loads { load.source is not :target }
+  claim @lengths == old @lengths
+  claim if moves_with_every_loop(view, @lengths) { @reads_in_time(written, view) }
+
+  for done in 0..@loads.size {
+    invariant @loads.size == (old @loads).size
+    invariant every load in @loads[done..] { load.source is not :target }
+    invariant if moves_with_every_loop(view, @lengths) {
+      every load in @loads[..done] { load.is_in_time(written, view, @lengths, @orders) }
+    }
+
+    edit load = @loads[done]
+    if load.source != :stack(written) { continue }
+    load.source = :target
+    @orders = both_orders(@orders, orders_for(load.region, view, @lengths))
+  }
+}
+
+// Every load from the stack that's written is known to be one, and the loops' orders are safe for
+// it.
+pub spec fn Nest.reads_in_time(self, written: Size, view: View) -> Bool {
+  every load in @loads { load.is_in_time(written, view, @lengths, @orders) }
+}
+
+spec fn Load.is_in_time(self, written: Size, view: View, lengths: [Int], orders: Orders) -> Bool {
+  @source != :stack(written)
+    and (@source is not :target or are_safe(orders, @region, view, lengths))
 }
 
 // How far the loads reach beyond a tile, along each loop.

@@ -9,7 +9,7 @@ import ./lane { holds, lane_for, wider }
 import ./lower { lower }
 import ./needs { Needs, needs_of }
 import ./nest { Array, Load, Nest, PerLoop }
-import ./overlap { any_orders, orders_for }
+import ./overlap { any_orders, moves_with_every_loop }
 import ./part { Part }
 import ./pass { Pass }
 import ./prefetch { add_prefetches }
@@ -37,6 +37,7 @@ type Planner {
   arrays: List<Array?>,
   earlier: List<Stage> = [],
 }
+  claim every array in @arrays { array?.source != :target }
 
 // A whole new array, with standard strides.
 pub fn Target.blank(shape: Shape, pixel_type: PixelType) -> Target {
@@ -72,17 +73,17 @@ pub fn plan_write(
   target: Target,
   tuning: Tuning,
 ) -> Plan {
+  proved require moves_with_every_loop(target.view, target.shape.map(n => Int(n)))
+
+  // Whatever the last pass reads of that stack, it reads in time.
+  claim result.last.nest.reads_in_time(written, target.view)
+  claim result.last.nest.orders == any_orders or result.last.loops.keeps_orders()
+
   // The earlier passes finish before anything is written, so only the last can go wrong.
   needs = needs_of(nodes, [nodes.size - 1], Part { shape: target.shape }, false, tuning)
   planner = Planner(nodes, stacks, needs, tuning)
   var nest = planner.nest(needs, target)
-  for edit load in nest.loads {
-    if load.source != :stack(written) { continue }
-    load.source = :target
-    for i, order in orders_for(load.region, target.view, nest.lengths) {
-      nest.orders[i] = nest.orders[i].and_also(order)
-    }
-  }
+  nest.write_in_place(written, target.view)
 
   direct = pass_of(nodes, [nodes.size - 1], needs, nest, target, tuning)
   if nest.orders == any_orders
@@ -213,8 +214,18 @@ fn Target.array(self, number: Size) -> Array {
 }
 
 fn Planner.nest(self, needs: Needs, target: Target) -> Nest {
+  claim every load in result.loads {
+    any array in @arrays { array?.source == load.source }
+  }
+
+  claim result.orders == any_orders and result.lengths == needs.lengths
+
   var loads = List<Load>()
   for need in needs.items {
+    invariant every load in loads {
+      any array in @arrays { array?.source == load.source }
+    }
+
     if not need.is_loaded { continue }
     array = @arrays[need.position] else panic("an earlier pass stores it")
     access = array.access(need.region.view, needs.lengths.size)
@@ -243,6 +254,8 @@ fn pass_of(
   target: Target,
   tuning: Tuning,
 ) -> Pass {
+  claim result.nest == nest
+
   uncut = schedule(nest, tuning)
   jobs = jobs_of(nest, uncut, tuning)
   loops = fitted_to(uncut, jobs)
