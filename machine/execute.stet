@@ -126,38 +126,46 @@ fn Worker.run_block<T: Lane>(
 ) {
   from pass
 
-  loops = pass.loops
-  inner = loops.innermost(block.from, block.to)
-  step = loops.step(inner)
-  var corner = loops.first_tile(block.from, block.to), tile = [0; side_count]
+  tiles = block.tiles(pass.loops)
+  inner = tiles.innermost()
+  var corner = tiles.first(), tile = [0; side_count]
   @look_ahead(corner)
   while @all_fit {
-    for side, i in loops.sides { tile[side] = min(loops.extents[i], block.to[i] - corner[i]) }
+    invariant tiles.is_cell(corner)
+    decreases (
+      tiles.left(corner, 0),
+      tiles.left(corner, 1),
+      tiles.left(corner, 2),
+      tiles.left(corner, 3),
+      tiles.left(corner, 4),
+    )
+
+    for side, i in pass.loops.sides { tile[side] = tiles.length(corner, i) }
     known = scripts.find_where(script => script.tile == tile)
     if known is none { scripts.push(Script(pass.code, tile)) }
     script = scripts[known else scripts.size - 1]
     (is_first, is_last) = if pass.nest.fold is some(fold) {
-      (corner[fold] == 0, corner[fold] + loops.extents[fold] >= block.to[fold])
+      (corner[fold] == 0, corner[fold] + tiles.extents[fold] >= block.to[fold])
     } else {
       (false, false)
     }
 
     swap(edit @addresses, edit @upcoming)
-    var has_next = true
-    if block.from[inner] <= corner[inner] + step < block.to[inner] {
-      corner[inner] += step
-      @look_along(inner, step)
-    } else if loops.next_tile(corner, block.from, block.to) is some(next) {
-      corner = copy next
-      @look_ahead(corner)
+    var next = tiles.next_along(inner, corner)
+    if next is not none {
+      @look_along(inner, tiles.step(inner))
     } else {
-      has_next = false
+      next = tiles.next(corner)
+      if next is some(ahead) { @look_ahead(ahead) }
     }
+
+    // So each tile is run once, and in order.
+    prove tiles.is_next(corner, next)
 
     if is_first { @follow(script.opening, edit stretch) }
     @follow(script.body, edit stretch)
     if is_last { @follow(script.closing, edit stretch) }
-    if not has_next { return }
+    corner = next else return
   }
 }
 

@@ -1,5 +1,6 @@
 // Divides a pass among the processor's cores. Each job gets a stretch of the target to itself.
 
+import ./grid { Grid }
 import ./nest { Access, Nest, PerLoop }
 import ./schedule { Schedule }
 import ./shape { axis_count }
@@ -96,6 +97,16 @@ fn blocks_of(nest: Nest, loops: Schedule, tuning: Tuning) -> List<Block> {
   }
 
   blocks
+}
+
+pub fn Block.tiles(self, loops: Schedule) -> Grid {
+  Grid {
+    from: @from,
+    to: @to,
+    extents: loops.extents,
+    nesting: loops.nesting,
+    orders: loops.orders,
+  }
 }
 
 pub fn Block.cut(self, along: Int, piece: Int) -> List<Block> {

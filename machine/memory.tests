@@ -111,8 +111,9 @@ test "however a stack lies and is sliced and turned, each tile is further on in 
   pass = plan(nodes, stacks, target, lab.machine.tuning).last
   (loops, [load]) = (pass.loops, pass.nest.loads) else panic("there's one input")
   for block in pass.jobs.flat_map(job => job.blocks) {
-    var corner = loops.first_tile(block.from, block.to)
-    while loops.next_tile(corner, block.from, block.to) is some(next) {
+    tiles = block.tiles(loops)
+    var corner = tiles.first()
+    while tiles.next(corner) is some(next) {
       expect load.access.address(next) > load.access.address(corner)
       corner = copy next
     }

@@ -1,5 +1,6 @@
 // The loops of one pass, and the memory that they read and write.
 
+import ./grid { Loop }
 import ./overlap { Orders, any_orders, are_safe, both_orders, moves_with_every_loop, orders_for }
 import ./regions { Region }
 import ./shape { axis_count }
@@ -26,7 +27,7 @@ pub data Nest {
   loads: List<Load>,
   target: Access,
   // An outer loop that's reduced, and along which the target stands still.
-  fold: Int?,
+  fold: Loop?,
   // How many pixels it writes side by side, which is one for each reduction that it folds.
   results: Size = 1,
   // How each outer loop has to be run, if the pass reads its own target.

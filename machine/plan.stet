@@ -4,6 +4,7 @@
 import ./check { Node, from_the_top }
 import ./execute { Memory, execute }
 import ./grain { is_folded }
+import ./grid { Loop }
 import ./jobs { fitted_to, is_shared_well, jobs_of }
 import ./lane { holds, lane_for, wider }
 import ./lower { lower }
@@ -28,7 +29,7 @@ pub data Stage { target: Target, pass: Pass }
 pub data Plan { earlier: List<Stage>, last: Pass }
 
 // The reductions that one pass stores, the part of them that's read, and what the pass needs.
-data Stored { positions: List<Size>, part: Part, needs: Needs, fold: Int? }
+data Stored { positions: List<Size>, part: Part, needs: Needs, fold: Loop? }
 
 type Planner {
   nodes: [Node],

@@ -1,5 +1,6 @@
 // Orders a pass's loops so that memory is read sequentially, and chooses the shape of its tiles.
 
+import ./grid { Loop, Nesting, all_loops }
 import ./nest { Access, Nest, PerLoop }
 import ./overlap { Orders }
 import ./shape { axis_count }
@@ -13,10 +14,9 @@ pub type PerSide = [Int; side_count]
 pub data Schedule {
   // A loop that was merged into another has a length of 1.
   lengths: PerLoop,
-  // The loops' numbers, outermost first.
-  nesting: PerLoop,
+  nesting: Nesting,
   // The loop that each side of a tile runs along.
-  sides: PerSide,
+  sides: [Loop; side_count],
   // How many steps of each loop a tile covers.
   extents: PerLoop,
   orders: Orders,
@@ -25,7 +25,7 @@ pub data Schedule {
 
 // The other loops are finished for so many steps of one loop, before it goes on to the next so
 // many.
-pub data Strips { along: Int, length: Int }
+pub data Strips { along: Loop, length: Int }
 
 // The lengths of a whole tile's sides.
 pub fn Schedule.tile(self) -> PerSide {
@@ -45,7 +45,7 @@ pub fn Schedule.along_sides(self, per_loop: [Int]) -> PerSide {
 pub fn schedule(nest: Nest, tuning: Tuning) -> Schedule {
   (lengths, orders) = merged_loops(nest, tuning)
   streams = streams_of(nest, lengths)
-  var nesting = [0, 1, 2, 3, 4]
+  var nesting = all_loops
   nesting.sort_by(i => (lengths[i] > 1, -streams[0].strides[i].abs()))
   across = nesting.last_where(i => lengths[i] >= tuning.min_run)
     else nesting.max_by(i => lengths[i])
@@ -56,7 +56,7 @@ pub fn schedule(nest: Nest, tuning: Tuning) -> Schedule {
 
   // The work in a margin is done twice, so the tile is made large beside it.
   margins = nest.margins()
-  var sides: List<Int> = [across], extents = [1; axis_count], lines = 1
+  var sides: List<Loop> = [across], extents = [1; axis_count], lines = 1
   for i, margin in margins {
     if margin == 0 or i == across { continue }
     sides.push(i)
@@ -162,45 +162,17 @@ fn streams_of(nest: Nest, lengths: PerLoop) -> List<Access> {
   streams
 }
 
-fn fastest_loop(access: Access, lengths: PerLoop) -> Int? {
-  [0, 1, 2, 3, 4].filter(i => lengths[i] > 1).min_by(i => access.strides[i].abs())
+fn fastest_loop(access: Access, lengths: PerLoop) -> Loop? {
+  all_loops.filter(i => lengths[i] > 1).min_by(i => access.strides[i].abs())
 }
 
 // Whether each loop that has to be done at once is one line of a tile.
 pub fn Schedule.keeps_orders(self) -> Bool {
+  claim if result {
+    every i in 0..axis_count { @orders[i] is not :at_once or @lengths[i] <= @extents[i] }
+  }
+
   [0, 1, 2, 3, 4].all(
     i => @orders[i] is not :at_once or i == @sides[0] and @extents[i] == @lengths[i]
   )
-}
-
-// The counters at which the first tile starts, among the loops from..to.
-pub fn Schedule.first_tile(self, from: PerLoop, to: PerLoop) -> PerLoop {
-  var first = from
-  for i in 0..axis_count { first[i] = @start_of(i, from[i], to[i]) }
-  first
-}
-
-pub fn Schedule.next_tile(self, corner: PerLoop, from: PerLoop, to: PerLoop) -> PerLoop? {
-  var next = corner
-  for i in reverse @nesting {
-    next[i] += @step(i)
-    if from[i] <= next[i] < to[i] { return next }
-    next[i] = @start_of(i, from[i], to[i])
-  }
-
-  none
-}
-
-// How far a loop's counter goes from one tile to the next.
-pub fn Schedule.step(self, i: Int) -> Int {
-  if @orders[i] is :backward { -@extents[i] } else { @extents[i] }
-}
-
-// The loop that most often leads to the next tile.
-pub fn Schedule.innermost(self, from: PerLoop, to: PerLoop) -> Int {
-  @nesting.last_where(i => to[i] - from[i] > @extents[i]) else @sides[0]
-}
-
-fn Schedule.start_of(self, i: Int, from: Int, to: Int) -> Int {
-  if @orders[i] is :backward { from + (to - 1 - from).round_down(@extents[i]) } else { from }
 }

@@ -1,7 +1,9 @@
 // Runs a recipe on one slab of its result after another, if that keeps its temporary arrays small
 // and takes no more work. A mean over time is then stored for a plane or two, and not for them all.
 
+import arrays
 import ./check { Node }
+import ./grid { Grid }
 import ./part { Part }
 import ./plan { Plan, Target, plan }
 import ./shape { Shape, axis_count }
@@ -15,6 +17,10 @@ pub fn first_slab(
   pixel_type: PixelType,
   tuning: Tuning,
 ) -> (Part, Plan) {
+  claim every i in 0..axis_count {
+    result.0.starts[i] == 0 and result.0.shape[i] <= nodes[nodes.size - 1].shape[i]
+  }
+
   shape = nodes[nodes.size - 1].shape
   var slab = Part { shape }, steps = plan_slab(slab, nodes, stacks, pixel_type, tuning)
   for axis in 0..axis_count - 1 {
@@ -46,13 +52,27 @@ pub fn for_each_slab(
 ) -> Bool {
   shape = nodes[nodes.size - 1].shape
   (first, steps) = first_slab(nodes, stacks, pixel_type, tuning)
-  var slab = copy first
   if not visit(steps) { return false }
-  while next_slab(slab, shape) is some(starts) {
+  slabs = Grid {
+    from: [0; axis_count],
+    to: arrays.map(shape, n => Int(n)),
+    extents: arrays.map(first.shape, n => Int(n)),
+  }
+
+  var slab = Part { starts: slabs.first(), shape }
+  while slabs.next(slab.starts) is some(starts) {
+    invariant slabs.is_cell(slab.starts)
+    decreases (
+      slabs.left(slab.starts, 0),
+      slabs.left(slab.starts, 1),
+      slabs.left(slab.starts, 2),
+      slabs.left(slab.starts, 3),
+      slabs.left(slab.starts, 4),
+    )
+
     slab.starts = starts
-    var inside = copy slab
-    for i in 0..axis_count { inside.shape[i] = min(slab.shape[i], shape[i] - starts[i]) }
-    if not visit(plan_slab(inside, nodes, stacks, pixel_type, tuning)) { return false }
+    for i in 0..axis_count { slab.shape[i] = slabs.length(starts, i) }
+    if not visit(plan_slab(slab, nodes, stacks, pixel_type, tuning)) { return false }
   }
 
   true
@@ -79,15 +99,4 @@ fn is_share_of(slice: Plan, whole: Plan, count: Int) -> Bool {
   }
 
   true
-}
-
-fn next_slab(slab: Part, shape: Shape) -> [Int; axis_count]? {
-  var starts = slab.starts
-  for i in reverse 0..axis_count {
-    starts[i] += slab.shape[i]
-    if starts[i] < shape[i] { return starts }
-    starts[i] = 0
-  }
-
-  none
 }
