@@ -1,6 +1,6 @@
 // Divides a pass among the processor's cores. Each job gets a stretch of the target to itself.
 
-import ./grid { Grid }
+import ./grid { Grid, Loop, all_loops }
 import ./nest { Access, Nest, PerLoop }
 import ./schedule { Schedule }
 import ./shape { axis_count }
@@ -17,9 +17,35 @@ pub data Job { blocks: List<Block>, start: Int, end: Int }
 
 // Returns jobs in the order of their addresses, none of which overlap.
 pub fn jobs_of(nest: Nest, loops: Schedule, tuning: Tuning) -> List<Job> {
-  singles = blocks_of(nest, loops, tuning).map(block => job_for(block, nest))
+  claim every i in 1..result.size { result[i - 1].end <= result[i].start }
+
+  // Each step of the loops is in exactly one block of one job.
+  claim every point: PerLoop {
+    times_run(result, point) == if all_of(loops).has(point) { 1 } else { 0 }
+  }
+
+  // A pixel that's both read and written is so within one block, whichever core runs it.
+  claim every job in result {
+    every block in job.blocks { block.is_uncut(nest, loops) }
+  }
+
+  blocks = blocks_of(nest, loops, tuning)
+  singles = blocks.map(block => job_for(block, nest))
+  spec unsorted = singles
+  in_order = singles.sorted_by(job => job.start)
+  prove every point: PerLoop { times_run(in_order, point) == times_in(blocks, point) } by {
+    one_block_each(unsorted, blocks, point)
+    prove times_run(in_order, point) == times_run(unsorted, point)
+  }
+
   var jobs = List<Job>()
-  for job in singles.sorted_by(job => job.start) {
+  for done, job in in_order {
+    invariant every i in 1..jobs.size { jobs[i - 1].end <= jobs[i].start }
+    invariant every point: PerLoop { times_run(jobs, point) == times_run(in_order[..done], point) }
+    invariant every each in jobs {
+      every block in each.blocks { block.is_uncut(nest, loops) }
+    }
+
     if edit jobs.last() is some(last) and job.start < last.end {
       last.blocks.extend(job.blocks)
       last.end = max(last.end, job.end)
@@ -50,6 +76,8 @@ pub fn even_groups(jobs: [Job]) -> (Size, Size)? {
 
 // A tile need be no larger than the blocks that it's cut from.
 pub fn fitted_to(loops: Schedule, jobs: [Job]) -> Schedule {
+  claim result == Schedule { ..loops, extents: result.extents }
+
   var extents = [1; axis_count]
   for job in jobs {
     for block in job.blocks {
@@ -73,9 +101,15 @@ fn jobs_wanted(nest: Nest, tuning: Tuning) -> Int {
 
 // Cuts along the target's outermost loops, so that blocks seldom interleave in it.
 fn blocks_of(nest: Nest, loops: Schedule, tuning: Tuning) -> List<Block> {
+  claim are_pieces_of(all_of(loops), result)
+  claim every block in result { block.is_uncut(nest, loops) }
+
   wanted = jobs_wanted(nest, tuning)
-  var blocks: List<Block> = [Block { from: [0; axis_count], to: loops.lengths }]
-  for i in [0, 1, 2, 3, 4].sorted_by(i => -nest.target.strides[i].abs()) {
+  var blocks: List<Block> = [all_of(loops)]
+  for i in all_loops.sorted_by(i => -nest.target.strides[i].abs()) {
+    invariant are_pieces_of(all_of(loops), blocks)
+    invariant every block in blocks { block.is_uncut(nest, loops) }
+
     length = loops.lengths[i]
     if length == 1 or nest.fold == i or loops.orders[i] is not :any { continue }
 
@@ -92,7 +126,7 @@ fn blocks_of(nest: Nest, loops: Schedule, tuning: Tuning) -> List<Block> {
     }
 
     piece = length.ceil_div(wanted.ceil_div(blocks.size)).round_up(unit)
-    blocks = blocks.flat_map(block => block.cut(i, piece))
+    blocks = cut_each(blocks, i, piece)
     if piece > 1 { break }
   }
 
@@ -109,9 +143,40 @@ pub fn Block.tiles(self, loops: Schedule) -> Grid {
   }
 }
 
-pub fn Block.cut(self, along: Int, piece: Int) -> List<Block> {
+fn all_of(loops: Schedule) -> Block { Block { from: [0; axis_count], to: loops.lengths } }
+
+fn cut_each(blocks: [Block], along: Loop, piece: Int) -> List<Block> {
+  claim every point: PerLoop { times_in(result, point) == times_in(blocks, point) }
+  claim every part in result {
+    any block in blocks { part.is_cut_from(block, along) }
+  }
+
+  var pieces = List<Block>()
+  for done, block in blocks {
+    invariant every point: PerLoop { times_in(pieces, point) == times_in(blocks[..done], point) }
+    invariant every part in pieces {
+      any each in blocks { part.is_cut_from(each, along) }
+    }
+
+    pieces.append(block.cut(along, piece))
+  }
+
+  pieces
+}
+
+pub fn Block.cut(self, along: Loop, piece: Int) -> List<Block> {
+  claim are_pieces_of(self, result)
+  claim every part in result { part.is_cut_from(self, along) }
+
   var pieces = List<Block>()
   for from in @from[along]..@to[along] by piece {
+    invariant from >= @from[along]
+    invariant every point: PerLoop {
+      times_in(pieces, point) == if @has(point) and point[along] < from { 1 } else { 0 }
+    }
+
+    invariant every part in pieces { part.is_cut_from(self, along) }
+
     var part = self
     (part.from[along], part.to[along]) = (from, min(from + piece, @to[along]))
     pieces.push(part)
@@ -121,6 +186,8 @@ pub fn Block.cut(self, along: Int, piece: Int) -> List<Block> {
 }
 
 fn job_for(block: Block, nest: Nest) -> Job {
+  claim result.blocks == [block]
+
   var job = Job { blocks: [block], start: Int.max_value(), end: 0 }
   job.cover(nest.target, block, nest.lengths)
   job.end += nest.results - 1
@@ -150,4 +217,45 @@ fn work_of(nest: Nest) -> F64 {
   var count = F64(nest.lengths[axis_count..].max() else 1)
   for length in nest.lengths[..axis_count] { count *= F64(length) }
   count
+}
+
+spec fn Block.has(self, point: PerLoop) -> Bool {
+  every i in 0..axis_count { @from[i] <= point[i] < @to[i] }
+}
+
+spec fn times_in(blocks: [Block], point: PerLoop) -> Int { blocks.count(block => block.has(point)) }
+
+spec fn times_run(jobs: [Job], point: PerLoop) -> Int {
+  jobs.sum(job => times_in(job.blocks, point))
+}
+
+spec fn are_pieces_of(whole: Block, pieces: [Block]) -> Bool {
+  every point: PerLoop {
+    times_in(pieces, point) == if whole.has(point) { 1 } else { 0 }
+  }
+}
+
+spec fn Block.is_cut_from(self, whole: Block, along: Loop) -> Bool {
+  every i in 0..axis_count {
+    i == along or @from[i] == whole.from[i] and @to[i] == whole.to[i]
+  }
+}
+
+// It has all of each loop that's folded or has to keep an order.
+spec fn Block.is_uncut(self, nest: Nest, loops: Schedule) -> Bool {
+  every i in 0..axis_count {
+    if nest.fold == i or loops.orders[i] is not :any {
+      @from[i] == 0 and @to[i] == loops.lengths[i]
+    }
+  }
+}
+
+proof fn one_block_each(jobs: [Job], blocks: [Block], point: PerLoop) {
+  require jobs.size == blocks.size, every i in 0..jobs.size { jobs[i].blocks == [blocks[i]] }
+
+  claim times_run(jobs, point) == times_in(blocks, point)
+
+  if jobs.size > 0 {
+    one_block_each(jobs[..jobs.size - 1], blocks[..jobs.size - 1], point)
+  }
 }

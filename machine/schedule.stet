@@ -43,6 +43,19 @@ pub fn Schedule.along_sides(self, per_loop: [Int]) -> PerSide {
 }
 
 pub fn schedule(nest: Nest, tuning: Tuning) -> Schedule {
+  // The loops are nested as the largest input lies in memory, apart from a fold.
+  spec steps = streams_of(nest, result.lengths)[0].strides
+  claim every inner in 0..axis_count {
+    every outer in 0..inner {
+      (a, b) = (result.nesting[outer], result.nesting[inner])
+      if result.lengths[a] > 1 and result.lengths[b] > 1 and nest.fold != b {
+        steps[a].abs() >= steps[b].abs()
+      }
+    }
+  }
+
+  claim if nest.fold is some(fold) { result.nesting[axis_count - 1] == fold }
+
   (lengths, orders) = merged_loops(nest, tuning)
   streams = streams_of(nest, lengths)
   var nesting = all_loops
@@ -100,6 +113,10 @@ pub fn schedule(nest: Nest, tuning: Tuning) -> Schedule {
 // A frame that's stretched over many planes would be fetched again for each. So it's used a strip
 // at a time, which stays in the second-level cache.
 fn strips_of(nest: Nest, loops: Schedule, tuning: Tuning) -> Strips? {
+  claim if result is some(strips) {
+    loops.orders[strips.along] is :any and nest.fold != strips.along
+  }
+
   outermost = try loops.nesting.first_where(i => loops.lengths[i] > 1)
   frames = nest.loads.filter(load => load.access.strides[outermost] == 0)
   bytes = frames.sum(load => F64(load.access.pixel_count(nest.lengths) * load.pixel_type.bytes))
@@ -123,6 +140,8 @@ fn merged_loops(nest: Nest, tuning: Tuning) -> (PerLoop, Orders) {
   margins = nest.margins()
   for inner in 0..axis_count {
     while lengths[inner] > 1 and margins[inner] == 0 and orders[inner] is :any {
+      decreases lengths.count(length => length > 1)
+
       outer = continuation(nest, lengths, inner) else break
 
       // Taking in a loop that has an order would bind this one too.
@@ -130,16 +149,41 @@ fn merged_loops(nest: Nest, tuning: Tuning) -> (PerLoop, Orders) {
         break
       }
 
-      lengths[inner] *= lengths[outer]
-      (lengths[outer], orders[inner], orders[outer]) = (1, orders[outer], :any)
+      join(edit lengths, edit orders, inner, outer)
     }
   }
 
   (lengths, orders)
 }
 
-fn continuation(nest: Nest, lengths: PerLoop, inner: Int) -> Int? {
-  [0, 1, 2, 3, 4].find_where(outer => {
+// Step a of the inner loop and step b of the outer become step a + b * (the inner one's length).
+fn join(edit lengths: PerLoop, edit orders: Orders, inner: Loop, outer: Loop) {
+  spec length = (old lengths)[inner]
+
+  proved require inner != outer and lengths[inner] > 0 and orders[inner] is :any
+  claim lengths[inner] == length * (old lengths)[outer] and lengths[outer] == 1
+  claim every i in 0..axis_count {
+    i == inner or i == outer or lengths[i] == (old lengths)[i] and orders[i] == (old orders)[i]
+  }
+
+  // A pixel that was read in time still is.
+  claim every a: Int, reading: Int, writing: Int {
+    if (old orders)[outer].suits(reading, writing) {
+      orders[inner].suits(a + reading * length, a + writing * length) and orders[outer].suits(0, 0)
+    }
+  }
+
+  lengths[inner] *= lengths[outer]
+  (lengths[outer], orders[inner], orders[outer]) = (1, orders[outer], :any)
+}
+
+fn continuation(nest: Nest, lengths: PerLoop, inner: Loop) -> Loop? {
+  claim if result is some(outer) {
+    carries_on(nest.target, inner, lengths[inner], outer)
+      and every load in nest.loads { carries_on(load.access, inner, lengths[inner], outer) }
+  }
+
+  all_loops.first_where(outer => {
     outer != inner
       and lengths[outer] > 1
       and carries_on(nest.target, inner, lengths[inner], outer)
@@ -148,6 +192,14 @@ fn continuation(nest: Nest, lengths: PerLoop, inner: Int) -> Int? {
 }
 
 fn carries_on(access: Access, inner: Int, length: Int, outer: Int) -> Bool {
+  // So every pixel keeps its address when the two loops are joined.
+  claim if result {
+    every a: Int, b: Int {
+      a * access.strides[inner] + b * access.strides[outer]
+        == (a + b * length) * access.strides[inner]
+    }
+  }
+
   access.strides[outer] == access.strides[inner] * length
 }
 
