@@ -39,7 +39,7 @@ type Evidence = pixel_type | measurement
 // Returns a node for each instruction. `names` has the name of each of the stacks.
 internal fn check(recipe: Recipe, names: [Text], stacks: [Stack]) -> List<Node> fails Refusal {
   claim if succeeds {
-    are_bounded(result, stacks) and are_made_from(recipe.code, result)
+    are_sound(result, stacks) and are_made_from(recipe.code, result, names)
   }
 
   check_by(:pixel_type, recipe, names, stacks) catch refusal {
@@ -52,14 +52,14 @@ internal fn check(recipe: Recipe, names: [Text], stacks: [Stack]) -> List<Node> 
 fn check_by(evidence: Evidence, recipe: Recipe, names: [Text], stacks: [Stack]) -> List<Node>
     fails Refusal {
   claim if succeeds {
-    are_bounded(result, stacks) and are_made_from(recipe.code, result)
+    are_sound(result, stacks) and are_made_from(recipe.code, result, names)
   }
 
   var nodes = List<Node>()
   for done, instruction in recipe.code {
     invariant nodes.size == done
-    invariant are_bounded(nodes, stacks)
-    invariant are_made_from(recipe.code[..done], nodes)
+    invariant are_sound(nodes, stacks)
+    invariant are_made_from(recipe.code[..done], nodes, names)
 
     node = checked(instruction, nodes, evidence, names, stacks) catch reason {
       fail Refusal { operation: instruction.operation(), reason }
@@ -78,8 +78,8 @@ fn checked(
   names: [Text],
   stacks: [Stack],
 ) -> Node fails Reason {
-  claim if succeeds { is_bounded(result, earlier, stacks) }
-  claim if succeeds { is_made_from(instruction, result, earlier) }
+  claim if succeeds { is_sound(result, earlier, stacks) }
+  claim if succeeds { is_made_from(instruction, result, earlier, names) }
 
   node = match instruction {
     :input(name) => {
@@ -175,13 +175,17 @@ fn reduced_bounds(reducer: Reducer, each: Bounds?, length: Size) -> Bounds? fail
   }
 }
 
-// Each node's bounds hold all that it can give while its operands keep to theirs, and operands come
-// first. So no value of a recipe is ever outside its bounds.
-internal spec fn are_bounded(nodes: [Node], stacks: [Stack]) -> Bool {
-  every i in 0..nodes.size { is_bounded(nodes[i], nodes[..i], stacks) }
+internal spec fn are_sound(nodes: [Node], stacks: [Stack]) -> Bool {
+  every i in 0..nodes.size { is_sound(nodes[i], nodes[..i], stacks) }
 }
 
-internal spec fn is_bounded(node: Node, earlier: [Node], stacks: [Stack]) -> Bool {
+internal spec fn is_sound(node: Node, earlier: [Node], stacks: [Stack]) -> Bool {
+  is_bounded(node, earlier, stacks) and is_shaped(node, earlier, stacks)
+}
+
+// A node's bounds hold all that it can give while its operands keep to theirs, and operands come
+// first. So no value of a recipe is ever outside its bounds.
+spec fn is_bounded(node: Node, earlier: [Node], stacks: [Stack]) -> Bool {
   opaque
 
   match node.work {
@@ -238,17 +242,39 @@ spec fn has_sums(bounds: Bounds?, each: Bounds?, length: Int) -> Bool {
   }
 }
 
-spec fn are_made_from(code: [Instruction], nodes: [Node]) -> Bool {
-  nodes.size == code.size
-    and every i in 0..nodes.size { is_made_from(code[i], nodes[i], nodes[..i]) }
+// Only an axis of length 1 is stretched.
+spec fn is_shaped(node: Node, earlier: [Node], stacks: [Stack]) -> Bool {
+  opaque
+
+  match node.work {
+    :input(stack) => stack < stacks.size and node.shape == stacks[stack].shape
+    :view(_, _) => true
+    :integer(_) | :float(_) => node.shape == single_pixel
+    :combine(_, a, b) => {
+      max(a, b) < earlier.size and every i in 0..axis_count {
+        (earlier[a].shape[i] == node.shape[i] or earlier[a].shape[i] == 1)
+          and (earlier[b].shape[i] == node.shape[i] or earlier[b].shape[i] == 1)
+          and node.shape[i] == max(earlier[a].shape[i], earlier[b].shape[i])
+      }
+    }
+    :convert(of, _) => of < earlier.size and node.shape == earlier[of].shape
+    :reduce(_, of, axis) => {
+      of < earlier.size and node.shape == with_length(earlier[of].shape, axis, 1)
+    }
+  }
 }
 
-// A node does its instruction's work on the same operands, and stretches only an axis of length 1.
-spec fn is_made_from(instruction: Instruction, node: Node, earlier: [Node]) -> Bool {
+spec fn are_made_from(code: [Instruction], nodes: [Node], names: [Text]) -> Bool {
+  nodes.size == code.size
+    and every i in 0..nodes.size { is_made_from(code[i], nodes[i], nodes[..i], names) }
+}
+
+// A node does its instruction's work, on the same operands.
+spec fn is_made_from(instruction: Instruction, node: Node, earlier: [Node], names: [Text]) -> Bool {
   opaque
 
   match instruction {
-    :input(_) => node.work is :input(_)
+    :input(name) => node.work is :input(stack) and stack < names.size and names[stack] == name
     :integer(n) => node.work == :integer(n)
     :float(_) => node.work is :float(_)
     :rearrange(of, how) => {
@@ -258,25 +284,9 @@ spec fn is_made_from(instruction: Instruction, node: Node, earlier: [Node]) -> B
         and rearranged(earlier[of].shape, how) returns both
         and both == (node.shape, view)
     }
-    :combine(operator, a, b) => {
-      max(a, b) < earlier.size
-        and node.work == :combine(operator, a, b)
-        and every i in 0..axis_count {
-          (earlier[a].shape[i] == node.shape[i] or earlier[a].shape[i] == 1)
-            and (earlier[b].shape[i] == node.shape[i] or earlier[b].shape[i] == 1)
-            and node.shape[i] == max(earlier[a].shape[i], earlier[b].shape[i])
-        }
-    }
-    :convert(of, pixel_type) => {
-      of < earlier.size
-        and node.work == :convert(of, pixel_type)
-        and node.shape == earlier[of].shape
-    }
-    :reduce(reducer, of, axis) => {
-      of < earlier.size
-        and node.work == :reduce(reducer, of, axis)
-        and node.shape == with_length(earlier[of].shape, axis, 1)
-    }
+    :combine(operator, a, b) => node.work == :combine(operator, a, b)
+    :convert(of, pixel_type) => node.work == :convert(of, pixel_type)
+    :reduce(reducer, of, axis) => node.work == :reduce(reducer, of, axis)
     :length(of, axis) => of < earlier.size and node.work == :integer(earlier[of].shape[Int(axis)])
   }
 }

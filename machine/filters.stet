@@ -13,8 +13,13 @@ import ./shape { Axis }
 import ./tuning { Tuning }
 
 pub fn with_filters_marked(take nodes: List<Node>, tuning: Tuning) -> List<Node> {
+  claim differ_only_in_marks(result, nodes)
+
+  spec unmarked = nodes
   var marked = nodes
   for position in 0..marked.size {
+    invariant differ_only_in_marks(marked, unmarked)
+
     :reduce(_, of, axis) = marked[position].work else continue
     marked[position].follows_filter = is_filtered_along(axis, marked[..of + 1], tuning)
   }
@@ -32,4 +37,10 @@ fn is_filtered_along(axis: Axis, nodes: [Node], tuning: Tuning) -> Bool {
   if not shiftable_loops(operand.grain, operand.shape, tuning).has(Int(axis)) { return false }
   needs = needs_of(nodes, [nodes.size - 1], Part { shape: operand.shape }, false, tuning)
   needs.items.any(need => need.region.margins[Int(axis)] >= tuning.max_repeats)
+}
+
+spec fn differ_only_in_marks(a: [Node], b: [Node]) -> Bool {
+  a.size == b.size and every i in 0..a.size {
+    identical(a[i], Node { ..b[i], follows_filter: a[i].follows_filter })
+  }
 }

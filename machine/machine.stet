@@ -1,7 +1,7 @@
 // The machine, which holds named stacks and runs recipes over them.
 
 import ./bounds { bounds_of_type, can_hold }
-import ./check { Node, check }
+import ./check { Node, are_sound, check }
 import ./filters { with_filters_marked }
 import ./overlap { moves_with_every_loop }
 import ./plan { Plan, Target, plan_write, temporary_type }
@@ -87,6 +87,8 @@ pub fn Machine.cost_of_write(self, view: Recipe, recipe: Recipe) -> Cost fails R
 }
 
 fn Machine.nodes_of(self, recipe: Recipe) -> List<Node> fails Refusal {
+  claim if succeeds { are_sound(result, @stacks) }
+
   with_filters_marked(simplified(check(recipe, @names, @stacks), @stacks), @tuning)
 }
 

@@ -157,6 +157,38 @@ fn Lab.any_scaling(edit self, sample: Sample) -> Sample {
   if @below(2) == 0 { scaled } else { scaled.convert(@any_type()) }
 }
 
+// Multiplies, divides or converts a sample, by the kinds of number that `simplified` tells apart.
+pub fn Lab.any_factor(edit self, sample: Sample) -> Sample {
+  if @below(3) == 0 or sample.bits > 42 {
+    return sample.convert(PixelType.all[[0, 1, 2, 4][@below(4)]])
+  }
+
+  number: Number = if @below(2) == 0 {
+    :whole([-3, 0, 1, 9, 65_537][@below(5)])
+  } else {
+    :real([-0.5, 0.0, 1e-45, 1e-18, 0.3, 1e18, 3e38, F32.infinity()][@below(8)])
+  }
+
+  factor = constant(number)
+  match @below(3) {
+    0 if sample.expected.is_whole() and number is :whole(n) and n >= 1 => Sample {
+      ..sample,
+      recipe: sample.recipe.floor_divide(factor.recipe),
+      expected: sample.expected.combine("floor_divide", factor.expected),
+    }
+    1 => Sample {
+      recipe: sample.recipe.multiply(factor.recipe),
+      expected: sample.expected.combine("multiply", factor.expected),
+      bits: sample.bits + 17,
+    }
+    else => Sample {
+      ..sample,
+      recipe: sample.recipe.divide(factor.recipe),
+      expected: sample.expected.combine("divide", factor.expected),
+    }
+  }
+}
+
 // Combines a few shifted slices of one sample, as a blur does.
 pub fn Lab.any_filter(edit self, lengths: Point, depth: Int) -> Sample {
   var larger = lengths
@@ -184,8 +216,9 @@ pub fn Lab.any_view(edit self, sample: Sample, lengths: Point) -> Sample {
   if @below(2) == 0 { view } else { view.flip(@below(5)) }
 }
 
-fn Lab.any_constant(edit self) -> Sample {
-  number = @any_number()
+fn Lab.any_constant(edit self) -> Sample { constant(@any_number()) }
+
+fn constant(number: Number) -> Sample {
   recipe = match number {
     :whole(n) => Recipe.integer(Int(n))
     :real(x) => Recipe.float(x)

@@ -1,0 +1,92 @@
+// What a recipe of integers gives if each instruction is evaluated separately. Only proofs use
+// this.
+
+import ./bounds { bounds_of_type, exact }
+import ./check { Node }
+import ./recipe { Reducer }
+import ./shape { Axis, axis_count }
+import ./stack { PixelType, Stack }
+
+// An index for each axis.
+pub spec data Point { indexes: List<Int> }
+
+// One pixel of a node. It means nothing if a float goes into it.
+pub spec fn value_of(node: Node, earlier: [Node], stacks: [Stack], point: Point) -> Int {
+  decreases (earlier.size, 2, 0)
+
+  match node.work {
+    :input(stack) => if stack < stacks.size { pixel_at(stacks[stack], point) } else { 0 }
+    :integer(n) => n
+    :float(_) => 0
+    :view(of, view) => {
+      value_at(earlier, of, stacks, Point { indexes: view.map(track => track.at(point.indexes)) })
+    }
+    :combine(operator, a, b) => {
+      exact(operator, value_at(earlier, a, stacks, point), value_at(earlier, b, stacks, point))
+    }
+    :convert(of, pixel_type) => converted(value_at(earlier, of, stacks, point), pixel_type)
+    :reduce(reducer, of, axis) => if of < earlier.size {
+      reduced(reducer, earlier, of, stacks, point, axis, earlier[of].shape[Int(axis)] - 1)
+    } else {
+      0
+    }
+  }
+}
+
+pub spec fn value_at(nodes: [Node], position: Int, stacks: [Stack], point: Point) -> Int {
+  decreases (nodes.size, 0, 0)
+
+  if 0 <= position < nodes.size {
+    value_of(nodes[position], nodes[..position], stacks, point)
+  } else {
+    0
+  }
+}
+
+// The values along an axis, from index 0 to `last`, taken in one at a time.
+pub spec fn reduced(
+  reducer: Reducer,
+  nodes: [Node],
+  position: Int,
+  stacks: [Stack],
+  point: Point,
+  axis: Axis,
+  last: Int,
+) -> Int {
+  decreases (nodes.size, 1, max(last, 0))
+
+  value = value_at(nodes, position, stacks, point.moved(axis, last))
+  if last <= 0 { return value }
+  exact(reducer.operator, reduced(reducer, nodes, position, stacks, point, axis, last - 1), value)
+}
+
+pub spec fn converted(n: Int, pixel_type: PixelType) -> Int {
+  limits = bounds_of_type(pixel_type) else return n
+  min(max(n, limits.low), limits.high)
+}
+
+pub spec fn Point.moved(self, axis: Axis, index: Int) -> Point {
+  Point {
+    indexes: range_list(0, axis_count).map(i => if i == Int(axis) { index } else { @index(i) }),
+  }
+}
+
+spec fn Point.index(self, axis: Int) -> Int { @indexes.get(axis) else 0 }
+
+// An axis of length 1 gives its only pixel for any index.
+spec fn pixel_at(stack: Stack, point: Point) -> Int {
+  opaque
+
+  var address = 0
+  for i, length in stack.shape {
+    if length > 1 { address += point.index(i) * stack.strides[i] }
+  }
+
+  match stack.storage {
+    :uint8(items) => items.get(address) else 0
+    :uint16(items) => items.get(address) else 0
+    :int32(items) => items.get(address) else 0
+    :int64(items) => items.get(address) else 0
+    :float32(_) => 0
+  }
+}
