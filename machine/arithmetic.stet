@@ -2,7 +2,7 @@
 
 import cpu/simd512
 import ./bounds { Operator, can_hold, exact }
-import ./lane { Lane, reads_directly }
+import ./lane { Lane, reads_directly, takes_in }
 import ./pixel { Pixel }
 import ./stack { PixelType, Pixels }
 import ./window { Area, Window, fill_by, line }
@@ -147,6 +147,10 @@ inline fn apply<T: Lane>(operator: Operator, edit out: [T], a: fn(Size) -> T, b:
 
 // Adds up windows of one array, in order. They're at these offsets from `layout.a`.
 pub fn sum<T: Lane>(pixels: Pixels, offsets: [Int], edit out: [T], layout: Layout) {
+  claim if not T.is_float and layout.is_regular() {
+    are_totals(T.pixel_type, integers(pixels), offsets, widened(out), layout, layout.area.height)
+  }
+
   if T.pixel_type is :uint16 | :int32 and pixels is :uint8(items) {
     sum_items(items, offsets, edit out, layout)
   } else if T.pixel_type is :int32 and pixels is :uint16(items) {
@@ -163,10 +167,20 @@ pub table can_sum(lane: PixelType, term: PixelType) -> Bool {
   _                 | _       => lane == term
 }
 
-simd fn sum_items<A: Pixel, T: Lane>(items: [A], offsets: [Int], edit out: [T], layout: Layout) {
+simd fn sum_items<A: Lane, T: Lane>(items: [A], offsets: [Int], edit out: [T], layout: Layout) {
+  spec is_covered = not T.is_float and takes_in(T.pixel_type, A.pixel_type) and layout.is_regular()
+
+  claim if is_covered {
+    are_totals(T.pixel_type, widened(items), offsets, widened(out), layout, layout.area.height)
+  }
+
   simd512.enable()
   width = layout.area.width
   for y in 0..layout.area.height {
+    invariant if is_covered {
+      are_totals(T.pixel_type, widened(items), offsets, widened(out), layout, y)
+    }
+
     start = layout.a.line_start(y)
     edit totals = line(edit out, layout.to, y, width)
     if width >= 128 {
@@ -180,13 +194,30 @@ simd fn sum_items<A: Pixel, T: Lane>(items: [A], offsets: [Int], edit out: [T], 
 }
 
 // Keeps n totals at a time in the processor's registers. The last n overlap those before them.
-inline fn sum_line<A: Pixel, T: Lane, n>(items: [A], start: Int, offsets: [Int], edit out: [T]) {
+inline fn sum_line<A: Lane, T: Lane, n>(items: [A], start: Int, offsets: [Int], edit out: [T]) {
+  spec is_covered = not T.is_float and takes_in(T.pixel_type, A.pixel_type)
+  spec terms = widened(items)
+
+  claim if is_covered {
+    every x in 0..out.size { wraps_to(total_at(terms, start + x, offsets), out[x]) }
+  }
+
   for next in 0..out.size by n {
+    invariant if is_covered {
+      every x in 0..min(next, out.size) { wraps_to(total_at(terms, start + x, offsets), out[x]) }
+    }
+
     at = min(next, out.size - n)
     var totals = [T.of_uint16(0); n]
     first = items[start + at + offsets[0]..][..n]
     for k in 0..n { totals[k] = first[k].into<T>() }
-    for offset in offsets[1..] {
+    for done, offset in offsets[1..] {
+      invariant if is_covered {
+        every k in 0..n {
+          wraps_to(total_at(terms, start + at + k, offsets[..done + 1]), totals[k])
+        }
+      }
+
       term = items[start + at + offset..][..n]
       for k in 0..n { totals[k] = totals[k].plus(term[k].into<T>()) }
     }
@@ -246,4 +277,31 @@ spec fn integers(pixels: Pixels) -> [Int] {
     :int64(items) => widened(items)
     :float32(_) => []
   }
+}
+
+pub spec fn total_at(pixels: [Int], at: Int, offsets: [Int]) -> Int {
+  offsets.sum(offset => pixels.get(at + offset) else 0)
+}
+
+// Whether each total in the first so many lines of `out` is the true one, if the lane can hold
+// that.
+spec fn are_totals(
+  lane: PixelType,
+  pixels: [Int],
+  offsets: [Int],
+  out: [Int],
+  layout: Layout,
+  lines: Int,
+) -> Bool {
+  every y in 0..lines {
+    every x in 0..layout.area.width {
+      total = total_at(pixels, layout.a.at(x, y), offsets)
+      out.get(layout.to.at(x, y)) is some(result) and (result == total or not can_hold(lane, total))
+    }
+  }
+}
+
+// A running total may wrap on its way to one that fits.
+spec fn wraps_to<T: Lane>(total: Int, held: T) -> Bool {
+  (total - held.into<Int>()) % (1 << (8 * T.pixel_type.bytes)) == 0
 }

@@ -1,6 +1,6 @@
 // Builds a pass's code a task at a time, and gives each value a register of its own.
 
-import ./arithmetic { can_sum }
+import ./arithmetic { can_sum, total_at }
 import ./bounds { Bounds, Operator, can_hold }
 import ./lane { lane_for, reads_directly, takes_in }
 import ./pass { Action, Constant, Extent, Operand, Register, Step, Task }
@@ -197,10 +197,25 @@ pub fn Emitter.close(edit self, scope: Size) -> List<Step> {
 // Integers can be added in any order, so a box of them is added down its columns and then across.
 // That takes 6 terms for a box of 3 x 3, and 10 for one of 5 x 5.
 fn Emitter.separated(edit self, sum: Task) -> List<Step>? {
+  // The second task adds up the first one's columns, which go far enough, and gets the same total.
+  claim if result is some(steps) {
+    steps is [:task(first), :task(second)]
+      and sum.action is :sum(terms)
+      and first.action is :sum(down)
+      and second.action is :sum(across)
+      and (first.a, second.a, second.to, second.extents) == (sum.a, first.to, sum.to, sum.extents)
+      and (every x in across { 0 <= x <= first.extents[0].margin - sum.extents[0].margin })
+      and adds_the_same(down, across, terms)
+  }
+
   (:sum(offsets), :register(number)) = (sum.action, sum.to.source) else return none
   lane = @registers[number].lane
   if lane is :float32 { return none }
   (down, across) = try as_box(offsets.sorted())
+
+  prove adds_the_same(down, across, offsets) by {
+    order_is_ignored(down, across, offsets.sorted(), offsets)
+  }
 
   var wider = sum.extents, motion = still
   wider[0].margin += across[across.size - 1]
@@ -218,13 +233,25 @@ fn Emitter.separated(edit self, sum: Task) -> List<Step>? {
 // Finds two lists whose sums of pairs are these sorted offsets. The second starts at 0, and stays
 // near it.
 fn as_box(offsets: [Int]) -> (List<Int>, List<Int>)? {
+  proved require offsets.is_sorted()
+  claim if result is some((down, across)) {
+    adds_the_same(down, across, offsets) and every x in across { 0 <= x <= across[across.size - 1] }
+  }
+
   width = offsets.count(offset => offset - offsets[0] < block)
   height = offsets.size / width
   if width + height >= offsets.size - 1 { return none }
 
   down = List.filled_by(height, y => offsets[y * width])
   across = offsets[..width].map(offset => offset - offsets[0])
-  if down.flat_map(y => across.map(x => y + x)) == offsets { (down, across) } else { none }
+  if down.flat_map(y => across.map(x => y + x)) != offsets { return none }
+  prove every pixels: List<Int>, at: Int {
+    total_by_columns(pixels, at, down, across) == total_at(pixels, at, offsets)
+  } by {
+    box_adds_by_columns(pixels, at, down, across)
+  }
+
+  (down, across)
 }
 
 fn is_same_array(a: Operand, b: Operand) -> Bool { Operand { ..a, offset: b.offset } == b }
@@ -242,4 +269,50 @@ pub spec fn Emitter.has_register_for(self, held: Held, lane: PixelType) -> Bool 
     and held.operand.source is :register(number)
     and number < @registers.size
     and @registers[number].lane == lane
+}
+
+// Whatever the pixels are, adding down and then across gives the total of the terms.
+spec fn adds_the_same(down: [Int], across: [Int], terms: [Int]) -> Bool {
+  every pixels: List<Int>, at: Int {
+    total_by_columns(pixels, at, down, across) == total_at(pixels, at, terms)
+  }
+}
+
+spec fn total_by_columns(pixels: [Int], at: Int, down: [Int], across: [Int]) -> Int {
+  across.sum(x => total_at(pixels, at + x, down))
+}
+
+proof fn order_is_ignored(down: [Int], across: [Int], sorted: [Int], terms: [Int]) {
+  require adds_the_same(down, across, sorted), is_permutation(sorted, terms)
+
+  claim adds_the_same(down, across, terms)
+
+  prove every pixels: List<Int>, at: Int {
+    total_at(pixels, at, sorted) == total_at(pixels, at, terms)
+  }
+}
+
+proof fn box_adds_by_columns(pixels: [Int], at: Int, down: [Int], across: [Int]) {
+  decreases down.size
+
+  claim total_by_columns(pixels, at, down, across)
+    == total_at(pixels, at, down.flat_map(y => across.map(x => y + x)))
+
+  if down.last() is some(y) {
+    above = down[..down.size - 1]
+    box_adds_by_columns(pixels, at, above, across)
+    one_more_line(pixels, at, above, y, across)
+    prove down == above + [y]
+  }
+}
+
+proof fn one_more_line(pixels: [Int], at: Int, above: [Int], y: Int, across: [Int]) {
+  decreases across.size
+
+  claim total_by_columns(pixels, at, above + [y], across)
+    == total_by_columns(pixels, at, above, across) + total_at(pixels, at, across.map(x => y + x))
+
+  if across.size > 0 {
+    one_more_line(pixels, at, above, y, across[..across.size - 1])
+  }
 }
