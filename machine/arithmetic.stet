@@ -3,7 +3,7 @@
 import cpu/simd512
 import ./bounds { Operator, can_hold, exact }
 import ./lane { Lane, reads_directly, takes_in }
-import ./pixel { Pixel }
+import ./pixel { Pixel, integers, widened }
 import ./stack { PixelType, Pixels }
 import ./window { Area, Window, fill_by, line }
 
@@ -167,7 +167,7 @@ pub table can_sum(lane: PixelType, term: PixelType) -> Bool {
   _                 | _       => lane == term
 }
 
-simd fn sum_items<A: Lane, T: Lane>(items: [A], offsets: [Int], edit out: [T], layout: Layout) {
+simd fn sum_items<A: Pixel, T: Lane>(items: [A], offsets: [Int], edit out: [T], layout: Layout) {
   spec is_covered = not T.is_float and takes_in(T.pixel_type, A.pixel_type) and layout.is_regular()
 
   claim if is_covered {
@@ -194,7 +194,7 @@ simd fn sum_items<A: Lane, T: Lane>(items: [A], offsets: [Int], edit out: [T], l
 }
 
 // Keeps n totals at a time in the processor's registers. The last n overlap those before them.
-inline fn sum_line<A: Lane, T: Lane, n>(items: [A], start: Int, offsets: [Int], edit out: [T]) {
+inline fn sum_line<A: Pixel, T: Lane, n>(items: [A], start: Int, offsets: [Int], edit out: [T]) {
   spec is_covered = not T.is_float and takes_in(T.pixel_type, A.pixel_type)
   spec terms = widened(items)
 
@@ -264,18 +264,6 @@ spec fn is_exact(operator: Operator, lane: PixelType, a: Int, b: Int, result: In
     result == wanted
   } else {
     true
-  }
-}
-
-spec fn widened<T: Pixel>(items: [T]) -> [Int] { items.map(item => item.into<Int>()) }
-
-spec fn integers(pixels: Pixels) -> [Int] {
-  match pixels {
-    :uint8(items) => widened(items)
-    :uint16(items) => widened(items)
-    :int32(items) => widened(items)
-    :int64(items) => widened(items)
-    :float32(_) => []
   }
 }
 

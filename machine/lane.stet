@@ -46,8 +46,6 @@ pub table reads_directly(lane: PixelType, operand: PixelType) -> Bool {
 }
 
 pub trait Lane: Pixel + Ordered {
-  const pixel_type: PixelType
-
   plus(self, other: Self) -> Self
   minus(self, other: Self) -> Self
   times(self, other: Self) -> Self
@@ -67,8 +65,6 @@ pub trait Lane: Pixel + Ordered {
 // Plain ones would test every pixel for an overflow that has already been ruled out.
 
 pub u8 is Lane {
-  pixel_type = :uint8
-
   inline fn plus(self, other: u8) -> u8 { self +% other }
   inline fn minus(self, other: u8) -> u8 { self -% other }
   inline fn times(self, other: u8) -> u8 { self *% other }
@@ -78,8 +74,6 @@ pub u8 is Lane {
 }
 
 pub u16 is Lane {
-  pixel_type = :uint16
-
   inline fn plus(self, other: u16) -> u16 { self +% other }
   inline fn minus(self, other: u16) -> u16 { self -% other }
   inline fn times(self, other: u16) -> u16 { self *% other }
@@ -95,8 +89,6 @@ pub u16 is Lane {
 }
 
 pub i32 is Lane {
-  pixel_type = :int32
-
   inline fn plus(self, other: i32) -> i32 { self +% other }
   inline fn minus(self, other: i32) -> i32 { self -% other }
   inline fn times(self, other: i32) -> i32 { self *% other }
@@ -127,8 +119,6 @@ pub i32 is Lane {
 }
 
 pub Int is Lane {
-  pixel_type = :int64
-
   inline fn plus(self, other: Int) -> Int { self +% other }
   inline fn minus(self, other: Int) -> Int { self -% other }
   inline fn times(self, other: Int) -> Int { self *% other }
@@ -138,8 +128,6 @@ pub Int is Lane {
 }
 
 pub F32 is Lane {
-  pixel_type = :float32
-
   inline fn plus(self, other: F32) -> F32 { self + other }
   inline fn minus(self, other: F32) -> F32 { self - other }
   inline fn times(self, other: F32) -> F32 { self * other }

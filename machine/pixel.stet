@@ -1,10 +1,13 @@
 // Conversions between the five types of pixel. Each gives the nearest value that its type can hold.
 
 import cpu/simd512
-import ./stack { Pixels }
+import ./bounds { can_hold }
+import ./meaning { converted }
+import ./stack { PixelType, Pixels }
 import ./window { Area, Window, fill_by, line }
 
 pub trait Pixel: Plain {
+  const pixel_type: PixelType
   const is_float: Bool = false
 
   // The items of pixels that are known to have this type.
@@ -20,6 +23,8 @@ pub trait Pixel: Plain {
 }
 
 pub u8 is Pixel {
+  pixel_type = :uint8
+
   fn items(pixels: Pixels) -> [u8] {
     if pixels is :uint8(items) { items } else { wrong_type() }
   }
@@ -36,6 +41,8 @@ pub u8 is Pixel {
 }
 
 pub u16 is Pixel {
+  pixel_type = :uint16
+
   fn items(pixels: Pixels) -> [u16] {
     if pixels is :uint16(items) { items } else { wrong_type() }
   }
@@ -52,6 +59,8 @@ pub u16 is Pixel {
 }
 
 pub i32 is Pixel {
+  pixel_type = :int32
+
   fn items(pixels: Pixels) -> [i32] {
     if pixels is :int32(items) { items } else { wrong_type() }
   }
@@ -72,6 +81,8 @@ pub i32 is Pixel {
 }
 
 pub Int is Pixel {
+  pixel_type = :int64
+
   fn items(pixels: Pixels) -> [Int] {
     if pixels is :int64(items) { items } else { wrong_type() }
   }
@@ -91,6 +102,7 @@ pub Int is Pixel {
 }
 
 pub F32 is Pixel {
+  pixel_type = :float32
   is_float = true
 
   fn items(pixels: Pixels) -> [F32] {
@@ -119,6 +131,18 @@ inline fn nearest_up_to(x: F32, limit: F32) -> u32 {
 
 // Both windows have an `across` of 1.
 pub simd fn convert<T: Pixel>(pixels: Pixels, from: Window, edit out: [T], to: Window, area: Area) {
+  claim if not T.is_float
+      and pixels is not :float32(_)
+      and from.across == 1
+      and to.has_lines_apart(area) {
+    every y in 0..area.height {
+      every x in 0..area.width {
+        integers(pixels).get(from.at(x, y)) is some(n)
+          and widened(out).get(to.at(x, y)) == converted(n, T.pixel_type)
+      }
+    }
+  }
+
   simd512.enable()
   match pixels {
     :uint8(items) => map(items, from, edit out, to, area, n => T.of_uint16(n))
@@ -131,6 +155,10 @@ pub simd fn convert<T: Pixel>(pixels: Pixels, from: Window, edit out: [T], to: W
 
 // Whether the type T can hold each of a window's integers. Its `across` is 1.
 pub simd fn fits<T: Pixel>(pixels: Pixels, from: Window, area: Area) -> Bool {
+  claim if not T.is_float and from.across == 1 and area.width > 0 and area.height > 0 {
+    result == all_fit(integers(pixels), from, area.width, area.height, T.pixel_type)
+  }
+
   simd512.enable()
   match pixels {
     :uint8(items) => survive<u8, T>(items, from, area)
@@ -143,9 +171,32 @@ pub simd fn fits<T: Pixel>(pixels: Pixels, from: Window, area: Area) -> Bool {
 
 // Whether the least and the greatest item come back the same from the type T.
 inline fn survive<A: Pixel + Ordered, T: Pixel>(items: [A], from: Window, area: Area) -> Bool {
+  spec is_covered = not T.is_float and from.across == 1 and area.width > 0 and area.height > 0
+  spec all = widened(items)
+
+  claim if is_covered {
+    result == all_fit(all, from, area.width, area.height, T.pixel_type)
+  }
+
   var least = items[from.start], greatest = least
   for y in 0..area.height {
-    for item in line(items, from, y, area.width) {
+    invariant if is_covered {
+      (can_hold(T.pixel_type, least.into<Int>()) and can_hold(T.pixel_type, greatest.into<Int>()))
+        == (all_fit(all, from, 1, 1, T.pixel_type)
+          and all_fit(all, from, area.width, y, T.pixel_type))
+    }
+
+    invariant least <= greatest
+
+    spec did_fit =
+      can_hold(T.pixel_type, least.into<Int>()) and can_hold(T.pixel_type, greatest.into<Int>())
+    for x, item in line(items, from, y, area.width) {
+      invariant least <= greatest
+      invariant if is_covered {
+        (can_hold(T.pixel_type, least.into<Int>()) and can_hold(T.pixel_type, greatest.into<Int>()))
+          == (did_fit and line_fits(all, from, x, y, T.pixel_type))
+      }
+
       (least, greatest) = (min(least, item), max(greatest, item))
     }
   }
@@ -161,9 +212,59 @@ pub inline fn map<A: Plain, T: Plain>(
   area: Area,
   f: fn(A) -> T,
 ) {
+  spec is_covered = from.across == 1 and to.has_lines_apart(area)
+
+  claim if is_covered {
+    every y in 0..area.height {
+      every x in 0..area.width {
+        items.get(from.at(x, y)) is some(item)
+          and out.get(to.at(x, y)) is some(mapped)
+          and identical(mapped, f(item))
+      }
+    }
+  }
+
   width = area.width
   for y in 0..area.height {
+    invariant if is_covered {
+      every done in 0..y {
+        every x in 0..area.width {
+          items.get(from.at(x, done)) is some(item)
+            and out.get(to.at(x, done)) is some(mapped)
+            and identical(mapped, f(item))
+        }
+      }
+    }
+
     source = line(items, from, y, width)
     fill_by(edit line(edit out, to, y, width), x => f(source[x]))
+  }
+}
+
+pub spec fn widened<T: Pixel>(items: [T]) -> [Int] { items.map(item => item.into<Int>()) }
+
+pub spec fn integers(pixels: Pixels) -> [Int] {
+  match pixels {
+    :uint8(items) => widened(items)
+    :uint16(items) => widened(items)
+    :int32(items) => widened(items)
+    :int64(items) => widened(items)
+    :float32(_) => []
+  }
+}
+
+spec fn all_fit(
+  pixels: [Int],
+  from: Window,
+  width: Int,
+  height: Int,
+  pixel_type: PixelType,
+) -> Bool {
+  every y in 0..height { line_fits(pixels, from, width, y, pixel_type) }
+}
+
+spec fn line_fits(pixels: [Int], from: Window, width: Int, y: Int, pixel_type: PixelType) -> Bool {
+  every x in 0..width {
+    pixels.get(from.at(x, y)) is some(n) and can_hold(pixel_type, n)
   }
 }
