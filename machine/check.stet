@@ -5,11 +5,12 @@ import ./bounds {
   Bounds, Operator, bounds_of_type, combine, exact, has, has_pixels, measured_bounds, total,
 }
 import ./grain { grain_of }
+import ./meaning { show_the_same, views_merge }
 import ./recipe { Instruction, Recipe, Reducer }
 import ./refusal { Reason, Refusal }
 import ./shape { Axis, Shape, axis_count, common_shape, pixel_count, single_pixel, with_length }
 import ./stack { PixelType, Stack, Strides }
-import ./view { View, rearranged }
+import ./view { View, compose, rearranged }
 
 // A checked instruction. It has bounds if it gives integers, and none if it gives floats.
 internal data Node {
@@ -126,6 +127,25 @@ internal fn placed(node: Node, earlier: [Node], stacks: [Stack]) -> Node {
   }
 
   Node { ..node, grain: grain_of(node, earlier, stacks), rank }
+}
+
+// A view of a view is a view of the original. Returns the first node behind this one that's no
+// view, and the view of it that shows the same pixels.
+internal fn behind_views(nodes: [Node], position: Size, view: View) -> (Size, View) {
+  claim result.0 < nodes.size and nodes[result.0].work is not :view(_, _)
+  claim show_the_same(nodes, result.0, result.1, position, view)
+
+  var of = position, seen = view
+  while nodes[of].work is :view(original, inner) {
+    invariant show_the_same(nodes, of, seen, position, view)
+    decreases of
+
+    if original >= of { panic("an operand comes before its instruction") }
+    proof views_merge(nodes, of, seen)
+    (of, seen) = (original, compose(inner, seen))
+  }
+
+  (of, seen)
 }
 
 // The positions of the nodes, with each before its operands and those of one rank together.

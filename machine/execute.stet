@@ -47,6 +47,8 @@ pub fn execute(pass: Pass, memory: Memory, edit target: Pixels) -> Bool {
 // `base` is the address at which the items begin. Even chunks keep more cores busy than uneven
 // parts do, so those come first.
 fn run_jobs<T: Lane>(jobs: [Job], base: Int, pass: Pass, memory: Memory, edit items: [T]) -> Bool {
+  decreases jobs.size
+
   start = jobs[0].start
   edit target = items[start - base..jobs[jobs.size - 1].end - base]
   if jobs.size == 1 { return run_job(jobs[0], pass, memory, edit target) }
@@ -65,8 +67,6 @@ fn run_jobs<T: Lane>(jobs: [Job], base: Int, pass: Pass, memory: Memory, edit it
   var fits = List.filled(jobs.size.ceil_div(group), true)
   parallel.each_index(fits.size, k => {
     edit stretch = target.chunk_up_to(k, spacing)
-
-    // allow(may-not-terminate): a group has fewer jobs than the whole.
     fits[k] = run_jobs(jobs.chunk_up_to(k, group), start + k * spacing, pass, memory, edit stretch)
   })
 

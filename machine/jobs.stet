@@ -60,6 +60,8 @@ pub fn jobs_of(nest: Nest, loops: Schedule, tuning: Tuning) -> List<Job> {
 // Finds the smallest groups of jobs whose stretches are evenly spaced. Returns how many jobs each
 // has, and how far apart they start.
 pub fn even_groups(jobs: [Job]) -> (Size, Size)? {
+  claim if result is some((group, _)) { 1 <= group < jobs.size }
+
   for group in 1..jobs.size {
     spacing = jobs[group].start - jobs[0].start
     var is_even = true

@@ -1,7 +1,7 @@
 // The machine, which holds named stacks and runs recipes over them.
 
 import ./bounds { bounds_of_type, can_hold }
-import ./check { Node, are_sound, check }
+import ./check { Node, are_sound, behind_views, check }
 import ./filters { with_filters_marked }
 import ./overlap { moves_with_every_loop }
 import ./plan { Plan, Target, plan_write, temporary_type }
@@ -12,7 +12,7 @@ import ./simplify { simplified }
 import ./slabs { first_slab, for_each_slab }
 import ./stack { PixelType, Stack, standard_strides }
 import ./tuning { Tuning }
-import ./view { compose, whole }
+import ./view { whole }
 
 pub type Machine { names: List<Text>, stacks: List<Stack>, internal tuning: Tuning = Tuning {} }
   where names.size == stacks.size
@@ -73,6 +73,8 @@ pub data Cost { passes: Int, temporary_bytes: i128 }
 // Checks a recipe, and says what `run` would take without running it. That leaves out any passes
 // that find out whether the result fits its pixel type.
 pub fn Machine.cost(self, recipe: Recipe) -> Cost fails Refusal {
+  claim terminates
+
   nodes = @nodes_of(recipe)
   (_, steps) = first_slab(nodes, @stacks, temporary_type(nodes[nodes.size - 1]), @tuning)
   cost_of(steps)
@@ -80,6 +82,8 @@ pub fn Machine.cost(self, recipe: Recipe) -> Cost fails Refusal {
 
 // The same for `write`.
 pub fn Machine.cost_of_write(self, view: Recipe, recipe: Recipe) -> Cost fails Refusal {
+  claim terminates
+
   nodes = @nodes_of(recipe)
   root = nodes[nodes.size - 1]
   (written, target) = @target_of(view, root)
@@ -124,8 +128,7 @@ fn writable(nodes: [Node], stacks: [Stack], source: Shape) -> (Size, Target) fai
   }
 
   shape = nodes[nodes.size - 1].shape
-  var view = whole(shape), position = nodes.size - 1
-  while nodes[position].work is :view(of, inner) { (view, position) = (compose(inner, view), of) }
+  (position, view) = behind_views(nodes, nodes.size - 1, whole(shape))
   :input(written) = nodes[position].work else fail :not_a_view
 
   // Several values would land on the same pixel.

@@ -6,6 +6,7 @@ import ./check { Node }
 import ./recipe { Reducer }
 import ./shape { Axis, axis_count }
 import ./stack { PixelType, Stack }
+import ./view { View, compose }
 
 // An index for each axis.
 pub spec data Point { indexes: List<Int> }
@@ -18,9 +19,7 @@ pub spec fn value_of(node: Node, earlier: [Node], stacks: [Stack], point: Point)
     :input(stack) => if stack < stacks.size { pixel_at(stacks[stack], point) } else { 0 }
     :integer(n) => n
     :float(_) => 0
-    :view(of, view) => {
-      value_at(earlier, of, stacks, Point { indexes: view.map(track => track.at(point.indexes)) })
-    }
+    :view(of, view) => { value_at(earlier, of, stacks, point.through(view)) }
     :combine(operator, a, b) => {
       exact(operator, value_at(earlier, a, stacks, point), value_at(earlier, b, stacks, point))
     }
@@ -68,6 +67,34 @@ pub spec fn converted(n: Int, pixel_type: PixelType) -> Int {
 pub spec fn Point.moved(self, axis: Axis, index: Int) -> Point {
   Point {
     indexes: range_list(0, axis_count).map(i => if i == Int(axis) { index } else { @index(i) }),
+  }
+}
+
+spec fn Point.through(self, view: View) -> Point {
+  Point { indexes: view.map(track => track.at(@indexes)) }
+}
+
+// Whether a view of the node at `i` has the same pixels as one of the node at `j`.
+pub spec fn show_the_same(nodes: [Node], i: Int, a: View, j: Int, b: View) -> Bool {
+  every stacks: List<Stack>, counters: Point {
+    value_at(nodes, i, stacks, counters.through(a))
+      == value_at(nodes, j, stacks, counters.through(b))
+  }
+}
+
+pub proof fn views_merge(nodes: [Node], position: Size, outer: View) {
+  require position < nodes.size
+
+  claim if nodes[position].work is :view(of, inner)
+      and of < position
+      and compose(inner, outer) returns both {
+    show_the_same(nodes, of, both, position, outer)
+  }
+
+  if nodes[position].work is :view(_, inner) and compose(inner, outer) returns both {
+    prove every counters: Point {
+      counters.through(both) == counters.through(outer).through(inner)
+    }
   }
 }
 

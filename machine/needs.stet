@@ -4,14 +4,14 @@
 // the inputs are viewed. A reduction adds a loop, which runs inside each tile, unless it's
 // better stored by an earlier pass.
 
-import ./check { Node, from_the_top }
+import ./check { Node, behind_views, from_the_top }
 import ./grain { is_folded }
 import ./nest { PerLoop }
 import ./part { Part }
 import ./regions { Region, merge, shiftable_loops }
 import ./shape { Axis, Shape, axis_count }
 import ./tuning { Tuning }
-import ./view { Track, View, compose, stretched }
+import ./view { Track, View, stretched }
 
 // An instruction that's worked out, or else loaded, in one region.
 pub data Need {
@@ -97,11 +97,9 @@ pub fn needs_of(
   take sweep.needs
 }
 
-// A view of a view is a view of the original, so no need is ever for a rearrangement.
+// No need is ever for a rearrangement.
 fn Sweep.request(edit self, position: Size, region: Region) -> Size {
-  var of = position, view = stretched(@nodes[position].shape, region.view)
-  while @nodes[of].work is :view(original, inner) { (of, view) = (original, compose(inner, view)) }
-
+  (of, view) = behind_views(@nodes, position, stretched(@nodes[position].shape, region.view))
   var margins = [0; axis_count]
   for track in view {
     if track.step != 0 and track.counter < axis_count {

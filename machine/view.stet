@@ -1,5 +1,6 @@
 // Views, which say where in an array each step of some loops lands. They never touch a pixel.
 
+import ./meaning { Point }
 import ./recipe { Rearrangement, Span }
 import ./refusal { Reason }
 import ./shape {
@@ -42,9 +43,11 @@ fn Track.through(self, outer: Track) -> Track {
 // If `inner` views an array, and `outer` views what that shows, returns the one view that does
 // both.
 pub fn compose(inner: View, outer: View) -> View {
-  claim every counters: List<Int> {
+  claim every axis in 0..axis_count { inner[axis].counter < axis_count }
+  claim every counters: Point {
     every axis in 0..axis_count {
-      result[axis].at(counters) == inner[axis].index(outer[inner[axis].counter].at(counters))
+      result[axis].at(counters.indexes)
+        == inner[axis].index(outer[inner[axis].counter].at(counters.indexes))
     }
   }
 
