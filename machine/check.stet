@@ -310,3 +310,7 @@ spec fn is_made_from(instruction: Instruction, node: Node, earlier: [Node], name
     :length(of, axis) => of < earlier.size and node.work == :integer(earlier[of].shape[Int(axis)])
   }
 }
+
+internal spec fn has_no_reduction(nodes: [Node]) -> Bool {
+  every node in nodes { node.work is not :reduce(_, _, _) }
+}

@@ -74,6 +74,13 @@ test "a recipe of any size is planned or refused" (seed: u32) {
       expect refusal.reason is :mismatch(:row | :column, _, 20)
     }
 
+    // A reduction might take days, but any other recipe's last pixel can be found.
+    if not recipe.code.any(instruction => instruction is :reduce(_, _, _)) {
+      var corner = copy recipe
+      for axis in Axis.all { corner = corner.flip(axis).pick(axis, 0) }
+      expect machine.run(corner, :float32).pixels().count() == 1
+    }
+
     accepted.push(recipe)
   }
 }

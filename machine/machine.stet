@@ -1,7 +1,7 @@
 // The machine, which holds named stacks and runs recipes over them.
 
 import ./bounds { bounds_of_type, can_hold }
-import ./check { Node, are_sound, behind_views, check }
+import ./check { Node, are_sound, behind_views, check, has_no_reduction }
 import ./filters { with_filters_marked }
 import ./overlap { moves_with_every_loop }
 import ./plan { Plan, Target, plan_write, temporary_type }
@@ -61,6 +61,13 @@ pub fn Machine.run(self, recipe: Recipe, pixel_type: PixelType) -> Stack fails R
 pub fn Machine.write(edit self, view: Recipe, recipe: Recipe) fails Refusal {
   claim if fails { identical(self, old self) }
 
+  // Only a stack that the view names is changed, and it keeps its shape.
+  claim @names == old @names
+  claim every i, stack in @stacks {
+    stack.shape == (old @stacks)[i].shape
+      and (view.code.has(:input(@names[i])) or identical(stack, (old @stacks)[i]))
+  }
+
   nodes = @nodes_of(recipe)
   (written, target) = @target_of(view, nodes[nodes.size - 1])
   @check_fit("write", recipe, nodes[nodes.size - 1], target.pixel_type)
@@ -74,6 +81,7 @@ pub data Cost { passes: Int, temporary_bytes: i128 }
 // that find out whether the result fits its pixel type.
 pub fn Machine.cost(self, recipe: Recipe) -> Cost fails Refusal {
   claim terminates
+  claim if succeeds and recipe.never_reduces() { result == Cost { passes: 1, temporary_bytes: 0 } }
 
   nodes = @nodes_of(recipe)
   (_, steps) = first_slab(nodes, @stacks, temporary_type(nodes[nodes.size - 1]), @tuning)
@@ -92,6 +100,7 @@ pub fn Machine.cost_of_write(self, view: Recipe, recipe: Recipe) -> Cost fails R
 
 fn Machine.nodes_of(self, recipe: Recipe) -> List<Node> fails Refusal {
   claim if succeeds { are_sound(result, @stacks) }
+  claim if succeeds and recipe.never_reduces() { has_no_reduction(result) }
 
   with_filters_marked(simplified(check(recipe, @names, @stacks), @stacks), @tuning)
 }
@@ -102,6 +111,10 @@ fn cost_of(steps: Plan) -> Cost {
 
 // Returns the position of the stack that's viewed, and the pixels to write.
 fn Machine.target_of(self, view: Recipe, source: Node) -> (Size, Target) fails Refusal {
+  claim if succeeds {
+    result.0 < @names.size and view.code.has(:input(@names[result.0]))
+  }
+
   claim if succeeds {
     moves_with_every_loop(result.1.view, result.1.shape.map(n => Int(n)))
   }

@@ -1,7 +1,7 @@
 // All the passes that a recipe takes. There's just one, unless some reductions are stored, or a
 // write overlaps its own input.
 
-import ./check { Node, from_the_top }
+import ./check { Node, from_the_top, has_no_reduction }
 import ./execute { Memory, execute }
 import ./grain { is_folded }
 import ./grid { Loop }
@@ -60,6 +60,8 @@ pub fn plan(
   tuning: Tuning,
   starts: PerLoop = [0; axis_count],
 ) -> Plan {
+  claim if has_no_reduction(nodes) { result.earlier.is_empty() }
+
   needs = needs_of(nodes, [nodes.size - 1], Part { starts, shape: target.shape }, false, tuning)
   planner = Planner(nodes, stacks, needs, tuning)
   last = pass_of(nodes, [nodes.size - 1], needs, planner.nest(needs, target), target, tuning)
@@ -79,6 +81,9 @@ pub fn plan_write(
   // Whatever the last pass reads of that stack, it reads in time.
   claim result.last.nest.reads_in_time(written, target.view)
   claim result.last.nest.orders == any_orders or result.last.loops.keeps_orders()
+
+  // Arithmetic takes at most the one array that stands in for a copy of the input.
+  claim if has_no_reduction(nodes) { result.earlier.size <= 1 }
 
   // The earlier passes finish before anything is written, so only the last can go wrong.
   needs = needs_of(nodes, [nodes.size - 1], Part { shape: target.shape }, false, tuning)
@@ -113,6 +118,7 @@ pub fn plan_write(
 // Plans the passes that come before the one with these needs.
 fn Planner.new(nodes: [Node], stacks: [Stack], needs: Needs, tuning: Tuning) -> Planner {
   from nodes
+  claim if has_no_reduction(nodes) { result.earlier.is_empty() }
 
   var planner = Planner { nodes, tuning, arrays: nodes.map(node => array_of(node, stacks)) }
   for stored in reverse stored_for(nodes, needs, tuning) { planner.add_stage(stored) }
@@ -140,6 +146,8 @@ fn Planner.add_stage(edit self, stored: Stored) {
 
 // The reductions that a pass reads from memory, and those that they read, last first.
 fn stored_for(nodes: [Node], needs: Needs, tuning: Tuning) -> List<Stored> {
+  claim if has_no_reduction(nodes) { result.is_empty() }
+
   var wanted = List<Part?>.filled(nodes.size, none), stored = List<Stored>()
   mark_loaded(needs, nodes, edit wanted)
   if wanted.all(part => part is none) { return stored }
@@ -275,6 +283,12 @@ pub fn Plan.run(self, stacks: [Stack], edit result: Pixels) -> Bool {
 }
 
 pub fn Plan.write(self, edit stacks: [Stack], written: Size) {
+  claim stacks.size == (old stacks).size
+  claim every i in 0..stacks.size {
+    identical(stacks[i], Stack { ..(old stacks)[i], storage: stacks[i].storage })
+      and (i == written or identical(stacks[i], (old stacks)[i]))
+  }
+
   temporaries = @run_earlier(stacks)
 
   // The pixels are lent to the last pass as its target, which is also how it reads them.

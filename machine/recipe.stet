@@ -183,3 +183,8 @@ internal fn Instruction.operation(self) -> Str {
     :length(_, _) => "mean_along"
   }
 }
+
+// It's made of views, arithmetic and conversions alone.
+internal spec fn Recipe.never_reduces(self) -> Bool {
+  every instruction in @code { instruction is not :reduce(_, _, _) }
+}

@@ -4,7 +4,7 @@
 part proofs/simplify
 
 import ./bounds { exact }
-import ./check { Node, Work, are_sound, is_sound, placed }
+import ./check { Node, Work, are_sound, has_no_reduction, is_sound, placed }
 import ./meaning { Point, converted, reduced, value_at, value_of }
 import ./recipe { Reducer }
 import ./shape { Axis }
@@ -14,6 +14,7 @@ import ./stack { Stack }
 pub fn simplified(take nodes: List<Node>, stacks: [Stack]) -> List<Node> {
   proved require are_sound(nodes, stacks)
   claim are_sound(result, stacks)
+  claim if has_no_reduction(nodes) { identical(result, nodes) }
   claim if nodes.size > 0 {
     agree(result, result.size - 1, nodes, nodes.size - 1, stacks)
   }

@@ -2,7 +2,7 @@
 // and takes no more work. A mean over time is then stored for a plane or two, and not for them all.
 
 import arrays
-import ./check { Node }
+import ./check { Node, has_no_reduction }
 import ./grid { Grid }
 import ./part { Part }
 import ./plan { Plan, Target, plan }
@@ -19,6 +19,10 @@ pub fn first_slab(
 ) -> (Part, Plan) {
   claim every i in 0..axis_count {
     result.0.starts[i] == 0 and result.0.shape[i] <= nodes[nodes.size - 1].shape[i]
+  }
+
+  claim if has_no_reduction(nodes) {
+    result.1.earlier.is_empty() and result.0.shape == nodes[nodes.size - 1].shape
   }
 
   shape = nodes[nodes.size - 1].shape
