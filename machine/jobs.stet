@@ -18,16 +18,7 @@ pub data Job { blocks: List<Block>, start: Int, end: Int }
 // Returns jobs in the order of their addresses, none of which overlap.
 pub fn jobs_of(nest: Nest, loops: Schedule, tuning: Tuning) -> List<Job> {
   claim every i in 1..result.size { result[i - 1].end <= result[i].start }
-
-  // Each step of the loops is in exactly one block of one job.
-  claim every point: PerLoop {
-    times_run(result, point) == if all_of(loops).has(point) { 1 } else { 0 }
-  }
-
-  // A pixel that's both read and written is so within one block, whichever core runs it.
-  claim every job in result {
-    every block in job.blocks { block.is_uncut(nest, loops) }
-  }
+  claim are_shares_of(result, nest, loops)
 
   blocks = blocks_of(nest, loops, tuning)
   singles = blocks.map(block => job_for(block, nest))
@@ -219,6 +210,17 @@ fn work_of(nest: Nest) -> F64 {
   var count = F64(nest.lengths[axis_count..].max() else 1)
   for length in nest.lengths[..axis_count] { count *= F64(length) }
   count
+}
+
+// Each step of the loops is in exactly one block of one job. And a pixel that's both read and
+// written is so within one block, whichever core runs it.
+pub spec fn are_shares_of(jobs: [Job], nest: Nest, loops: Schedule) -> Bool {
+  (every point: PerLoop {
+    times_run(jobs, point) == if all_of(loops).has(point) { 1 } else { 0 }
+  })
+    and every job in jobs {
+      every block in job.blocks { block.is_uncut(nest, loops) }
+    }
 }
 
 spec fn Block.has(self, point: PerLoop) -> Bool {

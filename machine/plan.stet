@@ -5,7 +5,7 @@ import ./check { Node, from_the_top, has_no_reduction }
 import ./execute { Memory, execute }
 import ./grain { is_folded }
 import ./grid { Loop }
-import ./jobs { fitted_to, is_shared_well, jobs_of }
+import ./jobs { are_shares_of, fitted_to, is_shared_well, jobs_of }
 import ./lane { holds, lane_for, wider }
 import ./lower { lower }
 import ./needs { Needs, needs_of }
@@ -263,7 +263,7 @@ fn pass_of(
   target: Target,
   tuning: Tuning,
 ) -> Pass {
-  claim result.nest == nest
+  claim result.nest == nest and are_shares_of(result.jobs, result.nest, result.loops)
 
   uncut = schedule(nest, tuning)
   jobs = jobs_of(nest, uncut, tuning)

@@ -2,7 +2,7 @@
 
 import ./grid { Loop, Nesting, all_loops }
 import ./nest { Access, Nest, PerLoop }
-import ./overlap { Orders }
+import ./overlap { Order, Orders }
 import ./shape { axis_count }
 import ./tuning { Tuning }
 
@@ -55,6 +55,10 @@ pub fn schedule(nest: Nest, tuning: Tuning) -> Schedule {
   }
 
   claim if nest.fold is some(fold) { result.nesting[axis_count - 1] == fold }
+  claim (result.lengths, result.orders) == merged_loops(nest, tuning)
+  claim if result.strips is some(strips) {
+    result.orders[strips.along] is :any and nest.fold != strips.along
+  }
 
   (lengths, orders) = merged_loops(nest, tuning)
   streams = streams_of(nest, lengths)
@@ -135,11 +139,16 @@ fn strips_of(nest: Nest, loops: Schedule, tuning: Tuning) -> Strips? {
 
 // Where one loop carries on from the end of another in every array, the two become one.
 fn merged_loops(nest: Nest, tuning: Tuning) -> (PerLoop, Orders) {
+  claim keeps_steps_and_orders(nest, result.0, result.1)
+
   var lengths = [1; axis_count], orders = nest.orders
   lengths.copy_from(nest.lengths[..axis_count])
   margins = nest.margins()
   for inner in 0..axis_count {
+    invariant keeps_steps_and_orders(nest, lengths, orders)
+
     while lengths[inner] > 1 and margins[inner] == 0 and orders[inner] is :any {
+      invariant keeps_steps_and_orders(nest, lengths, orders)
       decreases lengths.count(length => length > 1)
 
       outer = continuation(nest, lengths, inner) else break
@@ -162,6 +171,8 @@ fn join(edit lengths: PerLoop, edit orders: Orders, inner: Loop, outer: Loop) {
 
   proved require inner != outer and lengths[inner] > 0 and orders[inner] is :any
   claim lengths[inner] == length * (old lengths)[outer] and lengths[outer] == 1
+  claim step_count(lengths) == step_count(old lengths)
+  claim orders[inner] == (old orders)[outer] and orders[outer] is :any
   claim every i in 0..axis_count {
     i == inner or i == outer or lengths[i] == (old lengths)[i] and orders[i] == (old orders)[i]
   }
@@ -227,4 +238,17 @@ pub fn Schedule.keeps_orders(self) -> Bool {
   [0, 1, 2, 3, 4].all(
     i => @orders[i] is not :at_once or i == @sides[0] and @extents[i] == @lengths[i]
   )
+}
+
+// The loops take as many steps as the nest's do, and none of its orders is lost.
+spec fn keeps_steps_and_orders(nest: Nest, lengths: PerLoop, orders: Orders) -> Bool {
+  nest.lengths.size >= axis_count
+    and step_count(lengths) == step_count(nest.lengths)
+    and every order: Order { orders.count_of(order) == nest.orders.count_of(order) }
+}
+
+spec fn step_count(lengths: [Int]) -> Int {
+  require lengths.size >= axis_count
+
+  lengths[0] * lengths[1] * lengths[2] * lengths[3] * lengths[4]
 }
