@@ -2,12 +2,14 @@
 
 import parallel
 import ./arithmetic { Layout, combine, sum }
+import ./conversions { convert, fits }
+import ./grid { Grid, Loop }
 import ./jobs { Block, Job, even_groups }
 import ./lane { Lane }
 import ./moves { move }
 import ./nest { PerLoop, Source }
 import ./pass { Constant, Fetch, Pass, Register, Task, first_load_stream, target_stream }
-import ./pixel { Pixel, convert, fits }
+import ./pixel { Pixel }
 import ./schedule { Strips, side_count }
 import ./script { Call, Cue, Script }
 import ./shape { axis_count }
@@ -67,6 +69,8 @@ fn run_jobs<T: Lane>(jobs: [Job], base: Int, pass: Pass, memory: Memory, edit it
   var fits = List.filled(jobs.size.ceil_div(group), true)
   parallel.each_index(fits.size, k => {
     edit stretch = target.chunk_up_to(k, spacing)
+
+    // allow(deep-input): a group has fewer jobs than the whole, and a pass has some dozens.
     fits[k] = run_jobs(jobs.chunk_up_to(k, group), start + k * spacing, pass, memory, edit stretch)
   })
 
@@ -151,22 +155,27 @@ fn Worker.run_block<T: Lane>(
     }
 
     swap(edit @addresses, edit @upcoming)
-    var next = tiles.next_along(inner, corner)
-    if next is not none {
-      @look_along(inner, tiles.step(inner))
-    } else {
-      next = tiles.next(corner)
-      if next is some(ahead) { @look_ahead(ahead) }
-    }
-
-    // So each tile is run once, and in order.
-    prove tiles.is_next(corner, next)
-
+    next = @look_past(corner, tiles, inner)
     if is_first { @follow(script.opening, edit stretch) }
     @follow(script.body, edit stretch)
     if is_last { @follow(script.closing, edit stretch) }
     corner = next else return
   }
+}
+
+// Returns the next tile, and notes where each stream is in it.
+inline fn Worker.look_past(edit self, corner: PerLoop, tiles: Grid, inner: Loop) -> PerLoop? {
+  proved require tiles.is_cell(corner) and tiles.is_innermost(inner)
+  claim tiles.is_next(corner, result)
+
+  if tiles.next_along(inner, corner) is some(next) {
+    @look_along(inner, tiles.step(inner))
+    return next
+  }
+
+  next = try tiles.next(corner)
+  @look_ahead(next)
+  next
 }
 
 // The next tile is so many steps along one loop.

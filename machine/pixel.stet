@@ -1,10 +1,6 @@
 // Conversions between the five types of pixel. Each gives the nearest value that its type can hold.
 
-import cpu/simd512
-import ./bounds { can_hold }
-import ./meaning { converted }
 import ./stack { PixelType, Pixels }
-import ./window { Area, Window, fill_by, line }
 
 pub trait Pixel: Plain {
   const pixel_type: PixelType
@@ -120,125 +116,13 @@ pub F32 is Pixel {
   inline fn of_float32(x: F32) -> F32 { x }
 }
 
-fn wrong_type() -> never { panic("no instruction takes pixels of this type") }
+pub fn wrong_type() -> never { panic("no instruction takes pixels of this type") }
 
 // Returns the nearest whole number from 0 to the limit, in the low 16 bits. From 2^23 on, floats
 // are 1 apart, so adding that rounds a number and leaves it in the last bits.
 inline fn nearest_up_to(x: F32, limit: F32) -> u32 {
   positive = if x > 0.0 { x } else { 0.0 }
   ((if positive < limit { positive } else { limit }) + 8_388_608.0).bits()
-}
-
-// Both windows have an `across` of 1.
-pub simd fn convert<T: Pixel>(pixels: Pixels, from: Window, edit out: [T], to: Window, area: Area) {
-  claim if not T.is_float
-      and pixels is not :float32(_)
-      and from.across == 1
-      and to.has_lines_apart(area) {
-    every y in 0..area.height {
-      every x in 0..area.width {
-        integers(pixels).get(from.at(x, y)) is some(n)
-          and widened(out).get(to.at(x, y)) == converted(n, T.pixel_type)
-      }
-    }
-  }
-
-  simd512.enable()
-  match pixels {
-    :uint8(items) => map(items, from, edit out, to, area, n => T.of_uint16(n))
-    :uint16(items) => map(items, from, edit out, to, area, n => T.of_uint16(n))
-    :int32(items) => map(items, from, edit out, to, area, n => T.of_int32(n))
-    :int64(items) => map(items, from, edit out, to, area, n => T.of_int64(n))
-    :float32(items) => map(items, from, edit out, to, area, x => T.of_float32(x))
-  }
-}
-
-// Whether the type T can hold each of a window's integers. Its `across` is 1.
-pub simd fn fits<T: Pixel>(pixels: Pixels, from: Window, area: Area) -> Bool {
-  claim if not T.is_float and from.across == 1 and area.width > 0 and area.height > 0 {
-    result == all_fit(integers(pixels), from, area.width, area.height, T.pixel_type)
-  }
-
-  simd512.enable()
-  match pixels {
-    :uint8(items) => survive<u8, T>(items, from, area)
-    :uint16(items) => survive<u16, T>(items, from, area)
-    :int32(items) => survive<i32, T>(items, from, area)
-    :int64(items) => survive<Int, T>(items, from, area)
-    :float32(_) => wrong_type()
-  }
-}
-
-// Whether the least and the greatest item come back the same from the type T.
-inline fn survive<A: Pixel + Ordered, T: Pixel>(items: [A], from: Window, area: Area) -> Bool {
-  spec is_covered = not T.is_float and from.across == 1 and area.width > 0 and area.height > 0
-  spec all = widened(items)
-
-  claim if is_covered {
-    result == all_fit(all, from, area.width, area.height, T.pixel_type)
-  }
-
-  var least = items[from.start], greatest = least
-  for y in 0..area.height {
-    invariant if is_covered {
-      (can_hold(T.pixel_type, least.into<Int>()) and can_hold(T.pixel_type, greatest.into<Int>()))
-        == (all_fit(all, from, 1, 1, T.pixel_type)
-          and all_fit(all, from, area.width, y, T.pixel_type))
-    }
-
-    invariant least <= greatest
-
-    spec did_fit =
-      can_hold(T.pixel_type, least.into<Int>()) and can_hold(T.pixel_type, greatest.into<Int>())
-    for x, item in line(items, from, y, area.width) {
-      invariant least <= greatest
-      invariant if is_covered {
-        (can_hold(T.pixel_type, least.into<Int>()) and can_hold(T.pixel_type, greatest.into<Int>()))
-          == (did_fit and line_fits(all, from, x, y, T.pixel_type))
-      }
-
-      (least, greatest) = (min(least, item), max(greatest, item))
-    }
-  }
-
-  [least, greatest].all(item => item.into<T>().into<A>() == item)
-}
-
-pub inline fn map<A: Plain, T: Plain>(
-  items: [A],
-  from: Window,
-  edit out: [T],
-  to: Window,
-  area: Area,
-  f: fn(A) -> T,
-) {
-  spec is_covered = from.across == 1 and to.has_lines_apart(area)
-
-  claim if is_covered {
-    every y in 0..area.height {
-      every x in 0..area.width {
-        items.get(from.at(x, y)) is some(item)
-          and out.get(to.at(x, y)) is some(mapped)
-          and identical(mapped, f(item))
-      }
-    }
-  }
-
-  width = area.width
-  for y in 0..area.height {
-    invariant if is_covered {
-      every done in 0..y {
-        every x in 0..area.width {
-          items.get(from.at(x, done)) is some(item)
-            and out.get(to.at(x, done)) is some(mapped)
-            and identical(mapped, f(item))
-        }
-      }
-    }
-
-    source = line(items, from, y, width)
-    fill_by(edit line(edit out, to, y, width), x => f(source[x]))
-  }
 }
 
 pub spec fn widened<T: Pixel>(items: [T]) -> [Int] { items.map(item => item.into<Int>()) }
@@ -250,21 +134,5 @@ pub spec fn integers(pixels: Pixels) -> [Int] {
     :int32(items) => widened(items)
     :int64(items) => widened(items)
     :float32(_) => []
-  }
-}
-
-spec fn all_fit(
-  pixels: [Int],
-  from: Window,
-  width: Int,
-  height: Int,
-  pixel_type: PixelType,
-) -> Bool {
-  every y in 0..height { line_fits(pixels, from, width, y, pixel_type) }
-}
-
-spec fn line_fits(pixels: [Int], from: Window, width: Int, y: Int, pixel_type: PixelType) -> Bool {
-  every x in 0..width {
-    pixels.get(from.at(x, y)) is some(n) and can_hold(pixel_type, n)
   }
 }

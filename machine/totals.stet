@@ -4,8 +4,9 @@
 // Its bits are held in an int64 register, so it starts from the integer 0.
 
 import cpu/simd512
+import ./conversions { map }
 import ./lane { Lane, reads_directly }
-import ./pixel { Pixel, map }
+import ./pixel { Pixel }
 import ./recipe { Reducer }
 import ./stack { Pixels }
 import ./window { Area, Window, line }
