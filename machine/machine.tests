@@ -1,5 +1,5 @@
 import ./model { Array, Number, changed, points }
-import ./samples { Lab, Sample, holds }
+import ./samples { Lab, Sample, constant, holds }
 
 test "a recipe gives what its instructions give one at a time" (seed: u32) {
   var lab = Lab(seed)
@@ -40,6 +40,55 @@ test "so does a projection of a filter, along any axis" (seed: u32) {
     sample = lab.any_reduction(filtered, axis)
     widest: PixelType = if sample.expected.is_whole() { :int64 } else { :float32 }
     expect holds(lab.machine.run(sample.recipe, widest), sample.expected)
+  }
+}
+
+test "so does a sum of shifted slices, whose parts are used again" (seed: u32) {
+  var lab = Lab(seed)
+  lab.machine.tuning = Tuning { min_run: 2, min_direct: 1 + lab.below(12) }
+  (plane, inner) = (lab.new_input([1, 1, 1, 5, 9], lab.any_type()), [1, 1, 1, 3, 6])
+  zero = constant(:whole(0))
+  var sums: List<Sample> = [lab.shifted(plane, inner)]
+  for _ in 0..2 + lab.below(4) {
+    last = sums[sums.size - 1]
+    sums.push(if lab.below(4) == 0 { zero.add(last) } else { last.add(lab.shifted(plane, inner)) })
+  }
+
+  sample = lab.any_combination(sums[sums.size - 1], sums[lab.below(sums.size)])
+  widest: PixelType = if sample.expected.is_whole() { :int64 } else { :float32 }
+  expect holds(lab.machine.run(sample.recipe, widest), sample.expected)
+}
+
+test "so does a box, in any order and with gaps between its terms" (seed: u32) {
+  var lab = Lab(seed)
+  lab.machine.tuning = Tuning { min_direct: 1 + lab.below(60) }
+  plane = lab.new_input([1, 1, 1, 20, 42], lab.any_type())
+  (down, across) = (1 + lab.below(2), 1 + lab.below(3))
+  var corners = List.filled_by(9, i => [0, 0, 0, i / 3 * down, i % 3 * across])
+  lab.rng.shuffle(edit corners)
+
+  var box = plane.window(corners[0], [1, 1, 1, 16, 36])
+  for corner in corners[1..] { box = box.add(plane.window(corner, [1, 1, 1, 16, 36])) }
+  widest: PixelType = if box.expected.is_whole() { :int64 } else { :float32 }
+  expect holds(lab.machine.run(box.recipe, widest), box.expected)
+}
+
+test "so do projections of different types that share a pass" (seed: u32) {
+  var lab = Lab(seed)
+  lab.machine.tuning.min_run = 2
+  line = lab.new_input([1, 1, 1, 1, 9], lab.any_type())
+  first = lab.any_reduction(line.convert(lab.any_type()), 4)
+  sample = lab.any_combination(first, lab.any_reduction(line.convert(lab.any_type()), 4))
+  widest: PixelType = if sample.expected.is_whole() { :int64 } else { :float32 }
+  expect holds(lab.machine.run(sample.recipe, widest), sample.expected)
+}
+
+test "a zero has the sign that it would have had, beside a constant" {
+  var machine = Machine()
+  machine.put("raw", Stack([(:column, 2)], :float32([-0.0, -0.0])))
+  (raw, zero) = (Recipe.input("raw"), Recipe.integer(0))
+  for recipe in [zero.add(raw), zero.at_least(raw), zero.at_most(raw)] {
+    expect machine.run(recipe, :float32).at()?.bits() == 0
   }
 }
 

@@ -218,7 +218,7 @@ pub fn Lab.any_view(edit self, sample: Sample, lengths: Point) -> Sample {
 
 fn Lab.any_constant(edit self) -> Sample { constant(@any_number()) }
 
-fn constant(number: Number) -> Sample {
+pub fn constant(number: Number) -> Sample {
   recipe = match number {
     :whole(n) => Recipe.integer(Int(n))
     :real(x) => Recipe.float(x)
@@ -308,7 +308,7 @@ pub fn Lab.any_reduction(edit self, sample: Sample, axis: Int) -> Sample {
   Sample { recipe: reduced, expected: plain, bits: bits + length.bit_width() }
 }
 
-fn Sample.add(self, other: Sample) -> Sample {
+pub fn Sample.add(self, other: Sample) -> Sample {
   expected = @expected.combine("add", other.expected)
   Sample { recipe: @recipe.add(other.recipe), expected, bits: max(@bits, other.bits) + 1 }
 }
