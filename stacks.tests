@@ -237,3 +237,35 @@ test "a box blur adds up each pixel's neighbors, however wide the plane is" {
 
   expect machine.run(sum, :int64).pixels() == :int64(expected)
 }
+
+test "an overlapping write needs no conversion if its values fit, though its bounds don't" {
+  var machine = machine_with(Stack([(:row, 2), (:column, 2)], :uint8([1, 2, 3, 4])))
+  machine.write(raw(), raw().transpose(:row, :column).add(raw().flip(:row)))
+  expect machine.get("raw")?.pixels() == :uint8([4, 7, 3, 6])
+}
+
+test "projections that are stored together keep their own types, lengths and axes" {
+  large = 1 << 30
+  machine = machine_with(
+    Stack([(:row, 20), (:column, 20)], :int32(List.filled_by(400, i => i32(large + i))))
+  )
+  brightest = raw().max_along(:column).pick(:row, 0)
+  other = each(
+    (raw().multiply(Recipe.float(0.0)).max_along(:column).pick(:row, 0).convert(:uint8), 0),
+    (raw().slice(:column, 0, 17).max_along(:column).pick(:row, 0), large + 16),
+    (raw().max_along(:row).pick(:column, 0), large + 380),
+  )
+
+  // It's read often enough for both to be stored.
+  stretched = brightest.subtract(other.0).broadcast(:time, 5)
+  expect machine.run(stretched, :int64).pixels() == :int64(List.filled(5, large + 19 - other.1))
+}
+
+test "a profile down the rows is blurred and then stretched over a plane" {
+  var machine = machine_with(Stack([(:row, 19), (:column, 40)], :uint8(List.filled(760, u8(1)))))
+  machine.put("profile", Stack([(:row, 20)], :uint16(List.filled_by(20, i => u16(i * i)))))
+  profile = Recipe.input("profile")
+  recipe = raw().add(profile.slice(:row, 0, 19).add(profile.slice(:row, 1)))
+  expect machine.run(recipe, :int64).pixels()
+    == :int64(List.filled_by(760, i => 1 + (i / 40).pow(2) + (i / 40 + 1).pow(2)))
+}

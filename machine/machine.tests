@@ -106,6 +106,16 @@ test "integers are stored unchanged, or else refused" (seed: u32) {
   }
 }
 
+test "one pixel that doesn't fit is noticed, whichever job or slab it's in" (seed: u32) {
+  var lab = Lab(seed)
+  axes = [Axis.depth, :row, :column].map(axis => (axis, 1 + lab.below(9)))
+  var pixels = List.filled(axes[0].1 * axes[1].1 * axes[2].1, u16(255))
+  pixels[lab.below(pixels.size)] = 256
+  lab.machine.put("raw", Stack(axes, :uint16(pixels)))
+  recipe = Recipe.input("raw").transpose(each(Axis.depth, :row), each(Axis.depth, :column))
+  expect lab.machine.run(recipe, :uint8) fails Refusal { reason: :does_not_fit(:uint8, 256), .. }
+}
+
 test "a write acts as if its input had been copied first, and changes only its view" (seed: u32) {
   var lab = Lab(seed)
   (lengths, pixel_type) = (lab.any_lengths(), lab.any_type())

@@ -7,6 +7,7 @@ import ./check { check }
 import ./machine { Machine }
 import ./plan { Target, plan }
 import ./recipe { Recipe }
+import ./refusal { Refusal }
 import ./samples { Lab }
 import ./shape { Axis }
 import ./stack { Stack }
@@ -82,6 +83,16 @@ test "nor do projections and writes, beyond the arrays that their cost reports" 
   recipe = any_recipe(edit rng, 1 + rng.below(3), true).convert(:uint8)
   expect 0 <= unreported_by_run(recipe, 12) < unreported_by_run(recipe, 6) + side * side
   expect 0 <= unreported_by_write(recipe, 12) < unreported_by_write(recipe, 6) + side * side
+}
+
+test "a result that's larger than its inputs isn't made, if it's going to be refused" {
+  machine = time_lapse(1)
+  recipe = Recipe.input("raw").add(Recipe.integer(255)).broadcast(:time, 100)
+  bytes = sim.bytes_allocated(() => {
+    expect machine.run(recipe, :uint8) fails Refusal { reason: :does_not_fit(:uint8, 256), .. }
+  })
+
+  expect bytes < 100 * 4 * side * side / 2
 }
 
 test "a stack is put, read and taken back without a copy" {
