@@ -257,8 +257,8 @@ test "projections that are stored together keep their own types, lengths and axe
   )
 
   // It's read often enough for both to be stored.
-  stretched = brightest.subtract(other.0).broadcast(:time, 5)
-  expect machine.run(stretched, :int64).pixels() == :int64(List.filled(5, large + 19 - other.1))
+  sum = each(brightest.add(other.0), other.0.add(brightest)).broadcast(:time, 5)
+  expect machine.run(sum, :int64).pixels() == :int64(List.filled(5, large + 19 + other.1))
 }
 
 test "a profile down the rows is blurred and then stretched over a plane" {

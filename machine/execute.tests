@@ -1,0 +1,24 @@
+import ./check { check }
+import ./plan { Target, plan }
+import ./recipe { Recipe }
+import ./tuning { Tuning }
+
+fn job(start: Int, end: Int) -> Job {
+  Job { blocks: [Block { from: [0, 0, 0, 0, start], to: [1, 1, 1, 1, end] }], start, end }
+}
+
+test "jobs of uneven sizes all store their pixels, and any can find one that doesn't fit" {
+  var pixels = List.filled(20, u16(7))
+  too_bright: Int? = each(none, 0, 19)
+  if too_bright is some(at) { pixels[at] = 256 }
+
+  names: List<Text> = ["raw"]
+  stacks = [Stack([(:column, 20)], :uint16(pixels))]
+  target = Target.blank(stacks[0].shape, :uint8)
+  var pass = plan(check(Recipe.input("raw"), names, stacks), stacks, target, Tuning {}).last
+  pass.jobs = [job(0, 3), job(3, 20)]
+
+  var result = Pixels.blank(20, :uint8)
+  expect execute(pass, Memory { stacks, temporaries: [] }, edit result) == (too_bright is none)
+  expect too_bright is not none or result == :uint8(List.filled(20, u8(7)))
+}
