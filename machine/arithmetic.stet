@@ -177,10 +177,6 @@ simd fn sum_items<A: Pixel, T: Lane>(items: [A], offsets: [Int], edit out: [T], 
   simd512.enable()
   width = layout.area.width
   for y in 0..layout.area.height {
-    invariant if is_covered {
-      are_totals(T.pixel_type, widened(items), offsets, widened(out), layout, y)
-    }
-
     start = layout.a.line_start(y)
     edit totals = line(edit out, layout.to, y, width)
     if width >= 128 {
@@ -203,10 +199,6 @@ inline fn sum_line<A: Pixel, T: Lane, n>(items: [A], start: Int, offsets: [Int],
   }
 
   for next in 0..out.size by n {
-    invariant if is_covered {
-      every x in 0..min(next, out.size) { wraps_to(total_at(terms, start + x, offsets), out[x]) }
-    }
-
     at = min(next, out.size - n)
     var totals = [T.of_uint16(0); n]
     first = items[start + at + offsets[0]..][..n]

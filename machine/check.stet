@@ -57,11 +57,7 @@ fn check_by(evidence: Evidence, recipe: Recipe, names: [Text], stacks: [Stack]) 
   }
 
   var nodes = List<Node>()
-  for done, instruction in recipe.code {
-    invariant nodes.size == done
-    invariant are_sound(nodes, stacks)
-    invariant are_made_from(recipe.code[..done], nodes, names)
-
+  for instruction in recipe.code {
     node = checked(instruction, nodes, evidence, names, stacks) catch reason {
       fail Refusal { operation: instruction.operation(), reason }
     }
@@ -137,7 +133,6 @@ internal fn behind_views(nodes: [Node], position: Size, view: View) -> (Size, Vi
 
   var of = position, seen = view
   while nodes[of].work is :view(original, inner) {
-    invariant show_the_same(nodes, of, seen, position, view)
     decreases of
 
     if original >= of { panic("an operand comes before its instruction") }

@@ -69,7 +69,6 @@ inline fn survive<A: Pixel + Ordered, T: Pixel>(items: [A], from: Window, area: 
     spec did_fit =
       can_hold(T.pixel_type, least.into<Int>()) and can_hold(T.pixel_type, greatest.into<Int>())
     for x, item in line(items, from, y, area.width) {
-      invariant least <= greatest
       invariant if is_covered {
         (can_hold(T.pixel_type, least.into<Int>()) and can_hold(T.pixel_type, greatest.into<Int>()))
           == (did_fit and line_fits(all, from, x, y, T.pixel_type))

@@ -213,10 +213,6 @@ fn Emitter.separated(edit self, sum: Task) -> List<Step>? {
   if lane is :float32 { return none }
   (down, across) = try as_box(offsets.sorted())
 
-  prove adds_the_same(down, across, offsets) by {
-    order_is_ignored(down, across, offsets.sorted(), offsets)
-  }
-
   var wider = sum.extents, motion = still
   wider[0].margin += across[across.size - 1]
   for side, extent in wider {
@@ -282,16 +278,6 @@ spec fn total_by_columns(pixels: [Int], at: Int, down: [Int], across: [Int]) -> 
   across.sum(x => total_at(pixels, at + x, down))
 }
 
-proof fn order_is_ignored(down: [Int], across: [Int], sorted: [Int], terms: [Int]) {
-  require adds_the_same(down, across, sorted), is_permutation(sorted, terms)
-
-  claim adds_the_same(down, across, terms)
-
-  prove every pixels: List<Int>, at: Int {
-    total_at(pixels, at, sorted) == total_at(pixels, at, terms)
-  }
-}
-
 proof fn box_adds_by_columns(pixels: [Int], at: Int, down: [Int], across: [Int]) {
   decreases down.size
 
@@ -302,7 +288,6 @@ proof fn box_adds_by_columns(pixels: [Int], at: Int, down: [Int], across: [Int])
     above = down[..down.size - 1]
     box_adds_by_columns(pixels, at, above, across)
     one_more_line(pixels, at, above, y, across)
-    prove down == above + [y]
   }
 }
 

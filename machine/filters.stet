@@ -15,11 +15,8 @@ import ./tuning { Tuning }
 pub fn with_filters_marked(take nodes: List<Node>, tuning: Tuning) -> List<Node> {
   claim differ_only_in_marks(result, nodes)
 
-  spec unmarked = nodes
   var marked = nodes
   for position in 0..marked.size {
-    invariant differ_only_in_marks(marked, unmarked)
-
     :reduce(_, of, axis) = marked[position].work else continue
     marked[position].follows_filter = is_filtered_along(axis, marked[..of + 1], tuning)
   }

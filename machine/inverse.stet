@@ -76,12 +76,10 @@ proof fn floor_is(x: F64, whole: i32) {
 
   floor = x.floor().to_int_clamped()
   prove F64(floor) == x.floor()
-  prove -4_000_000_000 <= floor <= 4_000_000_000
   prove F64(floor) - F64(whole) <= 1.0 - 5e-11
   prove F64(whole) - F64(floor) <= 1.0 - 5e-11
   if floor > whole { stay_apart(floor, whole) }
   if floor < whole { stay_apart(whole, floor) }
-  prove floor == whole
 }
 
 proof fn stay_apart(larger: Int, smaller: Int) {

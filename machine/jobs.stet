@@ -26,12 +26,10 @@ pub fn jobs_of(nest: Nest, loops: Schedule, tuning: Tuning) -> List<Job> {
   in_order = singles.sorted_by(job => job.start)
   prove every point: PerLoop { times_run(in_order, point) == times_in(blocks, point) } by {
     one_block_each(unsorted, blocks, point)
-    prove times_run(in_order, point) == times_run(unsorted, point)
   }
 
   var jobs = List<Job>()
   for done, job in in_order {
-    invariant every i in 1..jobs.size { jobs[i - 1].end <= jobs[i].start }
     invariant every point: PerLoop { times_run(jobs, point) == times_run(in_order[..done], point) }
     invariant every each in jobs {
       every block in each.blocks { block.is_uncut(nest, loops) }
@@ -100,7 +98,6 @@ fn blocks_of(nest: Nest, loops: Schedule, tuning: Tuning) -> List<Block> {
   wanted = jobs_wanted(nest, tuning)
   var blocks: List<Block> = [all_of(loops)]
   for i in all_loops.sorted_by(i => -nest.target.strides[i].abs()) {
-    invariant are_pieces_of(all_of(loops), blocks)
     invariant every block in blocks { block.is_uncut(nest, loops) }
 
     length = loops.lengths[i]
@@ -145,14 +142,7 @@ fn cut_each(blocks: [Block], along: Loop, piece: Int) -> List<Block> {
   }
 
   var pieces = List<Block>()
-  for done, block in blocks {
-    invariant every point: PerLoop { times_in(pieces, point) == times_in(blocks[..done], point) }
-    invariant every part in pieces {
-      any each in blocks { part.is_cut_from(each, along) }
-    }
-
-    pieces.append(block.cut(along, piece))
-  }
+  for block in blocks { pieces.append(block.cut(along, piece)) }
 
   pieces
 }
@@ -167,8 +157,6 @@ pub fn Block.cut(self, along: Loop, piece: Int) -> List<Block> {
     invariant every point: PerLoop {
       times_in(pieces, point) == if @has(point) and point[along] < from { 1 } else { 0 }
     }
-
-    invariant every part in pieces { part.is_cut_from(self, along) }
 
     var part = self
     (part.from[along], part.to[along]) = (from, min(from + piece, @to[along]))

@@ -43,7 +43,8 @@ pub fn Nest.write_in_place(edit self, written: Size, view: View) {
 
   for done in 0..@loads.size {
     invariant @loads.size == (old @loads).size
-    invariant every load in @loads[done..] { load.source is not :target }
+
+    // Meeting another load's needs keeps the orders safe for those before it.
     invariant if moves_with_every_loop(view, @lengths) {
       every load in @loads[..done] { load.is_in_time(written, view, @lengths, @orders) }
     }

@@ -202,16 +202,6 @@ proof fn same_view_is_safe(view: View, lengths: [Int]) {
   claim if moves_with_every_loop(view, lengths) {
     are_safe(any_orders, Region { view }, view, lengths)
   }
-
-  prove every meeting: Meeting {
-    if meeting.happens(Region { view }, view, lengths) {
-      every track in view {
-        if track.step != 0 and track.counter < axis_count {
-          meeting.reader[track.counter] == meeting.writer[track.counter]
-        }
-      }
-    }
-  }
 }
 
 proof fn clear_view_is_safe(axis: Int, region: Region, written: View, lengths: [Int]) {
@@ -222,10 +212,7 @@ proof fn clear_view_is_safe(axis: Int, region: Region, written: View, lengths: [
     if meeting.happens(region, written, lengths) {
       j = meeting.reader[reading.counter] + (meeting.extra.get(reading.counter) else 0)
       i = meeting.writer.get(writing.counter) else 0
-      prove 0 <= i < lengths[writing.counter]
-      prove 0 <= j < lengths[reading.counter] + (region.margins.get(reading.counter) else 0)
       prove reading.index(j) == writing.index(i)
-      prove reading.index(j) != writing.index(i)
     }
   }
 }

@@ -231,10 +231,6 @@ fn Planner.nest(self, needs: Needs, target: Target) -> Nest {
 
   var loads = List<Load>()
   for need in needs.items {
-    invariant every load in loads {
-      any array in @arrays { array?.source == load.source }
-    }
-
     if not need.is_loaded { continue }
     array = @arrays[need.position] else panic("an earlier pass stores it")
     access = array.access(need.region.view, needs.lengths.size)

@@ -145,10 +145,7 @@ fn merged_loops(nest: Nest, tuning: Tuning) -> (PerLoop, Orders) {
   lengths.copy_from(nest.lengths[..axis_count])
   margins = nest.margins()
   for inner in 0..axis_count {
-    invariant keeps_steps_and_orders(nest, lengths, orders)
-
     while lengths[inner] > 1 and margins[inner] == 0 and orders[inner] is :any {
-      invariant keeps_steps_and_orders(nest, lengths, orders)
       decreases lengths.count(length => length > 1)
 
       outer = continuation(nest, lengths, inner) else break

@@ -23,8 +23,9 @@ pub fn simplified(take nodes: List<Node>, stacks: [Stack]) -> List<Node> {
 
   var out = List<Node>(), moved_to = List<Size>()
   for done, original in nodes {
-    invariant are_sound(out, stacks) and moved_to.size == done
     invariant done == 0 or moved_to[done - 1] == out.size - 1
+
+    // Each node so far has one in `out` that stands for it.
     invariant every i in 0..done { agree(out, moved_to[i], nodes, i, stacks) }
 
     node = Node { ..original, work: renumbered(original.work, moved_to) }
@@ -103,7 +104,6 @@ fn scalings_under(node: Node, nodes: [Node]) -> List<Size> {
     invariant are_scalings(scalings, node, nodes) and 0 <= count <= scalings.size
     invariant position
       == if scalings.last() is some(outer) { operand_of(nodes[outer].work) } else { of }
-    invariant count == 0 or nodes[operand_of(nodes[scalings[count - 1]].work)].bounds is not none
     decreases position
 
     scalings.push(position)

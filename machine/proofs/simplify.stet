@@ -94,7 +94,6 @@ proof fn extreme_is_scaled(
 
   here = point.moved(axis, last)
   value = value_at(nodes, of, stacks, here)
-  prove value_at(nodes[..position], of, stacks, here) == value
   prove value_at(nodes, position, stacks, here) == scaled(position, nodes, value)
   if last > 0 {
     extreme_is_scaled(reducer, nodes, position, stacks, point, axis, last - 1)
@@ -141,8 +140,6 @@ proof fn scaling_can_wait(
         axis,
         before[of].shape[Int(axis)] - 1,
       )
-      prove value_at(out, out.size - 1, stacks, point)
-        == value_of(reducing(node, of, before), before, stacks, point)
       prove value_of(scaling, out, stacks, point)
         == scaled(position, before, value_at(out, out.size - 1, stacks, point))
     }
@@ -169,8 +166,4 @@ proof fn scaling_keeps_shape(position: Int, nodes: [Node], stacks: [Stack]) {
   require are_sound(nodes, stacks), is_scaling(position, nodes)
 
   claim nodes[operand_of(nodes[position].work)].shape == nodes[position].shape
-
-  prove is_sound(nodes[position], nodes[..position], stacks)
-
-  if nodes[position].work is :combine(_, _, b) { prove is_sound(nodes[b], nodes[..b], stacks) }
 }
