@@ -136,3 +136,8 @@ pub spec fn integers(pixels: Pixels) -> [Int] {
     :float32(_) => []
   }
 }
+
+// The claims about the vector code see its integers this way.
+pub proof fn widening_changes_nothing(a: u8, b: u16, c: i32, d: Int) {
+  claim a.into<Int>() == a and b.into<Int>() == b and c.into<Int>() == c and d.into<Int>() == d
+}

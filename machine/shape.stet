@@ -34,6 +34,10 @@ pub fn pixel_count(shape: Shape) -> Length fails Reason {
 }
 
 pub fn with_length(shape: Shape, axis: Axis, length: Length) -> Shape {
+  claim every i in 0..axis_count {
+    result[i] == if i == Int(axis) { length } else { shape[i] }
+  }
+
   var changed = shape
   changed[Int(axis)] = length
   changed
