@@ -38,4 +38,4 @@
 - Reading in order is done a tile at a time, by the layout of the largest input. A flipped axis is
   read backward, and so is one that a shift in place moves forward along. A projection reads the same
   tile of each plane before it moves on, and a recipe with a large dark frame reads the same strip of
-  a few planes.
+  a few planes. A projection along the rows reads a strip of columns from top to bottom.
