@@ -1,6 +1,5 @@
 // How much memory a recipe really takes, and the order in which it's read.
 
-import arrays
 import random
 import sim
 import ./check { check }
@@ -106,8 +105,9 @@ test "a stack is put, read and taken back without a copy" {
 
 test "however a stack lies and is sliced and turned, each tile is further on in it" (seed: u32) {
   var lab = Lab(seed)
-  raw = lab.new_input(arrays.map([0; 5], _ => 2 + lab.below(4)), :uint8)
-  var view = raw
+  var full = [0; 5]
+  for edit length in full { length = 2 + lab.below(4) }
+  var view = lab.new_input(full, :uint8)
   for _ in 0..3 {
     var lengths = copy view.expected.lengths
     axis = lab.below(5)

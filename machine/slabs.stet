@@ -1,9 +1,9 @@
 // Runs a recipe on one slab of its result after another, if that keeps its temporary arrays small
 // and takes no more work. A mean over time is then stored for a plane or two, and not for them all.
 
-import arrays
 import ./check { Node, has_no_reduction }
 import ./grid { Grid }
+import ./nest { PerLoop }
 import ./part { Part }
 import ./plan { Plan, Target, plan }
 import ./shape { Shape, axis_count }
@@ -57,11 +57,7 @@ pub fn for_each_slab(
   shape = nodes[nodes.size - 1].shape
   (first, steps) = first_slab(nodes, stacks, pixel_type, tuning)
   if not visit(steps) { return false }
-  slabs = Grid {
-    from: [0; axis_count],
-    to: arrays.map(shape, n => Int(n)),
-    extents: arrays.map(first.shape, n => Int(n)),
-  }
+  slabs = Grid { from: [0; axis_count], to: per_loop(shape), extents: per_loop(first.shape) }
 
   var slab = Part { starts: slabs.first(), shape }
   while slabs.next(slab.starts) is some(starts) {
@@ -81,6 +77,8 @@ pub fn for_each_slab(
 
   true
 }
+
+fn per_loop(shape: Shape) -> PerLoop { [shape[0], shape[1], shape[2], shape[3], shape[4]] }
 
 fn plan_slab(
   slab: Part,
