@@ -75,3 +75,9 @@ test "a frame that's stretched over planes is used a strip at a time" {
   expect schedule(pass.nest, Tuning { strip_bytes: 2000 }).strips
     == Strips { along: Int(Axis.column), length: 2048 }
 }
+
+test "a turned stack is still read in order when it's stretched over three colors" {
+  pass = pass_for(Recipe.input("raw").transpose(:row, :column).broadcast(:color, 3), standard)
+  expect steps_read(pass, pass.loops) == [5000, 0, 100, 1]
+  expect pass.nest.loads[0].access.strides[pass.loops.sides[0]] == 1
+}
