@@ -1,7 +1,7 @@
 // Orders a pass's loops so that memory is read sequentially, and chooses the shape of its tiles.
 
 import ./grid { Loop, Nesting, all_loops }
-import ./nest { Access, Nest, PerLoop }
+import ./nest { Access, Load, Nest, PerLoop }
 import ./overlap { Order, Orders }
 import ./shape { axis_count }
 import ./tuning { Tuning }
@@ -43,15 +43,9 @@ pub fn Schedule.along_sides(self, per_loop: [Int]) -> PerSide {
 }
 
 pub fn schedule(nest: Nest, tuning: Tuning) -> Schedule {
-  // The loops are nested as the largest input lies in memory, apart from a fold.
-  spec steps = streams_of(nest, result.lengths)[0].strides
-  claim every inner in 0..axis_count {
-    every outer in 0..inner {
-      (a, b) = (result.nesting[outer], result.nesting[inner])
-      if result.lengths[a] > 1 and result.lengths[b] > 1 and nest.fold != b {
-        steps[a].abs() >= steps[b].abs()
-      }
-    }
+  // The loops are nested as the largest input lies in memory, even if that's stretched.
+  claim nest.loads.is_empty() or any load in nest.loads {
+    is_largest(load, nest) and result.follows(load.access, nest.fold)
   }
 
   claim if nest.fold is some(fold) { result.nesting[axis_count - 1] == fold }
@@ -248,4 +242,22 @@ spec fn step_count(lengths: [Int]) -> Int {
   require lengths.size >= axis_count
 
   lengths[0] * lengths[1] * lengths[2] * lengths[3] * lengths[4]
+}
+
+spec fn is_largest(load: Load, nest: Nest) -> Bool {
+  every other in nest.loads {
+    other.access.pixel_count(nest.lengths) <= load.access.pixel_count(nest.lengths)
+  }
+}
+
+// Of two loops that move through an array, the outer takes the longer steps, apart from a fold.
+spec fn Schedule.follows(self, access: Access, fold: Loop?) -> Bool {
+  every inner in 0..axis_count {
+    every outer in 0..inner {
+      (a, b) = (@nesting[outer], @nesting[inner])
+      if @lengths[a] > 1 and @lengths[b] > 1 and access.strides[a] != 0 and fold != b {
+        access.strides[a].abs() >= access.strides[b].abs()
+      }
+    }
+  }
 }

@@ -81,3 +81,19 @@ test "a turned stack is still read in order when it's stretched over three color
   expect steps_read(pass, pass.loops) == [5000, 0, 100, 1]
   expect pass.nest.loads[0].access.strides[pass.loops.sides[0]] == 1
 }
+
+test "a tile runs along the memory of every large input, however that's turned and stretched" {
+  var axes = standard
+  axes.swap(each(0..3), 2)
+  raw = Recipe.input("raw")
+  turned = raw.transpose(each(Axis.depth, :row, :column), each(Axis.row, :column))
+  square = raw.slice(:depth, 0, 20).slice(:row, 0, 20).slice(:column, 0, 20)
+  frame = square.pick(:depth, 0).transpose(:row, :column)
+  recipe = each(turned.broadcast(each(Axis.time, :color), each(3, 40)), square.add(frame))
+  nest = pass_for(recipe, axes).nest
+  loops = schedule(nest, Tuning { strip_bytes: 100, tile_size: 16, min_width: 16 })
+  for load in nest.loads {
+    shortest = load.access.strides.filter(step => step != 0).min()
+    expect loops.sides.any(i => load.access.strides[i] == shortest and loops.extents[i] >= 16)
+  }
+}
