@@ -1,7 +1,7 @@
 // Orders a pass's loops so that memory is read sequentially, and chooses the shape of its tiles.
 
 import ./grid { Loop, Nesting, all_loops }
-import ./nest { Access, Load, Nest, PerLoop }
+import ./nest { Access, Nest, PerLoop }
 import ./overlap { Order, Orders }
 import ./shape { axis_count }
 import ./tuning { Tuning }
@@ -44,9 +44,7 @@ pub fn Schedule.along_sides(self, per_loop: [Int]) -> PerSide {
 
 pub fn schedule(nest: Nest, tuning: Tuning) -> Schedule {
   // The loops are nested as the largest input lies in memory, even if that's stretched.
-  claim nest.loads.is_empty() or any load in nest.loads {
-    is_largest(load, nest) and result.follows(load.access, nest.fold)
-  }
+  claim result.follows(largest_input(nest), nest.fold)
 
   claim if nest.fold is some(fold) { result.nesting[axis_count - 1] == fold }
   claim (result.lengths, result.orders) == merged_loops(nest, tuning)
@@ -55,15 +53,17 @@ pub fn schedule(nest: Nest, tuning: Tuning) -> Schedule {
   }
 
   (lengths, orders) = merged_loops(nest, tuning)
-  streams = streams_of(nest, lengths)
+  steps = steps_through(largest_input(nest), nest.target)
+  target_steps = nest.target.strides.map(stride => stride.abs())
+
+  // A fold comes last, so that one tile's totals are finished before the next are started.
   var nesting = all_loops
-  nesting.sort_by(i => (lengths[i] > 1, -streams[0].strides[i].abs()))
-  across = nesting.last_where(i => lengths[i] >= tuning.min_run)
+  nesting.sort_by(i => (nest.fold == i, lengths[i] > 1, -steps[i], -target_steps[i]))
+  across = all_loops
+      .filter(i => lengths[i] >= tuning.min_run)
+      .min_by(i => (lengths[i] == 1, steps[i], target_steps[i]))
     else nesting.max_by(i => lengths[i])
     else panic("there are five loops")
-
-  // One tile's totals are finished before the next are started.
-  if nest.fold is some(fold) { nesting.sort_by(i => i == fold) }
 
   // The work in a margin is done twice, so the tile is made large beside it.
   margins = nest.margins()
@@ -76,7 +76,8 @@ pub fn schedule(nest: Nest, tuning: Tuning) -> Schedule {
 
   // If a stream is sequential along some other loop, tiles cover that one too. Otherwise each cache
   // line would be fetched for the sake of one pixel.
-  for stream in streams {
+  for stream in streams_of(nest, lengths, tuning) {
+    if stream.strides[across] == 0 { continue }
     if fastest_loop(stream, lengths) is some(i) and not sides.has(i) and sides.size < side_count {
       sides.push(i)
       extents[i] = min(lengths[i], max(tuning.turned_height / lines, tuning.min_run))
@@ -205,19 +206,52 @@ fn carries_on(access: Access, inner: Int, length: Int, outer: Int) -> Bool {
   access.strides[outer] == access.strides[inner] * length
 }
 
-// The loads that move along every loop, and then the target, unless a fold makes it small. The
-// first reads the most pixels, so it decides the order. One that's stretched is smaller, and is
-// likely to stay in the cache.
-fn streams_of(nest: Nest, lengths: PerLoop) -> List<Access> {
-  var streams = nest.loads.map(load => load.access)
-  streams.retain(access => [0, 1, 2, 3, 4].all(i => lengths[i] == 1 or access.strides[i] != 0))
+// The target stands in for it if the pass reads nothing.
+fn largest_input(nest: Nest) -> Access {
+  claim nest.loads.is_empty() or any load in nest.loads { load.access == result }
+  claim every load in nest.loads {
+    load.access.pixel_count(nest.lengths) <= result.pixel_count(nest.lengths)
+  }
+
+  nest.loads.max_by(load => load.access.pixel_count(nest.lengths))?.access else nest.target
+}
+
+// The size of each loop's step through an array. A loop that it's stretched along gets the longest
+// step of those that the target has inside that loop, so it goes just outside them.
+fn steps_through(access: Access, target: Access) -> PerLoop {
+  claim access.strides.size >= axis_count
+  claim every i in 0..axis_count {
+    result[i] >= 0 and (access.strides[i] == 0 or result[i] == access.strides[i].abs())
+  }
+
+  var steps = [0; axis_count]
+  for i in 0..axis_count {
+    inside = all_loops.filter(j => target.strides[j].abs() < target.strides[i].abs())
+    longest = inside.map(j => access.strides[j].abs()).max() else 0
+    steps[i] = if access.strides[i] == 0 { longest } else { access.strides[i].abs() }
+  }
+
+  steps
+}
+
+// The loads, largest first, and then the target, unless a fold makes it small. One that's stretched
+// is left out if it can stay in the cache.
+fn streams_of(nest: Nest, lengths: PerLoop, tuning: Tuning) -> List<Access> {
+  var streams = nest.loads.filter_map(load => {
+    is_stretched = all_loops.any(i => lengths[i] > 1 and load.access.strides[i] == 0)
+    bytes = load.access.pixel_count(nest.lengths) * load.pixel_type.bytes
+    if is_stretched and bytes <= tuning.strip_bytes { none } else { some(load.access) }
+  })
+
   streams.sort_by(access => -access.pixel_count(nest.lengths))
-  if nest.fold is none or streams.is_empty() { streams.push(nest.target) }
+  if nest.fold is none { streams.push(nest.target) }
   streams
 }
 
 fn fastest_loop(access: Access, lengths: PerLoop) -> Loop? {
-  all_loops.filter(i => lengths[i] > 1).min_by(i => access.strides[i].abs())
+  all_loops
+    .filter(i => lengths[i] > 1 and access.strides[i] != 0)
+    .min_by(i => access.strides[i].abs())
 }
 
 // Whether each loop that has to be done at once is one line of a tile.
@@ -242,12 +276,6 @@ spec fn step_count(lengths: [Int]) -> Int {
   require lengths.size >= axis_count
 
   lengths[0] * lengths[1] * lengths[2] * lengths[3] * lengths[4]
-}
-
-spec fn is_largest(load: Load, nest: Nest) -> Bool {
-  every other in nest.loads {
-    other.access.pixel_count(nest.lengths) <= load.access.pixel_count(nest.lengths)
-  }
 }
 
 // Of two loops that move through an array, the outer takes the longer steps, apart from a fold.
