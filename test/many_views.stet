@@ -4,11 +4,17 @@ import stacks { Machine, Recipe, Stack }
 
 const side = 2048
 
+// Ways to add two views of a line, neither of which can share the other's work.
+type Doubling = odd_and_even | halves | far_shift
+
 data Wrong { title: Text }
 
 data Slow { title: Text }
 
-fn main() { try_binning() }
+fn main() {
+  try_binning()
+  for doubling in Doubling.all { try_views(doubling) }
+}
 
 fn planes(count: Int) -> Machine {
   pixels = List.filled_by(count * side * side, i => u16((u32.wrap(i) *% 2_654_435_761) >> 20))
@@ -43,4 +49,32 @@ fn try_binning() {
 
   for _ in 0..8 { machine.put("raw", machine.run(binned(1), :uint16)) }
   if machine.get("raw")?.pixels() != result.pixels() { fail Wrong { title: "binning" } }
+}
+
+// A view takes some microseconds to plan and run, however many others there are.
+fn try_views(doubling: Doubling) {
+  steps = 17
+  var recipe = Recipe.input("ones"), length = 1 << 25, machine = Machine()
+  machine.put("ones", Stack([(:column, length)], :uint8(List.filled(length, u8(1)))))
+  for step in 0..steps {
+    (shift, kept) = match doubling {
+      :odd_and_even => (1, length - 1)
+      :halves => (length / 2, length / 2)
+      :far_shift => (255 << step, length - (255 << step))
+    }
+
+    every_nth = if doubling is :odd_and_even { 2 } else { 1 }
+    [a, b] = [0, shift].map(from => recipe.slice(:column, from, from + kept, every_nth))
+      else panic("there are two")
+    (recipe, length) = (a.add(b), kept.ceil_div(every_nth))
+  }
+
+  start = Clock.monotonic()
+  result = machine.run(recipe.slice(:column, 0, min(length, 1 << 16)), :int32)
+  spent = Clock.monotonic() - start
+  Console.print("{1 << steps} views by {doubling.name} take {spent.ms()} ms")
+  if spent > 100us * (1 << steps) { fail Slow { title: doubling.name } }
+  if result.pixels() != :int32(List.filled(result.length(:column), i32(1 << steps))) {
+    fail Wrong { title: doubling.name }
+  }
 }
