@@ -12,6 +12,10 @@ import ./tuning { Tuning }
 
 const cache_line = 64
 
+// With more loads than this, what's fetched for the next tile wouldn't stay in the cache until
+// then.
+const max_loads = 1024
+
 data Stream {
   number: Size,
   source: Source,
@@ -78,7 +82,7 @@ fn streams_of(
     largest = max(largest, load.access.pixel_count(nest.lengths))
   }
 
-  if largest < tuning.min_fetched { return streams }
+  if largest < tuning.min_fetched or nest.loads.size > max_loads { return streams }
 
   for i, load in nest.loads {
     if not is_far_flung(load.access, load.pixel_type, nest, tuning) { continue }

@@ -7,6 +7,10 @@ import ./stack { Strides }
 import ./tuning { Tuning }
 import ./view { View }
 
+// How many clusters a view is compared with, so that thousands of views don't each meet all the
+// rest.
+const max_neighbors = 16
+
 // A view, whose tiles go on for so many more steps of each outer loop.
 pub data Region { view: View, margins: PerLoop = [0; axis_count] }
 
@@ -38,24 +42,34 @@ pub fn merge(wanted: [Region], loops: [Int], tuning: Tuning) -> (List<Region>, L
   if wanted.size == 1 { return (wanted, [Placing { region: 0 }]) }
 
   singles = wanted.map(region => cluster_of(region, loops))
-  var clusters = List<Cluster>(), by_origin = Map<View, List<Size>>(), homes = List<Size>()
-  for single in singles {
-    edit alike = by_origin.get_or_insert(single.origin, [])
-    if alike.last_where(i => clusters[i].is_near(single, tuning)) is some(home) {
-      clusters[home] = clusters[home].joined(single)
-      homes.push(home)
-    } else {
-      alike.push(clusters.size)
-      homes.push(clusters.size)
-      clusters.push(single)
-    }
-  }
-
+  (clusters, homes) = gathered(singles, tuning)
   placings = List.filled_by(wanted.size, i => {
     Placing { region: homes[i], shift: difference(singles[i].low, clusters[homes[i]].low) }
   })
 
   (clusters.map(cluster => cluster.region()), placings)
+}
+
+// Joins clusters that are near each other. Returns the joined ones, and which of them each went
+// into.
+fn gathered(parts: [Cluster], tuning: Tuning) -> (List<Cluster>, List<Size>) {
+  var clusters = List<Cluster>(), by_origin = Map<View, List<Size>>()
+  var homes = List.filled(parts.size, Size(0))
+
+  // They're taken in order, so those that are near one are among the last few.
+  for i in List.filled_by(parts.size, i => i).sorted_by(i => parts[i].low) {
+    edit alike = by_origin.get_or_insert(parts[i].origin, [])
+    near = alike.last_items(max_neighbors).last_where(k => clusters[k].is_near(parts[i], tuning))
+    homes[i] = near else clusters.size
+    if homes[i] < clusters.size {
+      clusters[homes[i]] = clusters[homes[i]].joined(parts[i])
+    } else {
+      alike.push(clusters.size)
+      clusters.push(parts[i])
+    }
+  }
+
+  (clusters, homes)
 }
 
 fn cluster_of(region: Region, loops: [Int]) -> Cluster {

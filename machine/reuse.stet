@@ -1,36 +1,45 @@
 // Lets values share registers, so that a long recipe still works in the first-level cache.
 
 import ./pass { Code, Operand, Register, Step }
+import ./stack { PixelType }
 
 // The steps of the body from which to which a register's value is needed.
 data Life { born: Int, last_used: Int }
 
-data Slot { register: Register, busy_until: Int }
+// A shared register, and the last step that needs the value that it holds.
+data Lease { slot: Size, until: Int }
 
 // Renumbers code in which each value has a register of its own. Only values that are made and used
 // up within the body share one.
 pub fn reuse_registers(edit code: Code) {
   lives = lives_of(code)
-  var slots = List<Slot>(), names = List.filled(lives.size, 0)
+  var slots = List<Register>(), names = List.filled(lives.size, 0)
+  var leases = Heap<Lease>(), free = List.filled(PixelType.all.size, List<Size>())
   for number in List.filled_by(lives.size, i => i).sorted_by(i => lives[i].born) {
     (register, life) = (code.registers[number], lives[number])
     if life.last_used < life.born { continue }
 
     // A task never writes to a register that it reads.
-    free =
-      slots.find_where(slot => slot.busy_until < life.born and slot.register.lane == register.lane)
-    names[number] = free else slots.size
-    if free is none { slots.push(Slot { register, busy_until: 0 }) }
+    while leases.peek() is some(Lease { slot, until }) and until < life.born {
+      decreases leases.size
 
-    edit slot = slots[names[number]]
-    (slot.register.size, slot.busy_until) = (max(slot.register.size, register.size), life.last_used)
+      free[Int(slots[slot].lane)].push(slot)
+      leases.pop(ends_sooner)
+    }
+
+    slot = free[Int(register.lane)].pop() else slots.size
+    if slot == slots.size { slots.push(register) }
+    (names[number], slots[slot].size) = (slot, max(slots[slot].size, register.size))
+    leases.push(Lease { slot, until: life.last_used }, ends_sooner)
   }
 
-  code.registers = slots.map(slot => slot.register)
+  code.registers = slots
   rename(edit code.opening, names)
   rename(edit code.body, names)
   rename(edit code.closing, names)
 }
+
+fn ends_sooner(a: Lease, b: Lease) -> Bool { a.until < b.until }
 
 fn lives_of(code: Code) -> List<Life> {
   always = Life { born: -1, last_used: code.body.size }
