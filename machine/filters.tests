@@ -45,3 +45,9 @@ test "a projection of a narrow blur takes no temporary array" {
   expect plan_for(blurs(1, 4).max_along(:row)).earlier.is_empty()
   expect plan_for(blurs(1, 5).max_along(:row)).temporary_bytes() == 4 * (side - 4)
 }
+
+test "a small crop of a chain of blurs takes no more code than the whole plane" {
+  blurred = blurs(5, 5)
+  crop = blurred.slice(:row, 100, 108).slice(:column, 100, 108)
+  expect plan_for(crop).last.code.body.size <= plan_for(blurred).last.code.body.size + 1
+}
