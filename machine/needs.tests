@@ -1,0 +1,49 @@
+// Shifted slices share their work, whatever is done with the result.
+
+import random
+import ./check { check }
+import ./filters { with_filters_marked }
+import ./plan { Plan, Target, plan }
+import ./recipe { Recipe }
+import ./stack { Stack }
+
+// Adds up five slices, which are so many pixels apart.
+fn blurred(recipe: Recipe, axis: Axis, length: Int, gap: Int) -> Recipe {
+  terms = List.filled_by(5, i => recipe.slice(axis, i * gap, length - (4 - i) * gap))
+  var sum = terms[0]
+  for term in terms[1..] { sum = sum.add(term) }
+  sum.floor_divide(Recipe.integer(5))
+}
+
+// Planning reads no pixel, so the stack is given none.
+fn plan_for(recipe: Recipe, shape: Shape, layout: [Int]) -> Plan {
+  var stack = Stack { shape, strides: [0; axis_count], storage: :uint16([]) }, stride = 1
+  for i in reverse layout { (stack.strides[i], stride) = (stride, stride * shape[i]) }
+  names: List<Text> = ["raw"]
+  nodes = with_filters_marked(check(recipe, names, [stack]), Tuning {})
+  plan(nodes, [stack], Target.blank(nodes[nodes.size - 1].shape, :int32), Tuning {})
+}
+
+test "blurs along any two axes share their work, in any layout, crop or projection" (seed: u32) {
+  var rng = random.new(seed), layout = [0, 1, 2, 3, 4], axes = copy Axis.all
+  rng.shuffle(edit layout)
+  rng.shuffle(edit axes)
+  var shape: Shape = [1; axis_count], recipe = Recipe.input("raw")
+  for edit length in shape { length = [1, 3, 40][rng.below(3)] }
+  for axis in axes[..2] { shape[Int(axis)] = 100 }
+  for done in 0..6 {
+    for axis in axes[..2] { recipe = blurred(recipe, axis, 100 - 4 * done, 1) }
+  }
+
+  for axis in axes[..2] {
+    recipe = recipe.slice(axis, 3, 3 + [1, 2, 8, 15, 16, 70][rng.below(6)])
+    if rng.below(4) == 0 { recipe = recipe.flip(axis) }
+  }
+
+  rng.shuffle(edit axes)
+  for axis in axes[..rng.below(4)] { recipe = recipe.sum_along(axis) }
+
+  steps = plan_for(recipe, shape, layout)
+  tasks = steps.earlier.sum(stage => stage.pass.code.body.size) + steps.last.code.body.size
+  expect tasks <= recipe.code.size
+}
