@@ -8,7 +8,6 @@ import ./check { Node }
 import ./grain { goes_with_grain }
 import ./needs { needs_of }
 import ./part { Part }
-import ./regions { shiftable_loops }
 import ./shape { Axis }
 import ./tuning { Tuning }
 
@@ -27,11 +26,8 @@ pub fn with_filters_marked(take nodes: List<Node>, tuning: Tuning) -> List<Node>
 // The operand is the last of the nodes. A reduction that goes with the grain is folded in any case.
 fn is_filtered_along(axis: Axis, nodes: [Node], tuning: Tuning) -> Bool {
   operand = nodes[nodes.size - 1]
-  if operand.shape[Int(axis)] < tuning.min_run or goes_with_grain(operand, axis, tuning) {
-    return false
-  }
+  if operand.shape[Int(axis)] == 1 or goes_with_grain(operand, axis, tuning) { return false }
 
-  if not shiftable_loops(operand.grain, operand.shape, tuning).has(Int(axis)) { return false }
   needs = needs_of(nodes, [nodes.size - 1], Part { shape: operand.shape }, false, tuning)
   needs.items.any(need => need.region.margins[Int(axis)] >= tuning.max_repeats)
 }

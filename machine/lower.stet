@@ -100,6 +100,9 @@ fn Lowering.value(self, request: Size) -> Value {
   var part = Held { ..whole, margins: @loops.along_sides(margins) }
   for side, i in @loops.sides {
     part.operand.offset += shift[i] * whole.operand.strides[side]
+
+    // One pick out of several doesn't change along the side that they share.
+    if @loops.lengths[i] + margins[i] == 1 { part.operand.strides[side] = 0 }
   }
 
   :held(part)

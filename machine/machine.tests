@@ -43,6 +43,27 @@ test "so does a projection of a filter, along any axis" (seed: u32) {
   }
 }
 
+test "so does a chain of filters that's cropped to a few pixels, in any layout" (seed: u32) {
+  var lab = Lab(seed)
+  lab.machine.tuning.max_growth = 0
+  var lengths = [1; 5]
+  for edit length in lengths { length = 1 + lab.below(2) }
+  axes = [lab.below(5), lab.below(5), lab.below(5)]
+  for axis in axes { lengths[axis] += 2 }
+
+  var chain = lab.new_input(lengths, lab.any_type())
+  for axis in axes[..] + axes {
+    lengths[axis] -= 1
+    var corner = [0; 5]
+    corner[axis] = 1
+    chain = lab.any_combination(chain.window([0; 5], lengths), chain.window(corner, lengths))
+  }
+
+  sample = if lab.below(2) == 0 { chain } else { lab.any_reduction(chain, lab.below(5)) }
+  widest: PixelType = if sample.expected.is_whole() { :int64 } else { :float32 }
+  expect holds(lab.machine.run(sample.recipe, widest), sample.expected)
+}
+
 test "so does a sum of shifted slices, whose parts are used again" (seed: u32) {
   var lab = Lab(seed)
   lab.machine.tuning = Tuning { min_run: 2, min_direct: 1 + lab.below(12) }

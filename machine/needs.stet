@@ -8,7 +8,7 @@ import ./check { Node, behind_views, from_the_top }
 import ./grain { is_folded }
 import ./nest { PerLoop }
 import ./part { Part }
-import ./regions { Region, merge, shiftable_loops }
+import ./regions { Region, max_shifted, merge, nearest_loops }
 import ./shape { Axis, Shape, axis_count }
 import ./tuning { Tuning }
 import ./view { Track, View, stretched }
@@ -43,7 +43,8 @@ data Request { number: Size, region: Region }
 type Sweep {
   nodes: [Node],
   tuning: Tuning,
-  shiftable: List<Int>,
+  // The reduction that the pass stores, and so works out in any case.
+  stored: Size?,
   needs: Needs,
   // The requests for each instruction.
   waiting: List<List<Request>>,
@@ -80,21 +81,50 @@ pub fn needs_of(
     and every i in 0..axis_count { result.lengths[i] == part.shape[i] }
 
   shape = part.shape
-  var sweep = Sweep {
+  var start = Sweep {
     nodes,
     tuning,
-    shiftable: shiftable_loops(nodes[results[0]].grain, shape, tuning),
+    stored: if is_stored { results[0] } else { none },
     needs: Needs { lengths: shape.map(n => Int(n)) },
     waiting: List.filled(nodes.size, []),
     work: [pixels_in(shape)],
   }
 
-  for result in results { _ = sweep.request(result, Region { view: part.view() }) }
-  for position in from_the_top(nodes) {
-    sweep.answer(position, is_stored and position == results[0])
+  for result in results { _ = start.request(result, Region { view: part.view() }) }
+  nearest = nearest_loops(nodes[results[0]].grain, shape, tuning)
+  var sweep = copy start
+  if sweep.run(nearest, tuning.max_growth * nodes.size) { return take sweep.needs }
+
+  // Views are multiplying, so see which loops they're shifted along, and share the best of those.
+  sweep = copy start
+  sweep.run([0, 1, 2, 3, 4])
+  shifted = sweep.needs.shifted_loops(nearest, tuning)
+  if shifted.size <= max_shifted { return take sweep.needs }
+
+  start.run(shifted[..max_shifted])
+  take start.needs
+}
+
+// The loops that have margins, beginning with those that save the most views. One of the nearest
+// only gives way to a loop that saves several times as many.
+fn Needs.shifted_loops(self, nearest: [Int], tuning: Tuning) -> List<Int> {
+  savings = List.filled_by(axis_count, i => {
+    weight = if nearest.has(i) { tuning.max_repeats } else { 1 }
+    @items.sum(need => F64(need.region.margins[i])) * F64(weight)
+  })
+
+  [0, 1, 2, 3, 4].filter(i => savings[i] > 0.0).sorted_by(i => -savings[i])
+}
+
+// Answers every request, with margins along these loops. Returns false, and stops, once there are
+// more than so many needs.
+fn Sweep.run(edit self, shiftable: [Int], max_needs: Int = Int.max_value()) -> ignorable Bool {
+  for position in from_the_top(@nodes) {
+    @answer(position, shiftable)
+    if @needs.items.size > max_needs { return false }
   }
 
-  take sweep.needs
+  true
 }
 
 // No need is ever for a rearrangement.
@@ -113,12 +143,13 @@ fn Sweep.request(edit self, position: Size, region: Region) -> Size {
   number
 }
 
-fn Sweep.answer(edit self, position: Size, is_result: Bool) {
+fn Sweep.answer(edit self, position: Size, shiftable: [Int]) {
   requests = @waiting[position].take()
   if requests.is_empty() { return }
 
   first = @needs.items.size
-  (regions, placings) = merge(requests.map(request => request.region), @shiftable, @tuning)
+  (regions, placings) =
+    merge(requests.map(request => request.region), shiftable, @needs.lengths, @tuning)
   for region in regions { @needs.items.push(Need { position, region }) }
   for i, placing in placings {
     edit answer = @needs.answers[requests[i].number]
@@ -126,7 +157,7 @@ fn Sweep.answer(edit self, position: Size, is_result: Bool) {
     @needs.items[first + placing.region].readers += 1
   }
 
-  is_loaded = not is_result and @is_in_memory(@nodes[position], @needs.items[first..])
+  is_loaded = @stored != position and @is_in_memory(@nodes[position], @needs.items[first..])
   for place in first..@needs.items.size {
     need = @needs.items[place]
     @needs.items[place] = if is_loaded { Need { ..need, is_loaded } } else { @with_operands(need) }

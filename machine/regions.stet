@@ -5,7 +5,11 @@ import ./nest { PerLoop }
 import ./shape { Shape, axis_count }
 import ./stack { Strides }
 import ./tuning { Tuning }
-import ./view { View }
+import ./view { Track, View, fixed_at }
+
+// How many loops may have margins. Those have to be sides of a tile, which has one more for its
+// lines.
+pub const max_shifted = 2
 
 // How many clusters a view is compared with, so that thousands of views don't each meet all the
 // rest.
@@ -28,38 +32,54 @@ pub fn Region.steps(self, axis: Int, lengths: [Int]) -> Int {
   lengths[counter] + if counter < axis_count { @margins[counter] } else { 0 }
 }
 
-// The loops that may have margins. Those have to be sides of a tile, so they're the two that are
-// nearest to sequential in memory.
-pub fn shiftable_loops(grain: Strides, shape: Shape, tuning: Tuning) -> List<Int> {
+// The loops whose margins cost least, which are the two that are nearest to sequential in memory.
+pub fn nearest_loops(grain: Strides, shape: Shape, tuning: Tuning) -> List<Int> {
   var loops = [0, 1, 2, 3, 4].filter(i => grain[i] != 0 and shape[i] >= tuning.min_run)
   loops.sort_by(i => grain[i].abs())
-  loops.truncate(2)
+  loops.truncate(max_shifted)
   loops
 }
 
-// Returns regions that hold all the wanted ones, and where each of those is.
-pub fn merge(wanted: [Region], loops: [Int], tuning: Tuning) -> (List<Region>, List<Placing>) {
+// Returns regions that hold all the wanted ones, and where each of those is. They have margins only
+// along these loops. `lengths` says how far each counter goes.
+pub fn merge(
+  wanted: [Region],
+  loops: [Int],
+  lengths: [Int],
+  tuning: Tuning,
+) -> (List<Region>, List<Placing>) {
   if wanted.size == 1 { return (wanted, [Placing { region: 0 }]) }
 
-  singles = wanted.map(region => cluster_of(region, loops))
-  (clusters, homes) = gathered(singles, tuning)
+  singles = wanted.map(region => cluster_of(region, loops, lengths))
+  tile = lengths[..axis_count].map(length => min(length, tuning.max_shift))
+  var clusters = copy singles, homes = List.filled_by(singles.size, i => Size(i))
+
+  // The views of a box may become lines first, and those lines a box.
+  while clusters.size > 1 {
+    decreases clusters.size
+
+    (fewer, moved_to) = gathered(clusters, tile)
+    if fewer.size >= clusters.size { break }
+    (clusters, homes) = (fewer, homes.map(home => moved_to[home]))
+  }
+
   placings = List.filled_by(wanted.size, i => {
     Placing { region: homes[i], shift: difference(singles[i].low, clusters[homes[i]].low) }
   })
 
-  (clusters.map(cluster => cluster.region()), placings)
+  (clusters.map(cluster => cluster.region(lengths)), placings)
 }
 
 // Joins clusters that are near each other. Returns the joined ones, and which of them each went
 // into.
-fn gathered(parts: [Cluster], tuning: Tuning) -> (List<Cluster>, List<Size>) {
+fn gathered(parts: [Cluster], tile: [Int]) -> (List<Cluster>, List<Size>) {
   var clusters = List<Cluster>(), by_origin = Map<View, List<Size>>()
   var homes = List.filled(parts.size, Size(0))
 
   // They're taken in order, so those that are near one are among the last few.
   for i in List.filled_by(parts.size, i => i).sorted_by(i => parts[i].low) {
     edit alike = by_origin.get_or_insert(parts[i].origin, [])
-    near = alike.last_items(max_neighbors).last_where(k => clusters[k].is_near(parts[i], tuning))
+    near = alike.last_items(max_neighbors).last_where(k => clusters[k].is_near(parts[i], tile))
     homes[i] = near else clusters.size
     if homes[i] < clusters.size {
       clusters[homes[i]] = clusters[homes[i]].joined(parts[i])
@@ -72,9 +92,14 @@ fn gathered(parts: [Cluster], tuning: Tuning) -> (List<Cluster>, List<Size>) {
   (clusters, homes)
 }
 
-fn cluster_of(region: Region, loops: [Int]) -> Cluster {
+fn cluster_of(region: Region, loops: [Int], lengths: [Int]) -> Cluster {
   var cluster = Cluster { origin: region.view, low: [0; axis_count], high: region.margins }
-  for edit track in cluster.origin {
+  for axis, edit track in cluster.origin {
+    // Picks of neighboring pixels are shifts along a loop that takes one step.
+    if track.step == 0 and lengths[axis] == 1 and loops.has(axis) and region.margins[axis] == 0 {
+      track = Track { ..track, step: 1, counter: axis }
+    }
+
     if track.step == 0 or not loops.has(track.counter) { continue }
     first = track.start.floor_mod(track.step.abs())
     steps = (track.start - first) / track.step
@@ -87,13 +112,16 @@ fn cluster_of(region: Region, loops: [Int]) -> Cluster {
 }
 
 // Each loop moves along one axis, so this lies within the array if all that it holds do.
-fn Cluster.region(self) -> Region {
+fn Cluster.region(self, lengths: [Int]) -> Region {
+  margins = difference(@high, @low)
   var view = @origin
   for edit track in view {
-    if track.counter < axis_count { track.start += track.step * @low[track.counter] }
+    if track.counter >= axis_count { continue }
+    track.start += track.step * @low[track.counter]
+    if lengths[track.counter] + margins[track.counter] == 1 { track = fixed_at(track.start) }
   }
 
-  Region { view, margins: difference(@high, @low) }
+  Region { view, margins }
 }
 
 fn Cluster.joined(self, other: Cluster) -> Cluster {
@@ -105,14 +133,14 @@ fn Cluster.joined(self, other: Cluster) -> Cluster {
   both
 }
 
-// Whether one tile for both is no larger than a tile for each, even if tiles are small.
-fn Cluster.is_near(self, other: Cluster, tuning: Tuning) -> Bool {
-  @joined(other).size(tuning) <= @size(tuning) + other.size(tuning)
+// Whether one tile for both is no larger than a tile for each, if tiles have these lengths.
+fn Cluster.is_near(self, other: Cluster, tile: [Int]) -> Bool {
+  @joined(other).size(tile) <= @size(tile) + other.size(tile)
 }
 
-fn Cluster.size(self, tuning: Tuning) -> F64 {
+fn Cluster.size(self, tile: [Int]) -> F64 {
   var size = 1.0
-  for margin in difference(@high, @low) { size *= F64(tuning.max_shift + margin) }
+  for i, margin in difference(@high, @low) { size *= F64(tile[i] + margin) }
   size
 }
 

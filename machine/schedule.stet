@@ -3,6 +3,7 @@
 import ./grid { Loop, Nesting, all_loops }
 import ./nest { Access, Nest, PerLoop }
 import ./overlap { Order, Orders }
+import ./regions { max_shifted }
 import ./shape { axis_count }
 import ./tuning { Tuning }
 
@@ -19,6 +20,8 @@ pub data Schedule {
   sides: [Loop; side_count],
   // How many steps of each loop a tile covers.
   extents: PerLoop,
+  // How far the loads reach beyond a tile.
+  margins: PerLoop,
   orders: Orders,
   strips: Strips? = none,
 }
@@ -36,7 +39,7 @@ pub fn Schedule.tile(self) -> PerSide {
 pub fn Schedule.along_sides(self, per_loop: [Int]) -> PerSide {
   var picked = [0; side_count]
   for side, i in @sides {
-    if @lengths[i] > 1 { picked[side] = per_loop[i] }
+    if @lengths[i] + @margins[i] > 1 { picked[side] = per_loop[i] }
   }
 
   picked
@@ -54,19 +57,19 @@ pub fn schedule(nest: Nest, tuning: Tuning) -> Schedule {
 
   (lengths, orders) = merged_loops(nest, tuning)
   steps = steps_through(largest_input(nest), nest.target)
+  margins = nest.margins()
   target_steps = nest.target.strides.map(stride => stride.abs())
 
   // A fold comes last, so that one tile's totals are finished before the next are started.
   var nesting = all_loops
   nesting.sort_by(i => (nest.fold == i, lengths[i] > 1, -steps[i], -target_steps[i]))
   across = all_loops
-      .filter(i => lengths[i] >= tuning.min_run)
-      .min_by(i => (lengths[i] == 1, steps[i], target_steps[i]))
+      .filter(i => lengths[i] + margins[i] >= tuning.min_run)
+      .min_by(i => (lengths[i] + margins[i] == 1, steps[i], target_steps[i]))
     else nesting.max_by(i => lengths[i])
     else panic("there are five loops")
 
   // The work in a margin is done twice, so the tile is made large beside it.
-  margins = nest.margins()
   var sides: List<Loop> = [across], extents = [1; axis_count], lines = 1
   for i, margin in margins {
     if margin == 0 or i == across { continue }
@@ -92,6 +95,13 @@ pub fn schedule(nest: Nest, tuning: Tuning) -> Schedule {
   extents[across] =
     min(lengths[across], if orders[across] is :at_once { tuning.max_line } else { width })
 
+  // A tile that's large on two sides is kept thin on the third.
+  if margins.count(margin => margin > 0) == max_shifted {
+    for i in sides {
+      if margins[i] == 0 { extents[i] = min(extents[i], tuning.min_run) }
+    }
+  }
+
   // If its lines are short, a tile has more of them.
   for i in reverse nesting {
     if sides.size < side_count { sides.push_unique(i) }
@@ -101,11 +111,23 @@ pub fn schedule(nest: Nest, tuning: Tuning) -> Schedule {
   // once.
   size = if nest.fold is not none and lines == 1 { 4 * tuning.tile_size } else { tuning.tile_size }
   for i in sides[1..] {
-    others = extents[sides[0]] * extents[sides[1]] * extents[sides[2]] / extents[i]
+    var others = 1
+    for other in sides {
+      if other != i { others *= extents[other] + margins[other] }
+    }
+
     extents[i] = max(extents[i], min(lengths[i], size / others))
   }
 
-  loops = Schedule { lengths, nesting, orders, sides: [sides[0], sides[1], sides[2]], extents }
+  loops = Schedule {
+    lengths,
+    nesting,
+    margins,
+    orders,
+    sides: [sides[0], sides[1], sides[2]],
+    extents,
+  }
+
   Schedule { ..loops, strips: strips_of(nest, loops, tuning) }
 }
 
