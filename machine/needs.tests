@@ -47,3 +47,19 @@ test "blurs along any two axes share their work, in any layout, crop or projecti
   tasks = steps.earlier.sum(stage => stage.pass.code.body.size) + steps.last.code.body.size
   expect tasks <= recipe.code.size
 }
+
+// The bytes of one core's tiles, for blurs of a plane whose slices are these distances apart.
+fn tile_bytes(gaps: [Int]) -> Int {
+  var recipe = Recipe.input("raw"), side = 4096
+  for gap in gaps {
+    recipe = blurred(blurred(recipe, :column, side, gap), :row, side, gap)
+    side -= 4 * gap
+  }
+
+  registers = plan_for(recipe, [1, 1, 1, 4096, 4096], [0, 1, 2, 3, 4]).last.code.registers
+  registers.sum(register => register.size * register.lane.bytes)
+}
+
+test "eight scales of a wavelet transform take less memory than their plane" {
+  expect tile_bytes([1, 2, 4, 8, 16, 32, 64, 128]) < 2 * 4096 * 4096
+}
