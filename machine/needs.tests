@@ -63,3 +63,11 @@ fn tile_bytes(gaps: [Int]) -> Int {
 test "eight scales of a wavelet transform take less memory than their plane" {
   expect tile_bytes([1, 2, 4, 8, 16, 32, 64, 128]) < 2 * 4096 * 4096
 }
+
+test "blurs with any gaps take a few tiles, with a margin as wide as they reach" (seed: u32) {
+  var rng = random.new(seed)
+  gaps = List.filled_by(1 + rng.below(7), _ => 1 + rng.below(1 << rng.below(8)))
+  reach = 4 * gaps.sum()
+  Tuning { tile_size, max_height, .. } = Tuning {}
+  expect tile_bytes(gaps) <= 16 * 4 * (tile_size + reach) * (max_height + reach)
+}
