@@ -51,16 +51,12 @@ pub fn merge(
   if wanted.size == 1 { return (wanted, [Placing { region: 0 }]) }
 
   singles = wanted.map(region => cluster_of(region, loops, lengths))
-  tile = lengths[..axis_count].map(length => min(length, tuning.max_shift))
   var clusters = copy singles, homes = List.filled_by(singles.size, i => Size(i))
+  join_near(edit clusters, edit homes, lengths, tuning.max_shift)
 
-  // The views of a box may become lines first, and those lines a box.
-  while clusters.size > 1 {
-    decreases clusters.size
-
-    (fewer, moved_to) = gathered(clusters, tile)
-    if fewer.size >= clusters.size { break }
-    (clusters, homes) = (fewer, homes.map(home => moved_to[home]))
+  // Each view takes a whole tile, however large that turns out to be. So many are judged by that.
+  if clusters.size > tuning.max_views {
+    join_near(edit clusters, edit homes, lengths, tuning.max_height)
   }
 
   placings = List.filled_by(wanted.size, i => {
@@ -68,6 +64,22 @@ pub fn merge(
   })
 
   (clusters.map(cluster => cluster.region(lengths)), placings)
+}
+
+// Joins clusters for as long as it can, for tiles with sides this long. `homes` goes on saying
+// which cluster has each view.
+fn join_near(edit clusters: List<Cluster>, edit homes: [Size], lengths: [Int], side: Int) {
+  tile = lengths[..axis_count].map(length => min(length, side))
+
+  // The views of a box may become lines first, and those lines a box.
+  while clusters.size > 1 {
+    decreases clusters.size
+
+    (fewer, moved_to) = gathered(clusters, tile)
+    if fewer.size >= clusters.size { return }
+    clusters = fewer
+    for edit home in homes { home = moved_to[home] }
+  }
 }
 
 // Joins clusters that are near each other. Returns the joined ones, and which of them each went

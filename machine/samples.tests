@@ -23,6 +23,7 @@ pub fn Lab.new(seed: u32) -> Lab {
     turned_height: 1 + lab.below(10),
     min_width: 1 + lab.below(4),
     max_shift: 1 + lab.below(8),
+    max_views: 1 + lab.below(4),
     max_growth: u8(lab.below(3)),
     margin_ratio: 1 + lab.below(3),
     max_height: 1 + lab.below(6),

@@ -21,6 +21,8 @@ pub data Tuning {
   max_shift: Count = 16,
   margin_ratio: Count = 3,
   max_height: Count = 128,
+  // If an instruction still has more views than this, those up to `max_height` apart share too.
+  max_views: Count = 16,
   // A pass looks harder for work to share if it needs more than so many views for each instruction.
   max_growth: u8 = 2,
   // How much of the arrays that are stretched can stay in the second-level cache.
