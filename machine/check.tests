@@ -39,6 +39,12 @@ test "inputs are measured before a recipe is refused for what they might hold" {
   }
 }
 
+test "a mean whose sum might overflow is refused by its own name" {
+  large = Recipe.input("counts").multiply(Recipe.integer(1 << 22))
+  expect result_of(large.mean_along(:column)) fails Refusal { operation: "mean_along", .. }
+  expect result_of(large.sum_along(:column)) fails Refusal { operation: "sum_along", .. }
+}
+
 test "floats can't be floor-divided" {
   expect result_of(Recipe.float(1.0).floor_divide(Recipe.integer(2))) fails Refusal {
     reason: :needs_integers,
