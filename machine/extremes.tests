@@ -3,6 +3,7 @@
 import random
 import ./machine { Machine }
 import ./recipe { Recipe }
+import ./refusal { Refusal }
 import ./shape { Axis }
 import ./stack { PixelType, Stack }
 
@@ -82,5 +83,33 @@ test "a recipe of any size is planned or refused" (seed: u32) {
     }
 
     accepted.push(recipe)
+  }
+}
+
+test "a refusal names the call that was made" {
+  var machine = Machine()
+  machine.put("ends", Stack([(:depth, 3)], :int64([Int.min_value(), 0, Int.max_value()])))
+  ends = Recipe.input("ends")
+  half = ends.slice(:depth, 1)
+  (call, recipe) = each(
+    ("input", Recipe.input("other")),
+    ("slice", ends.slice(:depth, 4)),
+    ("pick", ends.pick(:depth, 3)),
+    ("broadcast", ends.broadcast(:depth, 4)),
+    ("add", ends.add(ends)),
+    ("subtract", ends.subtract(ends)),
+    ("multiply", ends.multiply(ends)),
+    ("divide", ends.divide(half)),
+    ("floor_divide", ends.floor_divide(ends)),
+    ("at_least", ends.at_least(half)),
+    ("at_most", ends.at_most(half)),
+    ("above", ends.above(half)),
+    ("sum_along", ends.sum_along(:depth)),
+    ("mean_along", ends.mean_along(:depth)),
+  )
+
+  // It's the same when the recipe is a part of another.
+  for whole in [recipe, ends.mean_along(:row).at_least(recipe)] {
+    expect machine.cost(whole) fails Refusal { operation, .. } and operation == call
   }
 }
