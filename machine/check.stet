@@ -59,7 +59,7 @@ fn check_by(evidence: Evidence, recipe: Recipe, names: [Text], stacks: [Stack]) 
   var nodes = List<Node>()
   for instruction in recipe.code {
     node = checked(instruction, nodes, evidence, names, stacks) catch reason {
-      fail Refusal { operation: instruction.operation(), reason }
+      fail Refusal { operation: recipe.operation(instruction), reason }
     }
 
     nodes.push(node)

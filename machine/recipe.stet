@@ -167,8 +167,8 @@ fn renumbered(instruction: Instruction, moved_to: [Size]) -> Instruction {
 }
 
 // The name of the call that made an instruction.
-internal fn Instruction.operation(self) -> Str {
-  match self {
+internal fn Recipe.operation(self, instruction: Instruction) -> Str {
+  match instruction {
     :input(_) => "input"
     :integer(_) => "integer"
     :float(_) => "float"
@@ -179,6 +179,7 @@ internal fn Instruction.operation(self) -> Str {
     :rearrange(_, :broadcast(_, _)) => "broadcast"
     :combine(operator, _, _) => operator.name
     :convert(_, _) => "convert"
+    :reduce(:sum_along, of, axis) if @positions.has(:length(of, axis)) => "mean_along"
     :reduce(reducer, _, _) => reducer.name
     :length(_, _) => "mean_along"
   }
