@@ -8,19 +8,42 @@ import ./check { Node }
 import ./grain { goes_with_grain }
 import ./needs { needs_of }
 import ./part { Part }
-import ./shape { Axis }
+import ./shape { Axis, axis_count }
 import ./tuning { Tuning }
 
 pub fn with_filters_marked(take nodes: List<Node>, tuning: Tuning) -> List<Node> {
   claim differ_only_in_marks(result, nodes)
 
+  offset = offset_axes(nodes)
   var marked = nodes
   for position in 0..marked.size {
     :reduce(_, of, axis) = marked[position].work else continue
-    marked[position].follows_filter = is_filtered_along(axis, marked[..of + 1], tuning)
+    marked[position].follows_filter =
+      offset[of][Int(axis)] and is_filtered_along(axis, marked[..of + 1], tuning)
   }
 
   marked
+}
+
+// For each node, the axes along which it reads something from other than its first position. No
+// other axis can be filtered, and that's far quicker to find out.
+fn offset_axes(nodes: [Node]) -> List<[Bool; axis_count]> {
+  var offset = List<[Bool; axis_count]>()
+  for node in nodes {
+    var axes = [false; axis_count]
+    match node.work {
+      :input(_) | :integer(_) | :float(_) => {}
+      :view(of, view) => for i, track in view {
+        if track.step != 0 { axes[track.counter] = offset[of][i] or track.start != 0 }
+      }
+      :combine(_, a, b) => for i in 0..axis_count { axes[i] = offset[a][i] or offset[b][i] }
+      :convert(of, _) | :reduce(_, of, _) => axes = offset[of]
+    }
+
+    offset.push(axes)
+  }
+
+  offset
 }
 
 // The operand is the last of the nodes. A reduction that goes with the grain is folded in any case.

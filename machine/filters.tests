@@ -51,3 +51,12 @@ test "a small crop of a chain of blurs takes no more code than the whole plane" 
   crop = blurred.slice(:row, 100, 108).slice(:column, 100, 108)
   expect plan_for(crop).last.code.body.size <= plan_for(blurred).last.code.body.size + 1
 }
+
+test "a blur is found behind a transpose, and only along its own axis" {
+  blurred = blurs(1, 5).pick(:column, 7).transpose(:row, :depth).broadcast(:time, 2)
+  names: List<Text> = ["raw"]
+  nodes = check(blurred, names, [
+    Stack([(:row, side), (:column, side)], :uint8(List.filled(side * side, u8(0)))),
+  ])
+  expect offset_axes(nodes).last() == [false, true, false, false, false]
+}
