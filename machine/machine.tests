@@ -53,6 +53,11 @@ test "so does a chain of filters that's cropped to a few pixels, in any layout" 
 
   var chain = lab.new_input(lengths, lab.any_type())
   for axis in axes[..] + axes {
+    // One of the picks that share a tile may be stretched along it.
+    if lab.below(2) == 0 {
+      chain = lab.any_combination(chain, lab.shifted(chain, changed(lengths, axis, 1)))
+    }
+
     lengths[axis] -= 1
     var corner = [0; 5]
     corner[axis] = 1
