@@ -1,6 +1,16 @@
 # Notes
 
 ## Open questions about the spec
+- **May arithmetic be stored, where one pass costs more than a temporary array would?** The spec asks
+  for one pass and for no large temporary arrays, and a few recipes can't have both: repeated binning,
+  and long chains of blurs (README.md, "Memory and speed"). Here it's always one pass, which can take
+  seconds and gigabytes that `cost` doesn't report, and so falls short of rule 5. The alternative is to
+  store a step once too many views read it, or to refuse the recipe.
+- **Should a result that memory can't hold be refused?** Here it ends the program, as any allocation
+  does, and stacks that weren't saved go with it. One mistyped `broadcast` can do that. Refusing it
+  needs a limit, which the spec doesn't give.
+- **Should a mean be rounded only once?** Here its sum is rounded to a 32-bit float before it's
+  divided, so the mean of 259 frames that are all 65,535 is 65,534.996.
 - **What is an integer result that outgrows its pixel type?** The spec doesn't say whether 16-bit
   arithmetic wraps or saturates. Either would spoil a measurement silently, so here it's exact:
   `3 - 5` is -2 whatever the pixels were, and only `convert` clamps.
@@ -33,9 +43,9 @@
 - Floats are summed in the order of their axis, in 64 bits, so no result depends on a stack's layout
   or on the number of cores.
 - A write stretches the recipe to fit the view, and never the view. A broadcast view can't be written.
-- An array of more than 2^48 pixels is refused. A smaller result that memory can't hold ends the
-  program, as any allocation does.
+- An array of more than 2^48 pixels is refused.
 - Reading in order is done a tile at a time, by the layout of the largest input. A flipped axis is
   read backward, and so is one that a shift in place moves forward along. A projection reads the same
   tile of each plane before it moves on, and a recipe with a large dark frame reads the same strip of
-  a few planes. A projection along the rows reads a strip of columns from top to bottom.
+  a few planes. A projection along the rows reads a strip of columns from top to bottom. A
+  stretched input is read again for each repeat.
