@@ -1,6 +1,6 @@
 // Times recipes that read one stack through many thousands of views.
 
-import stacks { Machine, Recipe, Stack }
+import stacks { Machine, Recipe, Refusal, Stack }
 
 const side = 2048
 
@@ -41,12 +41,7 @@ fn binned(steps: Int) -> Recipe {
 // It takes about a second.
 fn try_binning() {
   var machine = planes(2)
-  start = Clock.monotonic()
-  result = machine.run(binned(8), :uint16)
-  spent = Clock.monotonic() - start
-  Console.print("binning eight times takes {spent.ms()} ms")
-  if spent > 10s { fail Slow { title: "binning" } }
-
+  result = limited("binning", 10s, () => machine.run(binned(8), :uint16))
   for _ in 0..8 { machine.put("raw", machine.run(binned(1), :uint16)) }
   if machine.get("raw")?.pixels() != result.pixels() { fail Wrong { title: "binning" } }
 }
@@ -54,7 +49,7 @@ fn try_binning() {
 // A view takes some microseconds to plan and run, however many others there are.
 fn try_views(doubling: Doubling) {
   steps = 17
-  var recipe = Recipe.input("ones"), length = 1 << 25, machine = Machine()
+  var recipe = Recipe.input("ones"), length = 9 << 22, machine = Machine()
   machine.put("ones", Stack([(:column, length)], :uint8(List.filled(length, u8(1)))))
   for step in 0..steps {
     (shift, kept) = match doubling {
@@ -69,12 +64,22 @@ fn try_views(doubling: Doubling) {
     (recipe, length) = (a.add(b), kept.ceil_div(every_nth))
   }
 
-  start = Clock.monotonic()
-  result = machine.run(recipe.slice(:column, 0, min(length, 1 << 16)), :int32)
-  spent = Clock.monotonic() - start
-  Console.print("{1 << steps} views by {doubling.name} take {spent.ms()} ms")
-  if spent > 100us * (1 << steps) { fail Slow { title: doubling.name } }
-  if result.pixels() != :int32(List.filled(result.length(:column), i32(1 << steps))) {
+  // One result is long enough to be prefetched. Its pixels would outweigh its views, so little is
+  // run.
+  short = recipe.slice(:column, 0, 256)
+  limit = 100us * (1 << steps)
+  _ = limited("planning {doubling.name}", limit, () => machine.cost(recipe))
+  result = limited("running {doubling.name}", limit, () => machine.run(short, :int32))
+  if result.pixels() != :int32(List.filled(256, i32(1 << steps))) {
     fail Wrong { title: doubling.name }
   }
+}
+
+fn limited<T>(title: Str, limit: Duration, work: fn() -> T fails Refusal) -> T {
+  start = Clock.monotonic()
+  result = work()
+  spent = Clock.monotonic() - start
+  Console.print("{title.pad_end(24)}{spent.ms()} ms")
+  if spent > limit { fail Slow { title } }
+  result
 }
