@@ -90,6 +90,23 @@ test "a sum of floats doesn't lose small values beside a large one" {
   expect machine.run(raw().sum_along(:time), :float32).at() == 16_777_220.0
 }
 
+test "no saturated pixel is brighter than its own mean" {
+  frames = each(259, 257)
+  machine = machine_with(Stack([(:time, frames)], :uint16(List.filled(frames, u16(65_535)))))
+  mean = raw().mean_along(:time)
+  expect machine.run(mean, :float32).pixels() == :float32([65_535.0])
+  expect machine.run(raw().above(mean), :uint8).pixels() == :uint8(List.filled(frames, u8(0)))
+}
+
+test "a mean of floats is rounded once, even where their sum is too large for 32 bits" {
+  tenths = machine_with(Stack([(:time, 3)], :float32([0.9, 0.9, 0.9])))
+  expect tenths.run(raw().mean_along(:time), :float32).pixels() == :float32([0.9])
+
+  large = machine_with(Stack([(:time, 2)], :float32([3e38, 3e38])))
+  expect large.run(raw().mean_along(:time), :float32).pixels() == :float32([3e38])
+  expect large.run(raw().sum_along(:time), :float32).pixels() == :float32([F32.infinity()])
+}
+
 // Its pixels are bytes, so it takes 384,000.
 fn time_lapse() -> Machine {
   axes: [(Axis, Int); 5] = [(:time, 6), (:depth, 20), (:color, 2), (:row, 40), (:column, 40)]
