@@ -30,6 +30,25 @@ test "so does one whose lines take several blocks, tiles and jobs" (seed: u32) {
   expect holds(lab.machine.run(sample.recipe, widest), sample.expected)
 }
 
+test "so does a mean of a long line, however it's then used" (seed: u32) {
+  var lab = Lab(seed)
+  axis = lab.below(5)
+  lengths = changed([1, 1, 1, 2, 2], axis, 1 + lab.below(300))
+  Sample { recipe, expected, .. } = lab.new_input(lengths, lab.any_type())
+  (mean, plain) = (recipe.mean_along(Axis.all[axis]), expected.reduce("mean", axis))
+  for (used, wanted) in [
+    (mean, plain),
+    (recipe.subtract(mean), expected.combine("subtract", plain)),
+    (mean.max_along(:row), plain.reduce("at_least", 3)),
+    (
+      mean.divide(recipe.sum_along(Axis.all[axis])),
+      plain.combine("divide", expected.reduce("add", axis)),
+    ),
+  ] {
+    expect holds(lab.machine.run(used, :float32), wanted)
+  }
+}
+
 test "so does a projection of a filter, along any axis" (seed: u32) {
   var lab = Lab(seed)
   lab.machine.tuning.max_repeats = 1
@@ -107,6 +126,17 @@ test "so do projections of different types that share a pass" (seed: u32) {
   sample = lab.any_combination(first, lab.any_reduction(line.convert(lab.any_type()), 4))
   widest: PixelType = if sample.expected.is_whole() { :int64 } else { :float32 }
   expect holds(lab.machine.run(sample.recipe, widest), sample.expected)
+}
+
+test "the mean of equal pixels is that pixel, for any type, axis and length" (seed: u32) {
+  var lab = Lab(seed)
+  axis = lab.below(5)
+  frame = lab.new_input(changed([1, 1, 1, 3, 3], axis, 1), lab.any_type())
+  mean = frame.recipe.broadcast(Axis.all[axis], 1 + lab.below(1000)).mean_along(Axis.all[axis])
+
+  // A sum starts from 0, and so loses the sign of a zero.
+  expected = frame.expected.combine("add", constant(:real(0.0)).expected)
+  expect holds(lab.machine.run(mean, :float32), expected)
 }
 
 test "a zero has the sign that it would have had, beside a constant" {

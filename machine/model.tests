@@ -68,16 +68,26 @@ pub fn Array.convert(self, type_name: Str) -> Array {
 pub fn Array.reduce(self, operation: Str, axis: Int) -> Array {
   Array.of(changed(@lengths, axis, 1), point => {
     line = List.filled_by(@lengths[axis], i => @at(changed(point, axis, i)))
-    if operation == "add" and not @is_whole() {
-      var sum = 0.0
-      for number in line { sum += F64(as_real(number)) }
-      return :real(F32(sum))
-    }
+    if operation == "mean" { return :real(F32(sum_of(line) / F64(line.size))) }
+    if operation == "add" and not @is_whole() { return :real(F32(sum_of(line))) }
 
     var total = line[0]
     for number in line[1..] { total = apply(operation, total, number) }
     total
   })
+}
+
+// Integers are added exactly, and floats in order.
+fn sum_of(line: [Number]) -> F64 {
+  var whole = i128(0), real = 0.0
+  for number in line {
+    match number {
+      :whole(n) => whole += n
+      :real(x) => real += F64(x)
+    }
+  }
+
+  if line[0] is :whole(_) { F64(Int(whole)) } else { real }
 }
 
 fn apply(operation: Str, left: Number, right: Number) -> Number {

@@ -299,12 +299,11 @@ pub fn Lab.any_combination(edit self, left: Sample, right: Sample) -> Sample {
 pub fn Lab.any_reduction(edit self, sample: Sample, axis: Int) -> Sample {
   Sample { recipe, expected, bits } = if sample.bits > 52 { sample.convert(:int32) } else { sample }
   (along, length) = (Axis.all[axis], expected.lengths[axis])
-  count = Array { lengths: [1; 5], numbers: [:whole(length)] }
   (reduced, plain) = match @below(4) {
     0 => (recipe.max_along(along), expected.reduce("at_least", axis))
     1 => (recipe.min_along(along), expected.reduce("at_most", axis))
     2 => (recipe.sum_along(along), expected.reduce("add", axis))
-    else => (recipe.mean_along(along), expected.reduce("add", axis).combine("divide", count))
+    else => (recipe.mean_along(along), expected.reduce("mean", axis))
   }
 
   Sample { recipe: reduced, expected: plain, bits: bits + length.bit_width() }
