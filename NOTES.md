@@ -9,8 +9,6 @@
 - **Should a result that memory can't hold be refused?** Here it ends the program, as any allocation
   does, and stacks that weren't saved go with it. One mistyped `broadcast` can do that. Refusing it
   needs a limit, which the spec doesn't give.
-- **Should a mean be rounded only once?** Here its sum is rounded to a 32-bit float before it's
-  divided, so the mean of 259 frames that are all 65,535 is 65,534.996.
 - **What is an integer result that outgrows its pixel type?** The spec doesn't say whether 16-bit
   arithmetic wraps or saturates. Either would spoil a measurement silently, so here it's exact:
   `3 - 5` is -2 whatever the pixels were, and only `convert` clamps.

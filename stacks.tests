@@ -107,6 +107,15 @@ test "a mean of floats is rounded once, even where their sum is too large for 32
   expect large.run(raw().sum_along(:time), :float32).pixels() == :float32([F32.infinity()])
 }
 
+test "a mean of infinities is infinite, unless they cancel" {
+  (up, down) = (F32.infinity(), -F32.infinity())
+  machine =
+    machine_with(Stack([(:time, 2), (:column, 3)], :float32([up, down, up, 1.0, down, down])))
+  means = machine.run(raw().mean_along(:time), :float32)
+  expect means.at(column: 0) == F64(up) and means.at(column: 1) == F64(down)
+  expect means.at(column: 2)?.is_nan() == true
+}
+
 // Its pixels are bytes, so it takes 384,000.
 fn time_lapse() -> Machine {
   axes: [(Axis, Int); 5] = [(:time, 6), (:depth, 20), (:color, 2), (:row, 40), (:column, 40)]

@@ -137,6 +137,7 @@ inline fn apply<T: Lane>(operator: Operator, edit out: [T], a: fn(Size) -> T, b:
     :subtract => fill_by(edit out, x => a(x).minus(b(x)))
     :multiply => fill_by(edit out, x => a(x).times(b(x)))
     :divide => fill_by(edit out, x => a(x).over(b(x)))
+    :divide_sum => panic("that has a task of its own")
     // The compiler only vectorizes this one as a plain loop.
     :floor_divide => for x in 0..out.size { out[x] = a(x).over(b(x)) }
     :at_least => fill_by(edit out, x => a(x).larger(b(x)))

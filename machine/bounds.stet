@@ -8,7 +8,17 @@ import ./stack { PixelType, Pixels }
 
 pub data Bounds { low: Int, high: Int } where low <= high
 
-pub type Operator = add | subtract | multiply | divide | floor_divide | at_least | at_most | above
+// `divide_sum` divides an integer by the length of an axis, as 64-bit floats.
+pub type Operator =
+  | add
+  | subtract
+  | multiply
+  | divide
+  | divide_sum
+  | floor_divide
+  | at_least
+  | at_most
+  | above
 
 // Returns none for floats.
 pub fn bounds_of_type(pixel_type: PixelType) -> Bounds? {
@@ -53,7 +63,7 @@ pub fn Bounds.clamped(self, limits: Bounds) -> Bounds {
 
 // Returns none if the operator gives a float.
 pub fn combine(operator: Operator, a: Bounds, b: Bounds) -> Bounds? fails Reason {
-  claim if succeeds { (result is none) == (operator is :divide) }
+  claim if succeeds { (result is none) == (operator is :divide | :divide_sum) }
   claim if succeeds and operator is :floor_divide { b.low >= 1 }
 
   claim if succeeds and result is some(bounds) {
@@ -69,7 +79,7 @@ pub fn combine(operator: Operator, a: Bounds, b: Bounds) -> Bounds? fails Reason
     :add => fitted(i128(a.low) + b.low, i128(a.high) + b.high)
     :subtract => fitted(i128(a.low) - b.high, i128(a.high) - b.low)
     :multiply => product(a, b)
-    :divide => none
+    :divide | :divide_sum => none
     :floor_divide => quotient(a, b)
     :at_least => Bounds { low: max(a.low, b.low), high: max(a.high, b.high) }
     :at_most => Bounds { low: min(a.low, b.low), high: min(a.high, b.high) }
@@ -138,7 +148,7 @@ pub spec fn exact(operator: Operator, x: Int, y: Int) -> Int {
     :add => x + y
     :subtract => x - y
     :multiply => x * y
-    :divide => 0  // This has no integer result, and no claim uses it.
+    :divide | :divide_sum => 0  // These have no integer result, and no claim uses them.
     :floor_divide => if y < 1 { 0 } else if x >= 0 { x / y } else { -((y - 1 - x) / y) }
     :at_least => max(x, y)
     :at_most => min(x, y)

@@ -34,6 +34,8 @@ internal type Work =
   | convert(Size, PixelType)
   | reduce(Reducer, Size, Axis)
 
+const exact_floats = Bounds { low: -(1 << 24), high: 1 << 24 }
+
 // Where the bounds of an input come from.
 type Evidence = pixel_type | measurement
 
@@ -105,6 +107,7 @@ fn checked(
       bounds: reduced_bounds(reducer, earlier[of].bounds, earlier[of].shape[Int(axis)]),
     }
     :length(of, axis) => integer(earlier[of].shape[Int(axis)])
+    :mean(sum, length) => mean(sum, length, earlier)
   }
 
   _ = pixel_count(node.shape)
@@ -152,6 +155,22 @@ fn integer(n: Int) -> Node {
   Node { work: :integer(n), shape: single_pixel, bounds: Bounds { low: n, high: n } }
 }
 
+// A sum of floats is rounded as soon as it's finished, so their mean has to keep its own.
+fn mean(sum: Size, length: Size, earlier: [Node]) -> Node fails Reason {
+  if earlier[sum].bounds is none and earlier[sum].work is :reduce(_, of, axis) {
+    shape = with_length(earlier[of].shape, axis, 1)
+    return Node { work: :reduce(:mean_along, of, axis), shape, bounds: none }
+  }
+
+  // If 32-bit floats hold the sum exactly, dividing those is quicker and gives the same bits.
+  is_small = earlier[sum].bounds is some(bounds) and exact_floats.includes(bounds)
+  Node {
+    work: :combine(if is_small { :divide } else { :divide_sum }, sum, length),
+    shape: common_shape(earlier[sum].shape, earlier[length].shape),
+    bounds: none,
+  }
+}
+
 fn input(position: Size, stack: Stack, evidence: Evidence) -> Node {
   bounds = match evidence {
     :pixel_type => bounds_of_type(stack.storage.pixel_type())
@@ -168,7 +187,7 @@ fn combined_bounds(operator: Operator, left: Bounds?, right: Bounds?) -> Bounds?
   match operator {
     :floor_divide => fail :needs_integers
     :above => Bounds { low: 0, high: 1 }
-    :add | :subtract | :multiply | :divide | :at_least | :at_most => none
+    :add | :subtract | :multiply | :divide | :divide_sum | :at_least | :at_most => none
   }
 }
 
@@ -181,11 +200,16 @@ fn converted_bounds(from: Bounds?, pixel_type: PixelType) -> Bounds? {
 
 fn reduced_bounds(reducer: Reducer, each: Bounds?, length: Size) -> Bounds? fails Reason {
   claim if succeeds {
-    if reducer is :sum_along { has_sums(result, each, length) } else { result == each }
+    match reducer {
+      :sum_along => has_sums(result, each, length)
+      :mean_along => result is none
+      :max_along | :min_along => result == each
+    }
   }
 
   match reducer {
     :sum_along => total(try each, length)
+    :mean_along => none
     :max_along | :min_along => each
   }
 }
@@ -221,6 +245,7 @@ spec fn is_bounded(node: Node, earlier: [Node], stacks: [Stack]) -> Bool {
     :reduce(:sum_along, of, axis) => {
       of < earlier.size and has_sums(node.bounds, earlier[of].bounds, earlier[of].shape[Int(axis)])
     }
+    :reduce(:mean_along, of, _) => of < earlier.size and node.bounds is none
     :reduce(:max_along | :min_along, of, _) => {
       of < earlier.size and node.bounds == earlier[of].bounds
     }
@@ -228,7 +253,7 @@ spec fn is_bounded(node: Node, earlier: [Node], stacks: [Stack]) -> Bool {
 }
 
 spec fn has_combinations(bounds: Bounds?, operator: Operator, a: Bounds?, b: Bounds?) -> Bool {
-  if a is some(left) and b is some(right) and operator is not :divide {
+  if a is some(left) and b is some(right) and operator is not :divide | :divide_sum {
     bounds is some(range)
       and (operator is not :floor_divide or right.low >= 1)
       and every x: Int, y: Int {
@@ -303,6 +328,12 @@ spec fn is_made_from(instruction: Instruction, node: Node, earlier: [Node], name
     :convert(of, pixel_type) => node.work == :convert(of, pixel_type)
     :reduce(reducer, of, axis) => node.work == :reduce(reducer, of, axis)
     :length(of, axis) => of < earlier.size and node.work == :integer(earlier[of].shape[Int(axis)])
+    :mean(sum, length) => {
+      node.work is :combine(:divide | :divide_sum, a, b) and (a, b) == (sum, length)
+        or sum < earlier.size
+          and earlier[sum].work is :reduce(_, of, axis)
+          and node.work == :reduce(:mean_along, of, axis)
+    }
   }
 }
 

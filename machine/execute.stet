@@ -14,7 +14,7 @@ import ./schedule { Strips, side_count }
 import ./script { Call, Cue, Script }
 import ./shape { axis_count }
 import ./stack { Pixels, Stack }
-import ./totals { Reduction, reduce, round_sums }
+import ./totals { Reduction, divide_sums, reduce, round_sums }
 
 // The arrays that a pass can read, apart from its target.
 pub data Memory { stacks: [Stack], temporaries: [Pixels] }
@@ -296,7 +296,8 @@ inline fn Worker.compute<T: Lane>(self, task: Task, layout: Layout, edit out: [T
   match task.action {
     :move => move(T.items(a), layout.a, edit out, layout.to, layout.area)
     :convert => convert(a, layout.a, edit out, layout.to, layout.area)
-    :round_sums => round_sums(Int.items(a), layout.a, edit out, layout.to, layout.area)
+    :round_sums(count) => round_sums(Int.items(a), count, edit out, layout)
+    :divide_sums(count) => divide_sums(a, count, edit out, layout)
     :combine(operator) => combine(operator, a, @pixels(task.b.source), edit out, layout)
     :sum(offsets) => sum(a, offsets, edit out, layout)
     :reduce(_, _) | :test_fit => panic("these give no pixels")

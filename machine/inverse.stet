@@ -38,6 +38,13 @@ pub inline fn quotient(x: F32, divisor: F32, inverse: F32) -> F32 {
   (-excess).mul_add(inverse, estimate)
 }
 
+// The same in 64 bits, for a finite sum of pixels and their count. No such sum is extreme there.
+pub inline fn wide_quotient(sum: F64, count: F64, inverse: F64) -> F64 {
+  estimate = sum * inverse
+  excess = estimate.mul_add(count, -sum)
+  (-excess).mul_add(inverse, estimate)
+}
+
 // Half way between two whole numbers, the quotient is at least 1 / (2 * divisor) from a whole
 // number. Rounding the inverse and the product moves it by far less.
 pub inline fn floor_quotient(n: i32, inverse: F64) -> i32 {

@@ -27,3 +27,11 @@ test "dividing integers by way of an inverse is exact" (x: i32, y: i32) {
     expect floor_quotient(near, 1.0 / F64(divisor)) == near.floor_div(divisor)
   }
 }
+
+test "a sum over its count has the bits that dividing them gives" (n: Int, x: F32, length: u64) {
+  count = F64(1 + (length >> each(16, 40, 56)))
+  for sum in [F64(n), F64(n >> 32), F64(x), F64(x) * count, 0.0] {
+    if not sum.is_finite() { continue }
+    expect wide_quotient(sum, count, 1.0 / count).bits() == (sum / count).bits()
+  }
+}

@@ -139,6 +139,7 @@ fn Lowering.emit(edit self, need: Need) -> Value {
 
   // Integer arithmetic is given a register that holds its bounds, unless it only adds to 0.
   claim if planned.work is :combine(operator, _, _)
+      and operator is not :divide_sum
       and planned.bounds is some(bounds)
       and first.lane() is not :float32
       and second.lane() is not :float32 {
@@ -159,6 +160,13 @@ fn Lowering.emit(edit self, need: Need) -> Value {
     :input(_) | :view(_, _) => panic("an input is loaded, and a view is never needed")
     :integer(n) => :constant(:integer(n))
     :float(x) => :constant(:float(x))
+    :combine(:divide_sum, _, _) => {
+      (:held(sums), :constant(:integer(count))) = (
+        @value(need.operands[0]),
+        @value(need.operands[1]),
+      ) else panic("a mean divides a sum by a length")
+      :held(@emitter.apply(:divide_sums(count), sums, :float32, sums.motion()))
+    }
     :combine(operator, _, _) => {
       (left, right) = (@value(need.operands[0]), @value(need.operands[1]))
       lane = wider(lane_for(node.bounds), wider(left.lane(), right.lane()))
@@ -230,8 +238,9 @@ fn Lowering.close_loops(edit self, from: Size, to: Size) {
 }
 
 fn Lowering.finished(edit self, node: Node, totals: Held) -> Held {
-  if node.work is :reduce(reducer, _, _) and is_float_sum(reducer, node.bounds) {
-    @emitter.apply(:round_sums, totals, :float32, totals.motion())
+  if node.work is :reduce(reducer, of, axis) and is_float_sum(reducer, node.bounds) {
+    count = if reducer is :mean_along { @nodes[of].shape[Int(axis)] } else { 1 }
+    @emitter.apply(:round_sums(count), totals, :float32, totals.motion())
   } else {
     totals
   }
@@ -243,7 +252,7 @@ fn Lowering.prepare(edit self, reducer: Reducer, bounds: Bounds?, each: Value) -
 
   lane = wider(lane_for(bounds), each.lane())
   start: Constant = match (reducer, bounds) {
-    (:sum_along, _) => :integer(0)
+    (:sum_along | :mean_along, _) => :integer(0)
     (:max_along, some(range)) => :integer(range.low)
     (:min_along, some(range)) => :integer(range.high)
     (:max_along | :min_along, none) => :float(F32.nan())
@@ -254,7 +263,7 @@ fn Lowering.prepare(edit self, reducer: Reducer, bounds: Bounds?, each: Value) -
 }
 
 fn is_float_sum(reducer: Reducer, bounds: Bounds?) -> Bool {
-  reducer is :sum_along and bounds is none
+  reducer is :sum_along | :mean_along and bounds is none
 }
 
 fn Lowering.finish(edit self, bounds: Bounds?, pixel_type: PixelType) -> Code {

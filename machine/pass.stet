@@ -34,8 +34,9 @@ pub inline fn Extent.length(self, tile: PerSide) -> Size {
 pub type Action =
   | move
   | convert
-  | round_sums
-  | test_fit  // Tests whether the target's type can hold some integers, and writes nothing.
+  | round_sums(Int)   // Divides sums of floats by a count, and rounds them to 32 bits.
+  | divide_sums(Int)  // The same for sums of integers.
+  | test_fit          // Tests whether the target's type can hold some integers, and writes nothing.
   | combine(Operator)
   | sum(List<Int>)  // Adds up the tiles at these offsets from its operand.
   | reduce(Reducer, Grouping)

@@ -14,9 +14,12 @@ internal type Instruction =
   | convert(Size, PixelType)
   | reduce(Reducer, Size, Axis)
   | length(Size, Axis)
+  | mean(Size, Size)  // A sum, and the length of its axis.
 
+// Only a mean of floats is a reduction of its own. One of integers divides their exact sum.
 internal table Reducer | operator: Operator {
   sum_along            | :add
+  mean_along           | :add
   max_along            | :at_least
   min_along            | :at_most
 }
@@ -109,9 +112,11 @@ pub fn Recipe.min_along(take self, axis: Axis) -> Recipe { @reduced(:min_along, 
 // A sum of integers is exact. Floats are added in order, in 64 bits, and then rounded to 32.
 pub fn Recipe.sum_along(take self, axis: Axis) -> Recipe { @reduced(:sum_along, axis) }
 
-// The sum divided by the axis's length, as a float.
+// The sum divided by the axis's length, as 64-bit floats. Only the quotient is rounded to 32 bits.
 pub fn Recipe.mean_along(self, axis: Axis) -> Recipe {
-  @sum_along(axis).divide(@followed_by(:length(@last(), axis)))
+  counted = @sum_along(axis).followed_by(:length(@last(), axis))
+  (sum, length) = (counted.last() - 1, counted.last())
+  counted.followed_by(:mean(sum, length))
 }
 
 internal fn Recipe.reduced(take self, reducer: Reducer, axis: Axis) -> Recipe {
@@ -163,6 +168,7 @@ fn renumbered(instruction: Instruction, moved_to: [Size]) -> Instruction {
     :convert(of, pixel_type) => :convert(moved_to[of], pixel_type)
     :reduce(reducer, of, axis) => :reduce(reducer, moved_to[of], axis)
     :length(of, axis) => :length(moved_to[of], axis)
+    :mean(sum, length) => :mean(moved_to[sum], moved_to[length])
   }
 }
 
@@ -181,11 +187,11 @@ internal fn Recipe.operation(self, instruction: Instruction) -> Str {
     :convert(_, _) => "convert"
     :reduce(:sum_along, of, axis) if @positions.has(:length(of, axis)) => "mean_along"
     :reduce(reducer, _, _) => reducer.name
-    :length(_, _) => "mean_along"
+    :length(_, _) | :mean(_, _) => "mean_along"
   }
 }
 
 // It's made of views, arithmetic and conversions alone.
 internal spec fn Recipe.never_reduces(self) -> Bool {
-  every instruction in @code { instruction is not :reduce(_, _, _) }
+  every instruction in @code { instruction is not :reduce(_, _, _) | :mean(_, _) }
 }

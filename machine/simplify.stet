@@ -121,7 +121,7 @@ fn scalings_under(node: Node, nodes: [Node]) -> List<Size> {
 fn keeps_order(work: Work, earlier: [Node]) -> Bool {
   match work {
     :convert(_, _) => true
-    :combine(:multiply | :divide | :floor_divide, a, b)
+    :combine(:multiply | :divide | :divide_sum | :floor_divide, a, b)
       if a != b and earlier[a].bounds is not none => match earlier[b].work {
         :integer(n) => n >= 1
         :float(x) => 1e-18 <= x <= 1e18
@@ -185,7 +185,7 @@ spec fn is_scaling(position: Int, nodes: [Node]) -> Bool {
   if not 0 <= position < nodes.size { return false }
   match nodes[position].work {
     :convert(of, _) => of < position
-    :combine(:multiply | :divide | :floor_divide, a, b) => {
+    :combine(:multiply | :divide | :divide_sum | :floor_divide, a, b) => {
       max(a, b) < position
         and (nodes[b].work is :float(_) or nodes[b].work is :integer(n) and n >= 1)
     }

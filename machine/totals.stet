@@ -4,7 +4,9 @@
 // Its bits are held in an int64 register, so it starts from the integer 0.
 
 import cpu/simd512
+import ./arithmetic { Layout }
 import ./conversions { map }
+import ./inverse { wide_quotient }
 import ./lane { Lane, reads_directly }
 import ./pixel { Pixel }
 import ./recipe { Reducer }
@@ -30,9 +32,36 @@ pub fn reduce(pixels: Pixels, edit totals: Pixels, reduction: Reduction) {
   }
 }
 
-// Rounds finished sums of floats to 32 bits.
-pub simd fn round_sums<T: Pixel>(sums: [Int], from: Window, edit out: [T], to: Window, area: Area) {
-  map(sums, from, edit out, to, area, sum => T.of_float32(F32(as_float(sum))))
+// Divides finished sums of floats by a count, and only then rounds them to 32 bits.
+pub simd fn round_sums<T: Pixel>(sums: [Int], count: Int, edit out: [T], layout: Layout) {
+  simd512.enable()
+  (divisor, inverse) = (F64(count), 1.0 / F64(count))
+  map(sums, layout.a, edit out, layout.to, layout.area, bits => {
+    sum = as_float(bits)
+    T.of_float32(F32(if sum.is_finite() { wide_quotient(sum, divisor, inverse) } else { sum }))
+  })
+}
+
+// The same for sums of integers. Smaller ones than these don't need 64 bits.
+pub simd fn divide_sums<T: Pixel>(sums: Pixels, count: Int, edit out: [T], layout: Layout) {
+  simd512.enable()
+  if sums is :int32(items) {
+    divide_integers(items, count, edit out, layout)
+  } else {
+    divide_integers(Int.items(sums), count, edit out, layout)
+  }
+}
+
+inline fn divide_integers<A: Pixel, T: Pixel>(
+  sums: [A],
+  count: Int,
+  edit out: [T],
+  layout: Layout,
+) {
+  (divisor, inverse) = (F64(count), 1.0 / F64(count))
+  map(sums, layout.a, edit out, layout.to, layout.area, sum => {
+    T.of_float32(F32(wide_quotient(F64(sum.into<Int>()), divisor, inverse)))
+  })
 }
 
 inline fn reduce_integers<T: Lane>(pixels: Pixels, edit out: [T], reduction: Reduction) {
@@ -49,6 +78,7 @@ simd fn reduce_items<A: Pixel, T: Lane>(items: [A], edit out: [T], reduction: Re
   simd512.enable()
   match reduction.reducer {
     :sum_along => take_in(items, edit out, reduction, (total, n) => total.plus(n.into<T>()))
+    :mean_along => panic("a mean of integers divides their sum")
     :max_along => take_in(items, edit out, reduction, (total, n) => total.larger(n.into<T>()))
     :min_along => take_in(items, edit out, reduction, (total, n) => total.smaller(n.into<T>()))
   }
@@ -76,7 +106,7 @@ simd fn find_extreme_floats(items: [F32], edit out: [F32], reduction: Reduction)
   match reduction.reducer {
     :max_along => find_best(items, edit out, reduction, (a, b) => a.larger(b))
     :min_along => find_best(items, edit out, reduction, (a, b) => a.smaller(b))
-    :sum_along => panic("floats are added up in 64 bits")
+    :sum_along | :mean_along => panic("floats are added up in 64 bits")
   }
 }
 

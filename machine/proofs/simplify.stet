@@ -85,7 +85,7 @@ proof fn extreme_is_scaled(
   axis: Axis,
   last: Int,
 ) {
-  require is_scaling(position, nodes), reducer is not :sum_along
+  require is_scaling(position, nodes), reducer is :max_along | :min_along
   decreases max(last, 0)
 
   spec of = operand_of(nodes[position].work)
