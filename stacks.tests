@@ -218,6 +218,16 @@ test "a refused write says why, and changes nothing" {
   expect machine.get("raw")?.pixels() == small_plane().get("raw")?.pixels()
 }
 
+test "a plane that's broadcast by mistake is refused, and the machine carries on" {
+  pixels = List.filled_by(2048 * 2048, i => u16(i % 4096))
+  machine = machine_with(Stack([(:row, 2048), (:column, 2048)], :uint16(pixels)))
+  huge = raw().broadcast(:time, 1_000_000)
+  expect refusal_of(() => { _ = machine.run(huge, :uint16) })
+    == "run: it needs 8388608000000 bytes, which is more than the limit of 17179869184"
+  expect machine.cost(huge) == one_pass
+  expect machine.run(raw(), :uint16).pixels() == :uint16(pixels)
+}
+
 test "64-bit integers are exact up to their ends, and refused beyond them" {
   (least, most) = (Int.min_value(), Int.max_value())
   machine = machine_with(Stack([(:column, 3)], :int64([least, 0, most - 1])))
