@@ -228,6 +228,39 @@ test "a plane that's broadcast by mistake is refused, and the machine carries on
   expect machine.run(raw(), :uint16).pixels() == :uint16(pixels)
 }
 
+test "a call may need exactly the limit, and no more" {
+  pixels = List.filled_by(64 * 64, i => u16(i))
+  var machine = machine_with(Stack([(:row, 64), (:column, 64)], :uint16(pixels)))
+  machine.memory_limit = 8192
+  expect machine.run(raw(), :uint16).pixels() == :uint16(pixels)
+  expect machine.run(raw(), :float32) fails Refusal {
+    operation: "run",
+    reason: :over_limit(16_384, 8192),
+  }
+
+  machine.memory_limit = 8191
+  expect machine.write(raw(), raw().transpose(:row, :column)) fails Refusal {
+    operation: "write",
+    reason: :over_limit(8192, 8191),
+  }
+
+  expect machine.get("raw")?.pixels() == :uint16(pixels)
+  machine.write(raw(), raw().add(Recipe.integer(1)).convert(:uint16))
+  expect machine.get("raw")?.pixels() == :uint16(pixels.map(n => n + 1))
+}
+
+test "the limit goes before a value that doesn't fit, and leaves out the machine's own stacks" {
+  var machine = small_plane()
+  machine.memory_limit = 5
+  machine.put("dark", Stack([(:column, 100)], :uint8(List.filled(100, u8(7)))))
+  expect machine.run(Recipe.input("dark").slice(:column, 95), :uint8) succeeds
+  expect machine.run(raw(), :uint8) fails Refusal { reason: :over_limit(6, 5), .. }
+  expect machine.write(raw(), raw().flip(:row).add(raw())) fails Refusal {
+    reason: :over_limit(12, 5),
+    ..,
+  }
+}
+
 test "64-bit integers are exact up to their ends, and refused beyond them" {
   (least, most) = (Int.min_value(), Int.max_value())
   machine = machine_with(Stack([(:column, 3)], :int64([least, 0, most - 1])))

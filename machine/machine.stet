@@ -14,8 +14,13 @@ import ./stack { PixelType, Stack, standard_strides }
 import ./tuning { Tuning }
 import ./view { whole }
 
-pub type Machine { names: List<Text>, stacks: List<Stack>, internal tuning: Tuning = Tuning {} }
-  where names.size == stacks.size
+pub type Machine {
+  names: List<Text>,
+  stacks: List<Stack>,
+  // The most bytes that one call may need for its result and its temporary arrays.
+  pub memory_limit: Int = 16 << 30,
+  internal tuning: Tuning = Tuning {},
+} where names.size == stacks.size
 
 pub fn Machine.new() -> Machine { Machine { names: [], stacks: [] } }
 
@@ -40,6 +45,8 @@ pub fn Machine.remove(edit self, name: Str) -> Stack? {
 // Returns a recipe's result as a new stack, whose pixels lie in the order time, depth, color, row,
 // column. It's refused if the pixel type can't hold some value of the result.
 pub fn Machine.run(self, recipe: Recipe, pixel_type: PixelType) -> Stack fails Refusal {
+  claim if succeeds { bytes_of(result.shape, pixel_type) <= @memory_limit }
+
   nodes = @nodes_of(recipe)
   root = nodes[nodes.size - 1]
 
@@ -60,6 +67,9 @@ pub fn Machine.run(self, recipe: Recipe, pixel_type: PixelType) -> Stack fails R
 // Finding that out can take two more passes, unless the recipe ends in `convert` or is sure to fit.
 pub fn Machine.write(edit self, view: Recipe, recipe: Recipe) fails Refusal {
   claim if fails { identical(self, old self) }
+  claim if succeeds and (old self).cost_of_write(view, recipe) returns cost {
+    cost.temporary_bytes <= old @memory_limit
+  }
 
   // Only a stack that the view names is changed, and it keeps its shape.
   claim @names == old @names
@@ -103,6 +113,10 @@ fn Machine.nodes_of(self, recipe: Recipe) -> List<Node> fails Refusal {
   claim if succeeds and recipe.never_reduces() { has_no_reduction(result) }
 
   with_filters_marked(simplified(check(recipe, @names, @stacks), @stacks), @tuning)
+}
+
+fn bytes_of(shape: Shape, pixel_type: PixelType) -> i128 {
+  i128(standard_strides(shape)[0] * shape[0]) * pixel_type.bytes
 }
 
 fn cost_of(steps: Plan) -> Cost {

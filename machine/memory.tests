@@ -7,9 +7,9 @@ import ./machine { Machine }
 import ./plan { Target, plan }
 import ./recipe { Recipe }
 import ./refusal { Refusal }
-import ./samples { Lab }
+import ./samples { Lab, holds }
 import ./shape { Axis }
-import ./stack { Stack }
+import ./stack { PixelType, Stack }
 import ./tuning { Tuning }
 
 const side = 48
@@ -92,6 +92,34 @@ test "a result that's larger than its inputs isn't made, if it's going to be ref
   })
 
   expect bytes < 100 * 4 * side * side / 2
+}
+
+test "a run is refused exactly when its result and its cost are over the limit" (seed: u32) {
+  var lab = Lab(seed)
+  sample = lab.any_sample(lab.any_lengths(), lab.below(5)).convert(lab.any_type())
+  widest: PixelType = if sample.expected.is_whole() { :int64 } else { :float32 }
+  needed = Int(lab.machine.cost(sample.recipe).temporary_bytes)
+    + sample.expected.numbers.size * widest.bytes
+  lab.machine.memory_limit = needed - 1
+  expect lab.machine.run(sample.recipe, widest) fails Refusal { operation: "run", reason }
+    and reason == :over_limit(needed, needed - 1)
+  lab.machine.memory_limit = needed
+  expect holds(lab.machine.run(sample.recipe, widest), sample.expected)
+}
+
+test "so is a write, for its cost alone" (seed: u32) {
+  var lab = Lab(seed)
+  (lengths, pixel_type) = (lab.any_lengths(), lab.any_type())
+  stack = lab.new_input(lengths, pixel_type)
+  recipe = lab.any_combination(lab.any_view(stack, lengths), lab.any_sample(lengths, 3))
+    .convert(pixel_type).recipe
+  needed = Int(lab.machine.cost_of_write(stack.recipe, recipe).temporary_bytes)
+  lab.machine.memory_limit = needed - 1
+  expect lab.machine.write(stack.recipe, recipe) fails Refusal { operation: "write", reason }
+    and reason == :over_limit(needed, needed - 1)
+  expect lab.machine.get("stack 0") is some(kept) and holds(kept, stack.expected)
+  lab.machine.memory_limit = needed
+  expect lab.machine.write(stack.recipe, recipe) succeeds
 }
 
 test "a stack is put, read and taken back without a copy" {

@@ -14,6 +14,7 @@ pub type Reason =
   | repeated_axis(Axis)
   | wrong_pixel_count(Int, Int)  // How many the axes call for, and how many were given.
   | too_large
+  | over_limit(i128, Int)  // The bytes that a call needs, and the machine's limit.
   | unknown_stack(Text)
   | not_a_view
   | stretched_view(Axis)
@@ -35,6 +36,7 @@ fn explanation(reason: Reason) -> Text {
     :repeated_axis(axis) => "the {axis.name} axis is listed twice"
     :wrong_pixel_count(wanted, given) => "the axes call for {wanted} pixels, but there are {given}"
     :too_large => "the array would have more than 2^48 pixels"
+    :over_limit(needed, limit) => "it needs {needed} bytes, which is more than the limit of {limit}"
     :unknown_stack(name) => "there's no stack named \"{name}\""
     :not_a_view => "only a stack can be written, or a slice, pick, flip or transpose of one"
     :stretched_view(axis) =>

@@ -1,5 +1,6 @@
 import ./check { check }
 import ./recipe { Recipe }
+import ./samples { Lab }
 
 // The bytes of temporary arrays that each slab takes, over a stack of 8 time points and 5 planes.
 fn slab_bytes(recipe: Recipe) -> List<i128> {
@@ -29,4 +30,35 @@ test "there's one slab if each would store the same pixels again" {
   raw = Recipe.input("raw")
   mean = raw.mean_along(:time)
   expect slab_bytes(raw.divide(mean).add(mean.pick(:depth, each(0, 2, 4)))) == [2000]
+}
+
+// Whether no slab takes more passes or bytes than the first, which is the one that `cost`
+// describes.
+fn first_is_largest(recipe: Recipe, names: [Text], stacks: [Stack], tuning: Tuning) -> Bool {
+  var costs = List<(Int, i128)>()
+  _ = for_each_slab(check(recipe, names, stacks), stacks, :float32, tuning, steps => {
+    costs.push((steps.earlier.size, steps.temporary_bytes()))
+    true
+  })
+
+  costs.all(((passes, bytes)) => passes <= costs[0].0 and bytes <= costs[0].1)
+}
+
+test "no slab takes more than the first" (seed: u32) {
+  var lab = Lab(seed)
+  lab.machine.tuning.slab_bytes = 1 + lab.below(100)
+  recipes = List.filled_by(6, depth => lab.any_sample(lab.any_lengths(), depth).recipe)
+  names = List.filled_by(lab.inputs.size, i => "stack {i}")
+  stacks = names.filter_map(name => lab.machine.remove(name))
+  for recipe in recipes {
+    expect first_is_largest(recipe, names, stacks, lab.machine.tuning)
+  }
+}
+
+test "nor does one that reads two planes of a projection, which drift apart" {
+  names: List<Text> = ["raw"]
+  stacks = [Stack([(:depth, 5), (:column, 100)], :uint8(List.filled(500, u8(0))))]
+  brightest = Recipe.input("raw").max_along(:column)
+  recipe = brightest.slice(:depth, 0, 4, 3).add(brightest.slice(:depth, 0, 5, 4))
+  expect first_is_largest(recipe, names, stacks, Tuning { slab_bytes: 4 })
 }
