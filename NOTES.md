@@ -6,9 +6,6 @@
   and long chains of blurs (README.md, "Memory and speed"). Here it's always one pass, which can take
   seconds and gigabytes that `cost` doesn't report, and so falls short of rule 5. The alternative is to
   store a step once too many views read it, or to refuse the recipe.
-- **Should a result that memory can't hold be refused?** Here it ends the program, as any allocation
-  does, and stacks that weren't saved go with it. One mistyped `broadcast` can do that. Refusing it
-  needs a limit, which the spec doesn't give.
 - **What is an integer result that outgrows its pixel type?** The spec doesn't say whether 16-bit
   arithmetic wraps or saturates. Either would spoil a measurement silently, so here it's exact:
   `3 - 5` is -2 whatever the pixels were, and only `convert` clamps.
@@ -27,6 +24,7 @@
 4. A recipe that's refused leaves my stacks as they were.
 5. Slicing, transposing, broadcasting and arithmetic make no large temporary arrays.
 6. My stacks are read in the order that they lie in memory, however a recipe turns them.
+7. A call that needs more than my machine's limit is refused, and leaves my stacks as they were.
 
 ## Other rules that a user would notice
 - Every axis has at least one pixel, so an empty stack or slice is refused.

@@ -4,6 +4,7 @@ import ./bounds { bounds_of_type, can_hold }
 import ./check { Node, are_sound, behind_views, check, has_no_reduction }
 import ./filters { with_filters_marked }
 import ./overlap { moves_with_every_loop }
+import ./part { Part }
 import ./plan { Plan, Target, plan_write, temporary_type }
 import ./recipe { Recipe, Reducer }
 import ./refusal { Reason, Refusal }
@@ -43,21 +44,27 @@ pub fn Machine.remove(edit self, name: Str) -> Stack? {
 }
 
 // Returns a recipe's result as a new stack, whose pixels lie in the order time, depth, color, row,
-// column. It's refused if the pixel type can't hold some value of the result.
+// column. It's refused if that and its temporary arrays need more than the machine's limit, or if
+// the pixel type can't hold some value of the result.
 pub fn Machine.run(self, recipe: Recipe, pixel_type: PixelType) -> Stack fails Refusal {
   claim if succeeds { bytes_of(result.shape, pixel_type) <= @memory_limit }
 
   nodes = @nodes_of(recipe)
   root = nodes[nodes.size - 1]
+  (slab, steps) = first_slab(nodes, @stacks, pixel_type, @tuning)
+  @check_limit("run", bytes_of(root.shape, pixel_type) + steps.temporary_bytes())
 
   // Values are tested as they're stored. But a result that's larger than its inputs might not fit
   // in memory, and that mustn't end the program if it's going to be refused anyway.
   is_modest =
     standard_strides(root.shape)[0] * root.shape[0] <= @stacks.sum(stack => stack.storage.count())
-  if root.bounds is none or not is_modest { @check_fit("run", recipe, root, pixel_type) }
-  if @evaluate(nodes, pixel_type) is some(result) { return result }
+  if root.bounds is none or not is_modest {
+    @check_fit("run", recipe, root, slab.shape, pixel_type)
+  }
 
-  @check_fit("run", recipe, root, pixel_type)
+  if @evaluate(nodes, slab, steps, pixel_type) is some(result) { return result }
+
+  @check_fit("run", recipe, root, slab.shape, pixel_type)
   panic("some value didn't fit, so the darkest or the brightest doesn't")
 }
 
@@ -65,6 +72,7 @@ pub fn Machine.run(self, recipe: Recipe, pixel_type: PixelType) -> Stack fails R
 // view is an input with any slices, picks, flips and transposes. The recipe may read the same
 // pixels, and sees them as they were before the call. Its values have to fit, as they do for `run`.
 // Finding that out can take two more passes, unless the recipe ends in `convert` or is sure to fit.
+// It's refused if its temporary arrays need more than the machine's limit.
 pub fn Machine.write(edit self, view: Recipe, recipe: Recipe) fails Refusal {
   claim if fails { identical(self, old self) }
   claim if succeeds and (old self).cost_of_write(view, recipe) returns cost {
@@ -79,9 +87,12 @@ pub fn Machine.write(edit self, view: Recipe, recipe: Recipe) fails Refusal {
   }
 
   nodes = @nodes_of(recipe)
-  (written, target) = @target_of(view, nodes[nodes.size - 1])
-  @check_fit("write", recipe, nodes[nodes.size - 1], target.pixel_type)
-  plan_write(nodes, @stacks, written, target, @tuning).write(edit @stacks, written)
+  root = nodes[nodes.size - 1]
+  (written, target) = @target_of(view, root)
+  steps = plan_write(nodes, @stacks, written, target, @tuning)
+  @check_limit("write", steps.temporary_bytes())
+  @check_fit("write", recipe, root, root.shape, target.pixel_type)
+  steps.write(edit @stacks, written)
 }
 
 // What running a recipe takes, beyond its result and a few tiles for each core.
@@ -113,6 +124,12 @@ fn Machine.nodes_of(self, recipe: Recipe) -> List<Node> fails Refusal {
   claim if succeeds and recipe.never_reduces() { has_no_reduction(result) }
 
   with_filters_marked(simplified(check(recipe, @names, @stacks), @stacks), @tuning)
+}
+
+fn Machine.check_limit(self, operation: Str, needed: i128) fails Refusal {
+  if needed > @memory_limit {
+    fail Refusal { operation, reason: :over_limit(needed, @memory_limit) }
+  }
 }
 
 fn bytes_of(shape: Shape, pixel_type: PixelType) -> i128 {
@@ -171,21 +188,30 @@ fn writable(nodes: [Node], stacks: [Stack], source: Shape) -> (Size, Target) fai
 }
 
 // Where the bounds leave room for doubt, this finds the actual extremes before anything is stored.
-fn Machine.check_fit(self, operation: Str, recipe: Recipe, root: Node, pixel_type: PixelType)
-    fails Refusal {
+// `slab` is how much of the result the call works out at a time.
+fn Machine.check_fit(
+  self,
+  operation: Str,
+  recipe: Recipe,
+  root: Node,
+  slab: Shape,
+  pixel_type: PixelType,
+) fails Refusal {
   claim if pixel_type is :float32 { succeeds }
 
   // At each end, either the bound fits or the value that was found does.
   claim if succeeds and pixel_type is not :float32 {
     root.bounds is some(bounds)
-      and (can_hold(pixel_type, bounds.low) or can_hold(pixel_type, @extreme(recipe, :min_along)))
-      and (can_hold(pixel_type, bounds.high) or can_hold(pixel_type, @extreme(recipe, :max_along)))
+      and (can_hold(pixel_type, bounds.low)
+        or can_hold(pixel_type, @extreme(recipe, root, slab, :min_along)))
+      and (can_hold(pixel_type, bounds.high)
+        or can_hold(pixel_type, @extreme(recipe, root, slab, :max_along)))
   }
 
   // A result is never refused for its bounds alone.
   claim if root.bounds is not none
-      and @extreme(recipe, :min_along) returns darkest
-      and @extreme(recipe, :max_along) returns brightest
+      and @extreme(recipe, root, slab, :min_along) returns darkest
+      and @extreme(recipe, root, slab, :max_along) returns brightest
       and can_hold(pixel_type, darkest)
       and can_hold(pixel_type, brightest) {
     succeeds
@@ -195,32 +221,48 @@ fn Machine.check_fit(self, operation: Str, recipe: Recipe, root: Node, pixel_typ
   bounds = root.bounds else fail Refusal { operation, reason: :needs_integers }
   for (reducer, bound) in [(Reducer.min_along, bounds.low), (Reducer.max_along, bounds.high)] {
     if limits.low <= bound <= limits.high { continue }
-    value = @extreme(recipe, reducer)
+    value = @extreme(recipe, root, slab, reducer)
     if not limits.low <= value <= limits.high {
       fail Refusal { operation, reason: :does_not_fit(pixel_type, value) }
     }
   }
 }
 
-fn Machine.extreme(self, recipe: Recipe, reducer: Reducer) -> Int fails Refusal {
+// An axis that's cut into slabs is left until the end, so that this can be done in slabs too.
+fn Machine.extreme(self, recipe: Recipe, root: Node, slab: Shape, reducer: Reducer) -> Int
+    fails Refusal {
   var reduced = recipe
-  for axis in reverse Axis.all { reduced = reduced.reduced(reducer, axis) }
-  some(:int64([value])) =
-    @evaluate(@nodes_of(reduced), :int64)?.into_pixels() else panic("every axis was reduced")
+  for i, axis in reverse Axis.all {
+    if slab[i] == root.shape[i] { reduced = reduced.reduced(reducer, axis) }
+  }
 
-  value
+  nodes = @nodes_of(reduced)
+  (first, steps) = first_slab(nodes, @stacks, :int64, @tuning)
+  some(:int64(values)) =
+    @evaluate(nodes, first, steps, :int64)?.into_pixels() else panic("every integer fits")
+  (if reducer is :max_along { values.max() } else { values.min() })
+    else panic("a stack has a pixel")
 }
 
-// Returns none if an integer doesn't fit the pixel type.
-fn Machine.evaluate(self, nodes: [Node], pixel_type: PixelType) -> Stack? {
-  shape = nodes[nodes.size - 1].shape
-  var result = Stack.blank(shape, pixel_type)
+// Takes the first slab and its plan. Returns none if an integer doesn't fit the pixel type.
+fn Machine.evaluate(
+  self,
+  nodes: [Node],
+  first: Part,
+  steps: Plan,
+  pixel_type: PixelType,
+) -> Stack? {
+  claim if result is some(stack) { stack.shape == nodes[nodes.size - 1].shape }
+
+  var result = Stack.blank(nodes[nodes.size - 1].shape, pixel_type)
   fits = for_each_slab(
+    first,
+    steps,
     nodes,
     @stacks,
     pixel_type,
     @tuning,
-    steps => steps.run(@stacks, edit result.storage),
+    each => each.run(@stacks, edit result.storage),
   )
   if fits { result } else { none }
 }

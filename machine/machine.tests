@@ -162,6 +162,17 @@ test "integers are stored unchanged, or else refused" (seed: u32) {
   }
 }
 
+test "the value that's refused is the darkest, whichever slab it's in" (seed: u32) {
+  var lab = Lab(seed)
+  lab.machine.tuning = Tuning { slab_bytes: 1 + lab.below(40), max_repeats: 1 }
+  var pixels = List.filled(3 * 4 * 5, u16(0))
+  pixels[lab.below(pixels.size)] = 300
+  pixels[lab.below(pixels.size)] = 400
+  lab.machine.put("raw", Stack([(:time, 3), (:depth, 4), (:column, 5)], :uint16(pixels)))
+  recipe = Recipe.input("raw").subtract(Recipe.input("raw").max_along(:column))
+  expect lab.machine.run(recipe, :uint8) fails Refusal { reason: :does_not_fit(:uint8, -400), .. }
+}
+
 test "one pixel that doesn't fit is noticed, whichever job or slab it's in" (seed: u32) {
   var lab = Lab(seed)
   axes = [Axis.depth, :row, :column].map(axis => (axis, 1 + lab.below(9)))

@@ -215,7 +215,7 @@ fn array_of(node: Node, stacks: [Stack]) -> Array? {
 }
 
 // The size of a new array that the target fills.
-pub fn Target.pixel_count(self) -> Int { @strides[0] * @shape[0] }
+pub fn Target.pixel_count(self) -> Size { @strides[0] * @shape[0] }
 
 // The temporary array that the pass with this number fills.
 fn Target.array(self, number: Size) -> Array {

@@ -32,10 +32,11 @@ pub fn first_slab(
     if bytes <= tuning.slab_bytes { break }
 
     // If every slab would need some stored pixel, the slice at one end or the other shows it.
-    ends = [0, length - 1].map(at => slab.with_range(axis, at, 1))
-    if not ends.all(
-      end => is_share_of(plan_slab(end, nodes, stacks, pixel_type, tuning), steps, length)
-    ) {
+    // They have to be alike too, or a later slab could take more than the first.
+    ends = [0, length - 1].map(
+      at => plan_slab(slab.with_range(axis, at, 1), nodes, stacks, pixel_type, tuning)
+    )
+    if stored_by(ends[0]) != stored_by(ends[1]) or not is_share_of(ends[0], steps, length) {
       continue
     }
 
@@ -46,8 +47,10 @@ pub fn first_slab(
   (slab, steps)
 }
 
-// Calls `visit` with the plan for each slab, for as long as it returns true.
+// Calls `visit` with the plan for each slab, from the first, for as long as it returns true.
 pub fn for_each_slab(
+  first: Part,
+  steps: Plan,
   nodes: [Node],
   stacks: [Stack],
   pixel_type: PixelType,
@@ -55,7 +58,6 @@ pub fn for_each_slab(
   visit: fn(Plan) -> Bool,
 ) -> Bool {
   shape = nodes[nodes.size - 1].shape
-  (first, steps) = first_slab(nodes, stacks, pixel_type, tuning)
   if not visit(steps) { return false }
   slabs = Grid { from: [0; axis_count], to: per_loop(shape), extents: per_loop(first.shape) }
 
@@ -90,6 +92,8 @@ fn plan_slab(
   whole = Target.blank(nodes[nodes.size - 1].shape, pixel_type)
   plan(nodes, stacks, Target { ..whole, shape: slab.shape, view: slab.view() }, tuning, slab.starts)
 }
+
+fn stored_by(steps: Plan) -> List<Target> { steps.earlier.map(stage => stage.target) }
 
 // Whether so many slices, each with this plan, would store no more than the whole does.
 fn is_share_of(slice: Plan, whole: Plan, count: Int) -> Bool {

@@ -2,23 +2,24 @@ import ./check { check }
 import ./recipe { Recipe }
 import ./samples { Lab }
 
-// The bytes of temporary arrays that each slab takes, over a stack of 8 time points and 5 planes.
+// The passes and the bytes of temporary arrays that each slab takes.
+fn slab_costs(recipe: Recipe, names: [Text], stacks: [Stack], tuning: Tuning) -> List<(Int, i128)> {
+  nodes = check(recipe, names, stacks)
+  (first, first_steps) = first_slab(nodes, stacks, :float32, tuning)
+  var costs = List<(Int, i128)>()
+  _ = for_each_slab(first, first_steps, nodes, stacks, :float32, tuning, steps => {
+    costs.push((steps.earlier.size + 1, steps.temporary_bytes()))
+    true
+  })
+
+  costs
+}
+
+// The bytes that each slab takes, over a stack of 8 time points and 5 planes.
 fn slab_bytes(recipe: Recipe) -> List<i128> {
   names: List<Text> = ["raw"]
   stacks = [Stack([(:time, 8), (:depth, 5), (:column, 100)], :uint8(List.filled(4000, u8(0))))]
-  var bytes = List<i128>()
-  _ = for_each_slab(
-    check(recipe, names, stacks),
-    stacks,
-    :float32,
-    Tuning { slab_bytes: 900 },
-    steps => {
-      bytes.push(steps.temporary_bytes())
-      true
-    },
-  )
-
-  bytes
+  slab_costs(recipe, names, stacks, Tuning { slab_bytes: 900 }).map(cost => cost.1)
 }
 
 test "a mean over time is stored a few planes at a time" {
@@ -35,12 +36,7 @@ test "there's one slab if each would store the same pixels again" {
 // Whether no slab takes more passes or bytes than the first, which is the one that `cost`
 // describes.
 fn first_is_largest(recipe: Recipe, names: [Text], stacks: [Stack], tuning: Tuning) -> Bool {
-  var costs = List<(Int, i128)>()
-  _ = for_each_slab(check(recipe, names, stacks), stacks, :float32, tuning, steps => {
-    costs.push((steps.earlier.size, steps.temporary_bytes()))
-    true
-  })
-
+  costs = slab_costs(recipe, names, stacks, tuning)
   costs.all(((passes, bytes)) => passes <= costs[0].0 and bytes <= costs[0].1)
 }
 
