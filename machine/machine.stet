@@ -119,7 +119,7 @@ pub fn Machine.cost_of_write(self, view: Recipe, recipe: Recipe) -> Cost fails R
   cost_of(plan_write(nodes, @stacks, written, target, @tuning))
 }
 
-fn Machine.nodes_of(self, recipe: Recipe) -> List<Node> fails Refusal {
+internal fn Machine.nodes_of(self, recipe: Recipe) -> List<Node> fails Refusal {
   claim if succeeds { are_sound(result, @stacks) }
   claim if succeeds and recipe.never_reduces() { has_no_reduction(result) }
 

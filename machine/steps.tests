@@ -1,0 +1,118 @@
+// A long recipe takes about what it takes in stages.
+
+import random
+import ./machine { Machine }
+import ./pass { Pass }
+import ./plan { Plan, Target, plan }
+import ./recipe { Recipe }
+import ./shape { Axis, Shape, axis_count }
+import ./stack { Stack }
+import ./tuning { Tuning }
+
+// The things that staff do one after another.
+type Treatment = blur(List<Axis>, Int) | bin | sample(Int) | mirror | normalize | scale
+
+// Planning reads no pixel, so the stack is given none.
+fn machine_with(shape: Shape, layout: [Int] = [0, 1, 2, 3, 4]) -> Machine {
+  var stack = Stack { shape, strides: [0; axis_count], storage: :uint16([]) }, stride = 1
+  for i in reverse layout { (stack.strides[i], stride) = (stride, stride * shape[i]) }
+  var machine = Machine()
+  machine.put("raw", stack)
+  machine
+}
+
+fn raw() -> Recipe { Recipe.input("raw") }
+
+fn sum_of(terms: [Recipe]) -> Recipe {
+  var sum = terms[0]
+  for term in terms[1..] { sum = sum.add(term) }
+  sum
+}
+
+// Changes the shape to that of the result.
+fn treated(recipe: Recipe, treatment: Treatment, edit shape: Shape) -> Recipe {
+  match treatment {
+    :blur(axes, width) => {
+      var sum = recipe
+      for axis in axes {
+        shape[Int(axis)] -= width - 1
+        sum = sum_of(List.filled_by(width, i => sum.slice(axis, i, i + shape[Int(axis)])))
+      }
+
+      sum.floor_divide(Recipe.integer(width.pow(axes.size)))
+    }
+    :bin => {
+      (shape[3], shape[4]) = (shape[3] / 2, shape[4] / 2)
+      corners = List.filled_by(4, i => {
+        recipe.slice(:row, i / 2, 2 * shape[3], 2).slice(:column, i % 2, 2 * shape[4], 2)
+      })
+
+      sum_of(corners).floor_divide(Recipe.integer(4))
+    }
+    :sample(step) => {
+      (shape[3], shape[4]) = (shape[3].ceil_div(step), shape[4].ceil_div(step))
+      recipe.slice(:row, step: step).slice(:column, step: step)
+    }
+    :mirror => recipe.at_least(recipe.flip(:row))
+    :normalize => recipe.divide(recipe.pick(:row, 0).pick(:column, shape[4] / 2)).convert(:uint16)
+    :scale => recipe.multiply(Recipe.float(0.9)).convert(:uint16)
+  }
+}
+
+fn any_treatment(edit rng: random.Rng, shape: Shape) -> Treatment {
+  var axes = Axis.all.filter(axis => shape[Int(axis)] > 20)
+  rng.shuffle(edit axes)
+  match rng.below(9) {
+    0..=3 if not axes.is_empty() =>
+      :blur(axes.first_items(1 + rng.below(3)), [3, 5, 9][rng.below(3)])
+    4 | 5 if min(shape[3], shape[4]) > 1 => :bin
+    6 => :sample([2, 7, 64][rng.below(3)])
+    7 => if rng.below(2) == 0 { :mirror } else { :normalize }
+    else => :scale
+  }
+}
+
+fn passes_of(recipe: Recipe, machine: Machine) -> List<Pass> {
+  nodes = machine.nodes_of(recipe)
+  stack = machine.get("raw") else panic("it was put there")
+  Plan { earlier, last } =
+    plan(nodes, [stack], Target.blank(nodes[nodes.size - 1].shape, :uint16), Tuning {})
+  earlier.map(stage => stage.pass) + [last]
+}
+
+// How many pixels a pass's tasks read, over all of its tiles.
+fn work_of(pass: Pass) -> Int {
+  var tiles = 1, work = 0
+  for i, length in pass.loops.lengths { tiles *= length.ceil_div(pass.loops.extents[i]) }
+  for step in pass.code.body {
+    :task(task) = step else continue
+    var pixels = if task.action is :sum(terms) { terms.size } else { 2 }
+    for extent in task.extents { pixels *= extent.length(pass.loops.tile()) }
+    work += pixels * tiles
+  }
+
+  work
+}
+
+test "any chain of treatments takes about the work of its stages, and little code" (seed: u32) {
+  var rng = random.new(seed), layout = [0, 1, 2, 3, 4], recipe = raw(), staged_work = 0
+  if rng.below(3) == 0 { rng.shuffle(edit layout) }
+  var shape: Shape = if rng.below(2) == 0 { [1, 128, 1, 512, 512] } else { [1, 1, 2, 2048, 2048] }
+  whole = machine_with(shape, layout)
+  for _ in 0..1 + rng.below(9) {
+    (treatment, machine) = (any_treatment(edit rng, shape), machine_with(shape, layout))
+    var same = copy shape
+    staged_work += passes_of(treated(raw(), treatment, edit same), machine)
+      .sum(pass => work_of(pass))
+    recipe = treated(recipe, treatment, edit shape)
+  }
+
+  passes = passes_of(recipe, whole)
+  expect passes.sum(pass => work_of(pass)) <= 8 * staged_work
+  for pass in passes {
+    expect pass.code.body.size <= 50_000
+
+    // A stage of the volume would hold two arrays of 64 MiB.
+    expect pass.code.registers.sum(register => register.size * register.lane.bytes) <= 128 << 20
+  }
+}
