@@ -1,18 +1,7 @@
 # Notes
 
 ## Open questions about the spec
-- **May arithmetic be stored, where one pass costs more than a temporary array would?** The spec asks
-  for one pass and for no large temporary arrays, and a few recipes can't have both: repeated binning,
-  and long chains of blurs (README.md, "Memory and speed"). Here it's always one pass, which can take
-  seconds and gigabytes that `cost` doesn't report, and so falls short of rule 5. The alternative is to
-  store a step once too many views read it, or to refuse the recipe.
-- **What is an integer result that outgrows its pixel type?** The spec doesn't say whether 16-bit
-  arithmetic wraps or saturates. Either would spoil a measurement silently, so here it's exact:
-  `3 - 5` is -2 whatever the pixels were, and only `convert` clamps.
-- **Does dividing two channels give an integer?** Here `divide` gives a 32-bit float, and
-  `floor_divide` gives an integer.
-- **What is the brightest value where a ratio is 0 / 0?** That ratio is NaN, and the brightest and
-  darkest values skip it, so one empty plane doesn't blank a projection.
+None.
 
 ## Rules that must always hold
 1. My integer results are the ones I'd get by running each instruction by itself. None ever wraps
@@ -22,9 +11,12 @@
 3. Writing into a view that overlaps its own input gives what I'd get if I had copied the input
    first, and changes no pixel outside the view.
 4. A recipe that's refused leaves my stacks as they were.
-5. Slicing, transposing, broadcasting and arithmetic make no large temporary arrays.
+5. Slicing, transposing and broadcasting make no large temporary arrays. Nor does arithmetic, except
+   for a step that's read through so many views that one pass would cost far more time or memory.
 6. My stacks are read in the order that they lie in memory, however a recipe turns them.
 7. A call that needs more than my machine's limit is refused, and leaves my stacks as they were.
+8. Whether a step is stored never changes a pixel, even in a write that overlaps its input, and
+   `cost` tells me of every step that is.
 
 ## Other rules that a user would notice
 - Every axis has at least one pixel, so an empty stack or slice is refused.

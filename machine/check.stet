@@ -23,6 +23,8 @@ internal data Node {
   rank: Size = 0,
   // Whether it's a reduction along an axis that its operand has been filtered along.
   follows_filter: Bool = false,
+  // Whether it's a step of arithmetic that an earlier pass works out.
+  is_stored: Bool = false,
 }
 
 internal type Work =
@@ -313,7 +315,7 @@ spec fn are_made_from(code: [Instruction], nodes: [Node], names: [Text]) -> Bool
 spec fn is_made_from(instruction: Instruction, node: Node, earlier: [Node], names: [Text]) -> Bool {
   opaque
 
-  match instruction {
+  not node.is_stored and match instruction {
     :input(name) => node.work is :input(stack) and stack < names.size and names[stack] == name
     :integer(n) => node.work == :integer(n)
     :float(_) => node.work is :float(_)
@@ -335,6 +337,16 @@ spec fn is_made_from(instruction: Instruction, node: Node, earlier: [Node], name
           and node.work == :reduce(:mean_along, of, axis)
     }
   }
+}
+
+internal spec fn differ_only_in_marks(a: [Node], b: [Node]) -> Bool {
+  a.size == b.size and every i in 0..a.size {
+    identical(a[i], Node { ..b[i], follows_filter: a[i].follows_filter, is_stored: a[i].is_stored })
+  }
+}
+
+internal spec fn stores_nothing(nodes: [Node]) -> Bool {
+  has_no_reduction(nodes) and every node in nodes { not node.is_stored }
 }
 
 internal spec fn has_no_reduction(nodes: [Node]) -> Bool {

@@ -4,7 +4,7 @@
 // for every line that reads it. Such a reduction is folded instead, in a pass whose tiles have
 // margins along that axis.
 
-import ./check { Node }
+import ./check { Node, differ_only_in_marks, has_no_reduction }
 import ./grain { goes_with_grain }
 import ./needs { needs_of }
 import ./part { Part }
@@ -13,6 +13,7 @@ import ./tuning { Tuning }
 
 pub fn with_filters_marked(take nodes: List<Node>, tuning: Tuning) -> List<Node> {
   claim differ_only_in_marks(result, nodes)
+  claim if has_no_reduction(nodes) { identical(result, nodes) }
 
   offset = offset_axes(nodes)
   var marked = nodes
@@ -51,12 +52,8 @@ fn is_filtered_along(axis: Axis, nodes: [Node], tuning: Tuning) -> Bool {
   operand = nodes[nodes.size - 1]
   if operand.shape[Int(axis)] == 1 or goes_with_grain(operand, axis, tuning) { return false }
 
-  needs = needs_of(nodes, [nodes.size - 1], Part { shape: operand.shape }, false, tuning)
+  // No step has been stored yet, so there may be far too many needs to look at them all.
+  limit = tuning.max_growth * nodes.size + tuning.few_needs
+  needs = needs_of(nodes, [nodes.size - 1], Part { shape: operand.shape }, false, tuning, limit)
   needs.items.any(need => need.region.margins[Int(axis)] >= tuning.max_repeats)
-}
-
-spec fn differ_only_in_marks(a: [Node], b: [Node]) -> Bool {
-  a.size == b.size and every i in 0..a.size {
-    identical(a[i], Node { ..b[i], follows_filter: a[i].follows_filter })
-  }
 }

@@ -1,7 +1,7 @@
 // The machine, which holds named stacks and runs recipes over them.
 
 import ./bounds { bounds_of_type, can_hold }
-import ./check { Node, are_sound, behind_views, check, has_no_reduction }
+import ./check { Node, are_sound, behind_views, check, stores_nothing }
 import ./filters { with_filters_marked }
 import ./overlap { moves_with_every_loop }
 import ./part { Part }
@@ -12,6 +12,7 @@ import ./shape { Axis, Shape, axis_count, check_stretch }
 import ./simplify { simplified }
 import ./slabs { first_slab, for_each_slab }
 import ./stack { PixelType, Stack, standard_strides }
+import ./steps { Marked, reads_each_step_one_way, with_steps_marked }
 import ./tuning { Tuning }
 import ./view { whole }
 
@@ -49,9 +50,9 @@ pub fn Machine.remove(edit self, name: Str) -> Stack? {
 pub fn Machine.run(self, recipe: Recipe, pixel_type: PixelType) -> Stack fails Refusal {
   claim if succeeds { bytes_of(result.shape, pixel_type) <= @memory_limit }
 
-  nodes = @nodes_of(recipe)
+  Marked { nodes, needs } = @marked(recipe)
   root = nodes[nodes.size - 1]
-  (slab, steps) = first_slab(nodes, @stacks, pixel_type, @tuning)
+  (slab, steps) = first_slab(needs, nodes, @stacks, pixel_type, @tuning)
   @check_limit("run", bytes_of(root.shape, pixel_type) + steps.temporary_bytes())
 
   // Values are tested as they're stored. But a result that's larger than its inputs might not fit
@@ -86,12 +87,9 @@ pub fn Machine.write(edit self, view: Recipe, recipe: Recipe) fails Refusal {
       and (view.code.has(:input(@names[i])) or identical(stack, (old @stacks)[i]))
   }
 
-  nodes = @nodes_of(recipe)
-  root = nodes[nodes.size - 1]
-  (written, target) = @target_of(view, root)
-  steps = plan_write(nodes, @stacks, written, target, @tuning)
+  (root, written, steps) = @write_plan(view, recipe)
   @check_limit("write", steps.temporary_bytes())
-  @check_fit("write", recipe, root, root.shape, target.pixel_type)
+  @check_fit("write", recipe, root, root.shape, @stacks[written].storage.pixel_type())
   steps.write(edit @stacks, written)
 }
 
@@ -102,28 +100,47 @@ pub data Cost { passes: Int, temporary_bytes: i128 }
 // that find out whether the result fits its pixel type.
 pub fn Machine.cost(self, recipe: Recipe) -> Cost fails Refusal {
   claim terminates
-  claim if succeeds and recipe.never_reduces() { result == Cost { passes: 1, temporary_bytes: 0 } }
+  claim if succeeds and @is_straight(recipe) { result == Cost { passes: 1, temporary_bytes: 0 } }
 
-  nodes = @nodes_of(recipe)
-  (_, steps) = first_slab(nodes, @stacks, temporary_type(nodes[nodes.size - 1]), @tuning)
+  Marked { nodes, needs } = @marked(recipe)
+  (_, steps) = first_slab(needs, nodes, @stacks, temporary_type(nodes[nodes.size - 1]), @tuning)
   cost_of(steps)
 }
 
 // The same for `write`.
 pub fn Machine.cost_of_write(self, view: Recipe, recipe: Recipe) -> Cost fails Refusal {
   claim terminates
+  claim if succeeds and @is_straight(recipe) { result.passes <= 2 }
 
-  nodes = @nodes_of(recipe)
-  root = nodes[nodes.size - 1]
-  (written, target) = @target_of(view, root)
-  cost_of(plan_write(nodes, @stacks, written, target, @tuning))
+  cost_of(@write_plan(view, recipe).2)
 }
 
-internal fn Machine.nodes_of(self, recipe: Recipe) -> List<Node> fails Refusal {
+fn Machine.nodes_of(self, recipe: Recipe) -> List<Node> fails Refusal {
   claim if succeeds { are_sound(result, @stacks) }
-  claim if succeeds and recipe.never_reduces() { has_no_reduction(result) }
+  claim if succeeds and recipe.never_reduces() { stores_nothing(result) }
+  claim if recipe.never_reduces() and check(recipe, @names, @stacks) returns nodes {
+    succeeds and identical(result, nodes)
+  }
 
   with_filters_marked(simplified(check(recipe, @names, @stacks), @stacks), @tuning)
+}
+
+// The nodes for a result of the recipe's own shape, with the steps that are stored marked.
+internal fn Machine.marked(self, recipe: Recipe) -> Marked fails Refusal {
+  claim if succeeds and @is_straight(recipe) { stores_nothing(result.nodes) }
+
+  nodes = @nodes_of(recipe)
+  shape = nodes[nodes.size - 1].shape
+  with_steps_marked(nodes, shape, @tuning)
+}
+
+// Returns the result's node, the position of the stack that's written, and the plan.
+fn Machine.write_plan(self, view: Recipe, recipe: Recipe) -> (Node, Size, Plan) fails Refusal {
+  unmarked = @nodes_of(recipe)
+  root = unmarked[unmarked.size - 1]
+  (written, target) = @target_of(view, root)
+  Marked { nodes, needs } = with_steps_marked(unmarked, target.shape, @tuning)
+  (root, written, plan_write(needs, nodes, @stacks, written, target, @tuning))
 }
 
 fn Machine.check_limit(self, operation: Str, needed: i128) fails Refusal {
@@ -236,8 +253,8 @@ fn Machine.extreme(self, recipe: Recipe, root: Node, slab: Shape, reducer: Reduc
     if slab[i] == root.shape[i] { reduced = reduced.reduced(reducer, axis) }
   }
 
-  nodes = @nodes_of(reduced)
-  (first, steps) = first_slab(nodes, @stacks, :int64, @tuning)
+  Marked { nodes, needs } = @marked(reduced)
+  (first, steps) = first_slab(needs, nodes, @stacks, :int64, @tuning)
   some(:int64(values)) =
     @evaluate(nodes, first, steps, :int64)?.into_pixels() else panic("every integer fits")
   (if reducer is :max_along { values.max() } else { values.min() })
@@ -265,4 +282,9 @@ fn Machine.evaluate(
     each => each.run(@stacks, edit result.storage),
   )
   if fits { result } else { none }
+}
+
+// It has no reduction, and no step of its arithmetic is read through more than one view.
+spec fn Machine.is_straight(self, recipe: Recipe) -> Bool {
+  recipe.never_reduces() and @nodes_of(recipe) returns nodes and reads_each_step_one_way(nodes)
 }

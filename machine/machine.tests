@@ -88,6 +88,25 @@ test "so does a chain of filters that's cropped to a few pixels, in any layout" 
   expect holds(lab.machine.run(sample.recipe, widest), sample.expected)
 }
 
+test "so does a chain of filters and samplings, whichever steps are stored" (seed: u32) {
+  var lab = Lab(seed)
+  lab.tune_to_store()
+  var lengths = changed(lab.any_lengths(), lab.below(5), 6)
+  var chain = lab.any_sample(lengths, lab.below(2))
+  for _ in 0..2 + lab.below(4) {
+    axis = lab.below(5)
+    lengths[axis] -= lab.below(lengths[axis].ceil_div(2))
+    other = lab.any_view(chain, if lab.below(4) == 0 { [1; 5] } else { lengths })
+    chain = lab.any_combination(lab.cropped(chain, lengths), other)
+    if lab.below(4) == 0 {
+      chain = lab.any_combination(chain, lab.any_reduction(chain, axis))
+    }
+  }
+
+  widest: PixelType = if chain.expected.is_whole() { :int64 } else { :float32 }
+  expect holds(lab.machine.run(chain.recipe, widest), chain.expected)
+}
+
 test "so does a sum of shifted slices, whose parts are used again" (seed: u32) {
   var lab = Lab(seed)
   lab.machine.tuning = Tuning { min_run: 2, min_direct: 1 + lab.below(12) }
@@ -232,6 +251,28 @@ test "so does a shift, a blur or a mirror image of lines that take several block
   if lab.below(3) == 0 { places = places.flip(axis) }
   if lab.below(3) == 0 { source = source.flip(axis) }
   expect writes_as_if_copied(edit lab, places, source.convert(pixel_type))
+}
+
+test "so does a write of filters of its own stack, whichever steps are stored" (seed: u32) {
+  var lab = Lab(seed)
+  lab.tune_to_store()
+  var lengths = changed(lab.any_lengths(), lab.below(5), 6)
+  pixel_type = lab.any_type()
+  stack = lab.new_input(lengths, pixel_type)
+  var chain = copy stack
+  for _ in 0..2 + lab.below(3) {
+    axis = lab.below(5)
+    lengths[axis] -= lab.below(lengths[axis].ceil_div(2))
+    chain = lab.any_combination(lab.shifted(chain, lengths), lab.any_view(chain, lengths))
+  }
+
+  // The last pass may read the stack itself as well.
+  if lab.below(2) == 0 {
+    chain = lab.any_combination(chain, lab.shifted(stack, lengths))
+  }
+
+  places = lab.shifted(numbered(stack), lengths)
+  expect writes_as_if_copied(edit lab, places, chain.convert(pixel_type))
 }
 
 test "a shift by any distance near a block's is written in place, on several cores" {

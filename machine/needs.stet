@@ -43,7 +43,7 @@ data Request { number: Size, region: Region }
 type Sweep {
   nodes: [Node],
   tuning: Tuning,
-  // The reduction that the pass stores, and so works out in any case.
+  // The instruction that the pass stores, and so works out in any case.
   stored: Size?,
   needs: Needs,
   // The requests for each instruction.
@@ -69,16 +69,17 @@ pub fn scope_of(view: View) -> Size {
 }
 
 // The results are a part of the nodes at some positions, which are stretched to fit it. If
-// `is_stored`, the pass is the one that stores them, so it works them out in any case.
+// `is_stored`, the pass is the one that stores them, so it works them out in any case. If it
+// returns more needs than the limit, it stopped there and left the rest of the requests unanswered.
 pub fn needs_of(
   nodes: [Node],
   results: [Size],
   part: Part,
   is_stored: Bool,
   tuning: Tuning,
+  limit: Int = Int.max_value(),
 ) -> Needs {
-  claim result.lengths.size >= axis_count
-    and every i in 0..axis_count { result.lengths[i] == part.shape[i] }
+  claim result.are_for(part.shape)
 
   shape = part.shape
   var start = Sweep {
@@ -87,7 +88,7 @@ pub fn needs_of(
     stored: if is_stored { results[0] } else { none },
     needs: Needs { lengths: shape.map(n => Int(n)) },
     waiting: List.filled(nodes.size, []),
-    work: [pixels_in(shape)],
+    work: [part.pixel_count()],
   }
 
   for result in results { _ = start.request(result, Region { view: part.view() }) }
@@ -97,11 +98,11 @@ pub fn needs_of(
 
   // Views are multiplying, so see which loops they're shifted along, and share the best of those.
   sweep = copy start
-  sweep.run([0, 1, 2, 3, 4])
+  sweep.run([0, 1, 2, 3, 4], limit)
   shifted = sweep.needs.shifted_loops(nearest, tuning)
   if shifted.size <= max_shifted { return take sweep.needs }
 
-  start.run(shifted[..max_shifted])
+  start.run(shifted[..max_shifted], limit)
   take start.needs
 }
 
@@ -118,7 +119,7 @@ fn Needs.shifted_loops(self, nearest: [Int], tuning: Tuning) -> List<Int> {
 
 // Answers every request, with margins along these loops. Returns false, and stops, once there are
 // more than so many needs.
-fn Sweep.run(edit self, shiftable: [Int], max_needs: Int = Int.max_value()) -> ignorable Bool {
+fn Sweep.run(edit self, shiftable: [Int], max_needs: Int) -> ignorable Bool {
   for position in from_the_top(@nodes) {
     @answer(position, shiftable)
     if @needs.items.size > max_needs { return false }
@@ -165,11 +166,10 @@ fn Sweep.answer(edit self, position: Size, shiftable: [Int]) {
 }
 
 fn Sweep.is_in_memory(self, node: Node, needed: [Need]) -> Bool {
-  if node.work is not :reduce(_, _, _) { return node.work is :input(_) }
+  if node.work is not :reduce(_, _, _) { return node.work is :input(_) or node.is_stored }
   cost = needed.sum(need => @work[scope_of(need.region.view)])
-  var part = Part.around(needed[0].region, @needs.lengths)
-  for need in needed { part = part.joined(Part.around(need.region, @needs.lengths)) }
-  cost > F64(@tuning.max_repeats) * pixels_in(part.shape) or is_folded(node, @nodes, @tuning)
+  part = Part.around_all(needed.map(need => need.region), @needs.lengths)
+  cost > F64(@tuning.max_repeats) * part.pixel_count() or is_folded(node, @nodes, @tuning)
 }
 
 fn Sweep.with_operands(edit self, need: Need) -> Need {
@@ -203,8 +203,7 @@ fn with_loop(region: Region, axis: Axis, counter: Size) -> Region {
   inside
 }
 
-fn pixels_in(shape: Shape) -> F64 {
-  var count = 1.0
-  for length in shape { count *= F64(length) }
-  count
+// The outer loops cover this shape.
+pub spec fn Needs.are_for(self, shape: Shape) -> Bool {
+  @lengths.size >= axis_count and every i in 0..axis_count { @lengths[i] == shape[i] }
 }

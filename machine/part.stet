@@ -17,6 +17,13 @@ pub fn Part.around(region: Region, lengths: [Int]) -> Part {
   part
 }
 
+// The same for one or more regions.
+pub fn Part.around_all(regions: [Region], lengths: [Int]) -> Part {
+  var part = Part.around(regions[0], lengths)
+  for region in regions[1..] { part = part.joined(Part.around(region, lengths)) }
+  part
+}
+
 // The smallest part that holds both.
 pub fn Part.joined(self, other: Part) -> Part {
   var both = self
@@ -32,6 +39,13 @@ pub fn Part.with_range(self, axis: Int, start: Int, length: Int) -> Part {
   var part = self
   (part.starts[axis], part.shape[axis]) = (start, length)
   part
+}
+
+// It's a float, because it's for estimates, which can outgrow an Int.
+pub fn Part.pixel_count(self) -> F64 {
+  var count = 1.0
+  for length in @shape { count *= F64(length) }
+  count
 }
 
 pub fn Part.view(self) -> View {

@@ -1,7 +1,7 @@
-// All the passes that a recipe takes. There's just one, unless some reductions are stored, or a
-// write overlaps its own input.
+// All the passes that a recipe takes. There's just one, unless some reductions or steps of
+// arithmetic are stored, or a write overlaps its own input.
 
-import ./check { Node, from_the_top, has_no_reduction }
+import ./check { Node, from_the_top, stores_nothing }
 import ./execute { Memory, execute }
 import ./grain { is_folded }
 import ./grid { Loop }
@@ -28,8 +28,8 @@ pub data Stage { target: Target, pass: Pass }
 
 pub data Plan { earlier: List<Stage>, last: Pass }
 
-// The reductions that one pass stores, the part of them that's read, and what the pass needs.
-data Stored { positions: List<Size>, part: Part, needs: Needs, fold: Loop? }
+// The instructions that one pass stores, the part of them that's read, and what the pass needs.
+pub data Stored { positions: List<Size>, part: Part, needs: Needs, fold: Loop? }
 
 type Planner {
   nodes: [Node],
@@ -49,7 +49,7 @@ pub fn Target.blank(shape: Shape, pixel_type: PixelType) -> Target {
 pub fn temporary_type(node: Node) -> PixelType {
   claim if node.bounds is some(bounds) { holds(result, bounds) } else { result is :float32 }
 
-  wider(lane_for(node.bounds), :int32)
+  if node.is_stored { lane_for(node.bounds) } else { wider(lane_for(node.bounds), :int32) }
 }
 
 // The target gets the part of the result that begins at `starts`.
@@ -60,22 +60,37 @@ pub fn plan(
   tuning: Tuning,
   starts: PerLoop = [0; axis_count],
 ) -> Plan {
-  claim if has_no_reduction(nodes) { result.earlier.is_empty() }
+  claim if stores_nothing(nodes) { result.earlier.is_empty() }
 
   needs = needs_of(nodes, [nodes.size - 1], Part { starts, shape: target.shape }, false, tuning)
+  plan_with(needs, nodes, stacks, target, tuning)
+}
+
+// The same, if it's already known what the last pass needs.
+pub fn plan_with(
+  needs: Needs,
+  nodes: [Node],
+  stacks: [Stack],
+  target: Target,
+  tuning: Tuning,
+) -> Plan {
+  claim if stores_nothing(nodes) { result.earlier.is_empty() }
+
   planner = Planner(nodes, stacks, needs, tuning)
   last = pass_of(nodes, [nodes.size - 1], needs, planner.nest(needs, target), target, tuning)
   Plan { earlier: take planner.earlier, last }
 }
 
-// Plans to write a view of the stack at position `written`.
+// Plans to write a view of the stack at position `written`, by a last pass with these needs.
 pub fn plan_write(
+  needs: Needs,
   nodes: [Node],
   stacks: [Stack],
   written: Size,
   target: Target,
   tuning: Tuning,
 ) -> Plan {
+  proved require needs.are_for(target.shape)
   proved require moves_with_every_loop(target.view, target.shape.map(n => Int(n)))
 
   // Whatever the last pass reads of that stack, it reads in time.
@@ -83,10 +98,9 @@ pub fn plan_write(
   claim result.last.nest.orders == any_orders or result.last.loops.keeps_orders()
 
   // Arithmetic takes at most the one array that stands in for a copy of the input.
-  claim if has_no_reduction(nodes) { result.earlier.size <= 1 }
+  claim if stores_nothing(nodes) { result.earlier.size <= 1 }
 
   // The earlier passes finish before anything is written, so only the last can go wrong.
-  needs = needs_of(nodes, [nodes.size - 1], Part { shape: target.shape }, false, tuning)
   planner = Planner(nodes, stacks, needs, tuning)
   var nest = planner.nest(needs, target)
   nest.write_in_place(written, target.view)
@@ -118,16 +132,21 @@ pub fn plan_write(
 // Plans the passes that come before the one with these needs.
 fn Planner.new(nodes: [Node], stacks: [Stack], needs: Needs, tuning: Tuning) -> Planner {
   from nodes
-  claim if has_no_reduction(nodes) { result.earlier.is_empty() }
+  claim if stores_nothing(nodes) { result.earlier.is_empty() }
 
   var planner = Planner { nodes, tuning, arrays: nodes.map(node => array_of(node, stacks)) }
-  for stored in reverse stored_for(nodes, needs, tuning) { planner.add_stage(stored) }
+  if not nodes.any(node => node.is_stored or node.work is :reduce(_, _, _)) { return planner }
+  stages = stored_for(nodes, needs, tuning, (results, part, is_stored) => {
+    needs_of(nodes, results, part, is_stored, tuning)
+  })
+
+  for stored in reverse stages { planner.add_stage(stored) }
   planner
 }
 
 fn Planner.add_stage(edit self, stored: Stored) {
   Stored { positions, part, needs, fold } = stored
-  var target = Target.blank(part.shape, :int32)
+  var target = Target.blank(part.shape, :uint8)
   for position in positions {
     target.pixel_type = wider(target.pixel_type, temporary_type(@nodes[position]))
   }
@@ -144,20 +163,23 @@ fn Planner.add_stage(edit self, stored: Stored) {
   @earlier.push(Stage { target, pass })
 }
 
-// The reductions that a pass reads from memory, and those that they read, last first.
-fn stored_for(nodes: [Node], needs: Needs, tuning: Tuning) -> List<Stored> {
-  claim if has_no_reduction(nodes) { result.is_empty() }
-
+// The instructions that a pass reads from temporary arrays, and those that they read, last first.
+// `needs_for` takes what `needs_of` does, for each of their passes.
+pub fn stored_for(
+  nodes: [Node],
+  needs: Needs,
+  tuning: Tuning,
+  needs_for: fn([Size], Part, Bool) -> Needs,
+) -> List<Stored> {
   var wanted = List<Part?>.filled(nodes.size, none), stored = List<Stored>()
   mark_loaded(needs, nodes, edit wanted)
   if wanted.all(part => part is none) { return stored }
 
-  reductions = from_the_top(nodes).filter(position => nodes[position].work is :reduce(_, _, _))
-  for of_one_rank in reductions.chunks_by(position => nodes[position].rank) {
+  for of_one_rank in from_the_top(nodes).chunks_by(position => nodes[position].rank) {
     for position in of_one_rank {
       part = wanted[position] else continue
-      stage =
-        stage_for(nodes, position, part, of_one_rank.filter(other => wanted[other] == part), tuning)
+      others = of_one_rank.filter(other => wanted[other] == part)
+      stage = stage_for(nodes, position, part, others, tuning, needs_for)
       for done in stage.positions { wanted[done] = none }
       mark_loaded(stage.needs, nodes, edit wanted)
       stored.push(stage)
@@ -169,13 +191,24 @@ fn stored_for(nodes: [Node], needs: Needs, tuning: Tuning) -> List<Stored> {
 
 // A fold takes along any of the others that read memory the same way, as the darkest and brightest
 // pixels of a stack do.
-fn stage_for(nodes: [Node], position: Size, part: Part, others: [Size], tuning: Tuning) -> Stored {
-  (of, axis) = reduced_by(nodes[position])
+fn stage_for(
+  nodes: [Node],
+  position: Size,
+  part: Part,
+  others: [Size],
+  tuning: Tuning,
+  needs_for: fn([Size], Part, Bool) -> Needs,
+) -> Stored {
   if not is_folded(nodes[position], nodes, tuning) {
-    needs = needs_of(nodes, [position], part, true, tuning)
-    return Stored { positions: [position], part, needs, fold: none }
+    return Stored {
+      positions: [position],
+      part,
+      needs: needs_for([position], part, true),
+      fold: none,
+    }
   }
 
+  (of, axis) = reduced_by(nodes[position])
   positions = others.filter(other => {
     (operand, along) = reduced_by(nodes[other])
     along == axis
@@ -186,20 +219,15 @@ fn stage_for(nodes: [Node], position: Size, part: Part, others: [Size], tuning: 
 
   operands = positions.map(other => reduced_by(nodes[other]).0)
   lines = part.with_range(Int(axis), 0, nodes[of].shape[Int(axis)])
-  Stored {
-    positions,
-    part,
-    needs: needs_of(nodes, operands, lines, false, tuning),
-    fold: Int(axis),
-  }
+  Stored { positions, part, needs: needs_for(operands, lines, false), fold: Int(axis) }
 }
 
 fn reduced_by(node: Node) -> (Size, Axis) {
-  :reduce(_, of, axis) = node.work else panic("only reductions are stored")
+  :reduce(_, of, axis) = node.work else panic("only reductions are folded")
   (of, axis)
 }
 
-// Widens the part that's wanted of each reduction that a pass loads.
+// Widens the part that's wanted of each stored instruction that a pass loads.
 fn mark_loaded(needs: Needs, nodes: [Node], edit wanted: [Part?]) {
   for need in needs.items {
     if not need.is_loaded or nodes[need.position].work is :input(_) { continue }

@@ -40,7 +40,18 @@ pub fn Lab.new(seed: u32) -> Lab {
     max_jobs: 1 + lab.below(40),
   }
 
+  if lab.below(2) == 0 { lab.tune_to_store() }
   lab
+}
+
+// Has even short recipes over small stacks store some of their steps.
+pub fn Lab.tune_to_store(edit self) {
+  var tuning = Tuning { ..@machine.tuning, max_slowdown: 1, min_saving: 1 }
+  tuning.view_time = 1 << @below(12)
+  tuning.max_growth = u8(@below(2))
+  tuning.few_needs = 1 + @below(8)
+  tuning.max_needs = 1 + @below(40)
+  @machine.tuning = tuning
 }
 
 // Keeps lines long enough for the vector code's blocks, but still cuts a plane into several tiles

@@ -1,17 +1,19 @@
 // Runs a recipe on one slab of its result after another, if that keeps its temporary arrays small
 // and takes no more work. A mean over time is then stored for a plane or two, and not for them all.
 
-import ./check { Node, has_no_reduction }
+import ./check { Node, stores_nothing }
 import ./grid { Grid }
+import ./needs { Needs }
 import ./nest { PerLoop }
 import ./part { Part }
-import ./plan { Plan, Target, plan }
+import ./plan { Plan, Target, plan, plan_with }
 import ./shape { Shape, axis_count }
 import ./stack { PixelType, Stack }
 import ./tuning { Tuning }
 
-// Returns the first slab, which is the largest, and its plan.
+// Returns the first slab, which is the largest, and its plan. The needs are for the whole result.
 pub fn first_slab(
+  needs: Needs,
   nodes: [Node],
   stacks: [Stack],
   pixel_type: PixelType,
@@ -21,12 +23,13 @@ pub fn first_slab(
     result.0.starts[i] == 0 and result.0.shape[i] <= nodes[nodes.size - 1].shape[i]
   }
 
-  claim if has_no_reduction(nodes) {
+  claim if stores_nothing(nodes) {
     result.1.earlier.is_empty() and result.0.shape == nodes[nodes.size - 1].shape
   }
 
   shape = nodes[nodes.size - 1].shape
-  var slab = Part { shape }, steps = plan_slab(slab, nodes, stacks, pixel_type, tuning)
+  var slab = Part { shape }
+  var steps = plan_with(needs, nodes, stacks, Target.blank(shape, pixel_type), tuning)
   for axis in 0..axis_count - 1 {
     (bytes, length) = (steps.temporary_bytes(), shape[axis])
     if bytes <= tuning.slab_bytes { break }

@@ -1,11 +1,13 @@
 import ./check { check }
 import ./recipe { Recipe }
 import ./samples { Lab }
+import ./steps { Marked, with_steps_marked }
 
 // The passes and the bytes of temporary arrays that each slab takes.
 fn slab_costs(recipe: Recipe, names: [Text], stacks: [Stack], tuning: Tuning) -> List<(Int, i128)> {
-  nodes = check(recipe, names, stacks)
-  (first, first_steps) = first_slab(nodes, stacks, :float32, tuning)
+  checked = check(recipe, names, stacks)
+  Marked { nodes, needs } = with_steps_marked(checked, checked[checked.size - 1].shape, tuning)
+  (first, first_steps) = first_slab(needs, nodes, stacks, :float32, tuning)
   var costs = List<(Int, i128)>()
   _ = for_each_slab(first, first_steps, nodes, stacks, :float32, tuning, steps => {
     costs.push((steps.earlier.size + 1, steps.temporary_bytes()))

@@ -1,7 +1,7 @@
 // A long recipe takes about what it takes in stages.
 
 import random
-import ./machine { Machine }
+import ./machine { Cost, Machine }
 import ./pass { Pass }
 import ./plan { Plan, Target, plan }
 import ./recipe { Recipe }
@@ -73,7 +73,7 @@ fn any_treatment(edit rng: random.Rng, shape: Shape) -> Treatment {
 }
 
 fn passes_of(recipe: Recipe, machine: Machine) -> List<Pass> {
-  nodes = machine.nodes_of(recipe)
+  nodes = machine.marked(recipe).nodes
   stack = machine.get("raw") else panic("it was put there")
   Plan { earlier, last } =
     plan(nodes, [stack], Target.blank(nodes[nodes.size - 1].shape, :uint16), Tuning {})
@@ -115,4 +115,59 @@ test "any chain of treatments takes about the work of its stages, and little cod
     // A stage of the volume would hold two arrays of 64 MiB.
     expect pass.code.registers.sum(register => register.size * register.lane.bytes) <= 128 << 20
   }
+}
+
+const plane: Shape = [1, 1, 1, 2048, 2048]
+const volume: Shape = [1, 128, 1, 512, 512]
+
+fn repeated(treatment: Treatment, count: Int, shape: Shape, start: Recipe = raw()) -> Recipe {
+  var recipe = start, left = copy shape
+  for _ in 0..count { recipe = treated(recipe, treatment, edit left) }
+  recipe
+}
+
+fn ten_blurs() -> Recipe { repeated(:blur([:row, :column], 17), 10, plane) }
+
+fn blurs_in_3d(count: Int, start: Recipe = raw()) -> Recipe {
+  repeated(:blur([:depth, :row, :column], 9), count, volume, start)
+}
+
+test "recipes that run well in one pass store nothing" {
+  ratio = repeated(:scale, 10, volume)
+  (shape, recipe) = each(
+    (plane, repeated(:bin, each(1, 2, 3), plane)),
+    (plane, ten_blurs()),
+    (plane, ten_blurs().slice(:row, 900, 908).slice(:column, 900, 908)),
+    (plane, repeated(:blur([:row, :column], 5), 2, plane).slice(:row, step: 64)),
+    (volume, blurs_in_3d(1, repeated(:scale, 1, volume))),
+    (volume, ratio.slice(:depth, 0, 64).divide(ratio.slice(:depth, 64))),
+    (volume, sum_of(List.filled_by(128, i => ratio.pick(:depth, i)))),
+    (
+      volume,
+      sum_of(List.filled_by(50, i => ratio.pick(:depth, i).pick(:row, 9 * i).pick(:column, i))),
+    ),
+  )
+
+  expect machine_with(shape).cost(recipe) == Cost { passes: 1, temporary_bytes: 0 }
+}
+
+test "each step that's stored is counted, with its pass" {
+  (machine, second) = (machine_with(volume), blurs_in_3d(2))
+  first_blur = Cost { passes: 2, temporary_bytes: 2 * 120 * 504 * 504 }
+  view = raw().slice(:depth, 8, 120).slice(:row, 8, 504).slice(:column, 8, 504)
+  expect machine.cost_of_write(view, second) == first_blur
+  expect machine.cost(second).passes == 2
+
+  smooth = ten_blurs()
+  expect machine_with(plane).cost(smooth.divide(smooth.pick(:row, 900).pick(:column, 900)))
+    == Cost { passes: 2, temporary_bytes: 2 * 1888 * 1888 }
+}
+
+test "blurs that a write stretches over many time points are stored" {
+  var machine = machine_with(plane)
+  machine.put(
+    "lapse",
+    machine_with([100, 1, 1, 1888, 1888]).remove("raw") else panic("it was put there"),
+  )
+  expect machine.cost_of_write(Recipe.input("lapse"), ten_blurs()).passes == 2
 }

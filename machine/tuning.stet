@@ -38,6 +38,15 @@ pub data Tuning {
   slab_bytes: Count = 1 << 22,
   // A reduction is stored once it would otherwise be worked out more than this many times.
   max_repeats: Count = 4,
+  // Steps of arithmetic are stored if a pass would otherwise be so many times slower, and if that
+  // saves this much time. Times are counted in operations on one pixel.
+  max_slowdown: Count = 3,
+  min_saving: Count = 1 << 26,
+  // The time that it takes to plan one view of an instruction.
+  view_time: Count = 1 << 16,
+  // Beyond `max_growth`, a pass is first judged by a few views, and may have no more than the most.
+  few_needs: Count = 1 << 10,
+  max_needs: Count = 1 << 16,
   // How many pixels make a job that's worth giving to another core, and how many jobs to aim for.
   job_size: Count = 1 << 15,
   max_jobs: Count = 64,
