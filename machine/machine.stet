@@ -5,13 +5,13 @@ import ./check { Node, are_sound, behind_views, check, stores_nothing }
 import ./filters { with_filters_marked }
 import ./overlap { moves_with_every_loop }
 import ./part { Part }
-import ./plan { Plan, Target, plan_write, temporary_type }
+import ./plan { Contents, Plan, Target, plan_write, temporary_type }
 import ./recipe { Recipe, Reducer }
 import ./refusal { Reason, Refusal }
 import ./shape { Axis, Shape, axis_count, check_stretch }
 import ./simplify { simplified }
 import ./slabs { first_slab, for_each_slab }
-import ./stack { PixelType, Stack, standard_strides }
+import ./stack { PixelType, Pixels, Stack, standard_strides }
 import ./steps { Marked, reads_each_step_one_way, with_steps_marked }
 import ./tuning { Tuning }
 import ./view { whole }
@@ -271,7 +271,7 @@ fn Machine.evaluate(
 ) -> Stack? {
   claim if result is some(stack) { stack.shape == nodes[nodes.size - 1].shape }
 
-  var result = Stack.blank(nodes[nodes.size - 1].shape, pixel_type)
+  var result = Stack.blank(nodes[nodes.size - 1].shape, pixel_type), kept = Map<Contents, Pixels>()
   fits = for_each_slab(
     first,
     steps,
@@ -279,7 +279,7 @@ fn Machine.evaluate(
     @stacks,
     pixel_type,
     @tuning,
-    each => each.run(@stacks, edit result.storage),
+    each => each.run(@stacks, edit kept, edit result.storage),
   )
   if fits { result } else { none }
 }

@@ -107,6 +107,19 @@ test "so does a chain of filters and samplings, whichever steps are stored" (see
   expect holds(lab.machine.run(chain.recipe, widest), chain.expected)
 }
 
+test "so does a time-lapse that's worked out in slabs, which share some of their steps" (
+  seed: u32,
+) {
+  var lab = Lab(seed)
+  lab.tune_to_store()
+  lab.machine.tuning.slab_bytes = 1 + lab.below(300)
+  lengths = [2 + lab.below(3), 1 + lab.below(3), 1, 2 + lab.below(12), 2 + lab.below(3)]
+  flat = lab.any_filter(changed(lengths, [0, 0, 1][lab.below(3)], 1), 2)
+  sample = lab.any_combination(lab.any_filter(lengths, 2), flat).transpose(0, lab.below(5))
+  widest: PixelType = if sample.expected.is_whole() { :int64 } else { :float32 }
+  expect holds(lab.machine.run(sample.recipe, widest), sample.expected)
+}
+
 test "so does a sum of shifted slices, whose parts are used again" (seed: u32) {
   var lab = Lab(seed)
   lab.machine.tuning = Tuning { min_run: 2, min_direct: 1 + lab.below(12) }

@@ -23,8 +23,11 @@ import ./view { View, whole }
 // The pixels that a pass writes: a view, of this shape, of an array with these strides.
 pub data Target { shape: Shape, view: View, strides: Strides, pixel_type: PixelType }
 
+// What a temporary array holds: one part of each of some instructions.
+pub data Contents { positions: List<Size>, part: Part }
+
 // A pass that fills a temporary array.
-pub data Stage { target: Target, pass: Pass }
+pub data Stage { contents: Contents, target: Target, pass: Pass }
 
 pub data Plan { earlier: List<Stage>, last: Pass }
 
@@ -123,8 +126,9 @@ pub fn plan_write(
   }
 
   copied = needs_of(copier.nodes, [0], Part { shape: target.shape }, false, tuning)
+  contents = Contents { positions: [nodes.size - 1], part: Part { shape: root.shape } }
   Plan {
-    earlier: earlier + [Stage { target: temporary, pass: last }],
+    earlier: earlier + [Stage { contents, target: temporary, pass: last }],
     last: pass_of(copier.nodes, [0], copied, copier.nest(copied, target), target, tuning),
   }
 }
@@ -160,7 +164,7 @@ fn Planner.add_stage(edit self, stored: Stored) {
     @arrays[position] = Array { ..target.array(@earlier.size), offset: i - origin }
   }
 
-  @earlier.push(Stage { target, pass })
+  @earlier.push(Stage { contents: Contents { positions, part }, target, pass })
 }
 
 // The instructions that a pass reads from temporary arrays, and those that they read, last first.
@@ -297,13 +301,23 @@ fn pass_of(
   Pass { jobs, nest, loops, code }
 }
 
-pub fn Plan.temporary_bytes(self) -> i128 {
-  @earlier.sum(stage => i128(stage.target.pixel_count()) * stage.target.pixel_type.bytes)
-}
+pub fn Stage.bytes(self) -> i128 { i128(@target.pixel_count()) * @target.pixel_type.bytes }
 
-// Returns false, and leaves the result unfinished, if an integer doesn't fit its pixel type.
-pub fn Plan.run(self, stacks: [Stack], edit result: Pixels) -> Bool {
-  execute(@last, Memory { stacks, temporaries: @run_earlier(stacks) }, edit result)
+pub fn Plan.temporary_bytes(self) -> i128 { @earlier.sum(stage => stage.bytes()) }
+
+// Returns false, and leaves the result unfinished, if an integer doesn't fit its pixel type. `kept`
+// has the temporary arrays of the slab before, and is left with those of this one.
+pub fn Plan.run(
+  self,
+  stacks: [Stack],
+  edit kept: Map<Contents, Pixels>,
+  edit result: Pixels,
+) -> Bool {
+  kept.retain((contents, _) => @earlier.any(stage => stage.contents == contents))
+  temporaries = @run_earlier(stacks, replace(edit kept, Map()))
+  fits = execute(@last, Memory { stacks, temporaries }, edit result)
+  for i, array in take temporaries { kept[@earlier[i].contents] = array }
+  fits
 }
 
 pub fn Plan.write(self, edit stacks: [Stack], written: Size) {
@@ -313,7 +327,7 @@ pub fn Plan.write(self, edit stacks: [Stack], written: Size) {
       and (i == written or identical(stacks[i], (old stacks)[i]))
   }
 
-  temporaries = @run_earlier(stacks)
+  temporaries = @run_earlier(stacks, Map())
 
   // The pixels are lent to the last pass as its target, which is also how it reads them.
   var pixels = replace(edit stacks[written].storage, :uint8([]))
@@ -321,9 +335,15 @@ pub fn Plan.write(self, edit stacks: [Stack], written: Size) {
   stacks[written].storage = pixels
 }
 
-fn Plan.run_earlier(self, stacks: [Stack]) -> List<Pixels> {
+// An array that's ready isn't filled again.
+fn Plan.run_earlier(self, stacks: [Stack], take ready: Map<Contents, Pixels>) -> List<Pixels> {
   var temporaries = List<Pixels>()
   for stage in @earlier {
+    if ready.swap_remove(stage.contents) is some(filled) {
+      temporaries.push(filled)
+      continue
+    }
+
     var array = Pixels.blank(stage.target.pixel_count(), stage.target.pixel_type)
     store(stage.pass, Memory { stacks, temporaries }, edit array)
     temporaries.push(array)

@@ -6,10 +6,13 @@ import ./grid { Grid }
 import ./needs { Needs }
 import ./nest { PerLoop }
 import ./part { Part }
-import ./plan { Plan, Target, plan, plan_with }
+import ./plan { Contents, Plan, Target, plan, plan_with }
 import ./shape { Shape, axis_count }
 import ./stack { PixelType, Stack }
 import ./tuning { Tuning }
+
+// How many slices of an axis make a slab, and the arrays that are the same for every slab.
+data Cut { thickness: Int, kept: List<Contents> }
 
 // Returns the first slab, which is the largest, and its plan. The needs are for the whole result.
 pub fn first_slab(
@@ -30,20 +33,31 @@ pub fn first_slab(
   shape = nodes[nodes.size - 1].shape
   var slab = Part { shape }
   var steps = plan_with(needs, nodes, stacks, Target.blank(shape, pixel_type), tuning)
-  for axis in 0..axis_count - 1 {
-    (bytes, length) = (steps.temporary_bytes(), shape[axis])
-    if bytes <= tuning.slab_bytes { break }
+  has_steps = nodes.any(node => node.is_stored)
 
-    // If every slab would need some stored pixel, the slice at one end or the other shows it.
-    // They have to be alike too, or a later slab could take more than the first.
-    ends = [0, length - 1].map(
+  // The arrays that are kept from one slab to the next. Cutting one would have it filled again.
+  var kept = List<Contents>()
+  for axis in 0..if has_steps { axis_count } else { axis_count - 1 } {
+    length = shape[axis]
+    if steps.temporary_bytes() <= tuning.slab_bytes { break }
+    if length == 1 { continue }
+
+    // The slices have to be alike, or a later slab could take more than the first.
+    slices = [0, length / 2, length - 1].map(
       at => plan_slab(slab.with_range(axis, at, 1), nodes, stacks, pixel_type, tuning)
     )
-    if stored_by(ends[0]) != stored_by(ends[1]) or not is_share_of(ends[0], steps, length) {
-      continue
-    }
+    if slices.any(slice => stored_by(slice) != stored_by(slices[0])) { continue }
 
-    slab.shape[axis] = Int(max(i128(length) * tuning.slab_bytes / bytes, 1))
+    cut = cut_for(slices[0], steps, length, has_steps, tuning) else continue
+    if not kept.all(contents => cut.kept.has(contents)) { continue }
+
+    // Only columns that aren't next to each other in memory are worth parting.
+    spacing = max(nodes[nodes.size - 1].grain[axis].abs(), 1)
+    thickness =
+      max(cut.thickness, if axis == axis_count - 1 { tuning.tile_size / spacing } else { 1 })
+    if thickness >= length { continue }
+
+    (slab.shape[axis], kept) = (thickness, cut.kept)
     steps = plan_slab(slab, nodes, stacks, pixel_type, tuning)
   }
 
@@ -98,14 +112,25 @@ fn plan_slab(
 
 fn stored_by(steps: Plan) -> List<Target> { steps.earlier.map(stage => stage.target) }
 
-// Whether so many slices, each with this plan, would store no more than the whole does.
-fn is_share_of(slice: Plan, whole: Plan, count: Int) -> Bool {
-  if slice.earlier.size != whole.earlier.size { return false }
-  for i, stage in slice.earlier {
-    if i128(stage.target.pixel_count()) * count > whole.earlier[i].target.pixel_count() {
-      return false
+// Compares the plan for one slice of an axis with the whole's, and returns none if slabs would take
+// more work. Steps of arithmetic are as large as their inputs, so they're worth more trouble: an
+// array that every slice needs is kept for them all.
+fn cut_for(slice: Plan, whole: Plan, length: Int, has_steps: Bool, tuning: Tuning) -> Cut? {
+  if slice.earlier.size != whole.earlier.size { return none }
+  var kept = List<Contents>(), bytes = i128(0)
+  for i, stage in whole.earlier {
+    if has_steps and slice.earlier[i].contents == stage.contents {
+      kept.push(stage.contents)
+      continue
     }
+
+    if i128(slice.earlier[i].target.pixel_count()) * length > stage.target.pixel_count() {
+      return none
+    }
+
+    bytes += stage.bytes()
   }
 
-  true
+  if bytes <= tuning.slab_bytes { return none }
+  Cut { thickness: Int(max(i128(length) * tuning.slab_bytes / bytes, 1)), kept }
 }

@@ -1,6 +1,7 @@
 import ./check { check }
 import ./recipe { Recipe }
 import ./samples { Lab }
+import ./stack { Pixels }
 import ./steps { Marked, with_steps_marked }
 
 // The passes and the bytes of temporary arrays that each slab takes.
@@ -59,4 +60,30 @@ test "nor does one that reads two planes of a projection, which drift apart" {
   brightest = Recipe.input("raw").max_along(:column)
   recipe = brightest.slice(:depth, 0, 4, 3).add(brightest.slice(:depth, 0, 5, 4))
   expect first_is_largest(recipe, names, stacks, Tuning { slab_bytes: 4 })
+}
+
+test "a step that every slab needs is worked out only once" {
+  names: List<Text> = ["lapse", "flat"]
+  tuning = Tuning { max_slowdown: 1, min_saving: 1, slab_bytes: 1 }
+  lapse = Stack([(:time, 3), (:column, 2)], :uint8([1, 2, 3, 4, 5, 6]))
+  [stacks, changed] = [100, 0].map(n => [lapse, Stack([(:column, 2)], :uint8([u8(n), 0]))])
+    else panic("there are two")
+  [moving, still] = names.map(name => {
+    var step = Recipe.input(name).multiply(Recipe.integer(2))
+    for i in 0..4 { step = step.at_most(Recipe.integer(300 + i)) }
+    step.add(step.flip(:column))
+  }) else panic("there are two")
+
+  Marked { nodes, needs } =
+    with_steps_marked(check(moving.add(still), names, stacks), lapse.shape, tuning)
+  (first, first_steps) = first_slab(needs, nodes, stacks, :uint16, tuning)
+  expect first.shape == [1, 1, 1, 1, 2] and first_steps.earlier.size == 2
+
+  // After the first slab, the flat field is blank.
+  var result = Pixels.blank(6, :uint16), kept = Map<Contents, Pixels>()
+  expect for_each_slab(first, first_steps, nodes, stacks, :uint16, tuning, steps => {
+    steps.run(if kept.is_empty() { stacks } else { changed }, edit kept, edit result)
+  })
+
+  expect result == :uint16([206, 206, 214, 214, 222, 222]) and kept.size == 2
 }

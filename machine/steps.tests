@@ -171,3 +171,28 @@ test "blurs that a write stretches over many time points are stored" {
   )
   expect machine.cost_of_write(Recipe.input("lapse"), ten_blurs()).passes == 2
 }
+
+test "six blurs of a volume store under 300 MB, for one time point or for eight" {
+  cost = machine_with([each(1, 8), 128, 1, 512, 512]).cost(blurs_in_3d(6))
+  expect cost.passes == 6 and cost.temporary_bytes < 300_000_000
+}
+
+test "what a run stores doesn't grow with time points that are worked out apart" {
+  (smooth, first) = (blurs_in_3d(6), Recipe.input("first"))
+  recipe = each(
+    smooth,
+    smooth.max_along(:depth),
+    smooth.transpose(:time, each(Axis.depth, :color, :row, :column)),
+    // Every time point needs these, which are stored as well.
+    blurs_in_3d(6, raw().subtract(first.min_along(:column).min_along(:row)).convert(:uint16)),
+    smooth.divide(blurs_in_3d(3, first).slice(:depth, 24).slice(:row, 24).slice(:column, 24)),
+  )
+
+  [few, many] = [8, 10_000].map(times => {
+    var machine = machine_with([times, 128, 1, 512, 512])
+    machine.put("first", machine_with(volume).remove("raw") else panic("it was put there"))
+    machine.cost(recipe)
+  }) else panic("there are two")
+
+  expect many == few
+}
