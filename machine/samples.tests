@@ -47,6 +47,8 @@ pub fn Lab.new(seed: u32) -> Lab {
 // Has even short recipes over small stacks store some of their steps.
 pub fn Lab.tune_to_store(edit self) {
   var tuning = Tuning { ..@machine.tuning, max_slowdown: 1, min_saving: 1 }
+  tuning.overlap_bytes = 1 + @below(200)
+  tuning.overlap_ratio = 1 + @below(4)
   tuning.view_time = 1 << @below(12)
   tuning.max_growth = u8(@below(2))
   tuning.few_needs = 1 + @below(8)

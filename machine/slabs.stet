@@ -1,5 +1,6 @@
 // Runs a recipe on one slab of its result after another, if that keeps its temporary arrays small
-// and takes no more work. A mean over time is then stored for a plane or two, and not for them all.
+// and takes little more work. A mean over time is then stored for a plane or two, and not for them
+// all.
 
 import ./check { Node, stores_nothing }
 import ./grid { Grid }
@@ -113,24 +114,30 @@ fn plan_slab(
 fn stored_by(steps: Plan) -> List<Target> { steps.earlier.map(stage => stage.target) }
 
 // Compares the plan for one slice of an axis with the whole's, and returns none if slabs would take
-// more work. Steps of arithmetic are as large as their inputs, so they're worth more trouble: an
-// array that every slice needs is kept for them all.
+// more work. Steps of arithmetic are as large as their inputs, so they're worth more trouble. An
+// array that every slice needs is kept for them all, and slabs may overlap by a little.
 fn cut_for(slice: Plan, whole: Plan, length: Int, has_steps: Bool, tuning: Tuning) -> Cut? {
   if slice.earlier.size != whole.earlier.size { return none }
-  var kept = List<Contents>(), bytes = i128(0)
+  var kept = List<Contents>(), bytes = i128(0), thickness = i128(1), aim = tuning.slab_bytes
   for i, stage in whole.earlier {
     if has_steps and slice.earlier[i].contents == stage.contents {
       kept.push(stage.contents)
       continue
     }
 
-    if i128(slice.earlier[i].target.pixel_count()) * length > stage.target.pixel_count() {
-      return none
+    // Each slice would store this much again, and add so much that's new, times `length - 1`.
+    (one, all) = (i128(slice.earlier[i].target.pixel_count()), stage.target.pixel_count())
+    (again, new) = (one * length - all, all - one)
+    if again > 0 {
+      if not has_steps or new <= 0 { return none }
+      thickness = max(thickness, tuning.overlap_ratio * again / new)
+      aim = tuning.overlap_bytes
     }
 
     bytes += stage.bytes()
   }
 
-  if bytes <= tuning.slab_bytes { return none }
-  Cut { thickness: Int(max(i128(length) * tuning.slab_bytes / bytes, 1)), kept }
+  if bytes <= aim { return none }
+  thickness = max(thickness, i128(length) * aim / bytes)
+  Cut { thickness: Int(min(thickness, length)), kept }
 }

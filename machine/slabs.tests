@@ -1,4 +1,5 @@
 import ./check { check }
+import ./model { changed }
 import ./recipe { Recipe }
 import ./samples { Lab }
 import ./stack { Pixels }
@@ -54,6 +55,16 @@ test "no slab takes more than the first" (seed: u32) {
   }
 }
 
+test "nor does one of filters whose steps are stored" (seed: u32) {
+  var lab = Lab(seed)
+  lab.tune_to_store()
+  lab.machine.tuning.slab_bytes = 1 + lab.below(100)
+  recipe = lab.any_filter(changed(lab.any_lengths(), lab.below(5), 12), 3).recipe
+  names = List.filled_by(lab.inputs.size, i => "stack {i}")
+  stacks = names.filter_map(name => lab.machine.remove(name))
+  expect first_is_largest(recipe, names, stacks, lab.machine.tuning)
+}
+
 test "nor does one that reads two planes of a projection, which drift apart" {
   names: List<Text> = ["raw"]
   stacks = [Stack([(:depth, 5), (:column, 100)], :uint8(List.filled(500, u8(0))))]
@@ -66,7 +77,7 @@ test "a step that every slab needs is worked out only once" {
   names: List<Text> = ["lapse", "flat"]
   tuning = Tuning { max_slowdown: 1, min_saving: 1, slab_bytes: 1 }
   lapse = Stack([(:time, 3), (:column, 2)], :uint8([1, 2, 3, 4, 5, 6]))
-  [stacks, changed] = [100, 0].map(n => [lapse, Stack([(:column, 2)], :uint8([u8(n), 0]))])
+  [stacks, blanked] = [100, 0].map(n => [lapse, Stack([(:column, 2)], :uint8([u8(n), 0]))])
     else panic("there are two")
   [moving, still] = names.map(name => {
     var step = Recipe.input(name).multiply(Recipe.integer(2))
@@ -82,7 +93,7 @@ test "a step that every slab needs is worked out only once" {
   // After the first slab, the flat field is blank.
   var result = Pixels.blank(6, :uint16), kept = Map<Contents, Pixels>()
   expect for_each_slab(first, first_steps, nodes, stacks, :uint16, tuning, steps => {
-    steps.run(if kept.is_empty() { stacks } else { changed }, edit kept, edit result)
+    steps.run(if kept.is_empty() { stacks } else { blanked }, edit kept, edit result)
   })
 
   expect result == :uint16([206, 206, 214, 214, 222, 222]) and kept.size == 2

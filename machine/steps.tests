@@ -177,6 +177,21 @@ test "six blurs of a volume store under 300 MB, for one time point or for eight"
   expect cost.passes == 6 and cost.temporary_bytes < 300_000_000
 }
 
+test "so do they in any order of the axes, though that stores sums of 32 bits" {
+  axes = each([Axis.column, :row, :depth], [Axis.row, :depth, :column])
+  cost = machine_with(volume).cost(repeated(:blur(axes, 9), 6, volume))
+  expect cost.temporary_bytes < 300_000_000
+}
+
+test "a volume's steps are stored a band of rows at a time" {
+  [short, tall] = [512, 5000].map(rows => {
+    shape: Shape = [1, 128, 1, rows, 512]
+    machine_with(shape).cost(repeated(:blur([:depth, :row, :column], 9), 6, shape))
+  }) else panic("there are two")
+
+  expect tall == short
+}
+
 test "what a run stores doesn't grow with time points that are worked out apart" {
   (smooth, first) = (blurs_in_3d(6), Recipe.input("first"))
   recipe = each(

@@ -36,6 +36,10 @@ pub data Tuning {
   min_use: Count = 4,
   // A result is worked out in slabs if that brings its temporary arrays down toward this size.
   slab_bytes: Count = 1 << 22,
+  // Slabs whose stored steps overlap aim for this size instead, and are at least so many times as
+  // thick as the overlap.
+  overlap_bytes: Count = 1 << 26,
+  overlap_ratio: Count = 4,
   // A reduction is stored once it would otherwise be worked out more than this many times.
   max_repeats: Count = 4,
   // Steps of arithmetic are stored if a pass would otherwise be so many times slower, and if that
