@@ -14,6 +14,7 @@ data Slow { title: Text }
 fn main() {
   try_binning()
   for doubling in Doubling.all { try_views(doubling) }
+  try_scattered_views()
 }
 
 fn planes(count: Int) -> Machine {
@@ -38,7 +39,6 @@ fn binned(steps: Int) -> Recipe {
   recipe
 }
 
-// It takes about a second.
 fn try_binning() {
   var machine = planes(2)
   result = limited("binning", 10s, () => machine.run(binned(8), :uint16))
@@ -72,6 +72,25 @@ fn try_views(doubling: Doubling) {
   result = limited("running {doubling.name}", limit, () => machine.run(short, :int32))
   if result.pixels() != :int32(List.filled(256, i32(1 << steps))) {
     fail Wrong { title: doubling.name }
+  }
+}
+
+// The recipes above store some steps. These views are too far apart for that, so all are planned.
+fn try_scattered_views() {
+  steps = 15
+  var machine = Machine(), length = 1 << 44
+  var recipe = Recipe.input("one").broadcast(:column, length)
+  machine.put("one", Stack([], :uint8([1])))
+  for _ in 0..steps {
+    length /= 2
+    recipe = (copy recipe).slice(:column, 0, length).add(recipe.slice(:column, length))
+  }
+
+  short = recipe.slice(:column, 0, 256)
+  result = limited("running scattered", 200us * (1 << steps), () => machine.run(short, :int32))
+  if machine.cost(short).passes != 1
+      or result.pixels() != :int32(List.filled(256, i32(1 << steps))) {
+    fail Wrong { title: "scattered" }
   }
 }
 

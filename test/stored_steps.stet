@@ -98,6 +98,7 @@ fn try_volume() {
   var machine = machine_with(axes, 128 * 512 * 512)
   smooth = chain(6, (recipe, done) => blurred(recipe, axes, 9, done))
   volume = trial("six blurs in 3-D", machine, smooth, :uint16, 300)
+  try_refusal(machine, axes)
   blurring = in_stages(edit machine, 6, (recipe, done) => blurred(recipe, axes, 9, done))
   volume.compare(machine.run(Recipe.input("staged"), :uint16), blurring)
 
@@ -108,6 +109,17 @@ fn try_volume() {
   if machine.get("raw")?.pixels() != machine.get("wanted")?.pixels() {
     fail Wrong { title: "writing six blurs", what: "pixels" }
   }
+}
+
+// Finding the value that doesn't fit takes no more memory for three time points than one took.
+fn try_refusal(machine: Machine, axes: [(Axis, Int)]) {
+  lapse = chain(6, (recipe, done) => blurred(recipe.broadcast(:time, 3), axes, 9, done))
+  before = peak_bytes()
+  _ = machine.run(lapse, :uint8) catch Refusal { reason: :does_not_fit(_, _), .. } {
+    if peak_bytes() - before < 50 * megabyte { return }
+  }
+
+  fail Wrong { title: "refusing six blurs", what: "memory" }
 }
 
 fn middle(volume: Recipe) -> Recipe {
