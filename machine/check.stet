@@ -23,8 +23,10 @@ internal data Node {
   rank: Size = 0,
   // Whether it's a reduction along an axis that its operand has been filtered along.
   follows_filter: Bool = false,
-  // Whether it's a step of arithmetic that an earlier pass works out.
+  // Whether an earlier pass works it out. Until that's settled, a pass decides for itself whether
+  // to store a reduction. It's only settled in a recipe that stores some arithmetic.
   is_stored: Bool = false,
+  is_settled: Bool = false,
 }
 
 internal type Work =
@@ -341,7 +343,12 @@ spec fn is_made_from(instruction: Instruction, node: Node, earlier: [Node], name
 
 internal spec fn differ_only_in_marks(a: [Node], b: [Node]) -> Bool {
   a.size == b.size and every i in 0..a.size {
-    identical(a[i], Node { ..b[i], follows_filter: a[i].follows_filter, is_stored: a[i].is_stored })
+    identical(a[i], Node {
+      ..b[i],
+      follows_filter: a[i].follows_filter,
+      is_stored: a[i].is_stored,
+      is_settled: a[i].is_settled,
+    })
   }
 }
 

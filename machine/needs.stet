@@ -166,7 +166,8 @@ fn Sweep.answer(edit self, position: Size, shiftable: [Int]) {
 }
 
 fn Sweep.is_in_memory(self, node: Node, needed: [Need]) -> Bool {
-  if node.work is not :reduce(_, _, _) { return node.work is :input(_) or node.is_stored }
+  if node.is_stored or node.work is :input(_) { return true }
+  if node.is_settled or node.work is not :reduce(_, _, _) { return false }
   cost = needed.sum(need => @work[scope_of(need.region.view)])
   part = Part.around_all(needed.map(need => need.region), @needs.lengths)
   cost > F64(@tuning.max_repeats) * part.pixel_count() or is_folded(node, @nodes, @tuning)

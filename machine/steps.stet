@@ -2,7 +2,7 @@
 //
 // A pass works a step out once for each view that it can't share, and likewise all that goes into
 // that step. So this estimates each pass as it is, and with such steps worked out once beforehand.
-// It chooses for the whole result, so that every slab stores the same steps.
+// It chooses for the whole result, so that every slab stores the same instructions.
 
 import ./check { Node, behind_views, differ_only_in_marks }
 import ./needs { Need, Needs, needs_of }
@@ -47,16 +47,22 @@ pub fn with_steps_marked(take nodes: List<Node>, shape: Shape, tuning: Tuning) -
 
     count = marked.count(node => node.is_stored)
     needs = mark_for_pass(edit marked, shared, last, Part { shape }, false, tuning)
-    _ = stored_for(nodes, needs, tuning, (results, part, is_stored) => {
+    stages = stored_for(nodes, needs, tuning, (results, part, is_stored) => {
       invariant differ_only_in_marks(marked, nodes)
 
       mark_for_pass(edit marked, shared, results, part, is_stored, tuning)
     })
 
-    if marked.count(node => node.is_stored) == count { return Marked { nodes: marked, needs } }
+    if not marked.any(node => node.is_stored) { return Marked { nodes: marked, needs } }
+
+    // By itself, a slab might store other reductions than the whole does.
+    for position in stages.flat_map(stage => stage.positions) { marked[position].is_stored = true }
+    if marked.count(node => node.is_stored) == count {
+      return Marked { nodes: marked.map(node => Node { ..node, is_settled: true }), needs }
+    }
   }
 
-  panic("each round marks a step, and not every node is one")
+  panic("each round marks a node, and never an input")
 }
 
 // Whether each node is a step that's read through more than one view, or goes into one that is.

@@ -5,7 +5,7 @@ import ./machine { Cost, Machine }
 import ./pass { Pass }
 import ./plan { Plan, Target, plan }
 import ./recipe { Recipe }
-import ./shape { Axis, Shape, axis_count }
+import ./shape { Axis, Shape, axis_count, with_length }
 import ./stack { Stack }
 import ./tuning { Tuning }
 
@@ -210,4 +210,22 @@ test "what a run stores doesn't grow with time points that are worked out apart"
   }) else panic("there are two")
 
   expect many == few
+}
+
+test "nor for any chain of treatments, with a mean background taken off" (seed: u32) {
+  var rng = random.new(seed), recipe = raw()
+  var shape = if rng.below(2) == 0 { copy volume } else { copy plane }
+  shape[0] = 1_000_000
+  machine = machine_with(shape)
+  for _ in 0..2 + rng.below(6) {
+    recipe = treated(recipe, any_treatment(edit rng, with_length(shape, :time, 1)), edit shape)
+    if rng.below(3) > 0 { continue }
+    var background = raw().slice(:time, 0, 4).mean_along(:time)
+    for axis in Axis.all[1..] { background = background.slice(axis, 0, shape[Int(axis)]) }
+    recipe = recipe.subtract(background).convert(:uint16)
+  }
+
+  // That's each pass's array for one whole time point, in 32 bits.
+  Cost { passes, temporary_bytes } = machine.cost(recipe.slice(:time, step: 1 + rng.below(3)))
+  expect temporary_bytes <= passes * 4 * 128 * 512 * 512
 }
