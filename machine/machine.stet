@@ -97,7 +97,7 @@ pub fn Machine.write(edit self, view: Recipe, recipe: Recipe) fails Refusal {
 pub data Cost { passes: Int, temporary_bytes: i128 }
 
 // Checks a recipe, and says what `run` would take without running it. That leaves out any passes
-// that find out whether the result fits its pixel type.
+// that find out whether the result fits its pixel type. It answers even if that's over the limit.
 pub fn Machine.cost(self, recipe: Recipe) -> Cost fails Refusal {
   claim terminates
   claim if succeeds and @is_straight(recipe) { result == Cost { passes: 1, temporary_bytes: 0 } }
