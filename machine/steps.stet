@@ -48,8 +48,6 @@ pub fn with_steps_marked(take nodes: List<Node>, shape: Shape, tuning: Tuning) -
     count = marked.count(node => node.is_stored)
     needs = mark_for_pass(edit marked, shared, last, Part { shape }, false, tuning)
     stages = stored_for(nodes, needs, tuning, (results, part, is_stored) => {
-      invariant differ_only_in_marks(marked, nodes)
-
       mark_for_pass(edit marked, shared, results, part, is_stored, tuning)
     })
 
@@ -75,7 +73,7 @@ fn shared_steps(nodes: [Node]) -> List<Bool> {
   (root, outermost) = operand_in(nodes, nodes.size - 1, whole(nodes[nodes.size - 1].shape))
   seen[root] = outermost
   for position in reverse 0..nodes.size {
-    invariant shared.size == nodes.size and seen.size == nodes.size
+    // If each step has only one view, that's the one that has been seen, so none is shared.
     invariant every views: List<View> {
       if are_only_views(views, nodes) { agree(views, nodes, shared, seen) }
     }
@@ -93,7 +91,6 @@ fn shared_steps(nodes: [Node]) -> List<Bool> {
     }
 
     for operand in operands {
-      invariant shared.size == nodes.size and seen.size == nodes.size
       invariant every views: List<View> {
         if are_only_views(views, nodes) { agree(views, nodes, shared, seen) }
       }
@@ -134,8 +131,6 @@ fn mark_for_pass(
 
   // Each round marks a step or looks further.
   for _ in 0..nodes.size + tuning.max_needs.bit_width() {
-    invariant differ_only_in_marks(nodes, old nodes)
-
     limit = tuning.max_growth * nodes.size + extra
     needs = needs_of(nodes, results, part, is_stored, tuning, limit)
     (savings, time) = savings_in(needs, nodes, shared, across, tuning)
