@@ -139,6 +139,8 @@ fn Planner.new(nodes: [Node], stacks: [Stack], needs: Needs, tuning: Tuning) -> 
   claim if stores_nothing(nodes) { result.earlier.is_empty() }
 
   var planner = Planner { nodes, tuning, arrays: nodes.map(node => array_of(node, stacks)) }
+
+  // Only these are ever read from a temporary array.
   if not nodes.any(node => node.is_stored or node.work is :reduce(_, _, _)) { return planner }
   stages = stored_for(nodes, needs, tuning, (results, part, is_stored) => {
     needs_of(nodes, results, part, is_stored, tuning)
