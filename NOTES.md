@@ -12,11 +12,17 @@ None.
    first, and changes no pixel outside the view.
 4. A recipe that's refused leaves my stacks as they were.
 5. Slicing, transposing and broadcasting make no large temporary arrays. Nor does arithmetic, except
-   for a step that's read through so many views that one pass would cost far more time or memory.
+   for a step that's read through so many views that one pass would cost far more time or memory,
+   or one that goes into a filter or a median.
 6. My stacks are read in the order that they lie in memory, however a recipe turns them.
 7. A call that needs more than my machine's limit is refused, and leaves my stacks as they were.
 8. Whether a step is stored never changes a pixel, even in a write that overlaps its input, and
    `cost` tells me of every step that is.
+9. A filtered pixel depends only on the pixels of its own window. It's the same however the stack
+   lies in memory, and whichever part of the result I take afterward.
+10. Filtering a stack onto itself gives what I'd get if I had copied it first, and changes no pixel
+    outside the view.
+11. A filter's integers are exact, and never wrap around.
 
 ## Other rules that a user would notice
 - Every axis has at least one pixel, so an empty stack or slice is refused.
@@ -30,10 +36,15 @@ None.
   integer type, NaN to 0, and a half to its even neighbor.
 - Floats are summed in the order of their axis, in 64 bits, so no result depends on a stack's layout
   or on the number of cores.
+- If a window has both 0 and -0, a median counts -0 as the darker. The darkest and the brightest are
+  whichever comes first, in the order time, depth, color, row, column.
+- A filter may list no axes, or only widths of 1. It then changes no pixel, though a mean still gives
+  floats, and it still can't be the view that's written into.
 - A write stretches the recipe to fit the view, and never the view. A broadcast view can't be written.
 - An array of more than 2^48 pixels is refused.
 - Reading in order is done a tile at a time, by the layout of the largest input. A flipped axis is
   read backward, and so is one that a shift in place moves forward along. A projection reads the same
   tile of each plane before it moves on, and a recipe with a large dark frame reads the same strip of
   a few planes. A projection along the rows reads a strip of columns from top to bottom. A
-  stretched input is read again for each repeat.
+  stretched input is read again for each repeat. A filter reads each tile with the pixels around it,
+  and a median along a very long axis reads it once for each byte of a pixel.
