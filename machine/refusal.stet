@@ -1,5 +1,6 @@
 // Why the machine turns work down.
 
+import ./neighbors { max_median_pixels, max_width }
 import ./shape { Axis }
 import ./stack { PixelType }
 
@@ -22,6 +23,8 @@ pub type Reason =
   | does_not_fit(PixelType, Int)  // A value that the pixel type can't hold.
   | may_overflow
   | may_divide_by_less_than_one
+  | bad_width(Axis, Int)
+  | large_window(Int)  // How many pixels a median's window would hold.
 
 Refusal is Shown {
   fn text(self) -> Text { "{@operation}: {explanation(@reason)}" }
@@ -45,5 +48,9 @@ fn explanation(reason: Reason) -> Text {
     :does_not_fit(pixel_type, n) => "{n} doesn't fit in {pixel_type.name}, so convert it first"
     :may_overflow => "the result might not fit in 64 bits, so convert or limit an operand first"
     :may_divide_by_less_than_one => "the divisor might be less than 1, so limit it with at_least"
+    :bad_width(axis, width) =>
+      "the width along the {axis.name} axis is {width}, which isn't odd and from 1 to {max_width}"
+    :large_window(count) =>
+      "the window has {count} pixels, which is more than the limit of {max_median_pixels}"
   }
 }

@@ -1,0 +1,34 @@
+// What a filter or a median makes of an array, and which windows are allowed.
+
+import ./refusal { Reason }
+import ./shape { Axis, axis_count }
+
+pub const max_width = 255
+pub const max_median_pixels = 1024
+
+pub type Width = Int where 1 <= it <= max_width and it % 2 == 1
+
+// A window's width along each axis, in the order that Axis lists them.
+pub type Widths = [Width; axis_count]
+
+// An axis that isn't listed has a width of 1.
+pub fn checked_widths(listed: [(Axis, Int)]) -> Widths fails Reason {
+  var widths: Widths = [1; axis_count]
+  for at, (axis, width) in listed {
+    if listed[..at].any(earlier => earlier.0 == axis) { fail :repeated_axis(axis) }
+    widths[Int(axis)] = Width.of(width) else fail :bad_width(axis, width)
+  }
+
+  widths
+}
+
+pub fn median_widths(listed: [(Axis, Int)]) -> Widths fails Reason {
+  widths = checked_widths(listed)
+  count = window_size(widths)
+  if count > max_median_pixels { fail :large_window(count) }
+  widths
+}
+
+pub fn window_size(widths: Widths) -> Int {
+  widths[0] * widths[1] * widths[2] * widths[3] * widths[4]
+}
