@@ -1,0 +1,68 @@
+// The vector code of a filter along one axis, in which a window's pixels are `step` apart.
+
+import cpu/simd512
+import ./arithmetic { Layout }
+import ./lane { Lane }
+import ./pixel { Pixel }
+import ./recipe { Reducer }
+import ./stack { Pixels }
+import ./totals { Reduction, reduce, round_sums }
+import ./window { Area, Window }
+
+// The sum, darkest or brightest of the window that begins at each item, for as long as there's room
+// for one. Windows are made from their halves, so a width of 255 takes only 14 rounds.
+pub fn slide<T: Lane>(reducer: Reducer, items: [T], step: Size, width: Size) -> List<T> {
+  require 1 <= width, (width - 1) * step < items.size
+  decreases width
+
+  if width == 1 { return copy items }
+  if width == 2 { return joined(reducer, items, items[step..]) }
+  if width % 2 == 1 {
+    return joined(reducer, slide(reducer, items, step, width - 1), items[(width - 1) * step..])
+  }
+
+  halves = slide(reducer, items, step, width / 2)
+  joined(reducer, halves, halves[width / 2 * step..])
+}
+
+simd fn joined<T: Lane>(reducer: Reducer, earlier: [T], later: [T]) -> List<T> {
+  require later.size <= earlier.size
+
+  simd512.enable()
+  match reducer {
+    :sum_along => List.filled_by(later.size, i => earlier[i].plus(later[i]))
+    :mean_along => panic("a mean of integers divides their sum")
+    :max_along => List.filled_by(later.size, i => earlier[i].larger(later[i]))
+    :min_along => List.filled_by(later.size, i => earlier[i].smaller(later[i]))
+  }
+}
+
+// The sums of floats over the windows that begin on some lines, each divided by `count`. Rounding
+// depends on the order of the terms, so each window is added up by itself, as a projection is.
+pub fn add_windows<T: Lane>(
+  pixels: Pixels,
+  starts: [Int],
+  length: Size,
+  step: Size,
+  width: Size,
+  count: Int,
+) -> List<T> {
+  var out = List.filled(pixels.count(), T.of_uint16(0))
+  totals = Window { start: 0, across: 1, down: 0 }
+  for start in starts {
+    var sums = Pixels.blank(length, :int64)
+    line = Window { start, across: 1, down: step }
+    reduce(pixels, edit sums, Reduction {
+      reducer: :sum_along,
+      grouping: :by_pixel,
+      from: line,
+      to: totals,
+      area: Area { width: length, height: width },
+    })
+
+    layout = Layout { a: totals, b: totals, to: line, area: Area { width: length, height: 1 } }
+    round_sums(Int.items(sums), count, edit out, layout)
+  }
+
+  out
+}
