@@ -6,6 +6,7 @@ import ./bounds {
 }
 import ./grain { grain_of }
 import ./meaning { show_the_same, views_merge }
+import ./neighbors { Filter }
 import ./recipe { Instruction, Recipe, Reducer }
 import ./refusal { Reason, Refusal }
 import ./shape { Axis, Shape, axis_count, common_shape, pixel_count, single_pixel, with_length }
@@ -24,7 +25,7 @@ internal data Node {
   // Whether it's a reduction along an axis that its operand has been filtered along.
   follows_filter: Bool = false,
   // Whether an earlier pass works it out. Until that's settled, a pass decides for itself whether
-  // to store a reduction. It's only settled in a recipe that stores some arithmetic.
+  // to store a reduction. It's only settled in a recipe that stores a filter or some arithmetic.
   is_stored: Bool = false,
   is_settled: Bool = false,
 }
@@ -37,6 +38,7 @@ internal type Work =
   | combine(Operator, Size, Size)
   | convert(Size, PixelType)
   | reduce(Reducer, Size, Axis)
+  | filter(Filter, Size)
 
 const exact_floats = Bounds { low: -(1 << 24), high: 1 << 24 }
 
@@ -112,6 +114,8 @@ fn checked(
     }
     :length(of, axis) => integer(earlier[of].shape[Int(axis)])
     :mean(sum, length) => mean(sum, length, earlier)
+    :filter(filter, of) => filtered(filter, of, earlier[of])
+    :refused(refusal) => fail refusal.reason
   }
 
   _ = pixel_count(node.shape)
@@ -124,7 +128,7 @@ internal fn placed(node: Node, earlier: [Node], stacks: [Stack]) -> Node {
 
   rank = match node.work {
     :input(_) | :integer(_) | :float(_) => 0
-    :view(of, _) | :convert(of, _) => earlier[of].rank.round_up(2)
+    :view(of, _) | :convert(of, _) | :filter(_, of) => earlier[of].rank.round_up(2)
     :combine(_, a, b) => max(earlier[a].rank, earlier[b].rank).round_up(2)
     :reduce(_, of, _) => earlier[of].rank.round_up(2) + 1
   }
@@ -173,6 +177,12 @@ fn mean(sum: Size, length: Size, earlier: [Node]) -> Node fails Reason {
     shape: common_shape(earlier[sum].shape, earlier[length].shape),
     bounds: none,
   }
+}
+
+fn filtered(filter: Filter, of: Size, operand: Node) -> Node fails Reason {
+  :sliding(reducer, _, width) = filter
+  bounds = reduced_bounds(reducer, operand.bounds, width)
+  Node { work: :filter(filter, of), shape: operand.shape, bounds }
 }
 
 fn input(position: Size, stack: Stack, evidence: Evidence) -> Node {
@@ -253,6 +263,13 @@ spec fn is_bounded(node: Node, earlier: [Node], stacks: [Stack]) -> Bool {
     :reduce(:max_along | :min_along, of, _) => {
       of < earlier.size and node.bounds == earlier[of].bounds
     }
+    :filter(:sliding(:sum_along, _, width), of) => {
+      of < earlier.size and has_sums(node.bounds, earlier[of].bounds, width)
+    }
+    :filter(:sliding(:mean_along, _, _), of) => of < earlier.size and node.bounds is none
+    :filter(:sliding(:max_along | :min_along, _, _), of) => {
+      of < earlier.size and node.bounds == earlier[of].bounds
+    }
   }
 }
 
@@ -301,7 +318,7 @@ spec fn is_shaped(node: Node, earlier: [Node], stacks: [Stack]) -> Bool {
           and node.shape[i] == max(earlier[a].shape[i], earlier[b].shape[i])
       }
     }
-    :convert(of, _) => of < earlier.size and node.shape == earlier[of].shape
+    :convert(of, _) | :filter(_, of) => of < earlier.size and node.shape == earlier[of].shape
     :reduce(_, of, axis) => {
       of < earlier.size and node.shape == with_length(earlier[of].shape, axis, 1)
     }
@@ -338,6 +355,8 @@ spec fn is_made_from(instruction: Instruction, node: Node, earlier: [Node], name
           and earlier[sum].work is :reduce(_, of, axis)
           and node.work == :reduce(:mean_along, of, axis)
     }
+    :filter(filter, of) => node.work == :filter(filter, of)
+    :refused(_) => false
   }
 }
 
@@ -357,5 +376,5 @@ internal spec fn stores_nothing(nodes: [Node]) -> Bool {
 }
 
 internal spec fn has_no_reduction(nodes: [Node]) -> Bool {
-  every node in nodes { node.work is not :reduce(_, _, _) }
+  every node in nodes { node.work is not :reduce(_, _, _) | :filter(_, _) }
 }

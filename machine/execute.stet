@@ -78,6 +78,11 @@ fn run_jobs<T: Lane>(jobs: [Job], base: Int, pass: Pass, memory: Memory, edit it
 }
 
 fn run_job<T: Lane>(job: Job, pass: Pass, memory: Memory, edit stretch: [T]) -> Bool {
+  if pass.filtering is some(filtering) {
+    filtering.run(job, pass, memory.pixels(pass.nest.loads[0].source), edit stretch)
+    return true
+  }
+
   var worker = Worker {
     pass,
     memory,
@@ -310,5 +315,13 @@ inline fn Worker.pixels(self, source: Source) -> read Pixels {
     :stack(position) => @memory.stacks[position].storage
     :temporary(number) => @memory.temporaries[number]
     :target => panic("the target is copied to a register before it's read")
+  }
+}
+
+fn Memory.pixels(self, source: Source) -> read Pixels {
+  match source {
+    :stack(position) => @stacks[position].storage
+    :temporary(number) => @temporaries[number]
+    :register(_) | :target => panic("a filter reads a stack or a temporary array")
   }
 }

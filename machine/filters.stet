@@ -33,7 +33,7 @@ fn offset_axes(nodes: [Node]) -> List<[Bool; axis_count]> {
   for node in nodes {
     var axes = [false; axis_count]
     match node.work {
-      :input(_) | :integer(_) | :float(_) => {}
+      :input(_) | :integer(_) | :float(_) | :filter(_, _) => {}
       :view(of, view) => for i, track in view {
         if track.step != 0 { axes[track.counter] = offset[of][i] or track.start != 0 }
       }

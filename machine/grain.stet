@@ -3,7 +3,7 @@
 
 import ./check { Node }
 import ./shape { Axis, Shape, axis_count }
-import ./stack { Stack, Strides }
+import ./stack { Stack, Strides, standard_strides }
 import ./tuning { Tuning }
 import ./view { View, whole }
 
@@ -18,6 +18,7 @@ internal fn grain_of(node: Node, earlier: [Node], stacks: [Stack]) -> Strides {
     }
     :convert(of, _) => earlier[of].grain
     :reduce(_, of, _) => seen_through(whole(node.shape), earlier[of].grain)
+    :filter(_, _) => seen_through(whole(node.shape), standard_strides(node.shape))
   }
 }
 

@@ -7,7 +7,7 @@ import ./shape { axis_count }
 import ./tuning { Tuning }
 
 // A pass makes sacrifices to have work for this many cores, and no more.
-const few_cores = 4
+pub const few_cores = 4
 
 // A part of the outer loops: from these counters, up to but not including those.
 pub data Block { from: PerLoop, to: PerLoop }

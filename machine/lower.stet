@@ -157,7 +157,7 @@ fn Lowering.emit(edit self, need: Need) -> Value {
 
   node = @nodes[need.position]
   match node.work {
-    :input(_) | :view(_, _) => panic("an input is loaded, and a view is never needed")
+    :input(_) | :filter(_, _) | :view(_, _) => panic("these are loaded, and a view is never needed")
     :integer(n) => :constant(:integer(n))
     :float(x) => :constant(:float(x))
     :combine(:divide_sum, _, _) => {

@@ -284,7 +284,7 @@ fn Machine.evaluate(
   if fits { result } else { none }
 }
 
-// It has no reduction, and no step of its arithmetic is read through more than one view.
+// It has no reduction or filter, and no step of its arithmetic is read through more than one view.
 spec fn Machine.is_straight(self, recipe: Recipe) -> Bool {
   recipe.never_reduces() and @nodes_of(recipe) returns nodes and reads_each_step_one_way(nodes)
 }

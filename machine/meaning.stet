@@ -3,8 +3,9 @@
 
 import ./bounds { bounds_of_type, exact }
 import ./check { Node }
+import ./neighbors { Filter }
 import ./recipe { Reducer }
-import ./shape { Axis, axis_count }
+import ./shape { Axis, Shape, axis_count }
 import ./stack { PixelType, Stack }
 import ./view { View, compose }
 
@@ -29,6 +30,42 @@ pub spec fn value_of(node: Node, earlier: [Node], stacks: [Stack], point: Point)
     } else {
       0
     }
+    :filter(filter, of) => if of < earlier.size {
+      window = window_around(point, filter, earlier[of].shape)
+      outcome(filter, values_at(earlier, of, stacks, window))
+    } else {
+      0
+    }
+  }
+}
+
+pub spec fn values_at(nodes: [Node], position: Int, stacks: [Stack], points: [Point]) -> [Int] {
+  decreases (nodes.size, 1, points.size)
+
+  last = points.last() else return []
+  values_at(nodes, position, stacks, points[..points.size - 1])
+    + [value_at(nodes, position, stacks, last)]
+}
+
+// A position past an end of its axis stands for that end.
+pub spec fn window_around(center: Point, filter: Filter, shape: Shape) -> [Point] {
+  opaque
+
+  :sliding(_, axis, width) = filter
+  range_list(0, width).map(i => center.nudged(axis, i - width / 2, shape))
+}
+
+spec fn Point.nudged(self, axis: Axis, by: Int, shape: Shape) -> Point {
+  @moved(axis, min(max(@index(Int(axis)) + by, 0), shape[Int(axis)] - 1))
+}
+
+spec fn outcome(filter: Filter, values: [Int]) -> Int {
+  opaque
+
+  match filter {
+    :sliding(:sum_along | :mean_along, _, _) => values.sum()
+    :sliding(:max_along, _, _) => values.max() else 0
+    :sliding(:min_along, _, _) => values.min() else 0
   }
 }
 

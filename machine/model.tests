@@ -77,6 +77,35 @@ pub fn Array.reduce(self, operation: Str, axis: Int) -> Array {
   })
 }
 
+// The operation is "add", "at_least" or "at_most".
+pub fn Array.filter(self, operation: Str, widths: Point) -> Array {
+  if @is_whole() or operation != "add" { return @over_windows(operation, widths) }
+  var result = self
+  for axis in [4, 3, 2, 1, 0] {
+    if widths[axis] == 1 { continue }
+    result = result.over_windows(operation, changed([1; 5], axis, widths[axis]))
+  }
+
+  result
+}
+
+// Lays each whole window out as a line, and reduces that.
+fn Array.over_windows(self, operation: Str, widths: Point) -> Array {
+  places = points(widths)
+  Array.of(@lengths, center => {
+    numbers = places.map(place => {
+      var point = center
+      for axis, length in @lengths {
+        point[axis] = min(max(center[axis] + place[axis] - (widths[axis] - 1) / 2, 0), length - 1)
+      }
+
+      @at(point)
+    })
+
+    Array { lengths: [1, 1, 1, 1, numbers.size], numbers }.reduce(operation, 4).numbers[0]
+  })
+}
+
 // Integers are added exactly, and floats in order.
 fn sum_of(line: [Number]) -> F64 {
   var whole = i128(0), real = 0.0

@@ -6,12 +6,13 @@
 
 import ./check { Node, behind_views, from_the_top }
 import ./grain { is_folded }
+import ./neighbors { Filter }
 import ./nest { PerLoop }
 import ./part { Part }
 import ./regions { Region, max_shifted, merge, nearest_loops }
 import ./shape { Axis, Shape, axis_count }
 import ./tuning { Tuning }
-import ./view { Track, View, stretched }
+import ./view { Track, View, compose, stretched, whole }
 
 // An instruction that's worked out, or else loaded, in one region.
 pub data Need {
@@ -106,6 +107,30 @@ pub fn needs_of(
   take start.needs
 }
 
+// A filter's pass loads all that its windows reach, and its counters go over that.
+internal fn needs_of_filter(filter: Filter, of: Size, part: Part, nodes: [Node]) -> Needs {
+  reach = filter.reach(part).limited_to(nodes[of].shape)
+  (position, view) = filter_source(nodes, of)
+  region = Region { view: compose(view, reach.view()) }
+  Needs {
+    items: [Need { position, region, is_loaded: true }],
+    lengths: reach.shape.map(n => Int(n)),
+  }
+}
+
+// The instruction that has to be in memory for a filter of this operand, and the view of it that's
+// filtered. A sample of a step is stored by itself, so that the pixels between aren't worked out.
+pub fn filter_source(nodes: [Node], operand: Size) -> (Size, View) {
+  all = whole(nodes[operand].shape)
+  (position, view) = behind_views(nodes, operand, all)
+  is_dense = view.all(track => track.step.abs() <= 1)
+  if is_dense or nodes[position].work is :input(_) | :filter(_, _) {
+    (position, view)
+  } else {
+    (operand, all)
+  }
+}
+
 // The loops that have margins, beginning with those that save the most views. One of the nearest
 // only gives way to a loop that saves several times as many.
 fn Needs.shifted_loops(self, nearest: [Int], tuning: Tuning) -> List<Int> {
@@ -166,7 +191,7 @@ fn Sweep.answer(edit self, position: Size, shiftable: [Int]) {
 }
 
 fn Sweep.is_in_memory(self, node: Node, needed: [Need]) -> Bool {
-  if node.is_stored or node.work is :input(_) { return true }
+  if node.is_stored or node.work is :input(_) | :filter(_, _) { return true }
   if node.is_settled or node.work is not :reduce(_, _, _) { return false }
   cost = needed.sum(need => @work[scope_of(need.region.view)])
   part = Part.around_all(needed.map(need => need.region), @needs.lengths)
@@ -177,7 +202,7 @@ fn Sweep.with_operands(edit self, need: Need) -> Need {
   region = need.region
   work = @nodes[need.position].work
   match work {
-    :input(_) | :integer(_) | :float(_) | :view(_, _) => need
+    :input(_) | :integer(_) | :float(_) | :view(_, _) | :filter(_, _) => need
     :combine(_, a, b) => Need { ..need, operands: [@request(a, region), @request(b, region)] }
     :convert(of, _) => Need { ..need, operands: [@request(of, region); 2] }
     :reduce(_, of, axis) => {

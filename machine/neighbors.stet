@@ -1,5 +1,8 @@
 // What a filter or a median makes of an array, and which windows are allowed.
 
+import ./nest { PerLoop }
+import ./part { Part }
+import ./recipe { Reducer }
 import ./refusal { Reason }
 import ./shape { Axis, axis_count }
 
@@ -10,6 +13,36 @@ pub type Width = Int where 1 <= it <= max_width and it % 2 == 1
 
 // A window's width along each axis, in the order that Axis lists them.
 pub type Widths = [Width; axis_count]
+
+// A sum, darkest or brightest over several axes is a filter for each of them.
+internal type Filter = sliding(Reducer, Axis, Width)
+
+// The name of the call that makes it.
+internal fn Filter.operation(self) -> Str {
+  match self {
+    :sliding(reducer, _, _) => reducer.filter_name
+  }
+}
+
+internal fn Filter.widths(self) -> PerLoop {
+  match self {
+    :sliding(_, axis, width) => {
+      var widths = [1; axis_count]
+      widths[Int(axis)] = width
+      widths
+    }
+  }
+}
+
+// What the windows of a part of the result cover, which may go past the operand's ends.
+internal fn Filter.reach(self, part: Part) -> Part {
+  var reach = part
+  for i, width in @widths() {
+    reach = reach.with_range(i, part.starts[i] - width / 2, part.shape[i] + width - 1)
+  }
+
+  reach
+}
 
 // An axis that isn't listed has a width of 1.
 pub fn checked_widths(listed: [(Axis, Int)]) -> Widths fails Reason {

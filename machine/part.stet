@@ -41,6 +41,28 @@ pub fn Part.with_range(self, axis: Int, start: Int, length: Int) -> Part {
   part
 }
 
+// A part that reaches past the ends of an array keeps its size, so that slabs at the ends are like
+// the rest. But it needn't be any longer than the array.
+pub fn Part.limited_to(self, shape: Shape) -> Part {
+  var part = self
+  for i, length in shape {
+    if @shape[i] >= length { part = part.with_range(i, 0, length) }
+  }
+
+  part
+}
+
+// What's really inside the array.
+pub fn Part.within(self, shape: Shape) -> Part {
+  var part = self
+  for i, length in shape {
+    start = max(@starts[i], 0)
+    part = part.with_range(i, start, min(@starts[i] + @shape[i], length) - start)
+  }
+
+  part
+}
+
 // It's a float, because it's for estimates, which can outgrow an Int.
 pub fn Part.pixel_count(self) -> F64 {
   var count = 1.0

@@ -1,6 +1,7 @@
 // A pass is one nest of loops, with the code that it runs on each tile.
 
 import ./bounds { Operator }
+import ./filtering { Filtering }
 import ./jobs { Job }
 import ./moves { square }
 import ./nest { Nest, Source }
@@ -83,4 +84,11 @@ pub data Code {
   fetches: List<Fetch> = [],
 }
 
-pub data Pass { nest: Nest, loops: Schedule, jobs: List<Job>, code: Code }
+// A filter's pass has no code.
+pub data Pass {
+  nest: Nest,
+  loops: Schedule,
+  jobs: List<Job>,
+  code: Code,
+  filtering: Filtering? = none,
+}

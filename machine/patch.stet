@@ -1,7 +1,7 @@
 // A patch is a copy of a tile and the pixels around it, with no gaps. Where it reaches past an end
 // of its array, it repeats the pixel at that end, so the code that reads it never meets an edge.
 
-import ./grid { Nesting, all_loops }
+import ./grid { Loop, Nesting, all_loops }
 import ./jobs { Block }
 import ./moves { move }
 import ./nest { Access, PerLoop }
@@ -21,6 +21,16 @@ pub fn Patch.size(self) -> Size { @strides[@order[0]] * @lengths[@order[0]] }
 
 // Where each pixel of a box at the patch's first corner is, in order.
 pub fn Patch.offsets(self, lengths: PerLoop) -> List<Int> { offsets_in(lengths, @strides, @order) }
+
+// The loop that its lines run along.
+pub fn Patch.across(self) -> Loop { @order[axis_count - 1] }
+
+// Where each line of such a box begins.
+pub fn Patch.line_starts(self, lengths: PerLoop) -> List<Int> {
+  var others = lengths
+  others[@across()] = 1
+  @offsets(others)
+}
 
 // Copies the patch that begins at `corner`, from an array whose ends are those of `whole`.
 pub fn Patch.gather<T: Plain>(

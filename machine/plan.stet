@@ -1,14 +1,15 @@
-// All the passes that a recipe takes. There's just one, unless some reductions or steps of
+// All the passes that a recipe takes. There's just one, unless some filters, reductions or steps of
 // arithmetic are stored, or a write overlaps its own input.
 
 import ./check { Node, from_the_top, stores_nothing }
 import ./execute { Memory, execute }
+import ./filtering { filter_pass }
 import ./grain { is_folded }
 import ./grid { Loop }
 import ./jobs { are_shares_of, fitted_to, is_shared_well, jobs_of }
 import ./lane { holds, lane_for, wider }
 import ./lower { lower }
-import ./needs { Needs, needs_of }
+import ./needs { Needs, needs_of, needs_of_filter }
 import ./nest { Array, Load, Nest, PerLoop }
 import ./overlap { any_orders, moves_with_every_loop }
 import ./part { Part }
@@ -151,7 +152,7 @@ fn Planner.new(nodes: [Node], stacks: [Stack], needs: Needs, tuning: Tuning) -> 
 }
 
 fn Planner.add_stage(edit self, stored: Stored) {
-  Stored { positions, part, needs, fold } = stored
+  Stored { positions, part, .. } = stored
   var target = Target.blank(part.shape, :uint8)
   for position in positions {
     target.pixel_type = wider(target.pixel_type, temporary_type(@nodes[position]))
@@ -159,14 +160,41 @@ fn Planner.add_stage(edit self, stored: Stored) {
 
   for edit stride in target.strides { stride *= positions.size }
 
-  nest = Nest { ..@nest(needs, target), fold, results: positions.size }
-  pass = pass_of(@nodes, positions, needs, nest, target, @tuning)
+  // A filter may want a part that goes past the ends, but it never reads the pixels there.
+  inside = part.within(@nodes[positions[0]].shape)
+  pass = if inside == part {
+    @pass_for(stored, target)
+  } else {
+    var place = copy inside
+    for i, start in part.starts { place.starts[i] -= start }
+    filled = stage_for(
+      @nodes,
+      positions[0],
+      inside,
+      positions,
+      @tuning,
+      (results, box, is_stored) => { needs_of(@nodes, results, box, is_stored, @tuning) },
+    )
+
+    @pass_for(filled, Target { ..target, shape: place.shape, view: place.view() })
+  }
+
   origin = [0, 1, 2, 3, 4].sum(i => part.starts[i] * target.strides[i])
   for i, position in positions {
     @arrays[position] = Array { ..target.array(@earlier.size), offset: i - origin }
   }
 
   @earlier.push(Stage { contents: Contents { positions, part }, target, pass })
+}
+
+fn Planner.pass_for(self, stored: Stored, target: Target) -> Pass {
+  Stored { positions, part, needs, fold } = stored
+  nest = Nest { ..@nest(needs, target), fold, results: positions.size }
+  if @nodes[positions[0]].work is :filter(filter, of) {
+    filter_pass(filter, @nodes[of].shape, part, nest, @tuning)
+  } else {
+    pass_of(@nodes, positions, needs, nest, target, @tuning)
+  }
 }
 
 // The instructions that a pass reads from temporary arrays, and those that they read, last first.
@@ -206,12 +234,13 @@ fn stage_for(
   needs_for: fn([Size], Part, Bool) -> Needs,
 ) -> Stored {
   if not is_folded(nodes[position], nodes, tuning) {
-    return Stored {
-      positions: [position],
-      part,
-      needs: needs_for([position], part, true),
-      fold: none,
+    needs = if nodes[position].work is :filter(filter, of) {
+      needs_of_filter(filter, of, part, nodes)
+    } else {
+      needs_for([position], part, true)
     }
+
+    return Stored { positions: [position], part, needs, fold: none }
   }
 
   (of, axis) = reduced_by(nodes[position])
@@ -238,7 +267,8 @@ fn mark_loaded(needs: Needs, nodes: [Node], edit wanted: [Part?]) {
   for need in needs.items {
     if not need.is_loaded or nodes[need.position].work is :input(_) { continue }
     part = Part.around(need.region, needs.lengths)
-    wanted[need.position] = wanted[need.position]?.joined(part) else part
+    both = wanted[need.position]?.joined(part) else part
+    wanted[need.position] = both.limited_to(nodes[need.position].shape)
   }
 }
 

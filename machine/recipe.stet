@@ -1,6 +1,8 @@
 // Recipes: the calls that users make, and the bytecode that those calls build.
 
 import ./bounds { Operator }
+import ./neighbors { Filter, Widths, checked_widths }
+import ./refusal { Reason, Refusal }
 import ./shape { Axis }
 import ./stack { PixelType }
 
@@ -15,13 +17,15 @@ internal type Instruction =
   | reduce(Reducer, Size, Axis)
   | length(Size, Axis)
   | mean(Size, Size)  // A sum, and the length of its axis.
+  | filter(Filter, Size)
+  | refused(Refusal)  // A call that's wrong for any stack.
 
 // Only a mean of floats is a reduction of its own. One of integers divides their exact sum.
-internal table Reducer | operator: Operator {
-  sum_along            | :add
-  mean_along           | :add
-  max_along            | :at_least
-  min_along            | :at_most
+internal table Reducer | operator: Operator | filter_name: Str {
+  sum_along            | :add               | "sum_filter"
+  mean_along           | :add               | "mean_filter"
+  max_along            | :at_least          | "max_filter"
+  min_along            | :at_most           | "min_filter"
 }
 
 internal type Rearrangement =
@@ -119,6 +123,44 @@ pub fn Recipe.mean_along(self, axis: Axis) -> Recipe {
   counted.followed_by(:mean(sum, length))
 }
 
+// A filter replaces each pixel by the sum, or the like, of a window that's centered on it, and
+// keeps the shape. List the window's widths as in `[(:row, 5), (:column, 5)]`. Each is odd, from 1
+// to 255, and the other axes have a width of 1. A position past an end takes the pixel at that end.
+//
+// A sum of integers is exact. Floats are added up and rounded as by `sum_along`, an axis at a time,
+// in the order column, row, color, depth, time.
+pub fn Recipe.sum_filter(take self, widths: [(Axis, Int)]) -> Recipe { @slid(:sum_along, widths) }
+
+// The brightest pixel of each window. It's NaN only if all are.
+pub fn Recipe.max_filter(take self, widths: [(Axis, Int)]) -> Recipe { @slid(:max_along, widths) }
+
+// The darkest pixel of each window. It's NaN only if all are.
+pub fn Recipe.min_filter(take self, widths: [(Axis, Int)]) -> Recipe { @slid(:min_along, widths) }
+
+fn Recipe.slid(take self, reducer: Reducer, listed: [(Axis, Int)]) -> Recipe {
+  widths = checked_widths(listed) catch reason { return @refused(reducer.filter_name, reason) }
+  var recipe = self, axes = Axis.all.filter(axis => widths[Int(axis)] > 1)
+
+  // A window of one pixel still makes a filter, which isn't a view.
+  if axes.is_empty() { axes.push(:column) }
+  for axis in reverse axes {
+    recipe = recipe.filtered(:sliding(reducer, axis, widths[Int(axis)]))
+  }
+
+  recipe
+}
+
+fn Recipe.filtered(take self, filter: Filter) -> Recipe {
+  last = @last()
+  @followed_by(:filter(filter, last))
+}
+
+fn Recipe.refused(take self, operation: Str, take reason: Reason) -> Recipe {
+  var longer = self
+  _ = longer.include(:refused(Refusal { operation, reason }))
+  longer
+}
+
 internal fn Recipe.reduced(take self, reducer: Reducer, axis: Axis) -> Recipe {
   last = @last()
   @followed_by(:reduce(reducer, last, axis))
@@ -162,13 +204,14 @@ fn Recipe.include(edit self, take instruction: Instruction) -> Size {
 
 fn renumbered(instruction: Instruction, moved_to: [Size]) -> Instruction {
   match instruction {
-    :input(_) | :integer(_) | :float(_) => instruction
+    :input(_) | :integer(_) | :float(_) | :refused(_) => instruction
     :rearrange(of, how) => :rearrange(moved_to[of], how)
     :combine(operator, a, b) => :combine(operator, moved_to[a], moved_to[b])
     :convert(of, pixel_type) => :convert(moved_to[of], pixel_type)
     :reduce(reducer, of, axis) => :reduce(reducer, moved_to[of], axis)
     :length(of, axis) => :length(moved_to[of], axis)
     :mean(sum, length) => :mean(moved_to[sum], moved_to[length])
+    :filter(filter, of) => :filter(filter, moved_to[of])
   }
 }
 
@@ -188,10 +231,14 @@ internal fn Recipe.operation(self, instruction: Instruction) -> Str {
     :reduce(:sum_along, of, axis) if @positions.has(:length(of, axis)) => "mean_along"
     :reduce(reducer, _, _) => reducer.name
     :length(_, _) | :mean(_, _) => "mean_along"
+    :filter(filter, _) => filter.operation()
+    :refused(refusal) => refusal.operation
   }
 }
 
 // It's made of views, arithmetic and conversions alone.
 internal spec fn Recipe.never_reduces(self) -> Bool {
-  every instruction in @code { instruction is not :reduce(_, _, _) | :mean(_, _) }
+  every instruction in @code {
+    instruction is not :reduce(_, _, _) | :mean(_, _) | :filter(_, _)
+  }
 }

@@ -38,6 +38,7 @@ pub fn Lab.new(seed: u32) -> Lab {
     max_repeats: 1 + lab.below(6),
     job_size: 1 + lab.below(10),
     max_jobs: 1 + lab.below(40),
+    patch_size: 1 + lab.below(200),
   }
 
   if lab.below(2) == 0 { lab.tune_to_store() }
@@ -70,6 +71,7 @@ pub fn Lab.tune_for_blocks(edit self) {
     cached_bytes: 1,
     job_size: 100 + @below(4000),
     max_jobs: 1 + @below(16),
+    patch_size: 100 + @below(4000),
   }
 }
 
@@ -121,7 +123,7 @@ fn Lab.any_number(edit self) -> Number {
 pub fn Lab.any_sample(edit self, lengths: Point, depth: Int) -> Sample {
   if depth == 0 { return @any_leaf(lengths) }
   axis = @below(5)
-  match @below(16) {
+  match @below(19) {
     0 => {
       var larger = lengths
       larger[axis] += @below(lengths[axis] + 2)
@@ -157,6 +159,7 @@ pub fn Lab.any_sample(edit self, lengths: Point, depth: Int) -> Sample {
       )
     }
     10..=12 => @any_filter(lengths, depth)
+    13..=15 => @any_window(@any_sample(lengths, depth - 1))
     else => {
       var smaller = lengths
       for _ in 0..@below(6) { smaller[@below(5)] = 1 }
@@ -221,6 +224,28 @@ pub fn Lab.any_filter(edit self, lengths: Point, depth: Int) -> Sample {
   }
 
   result
+}
+
+// Calls one of the filters that keep a sample's size.
+pub fn Lab.any_window(edit self, sample: Sample) -> Sample {
+  var widths = [1; 5], axes = List.filled_by(5, i => i)
+  @rng.shuffle(edit axes)
+  if @below(2) == 0 { axes.sort_by(axis => sample.expected.lengths[axis] == 1) }
+  axes.truncate(@below(4))
+  for axis in axes {
+    widths[axis] = 1 + 2 * @below(if axes.size == 1 { 8 } else { 3 })
+  }
+
+  Sample { recipe, expected, bits } = if sample.bits > 52 { sample.convert(:int32) } else { sample }
+  listed = axes.map(axis => (Axis.all[axis], widths[axis]))
+  (operation, filtered) = match @below(3) {
+    0 => ("at_least", recipe.max_filter(listed))
+    1 => ("at_most", recipe.min_filter(listed))
+    else => ("add", recipe.sum_filter(listed))
+  }
+
+  growth = if operation == "add" { points(widths).size.bit_width() } else { 0 }
+  Sample { recipe: filtered, expected: expected.filter(operation, widths), bits: bits + growth }
 }
 
 // A slice of a sample, perhaps flipped and transposed, that has these lengths.

@@ -155,6 +155,7 @@ fn renumbered(work: Work, moved_to: [Size]) -> Work {
     :combine(operator, a, b) => :combine(operator, moved_to[a], moved_to[b])
     :convert(of, pixel_type) => :convert(moved_to[of], pixel_type)
     :reduce(reducer, of, axis) => :reduce(reducer, moved_to[of], axis)
+    :filter(filter, of) => :filter(filter, moved_to[of])
   }
 }
 

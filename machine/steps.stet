@@ -5,7 +5,7 @@
 // It chooses for the whole result, so that every slab stores the same instructions.
 
 import ./check { Node, behind_views, differ_only_in_marks }
-import ./needs { Need, Needs, needs_of }
+import ./needs { Need, Needs, filter_source, needs_of }
 import ./part { Part }
 import ./plan { stored_for }
 import ./regions { nearest_loops }
@@ -35,13 +35,21 @@ pub fn with_steps_marked(take nodes: List<Node>, shape: Shape, tuning: Tuning) -
   claim if reads_each_step_one_way(nodes) { identical(result.nodes, nodes) }
 
   (shared, last) = (shared_steps(nodes), [Size(nodes.size - 1)])
-  if not shared.has(true) {
+  if not shared.has(true) and not nodes.any(node => node.work is :filter(_, _)) {
     needs = needs_of(nodes, last, Part { shape }, false, tuning)
     return Marked { nodes, needs }
   }
 
-  // Storing a step changes the passes that were looked at before, if they read it too.
+  // A filter is always stored, and so is the step that goes into it.
   var marked = copy nodes
+  for position, node in nodes {
+    invariant differ_only_in_marks(marked, nodes)
+
+    :filter(_, of) = node.work else continue
+    mark_stored(edit marked, [position, filter_source(nodes, of).0])
+  }
+
+  // Storing a step changes the passes that were looked at before, if they read it too.
   for _ in nodes {
     invariant differ_only_in_marks(marked, nodes)
 
@@ -54,13 +62,22 @@ pub fn with_steps_marked(take nodes: List<Node>, shape: Shape, tuning: Tuning) -
     if not marked.any(node => node.is_stored) { return Marked { nodes: marked, needs } }
 
     // By itself, a slab might store other reductions than the whole does.
-    for position in stages.flat_map(stage => stage.positions) { marked[position].is_stored = true }
+    mark_stored(edit marked, stages.flat_map(stage => stage.positions))
     if marked.count(node => node.is_stored) == count {
       return Marked { nodes: marked.map(node => Node { ..node, is_settled: true }), needs }
     }
   }
 
   panic("each round marks a node, and never an input")
+}
+
+// A constant that's stored for a filter is still a constant to every other pass.
+fn mark_stored(edit nodes: [Node], positions: [Size]) {
+  claim differ_only_in_marks(nodes, old nodes)
+
+  for position in positions {
+    if not is_leaf(nodes[position]) { nodes[position].is_stored = true }
+  }
 }
 
 // Whether each node is a step that's read through more than one view, or goes into one that is.
@@ -83,7 +100,7 @@ fn shared_steps(nodes: [Node]) -> List<Bool> {
     operands = match nodes[position].work {
       :input(_) | :integer(_) | :float(_) | :view(_, _) => continue
       :combine(_, a, b) => [a, b]
-      :convert(of, _) => [of, of]
+      :convert(of, _) | :filter(_, of) => [of, of]
       :reduce(_, of, axis) => {
         view[Int(axis)] = Track { start: 0, step: 1, counter: axis_count }
         [of, of]
@@ -236,7 +253,7 @@ fn pixels_in_tiles(need: Need, lengths: [Int], across: Int?, tuning: Tuning) -> 
   count
 }
 
-// There's no reduction, and no step of arithmetic is read through more than one view.
+// There's no reduction or filter, and no step of arithmetic is read through more than one view.
 pub spec fn reads_each_step_one_way(nodes: [Node]) -> Bool {
   opaque
 
@@ -253,7 +270,7 @@ spec fn are_only_views(views: [View], nodes: [Node]) -> Bool {
         :combine(_, a, b) =>
           reads_as_listed(views, nodes, a, views[i]) and reads_as_listed(views, nodes, b, views[i])
         :convert(of, _) => reads_as_listed(views, nodes, of, views[i])
-        :reduce(_, _, _) => false
+        :reduce(_, _, _) | :filter(_, _) => false
       }
     }
 }

@@ -51,6 +51,8 @@ pub data Tuning {
   // Beyond `max_growth`, a pass is first judged by a few views, and may have no more than the most.
   few_needs: Count = 1 << 10,
   max_needs: Count = 1 << 16,
+  // How many pixels a filter copies at a time, unless a line of its windows covers more.
+  patch_size: Count = 1 << 16,
   // How many pixels make a job that's worth giving to another core, and how many jobs to aim for.
   job_size: Count = 1 << 15,
   max_jobs: Count = 64,

@@ -1,0 +1,35 @@
+import ./samples { Lab, Sample, holds }
+import ./stack { PixelType }
+
+fn gives_its_model(lab: Lab, sample: Sample) -> Bool {
+  widest: PixelType = if sample.expected.is_whole() { :int64 } else { :float32 }
+  holds(lab.machine.run(sample.recipe, widest), sample.expected)
+}
+
+fn any_smaller(edit lab: Lab, lengths: PerLoop) -> PerLoop {
+  var smaller = lengths
+  for edit length in smaller { length -= lab.below(length) }
+  smaller
+}
+
+test "a filtered pixel is that of its window, in any layout and whichever part is taken" (
+  seed: u32,
+) {
+  var lab = Lab(seed)
+  lengths = lab.any_lengths()
+  stack = lab.new_input(lengths, lab.any_type())
+  view =
+    lab.any_view(stack, if lab.below(2) == 0 { lengths } else { any_smaller(edit lab, lengths) })
+  filtered = lab.any_window(view)
+  expect gives_its_model(lab, filtered)
+  part = lab.any_view(filtered, any_smaller(edit lab, view.expected.lengths))
+  expect gives_its_model(lab, part)
+}
+
+test "so is one whose lines take several blocks, tiles and jobs" (seed: u32) {
+  var lab = Lab(seed)
+  lab.tune_for_blocks()
+  lengths = [1, 1, 1 + lab.below(2), 1 + lab.below(18), 33 + lab.below(100)]
+  filtered = lab.any_window(lab.new_input(lengths, lab.any_type()))
+  expect gives_its_model(lab, filtered)
+}
