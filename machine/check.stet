@@ -11,7 +11,7 @@ import ./recipe { Instruction, Recipe, Reducer }
 import ./refusal { Reason, Refusal }
 import ./shape { Axis, Shape, axis_count, common_shape, pixel_count, single_pixel, with_length }
 import ./stack { PixelType, Stack, Strides }
-import ./view { View, compose, rearranged }
+import ./view { View, compose, rearranged, whole }
 
 // A checked instruction. It has bounds if it gives integers, and none if it gives floats.
 internal data Node {
@@ -170,6 +170,15 @@ fn mean(sum: Size, length: Size, earlier: [Node]) -> Node fails Reason {
     return Node { work: :reduce(:mean_along, of, axis), shape, bounds: none }
   }
 
+  // A filter of floats has taken its own means.
+  if earlier[sum].bounds is none {
+    return Node {
+      work: :view(sum, whole(earlier[sum].shape)),
+      shape: earlier[sum].shape,
+      bounds: none,
+    }
+  }
+
   // If 32-bit floats hold the sum exactly, dividing those is quicker and gives the same bits.
   is_small = earlier[sum].bounds is some(bounds) and exact_floats.includes(bounds)
   Node {
@@ -179,7 +188,8 @@ fn mean(sum: Size, length: Size, earlier: [Node]) -> Node fails Reason {
   }
 }
 
-fn filtered(filter: Filter, of: Size, operand: Node) -> Node fails Reason {
+fn filtered(called: Filter, of: Size, operand: Node) -> Node fails Reason {
+  filter = if operand.bounds is none { called } else { called.for_integers() }
   :sliding(reducer, _, width) = filter
   bounds = reduced_bounds(reducer, operand.bounds, width)
   Node { work: :filter(filter, of), shape: operand.shape, bounds }
@@ -354,8 +364,15 @@ spec fn is_made_from(instruction: Instruction, node: Node, earlier: [Node], name
         or sum < earlier.size
           and earlier[sum].work is :reduce(_, of, axis)
           and node.work == :reduce(:mean_along, of, axis)
+        or sum < earlier.size
+          and earlier[sum].bounds is none
+          and node.work == :view(sum, whole(earlier[sum].shape))
     }
-    :filter(filter, of) => node.work == :filter(filter, of)
+    :filter(filter, of) => {
+      of < earlier.size
+        and node.work
+          == :filter(if earlier[of].bounds is none { filter } else { filter.for_integers() }, of)
+    }
     :refused(_) => false
   }
 }

@@ -77,9 +77,9 @@ pub fn Array.reduce(self, operation: Str, axis: Int) -> Array {
   })
 }
 
-// The operation is "add", "at_least" or "at_most".
+// The operation is "add", "mean", "at_least" or "at_most".
 pub fn Array.filter(self, operation: Str, widths: Point) -> Array {
-  if @is_whole() or operation != "add" { return @over_windows(operation, widths) }
+  if @is_whole() or operation is not "add" | "mean" { return @over_windows(operation, widths) }
   var result = self
   for axis in [4, 3, 2, 1, 0] {
     if widths[axis] == 1 { continue }

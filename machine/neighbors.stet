@@ -24,6 +24,11 @@ internal fn Filter.operation(self) -> Str {
   }
 }
 
+// A mean of integers only adds them up along each axis, and a later instruction divides.
+internal fn Filter.for_integers(self) -> Filter {
+  if self is :sliding(:mean_along, axis, width) { :sliding(:sum_along, axis, width) } else { self }
+}
+
 internal fn Filter.widths(self) -> PerLoop {
   match self {
     :sliding(_, axis, width) => {

@@ -1,7 +1,7 @@
 // Recipes: the calls that users make, and the bytecode that those calls build.
 
 import ./bounds { Operator }
-import ./neighbors { Filter, Widths, checked_widths }
+import ./neighbors { Filter, checked_widths, window_size }
 import ./refusal { Reason, Refusal }
 import ./shape { Axis }
 import ./stack { PixelType }
@@ -16,7 +16,7 @@ internal type Instruction =
   | convert(Size, PixelType)
   | reduce(Reducer, Size, Axis)
   | length(Size, Axis)
-  | mean(Size, Size)  // A sum, and the length of its axis.
+  | mean(Size, Size)  // A sum, and the length of its axis or the size of its window.
   | filter(Filter, Size)
   | refused(Refusal)  // A call that's wrong for any stack.
 
@@ -131,6 +131,10 @@ pub fn Recipe.mean_along(self, axis: Axis) -> Recipe {
 // in the order column, row, color, depth, time.
 pub fn Recipe.sum_filter(take self, widths: [(Axis, Int)]) -> Recipe { @slid(:sum_along, widths) }
 
+// The whole sum of integers over the window's count, divided and rounded as by `mean_along`. Of
+// floats, it's such a mean along each axis, in the order of `sum_filter`.
+pub fn Recipe.mean_filter(take self, widths: [(Axis, Int)]) -> Recipe { @slid(:mean_along, widths) }
+
 // The brightest pixel of each window. It's NaN only if all are.
 pub fn Recipe.max_filter(take self, widths: [(Axis, Int)]) -> Recipe { @slid(:max_along, widths) }
 
@@ -147,7 +151,10 @@ fn Recipe.slid(take self, reducer: Reducer, listed: [(Axis, Int)]) -> Recipe {
     recipe = recipe.filtered(:sliding(reducer, axis, widths[Int(axis)]))
   }
 
-  recipe
+  if reducer is not :mean_along { return recipe }
+  sum = recipe.last()
+  count = recipe.include(:integer(window_size(widths)))
+  recipe.followed_by(:mean(sum, count))
 }
 
 fn Recipe.filtered(take self, filter: Filter) -> Recipe {
