@@ -1,0 +1,117 @@
+// The vector code of medians. Nothing is sorted. Instead, the range that a median lies in is halved
+// by counting the pixels up to its middle, which is the same work for many windows side by side.
+
+import cpu/simd512
+import ./lane { Lane }
+import ./pixel { Pixel }
+
+// How many windows are worked on side by side.
+pub const abreast = 64
+
+// A key stands for a pixel, and is in the same order. Counts are kept in the same type.
+pub trait Rank: Lane {
+  // Their mean, rounded down.
+  midpoint(self, other: Self) -> Self
+}
+
+pub u16 is Rank {
+  inline fn midpoint(self, other: u16) -> u16 { (self & other) +% ((self ^ other) >> 1) }
+}
+
+pub i32 is Rank {
+  inline fn midpoint(self, other: i32) -> i32 { (self & other) +% ((self ^ other) >> 1) }
+}
+
+pub Int is Rank {
+  inline fn midpoint(self, other: Int) -> Int { (self & other) +% ((self ^ other) >> 1) }
+}
+
+// NaN has a higher key than any number.
+pub const nan_key = i32.max_value()
+
+// Only the bits after the sign are reversed, so -0 comes just before 0.
+pub inline fn key_of(x: F32) -> i32 {
+  if x.is_nan() { nan_key } else { in_order(i32.wrap(x.bits())) }
+}
+
+pub inline fn float_of(key: i32) -> F32 {
+  if key == nan_key { F32.nan() } else { F32.from_bits(u32.wrap(in_order(key))) }
+}
+
+inline fn in_order(bits: i32) -> i32 {
+  if bits < 0 { bits ^ i32.max_value() } else { bits }
+}
+
+// Returns the lower median of the window that begins at each key of some lines, in that key's
+// place. A window's keys are at these offsets, and it skips any that are `skipped`, which is the
+// highest. The keys go on for `abreast` more than any window needs.
+pub simd fn medians<K: Rank>(
+  keys: [K],
+  starts: [Int],
+  length: Size,
+  offsets: [Int],
+  skipped: K?,
+) -> List<K> {
+  require 1 <= offsets.size <= u16.max_value()
+
+  simd512.enable()
+  var out = List.filled(starts[starts.size - 1] + length + abreast, K.of_uint16(0))
+  for start in starts {
+    for at in start..start + length by abreast {
+      found = medians_abreast(keys[at..], offsets, skipped)
+      edit part = out[at..][..abreast]
+      for k in 0..abreast { part[k] = found[k] }
+    }
+  }
+
+  out
+}
+
+inline fn medians_abreast<K: Rank>(keys: [K], offsets: [Int], skipped: K?) -> [K; abreast] {
+  (zero, one) = (K.of_uint16(0), K.of_uint16(1))
+  var low = [keys[0]; abreast], high = [keys[0]; abreast]
+  first = keys[offsets[0]..][..abreast]
+  for k in 0..abreast { (low[k], high[k]) = (first[k], first[k]) }
+  for offset in offsets {
+    row = keys[offset..][..abreast]
+    for k in 0..abreast {
+      (low[k], high[k]) = (low[k].smaller(row[k]), high[k].larger(row[k]))
+    }
+  }
+
+  // The median is the lowest key that has this many at or below it.
+  var wanted = [K.of_int64((offsets.size + 1) / 2); abreast]
+  if skipped is some(highest) {
+    present = counts_up_to(keys, offsets, [highest.minus(one); abreast])
+    for k in 0..abreast { wanted[k] = present[k].midpoint(one) }
+  }
+
+  loop {
+    var middle = [zero; abreast], is_open = zero
+    for k in 0..abreast { middle[k] = low[k].midpoint(high[k]) }
+    for k in 0..abreast {
+      is_open = is_open.larger(if low[k] < high[k] { one } else { zero })
+    }
+
+    if is_open == zero { return low }
+
+    counts = counts_up_to(keys, offsets, middle)
+    for k in 0..abreast {
+      is_enough = counts[k] >= wanted[k]
+      low[k] = if is_enough { low[k] } else { middle[k].plus(one) }
+      high[k] = if is_enough { middle[k] } else { high[k] }
+    }
+  }
+}
+
+inline fn counts_up_to<K: Rank>(keys: [K], offsets: [Int], limits: [K; abreast]) -> [K; abreast] {
+  var counts = [K.of_uint16(0); abreast]
+  for offset in offsets {
+    row = keys[offset..][..abreast]
+    for k in 0..abreast {
+      counts[k] = if row[k] <= limits[k] { counts[k].plus(K.of_uint16(1)) } else { counts[k] }
+    }
+  }
+
+  counts
+}
