@@ -190,8 +190,11 @@ fn mean(sum: Size, length: Size, earlier: [Node]) -> Node fails Reason {
 
 fn filtered(called: Filter, of: Size, operand: Node) -> Node fails Reason {
   filter = if operand.bounds is none { called } else { called.for_integers() }
-  :sliding(reducer, _, width) = filter
-  bounds = reduced_bounds(reducer, operand.bounds, width)
+  bounds = match filter {
+    :sliding(reducer, _, width) => reduced_bounds(reducer, operand.bounds, width)
+    :median(_) => operand.bounds
+  }
+
   Node { work: :filter(filter, of), shape: operand.shape, bounds }
 }
 
@@ -277,7 +280,7 @@ spec fn is_bounded(node: Node, earlier: [Node], stacks: [Stack]) -> Bool {
       of < earlier.size and has_sums(node.bounds, earlier[of].bounds, width)
     }
     :filter(:sliding(:mean_along, _, _), of) => of < earlier.size and node.bounds is none
-    :filter(:sliding(:max_along | :min_along, _, _), of) => {
+    :filter(:sliding(:max_along | :min_along, _, _) | :median(_), of) => {
       of < earlier.size and node.bounds == earlier[of].bounds
     }
   }

@@ -5,6 +5,7 @@ import ./conversions { convert }
 import ./grid { Loop, Nesting, all_loops }
 import ./jobs { Block, Job, few_cores, fitted_to, jobs_of }
 import ./lane { Lane }
+import ./medians { Rank, keys_of, medians, nan_key, pixels_of }
 import ./neighbors { Filter }
 import ./nest { Access, Nest, PerLoop }
 import ./part { Part }
@@ -41,6 +42,9 @@ pub fn filter_pass(
   widths = filter.widths()
   var nest = Nest { ..loading, lengths: part.shape.map(n => Int(n)) }
   for i, width in widths { nest.loads[0].region.margins[i] = width - 1 }
+
+  // Like a reduction's loop, the pixels of a window count toward the work that's shared out.
+  if filter is not :sliding(_, _, _) { nest.lengths.push(Patch(widths, all_loops).size()) }
   usual = schedule(nest, tuning)
   loops = Schedule { ..usual, extents: extents_for(usual, widths, tuning), strips: none }
 
@@ -124,7 +128,12 @@ fn Filtering.gathered(self, source: Pixels, load: Access, first: PerLoop, patch:
 
 // Each of the tile's results is where its window begins in the patch.
 fn Filtering.results<T: Lane>(self, take pixels: Pixels, patch: Patch, tile: PerLoop) -> List<T> {
-  :sliding(reducer, axis, width) = @filter
+  :sliding(reducer, axis, width) = @filter else return match T.pixel_type {
+    :uint8 | :uint16 => @medians<u16, T>(pixels, patch, tile)
+    :int32 | :float32 => @medians<i32, T>(pixels, patch, tile)
+    :int64 => @medians<Int, T>(pixels, patch, tile)
+  }
+
   step = patch.strides[Int(axis)]
   if not T.is_float or width == 1 or reducer is :max_along | :min_along {
     return slide(reducer, T.items(in_lane<T>(pixels)), step, width)
@@ -132,6 +141,17 @@ fn Filtering.results<T: Lane>(self, take pixels: Pixels, patch: Patch, tile: Per
 
   count = if reducer is :mean_along { width } else { 1 }
   add_windows<T>(pixels, patch.line_starts(tile), tile[patch.across()], step, width, count)
+}
+
+fn Filtering.medians<K: Rank, T: Lane>(
+  self,
+  pixels: Pixels,
+  patch: Patch,
+  tile: PerLoop,
+) -> List<T> {
+  skipped = if T.is_float { some(K.of_int32(nan_key)) } else { none }
+  (starts, length) = (patch.line_starts(tile), tile[patch.across()])
+  pixels_of<K, T>(medians(keys_of<K>(pixels), starts, length, patch.offsets(@widths), skipped))
 }
 
 // The lane is known to hold the pixels.

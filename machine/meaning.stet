@@ -51,12 +51,21 @@ pub spec fn values_at(nodes: [Node], position: Int, stacks: [Stack], points: [Po
 pub spec fn window_around(center: Point, filter: Filter, shape: Shape) -> [Point] {
   opaque
 
-  :sliding(_, axis, width) = filter
-  range_list(0, width).map(i => center.nudged(axis, i - width / 2, shape))
+  match filter {
+    :sliding(_, axis, width) => center.line(axis, width, shape)
+    :median(widths) => {
+      center.line(:time, widths[0], shape)
+        .flat_map(point => point.line(:depth, widths[1], shape))
+        .flat_map(point => point.line(:color, widths[2], shape))
+        .flat_map(point => point.line(:row, widths[3], shape))
+        .flat_map(point => point.line(:column, widths[4], shape))
+    }
+  }
 }
 
-spec fn Point.nudged(self, axis: Axis, by: Int, shape: Shape) -> Point {
-  @moved(axis, min(max(@index(Int(axis)) + by, 0), shape[Int(axis)] - 1))
+spec fn Point.line(self, axis: Axis, width: Int, shape: Shape) -> [Point] {
+  first = @index(Int(axis)) - width / 2
+  range_list(0, width).map(i => @moved(axis, min(max(first + i, 0), shape[Int(axis)] - 1)))
 }
 
 spec fn outcome(filter: Filter, values: [Int]) -> Int {
@@ -66,6 +75,7 @@ spec fn outcome(filter: Filter, values: [Int]) -> Int {
     :sliding(:sum_along | :mean_along, _, _) => values.sum()
     :sliding(:max_along, _, _) => values.max() else 0
     :sliding(:min_along, _, _) => values.min() else 0
+    :median(_) => values.sorted().get((values.size - 1) / 2) else 0
   }
 }
 

@@ -4,6 +4,8 @@
 import cpu/simd512
 import ./lane { Lane }
 import ./pixel { Pixel }
+import ./stack { Pixels }
+import ./window { fill_by }
 
 // How many windows are worked on side by side.
 pub const abreast = 64
@@ -30,16 +32,39 @@ pub Int is Rank {
 pub const nan_key = i32.max_value()
 
 // Only the bits after the sign are reversed, so -0 comes just before 0.
-pub inline fn key_of(x: F32) -> i32 {
+inline fn key_of(x: F32) -> i32 {
   if x.is_nan() { nan_key } else { in_order(i32.wrap(x.bits())) }
 }
 
-pub inline fn float_of(key: i32) -> F32 {
+inline fn float_of(key: i32) -> F32 {
   if key == nan_key { F32.nan() } else { F32.from_bits(u32.wrap(in_order(key))) }
 }
 
 inline fn in_order(bits: i32) -> i32 {
   if bits < 0 { bits ^ i32.max_value() } else { bits }
+}
+
+// The keys of some pixels, and room after them. An integer is its own key, and K holds it.
+pub simd fn keys_of<K: Rank>(pixels: Pixels) -> List<K> {
+  simd512.enable()
+  var keys = List.filled(pixels.count() + abreast, K.of_uint16(0))
+  edit out = keys[..pixels.count()]
+  match pixels {
+    :uint8(items) => fill_by(edit out, i => items[i].into<K>())
+    :uint16(items) => fill_by(edit out, i => items[i].into<K>())
+    :int32(items) => fill_by(edit out, i => items[i].into<K>())
+    :int64(items) => fill_by(edit out, i => items[i].into<K>())
+    :float32(items) => fill_by(edit out, i => key_of(items[i]).into<K>())
+  }
+
+  keys
+}
+
+pub simd fn pixels_of<K: Rank, T: Pixel>(keys: [K]) -> List<T> {
+  simd512.enable()
+  List.filled_by(keys.size, i => {
+    if T.is_float { float_of(keys[i].into<i32>()).into<T>() } else { keys[i].into<T>() }
+  })
 }
 
 // Returns the lower median of the window that begins at each key of some lines, in that key's

@@ -68,6 +68,7 @@ pub fn Array.convert(self, type_name: Str) -> Array {
 pub fn Array.reduce(self, operation: Str, axis: Int) -> Array {
   Array.of(changed(@lengths, axis, 1), point => {
     line = List.filled_by(@lengths[axis], i => @at(changed(point, axis, i)))
+    if operation == "median" { return median_of(line) }
     if operation == "mean" { return :real(F32(sum_of(line) / F64(line.size))) }
     if operation == "add" and not @is_whole() { return :real(F32(sum_of(line))) }
 
@@ -77,7 +78,7 @@ pub fn Array.reduce(self, operation: Str, axis: Int) -> Array {
   })
 }
 
-// The operation is "add", "mean", "at_least" or "at_most".
+// The operation is "add", "mean", "at_least", "at_most" or "median".
 pub fn Array.filter(self, operation: Str, widths: Point) -> Array {
   if @is_whole() or operation is not "add" | "mean" { return @over_windows(operation, widths) }
   var result = self
@@ -104,6 +105,18 @@ fn Array.over_windows(self, operation: Str, widths: Point) -> Array {
 
     Array { lengths: [1, 1, 1, 1, numbers.size], numbers }.reduce(operation, 4).numbers[0]
   })
+}
+
+// The lower middle one of those that aren't NaN, with -0 before 0.
+fn median_of(line: [Number]) -> Number {
+  var kept = line.filter(number => not (number is :real(x) and x.is_nan()))
+  kept.sort_with((a, b) => match (a, b) {
+    (:whole(m), :whole(n)) => m < n
+    (:real(x), :real(y)) => x < y or x == y and 1.0 / x < 1.0 / y
+    else => panic("an array has one kind of number")
+  })
+
+  if kept.is_empty() { line[0] } else { kept[(kept.size - 1) / 2] }
 }
 
 // Integers are added exactly, and floats in order.

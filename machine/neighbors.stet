@@ -15,12 +15,13 @@ pub type Width = Int where 1 <= it <= max_width and it % 2 == 1
 pub type Widths = [Width; axis_count]
 
 // A sum, darkest or brightest over several axes is a filter for each of them.
-internal type Filter = sliding(Reducer, Axis, Width)
+internal type Filter = sliding(Reducer, Axis, Width) | median(Widths)
 
 // The name of the call that makes it.
 internal fn Filter.operation(self) -> Str {
   match self {
     :sliding(reducer, _, _) => reducer.filter_name
+    :median(_) => "median_filter"
   }
 }
 
@@ -36,6 +37,7 @@ internal fn Filter.widths(self) -> PerLoop {
       widths[Int(axis)] = width
       widths
     }
+    :median(widths) => [widths[0], widths[1], widths[2], widths[3], widths[4]]
   }
 }
 

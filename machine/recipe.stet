@@ -1,7 +1,7 @@
 // Recipes: the calls that users make, and the bytecode that those calls build.
 
 import ./bounds { Operator }
-import ./neighbors { Filter, checked_widths, window_size }
+import ./neighbors { Filter, checked_widths, median_widths, window_size }
 import ./refusal { Reason, Refusal }
 import ./shape { Axis }
 import ./stack { PixelType }
@@ -140,6 +140,13 @@ pub fn Recipe.max_filter(take self, widths: [(Axis, Int)]) -> Recipe { @slid(:ma
 
 // The darkest pixel of each window. It's NaN only if all are.
 pub fn Recipe.min_filter(take self, widths: [(Axis, Int)]) -> Recipe { @slid(:min_along, widths) }
+
+// The median of each whole window, which may hold up to 1,024 pixels. It skips NaN, and is the
+// lower of the middle two if that leaves an even number.
+pub fn Recipe.median_filter(take self, widths: [(Axis, Int)]) -> Recipe {
+  checked = median_widths(widths) catch reason { return @refused("median_filter", reason) }
+  @filtered(:median(checked))
+}
 
 fn Recipe.slid(take self, reducer: Reducer, listed: [(Axis, Int)]) -> Recipe {
   widths = checked_widths(listed) catch reason { return @refused(reducer.filter_name, reason) }

@@ -238,10 +238,11 @@ pub fn Lab.any_window(edit self, sample: Sample) -> Sample {
 
   Sample { recipe, expected, bits } = if sample.bits > 52 { sample.convert(:int32) } else { sample }
   listed = axes.map(axis => (Axis.all[axis], widths[axis]))
-  (operation, filtered) = match @below(4) {
+  (operation, filtered) = match @below(5) {
     0 => ("at_least", recipe.max_filter(listed))
     1 => ("at_most", recipe.min_filter(listed))
     2 => ("mean", recipe.mean_filter(listed))
+    3 => ("median", recipe.median_filter(listed))
     else => ("add", recipe.sum_filter(listed))
   }
 

@@ -31,12 +31,14 @@ test "each pixel is replaced by that of its window, which repeats the ends" {
   expect integers(line(), raw().sum_filter(across(3))) == [70, 80, 160, 140, 150]
   expect integers(line(), raw().min_filter(across(3))) == [10, 10, 20, 20, 30]
   expect integers(line(), raw().max_filter(across(3))) == [50, 50, 90, 90, 90]
+  expect integers(line(), raw().median_filter(across(3))) == [10, 20, 50, 30, 30]
   expect line().run(raw().mean_filter(across(3)), :float32).pixels()
     == :float32([F32(70.0 / 3.0), F32(80.0 / 3.0), F32(160.0 / 3.0), F32(140.0 / 3.0), 50.0])
 }
 
 test "a window may be wider than its axis" {
   expect integers(line(), raw().sum_filter(across(13))) == [320, 340, 360, 380, 400]
+  expect integers(line(), raw().median_filter(across(13))) == [10, 20, 30, 30, 30]
   expect integers(line(), raw().sum_filter([(:depth, 3)])) == [30, 150, 60, 270, 90]
 }
 
@@ -46,6 +48,7 @@ test "a plane is filtered alike, whether its rows or its columns change fastest"
     machine_with([(:column, 3), (:row, 3)], :uint8([1, 8, 7, 9, 100, 4, 2, 3, 6])),
   )
 
+  expect integers(machine, raw().median_filter(square(3))) == [8, 3, 3, 7, 6, 4, 7, 6, 6]
   expect integers(machine, raw().sum_filter(square(3)))
     == [138, 135, 132, 145, 140, 135, 152, 145, 138]
 }
@@ -62,10 +65,15 @@ test "a line is filtered onto itself" {
   expect integers(machine, raw()) == [50, 50, 90, 90, 90]
 }
 
+test "so is a part of it, which changes no other pixel" {
+  var machine = line()
+  machine.write(raw().slice(:column, 1, 4), raw().median_filter(across(3)).slice(:column, 1, 4))
+  expect integers(machine, raw()) == [10, 20, 50, 30, 30]
+}
+
 test "a filter can't be written into, even if its window is one pixel" {
   var machine = line()
-  widths = each(across(3), across(1), List<(Axis, Int)>())
-  view = each(raw().sum_filter(widths), raw().mean_filter(widths), raw().min_filter(widths))
+  view = filter_named(any_call(), each(across(3), across(1), List<(Axis, Int)>()))
   expect machine.write(view, raw()) fails Refusal { operation: "write", reason: :not_a_view }
 }
 
@@ -73,7 +81,8 @@ fn with_gaps() -> Machine {
   machine_with([(:column, 7)], :float32([F32.nan(), F32.nan(), 4.0, 1.0, 9.0, F32.nan(), 2.0]))
 }
 
-test "the brightest skips NaN, and a sum doesn't" {
+test "the median and the brightest skip NaN, and a sum doesn't" {
+  expect floats(with_gaps(), raw().median_filter(across(3))) == "[NaN, 4, 1, 4, 1, 2, 2]"
   expect floats(with_gaps(), raw().max_filter(across(3))) == "[NaN, 4, 4, 9, 9, 9, 2]"
   expect floats(with_gaps(), raw().sum_filter(across(3))) == "[NaN, NaN, NaN, 14, NaN, NaN, NaN]"
 }
@@ -116,12 +125,13 @@ fn filter_named(call: Str, widths: [(Axis, Int)]) -> Recipe {
     "mean_filter" => raw().mean_filter(widths)
     "min_filter" => raw().min_filter(widths)
     "max_filter" => raw().max_filter(widths)
+    "median_filter" => raw().median_filter(widths)
     else => panic("there's no such call")
   }
 }
 
 fn any_call() -> Text {
-  each("sum_filter", "mean_filter", "min_filter", "max_filter")
+  each("sum_filter", "mean_filter", "min_filter", "max_filter", "median_filter")
 }
 
 // It's refused in the same words by `run` and by `write`, which leaves the stack as it was.
@@ -149,6 +159,12 @@ test "an axis that's listed twice is refused by name" {
     == "{call}: the row axis is listed twice"
 }
 
+test "a median's window holds at most 1,024 pixels" {
+  expect refusal_of(line(), raw().median_filter(square(33)))
+    == "median_filter: the window has 1089 pixels, which is more than the limit of 1024"
+  expect integers(line(), raw().median_filter(square(31))) == [10, 20, 30, 30, 30]
+}
+
 fn huge() -> Machine { machine_with([(:column, 2)], :int64([1 << 62, 1 << 62])) }
 
 test "a sum or a mean that might outgrow 64 bits is refused" {
@@ -159,4 +175,8 @@ test "a sum or a mean that might outgrow 64 bits is refused" {
   // That's judged from the pixels, and not from their type.
   small = machine_with([(:column, 2)], :int64([1 << 61, -(1 << 61)]))
   expect integers(small, raw().sum_filter(across(3))) == [1 << 61, -(1 << 61)]
+}
+
+test "a median of such pixels is exact" {
+  expect integers(huge(), raw().median_filter(across(3))) == [1 << 62, 1 << 62]
 }
