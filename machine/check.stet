@@ -192,10 +192,16 @@ fn filtered(called: Filter, of: Size, operand: Node) -> Node fails Reason {
   filter = if operand.bounds is none { called } else { called.for_integers() }
   bounds = match filter {
     :sliding(reducer, _, width) => reduced_bounds(reducer, operand.bounds, width)
-    :median(_) => operand.bounds
+    :median(_) | :median_along(_) => operand.bounds
   }
 
-  Node { work: :filter(filter, of), shape: operand.shape, bounds }
+  shape = if filter is :median_along(axis) {
+    with_length(operand.shape, axis, 1)
+  } else {
+    operand.shape
+  }
+
+  Node { work: :filter(filter, of), shape, bounds }
 }
 
 fn input(position: Size, stack: Stack, evidence: Evidence) -> Node {
@@ -280,7 +286,7 @@ spec fn is_bounded(node: Node, earlier: [Node], stacks: [Stack]) -> Bool {
       of < earlier.size and has_sums(node.bounds, earlier[of].bounds, width)
     }
     :filter(:sliding(:mean_along, _, _), of) => of < earlier.size and node.bounds is none
-    :filter(:sliding(:max_along | :min_along, _, _) | :median(_), of) => {
+    :filter(:sliding(:max_along | :min_along, _, _) | :median(_) | :median_along(_), of) => {
       of < earlier.size and node.bounds == earlier[of].bounds
     }
   }
@@ -331,8 +337,10 @@ spec fn is_shaped(node: Node, earlier: [Node], stacks: [Stack]) -> Bool {
           and node.shape[i] == max(earlier[a].shape[i], earlier[b].shape[i])
       }
     }
-    :convert(of, _) | :filter(_, of) => of < earlier.size and node.shape == earlier[of].shape
-    :reduce(_, of, axis) => {
+    :convert(of, _) | :filter(:sliding(_, _, _) | :median(_), of) => {
+      of < earlier.size and node.shape == earlier[of].shape
+    }
+    :reduce(_, of, axis) | :filter(:median_along(axis), of) => {
       of < earlier.size and node.shape == with_length(earlier[of].shape, axis, 1)
     }
   }

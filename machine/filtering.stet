@@ -5,7 +5,7 @@ import ./conversions { convert }
 import ./grid { Loop, Nesting, all_loops }
 import ./jobs { Block, Job, few_cores, fitted_to, jobs_of }
 import ./lane { Lane }
-import ./medians { Rank, keys_of, medians, nan_key, pixels_of }
+import ./medians { Rank, keys_of, long_medians, medians, nan_key, pixels_of }
 import ./neighbors { Filter }
 import ./nest { Access, Nest, PerLoop }
 import ./part { Part }
@@ -28,6 +28,18 @@ pub data Filtering {
   whole: Block,
   // How a patch's loops lie in memory.
   order: Nesting,
+  // How many pixels to copy at a time, if it's a median of lines that are too long to copy whole.
+  piece_size: Size? = none,
+}
+
+// A box of results with these lengths, and the patch of its windows, which begins at `first`.
+type Tile {
+  filtering: read Filtering,
+  source: read Pixels,
+  load: read Access,
+  lengths: PerLoop,
+  first: PerLoop,
+  patch: Patch,
 }
 
 // The pass that works out a part of a filter. The nest loads what that reaches of the operand.
@@ -38,10 +50,13 @@ pub fn filter_pass(
   loading: Nest,
   tuning: Tuning,
 ) -> Pass {
-  // A loop that has a margin isn't merged with another.
-  widths = filter.widths()
+  widths = filter.widths(operand)
   var nest = Nest { ..loading, lengths: part.shape.map(n => Int(n)) }
-  for i, width in widths { nest.loads[0].region.margins[i] = width - 1 }
+
+  // A loop isn't merged with another if it has a margin, or only one step.
+  if filter is not :median_along(_) {
+    for i, width in widths { nest.loads[0].region.margins[i] = width - 1 }
+  }
 
   // Like a reduction's loop, the pixels of a window count toward the work that's shared out.
   if filter is not :sliding(_, _, _) { nest.lengths.push(Patch(widths, all_loops).size()) }
@@ -57,7 +72,11 @@ pub fn filter_pass(
     order: [order[0], order[1], order[2], order[3], order[4]],
   }
 
-  reach = filter.reach(part)
+  if filter is :median_along(axis) and operand[Int(axis)] > tuning.max_median_line {
+    filtering.piece_size = tuning.patch_size
+  }
+
+  reach = filter.reach(part, operand)
   for i, start in reach.limited_to(operand).starts {
     if widths[i] == 1 { continue }
     filtering.corner[i] = reach.starts[i] - start
@@ -102,56 +121,76 @@ pub fn Filtering.run<T: Lane>(self, job: Job, pass: Pass, source: Pixels, edit s
     while next is some(corner) {
       invariant next is none or next is some(cell) and tiles.is_cell(cell)
 
-      var tile = [0; axis_count], first = [0; axis_count], padded = [0; axis_count]
+      var lengths = [0; axis_count], first = [0; axis_count], padded = [0; axis_count]
       for i in all_loops {
-        tile[i] = tiles.length(corner, i)
-        (first[i], padded[i]) = (@corner[i] + corner[i], tile[i] + @widths[i] - 1)
+        lengths[i] = tiles.length(corner, i)
+        (first[i], padded[i]) = (@corner[i] + corner[i], lengths[i] + @widths[i] - 1)
       }
 
-      patch = Patch(padded, @order)
-      results = @results<T>(@gathered(source, load, first, patch), patch, tile)
-      patch.scatter(results, tile, edit stretch, target.address(corner) - job.start, target.strides)
+      tile = Tile { filtering: self, source, load, lengths, first, patch: Patch(padded, @order) }
+      address = target.address(corner) - job.start
+      tile.patch.scatter(tile.results<T>(), lengths, edit stretch, address, target.strides)
       next = tiles.next(corner)
     }
   }
 }
 
-fn Filtering.gathered(self, source: Pixels, load: Access, first: PerLoop, patch: Patch) -> Pixels {
-  match source {
-    :uint8(items) => :uint8(patch.gather(items, load, first, @whole))
-    :uint16(items) => :uint16(patch.gather(items, load, first, @whole))
-    :int32(items) => :int32(patch.gather(items, load, first, @whole))
-    :int64(items) => :int64(patch.gather(items, load, first, @whole))
-    :float32(items) => :float32(patch.gather(items, load, first, @whole))
-  }
-}
-
-// Each of the tile's results is where its window begins in the patch.
-fn Filtering.results<T: Lane>(self, take pixels: Pixels, patch: Patch, tile: PerLoop) -> List<T> {
-  :sliding(reducer, axis, width) = @filter else return match T.pixel_type {
-    :uint8 | :uint16 => @medians<u16, T>(pixels, patch, tile)
-    :int32 | :float32 => @medians<i32, T>(pixels, patch, tile)
-    :int64 => @medians<Int, T>(pixels, patch, tile)
+// Each result is where its window begins in the patch.
+fn Tile.results<T: Lane>(self) -> List<T> {
+  :sliding(reducer, axis, width) = @filtering.filter else return match T.pixel_type {
+    :uint8 | :uint16 => pixels_of<u16, T>(@medians<u16>(none))
+    :int32 => pixels_of<i32, T>(@medians<i32>(none))
+    :int64 => pixels_of<Int, T>(@medians<Int>(none))
+    :float32 => pixels_of<i32, T>(@medians<i32>(nan_key))
   }
 
-  step = patch.strides[Int(axis)]
+  (pixels, step) = (@gathered(@patch, @first), @patch.strides[Int(axis)])
   if not T.is_float or width == 1 or reducer is :max_along | :min_along {
     return slide(reducer, T.items(in_lane<T>(pixels)), step, width)
   }
 
   count = if reducer is :mean_along { width } else { 1 }
-  add_windows<T>(pixels, patch.line_starts(tile), tile[patch.across()], step, width, count)
+  add_windows<T>(
+    pixels,
+    @patch.line_starts(@lengths),
+    @lengths[@patch.across()],
+    step,
+    width,
+    count,
+  )
 }
 
-fn Filtering.medians<K: Rank, T: Lane>(
-  self,
-  pixels: Pixels,
-  patch: Patch,
-  tile: PerLoop,
-) -> List<T> {
-  skipped = if T.is_float { some(K.of_int32(nan_key)) } else { none }
-  (starts, length) = (patch.line_starts(tile), tile[patch.across()])
-  pixels_of<K, T>(medians(keys_of<K>(pixels), starts, length, patch.offsets(@widths), skipped))
+fn Tile.medians<K: Rank>(self, skipped: K?) -> List<K> {
+  (:median_along(axis), some(piece_size)) = (@filtering.filter, @filtering.piece_size) else {
+    (keys, starts) = (keys_of<K>(@gathered(@patch, @first)), @patch.line_starts(@lengths))
+    return medians(
+      keys,
+      starts,
+      @lengths[@patch.across()],
+      @patch.offsets(@filtering.widths),
+      skipped,
+    )
+  }
+
+  // A loop of one step is nested outside the rest, so the lines take turns in each piece.
+  (length, lines) = (@patch.lengths[Int(axis)], Patch(@lengths, @patch.order).size())
+  piece = piece_size.ceil_div(lines)
+  long_medians(lines, length.ceil_div(piece), skipped, number => {
+    var lengths = copy @lengths, first = copy @first
+    (first[Int(axis)], lengths[Int(axis)]) = (number * piece, min(piece, length - number * piece))
+    keys_of<K>(@gathered(Patch(lengths, @patch.order), first))
+  })
+}
+
+fn Tile.gathered(self, patch: Patch, first: PerLoop) -> Pixels {
+  whole = @filtering.whole
+  match @source {
+    :uint8(items) => :uint8(patch.gather(items, @load, first, whole))
+    :uint16(items) => :uint16(patch.gather(items, @load, first, whole))
+    :int32(items) => :int32(patch.gather(items, @load, first, whole))
+    :int64(items) => :int64(patch.gather(items, @load, first, whole))
+    :float32(items) => :float32(patch.gather(items, @load, first, whole))
+  }
 }
 
 // The lane is known to hold the pixels.

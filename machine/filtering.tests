@@ -1,4 +1,6 @@
+import ./model { changed }
 import ./samples { Lab, Sample, holds }
+import ./shape { Axis }
 import ./stack { PixelType }
 
 fn gives_its_model(lab: Lab, sample: Sample) -> Bool {
@@ -32,4 +34,21 @@ test "so is one whose lines take several blocks, tiles and jobs" (seed: u32) {
   lengths = [1, 1, 1 + lab.below(2), 1 + lab.below(18), 33 + lab.below(100)]
   filtered = lab.any_window(lab.new_input(lengths, lab.any_type()))
   expect gives_its_model(lab, filtered)
+}
+
+test "a median along any axis is the same, whether its lines are copied whole or in pieces" (
+  seed: u32,
+) {
+  var lab = Lab(seed)
+  axis = lab.below(5)
+  lengths =
+    changed(changed([1, 2, 1, 1, 1], lab.below(5), 1 + lab.below(70)), axis, 1 + lab.below(40))
+  view = lab.any_view(lab.new_input(lengths, lab.any_type()), lengths)
+  lab.machine.tuning.max_median_line = each(0, 100)
+  expected = view.expected.reduce("median", axis)
+  expect gives_its_model(lab, Sample {
+    ..view,
+    recipe: view.recipe.median_along(Axis.all[axis]),
+    expected,
+  })
 }

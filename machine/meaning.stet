@@ -60,6 +60,7 @@ pub spec fn window_around(center: Point, filter: Filter, shape: Shape) -> [Point
         .flat_map(point => point.line(:row, widths[3], shape))
         .flat_map(point => point.line(:column, widths[4], shape))
     }
+    :median_along(axis) => range_list(0, shape[Int(axis)]).map(i => center.moved(axis, i))
   }
 }
 
@@ -75,7 +76,7 @@ spec fn outcome(filter: Filter, values: [Int]) -> Int {
     :sliding(:sum_along | :mean_along, _, _) => values.sum()
     :sliding(:max_along, _, _) => values.max() else 0
     :sliding(:min_along, _, _) => values.min() else 0
-    :median(_) => values.sorted().get((values.size - 1) / 2) else 0
+    :median(_) | :median_along(_) => values.sorted().get((values.size - 1) / 2) else 0
   }
 }
 

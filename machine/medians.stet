@@ -140,3 +140,44 @@ inline fn counts_up_to<K: Rank>(keys: [K], offsets: [Int], limits: [K; abreast])
 
   counts
 }
+
+// The same for lines that are too long to copy, and come in pieces. In a piece, the lines' keys
+// take turns. Each round reads them all, and tallies the next byte of those that might be a median.
+pub fn long_medians<K: Rank>(
+  lines: Size,
+  pieces: Size,
+  skipped: K?,
+  piece: fn(Size) -> List<K>,
+) -> List<K> {
+  least = u64.wrap(K.of_int64(Int.min_value()).into<Int>())
+
+  // The bytes of each median that are known, and how many of the keys that have those come before
+  // it.
+  var known = List.filled(lines, u64(0)), before = List.filled(lines, 0)
+  for byte in reverse 0..K.pixel_type.bytes {
+    var tallies = List.filled(lines, [0; 256])
+    for number in 0..pieces {
+      keys = piece(number)
+      for turn in keys[..keys.size - abreast].chunks(lines) {
+        for line, key in turn {
+          bytes = (u64.wrap(key.into<Int>()) -% least) >> (8 * byte)
+          if bytes >> 8 == known[line] and key != skipped { tallies[line][Int(bytes & 255)] += 1 }
+        }
+      }
+    }
+
+    // If every key is skipped, each byte is the highest, and that makes the skipped key.
+    for line, tally in tallies {
+      if byte == K.pixel_type.bytes - 1 { before[line] = max(tally.sum() - 1, 0) / 2 }
+      var next = 0
+      while next < 255 and before[line] >= tally[next] {
+        before[line] -= tally[next]
+        next += 1
+      }
+
+      known[line] = (known[line] << 8) | u64(next)
+    }
+  }
+
+  known.map(bytes => K.of_int64(Int.wrap(bytes +% least)))
+}

@@ -2,7 +2,8 @@ fn are_medians<K: Rank>(keys: [K], width: Int, skipped: K?) -> Bool {
   length = keys.size - width + 1
   padded = keys + List.filled(abreast, keys[0])
   found = medians(padded, [0], length, List.filled_by(width, i => i), skipped)
-  every at in 0..length {
+  in_pieces = long_medians(length, width, skipped, i => keys[i..i + length] + padded[keys.size..])
+  in_pieces == found[..length] and every at in 0..length {
     kept = keys[at..at + width].filter(key => key != skipped).sorted()
     found[at] == if kept.is_empty() { keys[at] } else { kept[(kept.size - 1) / 2] }
   }

@@ -109,7 +109,7 @@ pub fn needs_of(
 
 // A filter's pass loads all that its windows reach, and its counters go over that.
 internal fn needs_of_filter(filter: Filter, of: Size, part: Part, nodes: [Node]) -> Needs {
-  reach = filter.reach(part).limited_to(nodes[of].shape)
+  reach = filter.reach(part, nodes[of].shape).limited_to(nodes[of].shape)
   (position, view) = filter_source(nodes, of)
   region = Region { view: compose(view, reach.view()) }
   Needs {

@@ -4,7 +4,7 @@ import ./nest { PerLoop }
 import ./part { Part }
 import ./recipe { Reducer }
 import ./refusal { Reason }
-import ./shape { Axis, axis_count }
+import ./shape { Axis, Shape, axis_count }
 
 pub const max_width = 255
 pub const max_median_pixels = 1024
@@ -15,13 +15,14 @@ pub type Width = Int where 1 <= it <= max_width and it % 2 == 1
 pub type Widths = [Width; axis_count]
 
 // A sum, darkest or brightest over several axes is a filter for each of them.
-internal type Filter = sliding(Reducer, Axis, Width) | median(Widths)
+internal type Filter = sliding(Reducer, Axis, Width) | median(Widths) | median_along(Axis)
 
 // The name of the call that makes it.
 internal fn Filter.operation(self) -> Str {
   match self {
     :sliding(reducer, _, _) => reducer.filter_name
     :median(_) => "median_filter"
+    :median_along(_) => "median_along"
   }
 }
 
@@ -30,21 +31,23 @@ internal fn Filter.for_integers(self) -> Filter {
   if self is :sliding(:mean_along, axis, width) { :sliding(:sum_along, axis, width) } else { self }
 }
 
-internal fn Filter.widths(self) -> PerLoop {
+// A median along an axis has all of it in one window.
+internal fn Filter.widths(self, operand: Shape) -> PerLoop {
+  var widths = [1; axis_count]
   match self {
-    :sliding(_, axis, width) => {
-      var widths = [1; axis_count]
-      widths[Int(axis)] = width
-      widths
-    }
-    :median(widths) => [widths[0], widths[1], widths[2], widths[3], widths[4]]
+    :sliding(_, axis, width) => widths[Int(axis)] = width
+    :median(each) => for i, width in each { widths[i] = width }
+    :median_along(axis) => widths[Int(axis)] = operand[Int(axis)]
   }
+
+  widths
 }
 
 // What the windows of a part of the result cover, which may go past the operand's ends.
-internal fn Filter.reach(self, part: Part) -> Part {
+internal fn Filter.reach(self, part: Part, operand: Shape) -> Part {
+  if self is :median_along(axis) { return part.with_range(Int(axis), 0, operand[Int(axis)]) }
   var reach = part
-  for i, width in @widths() {
+  for i, width in @widths(operand) {
     reach = reach.with_range(i, part.starts[i] - width / 2, part.shape[i] + width - 1)
   }
 

@@ -123,6 +123,10 @@ pub fn Recipe.mean_along(self, axis: Axis) -> Recipe {
   counted.followed_by(:mean(sum, length))
 }
 
+// The middle value along an axis of any length. It skips NaN, and is the lower of the middle two if
+// that leaves an even number.
+pub fn Recipe.median_along(take self, axis: Axis) -> Recipe { @filtered(:median_along(axis)) }
+
 // A filter replaces each pixel by the sum, or the like, of a window that's centered on it, and
 // keeps the shape. List the window's widths as in `[(:row, 5), (:column, 5)]`. Each is odd, from 1
 // to 255, and the other axes have a width of 1. A position past an end takes the pixel at that end.

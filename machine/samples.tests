@@ -39,6 +39,7 @@ pub fn Lab.new(seed: u32) -> Lab {
     job_size: 1 + lab.below(10),
     max_jobs: 1 + lab.below(40),
     patch_size: 1 + lab.below(200),
+    max_median_line: u16(lab.below(12)),
   }
 
   if lab.below(2) == 0 { lab.tune_to_store() }
@@ -339,10 +340,11 @@ pub fn Lab.any_combination(edit self, left: Sample, right: Sample) -> Sample {
 pub fn Lab.any_reduction(edit self, sample: Sample, axis: Int) -> Sample {
   Sample { recipe, expected, bits } = if sample.bits > 52 { sample.convert(:int32) } else { sample }
   (along, length) = (Axis.all[axis], expected.lengths[axis])
-  (reduced, plain) = match @below(4) {
+  (reduced, plain) = match @below(5) {
     0 => (recipe.max_along(along), expected.reduce("at_least", axis))
     1 => (recipe.min_along(along), expected.reduce("at_most", axis))
     2 => (recipe.sum_along(along), expected.reduce("add", axis))
+    3 => (recipe.median_along(along), expected.reduce("median", axis))
     else => (recipe.mean_along(along), expected.reduce("mean", axis))
   }
 

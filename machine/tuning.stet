@@ -53,6 +53,8 @@ pub data Tuning {
   max_needs: Count = 1 << 16,
   // How many pixels a filter copies at a time, unless a line of its windows covers more.
   patch_size: Count = 1 << 16,
+  // A median along a longer axis than this copies its lines a piece at a time.
+  max_median_line: u16 = 1 << 12,
   // How many pixels make a job that's worth giving to another core, and how many jobs to aim for.
   job_size: Count = 1 << 15,
   max_jobs: Count = 64,

@@ -87,6 +87,19 @@ test "the median and the brightest skip NaN, and a sum doesn't" {
   expect floats(with_gaps(), raw().sum_filter(across(3))) == "[NaN, NaN, NaN, 14, NaN, NaN, NaN]"
 }
 
+test "the median along an axis is the lower of the middle two, and stays an integer" {
+  expect floats(with_gaps(), raw().median_along(:column)) == "[2]"
+  expect floats(with_gaps(), raw().slice(:column, 0, 2).median_along(:column)) == "[NaN]"
+  machine = machine_with([(:time, 4)], :int32([7, 1, 9, 4]))
+  expect machine.run(raw().median_along(:time), :uint8).pixels() == :uint8([4])
+}
+
+test "that axis may be longer than 16 bits can count" {
+  machine =
+    machine_with([(:time, 70_000)], :uint16(List.filled_by(70_000, i => u16(i * 3 % 70_000 / 2))))
+  expect integers(machine, raw().median_along(:time)) == [17_499]
+}
+
 test "a sum of integers is exact, and their mean is rounded once" {
   machine = machine_with(square(2), :uint16(List.filled(4, u16(65_535))))
   sum = raw().sum_filter(square(101))
