@@ -335,6 +335,8 @@ fn pass_of(
 
 pub fn Stage.bytes(self) -> i128 { i128(@target.pixel_count()) * @target.pixel_type.bytes }
 
+pub fn Plan.has_filter(self) -> Bool { @earlier.any(stage => stage.pass.filtering is not none) }
+
 pub fn Plan.temporary_bytes(self) -> i128 { @earlier.sum(stage => stage.bytes()) }
 
 // Returns false, and leaves the result unfinished, if an integer doesn't fit its pixel type. `kept`

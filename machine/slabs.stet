@@ -7,7 +7,7 @@ import ./grid { Grid }
 import ./needs { Needs }
 import ./nest { PerLoop }
 import ./part { Part }
-import ./plan { Contents, Plan, Target, plan, plan_with }
+import ./plan { Contents, Plan, Stage, Target, plan, plan_with }
 import ./shape { Shape, axis_count }
 import ./stack { PixelType, Stack }
 import ./tuning { Tuning }
@@ -58,8 +58,10 @@ pub fn first_slab(
       max(cut.thickness, if axis == axis_count - 1 { tuning.tile_size / spacing } else { 1 })
     if thickness >= length { continue }
 
+    thick = plan_slab(slab.with_range(axis, 0, thickness), nodes, stacks, pixel_type, tuning)
+    if steps.has_filter() and reaches_both_ends(thick, slices[0], steps) { continue }
     (slab.shape[axis], kept) = (thickness, cut.kept)
-    steps = plan_slab(slab, nodes, stacks, pixel_type, tuning)
+    steps = thick
   }
 
   (slab, steps)
@@ -113,6 +115,21 @@ fn plan_slab(
 
 fn stored_by(steps: Plan) -> List<Target> { steps.earlier.map(stage => stage.target) }
 
+// Whether a slab's windows reach all along some axis of an array, though a slice's don't. That
+// array then stays put while others move, so the slabs needn't be alike as the slices are.
+fn reaches_both_ends(slab: Plan, slice: Plan, whole: Plan) -> Bool {
+  if slab.earlier.size != whole.earlier.size { return true }
+  for i, stage in whole.earlier {
+    for axis, length in stage.target.shape {
+      if slice.earlier[i].target.shape[axis] < length == slab.earlier[i].target.shape[axis] {
+        return true
+      }
+    }
+  }
+
+  false
+}
+
 // Compares the plan for one slice of an axis with the whole's, and returns none if slabs would take
 // more work. Steps of arithmetic are as large as their inputs, so they're worth more trouble. An
 // array that every slice needs is kept for them all, and slabs may overlap by a little.
@@ -125,13 +142,18 @@ fn cut_for(slice: Plan, whole: Plan, length: Int, has_steps: Bool, tuning: Tunin
       continue
     }
 
-    // Each slice would store this much again, and add so much that's new, times `length - 1`.
-    (one, all) = (i128(slice.earlier[i].target.pixel_count()), stage.target.pixel_count())
-    (again, new) = (one * length - all, all - one)
+    (again, new) =
+      overlap_of(slice.earlier[i].target.pixel_count(), stage.target.pixel_count(), length)
     if again > 0 {
       if not has_steps or new <= 0 { return none }
       thickness = max(thickness, tuning.overlap_ratio * again / new)
       aim = tuning.overlap_bytes
+    }
+
+    // A filter reads the pixels around each slab again, even if they're in a stack.
+    (reread, fresh) = overlap_of(pixels_read(slice.earlier[i]), pixels_read(stage), length)
+    if fresh > 0 {
+      thickness = max(thickness, tuning.overlap_ratio * reread / fresh)
     }
 
     bytes += stage.bytes()
@@ -140,4 +162,16 @@ fn cut_for(slice: Plan, whole: Plan, length: Int, has_steps: Bool, tuning: Tunin
   if bytes <= aim { return none }
   thickness = max(thickness, i128(length) * aim / bytes)
   Cut { thickness: Int(min(thickness, length)), kept }
+}
+
+// If one slice takes so many pixels and the whole so many, returns how many each slice would take
+// again, and how many that are new, both times `length - 1`.
+fn overlap_of(one: i128, all: i128, length: Int) -> (i128, i128) { (one * length - all, all - one) }
+
+// It's 0 for a pass that isn't a filter's.
+fn pixels_read(stage: Stage) -> i128 {
+  filtering = stage.pass.filtering else return 0
+  var count = i128(1)
+  for i, width in filtering.widths { count *= stage.target.shape[i] + width - 1 }
+  count
 }

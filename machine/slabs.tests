@@ -1,7 +1,7 @@
 import ./check { check }
 import ./model { changed }
 import ./recipe { Recipe }
-import ./samples { Lab }
+import ./samples { Lab, holds }
 import ./stack { Pixels }
 import ./steps { Marked, with_steps_marked }
 
@@ -63,6 +63,33 @@ test "nor does one of filters whose steps are stored" (seed: u32) {
   names = List.filled_by(lab.inputs.size, i => "stack {i}")
   stacks = names.filter_map(name => lab.machine.remove(name))
   expect first_is_largest(recipe, names, stacks, lab.machine.tuning)
+}
+
+test "nor does one of windows, which reach past the ends in some slabs and not in others" (
+  seed: u32,
+) {
+  var lab = Lab(seed)
+  lab.tune_to_store()
+  lab.machine.tuning.slab_bytes = 1 + lab.below(100)
+  axis = lab.below(5)
+  var lengths = changed(changed([1; 5], lab.below(5), 2), axis, 20 + lab.below(30))
+  var chain = lab.any_window(lab.new_input(lengths, :uint8))
+  for _ in 0..1 + lab.below(3) {
+    lengths[axis] -= lab.below(lengths[axis].ceil_div(2))
+    filtered =
+      lab.any_window(lab.any_combination(lab.shifted(chain, lengths), lab.any_sample([1; 5], 0)))
+    chain = lab.any_combination(filtered, lab.shifted(chain, lengths))
+  }
+
+  expect holds(lab.machine.run(chain.recipe, :float32), chain.expected.convert("float32"))
+  names = List.filled_by(lab.inputs.size, i => "stack {i}")
+  stacks = names.filter_map(name => lab.machine.remove(name))
+  expect first_is_largest(chain.recipe, names, stacks, lab.machine.tuning)
+}
+
+test "a slab is several times as thick as a window that's read from a stack" {
+  // A slab of one time point would read nine, so the planes are parted instead.
+  expect slab_bytes(Recipe.input("raw").max_filter([(:time, 9)])) == List.filled(5, i128(800))
 }
 
 test "nor does one that reads two planes of a projection, which drift apart" {
