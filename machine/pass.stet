@@ -92,3 +92,12 @@ pub data Pass {
   code: Code,
   filtering: Filtering? = none,
 }
+
+// The numbers of the temporary arrays that it reads.
+pub fn Pass.temporaries(self) -> List<Size> {
+  @nest.loads.filter_map(load => if load.source is :temporary(number) {
+    some(number)
+  } else {
+    none
+  })
+}

@@ -8,6 +8,7 @@ import ./grain { is_folded }
 import ./grid { Loop }
 import ./jobs { are_shares_of, fitted_to, is_shared_well, jobs_of }
 import ./lane { holds, lane_for, wider }
+import ./lifetimes { last_readers, peak_bytes, unfilled }
 import ./lower { lower }
 import ./needs { Needs, needs_of, needs_of_filter }
 import ./nest { Array, Load, Nest, PerLoop }
@@ -28,7 +29,13 @@ pub data Target { shape: Shape, view: View, strides: Strides, pixel_type: PixelT
 pub data Contents { positions: List<Size>, part: Part }
 
 // A pass that fills a temporary array.
-pub data Stage { contents: Contents, target: Target, pass: Pass }
+pub data Stage {
+  contents: Contents,
+  target: Target,
+  pass: Pass,
+  // Along how many of the axes that are cut the slabs have the same array.
+  sharing: Int = 0,
+}
 
 pub data Plan { earlier: List<Stage>, last: Pass }
 
@@ -337,10 +344,10 @@ pub fn Stage.bytes(self) -> i128 { i128(@target.pixel_count()) * @target.pixel_t
 
 pub fn Plan.has_filter(self) -> Bool { @earlier.any(stage => stage.pass.filtering is not none) }
 
-pub fn Plan.temporary_bytes(self) -> i128 { @earlier.sum(stage => stage.bytes()) }
+pub fn Plan.temporary_bytes(self) -> i128 { peak_bytes(self, _ => true) }
 
 // Returns false, and leaves the result unfinished, if an integer doesn't fit its pixel type. `kept`
-// has the temporary arrays of the slab before, and is left with those of this one.
+// has the temporary arrays that the slab before held on to, and is left with those of this one.
 pub fn Plan.run(
   self,
   stacks: [Stack],
@@ -350,7 +357,11 @@ pub fn Plan.run(
   kept.retain((contents, _) => @earlier.any(stage => stage.contents == contents))
   temporaries = @run_earlier(stacks, replace(edit kept, Map()))
   fits = execute(@last, Memory { stacks, temporaries }, edit result)
-  for i, array in take temporaries { kept[@earlier[i].contents] = array }
+  readers = last_readers(self)
+  for i, array in take temporaries {
+    if readers[i] is none { kept[@earlier[i].contents] = array }
+  }
+
   fits
 }
 
@@ -369,18 +380,21 @@ pub fn Plan.write(self, edit stacks: [Stack], written: Size) {
   stacks[written].storage = pixels
 }
 
-// An array that's ready isn't filled again.
+// An array that's ready isn't filled again, and one that has been dropped is left empty.
 fn Plan.run_earlier(self, stacks: [Stack], take ready: Map<Contents, Pixels>) -> List<Pixels> {
   var temporaries = List<Pixels>()
-  for stage in @earlier {
-    if ready.swap_remove(stage.contents) is some(filled) {
-      temporaries.push(filled)
-      continue
+  (is_needed, readers) = (unfilled(self, stage => ready.has(stage.contents)), last_readers(self))
+  for number, stage in @earlier {
+    var array = ready.swap_remove(stage.contents) else :uint8([])
+    if is_needed[number] {
+      array = Pixels.blank(stage.target.pixel_count(), stage.target.pixel_type)
+      store(stage.pass, Memory { stacks, temporaries }, edit array)
     }
 
-    var array = Pixels.blank(stage.target.pixel_count(), stage.target.pixel_type)
-    store(stage.pass, Memory { stacks, temporaries }, edit array)
     temporaries.push(array)
+    for i in stage.pass.temporaries() {
+      if readers[i] == number { temporaries[i] = :uint8([]) }
+    }
   }
 
   temporaries

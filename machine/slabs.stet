@@ -4,6 +4,7 @@
 
 import ./check { Node, stores_nothing }
 import ./grid { Grid }
+import ./lifetimes { peak_bytes }
 import ./needs { Needs }
 import ./nest { PerLoop }
 import ./part { Part }
@@ -37,7 +38,7 @@ pub fn first_slab(
   has_steps = nodes.any(node => node.is_stored)
 
   // The arrays that are kept from one slab to the next. Cutting one would have it filled again.
-  var kept = List<Contents>()
+  var kept = List<Contents>(), sharing = Map<List<Size>, Int>()
   for axis in 0..if has_steps { axis_count } else { axis_count - 1 } {
     length = shape[axis]
     if steps.temporary_bytes() <= tuning.slab_bytes { break }
@@ -61,7 +62,8 @@ pub fn first_slab(
     thick = plan_slab(slab.with_range(axis, 0, thickness), nodes, stacks, pixel_type, tuning)
     if steps.has_filter() and reaches_both_ends(thick, slices[0], steps) { continue }
     (slab.shape[axis], kept) = (thickness, cut.kept)
-    steps = thick
+    for contents in kept { sharing.increment(contents.positions) }
+    steps = with_sharing(thick, sharing)
   }
 
   (slab, steps)
@@ -81,6 +83,7 @@ pub fn for_each_slab(
   if not visit(steps) { return false }
   slabs = Grid { from: [0; axis_count], to: per_loop(shape), extents: per_loop(first.shape) }
 
+  sharing = Map.of(steps.earlier, stage => (stage.contents.positions, stage.sharing))
   var slab = Part { starts: slabs.first(), shape }
   while slabs.next(slab.starts) is some(starts) {
     invariant slabs.is_cell(slab.starts)
@@ -94,7 +97,8 @@ pub fn for_each_slab(
 
     slab.starts = starts
     for i in 0..axis_count { slab.shape[i] = slabs.length(starts, i) }
-    if not visit(plan_slab(slab, nodes, stacks, pixel_type, tuning)) { return false }
+    planned = plan_slab(slab, nodes, stacks, pixel_type, tuning)
+    if not visit(with_sharing(planned, sharing)) { return false }
   }
 
   true
@@ -111,6 +115,13 @@ fn plan_slab(
 ) -> Plan {
   whole = Target.blank(nodes[nodes.size - 1].shape, pixel_type)
   plan(nodes, stacks, Target { ..whole, shape: slab.shape, view: slab.view() }, tuning, slab.starts)
+}
+
+// Says of each array how widely it's shared, given that for the instructions that it holds.
+fn with_sharing(take steps: Plan, sharing: Map<List<Size>, Int>) -> Plan {
+  var marked = steps
+  for edit stage in marked.earlier { stage.sharing = sharing.get(stage.contents.positions) else 0 }
+  marked
 }
 
 fn stored_by(steps: Plan) -> List<Target> { steps.earlier.map(stage => stage.target) }
@@ -135,7 +146,7 @@ fn reaches_both_ends(slab: Plan, slice: Plan, whole: Plan) -> Bool {
 // array that every slice needs is kept for them all, and slabs may overlap by a little.
 fn cut_for(slice: Plan, whole: Plan, length: Int, has_steps: Bool, tuning: Tuning) -> Cut? {
   if slice.earlier.size != whole.earlier.size { return none }
-  var kept = List<Contents>(), bytes = i128(0), thickness = i128(1), aim = tuning.slab_bytes
+  var kept = List<Contents>(), thickness = i128(1), aim = tuning.slab_bytes
   for i, stage in whole.earlier {
     if has_steps and slice.earlier[i].contents == stage.contents {
       kept.push(stage.contents)
@@ -155,10 +166,9 @@ fn cut_for(slice: Plan, whole: Plan, length: Int, has_steps: Bool, tuning: Tunin
     if fresh > 0 {
       thickness = max(thickness, tuning.overlap_ratio * reread / fresh)
     }
-
-    bytes += stage.bytes()
   }
 
+  bytes = peak_bytes(whole, stage => not kept.has(stage.contents))
   if bytes <= aim { return none }
   thickness = max(thickness, i128(length) * aim / bytes)
   Cut { thickness: Int(min(thickness, length)), kept }
