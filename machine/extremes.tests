@@ -32,9 +32,11 @@ fn any_number(edit rng: random.Rng) -> Int { numbers[rng.below(1 + rng.below(num
 
 fn any_length(edit rng: random.Rng) -> Int { numbers[rng.below(numbers.size)] }
 
+fn any_width(edit rng: random.Rng) -> Int { [any_number(edit rng), 3, 255][rng.below(3)] }
+
 fn any_call(edit rng: random.Rng, a: Recipe, b: Recipe) -> Recipe {
   (axis, other) = (Axis.all[rng.below(5)], Axis.all[rng.below(5)])
-  match rng.below(18) {
+  match rng.below(22) {
     0 => a.slice(axis, any_number(edit rng), step: any_length(edit rng))
     1 => a.slice(axis, any_number(edit rng), any_length(edit rng))
     2 => a.pick(axis, any_length(edit rng))
@@ -53,6 +55,10 @@ fn any_call(edit rng: random.Rng, a: Recipe, b: Recipe) -> Recipe {
       (shift, length) = (any_number(edit rng), any_length(edit rng))
       a.slice(axis, 0, length).add(a.slice(axis, shift, length.saturating_add(shift)))
     }
+    17 => a.mean_filter([(axis, any_width(edit rng)), (other, any_width(edit rng))])
+    18 => a.subtract(a.min_filter([(axis, any_width(edit rng))]))
+    19 => a.median_filter([(axis, any_width(edit rng)), (other, 3)])
+    20 => a.median_along(axis)
     else => a.subtract(Recipe.integer(any_length(edit rng)))
   }
 }
@@ -75,8 +81,8 @@ test "a recipe of any size is planned or refused" (seed: u32) {
       expect refusal.reason is :mismatch(:row | :column, _, 20)
     }
 
-    // A reduction might take days, but any other recipe's last pixel can be found.
-    if not recipe.code.any(instruction => instruction is :reduce(_, _, _)) {
+    // A reduction or a filter might take days, but any other recipe's last pixel can be found.
+    if not recipe.code.any(instruction => instruction is :reduce(_, _, _) | :filter(_, _)) {
       var corner = copy recipe
       for axis in Axis.all { corner = corner.flip(axis).pick(axis, 0) }
       expect machine.run(corner, :float32).pixels().count() == 1
@@ -84,6 +90,15 @@ test "a recipe of any size is planned or refused" (seed: u32) {
 
     accepted.push(recipe)
   }
+}
+
+test "a filter reaches past the ends of the longest axis that there can be" {
+  blurred = Recipe.integer(7).broadcast(:row, 1 << 48).max_filter([(:row, 3)])
+  twice = blurred.sum_filter([(:row, 255)])
+  machine = Machine()
+  expect machine.cost(twice) succeeds
+  expect machine.cost(twice.slice(:row, 0, 2).add(twice.flip(:row).slice(:row, 0, 2))) succeeds
+  expect machine.run(twice.pick(:row, each(0, (1 << 48) - 1)), :int32).at() == 7.0 * 255.0
 }
 
 test "a refusal names the call that was made" {
@@ -106,6 +121,9 @@ test "a refusal names the call that was made" {
     ("above", ends.above(half)),
     ("sum_along", ends.sum_along(:depth)),
     ("mean_along", ends.mean_along(:depth)),
+    ("sum_filter", ends.sum_filter([(:row, 3)])),
+    ("mean_filter", ends.mean_filter([(:row, 3)])),
+    ("median_filter", ends.median_filter([(:row, 2)])),
   )
 
   // It's the same when the recipe is a part of another.

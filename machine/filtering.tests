@@ -1,7 +1,10 @@
+import random
+import ./machine { Machine }
 import ./model { changed }
+import ./recipe { Recipe }
 import ./samples { Lab, Sample, holds }
 import ./shape { Axis }
-import ./stack { PixelType }
+import ./stack { PixelType, Stack }
 
 fn gives_its_model(lab: Lab, sample: Sample) -> Bool {
   widest: PixelType = if sample.expected.is_whole() { :int64 } else { :float32 }
@@ -51,4 +54,31 @@ test "a median along any axis is the same, whether its lines are copied whole or
     recipe: view.recipe.median_along(Axis.all[axis]),
     expected,
   })
+}
+
+test "pixels outside a window play no part, even NaN or huge ones" (seed: u32) {
+  var rng = random.new(seed), machine = Machine()
+  widths = [(Axis.row, 3), (Axis.column, 5)]
+  center = (2 + rng.below(5), 2 + rng.below(66))
+  pixels = List.filled_by(9 * 70, _ => F32(rng.float()))
+  spoiled = List.filled_by(pixels.size, i => {
+    is_inside = (i / 70 - center.0).abs() <= 1 and (i % 70 - center.1).abs() <= 2
+    if is_inside { pixels[i] } else { [F32.nan(), 3e38, -F32.infinity()][rng.below(3)] }
+  })
+
+  raw = Recipe.input("raw")
+  recipe = each(
+    raw.sum_filter(widths),
+    raw.mean_filter(widths),
+    raw.min_filter(widths),
+    raw.max_filter(widths),
+    raw.median_filter(widths),
+  )
+
+  [before, after] = [pixels, spoiled].map(plane => {
+    machine.put("raw", Stack([(:row, 9), (:column, 70)], :float32(plane)))
+    machine.run(recipe, :float32).at(row: center.0, column: center.1)
+  }) else panic("there are two")
+
+  expect after == before
 }

@@ -288,6 +288,26 @@ test "so does a write of filters of its own stack, whichever steps are stored" (
   expect writes_as_if_copied(edit lab, places, chain.convert(pixel_type))
 }
 
+test "so does a stack that's filtered onto itself, in whole or in part" (seed: u32) {
+  var lab = Lab(seed)
+  (lengths, pixel_type) = (lab.any_lengths(), lab.any_type())
+  stack = lab.new_input(lengths, pixel_type)
+  var inner = copy lengths, chain = lab.any_window(stack)
+  for edit length in inner { length -= lab.below(2) * lab.below(length) }
+  for _ in 0..lab.below(3) {
+    chain =
+      lab.any_window(if lab.below(2) == 0 { chain } else { lab.any_combination(stack, chain) })
+  }
+
+  var source = lab.any_view(chain, inner)
+  if lab.below(2) == 0 {
+    source = lab.any_combination(lab.any_view(stack, inner), source)
+  }
+
+  places = lab.shifted(numbered(stack), inner)
+  expect writes_as_if_copied(edit lab, places, source.convert(pixel_type))
+}
+
 test "a shift by any distance near a block's is written in place, on several cores" {
   var lab = Lab(7)
   lab.machine.tuning = Tuning { tile_size: 128, min_width: 64, min_direct: 32, job_size: 200 }

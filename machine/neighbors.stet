@@ -1,7 +1,7 @@
 // What a filter or a median makes of an array, and which windows are allowed.
 
 import ./nest { PerLoop }
-import ./part { Part }
+import ./part { Part, span_of }
 import ./recipe { Reducer }
 import ./refusal { Reason }
 import ./shape { Axis, Shape, axis_count }
@@ -48,7 +48,7 @@ internal fn Filter.reach(self, part: Part, operand: Shape) -> Part {
   if self is :median_along(axis) { return part.with_range(Int(axis), 0, operand[Int(axis)]) }
   var reach = part
   for i, width in @widths(operand) {
-    reach = reach.with_range(i, part.starts[i] - width / 2, part.shape[i] + width - 1)
+    reach = reach.with_range(i, part.starts[i] - width / 2, span_of(part.shape[i] + width - 1))
   }
 
   reach

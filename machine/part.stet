@@ -1,7 +1,7 @@
 // A part of an array: a range of positions along each axis.
 
 import ./regions { Region }
-import ./shape { Shape, axis_count }
+import ./shape { Length, Shape, axis_count, max_pixels }
 import ./view { View, track }
 
 pub data Part { starts: [Int; axis_count] = [0; axis_count], shape: Shape }
@@ -29,7 +29,8 @@ pub fn Part.joined(self, other: Part) -> Part {
   var both = self
   for i in 0..axis_count {
     both.starts[i] = min(@starts[i], other.starts[i])
-    both.shape[i] = max(@starts[i] + @shape[i], other.starts[i] + other.shape[i]) - both.starts[i]
+    end = max(@starts[i] + @shape[i], other.starts[i] + other.shape[i])
+    both.shape[i] = span_of(end - both.starts[i])
   }
 
   both
@@ -51,6 +52,9 @@ pub fn Part.limited_to(self, shape: Shape) -> Part {
 
   part
 }
+
+// The length of such a part. If it's longer than any array, `limited_to` makes it the whole axis.
+pub fn span_of(length: Int) -> Length { min(length, max_pixels) }
 
 // What's really inside the array.
 pub fn Part.within(self, shape: Shape) -> Part {
