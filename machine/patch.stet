@@ -118,9 +118,13 @@ fn offsets_in(lengths: PerLoop, strides: [Int], order: Nesting) -> List<Int> {
 
 // Fills the items with copies of the `size` that begin at `from`.
 fn fill_with<T: Plain>(edit items: [T], from: Size, size: Size) {
+  require size > 0
+
   items.copy_items(from, 0, size)
   var done = size
   while done < items.size {
+    decreases items.size - done
+
     items.copy_items(0, done, min(done, items.size - done))
     done *= 2
   }

@@ -18,6 +18,7 @@ pub fn slide<T: Lane>(reducer: Reducer, items: [T], step: Size, width: Size) -> 
   if width == 1 { return copy items }
   if width == 2 { return joined(reducer, items, items[step..]) }
   if width % 2 == 1 {
+    // allow(deep-input): the width is halved at every other call.
     return joined(reducer, slide(reducer, items, step, width - 1), items[(width - 1) * step..])
   }
 
