@@ -81,7 +81,13 @@ pub simd fn medians<K: Rank>(
 
   simd512.enable()
   var out = List.filled(starts[starts.size - 1] + length + abreast, K.of_uint16(0))
+  is_nine = offsets.size == 9 and not (skipped is some(key) and keys.has(key))
   for start in starts {
+    if is_nine {
+      medians_of_nine(keys[start..], offsets, edit out[start..][..length])
+      continue
+    }
+
     for at in start..start + length by abreast {
       found = medians_abreast(keys[at..], offsets, skipped)
       edit part = out[at..][..abreast]
@@ -90,6 +96,30 @@ pub simd fn medians<K: Rank>(
   }
 
   out
+}
+
+// A window of 3 × 3 is the most common by far, and a few comparisons are enough for it.
+inline fn medians_of_nine<K: Rank>(keys: [K], offsets: [Int], edit out: [K]) {
+  size = out.size
+  (a, b, c) = (keys[offsets[0]..][..size], keys[offsets[1]..][..size], keys[offsets[2]..][..size])
+  (d, e, f) = (keys[offsets[3]..][..size], keys[offsets[4]..][..size], keys[offsets[5]..][..size])
+  (g, h, i) = (keys[offsets[6]..][..size], keys[offsets[7]..][..size], keys[offsets[8]..][..size])
+  fill_by(edit out, x => median_of_nine([a[x], b[x], c[x], d[x], e[x], f[x], g[x], h[x], i[x]]))
+}
+
+// Once each three are in order, it's the highest low, the middle middle or the lowest high.
+inline fn median_of_nine<K: Rank>(keys: [K; 9]) -> K {
+  top = sorted_three(keys[0], keys[1], keys[2])
+  center = sorted_three(keys[3], keys[4], keys[5])
+  bottom = sorted_three(keys[6], keys[7], keys[8])
+  low = top.0.larger(center.0).larger(bottom.0)
+  high = top.2.smaller(center.2).smaller(bottom.2)
+  sorted_three(low, sorted_three(top.1, center.1, bottom.1).1, high).1
+}
+
+inline fn sorted_three<K: Rank>(a: K, b: K, c: K) -> (K, K, K) {
+  (low, high) = (a.smaller(b), a.larger(b))
+  (low.smaller(c), low.larger(high.smaller(c)), high.larger(c))
 }
 
 inline fn medians_abreast<K: Rank>(keys: [K], offsets: [Int], skipped: K?) -> [K; abreast] {

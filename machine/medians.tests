@@ -20,6 +20,17 @@ test "a median is the lower middle key of its window, even at the ends of a type
   expect are_medians(ends.map(n => u16.wrap(n)), count, none)
 }
 
+// A network of comparisons that's right for all zeros and ones is right for any keys.
+test "so is that of nine keys" {
+  bits = each(0..512)
+  expect are_medians(List.filled_by(9, i => u16((bits >> i) & 1)), 9, none)
+  expect are_medians(
+    List.filled_by(9, i => if (bits >> i) & 1 == 1 { nan_key } else { i32(i) }),
+    9,
+    nan_key,
+  )
+}
+
 test "floats keep their order as keys, and come back the same" (a: F32, b: F32) {
   expect float_of(key_of(a)).bits() == a.bits()
   if a < b { expect key_of(a) < key_of(b) }
