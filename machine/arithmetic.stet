@@ -283,6 +283,6 @@ spec fn are_totals(
 }
 
 // A running total may wrap on its way to one that fits.
-spec fn wraps_to<T: Lane>(total: Int, held: T) -> Bool {
+pub spec fn wraps_to<T: Lane>(total: Int, held: T) -> Bool {
   (total - held.into<Int>()) % (1 << (8 * T.pixel_type.bytes)) == 0
 }

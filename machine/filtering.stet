@@ -114,12 +114,21 @@ fn extents_for(usual: Schedule, widths: PerLoop, tuning: Tuning) -> PerLoop {
 
 // `source` is the array that the pass loads.
 pub fn Filtering.run<T: Lane>(self, job: Job, pass: Pass, source: Pixels, edit stretch: [T]) {
+  claim terminates
+
   (load, target) = (pass.nest.loads[0].access, pass.nest.target)
   for block in job.blocks {
     tiles = block.tiles(pass.loops)
-    var next: PerLoop? = tiles.first()
-    while next is some(corner) {
-      invariant next is none or next is some(cell) and tiles.is_cell(cell)
+    var corner = tiles.first()
+    loop {
+      invariant tiles.is_cell(corner)
+      decreases (
+        tiles.left(corner, 0),
+        tiles.left(corner, 1),
+        tiles.left(corner, 2),
+        tiles.left(corner, 3),
+        tiles.left(corner, 4),
+      )
 
       var lengths = [0; axis_count], first = [0; axis_count], padded = [0; axis_count]
       for i in all_loops {
@@ -130,7 +139,7 @@ pub fn Filtering.run<T: Lane>(self, job: Job, pass: Pass, source: Pixels, edit s
       tile = Tile { filtering: self, source, load, lengths, first, patch: Patch(padded, @order) }
       address = target.address(corner) - job.start
       tile.patch.scatter(tile.results<T>(), lengths, edit stretch, address, target.strides)
-      next = tiles.next(corner)
+      corner = tiles.next(corner) else break
     }
   }
 }

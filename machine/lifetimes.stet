@@ -24,7 +24,7 @@ pub fn last_readers(steps: Plan) -> List<Size?> {
 
 // The most bytes that some of the arrays take at one time.
 pub fn peak_bytes(steps: Plan, is_counted: fn(Stage) -> Bool) -> i128 {
-  claim if steps.earlier.is_empty() { result == 0 }
+  claim result >= 0 and (result == 0 or not steps.earlier.is_empty())
 
   if steps.earlier.is_empty() { return 0 }
   var changes = List.filled(steps.earlier.size + 2, i128(0))

@@ -74,10 +74,15 @@ spec fn outcome(filter: Filter, values: [Int]) -> Int {
 
   match filter {
     :sliding(:sum_along | :mean_along, _, _) => values.sum()
-    :sliding(:max_along, _, _) => values.max() else 0
-    :sliding(:min_along, _, _) => values.min() else 0
-    :median(_) | :median_along(_) => values.sorted().get((values.size - 1) / 2) else 0
+    :sliding(:max_along, _, _) => ranked(values, values.size - 1)
+    :sliding(:min_along, _, _) => ranked(values, 0)
+    :median(_) | :median_along(_) => ranked(values, (values.size - 1) / 2)
   }
+}
+
+// The value that would be at this place if they were sorted.
+spec fn ranked(values: [Int], place: Int) -> Int {
+  values.filter(n => values.count(m => m < n) <= place < values.count(m => m <= n)).get(0) else 0
 }
 
 pub spec fn value_at(nodes: [Node], position: Int, stacks: [Stack], point: Point) -> Int {

@@ -141,14 +141,15 @@ inline fn medians_abreast<K: Rank>(keys: [K], offsets: [Int], skipped: K?) -> [K
     for k in 0..abreast { wanted[k] = present[k].midpoint(one) }
   }
 
-  loop {
+  // Each round halves the range.
+  for _ in 0..8 * K.pixel_type.bytes {
     var middle = [zero; abreast], is_open = zero
     for k in 0..abreast { middle[k] = low[k].midpoint(high[k]) }
     for k in 0..abreast {
       is_open = is_open.larger(if low[k] < high[k] { one } else { zero })
     }
 
-    if is_open == zero { return low }
+    if is_open == zero { break }
 
     counts = counts_up_to(keys, offsets, middle)
     for k in 0..abreast {
@@ -157,6 +158,8 @@ inline fn medians_abreast<K: Rank>(keys: [K], offsets: [Int], skipped: K?) -> [K
       high[k] = if is_enough { middle[k] } else { high[k] }
     }
   }
+
+  low
 }
 
 inline fn counts_up_to<K: Rank>(keys: [K], offsets: [Int], limits: [K; abreast]) -> [K; abreast] {

@@ -56,8 +56,21 @@ internal fn Filter.reach(self, part: Part, operand: Shape) -> Part {
 
 // An axis that isn't listed has a width of 1.
 pub fn checked_widths(listed: [(Axis, Int)]) -> Widths fails Reason {
+  claim succeeds == are_allowed(listed)
+  claim if succeeds { are_as_listed(result, listed) }
+
+  // A refusal names what's really wrong.
+  claim if fails {
+    fails :bad_width(axis, width) and listed.has((axis, width)) and not is_allowed(width)
+      or fails :repeated_axis(twice) and any j in 0..listed.size {
+        listed[j].0 == twice and any i in 0..j { listed[i].0 == twice }
+      }
+  }
+
   var widths: Widths = [1; axis_count]
   for at, (axis, width) in listed {
+    invariant are_allowed(listed[..at]) and are_as_listed(widths, listed[..at])
+
     if listed[..at].any(earlier => earlier.0 == axis) { fail :repeated_axis(axis) }
     widths[Int(axis)] = Width.of(width) else fail :bad_width(axis, width)
   }
@@ -66,6 +79,11 @@ pub fn checked_widths(listed: [(Axis, Int)]) -> Widths fails Reason {
 }
 
 pub fn median_widths(listed: [(Axis, Int)]) -> Widths fails Reason {
+  claim if succeeds { are_allowed(listed) and are_as_listed(result, listed) }
+  claim if checked_widths(listed) returns all {
+    succeeds == (all[0] * all[1] * all[2] * all[3] * all[4] <= 1024)
+  }
+
   widths = checked_widths(listed)
   count = window_size(widths)
   if count > max_median_pixels { fail :large_window(count) }
@@ -74,4 +92,18 @@ pub fn median_widths(listed: [(Axis, Int)]) -> Widths fails Reason {
 
 pub fn window_size(widths: Widths) -> Int {
   widths[0] * widths[1] * widths[2] * widths[3] * widths[4]
+}
+
+spec fn is_allowed(width: Int) -> Bool { 1 <= width <= 255 and width % 2 != 0 }
+
+spec fn are_allowed(listed: [(Axis, Int)]) -> Bool {
+  every j in 0..listed.size {
+    is_allowed(listed[j].1) and every i in 0..j { listed[i].0 != listed[j].0 }
+  }
+}
+
+spec fn are_as_listed(widths: Widths, listed: [(Axis, Int)]) -> Bool {
+  (every each in listed { widths[Int(each.0)] == each.1 }) and every i in 0..axis_count {
+    widths[i] == 1 or any each in listed { Int(each.0) == i }
+  }
 }

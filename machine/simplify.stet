@@ -5,7 +5,7 @@ part proofs/simplify
 
 import ./bounds { exact }
 import ./check { Node, Work, are_sound, has_no_reduction, is_sound, placed }
-import ./meaning { Point, converted, reduced, value_at, value_of }
+import ./meaning { Point, converted, reduced, value_at, value_of, values_at, window_around }
 import ./recipe { Reducer }
 import ./shape { Axis }
 import ./stack { Stack }

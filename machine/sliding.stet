@@ -1,9 +1,10 @@
 // The vector code of a filter along one axis, in which a window's pixels are `step` apart.
 
 import cpu/simd512
-import ./arithmetic { Layout }
+import ./arithmetic { Layout, wraps_to }
+import ./bounds { can_hold }
 import ./lane { Lane }
-import ./pixel { Pixel }
+import ./pixel { Pixel, widened }
 import ./recipe { Reducer }
 import ./stack { Pixels }
 import ./totals { Reduction, reduce, round_sums }
@@ -15,6 +16,17 @@ pub fn slide<T: Lane>(reducer: Reducer, items: [T], step: Size, width: Size) -> 
   require 1 <= width, (width - 1) * step < items.size
   decreases width
 
+  claim result.size == items.size - (width - 1) * step
+
+  // A sum of integers is the true one if the lane holds it, whatever becomes of its parts.
+  claim if not T.is_float and reducer is :sum_along {
+    every i in 0..result.size {
+      total = window_total(widened(items), i, step, width)
+      wraps_to(total, result[i])
+        and (result[i].into<Int>() == total or not can_hold(T.pixel_type, total))
+    }
+  }
+
   if width == 1 { return copy items }
   if width == 2 { return joined(reducer, items, items[step..]) }
   if width % 2 == 1 {
@@ -23,11 +35,25 @@ pub fn slide<T: Lane>(reducer: Reducer, items: [T], step: Size, width: Size) -> 
   }
 
   halves = slide(reducer, items, step, width / 2)
+  prove every i in 0..items.size {
+    window_total(widened(items), i, step, width)
+      == window_total(widened(items), i, step, width / 2)
+        + window_total(widened(items), i + width / 2 * step, step, width / 2)
+  } by {
+    windows_join(widened(items), i, step, width / 2, width / 2)
+  }
+
   joined(reducer, halves, halves[width / 2 * step..])
 }
 
 simd fn joined<T: Lane>(reducer: Reducer, earlier: [T], later: [T]) -> List<T> {
   require later.size <= earlier.size
+  claim result.size == later.size
+  claim if not T.is_float and reducer is :sum_along {
+    every i in 0..later.size {
+      wraps_to(earlier[i].into<Int>() + later[i].into<Int>(), result[i])
+    }
+  }
 
   simd512.enable()
   match reducer {
@@ -66,4 +92,21 @@ pub fn add_windows<T: Lane>(
   }
 
   out
+}
+
+spec fn window_total(items: [Int], at: Int, step: Int, width: Int) -> Int {
+  decreases max(width, 0)
+
+  if width <= 0 { return 0 }
+  window_total(items, at, step, width - 1) + (items.get(at + (width - 1) * step) else 0)
+}
+
+proof fn windows_join(items: [Int], at: Int, step: Int, first: Int, second: Int) {
+  require first >= 0, second >= 0
+  decreases second
+
+  claim window_total(items, at, step, first + second)
+    == window_total(items, at, step, first) + window_total(items, at + first * step, step, second)
+
+  if second > 0 { windows_join(items, at, step, first, second - 1) }
 }

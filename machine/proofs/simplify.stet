@@ -34,6 +34,30 @@ proof fn renumbering_changes_nothing(
       )
     }
   }
+
+  if original.work is :filter(filter, of) {
+    prove every point: Point {
+      value_of(node, out, stacks, point) == value_of(original, nodes, stacks, point)
+    } by {
+      windows_agree(
+        out,
+        moved_to[of],
+        nodes,
+        of,
+        stacks,
+        window_around(point, filter, nodes[of].shape),
+      )
+    }
+  }
+}
+
+proof fn windows_agree(a: [Node], i: Int, b: [Node], j: Int, stacks: [Stack], points: [Point]) {
+  require agree(a, i, b, j, stacks)
+  decreases points.size
+
+  claim values_at(a, i, stacks, points) == values_at(b, j, stacks, points)
+
+  if points.size > 0 { windows_agree(a, i, b, j, stacks, points[..points.size - 1]) }
 }
 
 proof fn reductions_agree(
