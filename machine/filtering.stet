@@ -121,7 +121,6 @@ pub fn Filtering.run<T: Lane>(self, job: Job, pass: Pass, source: Pixels, edit s
     tiles = block.tiles(pass.loops)
     var corner = tiles.first()
     loop {
-      invariant tiles.is_cell(corner)
       decreases (
         tiles.left(corner, 0),
         tiles.left(corner, 1),

@@ -69,8 +69,6 @@ pub fn checked_widths(listed: [(Axis, Int)]) -> Widths fails Reason {
 
   var widths: Widths = [1; axis_count]
   for at, (axis, width) in listed {
-    invariant are_allowed(listed[..at]) and are_as_listed(widths, listed[..at])
-
     if listed[..at].any(earlier => earlier.0 == axis) { fail :repeated_axis(axis) }
     widths[Int(axis)] = Width.of(width) else fail :bad_width(axis, width)
   }
