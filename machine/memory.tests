@@ -164,3 +164,28 @@ test "however a stack lies and is sliced and turned, each tile is further on in 
     loops.lengths[i] < max(lab.machine.tuning.min_run, 2) or steps[loops.sides[0]] <= steps[i]
   }
 }
+
+test "so is each tile that a filter or a median reads" (seed: u32) {
+  var lab = Lab(seed)
+  var full = [0; 5]
+  for edit length in full { length = 2 + lab.below(3) }
+  view = lab.new_input(full, :uint8).transpose(lab.below(5), lab.below(5)).recipe
+  axis = Axis.all[lab.below(5)]
+  widths = [(axis, 3)]
+  nodes = lab.machine.marked(
+    each(view.sum_filter(widths), view.median_filter(widths), view.median_along(axis))
+  ).nodes
+  stacks = [lab.machine.remove("stack 0") else panic("it was put there")]
+  target = Target.blank(nodes[nodes.size - 1].shape, :int32)
+  [stage] =
+    plan(nodes, stacks, target, lab.machine.tuning).earlier else panic("the stack isn't copied")
+  access = stage.pass.nest.loads[0].access
+  for block in stage.pass.jobs.flat_map(job => job.blocks) {
+    tiles = block.tiles(stage.pass.loops)
+    var corner = tiles.first()
+    while tiles.next(corner) is some(next) {
+      expect access.address(next) > access.address(corner)
+      corner = copy next
+    }
+  }
+}

@@ -193,3 +193,20 @@ test "a sum or a mean that might outgrow 64 bits is refused" {
 test "a median of such pixels is exact" {
   expect integers(huge(), raw().median_filter(across(3))) == [1 << 62, 1 << 62]
 }
+
+test "README.md's recipes remove a hot pixel, and leave a cell without its background" {
+  // The background is 100, a cell of 3 × 3 is 50 brighter, and two other pixels stand out.
+  var pixels = List.filled(20 * 20, u16(100))
+  for i in 0..9 { pixels[(5 + i / 3) * 20 + 5 + i % 3] = 150 }
+  (pixels[15 * 20 + 15], pixels[15 * 20 + 2]) = (4095, 120)
+  machine = machine_with(square(20), :uint16(pixels))
+
+  clean = raw().median_filter(square(3))
+  is_hot = raw().above(clean.add(Recipe.integer(200)))
+  mended = raw().subtract(is_hot.multiply(raw().subtract(clean)))
+  expect integers(machine, mended) == pixels.map(n => if n == 4095 { 100 } else { Int(n) })
+
+  background = clean.min_filter(square(51)).max_filter(square(51))
+  cells = machine.run(clean.subtract(background), :uint16)
+  expect cells.at(row: 6, column: 6) == 50.0 and cells.at(row: 15, column: 15) == 0.0
+}
