@@ -1,7 +1,12 @@
 # Notes
 
 ## Open questions about the spec
-None.
+- **Should a refused list of writes keep the writes before the refused one?** Its ticket says that
+  the call "stops at a write that's refused", and doesn't say what becomes of those. Rules 4 and 7
+  say that a refusal leaves my stacks as they were, so `write_all` keeps none of them. That has a
+  price where a write can only be judged once earlier ones have been made: the pixels that those
+  replace are copied, though arithmetic alone takes no large array (rule 5). The copies count toward
+  the limit (rule 7), so a list can be refused though each of its writes would fit by itself.
 
 ## Rules that must always hold
 1. My integer results are the ones I'd get by running each instruction by itself. None ever wraps
@@ -10,7 +15,8 @@ None.
    axis's name.
 3. Writing into a view that overlaps its own input gives what I'd get if I had copied the input
    first, and changes no pixel outside the view.
-4. A recipe that's refused leaves my stacks as they were.
+4. A recipe that's refused leaves my stacks as they were. So does a list of writes, whichever of
+   them is refused.
 5. Slicing, transposing and broadcasting make no large temporary arrays. Nor does arithmetic, except
    for a step that's read through so many views that one pass would cost far more time or memory,
    or one that goes into a filter or a median.
@@ -23,6 +29,8 @@ None.
 10. Filtering a stack onto itself gives what I'd get if I had copied it first, and changes no pixel
     outside the view.
 11. A filter's integers are exact, and never wrap around.
+12. Each write of a list sees the pixels that the writes before it left.
+13. A list of writes changes no pixel outside its views.
 
 ## Other rules that a user would notice
 - Every axis has at least one pixel, so an empty stack or slice is refused.
@@ -41,6 +49,7 @@ None.
 - A filter may list no axes, or only widths of 1. It then changes no pixel, though a mean still gives
   floats, and it still can't be the view that's written into.
 - A write stretches the recipe to fit the view, and never the view. A broadcast view can't be written.
+- A list of writes is refused at the first write that would be, though a later one is plainly wrong.
 - An array of more than 2^48 pixels is refused.
 - Reading in order is done a tile at a time, by the layout of the largest input. A flipped axis is
   read backward, and so is one that a shift in place moves forward along. A projection reads the same
