@@ -18,4 +18,5 @@ pub type Recipe = recipe.Recipe
 pub type Machine = machine.Machine
 pub type Cost = machine.Cost
 pub type Refusal = refusal.Refusal
+pub type RefusedWrite = refusal.RefusedWrite
 pub type Reason = refusal.Reason

@@ -1,5 +1,7 @@
 // The machine, which holds named stacks and runs recipes over them.
 
+part lists
+
 import ./bounds { bounds_of_type, can_hold }
 import ./check { Node, are_sound, behind_views, check, stores_nothing }
 import ./filters { with_filters_marked }
@@ -7,13 +9,14 @@ import ./overlap { moves_with_every_loop }
 import ./part { Part }
 import ./plan { Contents, Plan, Target, plan_write, temporary_type }
 import ./recipe { Recipe, Reducer }
-import ./refusal { Reason, Refusal }
+import ./refusal { Reason, Refusal, RefusedWrite }
 import ./shape { Axis, Shape, axis_count, check_stretch }
 import ./simplify { simplified }
 import ./slabs { first_slab, for_each_slab }
 import ./stack { PixelType, Pixels, Stack, standard_strides }
 import ./steps { Marked, reads_each_step_one_way, with_steps_marked }
 import ./tuning { Tuning }
+import ./undo { Place, Undo }
 import ./view { whole }
 
 pub type Machine {

@@ -320,20 +320,51 @@ test "a shift by any distance near a block's is written in place, on several cor
   expect writes_as_if_copied(edit lab, places, source)
 }
 
+test "so does each write of a list, which finds what those before it left" (seed: u32) {
+  var lab = Lab(seed)
+  lengths = lab.any_lengths()
+  types = List.filled_by(2, _ => lab.any_type())
+  var stacks = types.map(pixel_type => lab.new_input(lengths, pixel_type))
+  var writes = List<(Recipe, Recipe)>()
+  for _ in 0..lab.below(6) {
+    var inner = copy lengths
+    for edit length in inner { length -= lab.below(2) * lab.below(length) }
+    written = lab.below(2)
+    places = lab.any_view(numbered(stacks[written]), inner)
+    (a, b) = (lab.any_view(stacks[lab.below(2)], inner), lab.any_view(stacks[written], inner))
+
+    // By way of int32, the pixels keep within their sample's `bits`.
+    source = lab.any_combination(a, b).convert(:int32).convert(types[written])
+    writes.push((places.recipe, source.recipe))
+    stacks[written].expected = overwritten(stacks[written].expected, places, source)
+  }
+
+  lab.machine.write_all(writes)
+  for i, stack in stacks {
+    expect lab.machine.get("stack {i}") is some(found) and holds(found, stack.expected)
+  }
+}
+
 // The same stack, with each pixel's place in the model instead of its value.
 fn numbered(stack: Sample) -> Sample {
   numbers = List.filled_by(stack.expected.numbers.size, i => Number.whole(i))
   Sample { ..stack, expected: Array { ..stack.expected, numbers } }
 }
 
+fn overwritten(stack: Array, places: Sample, source: Sample) -> Array {
+  var after = stack
+  for point in points(places.expected.lengths) {
+    :whole(place) = places.expected.at(point) else panic("places are numbered")
+    after.numbers[Int(place)] = source.expected.at(point)
+  }
+
+  after
+}
+
 // Writes a view of the lab's first stack, which has been `numbered`, and looks at every stack.
 fn writes_as_if_copied(edit lab: Lab, places: Sample, source: Sample) -> Bool {
   lab.machine.write(places.recipe, source.recipe)
-  for point in points(places.expected.lengths) {
-    :whole(place) = places.expected.at(point) else panic("places are numbered")
-    lab.inputs[0].expected.numbers[Int(place)] = source.expected.at(point)
-  }
-
+  lab.inputs[0].expected = overwritten(lab.inputs[0].expected, places, source)
   every i, input in lab.inputs {
     lab.machine.get("stack {i}") is some(stack) and holds(stack, input.expected)
   }

@@ -7,6 +7,9 @@ import ./stack { PixelType }
 // The operation is the name of the call at fault, such as "subtract".
 pub data Refusal { operation: Text, reason: Reason }
 
+// The write that stopped a list of them. Its position in the list counts from 0.
+pub data RefusedWrite { position: Size, refusal: Refusal }
+
 pub type Reason =
   | mismatch(Axis, Int, Int)      // The two lengths that don't fit each other.
   | out_of_range(Axis, Int, Int)  // The position, and the axis's length.
@@ -28,6 +31,10 @@ pub type Reason =
 
 Refusal is Shown {
   fn text(self) -> Text { "{@operation}: {explanation(@reason)}" }
+}
+
+RefusedWrite is Shown {
+  fn text(self) -> Text { "at position {@position} of the list, {@refusal}" }
 }
 
 fn explanation(reason: Reason) -> Text {

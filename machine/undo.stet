@@ -1,0 +1,46 @@
+// Copies of the pixels that a list of writes replaces, which are put back if the list is refused.
+
+import ./bounds { bounds_of_type }
+import ./check { Node, placed }
+import ./plan { Contents, Target, plan }
+import ./stack { Pixels, Stack }
+import ./tuning { Tuning }
+import ./view { View, whole }
+
+// A view of the stack at this position in a machine.
+pub data Place { stack: Size, target: Target }
+
+// The copies are in the order that they were made.
+pub type Undo { copies: Map<Place, Stack> = Map() }
+
+pub fn Undo.new() -> Undo { Undo {} }
+
+// Copies a place that's about to be written, unless there's an older copy of it.
+pub fn Undo.save(edit self, place: Place, stacks: [Stack], tuning: Tuning) {
+  if @copies.has(place) { return }
+  Target { shape, view, pixel_type, .. } = place.target
+  var saved = Stack.blank(shape, pixel_type)
+  original = stacks[place.stack..place.stack + 1]
+  copy_view(original, view, Target.blank(shape, pixel_type), edit saved.storage, tuning)
+  @copies[place] = saved
+}
+
+// Where places overlap, the oldest copy has the original pixels, so it goes back last.
+pub fn Undo.restore(edit self, edit stacks: [Stack], tuning: Tuning) {
+  for place in reverse @copies.keys() {
+    saved = @copies.swap_remove(place) else panic("it's one of the keys")
+    view = whole(saved.shape)
+    copy_view([saved], view, place.target, edit stacks[place.stack].storage, tuning)
+  }
+}
+
+// `source` holds one stack, whose view has the target's shape.
+fn copy_view(source: [Stack], view: View, target: Target, edit storage: Pixels, tuning: Tuning) {
+  bounds = bounds_of_type(target.pixel_type)
+  input = placed(Node { work: :input(0), shape: source[0].shape, bounds }, [], source)
+  shown = placed(Node { work: :view(0, view), shape: target.shape, bounds }, [input], source)
+  var kept = Map<Contents, Pixels>()
+  if not plan([input, shown], source, target, tuning).run(source, edit kept, edit storage) {
+    panic("the pixel type is the same")
+  }
+}

@@ -1,0 +1,80 @@
+// Lists of writes that may well be refused, beside the same writes made one at a time.
+
+import ./machine { Machine }
+import ./model { Point, points }
+import ./recipe { Recipe }
+import ./refusal { RefusedWrite }
+import ./samples { Lab, Sample }
+import ./shape { Axis }
+import ./stack { PixelType }
+
+// Its pixels are bytes from 0 to 120, so whether a write is accepted often turns on a few of them.
+fn new_dim_stack(edit lab: Lab, lengths: Point) -> Sample {
+  stack = lab.new_input(lengths, [PixelType.uint8, :uint8, :uint16, :float32][lab.below(4)])
+  darkest = lab.below(2) * 20
+  pixels = points(lengths).map(_ => u8(darkest + lab.below(101)))
+  lab.machine.put("dim", Stack(Axis.all.map(axis => (axis, lengths[Int(axis)])), :uint8(pixels)))
+  lab.machine.write(stack.recipe, Recipe.input("dim"))
+  stack
+}
+
+fn any_write(edit lab: Lab, stacks: [Sample]) -> (Recipe, Recipe) {
+  var inner = copy stacks[0].expected.lengths
+  for edit length in inner { length -= lab.below(2) * lab.below(length) }
+  view = lab.any_view(stacks[lab.below(stacks.size)], inner).recipe
+  other = stacks[lab.below(stacks.size)]
+  part = lab.any_view(other, inner).recipe
+  number = Recipe.integer(lab.below(3) * lab.below(128))
+  recipe = match lab.below(12) {
+    0 => number
+    1 => part.flip(Axis.all[lab.below(5)])
+    2 => part.add(view)
+    3 => part.add(number)
+    4 => part.subtract(part.min_along(Axis.all[lab.below(5)]))
+    5 => number.floor_divide(part)
+    6 => lab.any_view(lab.any_window(other), inner).recipe.add(number)
+    7 => lab.shifted(other, inner).recipe.add(lab.shifted(other, inner).recipe)
+    8 => part.add(other.recipe.max_along(:time).max_along(:row).pick(:column, 0))
+    9 => return (if lab.below(4) == 0 { view.floor_divide(part) } else { view }, part)
+    else => part.add(number).convert(:uint8)
+  }
+
+  (view, recipe)
+}
+
+fn any_list(edit lab: Lab) -> List<(Recipe, Recipe)> {
+  lengths = lab.any_lengths()
+  stacks = List.filled_by(1 + lab.below(3), _ => new_dim_stack(edit lab, lengths))
+  List.filled_by(lab.below(9), _ => any_write(edit lab, stacks))
+}
+
+fn refusal_in_turn(edit machine: Machine, writes: [(Recipe, Recipe)]) -> RefusedWrite? {
+  for position, (view, recipe) in writes {
+    machine.write(view, recipe) catch refusal { return RefusedWrite { position, refusal } }
+  }
+
+  none
+}
+
+fn refusal_at_once(edit machine: Machine, writes: [(Recipe, Recipe)]) -> RefusedWrite? {
+  machine.write_all(writes) catch refused { return refused }
+  none
+}
+
+fn have_same_pixels(a: Machine, b: Machine) -> Bool {
+  [0, 1, 2].all(i => a.get("stack {i}")?.pixels() == b.get("stack {i}")?.pixels())
+}
+
+test "a list does what its writes do in turn, or has the first refusal and does nothing" (
+  seed: u32,
+) {
+  var lab = Lab(seed)
+  for _ in 0..10 {
+    lab.inputs.clear()
+    writes = any_list(edit lab)
+    var in_turn = copy lab.machine, at_once = copy lab.machine
+    refused = refusal_in_turn(edit in_turn, writes)
+    expect refusal_at_once(edit at_once, writes) == refused
+    expect have_same_pixels(at_once, if refused is none { in_turn } else { lab.machine })
+  }
+}

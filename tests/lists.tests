@@ -1,0 +1,149 @@
+// Lists of writes, as a user sees them.
+
+import stacks { Axis, Machine, Pixels, Reason, Recipe, Refusal, RefusedWrite, Stack }
+
+fn machine_with(axes: [(Axis, Int)], take pixels: Pixels) -> Machine {
+  var machine = Machine()
+  machine.put("raw", Stack(axes, pixels))
+  machine
+}
+
+fn raw() -> Recipe { Recipe.input("raw") }
+
+fn mask() -> Recipe { Recipe.input("mask") }
+
+fn line() -> Machine {
+  var machine = machine_with([(:column, 5)], :uint8([10, 50, 20, 90, 30]))
+  machine.put("mask", Stack([(:column, 5)], :uint8([0, 0, 0, 0, 0])))
+  machine
+}
+
+fn is_fresh(machine: Machine) -> Bool {
+  ["raw", "mask"].all(name => machine.get(name)?.pixels() == line().get(name)?.pixels())
+}
+
+fn line_after(writes: [(Recipe, Recipe)]) -> Pixels? {
+  var machine = line()
+  machine.write_all(writes)
+  machine.remove("raw")?.into_pixels()
+}
+
+// Both ends are included.
+fn columns(first: Int, last: Int) -> Recipe { raw().slice(:column, first, last + 1) }
+
+fn times(n: Int) -> Recipe { raw().multiply(Recipe.integer(n)) }
+
+fn plus(n: Int) -> Recipe { raw().add(Recipe.integer(n)) }
+
+test "each time point is moved by its own amount" {
+  var machine =
+    machine_with([(:time, 3), (:column, 4)], :uint16([1, 9, 2, 3, 4, 1, 9, 2, 5, 4, 1, 9]))
+  machine.write_all([
+    (columns(0, 2).pick(:time, 1), columns(1, 3).pick(:time, 1)),
+    (columns(0, 1).pick(:time, 2), columns(2, 3).pick(:time, 2)),
+  ])
+
+  expect machine.get("raw")?.pixels() == :uint16([1, 9, 2, 3, 1, 9, 2, 2, 1, 9, 1, 9])
+}
+
+test "writes are made in the order listed" {
+  shift = (columns(1, 4), columns(0, 3))
+  mirror = (raw(), raw().flip(:column))
+  expect line_after([shift, mirror]) == :uint8([90, 20, 50, 10, 10])
+  expect line_after([mirror, shift]) == :uint8([30, 30, 90, 20, 50])
+}
+
+test "a mask is made and then applied" {
+  var machine = line()
+  machine.write_all([
+    (raw(), raw().median_filter([(:column, 3)])),
+    (mask(), raw().above(Recipe.integer(25))),
+    (raw(), raw().multiply(mask())),
+  ])
+
+  expect machine.get("mask")?.pixels() == :uint8([0, 0, 1, 1, 1])
+  expect machine.get("raw")?.pixels() == :uint8([0, 0, 50, 30, 30])
+}
+
+test "a write fits if the pixels that it finds do, though the first ones wouldn't" {
+  expect line_after([(raw(), raw().subtract(raw().min_along(:column))), (raw(), times(3))])
+    == :uint8([0, 120, 30, 240, 60])
+}
+
+test "so a divisor may be made safe by an earlier write, or unsafe" {
+  divide = (raw(), raw().floor_divide(mask()))
+  expect line_after([(mask(), Recipe.integer(10)), divide]) == :uint8([1, 5, 2, 9, 3])
+
+  var machine = line()
+  expect machine.write_all([
+    (columns(2, 2), Recipe.integer(0)),
+    (mask(), mask().floor_divide(raw())),
+  ]) fails RefusedWrite {
+    position: 1,
+    refusal: Refusal { operation: "floor_divide", reason: :may_divide_by_less_than_one },
+  }
+
+  expect is_fresh(machine)
+}
+
+test "an empty list does nothing" {
+  var machine = line()
+  machine.write_all([])
+  expect is_fresh(machine)
+}
+
+fn message_for(writes: [(Recipe, Recipe)]) -> Text {
+  var machine = line()
+  machine.write_all(writes) catch refused { return "{refused}" }
+  "accepted"
+}
+
+test "a refusal has the write's position, call and reason" {
+  var machine = line()
+  expect machine.write_all([(columns(0, 2), raw())]) fails RefusedWrite {
+    position: 0,
+    refusal: Refusal { operation: "write", reason: :mismatch(:column, 5, 3) },
+  }
+
+  expect message_for([(columns(0, 2), raw())])
+    == "at position 0 of the list, write: the column axis has length 5, which doesn't fit length 3"
+  expect message_for([(raw(), plus(1)), (mask(), raw()), (raw(), columns(0, 8))])
+    == "at position 2 of the list, slice: 9 is outside the column axis, of length 5"
+}
+
+test "a refused list leaves every stack as it was" {
+  (last, reason) = each(
+    ((columns(0, 2), raw()), Reason.mismatch(:column, 5, 3)),
+    ((raw(), times(2)), Reason.does_not_fit(:uint8, 380)),
+    ((raw(), Recipe.input("dark")), Reason.unknown_stack("dark")),
+    ((plus(1), raw()), Reason.not_a_view),
+  )
+
+  var machine = line()
+  expect machine.write_all([
+    (columns(1, 4), columns(0, 3)),
+    (mask(), raw()),
+    (raw().flip(:column), plus(100)),
+    last,
+    (mask(), Recipe.integer(7)),
+  ]) fails RefusedWrite { position: 3, refusal } and refusal.reason == reason
+  expect is_fresh(machine)
+}
+
+test "it's the first refused write that's reported, though a later one is plainly wrong" {
+  expect message_for([(raw(), plus(100)), (raw(), plus(100)), (columns(0, 2), raw())])
+    == "at position 1 of the list, write: 290 doesn't fit in uint8, so convert it first"
+}
+
+test "floats are put back bit for bit" {
+  floats: List<F32> = [-0.0, F32.nan(), F32.infinity(), 1e-45]
+  var machine = line()
+  machine.put("floats", Stack([(:column, 4)], :float32(floats)))
+  expect machine.write_all([
+    (Recipe.input("floats").flip(:column), Recipe.float(2.0)),
+    (raw(), plus(100)),
+    (raw(), times(2)),
+  ]) fails RefusedWrite { position: 2, .. }
+  expect machine.get("floats")?.pixels() is some(:float32(items))
+    and items.map(x => x.bits()) == floats.map(x => x.bits())
+}
