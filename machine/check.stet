@@ -53,9 +53,22 @@ internal fn check(recipe: Recipe, names: [Text], stacks: [Stack]) -> List<Node> 
 
   check_by(:pixel_type, recipe, names, stacks) catch refusal {
     // Measuring reads every pixel, so it's only done if it might save the recipe.
-    if refusal.reason is not :may_overflow | :may_divide_by_less_than_one { fail refusal }
+    if not is_about_bounds(refusal.reason) { fail refusal }
     check_by(:measurement, recipe, names, stacks)
   }
+}
+
+// Whether `check` would read the inputs' pixels. If not, its answer is the same for any pixels.
+internal fn needs_measuring(recipe: Recipe, names: [Text], stacks: [Stack]) -> Bool {
+  _ = check_by(:pixel_type, recipe, names, stacks) catch refusal {
+    return is_about_bounds(refusal.reason)
+  }
+
+  false
+}
+
+fn is_about_bounds(reason: Reason) -> Bool {
+  reason is :may_overflow | :may_divide_by_less_than_one
 }
 
 fn check_by(evidence: Evidence, recipe: Recipe, names: [Text], stacks: [Stack]) -> List<Node>

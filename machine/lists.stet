@@ -1,22 +1,94 @@
-// Lists of writes, which are made in order, and either all or not at all.
+// Lists of writes, which are made in order, and either all or not at all. To spare copies of the
+// pixels that they replace, as many as possible are judged before any is made.
 
 part of machine
+
+// What's known of a list before any of it is written.
+type Forecast {
+  // The last write that can only be judged on the pixels that earlier ones leave.
+  last_in_doubt: Size? = none,
+  // The first of the others that's refused. Nothing after it was looked at.
+  refused: RefusedWrite? = none,
+}
 
 // Makes each write in turn, as `write(view, recipe)` would. If one is refused, the failure has its
 // position in the list, and every stack is left as it was before the call.
 pub fn Machine.write_all(edit self, writes: [(Recipe, Recipe)]) fails RefusedWrite {
-  var undo = Undo()
-  for position, (view, recipe) in writes {
-    @write_undoably(view, recipe, edit undo) catch refusal {
-      undo.restore(edit @stacks, @tuning)
-      fail RefusedWrite { position, refusal }
-    }
+  forecast = @forecast(writes)
+  @settle(writes, forecast)
+  for (view, recipe) in writes[(forecast.last_in_doubt else 0)..] {
+    (_, written, steps) = @write_plan(view, recipe) catch _ { panic("it has been accepted") }
+    steps.write(edit @stacks, written)
   }
 }
 
-fn Machine.write_undoably(edit self, view: Recipe, recipe: Recipe, edit undo: Undo) fails Refusal {
-  (root, _, _) = @write_plan(view, recipe)
-  (stack, target) = @target_of(view, root)
-  undo.save(Place { stack, target }, @stacks, @tuning)
-  @write(view, recipe)
+fn Machine.forecast(self, writes: [(Recipe, Recipe)]) -> Forecast {
+  var forecast = Forecast {}, changed = Set<Text>()
+  for position, (view, recipe) in writes {
+    is_judged = @judge_ahead(view, recipe, changed) catch refusal {
+      forecast.refused = RefusedWrite { position, refusal }
+      return forecast
+    }
+
+    if not is_judged { forecast.last_in_doubt = position }
+    changed.extend(view.inputs())
+  }
+
+  forecast
+}
+
+// Returns false if the verdict may turn on the pixels of a stack that will have changed by then.
+// Pixels count only where a recipe's inputs are measured, or where its result might not fit.
+fn Machine.judge_ahead(self, view: Recipe, recipe: Recipe, changed: Set<Text>) -> Bool
+    fails Refusal {
+  if @measures_any(recipe, changed) or @measures_any(view, changed) { return false }
+  (root, written, steps) = @write_plan(view, recipe)
+  @check_limit("write", steps.temporary_bytes())
+  pixel_type = @stacks[written].storage.pixel_type()
+  if may_not_fit(root, pixel_type) and recipe.inputs().any(name => changed.has(name)) {
+    return false
+  }
+
+  @check_fit("write", recipe, root, root.shape, pixel_type)
+  true
+}
+
+fn Machine.measures_any(self, recipe: Recipe, changed: Set<Text>) -> Bool {
+  recipe.inputs().any(name => changed.has(name)) and needs_measuring(recipe, @names, @stacks)
+}
+
+fn may_not_fit(root: Node, pixel_type: PixelType) -> Bool {
+  root.bounds is some(bounds)
+    and bounds_of_type(pixel_type) is some(limits)
+    and not limits.includes(bounds)
+}
+
+// Makes the writes before the last one that's in doubt, after which the rest are sure to be
+// accepted. Or else it undoes them, and fails.
+fn Machine.settle(edit self, writes: [(Recipe, Recipe)], forecast: Forecast) fails RefusedWrite {
+  var undo = Undo(), refused = forecast.refused
+  if forecast.last_in_doubt is some(last) {
+    for position, (view, recipe) in writes[..last + 1] {
+      @try_out(view, recipe, position == last, edit undo) catch refusal {
+        refused = RefusedWrite { position, refusal }
+        break
+      }
+    }
+  }
+
+  first = refused else return
+  undo.restore(edit @stacks, @tuning)
+  fail first
+}
+
+// Judges a write on the pixels that it finds. Unless it's the last in doubt, it's then made.
+fn Machine.try_out(edit self, view: Recipe, recipe: Recipe, is_last: Bool, edit undo: Undo)
+    fails Refusal {
+  (root, written, steps) = @write_plan(view, recipe)
+  @check_limit("write", steps.temporary_bytes())
+  @check_fit("write", recipe, root, root.shape, @stacks[written].storage.pixel_type())
+  if is_last { return }
+
+  undo.save(Place { stack: written, target: @target_of(view, root).1 }, @stacks, @tuning)
+  steps.write(edit @stacks, written)
 }

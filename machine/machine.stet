@@ -3,7 +3,7 @@
 part lists
 
 import ./bounds { bounds_of_type, can_hold }
-import ./check { Node, are_sound, behind_views, check, stores_nothing }
+import ./check { Node, are_sound, behind_views, check, needs_measuring, stores_nothing }
 import ./filters { with_filters_marked }
 import ./overlap { moves_with_every_loop }
 import ./part { Part }

@@ -233,6 +233,11 @@ fn renumbered(instruction: Instruction, moved_to: [Size]) -> Instruction {
   }
 }
 
+// The names of the stacks that it reads.
+internal fn Recipe.inputs(self) -> List<Text> {
+  @code.filter_map(instruction => if instruction is :input(name) { some(name) } else { none })
+}
+
 // The name of the call that made an instruction.
 internal fn Recipe.operation(self, instruction: Instruction) -> Str {
   match instruction {
