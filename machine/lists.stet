@@ -9,10 +9,15 @@ type Forecast {
   last_in_doubt: Size? = none,
   // The first of the others that's refused. Nothing after it was looked at.
   refused: RefusedWrite? = none,
+  // Where each write goes, up to one that's sure to be refused.
+  places: List<Place> = [],
 }
 
 // Makes each write in turn, as `write(view, recipe)` would. If one is refused, the failure has its
 // position in the list, and every stack is left as it was before the call.
+//
+// If a write's refusal could turn on the pixels that earlier ones leave, the pixels that those
+// replace are copied until it has been judged. The copies count toward the machine's limit.
 pub fn Machine.write_all(edit self, writes: [(Recipe, Recipe)]) fails RefusedWrite {
   forecast = @forecast(writes)
   @settle(writes, forecast)
@@ -31,10 +36,21 @@ fn Machine.forecast(self, writes: [(Recipe, Recipe)]) -> Forecast {
     }
 
     if not is_judged { forecast.last_in_doubt = position }
+
+    // If there's no such place, the only doubt is over the reason for refusing it.
+    forecast.places.push(@place_of(view) else return forecast)
     changed.extend(view.inputs())
   }
 
   forecast
+}
+
+fn Machine.place_of(self, view: Recipe) -> Place? {
+  (stack, target) = writable(check(view, @names, @stacks), @stacks, single_pixel) catch _ {
+    return none
+  }
+
+  Place { stack, target }
 }
 
 // Returns false if the verdict may turn on the pixels of a stack that will have changed by then.
@@ -68,8 +84,9 @@ fn may_not_fit(root: Node, pixel_type: PixelType) -> Bool {
 fn Machine.settle(edit self, writes: [(Recipe, Recipe)], forecast: Forecast) fails RefusedWrite {
   var undo = Undo(), refused = forecast.refused
   if forecast.last_in_doubt is some(last) {
+    to_copy = places_to_copy(forecast.places[..last], @stacks)
     for position, (view, recipe) in writes[..last + 1] {
-      @try_out(view, recipe, position == last, edit undo) catch refusal {
+      @try_out(view, recipe, to_copy.get(position), edit undo) catch refusal {
         refused = RefusedWrite { position, refusal }
         break
       }
@@ -81,14 +98,18 @@ fn Machine.settle(edit self, writes: [(Recipe, Recipe)], forecast: Forecast) fai
   fail first
 }
 
-// Judges a write on the pixels that it finds. Unless it's the last in doubt, it's then made.
-fn Machine.try_out(edit self, view: Recipe, recipe: Recipe, is_last: Bool, edit undo: Undo)
+// Judges a write on the pixels that it finds, and makes it if it's given a place to copy first.
+fn Machine.try_out(edit self, view: Recipe, recipe: Recipe, to_copy: Place?, edit undo: Undo)
     fails Refusal {
   (root, written, steps) = @write_plan(view, recipe)
   @check_limit("write", steps.temporary_bytes())
-  @check_fit("write", recipe, root, root.shape, @stacks[written].storage.pixel_type())
-  if is_last { return }
 
-  undo.save(Place { stack: written, target: @target_of(view, root).1 }, @stacks, @tuning)
+  // The earlier copies are held while its values are looked at, but its own isn't needed yet.
+  @check_limit("write_all", steps.temporary_bytes() + undo.bytes)
+  @check_fit("write", recipe, root, root.shape, @stacks[written].storage.pixel_type())
+
+  place = to_copy else return
+  @check_limit("write_all", steps.temporary_bytes() + undo.bytes_with(place))
+  undo.save(place, @stacks, @tuning)
   steps.write(edit @stacks, written)
 }

@@ -10,13 +10,13 @@ import ./part { Part }
 import ./plan { Contents, Plan, Target, plan_write, temporary_type }
 import ./recipe { Recipe, Reducer }
 import ./refusal { Reason, Refusal, RefusedWrite }
-import ./shape { Axis, Shape, axis_count, check_stretch }
+import ./shape { Axis, Shape, axis_count, check_stretch, single_pixel }
 import ./simplify { simplified }
 import ./slabs { first_slab, for_each_slab }
-import ./stack { PixelType, Pixels, Stack, standard_strides }
+import ./stack { PixelType, Pixels, Stack, bytes_of, standard_strides }
 import ./steps { Marked, reads_each_step_one_way, with_steps_marked }
 import ./tuning { Tuning }
-import ./undo { Place, Undo }
+import ./undo { Place, Undo, places_to_copy }
 import ./view { whole }
 
 pub type Machine {
@@ -150,10 +150,6 @@ fn Machine.check_limit(self, operation: Str, needed: i128) fails Refusal {
   if needed > @memory_limit {
     fail Refusal { operation, reason: :over_limit(needed, @memory_limit) }
   }
-}
-
-fn bytes_of(shape: Shape, pixel_type: PixelType) -> i128 {
-  i128(standard_strides(shape)[0] * shape[0]) * pixel_type.bytes
 }
 
 fn cost_of(steps: Plan) -> Cost {

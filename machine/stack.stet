@@ -73,6 +73,10 @@ pub fn standard_strides(shape: Shape) -> Strides {
   strides
 }
 
+pub fn bytes_of(shape: Shape, pixel_type: PixelType) -> i128 {
+  i128(standard_strides(shape)[0] * shape[0]) * pixel_type.bytes
+}
+
 // Makes a stack of zeros, with standard strides.
 internal fn Stack.blank(shape: Shape, pixel_type: PixelType) -> Stack {
   strides = standard_strides(shape)

@@ -3,7 +3,7 @@
 import ./bounds { bounds_of_type }
 import ./check { Node, placed }
 import ./plan { Contents, Target, plan }
-import ./stack { Pixels, Stack }
+import ./stack { Pixels, Stack, bytes_of }
 import ./tuning { Tuning }
 import ./view { View, whole }
 
@@ -11,9 +11,29 @@ import ./view { View, whole }
 pub data Place { stack: Size, target: Target }
 
 // The copies are in the order that they were made.
-pub type Undo { copies: Map<Place, Stack> = Map() }
+pub type Undo { copies: Map<Place, Stack> = Map(), pub readonly bytes: i128 = 0 }
 
 pub fn Undo.new() -> Undo { Undo {} }
+
+// What to copy before writing each of these places. That's the place itself, unless the different
+// ones in its stack add up to all of it. So however long a list is, it takes at most one of each
+// stack.
+pub fn places_to_copy(places: [Place], stacks: [Stack]) -> List<Place> {
+  var totals = List.filled(stacks.size, i128(0))
+  for place in Set.of(places) { totals[place.stack] += place.bytes() }
+  places.map(place => {
+    shape = stacks[place.stack].shape
+    all = Place { ..place, target: Target { ..place.target, shape, view: whole(shape) } }
+    if totals[place.stack] < all.bytes() { place } else { all }
+  })
+}
+
+fn Place.bytes(self) -> i128 { bytes_of(@target.shape, @target.pixel_type) }
+
+// What the copies will take once this place has been saved.
+pub fn Undo.bytes_with(self, place: Place) -> i128 {
+  if @copies.has(place) { @bytes } else { @bytes + place.bytes() }
+}
 
 // Copies a place that's about to be written, unless there's an older copy of it.
 pub fn Undo.save(edit self, place: Place, stacks: [Stack], tuning: Tuning) {
@@ -23,12 +43,14 @@ pub fn Undo.save(edit self, place: Place, stacks: [Stack], tuning: Tuning) {
   original = stacks[place.stack..place.stack + 1]
   copy_view(original, view, Target.blank(shape, pixel_type), edit saved.storage, tuning)
   @copies[place] = saved
+  @bytes += place.bytes()
 }
 
 // Where places overlap, the oldest copy has the original pixels, so it goes back last.
-pub fn Undo.restore(edit self, edit stacks: [Stack], tuning: Tuning) {
-  for place in reverse @copies.keys() {
-    saved = @copies.swap_remove(place) else panic("it's one of the keys")
+pub fn Undo.restore(take self, edit stacks: [Stack], tuning: Tuning) {
+  var copies = take @copies
+  for place in reverse copies.keys() {
+    saved = copies.swap_remove(place) else panic("it's one of the keys")
     view = whole(saved.shape)
     copy_view([saved], view, place.target, edit stacks[place.stack].storage, tuning)
   }

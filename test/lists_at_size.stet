@@ -28,6 +28,14 @@ fn main() {
   if Env.args().first() == "timed" and spent >= 1s { fail Wrong { title: "drift", what: "time" } }
   check_memory("drift", 0)
   check_pixels(machine, "drift")
+
+  // Only the pixels that earlier writes leave show that this one doesn't fit.
+  too_bright = (raw().pick(:time, 1), raw().pick(:time, 1).multiply(Recipe.integer(17)))
+  expect_refused(edit machine, "undo 4", drift[..4] + [too_bright])
+  check_memory("undo 4", 4 * 2 * side * side)
+  expect_refused(edit machine, "undo all", drift + drift[..100] + [too_bright])
+  check_memory("undo all", times * 2 * side * side)
+  check_pixels(machine, "undo")
 }
 
 fn noise(n: Int) -> u16 {

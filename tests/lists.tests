@@ -147,3 +147,88 @@ test "floats are put back bit for bit" {
   expect machine.get("floats")?.pixels() is some(:float32(items))
     and items.map(x => x.bits()) == floats.map(x => x.bits())
 }
+
+test "each write has the limit to itself, if none is in doubt" {
+  var machine = machine_with([(:row, 2), (:column, 2)], :uint8([1, 2, 3, 4]))
+  turn = (raw(), raw().transpose(:row, :column))
+  machine.memory_limit = Int(machine.cost_of_write(turn.0, turn.1).temporary_bytes)
+  machine.write_all([turn, turn, turn])
+  expect machine.get("raw")?.pixels() == :uint8([1, 3, 2, 4])
+
+  machine.memory_limit = 0
+  blur = raw().max_filter([(:column, 3)])
+  expect machine.write_all([(raw(), plus(1).convert(:uint8)), (raw(), blur)]) fails RefusedWrite {
+    position: 1,
+    refusal: Refusal { operation: "write", reason: :over_limit(4, 0) },
+  }
+
+  expect machine.get("raw")?.pixels() == :uint8([1, 3, 2, 4])
+}
+
+// The least limit under which the line accepts a list. Under any less, it has to be left as it was.
+fn bytes_for(writes: [(Recipe, Recipe)]) -> Int {
+  var machine = line()
+  machine.memory_limit = 0
+  loop {
+    machine.write_all(writes) catch refused {
+      expect refused.refusal.reason is :over_limit(_, _) and is_fresh(machine)
+      machine.memory_limit += 1
+      continue
+    }
+
+    return machine.memory_limit
+  }
+}
+
+fn fill(view: Recipe) -> (Recipe, Recipe) { (view, Recipe.integer(1)) }
+
+test "only the views before the last write in doubt are copied, and each just once" {
+  in_doubt = (raw(), plus(1))
+  expect bytes_for([in_doubt, fill(raw())]) == 0
+  expect bytes_for([fill(columns(0, 1)), in_doubt, fill(mask())]) == 2
+  expect bytes_for([fill(columns(0, 0)), fill(columns(4, 4)), in_doubt]) == 2
+  expect bytes_for(List.filled(50, fill(columns(0, 1))) + [in_doubt]) == 2
+}
+
+test "no more than a whole stack is copied" {
+  expect bytes_for([fill(columns(0, 2)), fill(columns(1, 3)), (raw(), plus(1))]) == 5
+  expect bytes_for([fill(mask())] + List.filled(100, (raw(), plus(1)))) == 10
+}
+
+test "a write isn't in doubt if it's sure to fit, or if its inputs haven't been written" {
+  expect bytes_for([fill(raw()), (raw(), plus(1).convert(:uint8))]) == 0
+  expect bytes_for([fill(mask()), (raw(), plus(1))]) == 0
+  expect bytes_for([fill(mask()), (mask(), Recipe.integer(200).floor_divide(raw()))]) == 0
+}
+
+test "copies that are over the limit are refused in the list's own name" {
+  var machine = line()
+  machine.memory_limit = 9
+  writes = [fill(mask()), (raw(), plus(1)), (raw(), plus(1))]
+  expect machine.write_all(writes) fails RefusedWrite {
+    position: 1,
+    refusal: Refusal { operation: "write_all", reason: :over_limit(10, 9) },
+  }
+
+  expect is_fresh(machine)
+}
+
+test "a write's own refusal goes before a copy that it would have needed" {
+  var machine = line()
+  machine.memory_limit = 1
+  expect machine.write_all([
+    fill(mask().pick(:column, 0)),
+    (raw(), times(3).add(mask())),
+    (raw(), plus(1)),
+  ]) fails RefusedWrite { position: 1, refusal: Refusal { reason: :does_not_fit(_, 270), .. } }
+}
+
+test "a write's temporary arrays count together with the copies" {
+  brightest = raw().max_filter([(:column, 3)])
+  expect bytes_for([(raw(), brightest)]) == 5
+  expect bytes_for([fill(columns(0, 1)), (raw(), brightest.add(Recipe.integer(1)))]) == 7
+  expect bytes_for([(raw(), brightest), (raw(), plus(1))]) == 10
+
+  // They're dropped once no write is in doubt.
+  expect bytes_for([fill(columns(0, 1)), (raw(), plus(1)), (raw(), brightest)]) == 5
+}
