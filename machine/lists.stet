@@ -28,7 +28,7 @@ pub fn Machine.write_all(edit self, writes: [(Recipe, Recipe)]) fails RefusedWri
 }
 
 fn Machine.forecast(self, writes: [(Recipe, Recipe)]) -> Forecast {
-  var forecast = Forecast {}, changed = Set<Text>()
+  var forecast = Forecast {}, changed = List<Part?>.filled(@stacks.size, none)
   for position, (view, recipe) in writes {
     is_judged = @judge_ahead(view, recipe, changed) catch refusal {
       forecast.refused = RefusedWrite { position, refusal }
@@ -38,8 +38,9 @@ fn Machine.forecast(self, writes: [(Recipe, Recipe)]) -> Forecast {
     if not is_judged { forecast.last_in_doubt = position }
 
     // If there's no such place, the only doubt is over the reason for refusing it.
-    forecast.places.push(@place_of(view) else return forecast)
-    changed.extend(view.inputs())
+    place = @place_of(view) else return forecast
+    forecast.places.push(place)
+    changed[place.stack] = changed[place.stack]?.joined(place.box()) else place.box()
   }
 
   forecast
@@ -53,24 +54,22 @@ fn Machine.place_of(self, view: Recipe) -> Place? {
   Place { stack, target }
 }
 
-// Returns false if the verdict may turn on the pixels of a stack that will have changed by then.
-// Pixels count only where a recipe's inputs are measured, or where its result might not fit.
-fn Machine.judge_ahead(self, view: Recipe, recipe: Recipe, changed: Set<Text>) -> Bool
-    fails Refusal {
+// Returns false if the verdict may turn on pixels that will have changed by then. `changed` has a
+// box around those, for each stack. Pixels count only where a recipe's whole inputs are measured,
+// or where its result might not fit.
+fn Machine.judge_ahead(self, view: Recipe, recipe: Recipe, changed: [Part?]) -> Bool fails Refusal {
   if @measures_any(recipe, changed) or @measures_any(view, changed) { return false }
   (root, written, steps) = @write_plan(view, recipe)
   @check_limit("write", steps.temporary_bytes())
   pixel_type = @stacks[written].storage.pixel_type()
-  if may_not_fit(root, pixel_type) and recipe.inputs().any(name => changed.has(name)) {
-    return false
-  }
-
+  if may_not_fit(root, pixel_type) and steps.may_read(changed, written) { return false }
   @check_fit("write", recipe, root, root.shape, pixel_type)
   true
 }
 
-fn Machine.measures_any(self, recipe: Recipe, changed: Set<Text>) -> Bool {
-  recipe.inputs().any(name => changed.has(name)) and needs_measuring(recipe, @names, @stacks)
+fn Machine.measures_any(self, recipe: Recipe, changed: [Part?]) -> Bool {
+  recipe.inputs().any(name => @names.find(name) is some(stack) and changed[stack] is not none)
+    and needs_measuring(recipe, @names, @stacks)
 }
 
 fn may_not_fit(root: Node, pixel_type: PixelType) -> Bool {

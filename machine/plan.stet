@@ -346,6 +346,27 @@ pub fn Plan.has_filter(self) -> Bool { @earlier.any(stage => stage.pass.filterin
 
 pub fn Plan.temporary_bytes(self) -> i128 { peak_bytes(self, _ => true) }
 
+// Returns false only if a write into the stack at `written` reads nothing of these parts. There's
+// one or none for each stack.
+pub fn Plan.may_read(self, parts: [Part?], written: Size) -> Bool {
+  pass_may_read(@last, parts, written)
+    or @earlier.any(stage => pass_may_read(stage.pass, parts, written))
+}
+
+fn pass_may_read(pass: Pass, parts: [Part?], written: Size) -> Bool {
+  pass.nest.loads.any(load => {
+    wanted = match load.source {
+      :stack(position) => parts[position]
+      :target => parts[written]
+      :temporary(_) | :register(_) => none
+    }
+
+    // A filter's loops follow its result, so they don't say how far its windows reach.
+    wanted is some(part)
+      and (pass.filtering is not none or part.meets(Part.around(load.region, pass.nest.lengths)))
+  })
+}
+
 // Returns false, and leaves the result unfinished, if an integer doesn't fit its pixel type. `kept`
 // has the temporary arrays that the slab before held on to, and is left with those of this one.
 pub fn Plan.run(

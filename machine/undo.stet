@@ -2,7 +2,9 @@
 
 import ./bounds { bounds_of_type }
 import ./check { Node, placed }
+import ./part { Part }
 import ./plan { Contents, Target, plan }
+import ./regions { Region }
 import ./stack { Pixels, Stack, bytes_of }
 import ./tuning { Tuning }
 import ./view { View, whole }
@@ -26,6 +28,10 @@ pub fn places_to_copy(places: [Place], stacks: [Stack]) -> List<Place> {
     all = Place { ..place, target: Target { ..place.target, shape, view: whole(shape) } }
     if totals[place.stack] < all.bytes() { place } else { all }
   })
+}
+
+pub fn Place.box(self) -> Part {
+  Part.around(Region { view: @target.view }, @target.shape.map(n => Int(n)))
 }
 
 fn Place.bytes(self) -> i128 { bytes_of(@target.shape, @target.pixel_type) }

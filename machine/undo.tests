@@ -65,6 +65,34 @@ fn have_same_pixels(a: Machine, b: Machine) -> Bool {
   [0, 1, 2].all(i => a.get("stack {i}")?.pixels() == b.get("stack {i}")?.pixels())
 }
 
+test "one pixel that an earlier write leaves is noticed, wherever a recipe reads it" (seed: u32) {
+  var lab = Lab(seed)
+  lengths = lab.any_lengths()
+  stack = lab.new_input(lengths, :uint8)
+  lab.machine.write(stack.recipe, Recipe.integer(0))
+  var inner = copy lengths
+  for edit length in inner { length -= lab.below(2) * lab.below(length) }
+  other = match lab.below(4) {
+    0 => lab.any_window(stack)
+    1 => lab.any_reduction(stack, lab.below(5))
+    else => stack
+  }
+
+  var sum = lab.any_view(stack, inner).recipe
+  for _ in 0..lab.below(3) { sum = sum.add(lab.shifted(stack, inner).recipe) }
+  var narrow = copy inner
+  for i, length in other.expected.lengths { narrow[i] = min(inner[i], length) }
+  sum = sum.add(lab.shifted(other, narrow).recipe)
+
+  // It fits just if it reads nothing but zeros.
+  probe = (lab.shifted(stack, inner).recipe, sum.convert(:uint16).multiply(Recipe.integer(256)))
+  for _ in 0..20 {
+    writes = [(lab.shifted(stack, [1; 5]).recipe, Recipe.integer(255)), probe]
+    var in_turn = copy lab.machine, at_once = copy lab.machine
+    expect refusal_at_once(edit at_once, writes) == refusal_in_turn(edit in_turn, writes)
+  }
+}
+
 test "a list does what its writes do in turn, or has the first refusal and does nothing" (
   seed: u32,
 ) {

@@ -29,6 +29,14 @@ fn main() {
   check_memory("drift", 0)
   check_pixels(machine, "drift")
 
+  // These might not fit, but each reads a time point that no earlier one has written.
+  machine.put("dark", Stack([(:column, side)], :uint16(List.filled(side, u16(0)))))
+  machine.write_all(List.filled_by(times, t => {
+    (raw().pick(:time, t), raw().pick(:time, t).subtract(Recipe.input("dark")))
+  }))
+
+  check_memory("dark frame", 0)
+
   // Only the pixels that earlier writes leave show that this one doesn't fit.
   too_bright = (raw().pick(:time, 1), raw().pick(:time, 1).multiply(Recipe.integer(17)))
   expect_refused(edit machine, "undo 4", drift[..4] + [too_bright])

@@ -232,3 +232,10 @@ test "a write's temporary arrays count together with the copies" {
   // They're dropped once no write is in doubt.
   expect bytes_for([fill(columns(0, 1)), (raw(), plus(1)), (raw(), brightest)]) == 5
 }
+
+test "nor is a write in doubt if it reads only beyond what earlier ones have written" {
+  brighten = List.filled_by(5, x => (columns(x, x), columns(x, x).add(Recipe.integer(1))))
+  expect bytes_for(brighten) == 0
+  expect bytes_for(brighten.reversed()) == 0
+  expect line_after(brighten) == :uint8([11, 51, 21, 91, 31])
+}
