@@ -135,6 +135,13 @@ test "it's the first refused write that's reported, though a later one is plainl
     == "at position 1 of the list, write: 290 doesn't fit in uint8, so convert it first"
 }
 
+test "a median is judged on the whole line that earlier writes leave" {
+  scaled = (mask(), raw().median_along(:column).multiply(Recipe.integer(6)))
+  expect message_for([scaled]) == "accepted"
+  expect message_for([(columns(2, 2), Recipe.integer(200)), scaled])
+    == "at position 1 of the list, write: 300 doesn't fit in uint8, so convert it first"
+}
+
 test "floats are put back bit for bit" {
   floats: List<F32> = [-0.0, F32.nan(), F32.infinity(), 1e-45]
   var machine = line()
