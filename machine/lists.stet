@@ -19,15 +19,28 @@ type Forecast {
 // If a write's refusal could turn on the pixels that earlier ones leave, the pixels that those
 // replace are copied until it has been judged. The copies count toward the machine's limit.
 pub fn Machine.write_all(edit self, writes: [(Recipe, Recipe)]) fails RefusedWrite {
+  claim if writes.is_empty() { succeeds and identical(self, old self) }
+
+  // Only the stacks that the views name are changed, and they keep their shapes.
+  claim @differs_only_in(old self, writes)
+
+  // Unless some write is in doubt, a refusal comes before anything is written.
+  claim if fails and (old self).forecast(writes).last_in_doubt is none { identical(self, old self) }
+
   forecast = @forecast(writes)
   @settle(writes, forecast)
   for (view, recipe) in writes[(forecast.last_in_doubt else 0)..] {
+    invariant @differs_only_in(old self, writes)
+
     (_, written, steps) = @write_plan(view, recipe) catch _ { panic("it has been accepted") }
     steps.write(edit @stacks, written)
   }
 }
 
 fn Machine.forecast(self, writes: [(Recipe, Recipe)]) -> Forecast {
+  claim if writes.is_empty() { result.last_in_doubt is none and result.refused is none }
+  claim every place in result.places { @is_named_in(writes, place.stack) }
+
   var forecast = Forecast {}, changed = List<Part?>.filled(@stacks.size, none)
   for position, (view, recipe) in writes {
     is_judged = @judge_ahead(view, recipe, changed) catch refusal {
@@ -47,6 +60,10 @@ fn Machine.forecast(self, writes: [(Recipe, Recipe)]) -> Forecast {
 }
 
 fn Machine.place_of(self, view: Recipe) -> Place? {
+  claim if result is some(place) {
+    place.stack < @names.size and view.code.has(:input(@names[place.stack]))
+  }
+
   (stack, target) = writable(check(view, @names, @stacks), @stacks, single_pixel) catch _ {
     return none
   }
@@ -81,10 +98,21 @@ fn may_not_fit(root: Node, pixel_type: PixelType) -> Bool {
 // Makes the writes before the last one that's in doubt, after which the rest are sure to be
 // accepted. Or else it undoes them, and fails.
 fn Machine.settle(edit self, writes: [(Recipe, Recipe)], forecast: Forecast) fails RefusedWrite {
+  proved require every place in forecast.places { @is_named_in(writes, place.stack) }
+  claim @differs_only_in(old self, writes)
+  claim if forecast.last_in_doubt is none {
+    identical(self, old self) and fails == (forecast.refused is not none)
+  }
+
   var undo = Undo(), refused = forecast.refused
   if forecast.last_in_doubt is some(last) {
     to_copy = places_to_copy(forecast.places[..last], @stacks)
     for position, (view, recipe) in writes[..last + 1] {
+      invariant @differs_only_in(old self, writes)
+      invariant every stack: Int {
+        if undo.has_copy_from(stack) { @is_named_in(writes, stack) }
+      }
+
       @try_out(view, recipe, to_copy.get(position), edit undo) catch refusal {
         refused = RefusedWrite { position, refusal }
         break
@@ -100,6 +128,14 @@ fn Machine.settle(edit self, writes: [(Recipe, Recipe)], forecast: Forecast) fai
 // Judges a write on the pixels that it finds, and makes it if it's given a place to copy first.
 fn Machine.try_out(edit self, view: Recipe, recipe: Recipe, to_copy: Place?, edit undo: Undo)
     fails Refusal {
+  claim @differs_only_in(old self, [(view, recipe)])
+  claim every stack: Int {
+    if undo.has_copy_from(stack) { (old undo).has_copy_from(stack) or to_copy?.stack == stack }
+  }
+
+  // The copies never outgrow the limit.
+  claim undo.bytes == old undo.bytes or undo.bytes <= @memory_limit
+
   (root, written, steps) = @write_plan(view, recipe)
   @check_limit("write", steps.temporary_bytes())
 
@@ -111,4 +147,15 @@ fn Machine.try_out(edit self, view: Recipe, recipe: Recipe, to_copy: Place?, edi
   @check_limit("write_all", steps.temporary_bytes() + undo.bytes_with(place))
   undo.save(place, @stacks, @tuning)
   steps.write(edit @stacks, written)
+}
+
+spec fn Machine.is_named_in(self, writes: [(Recipe, Recipe)], stack: Int) -> Bool {
+  0 <= stack < @names.size and any write in writes { write.0.code.has(:input(@names[stack])) }
+}
+
+spec fn Machine.differs_only_in(self, before: Machine, writes: [(Recipe, Recipe)]) -> Bool {
+  @names == before.names and every i, stack in @stacks {
+    stack.shape == before.stacks[i].shape
+      and (before.is_named_in(writes, i) or identical(stack, before.stacks[i]))
+  }
 }

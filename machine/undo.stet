@@ -21,6 +21,8 @@ pub fn Undo.new() -> Undo { Undo {} }
 // ones in its stack add up to all of it. So however long a list is, it takes at most one of each
 // stack.
 pub fn places_to_copy(places: [Place], stacks: [Stack]) -> List<Place> {
+  claim result.size == places.size and every i, place in result { place.stack == places[i].stack }
+
   var totals = List.filled(stacks.size, i128(0))
   for place in Set.of(places) { totals[place.stack] += place.bytes() }
   places.map(place => {
@@ -43,6 +45,11 @@ pub fn Undo.bytes_with(self, place: Place) -> i128 {
 
 // Copies a place that's about to be written, unless there's an older copy of it.
 pub fn Undo.save(edit self, place: Place, stacks: [Stack], tuning: Tuning) {
+  claim @bytes == (old self).bytes_with(place)
+  claim every stack: Int {
+    if @has_copy_from(stack) { (old self).has_copy_from(stack) or stack == place.stack }
+  }
+
   if @copies.has(place) { return }
   Target { shape, view, pixel_type, .. } = place.target
   var saved = Stack.blank(shape, pixel_type)
@@ -54,6 +61,12 @@ pub fn Undo.save(edit self, place: Place, stacks: [Stack], tuning: Tuning) {
 
 // Where places overlap, the oldest copy has the original pixels, so it goes back last.
 pub fn Undo.restore(take self, edit stacks: [Stack], tuning: Tuning) {
+  claim stacks.size == (old stacks).size
+  claim every i, stack in stacks {
+    stack.shape == (old stacks)[i].shape
+      and (@has_copy_from(i) or identical(stack, (old stacks)[i]))
+  }
+
   var copies = take @copies
   for place in reverse copies.keys() {
     saved = copies.swap_remove(place) else panic("it's one of the keys")
@@ -71,4 +84,8 @@ fn copy_view(source: [Stack], view: View, target: Target, edit storage: Pixels, 
   if not plan([input, shown], source, target, tuning).run(source, edit kept, edit storage) {
     panic("the pixel type is the same")
   }
+}
+
+pub spec fn Undo.has_copy_from(self, stack: Int) -> Bool {
+  any place in @copies.keys() { place.stack == stack }
 }
