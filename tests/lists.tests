@@ -246,3 +246,34 @@ test "nor is a write in doubt if it reads only beyond what earlier ones have wri
   expect bytes_for(brighten.reversed()) == 0
   expect line_after(brighten) == :uint8([11, 51, 21, 91, 31])
 }
+
+// From README.md.
+fn undoing(drifts: [(Int, Int)], height: Int, width: Int) -> List<(Recipe, Recipe)> {
+  var writes = List<(Recipe, Recipe)>()
+  for t, (down, right) in drifts {
+    frame = Recipe.input("raw").pick(:time, t)
+    home = frame
+      .slice(:row, max(-down, 0), height - max(down, 0))
+      .slice(:column, max(-right, 0), width - max(right, 0))
+    drifted = frame
+      .slice(:row, max(down, 0), height - max(-down, 0))
+      .slice(:column, max(right, 0), width - max(-right, 0))
+    writes.push((home, drifted))
+  }
+
+  writes
+}
+
+test "drift in any direction is undone" {
+  // One bright pixel starts at row 2 and column 4, and stays clear of the edges that are uncovered.
+  drifts = [(0, 0), (1, 2), (-1, 1), (1, -2)]
+  var pixels = List.filled(4 * 5 * 9, u8(0)), still = copy pixels
+  for t, (down, right) in drifts {
+    pixels[(t * 5 + 2 + down) * 9 + 4 + right] = 9
+    still[(t * 5 + 2) * 9 + 4] = 9
+  }
+
+  var machine = machine_with([(:time, 4), (:row, 5), (:column, 9)], :uint8(pixels))
+  machine.write_all(undoing(drifts, 5, 9))
+  expect machine.get("raw")?.pixels() == :uint8(still)
+}
