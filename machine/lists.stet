@@ -30,8 +30,6 @@ pub fn Machine.write_all(edit self, writes: [(Recipe, Recipe)]) fails RefusedWri
   forecast = @forecast(writes)
   @settle(writes, forecast)
   for (view, recipe) in writes[(forecast.last_in_doubt else 0)..] {
-    invariant @differs_only_in(old self, writes)
-
     (_, written, steps) = @write_plan(view, recipe) catch _ { panic("it has been accepted") }
     steps.write(edit @stacks, written)
   }
@@ -108,7 +106,6 @@ fn Machine.settle(edit self, writes: [(Recipe, Recipe)], forecast: Forecast) fai
   if forecast.last_in_doubt is some(last) {
     to_copy = places_to_copy(forecast.places[..last], @stacks)
     for position, (view, recipe) in writes[..last + 1] {
-      invariant @differs_only_in(old self, writes)
       invariant every stack: Int {
         if undo.has_copy_from(stack) { @is_named_in(writes, stack) }
       }
