@@ -84,3 +84,68 @@ README.md or NOTES.md names each of these, so I don't count them as bugs.
    On 64 planes with no depth, a width of 255 along depth takes 46 s for `median_filter`, and 3 s
    for `max_filter`. Along time they take 1.5 s and 0.14 s. A recipe that's written for z-stacks
    meets this when it's run on single planes.
+
+## 2027-01-07, a second look, at long recipes
+One more bug, of memory. I saw no wrong pixel or panic. The program hasn't changed since the review
+above, so its two bugs are still open.
+
+### What I tried
+All of it went through the public calls, in a `stet build` on four cores, with the usual tuning.
+- About 55 long recipes of the kind that a facility writes, for their time and peak memory. They
+  include sigma clipping, median polish, 200 rounds of deconvolution, running means, histograms,
+  unmixing, and convolutions of up to 31 × 31 and 11 × 11 × 11.
+- About 108,000 generated runs and writes in place, of up to 40 steps that share their parts. Each
+  matched, bit for bit, its instructions run one at a time. They had every pixel type and layout,
+  integers up to 2^61, NaN and -0. About 4,500 had stacks of some 3 or 8 million pixels. Another
+  5,400 were refused as they might outgrow 64 bits, and I didn't check those refusals.
+- Odd shapes: 2 million time points of 3 pixels, lines of 200,000, time as the fastest axis, and
+  30,000 stacks in one recipe. They had medians along the long axis, and windows of 255.
+- Sums of hundreds or thousands of frames or blocks, with a correction before or after the pick.
+
+### Bug 3: adding up aligned frames of a corrected stack takes gigabytes, with a `cost` of 0
+**Input.** `raw` is uint16, with 1,000 time points of 1024 × 1024 (2.1 GB), in the usual order.
+`dark` and `flat` are uint16 planes. The pixel at address i is `200 + i % 101`, `90 + i % 21` and
+`900 + i % 199`. The recipe corrects the stack, and adds up its frames, undoing a slow drift.
+
+```stet
+clean = raw.subtract(dark).divide(flat)
+var sum = Recipe.integer(0)
+for t in 0..times {
+  (down, right) = (40 * t / times, 20 * t / times)
+  frame = clean.pick(:time, t)
+  sum = sum.add(frame.slice(:row, down, down + 984).slice(:column, right, right + 984))
+}
+
+machine.memory_limit = 16 << 20
+machine.run(sum, :float32)
+```
+
+**Right answer.** It should take its result of 4 MB and some tens of MB more, for any number of time
+points. SPEC.md says that whole expressions run without large temporary arrays. If it does need
+more, `cost` should say so, and the call should be refused with `:over_limit` (rules 5, 7 and 8 of
+NOTES.md). README.md leaves tiles and the plan out of `cost`, but puts them at under 50 MB, or a few
+hundred for two kinds of blur, and this is no blur.
+
+**What it did.** `cost` gave 1 pass and 0 bytes, and the run was accepted under the limit of 16 MiB.
+Its pixels were right, but the process's peak memory grew by nearly twice the stack. The last column
+is for `frame = raw.pick(:time, t).subtract(dark).divide(flat)`, which gives the same pixels.
+
+| Time points | `raw` | The peak grew by | If it picks first |
+|-|-|-|-|
+| 250 | 524 MB | 940 MB, in 0.3 s | 14 MB, in 0.03 s |
+| 1,000 | 2,097 MB | **3,642 MB**, in 1.3 s | 17 MB, in 0.1 s |
+| 2,000 | 4,194 MB | **7,475 MB**, in 2.8 s | 23 MB, in 0.2 s |
+
+- It grows with the cores too. For 1,000 time points it's 941 MB on one, and 1,879 MB on two. So a
+  long time-lapse or a larger server could end the program, whatever the limit.
+- `write` into a float32 plane of 984 × 984 did the same: `cost_of_write` gave 0 bytes, and it took
+  3,743 MB.
+- It's a different case from bug 1, since a float32 result needs no passes to find out if it fits.
+- Adding up the 128 × 128 blocks of `raw.subtract(Recipe.integer(100)).divide(flat)`, where both
+  are planes of 16,384 × 16,384, also has a `cost` of 0 bytes, and took 2,115 MB. Planes of
+  8,192 × 8,192 took 532 MB, but only 18 MB with blocks of 256 × 256.
+
+### Too small to count
+Building a recipe takes time that grows with the square of its length if the long part is the
+argument, as in `mean = frame.multiply(a).add(mean.multiply(b))`. For 20,000 time points that took
+23 s, and 0.04 s with the two sides swapped. README.md doesn't say which way to write it.
