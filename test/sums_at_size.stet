@@ -1,0 +1,80 @@
+// Adds up many views of a corrected stack on all cores, and checks their pixels and memory. Its
+// argument is the number of time points. The gate builds it without vector code, and takes 200.
+
+import stacks { Axis, Machine, Recipe, Stack }
+import unix
+
+const megabyte = 1_000_000
+
+data Wrong { title: Text, what: Text }
+
+fn main() {
+  // Only the peak of memory can be read, so the smaller stacks go first.
+  try_blocks()
+  try_frames(Env.args().first()?.to_int() else 200)
+}
+
+// The pixel at address i is `base + i % period`.
+fn ramp(times: Int, side: Int, base: Int, period: Int) -> Stack {
+  axes: [(Axis, Int); 3] = [(:time, times), (:row, side), (:column, side)]
+  Stack(axes, :uint16(List.filled_by(times * side * side, i => u16(base + i % period))))
+}
+
+fn raw() -> Recipe { Recipe.input("raw") }
+
+fn sum_of(count: Int, term: fn(Int) -> Recipe) -> Recipe {
+  var sum = Recipe.integer(0)
+  for i in 0..count { sum = sum.add(term(i)) }
+  sum
+}
+
+fn crop(take recipe: Recipe, row: Int, column: Int, side: Int) -> Recipe {
+  recipe.slice(:row, row, row + side).slice(:column, column, column + side)
+}
+
+fn try_blocks() {
+  var machine = Machine()
+  machine.memory_limit = 16 << 20
+  machine.put("raw", ramp(1, 8192, 200, 101))
+  machine.put("flat", ramp(1, 8192, 900, 199))
+  clean = raw().subtract(Recipe.integer(100)).divide(Recipe.input("flat"))
+  sum = sum_of(64 * 64, i => crop(copy clean, i / 64 * 128, i % 64 * 128, 128))
+  result = machine.run(sum, :float32)
+  check_memory("blocks", 2 * 2 * 8192 * 8192)
+  if result.at() != F64(F32(617.1134)) { fail Wrong { title: "blocks", what: "pixels" } }
+}
+
+fn corrected(take recipe: Recipe) -> Recipe {
+  recipe.subtract(Recipe.input("dark")).divide(Recipe.input("flat"))
+}
+
+fn aligned_sum(times: Int, frame: fn(Int) -> Recipe) -> Recipe {
+  sum_of(times, t => crop(frame(t), 40 * t / times, 20 * t / times, 984))
+}
+
+fn try_frames(times: Int) {
+  var machine = Machine()
+  machine.memory_limit = 16 << 20
+  machine.put("raw", ramp(times, 1024, 200, 101))
+  machine.put("dark", ramp(1, 1024, 90, 21))
+  machine.put("flat", ramp(1, 1024, 900, 199))
+  machine.put("out", Stack([(:row, 984), (:column, 984)], :float32(List.filled(984 * 984, F32(0)))))
+
+  sum = aligned_sum(times, t => corrected(raw()).pick(:time, t))
+  result = machine.run(sum, :float32)
+  machine.write(Recipe.input("out"), sum)
+  check_memory("frames", 2 * (times + 2) * 1024 * 1024 + 2 * 4 * 984 * 984)
+
+  picked_first = machine.run(aligned_sum(times, t => corrected(raw().pick(:time, t))), :float32)
+  if result.pixels() != picked_first.pixels()
+      or machine.get("out")?.pixels() != picked_first.pixels()
+      or times == 1000 and result.at() != F64(F32(152.16798)) {
+    fail Wrong { title: "frames", what: "pixels" }
+  }
+}
+
+fn check_memory(title: Str, held: Int) {
+  :ok(_, _, peak) = unix.Process.resource_usage() else panic("a process can see its own memory")
+  Console.print("{title}: {(peak - held) / megabyte} MB beyond the stacks")
+  if peak - held >= 100 * megabyte { fail Wrong { title, what: "memory" } }
+}
