@@ -31,6 +31,8 @@
 11. A filter's integers are exact, and never wrap around.
 12. Each write of a list sees the pixels that the writes before it left.
 13. A list of writes changes no pixel outside its views.
+14. Apart from the darkest and brightest of each line, the working memory that a call's cost leaves
+    out doesn't grow with the size of my stacks.
 
 ## Other rules that a user would notice
 - Every axis has at least one pixel, so an empty stack or slice is refused.

@@ -50,16 +50,22 @@ pub fn lower(
     values: List.filled(needs.items.size, :constant(:integer(0))),
   }
 
-  var loads_left = nest.loads.size, rank_end = needs.items.size
-  for place, need in reverse needs.items {
-    if need.is_loaded { loads_left -= 1 }
-    value = if need.is_loaded { lowering.load(loads_left) } else { lowering.emit(need) }
-    lowering.values[place] = value
+  var loads_before: List<Size> = [0]
+  for place, need in needs.items {
+    loads_before.push(loads_before[place] + if need.is_loaded { 1 } else { 0 })
+  }
 
-    rank = nodes[need.position].rank
-    if place > 0 and nodes[needs.items[place - 1].position].rank == rank { continue }
-    if rank % 2 == 1 { lowering.close_loops(place, rank_end) }
-    rank_end = place
+  order = needs.in_order(nodes)
+  for of_one_rank in order.chunks_by(place => nodes[needs.items[place].position].rank) {
+    for place in of_one_rank {
+      need = needs.items[place]
+      value = if need.is_loaded { lowering.load(loads_before[place]) } else { lowering.emit(need) }
+      lowering.values[place] = value
+    }
+
+    if nodes[needs.items[of_one_rank[0]].position].rank % 2 == 1 {
+      lowering.close_loops(of_one_rank.sorted())
+    }
   }
 
   var code = if nest.fold is some(along) {
@@ -224,8 +230,8 @@ fn Lowering.reduce(edit self, reducer: Reducer, bounds: Bounds?, need: Need) -> 
 }
 
 // Ends the loops of the needs at these places, and moves their code into the scopes around them.
-fn Lowering.close_loops(edit self, from: Size, to: Size) {
-  for place in from..to {
+fn Lowering.close_loops(edit self, places: [Size]) {
+  for place in places {
     need = @needs.items[place]
     if need.is_loaded { continue }
     var body = @emitter.close(scope_of_loop(need.counter))

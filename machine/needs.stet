@@ -82,6 +82,89 @@ pub fn needs_of(
 ) -> Needs {
   claim result.are_for(part.shape)
 
+  widest = shared_needs(nodes, results, part, is_stored, tuning, limit)
+  if widest.items.size > limit or widest.has_room(nodes, tuning) { return widest }
+
+  // No tile is smaller than its margins, so fewer views have to share them.
+  most = min(limit, tuning.max_growth * nodes.size + tuning.max_needs)
+  var margin: Size = widest.items.flat_map(need => need.region.margins).max() else 0
+  while margin > 0 {
+    decreases margin
+
+    margin /= 4
+    narrow = Tuning { ..tuning, max_margin: margin }
+    needs = shared_needs(nodes, results, part, is_stored, narrow, most)
+    if needs.items.size > limit { return needs }
+    if needs.items.size > most { break }
+    if needs.has_room(nodes, tuning) { return needs }
+  }
+
+  // The views multiply too fast without them, and it's too late to store a step.
+  widest
+}
+
+// The places of the needs, in the order that they're worked out, which is by rank and then as in
+// the recipe. But each of an instruction's several views waits until it's about to be read, so that
+// they don't all hold a register at once.
+pub fn Needs.in_order(self, nodes: [Node]) -> List<Size> {
+  var due = List.filled(@items.size, 0)
+  for place, need in @items {
+    has_others = [place - 1, place + 1].any(other => @items.get(other)?.position == need.position)
+    if not has_others { due[place] = place }
+    for request in need.requests() {
+      operand = @answers[request].need
+      due[operand] = max(due[operand], due[place])
+    }
+  }
+
+  List
+    .filled_by(@items.size, i => Size(@items.size - 1 - i))
+    .sorted_by(place => (nodes[@items[place].position].rank, -due[place]))
+}
+
+// Whether the margins that are held at one time are small enough.
+fn Needs.has_room(self, nodes: [Node], tuning: Tuning) -> Bool {
+  most = F64(tuning.margin_pixels)
+  if @items.sum(need => need.margin_pixels(tuning)) <= most { return true }
+  var unread = @items.map(need => need.readers), held = 0.0
+  for next in @in_order(nodes) {
+    held += @items[next].margin_pixels(tuning)
+    if held > most { return false }
+    for request in @items[next].requests() {
+      place = @answers[request].need
+      unread[place] -= 1
+      if unread[place] == 0 { held -= @items[place].margin_pixels(tuning) }
+    }
+  }
+
+  true
+}
+
+// What its margins take around a small tile, beyond the usual tile that any view may have.
+fn Need.margin_pixels(self, tuning: Tuning) -> F64 {
+  side = F64(tuning.min_run)
+  var count = side * side
+  for margin in @region.margins { count *= 1.0 + F64(margin) / side }
+  max(count - max(F64(tuning.tile_size), side * side), 0.0)
+}
+
+// The first request is for a result, so it's never an operand's.
+fn Need.requests(self) -> List<Size> {
+  var numbers = @operands.filter(number => number != 0)
+  numbers.dedup()
+  numbers
+}
+
+fn shared_needs(
+  nodes: [Node],
+  results: [Size],
+  part: Part,
+  is_stored: Bool,
+  tuning: Tuning,
+  limit: Int,
+) -> Needs {
+  claim result.are_for(part.shape)
+
   shape = part.shape
   var start = Sweep {
     nodes,

@@ -9,6 +9,7 @@ import ./recipe { Reducer }
 import ./schedule { PerSide, Schedule, side_count }
 import ./stack { PixelType }
 import ./totals { Grouping }
+import ./tuning { Count, Tuning }
 
 pub type Constant = integer(Int) | float(F32)
 
@@ -83,6 +84,16 @@ pub data Code {
   registers: List<Register>,
   fetches: List<Fetch> = [],
 }
+
+pub fn Code.register_bytes(self) -> Size { @registers.sum(register => register.bytes()) }
+
+// A chain of blurs has a few registers that are large for the sake of their margins.
+pub fn Code.allowed_bytes(self, tuning: Tuning) -> Count {
+  few = 8 * (@registers.map(register => register.bytes()).max() else 0)
+  min(max(few, tuning.register_bytes), tuning.max_register_bytes)
+}
+
+fn Register.bytes(self) -> Int { @size * @lane.bytes }
 
 // A filter's pass has no code.
 pub data Pass {

@@ -16,7 +16,7 @@ import ./overlap { any_orders, moves_with_every_loop }
 import ./part { Part }
 import ./pass { Pass }
 import ./prefetch { add_prefetches }
-import ./schedule { schedule }
+import ./schedule { Schedule, schedule }
 import ./shape { Axis, Shape, axis_count }
 import ./stack { PixelType, Pixels, Stack, Strides, standard_strides }
 import ./tuning { Tuning }
@@ -334,8 +334,24 @@ fn pass_of(
 
   uncut = schedule(nest, tuning)
   jobs = jobs_of(nest, uncut, tuning)
-  loops = fitted_to(uncut, jobs)
+  var loops = fitted_to(uncut, jobs)
   var code = lower(nodes, results, needs, nest, loops, target.pixel_type, tuning)
+
+  // Each value that waits to be read holds a tile, and a long recipe may have thousands.
+  allowed = code.allowed_bytes(tuning)
+  while code.register_bytes() > allowed {
+    invariant loops == Schedule { ..uncut, extents: loops.extents }
+    decreases code.register_bytes()
+
+    bytes = code.register_bytes()
+    smaller = loops.with_smaller_tiles(((bytes - 1) / allowed).bit_width(), tuning)
+    leaner = lower(nodes, results, needs, nest, smaller, target.pixel_type, tuning)
+
+    // What's left is mostly margins, which a smaller tile would only work out more often.
+    if leaner.register_bytes() >= bytes - bytes / 4 { break }
+    (loops, code) = (smaller, leaner)
+  }
+
   add_prefetches(edit code, nest, loops, jobs[0].blocks[0], target.pixel_type, tuning)
   Pass { jobs, nest, loops, code }
 }

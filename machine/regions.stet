@@ -52,11 +52,11 @@ pub fn merge(
 
   singles = wanted.map(region => cluster_of(region, loops, lengths))
   var clusters = copy singles, homes = List.filled_by(singles.size, i => Size(i))
-  join_near(edit clusters, edit homes, lengths, tuning.max_shift)
+  join_near(edit clusters, edit homes, lengths, tuning.max_shift, tuning)
 
   // Each view takes a whole tile, however large that turns out to be. So many are judged by that.
   if clusters.size > tuning.max_views {
-    join_near(edit clusters, edit homes, lengths, tuning.max_height)
+    join_near(edit clusters, edit homes, lengths, tuning.max_height, tuning)
   }
 
   placings = List.filled_by(wanted.size, i => {
@@ -68,14 +68,20 @@ pub fn merge(
 
 // Joins clusters for as long as it can, for tiles with sides this long. `homes` goes on saying
 // which cluster has each view.
-fn join_near(edit clusters: List<Cluster>, edit homes: [Size], lengths: [Int], side: Int) {
+fn join_near(
+  edit clusters: List<Cluster>,
+  edit homes: [Size],
+  lengths: [Int],
+  side: Int,
+  tuning: Tuning,
+) {
   tile = lengths[..axis_count].map(length => min(length, side))
 
   // The views of a box may become lines first, and those lines a box.
   while clusters.size > 1 {
     decreases clusters.size
 
-    (fewer, moved_to) = gathered(clusters, tile)
+    (fewer, moved_to) = gathered(clusters, tile, tuning.max_margin)
     if fewer.size >= clusters.size { return }
     clusters = fewer
     for edit home in homes { home = moved_to[home] }
@@ -84,14 +90,15 @@ fn join_near(edit clusters: List<Cluster>, edit homes: [Size], lengths: [Int], s
 
 // Joins clusters that are near each other. Returns the joined ones, and which of them each went
 // into.
-fn gathered(parts: [Cluster], tile: [Int]) -> (List<Cluster>, List<Size>) {
+fn gathered(parts: [Cluster], tile: [Int], max_margin: Int) -> (List<Cluster>, List<Size>) {
   var clusters = List<Cluster>(), by_origin = Map<View, List<Size>>()
   var homes = List.filled(parts.size, Size(0))
 
   // They're taken in order, so those that are near one are among the last few.
   for i in List.filled_by(parts.size, i => i).sorted_by(i => parts[i].low) {
     edit alike = by_origin.get_or_insert(parts[i].origin, [])
-    near = alike.last_items(max_neighbors).last_where(k => clusters[k].is_near(parts[i], tile))
+    near = alike.last_items(max_neighbors)
+      .last_where(k => clusters[k].is_near(parts[i], tile, max_margin))
     homes[i] = near else clusters.size
     if homes[i] < clusters.size {
       clusters[homes[i]] = clusters[homes[i]].joined(parts[i])
@@ -146,8 +153,10 @@ fn Cluster.joined(self, other: Cluster) -> Cluster {
 }
 
 // Whether one tile for both is no larger than a tile for each, if tiles have these lengths.
-fn Cluster.is_near(self, other: Cluster, tile: [Int]) -> Bool {
-  @joined(other).size(tile) <= @size(tile) + other.size(tile)
+fn Cluster.is_near(self, other: Cluster, tile: [Int], max_margin: Int) -> Bool {
+  both = @joined(other)
+  both.size(tile) <= @size(tile) + other.size(tile)
+    and difference(both.high, both.low).all(margin => margin <= max_margin)
 }
 
 fn Cluster.size(self, tile: [Int]) -> F64 {

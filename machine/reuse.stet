@@ -9,12 +9,17 @@ data Life { born: Int, last_used: Int }
 // A shared register, and the last step that needs the value that it holds.
 data Lease { slot: Size, until: Int }
 
+// Only registers of one lane and of like sizes are shared. Otherwise small values would come to
+// hold large registers, and each large value would need a new one.
+data Kind { lane: PixelType, smallness: Int }
+
 // Renumbers code in which each value has a register of its own. Only values that are made and used
 // up within the body share one.
 pub fn reuse_registers(edit code: Code) {
   lives = lives_of(code)
   var slots = List<Register>(), names = List.filled(lives.size, 0)
-  var leases = Heap<Lease>(), free = List.filled(PixelType.all.size, List<Size>())
+  var leases = Heap<Lease>(), free = Map<Kind, List<Size>>()
+  largest = code.registers.map(register => register.size).max() else 0
   for number in List.filled_by(lives.size, i => i).sorted_by(i => lives[i].born) {
     (register, life) = (code.registers[number], lives[number])
     if life.last_used < life.born { continue }
@@ -23,11 +28,11 @@ pub fn reuse_registers(edit code: Code) {
     while leases.peek() is some(Lease { slot, until }) and until < life.born {
       decreases leases.size
 
-      free[Int(slots[slot].lane)].push(slot)
+      free.get_or_insert(kind_of(slots[slot], largest), []).push(slot)
       leases.pop(ends_sooner)
     }
 
-    slot = free[Int(register.lane)].pop() else slots.size
+    slot = free.get_or_insert(kind_of(register, largest), []).pop() else slots.size
     if slot == slots.size { slots.push(register) }
     (names[number], slots[slot].size) = (slot, max(slots[slot].size, register.size))
     leases.push(Lease { slot, until: life.last_used }, ends_sooner)
@@ -37,6 +42,10 @@ pub fn reuse_registers(edit code: Code) {
   rename(edit code.opening, names)
   rename(edit code.body, names)
   rename(edit code.closing, names)
+}
+
+fn kind_of(register: Register, largest: Size) -> Kind {
+  Kind { lane: register.lane, smallness: (largest / register.size).bit_width() / 4 }
 }
 
 fn ends_sooner(a: Lease, b: Lease) -> Bool { a.until < b.until }

@@ -131,6 +131,25 @@ pub fn schedule(nest: Nest, tuning: Tuning) -> Schedule {
   Schedule { ..loops, strips: strips_of(nest, loops, tuning) }
 }
 
+// Halves a tile up to so many times, each time on the side where that adds the least work. Starting
+// a line counts as a margin, and one that has to be loaded whole is left until last.
+pub fn Schedule.with_smaller_tiles(self, halvings: Int, tuning: Tuning) -> Schedule {
+  claim result == Schedule { ..self, extents: result.extents }
+
+  var extents = copy @extents, least = [1; axis_count], overheads = copy @margins
+  least[@sides[0]] = tuning.min_run
+  overheads[@sides[0]] += tuning.min_width
+  for _ in 0..halvings {
+    side = @sides
+        .filter(i => extents[i] > least[i])
+        .min_by(i => (@orders[i] is :at_once, F64(overheads[i]) / F64(extents[i])))
+      else break
+    extents[side] = extents[side].ceil_div(2)
+  }
+
+  Schedule { ..self, extents }
+}
+
 // A frame that's stretched over many planes would be fetched again for each. So it's used a strip
 // at a time, which stays in the second-level cache.
 fn strips_of(nest: Nest, loops: Schedule, tuning: Tuning) -> Strips? {
