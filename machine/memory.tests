@@ -8,8 +8,8 @@ import ./plan { Target, plan }
 import ./recipe { Recipe }
 import ./refusal { Refusal }
 import ./samples { Lab, holds }
-import ./shape { Axis }
-import ./stack { PixelType, Stack }
+import ./shape { Axis, Shape }
+import ./stack { PixelType, Stack, bytes_of }
 import ./tuning { Tuning }
 
 const side = 48
@@ -82,6 +82,55 @@ test "nor do projections and writes, beyond the arrays that their cost reports" 
   recipe = any_recipe(edit rng, 1 + rng.below(3), true).convert(:uint8)
   expect 0 <= unreported_by_run(recipe, 12) < unreported_by_run(recipe, 6) + side * side
   expect 0 <= unreported_by_write(recipe, 12) < unreported_by_write(recipe, 6) + side * side
+}
+
+// Integers that may need more than a byte, from blurs and projections along any axes. It changes
+// the shape to that of the result.
+fn any_wide_recipe(edit rng: random.Rng, edit shape: Shape) -> Recipe {
+  var recipe = Recipe.input("raw").multiply(Recipe.integer(2)), axes = [Axis.depth, :row, :column]
+  rng.shuffle(edit axes)
+  for axis in axes {
+    width = 1 + rng.below(9)
+    shape[Int(axis)] -= width - 1
+    terms = List.filled_by(width, i => (copy recipe).slice(axis, i, i + shape[Int(axis)]))
+    recipe = copy terms[0]
+    for term in terms[1..] { recipe = recipe.add(term) }
+    if rng.below(8) == 0 {
+      recipe = (copy recipe).add(recipe.max_along(axes[rng.below(3)]))
+    }
+  }
+
+  recipe
+}
+
+// The bytes that a write and a refused run ask for, beyond the run's result. The arrays that their
+// costs report may each be filled three times.
+fn unreported_by_fitting(seed: u32, times: Int) -> i128 {
+  var rng = random.new(seed), shape: Shape = [times, 16, 1, 24, 40], machine = Machine()
+  machine.tuning = Tuning {
+    max_jobs: 1,
+    min_saving: 1,
+    view_time: 1,
+    max_slowdown: 2 + rng.below(4),
+  }
+
+  machine.put("raw", Stack.blank(shape, :uint8))
+  recipe = any_wide_recipe(edit rng, edit shape)
+  machine.put("out", Stack.blank(shape, :uint8))
+  (out, too_bright) = (Recipe.input("out"), (copy recipe).add(Recipe.integer(256)))
+  reported =
+    machine.cost_of_write(out, recipe).temporary_bytes + machine.cost(too_bright).temporary_bytes
+  bytes = sim.bytes_allocated(() => {
+    machine.write(out, recipe)
+    expect machine.run(too_bright, :uint8) fails Refusal { reason: :does_not_fit(:uint8, 256), .. }
+  })
+
+  bytes - bytes_of(shape, :uint8) - 3 * reported
+}
+
+// Rule 14 allows a few numbers for each line, but not a byte for each pixel.
+test "nor does finding out whether values fit" (seed: u32) {
+  expect unreported_by_fitting(seed, 8) < max(unreported_by_fitting(seed, 4), 0) + 4 * 16 * 24 * 40
 }
 
 test "a result that's larger than its inputs isn't made, if it's going to be refused" {
