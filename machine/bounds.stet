@@ -51,6 +51,12 @@ pub fn measured_bounds(pixels: Pixels) -> Bounds? {
 
 pub fn Bounds.includes(self, other: Bounds) -> Bool { @low <= other.low and other.high <= @high }
 
+// The narrowest bounds that include both.
+pub fn Bounds.joined(self, other: Bounds?) -> Bounds {
+  more = other else self
+  Bounds { low: min(@low, more.low), high: max(@high, more.high) }
+}
+
 // The bounds of values that have been clamped to some limits.
 pub fn Bounds.clamped(self, limits: Bounds) -> Bounds {
   claim limits.low <= result.low and result.high <= limits.high

@@ -1,7 +1,7 @@
 // Converts rectangles of pixels, and tests whether that would change them, as vector code.
 
 import cpu/simd512
-import ./bounds { can_hold }
+import ./bounds { Bounds, can_hold }
 import ./meaning { converted }
 import ./pixel { Pixel, integers, widened, wrong_type }
 import ./stack { PixelType, Pixels }
@@ -79,6 +79,29 @@ inline fn survive<A: Pixel + Ordered, T: Pixel>(items: [A], from: Window, area: 
   }
 
   [least, greatest].all(item => item.into<T>().into<A>() == item)
+}
+
+// The darkest and brightest of a window's integers. Its `across` is 1.
+pub simd fn extremes_of(pixels: Pixels, from: Window, area: Area) -> Bounds {
+  simd512.enable()
+  match pixels {
+    :uint8(items) => range_of(items, from, area)
+    :uint16(items) => range_of(items, from, area)
+    :int32(items) => range_of(items, from, area)
+    :int64(items) => range_of(items, from, area)
+    :float32(_) => wrong_type()
+  }
+}
+
+inline fn range_of<A: Pixel + Ordered>(items: [A], from: Window, area: Area) -> Bounds {
+  var least = items[from.start], greatest = least
+  for y in 0..area.height {
+    for item in line(items, from, y, area.width) {
+      (least, greatest) = (min(least, item), max(greatest, item))
+    }
+  }
+
+  Bounds { low: least.into<Int>(), high: greatest.into<Int>() }
 }
 
 pub inline fn map<A: Plain, T: Plain>(

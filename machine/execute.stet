@@ -2,7 +2,8 @@
 
 import parallel
 import ./arithmetic { Layout, combine, sum }
-import ./conversions { convert, fits }
+import ./bounds { Bounds }
+import ./conversions { convert, extremes_of, fits }
 import ./grid { Grid, Loop }
 import ./jobs { Block, Job, even_groups }
 import ./lane { Lane }
@@ -33,6 +34,7 @@ type Worker {
   // How far each reduction's loop has come.
   counters: List<Int>,
   all_fit: Bool = true,
+  extremes: Bounds? = none,
 }
 
 // Returns false, and leaves the target unfinished, if an integer doesn't fit its pixel type.
@@ -44,6 +46,18 @@ pub fn execute(pass: Pass, memory: Memory, edit target: Pixels) -> Bool {
     :int64(items) => run_jobs(pass.jobs, 0, pass, memory, edit items)
     :float32(items) => run_jobs(pass.jobs, 0, pass, memory, edit items)
   }
+}
+
+// Runs a pass that measures, and returns its darkest and brightest value.
+pub fn measure(pass: Pass, memory: Memory) -> Bounds {
+  by_job = parallel.map(pass.jobs, job => {
+    var nowhere = List<u8>()
+    run_code(job, pass, memory, edit nowhere).1
+  })
+
+  var all: Bounds? = none
+  for extremes in by_job { all = extremes?.joined(all) else all }
+  all else panic("a pass has a pixel")
 }
 
 // `base` is the address at which the items begin. Even chunks keep more cores busy than uneven
@@ -83,6 +97,11 @@ fn run_job<T: Lane>(job: Job, pass: Pass, memory: Memory, edit stretch: [T]) -> 
     return true
   }
 
+  run_code(job, pass, memory, edit stretch).0
+}
+
+// Returns whether the values that it tested fit, and the extremes of those that it measured.
+fn run_code<T: Lane>(job: Job, pass: Pass, memory: Memory, edit stretch: [T]) -> (Bool, Bounds?) {
   var worker = Worker {
     pass,
     memory,
@@ -104,7 +123,7 @@ fn run_job<T: Lane>(job: Job, pass: Pass, memory: Memory, edit stretch: [T]) -> 
     for strip in strips { worker.run_block(strip, pass, edit scripts, edit stretch) }
   }
 
-  worker.all_fit
+  (worker.all_fit, worker.extremes)
 }
 
 fn new_register(register: Register) -> Pixels {
@@ -271,6 +290,11 @@ inline fn Worker.perform<T: Lane>(edit self, task: Task, layout: Layout, edit st
     return
   }
 
+  if task.action is :measure {
+    @extremes = extremes_of(@pixels(task.a.source), layout.a, layout.area).joined(@extremes)
+    return
+  }
+
   :register(number) = task.to.source else return @compute(task, layout, edit stretch)
 
   // The register is taken out, so that the others can be read while it's written.
@@ -305,7 +329,7 @@ inline fn Worker.compute<T: Lane>(self, task: Task, layout: Layout, edit out: [T
     :divide_sums(count) => divide_sums(a, count, edit out, layout)
     :combine(operator) => combine(operator, a, @pixels(task.b.source), edit out, layout)
     :sum(offsets) => sum(a, offsets, edit out, layout)
-    :reduce(_, _) | :test_fit => panic("these give no pixels")
+    :reduce(_, _) | :test_fit | :measure => panic("these give no pixels")
   }
 }
 

@@ -78,7 +78,7 @@ fn Machine.judge_ahead(self, view: Recipe, recipe: Recipe, changed: [Part?]) -> 
   @check_limit("write", steps.temporary_bytes())
   pixel_type = @stacks[written].storage.pixel_type()
   if may_not_fit(root, pixel_type) and steps.may_read(changed, written) { return false }
-  @check_fit("write", recipe, root, root.shape, pixel_type)
+  @check_write_fits(root, written, steps)
   true
 }
 
@@ -138,7 +138,7 @@ fn Machine.try_out(edit self, view: Recipe, recipe: Recipe, to_copy: Place?, edi
 
   // The earlier copies are held while its values are looked at, but its own isn't needed yet.
   @check_limit("write_all", steps.temporary_bytes() + undo.bytes)
-  @check_fit("write", recipe, root, root.shape, @stacks[written].storage.pixel_type())
+  @check_write_fits(root, written, steps)
 
   place = to_copy else return
   @check_limit("write_all", steps.temporary_bytes() + undo.bytes_with(place))

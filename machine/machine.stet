@@ -2,13 +2,13 @@
 
 part lists
 
-import ./bounds { bounds_of_type, can_hold }
+import ./bounds { Bounds, bounds_of_type, can_hold }
 import ./check { Node, are_sound, behind_views, check, needs_measuring, stores_nothing }
 import ./filters { with_filters_marked }
 import ./overlap { moves_with_every_loop }
 import ./part { Part }
 import ./plan { Contents, Plan, Target, plan_write, temporary_type }
-import ./recipe { Recipe, Reducer }
+import ./recipe { Recipe }
 import ./refusal { Reason, Refusal, RefusedWrite }
 import ./shape { Axis, Shape, axis_count, check_stretch, single_pixel }
 import ./simplify { simplified }
@@ -63,20 +63,20 @@ pub fn Machine.run(self, recipe: Recipe, pixel_type: PixelType) -> Stack fails R
   is_modest =
     standard_strides(root.shape)[0] * root.shape[0] <= @stacks.sum(stack => stack.storage.count())
   if root.bounds is none or not is_modest {
-    @check_fit("run", recipe, root, slab.shape, pixel_type)
+    check_fit("run", root, pixel_type, () => @extremes(nodes, slab, steps, pixel_type))
   }
 
   if @evaluate(nodes, slab, steps, pixel_type) is some(result) { return result }
 
-  @check_fit("run", recipe, root, slab.shape, pixel_type)
+  check_fit("run", root, pixel_type, () => @extremes(nodes, slab, steps, pixel_type))
   panic("some value didn't fit, so the darkest or the brightest doesn't")
 }
 
 // Writes a recipe's result into a view of one of the machine's stacks, stretching it to fit. The
 // view is an input with any slices, picks, flips and transposes. The recipe may read the same
 // pixels, and sees them as they were before the call. Its values have to fit, as they do for `run`.
-// Finding that out can take two more passes, unless the recipe ends in `convert` or is sure to fit.
-// It's refused if its temporary arrays need more than the machine's limit.
+// Finding that out works the recipe out twice, unless the recipe ends in `convert` or is sure to
+// fit. It's refused if its temporary arrays need more than the machine's limit.
 pub fn Machine.write(edit self, view: Recipe, recipe: Recipe) fails Refusal {
   claim if fails { identical(self, old self) }
   claim if succeeds and (old self).cost_of_write(view, recipe) returns cost {
@@ -92,15 +92,16 @@ pub fn Machine.write(edit self, view: Recipe, recipe: Recipe) fails Refusal {
 
   (root, written, steps) = @write_plan(view, recipe)
   @check_limit("write", steps.temporary_bytes())
-  @check_fit("write", recipe, root, root.shape, @stacks[written].storage.pixel_type())
+  @check_write_fits(root, written, steps)
   steps.write(edit @stacks, written)
 }
 
 // What running a recipe takes, beyond its result and a few tiles for each core.
 pub data Cost { passes: Int, temporary_bytes: i128 }
 
-// Checks a recipe, and says what `run` would take without running it. That leaves out any passes
-// that find out whether the result fits its pixel type. It answers even if that's over the limit.
+// Checks a recipe, and says what `run` would take without running it. Finding out whether the
+// result fits its pixel type may repeat those passes, but takes no more bytes. It answers even if
+// that's over the limit.
 pub fn Machine.cost(self, recipe: Recipe) -> Cost fails Refusal {
   claim terminates
   claim if succeeds and @is_straight(recipe) { result == Cost { passes: 1, temporary_bytes: 0 } }
@@ -204,60 +205,58 @@ fn writable(nodes: [Node], stacks: [Stack], source: Shape) -> (Size, Target) fai
 }
 
 // Where the bounds leave room for doubt, this finds the actual extremes before anything is stored.
-// `slab` is how much of the result the call works out at a time.
-fn Machine.check_fit(
-  self,
-  operation: Str,
-  recipe: Recipe,
-  root: Node,
-  slab: Shape,
-  pixel_type: PixelType,
-) fails Refusal {
+fn check_fit(operation: Str, root: Node, pixel_type: PixelType, extremes: pure fn() -> Bounds)
+    fails Refusal {
   claim if pixel_type is :float32 { succeeds }
 
   // At each end, either the bound fits or the value that was found does.
   claim if succeeds and pixel_type is not :float32 {
     root.bounds is some(bounds)
-      and (can_hold(pixel_type, bounds.low)
-        or can_hold(pixel_type, @extreme(recipe, root, slab, :min_along)))
-      and (can_hold(pixel_type, bounds.high)
-        or can_hold(pixel_type, @extreme(recipe, root, slab, :max_along)))
+      and (can_hold(pixel_type, bounds.low) or can_hold(pixel_type, extremes().low))
+      and (can_hold(pixel_type, bounds.high) or can_hold(pixel_type, extremes().high))
   }
 
   // A result is never refused for its bounds alone.
   claim if root.bounds is not none
-      and @extreme(recipe, root, slab, :min_along) returns darkest
-      and @extreme(recipe, root, slab, :max_along) returns brightest
-      and can_hold(pixel_type, darkest)
-      and can_hold(pixel_type, brightest) {
+      and extremes() returns found
+      and can_hold(pixel_type, found.low)
+      and can_hold(pixel_type, found.high) {
     succeeds
   }
 
   limits = bounds_of_type(pixel_type) else return
   bounds = root.bounds else fail Refusal { operation, reason: :needs_integers }
-  for (reducer, bound) in [(Reducer.min_along, bounds.low), (Reducer.max_along, bounds.high)] {
-    if limits.low <= bound <= limits.high { continue }
-    value = @extreme(recipe, root, slab, reducer)
-    if not limits.low <= value <= limits.high {
+  if limits.includes(bounds) { return }
+  found = extremes()
+  for (bound, value) in [(bounds.low, found.low), (bounds.high, found.high)] {
+    if not limits.low <= bound <= limits.high and not limits.low <= value <= limits.high {
       fail Refusal { operation, reason: :does_not_fit(pixel_type, value) }
     }
   }
 }
 
-// An axis that's cut into slabs is left until the end, so that this can be done in slabs too.
-fn Machine.extreme(self, recipe: Recipe, root: Node, slab: Shape, reducer: Reducer) -> Int
-    fails Refusal {
-  var reduced = recipe
-  for i, axis in reverse Axis.all {
-    if slab[i] == root.shape[i] { reduced = reduced.reduced(reducer, axis) }
-  }
+fn Machine.check_write_fits(self, root: Node, written: Size, steps: Plan) fails Refusal {
+  check_fit("write", root, @stacks[written].storage.pixel_type(), () => {
+    var kept = Map<Contents, Pixels>()
+    steps.extremes(@stacks, edit kept, written)
+  })
+}
 
-  Marked { nodes, needs } = @marked(reduced)
-  (first, steps) = first_slab(needs, nodes, @stacks, :int64, @tuning)
-  some(:int64(values)) =
-    @evaluate(nodes, first, steps, :int64)?.into_pixels() else panic("every integer fits")
-  (if reducer is :max_along { values.max() } else { values.min() })
-    else panic("a stack has a pixel")
+// Takes a run's first slab and its plan.
+fn Machine.extremes(
+  self,
+  nodes: [Node],
+  first: Part,
+  steps: Plan,
+  pixel_type: PixelType,
+) -> Bounds {
+  var found: Bounds? = none, kept = Map<Contents, Pixels>()
+  _ = for_each_slab(first, steps, nodes, @stacks, pixel_type, @tuning, each => {
+    found = each.extremes(@stacks, edit kept).joined(found)
+    true
+  })
+
+  found else panic("there's a slab")
 }
 
 // Takes the first slab and its plan. Returns none if an integer doesn't fit the pixel type.

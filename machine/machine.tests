@@ -194,6 +194,29 @@ test "integers are stored unchanged, or else refused" (seed: u32) {
   }
 }
 
+test "so are those of a write, which may be stretched or read its own stack" (seed: u32) {
+  var lab = Lab(seed)
+  lengths = lab.any_lengths()
+  pixel_type = each(PixelType.uint8, :uint16)
+  stack = lab.new_input(lengths, pixel_type)
+  var inner = copy lengths
+  for edit length in inner { length -= lab.below(2) * lab.below(length) }
+  places = lab.shifted(numbered(stack), inner)
+  if lab.below(2) == 0 { inner[lab.below(5)] = 1 }
+  other = lab.any_sample(inner, lab.below(3)).convert(:uint8)
+  source = lab.any_combination(lab.any_view(stack, inner), other).convert(:int32)
+  if source.expected.convert(pixel_type.name) == source.expected {
+    expect writes_as_if_copied(edit lab, places, source)
+    return
+  }
+
+  values = source.expected.numbers.filter_map(n => if n is :whole(k) { some(Int(k)) } else { none })
+  expect lab.machine.write(places.recipe, source.recipe) fails Refusal { reason, .. }
+    and reason is :does_not_fit(_, value)
+    and (value == values.min() or value == values.max() and values.all(n => n >= 0))
+  expect lab.machine.get("stack 0") is some(kept) and holds(kept, stack.expected)
+}
+
 test "the value that's refused is the darkest, whichever slab it's in" (seed: u32) {
   var lab = Lab(seed)
   lab.machine.tuning = Tuning { slab_bytes: 1 + lab.below(40), max_repeats: 1 }

@@ -2,6 +2,7 @@
 
 import ./bounds { Operator }
 import ./filtering { Filtering }
+import ./grid { all_loops }
 import ./jobs { Job }
 import ./moves { square }
 import ./nest { Nest, Source }
@@ -39,6 +40,7 @@ pub type Action =
   | round_sums(Int)   // Divides sums of floats by a count, and rounds them to 32 bits.
   | divide_sums(Int)  // The same for sums of integers.
   | test_fit          // Tests whether the target's type can hold some integers, and writes nothing.
+  | measure           // Notes their darkest and brightest instead.
   | combine(Operator)
   | sum(List<Int>)  // Adds up the tiles at these offsets from its operand.
   | reduce(Reducer, Grouping)
@@ -102,6 +104,43 @@ pub data Pass {
   jobs: List<Job>,
   code: Code,
   filtering: Filtering? = none,
+}
+
+// The step that tests whether its values fit the target. Only those that store them come after it.
+pub fn Pass.fit_test(self) -> Size? {
+  @code.body.find_last_where(step => step is :task(task) and task.action is :test_fit)
+}
+
+// The same pass, but it measures the values that it would test, and has no target. What it would
+// read from that, it reads from the stack at position `written`.
+pub fn Pass.measuring(self, written: Size?) -> Pass {
+  var pass = copy self
+  pass.code.body.truncate((@fit_test() else panic("its values might not fit")) + 1)
+  if edit pass.code.body.last() is some(:task(test)) { test.action = :measure }
+  if written is some(stack) {
+    for edit load in pass.nest.loads {
+      if load.source is :target { load.source = :stack(stack) }
+    }
+
+    for edit step in pass.code.body {
+      if edit step is :task(task) and task.a.source is :target { task.a.source = :stack(stack) }
+    }
+
+    for edit fetch in pass.code.fetches {
+      if fetch.source is :target and fetch.stream != target_stream { fetch.source = :stack(stack) }
+    }
+  }
+
+  // Values that are stretched along a loop only have to be seen once.
+  for i in all_loops {
+    if @nest.loads.any(load => load.access.strides[i] != 0) { continue }
+    for edit job in pass.jobs {
+      job.blocks.retain(block => block.from[i] == 0)
+      for edit block in job.blocks { block.to[i] = 1 }
+    }
+  }
+
+  pass
 }
 
 // The numbers of the temporary arrays that it reads.

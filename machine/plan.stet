@@ -1,8 +1,9 @@
 // All the passes that a recipe takes. There's just one, unless some filters, reductions or steps of
 // arithmetic are stored, or a write overlaps its own input.
 
+import ./bounds { Bounds }
 import ./check { Node, from_the_top, stores_nothing }
-import ./execute { Memory, execute }
+import ./execute { Memory, execute, measure }
 import ./filtering { filter_pass }
 import ./grain { is_folded }
 import ./grid { Loop }
@@ -391,15 +392,40 @@ pub fn Plan.run(
   edit kept: Map<Contents, Pixels>,
   edit result: Pixels,
 ) -> Bool {
+  @with_arrays(stacks, edit kept, memory => execute(@last, memory, edit result))
+}
+
+// The darkest and brightest of the integers that it would store, if they might not fit. It takes no
+// array that storing them wouldn't. `written` is the stack that a write's plan is for.
+pub fn Plan.extremes(
+  self,
+  stacks: [Stack],
+  edit kept: Map<Contents, Pixels>,
+  written: Size? = none,
+) -> Bounds {
+  // A write that finishes its result in a temporary array tests it there.
+  count = @earlier.find_where(stage => stage.pass.fit_test() is not none) else @earlier.size
+  last = (@earlier.get(count)?.pass else @last).measuring(written)
+  trial = Plan { earlier: copy @earlier[..count], last }
+  trial.with_arrays(stacks, edit kept, memory => measure(trial.last, memory))
+}
+
+// Fills the temporary arrays, and lends them to the last pass.
+fn Plan.with_arrays<T: Plain>(
+  self,
+  stacks: [Stack],
+  edit kept: Map<Contents, Pixels>,
+  run_last: fn(Memory) -> T,
+) -> T {
   kept.retain((contents, _) => @earlier.any(stage => stage.contents == contents))
   temporaries = @run_earlier(stacks, replace(edit kept, Map()))
-  fits = execute(@last, Memory { stacks, temporaries }, edit result)
+  outcome = run_last(Memory { stacks, temporaries })
   readers = last_readers(self)
   for i, array in take temporaries {
     if readers[i] is none { kept[@earlier[i].contents] = array }
   }
 
-  fits
+  outcome
 }
 
 pub fn Plan.write(self, edit stacks: [Stack], written: Size) {

@@ -179,7 +179,7 @@ fn Recipe.refused(take self, operation: Str, take reason: Reason) -> Recipe {
   longer
 }
 
-internal fn Recipe.reduced(take self, reducer: Reducer, axis: Axis) -> Recipe {
+fn Recipe.reduced(take self, reducer: Reducer, axis: Axis) -> Recipe {
   last = @last()
   @followed_by(:reduce(reducer, last, axis))
 }

@@ -14,7 +14,8 @@ fn main() {
   (count, out_count) = (times * 32 * 512 * 512, times * 28 * 504 * 504)
   var machine = Machine()
   machine.put("raw", Stack(axes(times, 32, 512), :uint16(List.filled_by(count, i => u16(i % 101)))))
-  sums = blurred(blurred(blurred(Recipe.input("raw"), :column, 9, 512), :row, 9, 512), :depth, 5, 32)
+  sums =
+    blurred(blurred(blurred(Recipe.input("raw"), :column, 9, 512), :row, 9, 512), :depth, 5, 32)
 
   // Only the peak of memory can be read, so the run goes first, with its smaller result.
   if refusal_of_run(machine, sums)?.reason != :does_not_fit(:uint8, 22_591) {
@@ -28,7 +29,12 @@ fn main() {
   for title in ["write", "list"] {
     _ = machine.remove("out")
     machine.put("out", Stack(axes(times, 28, 504), :uint16(List.filled(out_count, u16(0)))))
-    if title == "write" { machine.write(out, sums) } else { machine.write_all([(out, sums)]) }
+    if title == "write" {
+      machine.write(out, sums)
+    } else {
+      machine.write_all([(copy out, copy sums)])
+    }
+
     check_memory(title, 2 * (count + out_count))
     if machine.get("out")?.at() != 18_108.0 { fail Wrong { title, what: "pixels" } }
   }
