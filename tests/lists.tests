@@ -247,6 +247,26 @@ test "nor is a write in doubt if it reads only beyond what earlier ones have wri
   expect line_after(brighten) == :uint8([11, 51, 21, 91, 31])
 }
 
+test "a gain for each time point needs no copy, unless its flat field might be 0" {
+  var machine = machine_with([(:time, 3), (:column, 2)], :uint16([100, 143, 200, 143, 300, 143]))
+  machine.memory_limit = 0
+  gains = List.filled_by(3, t => {
+    frame = raw().pick(:time, t)
+    scaled = (copy frame).multiply(Recipe.integer(1253 + t)).floor_divide(Recipe.input("flat"))
+    (frame, scaled.convert(:uint16))
+  })
+
+  machine.put("flat", Stack([(:column, 2)], :uint16([0, 175])))
+  expect machine.write_all(gains) fails RefusedWrite {
+    position: 0,
+    refusal: Refusal { operation: "floor_divide", reason: :may_divide_by_less_than_one },
+  }
+
+  machine.put("flat", Stack([(:column, 2)], :uint16([900, 1075])))
+  machine.write_all(gains)
+  expect machine.get("raw")?.pixels() == :uint16([139, 166, 278, 166, 418, 166])
+}
+
 // From README.md.
 fn undoing(drifts: [(Int, Int)], height: Int, width: Int) -> List<(Recipe, Recipe)> {
   var writes = List<(Recipe, Recipe)>()

@@ -1,0 +1,73 @@
+// Corrects each of 256 time points of 1024 × 1024 by a write of its own, and checks their pixels,
+// time and memory. The gate builds it without vector code, so the limits in seconds are only applied
+// if it's given the argument "timed", which needs `stet build`.
+
+import stacks { Axis, Machine, Recipe, Stack }
+import unix
+
+const times = 256
+const side = 1024
+const megabyte = 1_000_000
+
+data Wrong { title: Text, what: Text }
+
+fn main() {
+  var machine = Machine()
+  machine.put("flat", ramp(1, 900, 200))
+  flat = Recipe.input("flat")
+
+  // Holding the divisor changes no pixel, and spares finding out whether it's safe.
+  held = trial(edit machine, "held", gains((copy flat).at_least(Recipe.integer(1))), true)
+  for (title, is_list) in [("gains in a loop", false), ("gains in a list", true)] {
+    spent = trial(edit machine, title, gains(flat), is_list)
+    if spent > 1s + held * 3 or Env.args().first() == "timed" and spent >= 1s {
+      fail Wrong { title, what: "time" }
+    }
+
+    check_pixels(machine, title, i => i % 4093 * (1000 + i / (side * side)) / flat_at(i))
+  }
+}
+
+// The pixel at address i is `base + i % period`.
+fn ramp(count: Int, base: Int, period: Int) -> Stack {
+  axes: [(Axis, Int); 3] = [(:time, count), (:row, side), (:column, side)]
+  Stack(axes, :uint16(List.filled_by(count * side * side, i => u16(base + i % period))))
+}
+
+fn flat_at(address: Int) -> Int { 900 + address % (side * side) % 200 }
+
+fn frame(t: Int) -> Recipe { Recipe.input("raw").pick(:time, t) }
+
+fn gains(divisor: Recipe) -> List<(Recipe, Recipe)> {
+  List.filled_by(times, t => {
+    (frame(t), frame(t).multiply(Recipe.integer(1000 + t)).floor_divide(divisor).convert(:uint16))
+  })
+}
+
+// Makes the writes on a fresh stack, and returns how long they took.
+fn trial(edit machine: Machine, title: Str, writes: [(Recipe, Recipe)], is_list: Bool) -> Duration {
+  _ = machine.remove("raw")
+  machine.put("raw", ramp(times, 0, 4093))
+  start = Clock.monotonic()
+  if is_list {
+    machine.write_all(writes)
+  } else {
+    for (view, recipe) in writes { machine.write(view, recipe) }
+  }
+
+  spent = Clock.monotonic() - start
+  :ok(_, _, peak) = unix.Process.resource_usage() else panic("a process can see its own memory")
+  beyond = peak - 2 * (times + 1) * side * side
+  Console.print("{title}: {spent.ms()} ms, {beyond / megabyte} MB beyond the stacks")
+  if beyond >= 50 * megabyte { fail Wrong { title, what: "memory" } }
+  spent
+}
+
+// Looks at every 101st pixel, back from the last.
+fn check_pixels(machine: Machine, title: Str, expected: fn(Int) -> Int) {
+  some(:uint16(found)) = machine.get("raw")?.pixels() else panic("it was put there")
+  for back in 1..=found.size by 101 {
+    at = found.size - back
+    if found[at] != expected(at) { fail Wrong { title, what: "pixels" } }
+  }
+}
