@@ -1,9 +1,7 @@
 // Checks a recipe against the stacks that it names, and works out each instruction's shape and
 // bounds. Whatever passes can be run without failing.
 
-import ./bounds {
-  Bounds, Operator, bounds_of_type, combine, exact, has, has_pixels, measured_bounds, total,
-}
+import ./bounds { Bounds, Operator, bounds_of_type, combine, exact, has, has_pixels, total }
 import ./grain { grain_of }
 import ./meaning { show_the_same, views_merge }
 import ./neighbors { Filter }
@@ -42,60 +40,59 @@ internal type Work =
 
 const exact_floats = Bounds { low: -(1 << 24), high: 1 << 24 }
 
-// Where the bounds of an input come from.
-type Evidence = pixel_type | measurement
+// The darkest and brightest pixel of the stacks at some positions.
+internal type Measurements = Map<Size, Bounds>
 
-// Returns a node for each instruction. `names` has the name of each of the stacks.
-internal fn check(recipe: Recipe, names: [Text], stacks: [Stack]) -> List<Node> fails Refusal {
+// Returns a node for each instruction. `names` has the name of each of the stacks. One that isn't
+// in the evidence may hold any pixel of its type.
+internal fn check(
+  recipe: Recipe,
+  names: [Text],
+  stacks: [Stack],
+  evidence: Measurements = Map(),
+) -> List<Node> fails Refusal {
+  proved require are_true(evidence, stacks)
   claim if succeeds {
     are_sound(result, stacks) and are_made_from(recipe.code, result, names)
   }
 
-  check_by(:pixel_type, recipe, names, stacks) catch refusal {
-    // Measuring reads every pixel, so it's only done if it might save the recipe.
-    if not is_about_bounds(refusal.reason) { fail refusal }
-    check_by(:measurement, recipe, names, stacks)
-  }
+  (nodes, refused) = check_until_refused(recipe, names, stacks, evidence)
+  reason = refused else return nodes
+  fail Refusal { operation: recipe.operation(recipe.code[nodes.size]), reason }
 }
 
-// Whether `check` would read the inputs' pixels. If not, its answer is the same for any pixels.
-internal fn needs_measuring(recipe: Recipe, names: [Text], stacks: [Stack]) -> Bool {
-  _ = check_by(:pixel_type, recipe, names, stacks) catch refusal {
-    return is_about_bounds(refusal.reason)
-  }
-
-  false
-}
-
-fn is_about_bounds(reason: Reason) -> Bool {
-  reason is :may_overflow | :may_divide_by_less_than_one
-}
-
-fn check_by(evidence: Evidence, recipe: Recipe, names: [Text], stacks: [Stack]) -> List<Node>
-    fails Refusal {
-  claim if succeeds {
-    are_sound(result, stacks) and are_made_from(recipe.code, result, names)
+// The nodes before the first instruction that's refused, and the reason for that.
+internal fn check_until_refused(
+  recipe: Recipe,
+  names: [Text],
+  stacks: [Stack],
+  evidence: Measurements,
+) -> (List<Node>, Reason?) {
+  proved require are_true(evidence, stacks)
+  claim if result.1 is none {
+    are_sound(result.0, stacks) and are_made_from(recipe.code, result.0, names)
   }
 
   var nodes = List<Node>()
   for instruction in recipe.code {
     node = checked(instruction, nodes, evidence, names, stacks) catch reason {
-      fail Refusal { operation: recipe.operation(instruction), reason }
+      return (nodes, reason)
     }
 
     nodes.push(node)
   }
 
-  nodes
+  (nodes, none)
 }
 
 fn checked(
   instruction: Instruction,
   earlier: [Node],
-  evidence: Evidence,
+  evidence: Measurements,
   names: [Text],
   stacks: [Stack],
 ) -> Node fails Reason {
+  proved require are_true(evidence, stacks)
   claim if succeeds { is_sound(result, earlier, stacks) }
   claim if succeeds { is_made_from(instruction, result, earlier, names) }
 
@@ -217,12 +214,8 @@ fn filtered(called: Filter, of: Size, operand: Node) -> Node fails Reason {
   Node { work: :filter(filter, of), shape, bounds }
 }
 
-fn input(position: Size, stack: Stack, evidence: Evidence) -> Node {
-  bounds = match evidence {
-    :pixel_type => bounds_of_type(stack.storage.pixel_type())
-    :measurement => measured_bounds(stack.storage)
-  }
-
+fn input(position: Size, stack: Stack, evidence: Measurements) -> Node {
+  bounds = evidence.get(position) else bounds_of_type(stack.storage.pixel_type())
   Node { work: :input(position), shape: stack.shape, bounds }
 }
 
@@ -257,6 +250,15 @@ fn reduced_bounds(reducer: Reducer, each: Bounds?, length: Size) -> Bounds? fail
     :sum_along => total(try each, length)
     :mean_along => none
     :max_along | :min_along => each
+  }
+}
+
+internal spec fn are_true(measurements: Measurements, stacks: [Stack]) -> Bool {
+  every stack: Size {
+    if measurements.get(stack) is some(bounds) {
+      stack < stacks.size
+        and (stacks[stack].storage.count() == 0 or has_pixels(bounds, stacks[stack].storage))
+    }
   }
 }
 

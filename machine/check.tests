@@ -1,3 +1,5 @@
+import ./evidence { evidence_for }
+
 fn result_of(recipe: Recipe) -> Node {
   names: List<Text> = ["raw", "dark", "narrow", "counts"]
   stacks = [
@@ -7,7 +9,8 @@ fn result_of(recipe: Recipe) -> Node {
     Stack([(:column, 2)], :int64([-5, 1 << 40])),
   ]
 
-  check(recipe, names, stacks).last() else panic("a recipe has an instruction")
+  evidence = evidence_for(recipe, names, stacks, Map(), :useful)
+  check(recipe, names, stacks, evidence).last() else panic("a recipe has an instruction")
 }
 
 fn refusal_of(recipe: Recipe) -> Text {

@@ -1,8 +1,11 @@
 // A call measures only the stacks that it has to, and is judged as if it had measured them all.
 
 import random
+import ./bounds { Bounds }
+import ./check { check }
 import ./machine { Machine }
 import ./recipe { Recipe }
+import ./refusal { Refusal, RefusedWrite }
 import ./shape { Axis }
 import ./stack { PixelType, Stack }
 
@@ -66,4 +69,95 @@ test "so a list of such corrections needs no more memory than its writes" (seed:
   costs = writes.map(((view, recipe)) => Int(machine.cost_of_write(view, recipe).temporary_bytes))
   machine.memory_limit = costs.max() else 0
   expect machine.write_all(writes) succeeds
+}
+
+fn verdict(recipe: Recipe, names: [Text], stacks: [Stack], evidence: Measurements) -> Refusal? {
+  _ = check(recipe, names, stacks, evidence) catch refusal { return refusal }
+  none
+}
+
+test "any recipe is judged as if all of its inputs had been measured" (seed: u32) {
+  var rng = random.new(seed), names = List<Text>(), stacks = List<Stack>(), all = Measurements()
+  for i in 0..1 + rng.below(12) {
+    pixels = List.filled_by(1 + rng.below(3), _ => (1 << rng.below(34)) - rng.below(3) / 2 * 2)
+    names.push("stack {i}")
+    stacks.push(Stack([(:time, pixels.size)], :int64(pixels)))
+    all[i] = Bounds { low: pixels.min() else 0, high: pixels.max() else 0 }
+  }
+
+  var recipes = names.map(name => Recipe.input(name).pick(:time, 0))
+  for _ in 0..30 {
+    (a, b) = (copy recipes[recipes.size - 1], copy recipes[rng.below(recipes.size)])
+    recipe = match rng.below(7) {
+      0 => a.multiply(b)
+      1 => a.subtract(b)
+      2 => a.sum_filter([(Axis.row, 255)])
+      3 => a.add(b.pick(:time, rng.below(2)))
+      4 => b.floor_divide(a)
+      else => a.floor_divide(b)
+    }
+
+    evidence = evidence_for(recipe, names, stacks, Map(), [Scope.needed, :useful][rng.below(2)])
+    refusal = verdict(recipe, names, stacks, all)
+    expect verdict(recipe, names, stacks, evidence) == refusal
+    if refusal is none { recipes.push(recipe) }
+  }
+}
+
+fn dim_machine() -> Machine {
+  var machine = Machine()
+  machine.put("spare", Stack([], :uint8([0])))
+  machine.put("flat", Stack([], :uint8([2])))
+  machine.put("raw", Stack([(:time, 3), (:column, 2)], :uint8([20, 24, 20, 22, 30, 30])))
+  machine
+}
+
+fn scaled(t: Int, gain: Int) -> (Recipe, Recipe) {
+  frame = Recipe.input("raw").pick(:time, t)
+  (copy frame, frame.multiply(Recipe.integer(gain)).floor_divide(Recipe.input("flat")))
+}
+
+test "so the darkest is named if no pixel of the input could fit, and otherwise the brightest" {
+  var machine = dim_machine()
+  (view, recipe) = scaled(1, 100)
+  expect machine.write(view, recipe) fails Refusal { reason: :does_not_fit(_, 1000), .. }
+  expect machine.write_all([scaled(0, 1), scaled(1, 100)]) fails RefusedWrite {
+    refusal: Refusal { reason: :does_not_fit(_, 1000), .. },
+    ..,
+  }
+
+  // The first write leaves a pixel that would fit.
+  expect machine.write_all([scaled(0, 0), scaled(1, 100)]) fails RefusedWrite {
+    refusal: Refusal { reason: :does_not_fit(_, 1100), .. },
+    ..,
+  }
+}
+
+test "a stack that's mostly read is measured too, so that its steps are stored narrow" {
+  sums = Recipe.input("raw").sum_filter([(:column, 3)])
+  expect dim_machine().cost(sums.floor_divide(Recipe.input("flat"))).temporary_bytes == 6
+}
+
+test "what a write has measured is forgotten when that stack changes" {
+  var machine = dim_machine()
+  (flat, (view, recipe)) = (Recipe.input("flat"), scaled(0, 2))
+  machine.write(view, recipe)
+  match each("write", "put", "remove", "undo") {
+    "write" => machine.write(flat, Recipe.integer(0))
+    "put" => machine.put("flat", Stack([], :uint8([0])))
+    "remove" => {
+      _ = (machine.remove("spare"), machine.remove("flat"))
+      machine.put("flat", Stack([], :uint8([0])))
+    }
+    else => {
+      machine.write(flat, Recipe.integer(0))
+      expect machine.write_all([
+        (flat, Recipe.integer(2)),
+        scaled(0, 2),
+        scaled(0, 100),
+      ]) fails RefusedWrite { position: 2, .. }
+    }
+  }
+
+  expect machine.write(view, recipe) fails Refusal { reason: :may_divide_by_less_than_one, .. }
 }

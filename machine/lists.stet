@@ -30,8 +30,8 @@ pub fn Machine.write_all(edit self, writes: [(Recipe, Recipe)]) fails RefusedWri
   forecast = @forecast(writes)
   @settle(writes, forecast)
   for (view, recipe) in writes[(forecast.last_in_doubt else 0)..] {
-    (_, written, steps) = @write_plan(view, recipe) catch _ { panic("it has been accepted") }
-    steps.write(edit @stacks, written)
+    planned = @write_plan(view, recipe, @evidence(recipe)) catch _ { panic("it has been accepted") }
+    @make(planned)
   }
 }
 
@@ -40,8 +40,11 @@ fn Machine.forecast(self, writes: [(Recipe, Recipe)]) -> Forecast {
   claim every place in result.places { @is_named_in(writes, place.stack) }
 
   var forecast = Forecast {}, changed = List<Part?>.filled(@stacks.size, none)
+  var known = copy @measured
   for position, (view, recipe) in writes {
-    is_judged = @judge_ahead(view, recipe, changed) catch refusal {
+    invariant are_true(known, @stacks)
+
+    is_judged = @judge_ahead(view, recipe, changed, edit known) catch refusal {
       forecast.refused = RefusedWrite { position, refusal }
       return forecast
     }
@@ -70,21 +73,51 @@ fn Machine.place_of(self, view: Recipe) -> Place? {
 }
 
 // Returns false if the verdict may turn on pixels that will have changed by then. `changed` has a
-// box around those, for each stack. Pixels count only where a recipe's whole inputs are measured,
-// or where its result might not fit.
-fn Machine.judge_ahead(self, view: Recipe, recipe: Recipe, changed: [Part?]) -> Bool fails Refusal {
-  if @measures_any(recipe, changed) or @measures_any(view, changed) { return false }
-  (root, written, steps) = @write_plan(view, recipe)
-  @check_limit("write", steps.temporary_bytes())
-  pixel_type = @stacks[written].storage.pixel_type()
-  if may_not_fit(root, pixel_type) and steps.may_read(changed, written) { return false }
-  @check_write_fits(root, written, steps)
+// box around those, for each stack. Pixels count only where a stack has to be measured, or where
+// the result might not fit. What's measured is added to `known`.
+fn Machine.judge_ahead(
+  self,
+  view: Recipe,
+  recipe: Recipe,
+  changed: [Part?],
+  edit known: Measurements,
+) -> Bool fails Refusal {
+  proved require are_true(known, @stacks)
+  claim are_true(known, @stacks)
+
+  needed = @learn(recipe, :needed, edit known)
+  for stack in needed.keys() + @learn(view, :needed, edit known).keys() {
+    if changed[stack] is not none { return false }
+  }
+
+  var evidence = if needed.is_empty() { copy needed } else { @learn(recipe, :useful, edit known) }
+  evidence.retain((stack, _) => changed[stack] is none)
+  planned = @write_plan(view, recipe, evidence)
+  is_unsure = may_not_fit(planned.root, @stacks[planned.written].storage.pixel_type())
+  {
+    @check_limit("write", planned.steps.temporary_bytes())
+    if is_unsure and planned.steps.may_read(changed, planned.written) { return false }
+    @check_write_fits(recipe, planned)
+  } catch refusal {
+    // The numbers in these refusals can turn on any input that might be measured.
+    if not needed.is_empty() and @names_any(recipe, changed) { return false }
+    fail refusal
+  }
+
   true
 }
 
-fn Machine.measures_any(self, recipe: Recipe, changed: [Part?]) -> Bool {
+fn Machine.learn(self, recipe: Recipe, scope: Scope, edit known: Measurements) -> Measurements {
+  proved require are_true(known, @stacks)
+  claim are_true(known, @stacks) and are_true(result, @stacks)
+
+  evidence = evidence_for(recipe, @names, @stacks, known, scope)
+  for stack, bounds in evidence { known[stack] = bounds }
+  evidence
+}
+
+fn Machine.names_any(self, recipe: Recipe, changed: [Part?]) -> Bool {
   recipe.inputs().any(name => @names.find(name) is some(stack) and changed[stack] is not none)
-    and needs_measuring(recipe, @names, @stacks)
 }
 
 fn may_not_fit(root: Node, pixel_type: PixelType) -> Bool {
@@ -118,6 +151,7 @@ fn Machine.settle(edit self, writes: [(Recipe, Recipe)], forecast: Forecast) fai
   }
 
   first = refused else return
+  if forecast.last_in_doubt is not none { @measured.clear() }
   undo.restore(edit @stacks, @tuning)
   fail first
 }
@@ -133,17 +167,18 @@ fn Machine.try_out(edit self, view: Recipe, recipe: Recipe, to_copy: Place?, edi
   // The copies never outgrow the limit.
   claim undo.bytes == old undo.bytes or undo.bytes <= @memory_limit
 
-  (root, written, steps) = @write_plan(view, recipe)
-  @check_limit("write", steps.temporary_bytes())
+  planned = @write_plan(view, recipe, @evidence(recipe))
+  bytes = planned.steps.temporary_bytes()
+  @check_limit("write", bytes)
 
   // The earlier copies are held while its values are looked at, but its own isn't needed yet.
-  @check_limit("write_all", steps.temporary_bytes() + undo.bytes)
-  @check_write_fits(root, written, steps)
+  @check_limit("write_all", bytes + undo.bytes)
+  @check_write_fits(recipe, planned)
 
   place = to_copy else return
-  @check_limit("write_all", steps.temporary_bytes() + undo.bytes_with(place))
+  @check_limit("write_all", bytes + undo.bytes_with(place))
   undo.save(place, @stacks, @tuning)
-  steps.write(edit @stacks, written)
+  @make(planned)
 }
 
 spec fn Machine.is_named_in(self, writes: [(Recipe, Recipe)], stack: Int) -> Bool {

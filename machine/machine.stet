@@ -3,7 +3,8 @@
 part lists
 
 import ./bounds { Bounds, bounds_of_type, can_hold }
-import ./check { Node, are_sound, behind_views, check, needs_measuring, stores_nothing }
+import ./check { Measurements, Node, are_sound, are_true, behind_views, check, stores_nothing }
+import ./evidence { Scope, evidence_for }
 import ./filters { with_filters_marked }
 import ./overlap { moves_with_every_loop }
 import ./part { Part }
@@ -22,16 +23,23 @@ import ./view { whole }
 pub type Machine {
   names: List<Text>,
   stacks: List<Stack>,
+  // What writes have found out about stacks that haven't changed since.
+  measured: Measurements = Map(),
   // The most bytes that one call may need for its result and its temporary arrays.
   pub memory_limit: Int = 16 << 30,
   internal tuning: Tuning = Tuning {},
 } where names.size == stacks.size
+  claim are_true(@measured, @stacks)
+
+// A write that has been planned: its result, the position of its stack, and what it was judged by.
+data Write { root: Node, written: Size, steps: Plan, evidence: Measurements }
 
 pub fn Machine.new() -> Machine { Machine { names: [], stacks: [] } }
 
 // Gives the machine a stack, in place of any that had this name.
 pub fn Machine.put(edit self, name: Str, take stack: Stack) {
   if @names.find(name) is some(position) {
+    @measured.swap_remove(position)
     @stacks[position] = stack
   } else {
     @names.push(name)
@@ -43,6 +51,7 @@ pub fn Machine.get(self, name: Str) -> read Stack? { @stacks[try @names.find(nam
 
 pub fn Machine.remove(edit self, name: Str) -> Stack? {
   position = try @names.find(name)
+  @measured.clear()
   @names.remove(position)
   @stacks.remove(position)
 }
@@ -63,12 +72,12 @@ pub fn Machine.run(self, recipe: Recipe, pixel_type: PixelType) -> Stack fails R
   is_modest =
     standard_strides(root.shape)[0] * root.shape[0] <= @stacks.sum(stack => stack.storage.count())
   if root.bounds is none or not is_modest {
-    check_fit("run", root, pixel_type, () => @extremes(nodes, slab, steps, pixel_type))
+    @check_fit("run", recipe, root, pixel_type, () => @extremes(nodes, slab, steps, pixel_type))
   }
 
   if @evaluate(nodes, slab, steps, pixel_type) is some(result) { return result }
 
-  check_fit("run", root, pixel_type, () => @extremes(nodes, slab, steps, pixel_type))
+  @check_fit("run", recipe, root, pixel_type, () => @extremes(nodes, slab, steps, pixel_type))
   panic("some value didn't fit, so the darkest or the brightest doesn't")
 }
 
@@ -90,10 +99,18 @@ pub fn Machine.write(edit self, view: Recipe, recipe: Recipe) fails Refusal {
       and (view.code.has(:input(@names[i])) or identical(stack, (old @stacks)[i]))
   }
 
-  (root, written, steps) = @write_plan(view, recipe)
-  @check_limit("write", steps.temporary_bytes())
-  @check_write_fits(root, written, steps)
-  steps.write(edit @stacks, written)
+  planned = @write_plan(view, recipe, @evidence(recipe))
+  @check_limit("write", planned.steps.temporary_bytes())
+  @check_write_fits(recipe, planned)
+  @make(planned)
+}
+
+fn Machine.make(edit self, planned: Write) {
+  proved require are_true(planned.evidence, @stacks)
+
+  for stack, bounds in planned.evidence { @measured[stack] = bounds }
+  @measured.swap_remove(planned.written)
+  planned.steps.write(edit @stacks, planned.written)
 }
 
 // What running a recipe takes, beyond its result and a few tiles for each core.
@@ -116,35 +133,45 @@ pub fn Machine.cost_of_write(self, view: Recipe, recipe: Recipe) -> Cost fails R
   claim terminates
   claim if succeeds and @is_straight(recipe) { result.passes <= 2 }
 
-  cost_of(@write_plan(view, recipe).2)
+  cost_of(@write_plan(view, recipe, @evidence(recipe)).steps)
 }
 
-fn Machine.nodes_of(self, recipe: Recipe) -> List<Node> fails Refusal {
+fn Machine.evidence(self, recipe: Recipe, scope: Scope = :useful) -> Measurements {
+  claim are_true(result, @stacks)
+
+  evidence_for(recipe, @names, @stacks, @measured, scope)
+}
+
+fn Machine.nodes_of(self, recipe: Recipe, evidence: Measurements) -> List<Node> fails Refusal {
+  proved require are_true(evidence, @stacks)
   claim if succeeds { are_sound(result, @stacks) }
   claim if succeeds and recipe.never_reduces() { stores_nothing(result) }
-  claim if recipe.never_reduces() and check(recipe, @names, @stacks) returns nodes {
+  claim if recipe.never_reduces() and check(recipe, @names, @stacks, evidence) returns nodes {
     succeeds and identical(result, nodes)
   }
 
-  with_filters_marked(simplified(check(recipe, @names, @stacks), @stacks), @tuning)
+  with_filters_marked(simplified(check(recipe, @names, @stacks, evidence), @stacks), @tuning)
 }
 
 // The nodes for a result of the recipe's own shape, with the steps that are stored marked.
 internal fn Machine.marked(self, recipe: Recipe) -> Marked fails Refusal {
   claim if succeeds and @is_straight(recipe) { stores_nothing(result.nodes) }
 
-  nodes = @nodes_of(recipe)
+  nodes = @nodes_of(recipe, @evidence(recipe))
   shape = nodes[nodes.size - 1].shape
   with_steps_marked(nodes, shape, @tuning)
 }
 
-// Returns the result's node, the position of the stack that's written, and the plan.
-fn Machine.write_plan(self, view: Recipe, recipe: Recipe) -> (Node, Size, Plan) fails Refusal {
-  unmarked = @nodes_of(recipe)
+fn Machine.write_plan(self, view: Recipe, recipe: Recipe, take evidence: Measurements) -> Write
+    fails Refusal {
+  proved require are_true(evidence, @stacks)
+
+  unmarked = @nodes_of(recipe, evidence)
   root = unmarked[unmarked.size - 1]
   (written, target) = @target_of(view, root)
   Marked { nodes, needs } = with_steps_marked(unmarked, target.shape, @tuning)
-  (root, written, plan_write(needs, nodes, @stacks, written, target, @tuning))
+  steps = plan_write(needs, nodes, @stacks, written, target, @tuning)
+  Write { root, written, steps, evidence }
 }
 
 fn Machine.check_limit(self, operation: Str, needed: i128) fails Refusal {
@@ -167,7 +194,7 @@ fn Machine.target_of(self, view: Recipe, source: Node) -> (Size, Target) fails R
     moves_with_every_loop(result.1.view, result.1.shape.map(n => Int(n)))
   }
 
-  nodes = check(view, @names, @stacks)
+  nodes = check(view, @names, @stacks, @evidence(view, :needed))
   writable(nodes, @stacks, source.shape) catch reason {
     fail Refusal { operation: "write", reason }
   }
@@ -205,8 +232,14 @@ fn writable(nodes: [Node], stacks: [Stack], source: Shape) -> (Size, Target) fai
 }
 
 // Where the bounds leave room for doubt, this finds the actual extremes before anything is stored.
-fn check_fit(operation: Str, root: Node, pixel_type: PixelType, extremes: pure fn() -> Bounds)
-    fails Refusal {
+fn Machine.check_fit(
+  self,
+  operation: Str,
+  recipe: Recipe,
+  root: Node,
+  pixel_type: PixelType,
+  extremes: pure fn() -> Bounds,
+) fails Refusal {
   claim if pixel_type is :float32 { succeeds }
 
   // At each end, either the bound fits or the value that was found does.
@@ -228,17 +261,20 @@ fn check_fit(operation: Str, root: Node, pixel_type: PixelType, extremes: pure f
   bounds = root.bounds else fail Refusal { operation, reason: :needs_integers }
   if limits.includes(bounds) { return }
   found = extremes()
-  for (bound, value) in [(bounds.low, found.low), (bounds.high, found.high)] {
-    if not limits.low <= bound <= limits.high and not limits.low <= value <= limits.high {
-      fail Refusal { operation, reason: :does_not_fit(pixel_type, value) }
-    }
-  }
+  if limits.includes(found) { return }
+
+  // If every value is too bright, the one that's named goes by the bounds from all of the inputs.
+  whole = check(recipe, @names, @stacks, @evidence(recipe, :all)).last()?.bounds
+    else panic("measuring leaves integers as they are")
+  is_darkest = [whole.low, found.low].all(low => not limits.low <= low <= limits.high)
+  value = if is_darkest { found.low } else { found.high }
+  fail Refusal { operation, reason: :does_not_fit(pixel_type, value) }
 }
 
-fn Machine.check_write_fits(self, root: Node, written: Size, steps: Plan) fails Refusal {
-  check_fit("write", root, @stacks[written].storage.pixel_type(), () => {
+fn Machine.check_write_fits(self, recipe: Recipe, planned: Write) fails Refusal {
+  @check_fit("write", recipe, planned.root, @stacks[planned.written].storage.pixel_type(), () => {
     var kept = Map<Contents, Pixels>()
-    steps.extremes(@stacks, edit kept, written)
+    planned.steps.extremes(@stacks, edit kept, planned.written)
   })
 }
 
@@ -284,5 +320,7 @@ fn Machine.evaluate(
 
 // It has no reduction or filter, and no step of its arithmetic is read through more than one view.
 spec fn Machine.is_straight(self, recipe: Recipe) -> Bool {
-  recipe.never_reduces() and @nodes_of(recipe) returns nodes and reads_each_step_one_way(nodes)
+  recipe.never_reduces()
+    and @nodes_of(recipe, @evidence(recipe)) returns nodes
+    and reads_each_step_one_way(nodes)
 }

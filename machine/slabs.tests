@@ -1,4 +1,5 @@
 import ./check { check }
+import ./evidence { evidence_for }
 import ./model { changed }
 import ./recipe { Recipe }
 import ./samples { Lab, holds }
@@ -7,7 +8,7 @@ import ./steps { Marked, with_steps_marked }
 
 // The passes and the bytes of temporary arrays that each slab takes.
 fn slab_costs(recipe: Recipe, names: [Text], stacks: [Stack], tuning: Tuning) -> List<(Int, i128)> {
-  checked = check(recipe, names, stacks)
+  checked = check(recipe, names, stacks, evidence_for(recipe, names, stacks, Map(), :useful))
   Marked { nodes, needs } = with_steps_marked(checked, checked[checked.size - 1].shape, tuning)
   (first, first_steps) = first_slab(needs, nodes, stacks, :float32, tuning)
   var costs = List<(Int, i128)>()

@@ -1,6 +1,6 @@
 // Corrects each of 256 time points of 1024 × 1024 by a write of its own, and checks their pixels,
-// time and memory. The gate builds it without vector code, so the limits in seconds are only applied
-// if it's given the argument "timed", which needs `stet build`.
+// time and memory. The gate builds it without vector code, so the limits in seconds are only
+// applied if it's given the argument "timed", which needs `stet build`.
 
 import stacks { Axis, Machine, Recipe, Stack }
 import unix
