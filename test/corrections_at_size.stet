@@ -26,6 +26,14 @@ fn main() {
 
     check_pixels(machine, title, i => i % 4093 * (1000 + i / (side * side)) / flat_at(i))
   }
+
+  machine.memory_limit = 256 << 20
+  flattened = List.filled_by(times, t => {
+    (frame(t), frame(t).subtract(frame(t).min_filter([(:row, 3), (:column, 3)])))
+  })
+
+  _ = trial(edit machine, "backgrounds", flattened, true)
+  check_pixels(machine, "backgrounds", i => i % 4093 - darkest_around(i))
 }
 
 // The pixel at address i is `base + i % period`.
@@ -35,6 +43,18 @@ fn ramp(count: Int, base: Int, period: Int) -> Stack {
 }
 
 fn flat_at(address: Int) -> Int { 900 + address % (side * side) % 200 }
+
+fn darkest_around(address: Int) -> Int {
+  (t, y, x) = (address / (side * side), address / side % side, address % side)
+  var darkest = address % 4093
+  for row in max(y - 1, 0)..min(y + 2, side) {
+    for column in max(x - 1, 0)..min(x + 2, side) {
+      darkest = min(darkest, ((t * side + row) * side + column) % 4093)
+    }
+  }
+
+  darkest
+}
 
 fn frame(t: Int) -> Recipe { Recipe.input("raw").pick(:time, t) }
 

@@ -247,6 +247,23 @@ test "nor is a write in doubt if it reads only beyond what earlier ones have wri
   expect line_after(brighten) == :uint8([11, 51, 21, 91, 31])
 }
 
+test "a filter is in doubt only if its windows reach what earlier writes have changed" {
+  var machine = machine_with([(:column, 5)], :uint8([10, 10, 10, 10, 100]))
+  [narrow, wide] = [3, 5].map(width => {
+    doubled = raw().max_filter([(:column, width)]).pick(:column, 2).multiply(Recipe.integer(2))
+    [(columns(0, 0), Recipe.integer(200)), (columns(2, 2), doubled)]
+  }) else panic("there are two")
+
+  expect machine.write_all(wide) fails RefusedWrite { position: 1, refusal }
+    and refusal.reason == :does_not_fit(:uint8, 400)
+  expect machine.get("raw")?.pixels() == :uint8([10, 10, 10, 10, 100])
+
+  // That's the filter's one pixel, and no copy.
+  machine.memory_limit = 1
+  machine.write_all(narrow)
+  expect machine.get("raw")?.pixels() == :uint8([200, 10, 20, 10, 100])
+}
+
 test "a gain for each time point needs no copy, unless its flat field might be 0" {
   var machine = machine_with([(:time, 3), (:column, 2)], :uint16([100, 143, 200, 143, 300, 143]))
   machine.memory_limit = 0
