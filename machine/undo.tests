@@ -1,7 +1,7 @@
 // Lists of writes that may well be refused, beside the same writes made one at a time.
 
 import ./machine { Machine }
-import ./model { Point, points }
+import ./model { Point, changed, points }
 import ./recipe { Recipe }
 import ./refusal { RefusedWrite }
 import ./samples { Lab, Sample }
@@ -105,4 +105,38 @@ test "a list does what its writes do in turn, or has the first refusal and does 
     expect refusal_at_once(edit at_once, writes) == refused
     expect have_same_pixels(at_once, if refused is none { in_turn } else { lab.machine })
   }
+}
+
+// Any filter, median or projection within a part, which may give values that the stack can't hold.
+fn any_neighbors(edit lab: Lab, part: Sample) -> Sample {
+  other = if lab.below(3) == 0 {
+    lab.any_reduction(part, lab.below(5))
+  } else {
+    lab.any_window(part)
+  }
+
+  if other.expected.is_whole() { other } else { other.convert(:int32) }
+}
+
+test "writes that each keep to their own slices need no copy, in any order" (seed: u32) {
+  var lab = Lab(seed)
+  (axis, count, thickness) = (lab.below(5), 2 + lab.below(4), 1 + lab.below(4))
+  lengths = changed(lab.any_lengths(), axis, count * thickness)
+  stack = new_dim_stack(edit lab, lengths)
+  var writes = List.filled_by(count, i => {
+    slices = stack.window(changed([0; 5], axis, i * thickness), changed(lengths, axis, thickness))
+    recipe = any_neighbors(edit lab, slices).recipe.subtract(slices.recipe).add(slices.recipe)
+
+    // Windows that go past the ends of the slices take nothing from beyond them.
+    (along, kept) = (Axis.all[axis], 1 + lab.below(thickness))
+    (slices.recipe.slice(along, 0, kept), recipe.slice(along, 0, kept))
+  })
+
+  lab.rng.shuffle(edit writes)
+  costs = writes.map(((view, recipe)) => lab.machine.cost_of_write(view, recipe).temporary_bytes)
+  lab.machine.memory_limit = Int(costs.max() else 0)
+  var in_turn = copy lab.machine, at_once = copy lab.machine
+  refused = refusal_in_turn(edit in_turn, writes)
+  expect refusal_at_once(edit at_once, writes) == refused
+  expect have_same_pixels(at_once, if refused is none { in_turn } else { lab.machine })
 }
