@@ -1,12 +1,7 @@
 # Notes
 
 ## Open questions about the spec
-- **Should a refused list of writes keep the writes before the refused one?** Its ticket says that
-  the call "stops at a write that's refused", and doesn't say what becomes of those. Rules 4 and 7
-  say that a refusal leaves my stacks as they were, so `write_all` keeps none of them. That has a
-  price where a write can only be judged once earlier ones have been made: the pixels that those
-  replace are copied, though arithmetic alone takes no large array (rule 5). The copies count toward
-  the limit (rule 7), so a list can be refused though each of its writes would fit by itself.
+None.
 
 ## Rules that must always hold
 1. My integer results are the ones I'd get by running each instruction by itself. None ever wraps
@@ -52,6 +47,7 @@
   floats, and it still can't be the view that's written into.
 - A write stretches the recipe to fit the view, and never the view. A broadcast view can't be written.
 - A list of writes is refused at the first write that would be, though a later one is plainly wrong.
+- A list's copies count toward the limit, so it can be refused though each of its writes would fit.
 - An array of more than 2^48 pixels is refused.
 - Reading in order is done a tile at a time, by the layout of the largest input. A flipped axis is
   read backward, and so is one that a shift in place moves forward along. A projection reads the same

@@ -11,11 +11,13 @@ import ./nest { Access, Nest, PerLoop }
 import ./part { Part }
 import ./pass { Code, Pass }
 import ./patch { Patch }
+import ./regions { Region }
 import ./schedule { Schedule, schedule }
 import ./shape { Shape, axis_count }
 import ./sliding { add_windows, slide }
 import ./stack { Pixels }
 import ./tuning { Tuning }
+import ./view { compose }
 import ./window { Area, Window }
 
 // Positions are counted as the pass's load counts them.
@@ -26,6 +28,8 @@ pub data Filtering {
   corner: PerLoop,
   // The ends of the operand, along each axis that's filtered.
   whole: Block,
+  // The box that its windows cover, as the array that's loaded counts positions.
+  covered: Part,
   // How a patch's loops lie in memory.
   order: Nesting,
   // How many pixels to copy at a time, if it's a median of lines that are too long to copy whole.
@@ -64,11 +68,17 @@ pub fn filter_pass(
   loops = Schedule { ..usual, extents: extents_for(usual, widths, tuning), strips: none }
 
   order = loops.nesting.sorted_by(i => i == loops.sides[0])
+  reach = filter.reach(part, operand)
+  starts = reach.limited_to(operand).starts
+  var inside = reach.within(operand)
+  for i, start in starts { inside.starts[i] -= start }
+  seen = Region { view: compose(loading.loads[0].region.view, inside.view()) }
   var filtering = Filtering {
     filter,
     widths,
     corner: [0; axis_count],
     whole: Block { from: [0; axis_count], to: loops.lengths },
+    covered: Part.around(seen, inside.shape.map(n => Int(n))),
     order: [order[0], order[1], order[2], order[3], order[4]],
   }
 
@@ -76,8 +86,7 @@ pub fn filter_pass(
     filtering.piece_size = tuning.patch_size
   }
 
-  reach = filter.reach(part, operand)
-  for i, start in reach.limited_to(operand).starts {
+  for i, start in starts {
     if widths[i] == 1 { continue }
     filtering.corner[i] = reach.starts[i] - start
     (filtering.whole.from[i], filtering.whole.to[i]) = (-start, operand[i] - start)

@@ -39,7 +39,7 @@ fn Machine.forecast(self, writes: [(Recipe, Recipe)]) -> Forecast {
   claim if writes.is_empty() { result.last_in_doubt is none and result.refused is none }
   claim every place in result.places { @is_named_in(writes, place.stack) }
 
-  var forecast = Forecast {}, changed = List<Part?>.filled(@stacks.size, none)
+  var forecast = Forecast {}, changed = List.filled(@stacks.size, Footprint())
   var known = copy @measured
   for position, (view, recipe) in writes {
     invariant are_true(known, @stacks)
@@ -54,7 +54,7 @@ fn Machine.forecast(self, writes: [(Recipe, Recipe)]) -> Forecast {
     // If there's no such place, the only doubt is over the reason for refusing it.
     place = @place_of(view) else return forecast
     forecast.places.push(place)
-    changed[place.stack] = changed[place.stack]?.joined(place.box()) else place.box()
+    changed[place.stack].add(place.box())
   }
 
   forecast
@@ -72,14 +72,14 @@ fn Machine.place_of(self, view: Recipe) -> Place? {
   Place { stack, target }
 }
 
-// Returns false if the verdict may turn on pixels that will have changed by then. `changed` has a
-// box around those, for each stack. Pixels count only where a stack has to be measured, or where
+// Returns false if the verdict may turn on pixels that will have changed by then. `changed` has the
+// footprint of those, for each stack. Pixels count only where a stack has to be measured, or where
 // the result might not fit. What's measured is added to `known`.
 fn Machine.judge_ahead(
   self,
   view: Recipe,
   recipe: Recipe,
-  changed: [Part?],
+  changed: [Footprint],
   edit known: Measurements,
 ) -> Bool fails Refusal {
   proved require are_true(known, @stacks)
@@ -87,11 +87,11 @@ fn Machine.judge_ahead(
 
   needed = @learn(recipe, :needed, edit known)
   for stack in needed.keys() + @learn(view, :needed, edit known).keys() {
-    if changed[stack] is not none { return false }
+    if not changed[stack].is_empty() { return false }
   }
 
   var evidence = if needed.is_empty() { copy needed } else { @learn(recipe, :useful, edit known) }
-  evidence.retain((stack, _) => changed[stack] is none)
+  evidence.retain((stack, _) => changed[stack].is_empty())
   planned = @write_plan(view, recipe, evidence)
   is_unsure = may_not_fit(planned.root, @stacks[planned.written].storage.pixel_type())
   {
@@ -116,8 +116,8 @@ fn Machine.learn(self, recipe: Recipe, scope: Scope, edit known: Measurements) -
   evidence
 }
 
-fn Machine.names_any(self, recipe: Recipe, changed: [Part?]) -> Bool {
-  recipe.inputs().any(name => @names.find(name) is some(stack) and changed[stack] is not none)
+fn Machine.names_any(self, recipe: Recipe, changed: [Footprint]) -> Bool {
+  recipe.inputs().any(name => @names.find(name) is some(stack) and not changed[stack].is_empty())
 }
 
 fn may_not_fit(root: Node, pixel_type: PixelType) -> Bool {

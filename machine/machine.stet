@@ -6,6 +6,7 @@ import ./bounds { Bounds, bounds_of_type, can_hold }
 import ./check { Measurements, Node, are_sound, are_true, behind_views, check, stores_nothing }
 import ./evidence { Scope, evidence_for }
 import ./filters { with_filters_marked }
+import ./footprint { Footprint }
 import ./overlap { moves_with_every_loop }
 import ./part { Part }
 import ./plan { Contents, Plan, Target, plan_write, temporary_type }

@@ -36,12 +36,6 @@ pub fn Part.joined(self, other: Part) -> Part {
   both
 }
 
-pub fn Part.meets(self, other: Part) -> Bool {
-  [0, 1, 2, 3, 4].all(i => {
-    @starts[i] < other.starts[i] + other.shape[i] and other.starts[i] < @starts[i] + @shape[i]
-  })
-}
-
 pub fn Part.with_range(self, axis: Int, start: Int, length: Int) -> Part {
   var part = self
   (part.starts[axis], part.shape[axis]) = (start, length)

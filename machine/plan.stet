@@ -5,6 +5,7 @@ import ./bounds { Bounds }
 import ./check { Node, from_the_top, stores_nothing }
 import ./execute { Memory, execute, measure }
 import ./filtering { filter_pass }
+import ./footprint { Footprint }
 import ./grain { is_folded }
 import ./grid { Loop }
 import ./jobs { are_shares_of, fitted_to, is_shared_well, jobs_of }
@@ -363,24 +364,25 @@ pub fn Plan.has_filter(self) -> Bool { @earlier.any(stage => stage.pass.filterin
 
 pub fn Plan.temporary_bytes(self) -> i128 { peak_bytes(self, _ => true) }
 
-// Returns false only if a write into the stack at `written` reads nothing of these parts. There's
-// one or none for each stack.
-pub fn Plan.may_read(self, parts: [Part?], written: Size) -> Bool {
-  pass_may_read(@last, parts, written)
-    or @earlier.any(stage => pass_may_read(stage.pass, parts, written))
+// Returns false only if a write into the stack at `written` reads nothing of these footprints.
+// There's one for each stack.
+pub fn Plan.may_read(self, footprints: [Footprint], written: Size) -> Bool {
+  pass_may_read(@last, footprints, written)
+    or @earlier.any(stage => pass_may_read(stage.pass, footprints, written))
 }
 
-fn pass_may_read(pass: Pass, parts: [Part?], written: Size) -> Bool {
+fn pass_may_read(pass: Pass, footprints: [Footprint], written: Size) -> Bool {
   pass.nest.loads.any(load => {
-    wanted = match load.source {
-      :stack(position) => parts[position]
-      :target => parts[written]
-      :temporary(_) | :register(_) => none
+    stack = match load.source {
+      :stack(position) => position
+      :target => written
+      :temporary(_) | :register(_) => return false
     }
 
     // A filter's loops follow its result, so they don't say how far its windows reach.
-    wanted is some(part)
-      and (pass.filtering is not none or part.meets(Part.around(load.region, pass.nest.lengths)))
+    footprints[stack].meets(
+      pass.filtering?.covered else Part.around(load.region, pass.nest.lengths)
+    )
   })
 }
 

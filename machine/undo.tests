@@ -72,9 +72,10 @@ test "one pixel that an earlier write leaves is noticed, wherever a recipe reads
   lab.machine.write(stack.recipe, Recipe.integer(0))
   var inner = copy lengths
   for edit length in inner { length -= lab.below(2) * lab.below(length) }
-  other = match lab.below(4) {
+  other = match lab.below(5) {
     0 => lab.any_window(stack)
     1 => lab.any_reduction(stack, lab.below(5))
+    2 => lab.any_window(lab.any_view(stack, inner))
     else => stack
   }
 

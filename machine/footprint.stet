@@ -1,0 +1,36 @@
+// The positions along each axis that some parts of an array have covered. A part that's clear of
+// them along any one axis, as another time point is, has no pixel in common with any of those.
+
+import ./part { Part }
+import ./shape { axis_count }
+
+// From a position, up to but not including another.
+data Span { from: Int, to: Int }
+
+// Each axis's spans are in order, with gaps between them.
+pub type Footprint { spans: List<List<Span>> }
+
+pub fn Footprint.new() -> Footprint { Footprint { spans: List.filled(axis_count, []) } }
+
+pub fn Footprint.is_empty(self) -> Bool { @spans[0].is_empty() }
+
+pub fn Footprint.add(edit self, part: Part) {
+  for i, edit spans in @spans {
+    var added = Span { from: part.starts[i], to: part.starts[i] + part.shape[i] }
+    first = spans.partition_point(span => span.to < added.from)
+    end = spans.partition_point(span => span.from <= added.to)
+    for span in spans[first..end] {
+      added = Span { from: min(added.from, span.from), to: max(added.to, span.to) }
+    }
+
+    spans.remove_range(first, end)
+    spans.insert(first, added)
+  }
+}
+
+pub fn Footprint.meets(self, part: Part) -> Bool {
+  [0, 1, 2, 3, 4].all(i => {
+    next = @spans[i].partition_point(span => span.to <= part.starts[i])
+    @spans[i].get(next) is some(span) and span.from < part.starts[i] + part.shape[i]
+  })
+}
