@@ -25,6 +25,7 @@ fn main() {
     compare(title, medians, (t, y, x) => F64(median_of(window(t, y, x, width))))
   }
 
+  bench.try_deep_windows()
   _ = bench.trial("local background", without_background(raw()), :uint16, 2s)
   _ = bench.trial("20 filters", brightest(raw(), 20), :uint16, 2s)
   compare("mean", bench.trial("mean", raw().mean_filter(square(51)), :float32, 1s), (t, y, x) => {
@@ -104,6 +105,24 @@ fn compare(title: Str, result: Stack, expected: fn(Int, Int, Int) -> F64) {
         }
       }
     }
+  }
+}
+
+// These planes have no depth, so a window along it changes no pixel, and should add no time.
+fn Bench.try_deep_windows(self) {
+  start = Clock.monotonic()
+  _ = @machine.run(raw().median_filter([]), :uint16)
+  limit = 500ms + (Clock.monotonic() - start) * 3
+  deep = [(Axis.depth, 255)]
+  for (title, recipe) in [
+    ("deep median", raw().median_filter(deep)),
+    ("deep darkest", raw().min_filter(deep)),
+    ("deep brightest", raw().max_filter(deep)),
+  ] {
+    begun = Clock.monotonic()
+    result = @trial(title, recipe, :uint16, 500ms)
+    if Clock.monotonic() - begun > limit { fail Wrong { title, what: "time" } }
+    if @machine.get("raw")?.pixels() != result.pixels() { fail Wrong { title, what: "pixels" } }
   }
 }
 

@@ -42,6 +42,21 @@ test "a window may be wider than its axis" {
   expect integers(line(), raw().sum_filter([(:depth, 3)])) == [30, 150, 60, 270, 90]
 }
 
+test "a window along an axis of length 1 changes only a sum, and is still checked" {
+  var machine = machine_with([(:column, 3)], :uint8([10, 50, 20]))
+  deep = [(Axis.depth, 255)]
+  expect integers(machine, raw().median_filter([(:depth, 5), (:column, 3)])) == [10, 20, 20]
+  expect integers(machine, raw().sum_filter(deep)) == [2550, 12_750, 5100]
+  expect machine.run(raw().median_filter([(:depth, 255), (:column, 5)]), :uint8) fails Refusal {
+    reason: :large_window(1275),
+    ..,
+  }
+
+  same = each(raw().median_filter(deep), raw().min_filter(deep), raw().max_filter(deep))
+  expect integers(machine, same) == [10, 50, 20]
+  expect machine.write(same, raw()) fails Refusal { reason: :not_a_view, .. }
+}
+
 test "a plane is filtered alike, whether its rows or its columns change fastest" {
   machine = each(
     machine_with([(:row, 3), (:column, 3)], :uint8([1, 9, 2, 8, 100, 3, 7, 4, 6])),
