@@ -1,6 +1,7 @@
 import random
 import ./machine { Machine }
 import ./model { changed }
+import ./plan { Target, plan }
 import ./recipe { Recipe }
 import ./samples { Lab, Sample, holds }
 import ./shape { Axis }
@@ -81,4 +82,32 @@ test "pixels outside a window play no part, even NaN or huge ones" (seed: u32) {
   }) else panic("there are two")
 
   expect after == before
+}
+
+// The windows of each pass that works out a whole recipe over the lab's one stack.
+fn windows_of(recipe: Recipe, lab: Lab) -> List<PerLoop?> {
+  nodes = lab.machine.marked(recipe).nodes
+  stacks = [copy lab.machine.get("stack 0") else panic("it was put there")]
+  target = Target.blank(nodes[nodes.size - 1].shape, :float32)
+  plan(nodes, stacks, target, lab.machine.tuning).earlier.map(stage => stage.pass.filtering?.widths)
+}
+
+test "a median, darkest or brightest does no more for widths along axes of length 1" (seed: u32) {
+  var lab = Lab(seed), lengths = lab.any_lengths()
+  stack = lab.new_input(lengths, lab.any_type())
+  (long, flat) = (lengths.find_where(length => length > 1) else return, lab.below(5))
+  if flat != long { lengths[flat] = 1 }
+  view = lab.any_view(if lab.below(2) == 0 { stack } else { stack.convert(:int32) }, lengths).recipe
+
+  var all = List<(Axis, Int)>()
+  for i, axis in Axis.all {
+    if i == long or lab.below(2) == 0 and all.size < 3 { all.push((axis, 3 + 2 * lab.below(2))) }
+  }
+
+  kind = lab.below(3)
+  [listed, fewer] = [all, all.filter(((axis, _)) => lengths[Int(axis)] > 1)].map(widths => {
+    [view.median_filter(widths), view.min_filter(widths), view.max_filter(widths)][kind]
+  }) else panic("there are two")
+
+  expect windows_of(listed, lab) == windows_of(fewer, lab)
 }
