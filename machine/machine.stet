@@ -7,6 +7,7 @@ import ./check { Measurements, Node, are_sound, are_true, behind_views, check, s
 import ./evidence { Scope, evidence_for }
 import ./filters { with_filters_marked }
 import ./footprint { Footprint }
+import ./narrowing { with_windows_narrowed }
 import ./overlap { moves_with_every_loop }
 import ./part { Part }
 import ./plan { Contents, Plan, Target, plan_write, temporary_type }
@@ -151,7 +152,8 @@ fn Machine.nodes_of(self, recipe: Recipe, evidence: Measurements) -> List<Node> 
     succeeds and identical(result, nodes)
   }
 
-  with_filters_marked(simplified(check(recipe, @names, @stacks, evidence), @stacks), @tuning)
+  nodes = simplified(check(recipe, @names, @stacks, evidence), @stacks)
+  with_filters_marked(with_windows_narrowed(nodes, @stacks), @tuning)
 }
 
 // The nodes for a result of the recipe's own shape, with the steps that are stored marked.
