@@ -95,13 +95,12 @@ fn windows_of(recipe: Recipe, lab: Lab) -> List<PerLoop?> {
 test "a median, darkest or brightest does no more for widths along axes of length 1" (seed: u32) {
   var lab = Lab(seed), lengths = lab.any_lengths()
   stack = lab.new_input(lengths, lab.any_type())
-  (long, flat) = (lengths.find_where(length => length > 1) else return, lab.below(5))
-  if flat != long { lengths[flat] = 1 }
+  lengths[lab.below(5)] = 1
   view = lab.any_view(if lab.below(2) == 0 { stack } else { stack.convert(:int32) }, lengths).recipe
 
   var all = List<(Axis, Int)>()
-  for i, axis in Axis.all {
-    if i == long or lab.below(2) == 0 and all.size < 3 { all.push((axis, 3 + 2 * lab.below(2))) }
+  for axis in Axis.all {
+    if lab.below(2) == 0 and all.size < 3 { all.push((axis, 3 + 2 * lab.below(2))) }
   }
 
   kind = lab.below(3)
