@@ -2,8 +2,10 @@
 
 import random
 import ./machine { Machine }
+import ./pass { Pass }
 import ./plan { Target, plan }
 import ./recipe { Recipe }
+import ./script { Script }
 import ./shape { Axis, Shape, axis_count }
 import ./stack { Stack }
 import ./tuning { Tuning }
@@ -15,14 +17,19 @@ fn stack_of(shape: Shape, layout: [Int]) -> Stack {
   stack
 }
 
-// The most that one core's registers take in any pass, over a stack "raw" and a plane "flat".
-fn register_bytes(recipe: Recipe, shape: Shape, layout: [Int]) -> Int {
+// The passes of a recipe over a stack "raw" and a plane "flat".
+fn passes_of(recipe: Recipe, shape: Shape, layout: [Int]) -> List<Pass> {
   stacks = [stack_of(shape, layout), stack_of([1, 1, 1, shape[3], shape[4]], layout)]
   var machine = Machine()
   for i, name in ["raw", "flat"] { machine.put(name, copy stacks[i]) }
   nodes = machine.marked(recipe).nodes
   steps = plan(nodes, stacks, Target.blank(nodes[nodes.size - 1].shape, :float32), Tuning {})
-  passes = steps.earlier.map(stage => stage.pass) + [steps.last]
+  steps.earlier.map(stage => stage.pass) + [steps.last]
+}
+
+// The most that one core's registers take in any pass.
+fn register_bytes(recipe: Recipe, shape: Shape, layout: [Int]) -> Int {
+  passes = passes_of(recipe, shape, layout)
   passes.map(pass => pass.code.registers.sum(each => each.size * each.lane.bytes)).max() else 0
 }
 
@@ -62,9 +69,8 @@ fn any_total(edit rng: random.Rng, take terms: List<Recipe>) -> Recipe {
   }
 }
 
-test "the frames of a time-lapse take few tiles, however they're aligned and combined" (seed: u32) {
-  set_time_limit(120s)
-  var rng = random.new(seed)
+// Returns a total of a time-lapse's frames, and its shape.
+fn any_frames(edit rng: random.Rng) -> (Recipe, Shape) {
   (times, drift, kind) = (100 + rng.below(100), 1 << rng.below(9), rng.below(4))
   (is_picked_first, raw) = (rng.below(2) == 0, Recipe.input("raw"))
   frames = List.filled_by(times, t => {
@@ -78,8 +84,25 @@ test "the frames of a time-lapse take few tiles, however they're aligned and com
     frame.slice(:row, y, y + 1792).slice(:column, x, x + 1792)
   })
 
-  shape: Shape = [times, 1, 1 + rng.below(2), 2048, 2048]
-  expect register_bytes(any_total(edit rng, frames), shape, any_layout(edit rng)) <= 16 << 20
+  (any_total(edit rng, frames), [times, 1 + rng.below(2) * 40, 1 + rng.below(2), 2048, 2048])
+}
+
+test "the frames of a time-lapse take few tiles, however they're aligned and combined" (seed: u32) {
+  set_time_limit(120s)
+  var rng = random.new(seed)
+  (total, shape) = any_frames(edit rng)
+  expect register_bytes(total, shape, any_layout(edit rng)) <= 16 << 20
+}
+
+// Each core lays the code out in cues, which take over 100 bytes each.
+test "and their code is laid out in few cues" (seed: u32) {
+  set_time_limit(120s)
+  var rng = random.new(seed)
+  (total, shape) = any_frames(edit rng)
+  for pass in passes_of(total, shape, any_layout(edit rng)) {
+    expect Script(pass.code, pass.loops.tile()).body.size <= 20_000 + 16 * pass.code.body.size
+    expect pass.code.fetches.sum(fetch => fetch.offsets.size) <= 1 << 17
+  }
 }
 
 // What README.md allows a core, if views that lie side by side share a tile with wide margins.
