@@ -78,6 +78,10 @@ pub type Step =
   | task(Task)
   | repeat(Size, Size)  // Advances a counter, and goes back so many steps unless it's at its end.
 
+// What one call of the vector code takes in a core's scripts, of which it has one for each size of
+// tile.
+const call_bytes = 1024
+
 pub data Code {
   // These run before the first tile of the lines that are folded, and after the last.
   opening: List<Step> = [],
@@ -87,12 +91,30 @@ pub data Code {
   fetches: List<Fetch> = [],
 }
 
-pub fn Code.register_bytes(self) -> Size { @registers.sum(register => register.bytes()) }
+// About what a core takes for tiles of this size: its registers, and the calls for each layer of a
+// task after the first.
+pub fn Code.tile_bytes(self, tile: PerSide) -> Size {
+  layers = @body.sum(step => if step is :task(task) { task.extents[2].length(tile) - 1 } else { 0 })
+  @registers.sum(register => register.bytes()) + layers * call_bytes
+}
+
+// How far its tasks go beyond each side of a tile, on average.
+pub fn Code.mean_margins(self) -> [F64; side_count] {
+  var means = [0.0; side_count]
+  for step in @body {
+    :task(task) = step else continue
+    for extent in task.extents {
+      if extent.side is some(side) { means[side] += F64(extent.margin) / F64(@body.size) }
+    }
+  }
+
+  means
+}
 
 // A chain of blurs has a few registers that are large for the sake of their margins.
 pub fn Code.allowed_bytes(self, tuning: Tuning) -> Count {
   few = 8 * (@registers.map(register => register.bytes()).max() else 0)
-  min(max(few, tuning.register_bytes), tuning.max_register_bytes)
+  min(max(few, tuning.tile_bytes), tuning.max_tile_bytes)
 }
 
 fn Register.bytes(self) -> Int { @size * @lane.bytes }

@@ -341,17 +341,19 @@ fn pass_of(
 
   // Each value that waits to be read holds a tile, and a long recipe may have thousands.
   allowed = code.allowed_bytes(tuning)
-  while code.register_bytes() > allowed {
+  var bytes = code.tile_bytes(loops.tile())
+  while bytes > allowed {
     invariant loops == Schedule { ..uncut, extents: loops.extents }
-    decreases code.register_bytes()
+    decreases bytes
 
-    bytes = code.register_bytes()
-    smaller = loops.with_smaller_tiles(((bytes - 1) / allowed).bit_width(), tuning)
+    halvings = ((bytes - 1) / allowed).bit_width()
+    smaller = loops.with_smaller_tiles(halvings, code.mean_margins(), tuning)
     leaner = lower(nodes, results, needs, nest, smaller, target.pixel_type, tuning)
+    fewer = leaner.tile_bytes(smaller.tile())
 
     // What's left is mostly margins, which a smaller tile would only work out more often.
-    if leaner.register_bytes() >= bytes - bytes / 4 { break }
-    (loops, code) = (smaller, leaner)
+    if fewer >= bytes - bytes / 4 { break }
+    (loops, code, bytes) = (smaller, leaner, fewer)
   }
 
   add_prefetches(edit code, nest, loops, jobs[0].blocks[0], target.pixel_type, tuning)

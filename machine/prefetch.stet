@@ -12,9 +12,10 @@ import ./tuning { Tuning }
 
 const cache_line = 64
 
-// With more loads than this, what's fetched for the next tile wouldn't stay in the cache until
-// then.
+// With more loads or cache lines than this, what's fetched for the next tile wouldn't stay in the
+// cache until then. Each core also lists the lines, which takes memory.
 const max_loads = 1024
+const max_lines = 1 << 16
 
 data Stream {
   number: Size,
@@ -51,6 +52,7 @@ pub fn add_prefetches(
 
       // A tile that uses little of each cache line is likely to share them with the next.
       if offsets.size > stream.box[0] * stream.box[1] * stream.box[2] / tuning.min_use { continue }
+      if end + offsets.size > max_lines { break }
       end += offsets.size
       code.fetches.push(Fetch { source: stream.source, stream: stream.number, offsets })
     }

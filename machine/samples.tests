@@ -44,7 +44,7 @@ pub fn Lab.new(seed: u32) -> Lab {
 
   if lab.below(2) == 0 { lab.tune_to_store() }
   if lab.below(3) == 0 { lab.machine.tuning.margin_pixels = 1 + lab.below(20) }
-  if lab.below(3) == 0 { lab.machine.tuning.max_register_bytes = 1 + lab.below(200) }
+  if lab.below(3) == 0 { lab.machine.tuning.max_tile_bytes = 1 + lab.below(200) }
   lab
 }
 
@@ -75,7 +75,7 @@ pub fn Lab.tune_for_blocks(edit self) {
     job_size: 100 + @below(4000),
     max_jobs: 1 + @below(16),
     patch_size: 100 + @below(4000),
-    max_register_bytes: 1 << (8 + @below(12)),
+    max_tile_bytes: 1 << (8 + @below(12)),
   }
 }
 

@@ -131,20 +131,26 @@ pub fn schedule(nest: Nest, tuning: Tuning) -> Schedule {
   Schedule { ..loops, strips: strips_of(nest, loops, tuning) }
 }
 
-// Halves a tile up to so many times, each time on the side where that adds the least work. Starting
-// a line counts as a margin, and one that has to be loaded whole is left until last.
-pub fn Schedule.with_smaller_tiles(self, halvings: Int, tuning: Tuning) -> Schedule {
+// Halves a tile up to so many times, each time on the side where its margins add the least work.
+// Starting a line counts as a margin, and one that has to be loaded whole is left until last.
+pub fn Schedule.with_smaller_tiles(
+  self,
+  halvings: Int,
+  margins: [F64; side_count],
+  tuning: Tuning,
+) -> Schedule {
   claim result == Schedule { ..self, extents: result.extents }
 
-  var extents = copy @extents, least = [1; axis_count], overheads = copy @margins
-  least[@sides[0]] = tuning.min_run
-  overheads[@sides[0]] += tuning.min_width
+  var extents = copy @extents, overheads = copy margins
+  overheads[0] += F64(tuning.min_width)
   for _ in 0..halvings {
-    side = @sides
-        .filter(i => extents[i] > least[i])
-        .min_by(i => (@orders[i] is :at_once, F64(overheads[i]) / F64(extents[i])))
+    side = [2, 1, 0]
+        .filter(k => extents[@sides[k]] > if k == 0 { tuning.min_run } else { 1 })
+        .min_by(
+          k => (@orders[@sides[k]] is :at_once, (overheads[k] + 1.0) / F64(extents[@sides[k]]))
+        )
       else break
-    extents[side] = extents[side].ceil_div(2)
+    extents[@sides[side]] = extents[@sides[side]].ceil_div(2)
   }
 
   Schedule { ..self, extents }

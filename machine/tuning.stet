@@ -27,10 +27,10 @@ pub data Tuning {
   // once.
   max_margin: Size = 1 << 48,
   margin_pixels: Count = 1 << 22,
-  // Tiles are made smaller if a core's registers would take more bytes than this. A few that are
+  // Tiles are made smaller if they would take a core more bytes than this. A few registers that are
   // large for the sake of their margins may take more, up to the second limit.
-  register_bytes: Count = 1 << 23,
-  max_register_bytes: Count = 1 << 26,
+  tile_bytes: Count = 1 << 23,
+  max_tile_bytes: Count = 1 << 26,
   // A pass looks harder for work to share if it needs more than so many views for each instruction.
   max_growth: u8 = 2,
   // How much of the arrays that are stretched can stay in the second-level cache.
