@@ -92,9 +92,16 @@ pub data Code {
 }
 
 // About what a core takes for tiles of this size: its registers, and the calls for each layer of a
-// task after the first.
+// task after the first. Layers that have a margin aren't counted, since fewer would mean more work.
 pub fn Code.tile_bytes(self, tile: PerSide) -> Size {
-  layers = @body.sum(step => if step is :task(task) { task.extents[2].length(tile) - 1 } else { 0 })
+  layers = @body.sum(step => {
+    if step is :task(Task { extents, .. }) and extents[2].margin == 0 {
+      extents[2].length(tile) - 1
+    } else {
+      0
+    }
+  })
+
   @registers.sum(register => register.bytes()) + layers * call_bytes
 }
 
