@@ -86,8 +86,8 @@ pub fn Machine.run(self, recipe: Recipe, pixel_type: PixelType) -> Stack fails R
 // Writes a recipe's result into a view of one of the machine's stacks, stretching it to fit. The
 // view is an input with any slices, picks, flips and transposes. The recipe may read the same
 // pixels, and sees them as they were before the call. Its values have to fit, as they do for `run`.
-// Finding that out works the recipe out twice, unless the recipe ends in `convert` or is sure to
-// fit. It's refused if its temporary arrays need more than the machine's limit.
+// Finding that out works the recipe out twice, unless it ends in `convert` or is sure to fit.
+// It's refused if its temporary arrays need more than the machine's limit.
 pub fn Machine.write(edit self, view: Recipe, recipe: Recipe) fails Refusal {
   claim if fails { identical(self, old self) }
   claim if succeeds and (old self).cost_of_write(view, recipe) returns cost {

@@ -15,6 +15,11 @@ pub fn with_windows_narrowed(take nodes: List<Node>, stacks: [Stack]) -> List<No
   // A view has another grain than a filter, and so may all that follows it.
   var narrow = List<Node>()
   for position, node in nodes {
+    invariant narrow.size == position and are_sound(narrow, stacks)
+    invariant every i in 0..position {
+      narrow[i].shape == nodes[i].shape and narrow[i].bounds == nodes[i].bounds
+    }
+
     // One pass is left of a call's filters, since the steps around it count on being stored.
     has_other = nodes.get(position + 1)?.work is some(:filter(_, next)) and next == position
       or node.work is :filter(_, of) and is_filtered(narrow, of)
