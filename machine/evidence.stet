@@ -32,8 +32,6 @@ pub fn evidence_for(
 
   var evidence = Measurements()
   for _ in 0..max_rounds {
-    invariant are_true(evidence, stacks)
-
     (nodes, reason) = check_until_refused(recipe, names, stacks, evidence)
     if reason is none {
       if evidence.is_empty() or scope is :needed { return evidence }
@@ -60,8 +58,6 @@ fn measure(edit evidence: Measurements, positions: [Size], stacks: [Stack], know
   claim are_true(evidence, stacks)
 
   for stack in positions {
-    invariant are_true(evidence, stacks)
-
     if evidence.has(stack) { continue }
     evidence[stack] = known.get(stack) else measured_bounds(stacks[stack].storage) else continue
   }

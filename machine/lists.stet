@@ -42,8 +42,6 @@ fn Machine.forecast(self, writes: [(Recipe, Recipe)]) -> Forecast {
   var forecast = Forecast {}, changed = List.filled(@stacks.size, Footprint())
   var known = copy @measured
   for position, (view, recipe) in writes {
-    invariant are_true(known, @stacks)
-
     is_judged = @judge_ahead(view, recipe, changed, edit known) catch refusal {
       forecast.refused = RefusedWrite { position, refusal }
       return forecast

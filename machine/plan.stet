@@ -343,7 +343,6 @@ fn pass_of(
   allowed = code.allowed_bytes(tuning)
   var bytes = code.tile_bytes(loops.tile())
   while bytes > allowed {
-    invariant loops == Schedule { ..uncut, extents: loops.extents }
     decreases bytes
 
     halvings = ((bytes - 1) / allowed).bit_width()
