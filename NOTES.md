@@ -1,7 +1,9 @@
 # Notes
 
 ## Open questions about the spec
-None.
+- **Does rule 14 cover the plan of a recipe that has a term for each time point?** I took it not to.
+  The plan grows with the recipe, as the recipe itself does, by a few KB for each view. It doesn't
+  grow with the pixels that those views read.
 
 ## Rules that must always hold
 1. My integer results are the ones I'd get by running each instruction by itself. None ever wraps
