@@ -128,7 +128,7 @@ fn unreported_by_fitting(seed: u32, times: Int) -> i128 {
   bytes - bytes_of(shape, :uint8) - 3 * reported
 }
 
-// Rule 14 allows a few numbers for each line, but not a byte for each pixel.
+// What a cost leaves out may take a few numbers for each line, but not a byte for each pixel.
 test "nor does finding out whether values fit" (seed: u32) {
   expect unreported_by_fitting(seed, 8) < max(unreported_by_fitting(seed, 4), 0) + 4 * 16 * 24 * 40
 }
