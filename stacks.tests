@@ -1,15 +1,9 @@
-fn machine_with(take raw: Stack) -> Machine {
-  var machine = Machine()
-  machine.put("raw", raw)
-  machine
-}
+import ./tests/helpers { machine_with, raw }
 
 // Two rows of three pixels.
 fn small_plane() -> Machine {
-  machine_with(Stack([(:row, 2), (:column, 3)], :uint16([1, 2, 3, 4, 5, 65_535])))
+  machine_with([(:row, 2), (:column, 3)], :uint16([1, 2, 3, 4, 5, 65_535]))
 }
-
-fn raw() -> Recipe { Recipe.input("raw") }
 
 test "views rearrange a stack" {
   machine = small_plane()
@@ -67,9 +61,9 @@ test "stacks are replaced and taken back by name" {
 }
 
 test "subtract a background, divide two channels and take the brightest value through depth" {
-  var machine = machine_with(Stack([(:depth, 2), (:color, 2), (:column, 3)], :uint16([
+  var machine = machine_with([(:depth, 2), (:color, 2), (:column, 3)], :uint16([
     30, 50, 30, 20, 40, 30, 70, 30, 90, 30, 60, 50,
-  ])))
+  ]))
 
   machine.put("dark", Stack([(:column, 3)], :uint16([10, 20, 30])))
   clean = raw().subtract(Recipe.input("dark"))
@@ -86,31 +80,30 @@ test "sums outgrow the pixel type" {
 }
 
 test "a sum of floats doesn't lose small values beside a large one" {
-  machine = machine_with(Stack([(:time, 5)], :float32([16_777_216.0, 1.0, 1.0, 1.0, 1.0])))
+  machine = machine_with([(:time, 5)], :float32([16_777_216.0, 1.0, 1.0, 1.0, 1.0]))
   expect machine.run(raw().sum_along(:time), :float32).at() == 16_777_220.0
 }
 
 test "no saturated pixel is brighter than its own mean" {
   frames = each(259, 257)
-  machine = machine_with(Stack([(:time, frames)], :uint16(List.filled(frames, u16(65_535)))))
+  machine = machine_with([(:time, frames)], :uint16(List.filled(frames, u16(65_535))))
   mean = raw().mean_along(:time)
   expect machine.run(mean, :float32).pixels() == :float32([65_535.0])
   expect machine.run(raw().above(mean), :uint8).pixels() == :uint8(List.filled(frames, u8(0)))
 }
 
 test "a mean of floats is rounded once, even where their sum is too large for 32 bits" {
-  tenths = machine_with(Stack([(:time, 3)], :float32([0.9, 0.9, 0.9])))
+  tenths = machine_with([(:time, 3)], :float32([0.9, 0.9, 0.9]))
   expect tenths.run(raw().mean_along(:time), :float32).pixels() == :float32([0.9])
 
-  large = machine_with(Stack([(:time, 2)], :float32([3e38, 3e38])))
+  large = machine_with([(:time, 2)], :float32([3e38, 3e38]))
   expect large.run(raw().mean_along(:time), :float32).pixels() == :float32([3e38])
   expect large.run(raw().sum_along(:time), :float32).pixels() == :float32([F32.infinity()])
 }
 
 test "a mean of infinities is infinite, unless they cancel" {
   (up, down) = (F32.infinity(), -F32.infinity())
-  machine =
-    machine_with(Stack([(:time, 2), (:column, 3)], :float32([up, down, up, 1.0, down, down])))
+  machine = machine_with([(:time, 2), (:column, 3)], :float32([up, down, up, 1.0, down, down]))
   means = machine.run(raw().mean_along(:time), :float32)
   expect means.at(column: 0) == F64(up) and means.at(column: 1) == F64(down)
   expect means.at(column: 2)?.is_nan() == true
@@ -119,7 +112,7 @@ test "a mean of infinities is infinite, unless they cancel" {
 // Its pixels are bytes, so it takes 384,000.
 fn time_lapse() -> Machine {
   axes: [(Axis, Int); 5] = [(:time, 6), (:depth, 20), (:color, 2), (:row, 40), (:column, 40)]
-  machine_with(Stack(axes, :uint8(List.filled(384_000, u8(1)))))
+  machine_with(axes, :uint8(List.filled(384_000, u8(1))))
 }
 
 const one_pass = Cost { passes: 1, temporary_bytes: 0 }
@@ -159,8 +152,7 @@ test "the darkest and brightest pixels are found together" {
 
 fn after_write(view: Recipe, recipe: Recipe) -> Pixels? {
   // It's long enough to take several tiles.
-  var machine =
-    machine_with(Stack([(:column, 10_000)], :uint16(List.filled_by(10_000, i => u16(i)))))
+  var machine = machine_with([(:column, 10_000)], :uint16(List.filled_by(10_000, i => u16(i))))
   machine.write(view, recipe)
   machine.remove("raw")?.into_pixels()
 }
@@ -220,7 +212,7 @@ test "a refused write says why, and changes nothing" {
 
 test "a plane that's broadcast by mistake is refused, and the machine carries on" {
   pixels = List.filled_by(2048 * 2048, i => u16(i % 4096))
-  machine = machine_with(Stack([(:row, 2048), (:column, 2048)], :uint16(pixels)))
+  machine = machine_with([(:row, 2048), (:column, 2048)], :uint16(pixels))
   huge = raw().broadcast(:time, 1_000_000)
   expect refusal_of(() => { _ = machine.run(huge, :uint16) })
     == "run: it needs 8388608000000 bytes, which is more than the limit of 17179869184"
@@ -230,7 +222,7 @@ test "a plane that's broadcast by mistake is refused, and the machine carries on
 
 test "a call may need exactly the limit, and no more" {
   pixels = List.filled_by(64 * 64, i => u16(i))
-  var machine = machine_with(Stack([(:row, 64), (:column, 64)], :uint16(pixels)))
+  var machine = machine_with([(:row, 64), (:column, 64)], :uint16(pixels))
   machine.memory_limit = 8192
   expect machine.run(raw(), :uint16).pixels() == :uint16(pixels)
   expect machine.run(raw(), :float32) fails Refusal {
@@ -263,7 +255,7 @@ test "the limit goes before a value that doesn't fit, and leaves out the machine
 
 test "64-bit integers are exact up to their ends, and refused beyond them" {
   (least, most) = (Int.min_value(), Int.max_value())
-  machine = machine_with(Stack([(:column, 3)], :int64([least, 0, most - 1])))
+  machine = machine_with([(:column, 3)], :int64([least, 0, most - 1]))
   one = Recipe.integer(1)
   expect machine.run(raw().add(one), :int64).pixels() == :int64([least + 1, 1, most])
   expect machine.run(raw().min_along(:column), :int64).pixels() == :int64([least])
@@ -276,7 +268,7 @@ test "64-bit integers are exact up to their ends, and refused beyond them" {
 
 test "a mismatch on any axis is refused by that axis's name" {
   axis = each(Axis.all)
-  var machine = machine_with(Stack([(axis, 4)], :uint8([1, 2, 3, 4])))
+  var machine = machine_with([(axis, 4)], :uint8([1, 2, 3, 4]))
   half = raw().slice(axis, 0, 2)
   expected = "the {axis.name} axis has length 2, which doesn't fit length 4"
   expect refusal_of(() => { _ = machine.run(half.add(raw()), :int32) }) == "add: {expected}"
@@ -293,7 +285,7 @@ fn refusal_of(call: fn() fails Refusal) -> Text {
 test "a box blur adds up each pixel's neighbors, however wide the plane is" {
   width = each(20, 40, 300)
   pixels = List.filled_by(20 * width, i => u16(i * 7919 % 65_536))
-  machine = machine_with(Stack([(:row, 20), (:column, width)], :uint16(pixels)))
+  machine = machine_with([(:row, 20), (:column, width)], :uint16(pixels))
   var sum = Recipe.integer(0)
   for i in 0..9 {
     sum = sum.add(raw().slice(:row, i / 3, 18 + i / 3).slice(:column, i % 3, width - 2 + i % 3))
@@ -308,16 +300,15 @@ test "a box blur adds up each pixel's neighbors, however wide the plane is" {
 }
 
 test "an overlapping write needs no conversion if its values fit, though its bounds don't" {
-  var machine = machine_with(Stack([(:row, 2), (:column, 2)], :uint8([1, 2, 3, 4])))
+  var machine = machine_with([(:row, 2), (:column, 2)], :uint8([1, 2, 3, 4]))
   machine.write(raw(), raw().transpose(:row, :column).add(raw().flip(:row)))
   expect machine.get("raw")?.pixels() == :uint8([4, 7, 3, 6])
 }
 
 test "projections that are stored together keep their own types, lengths and axes" {
   large = 1 << 30
-  machine = machine_with(
-    Stack([(:row, 20), (:column, 20)], :int32(List.filled_by(400, i => i32(large + i))))
-  )
+  machine =
+    machine_with([(:row, 20), (:column, 20)], :int32(List.filled_by(400, i => i32(large + i))))
   brightest = raw().max_along(:column).pick(:row, 0)
   other = each(
     (raw().multiply(Recipe.float(0.0)).max_along(:column).pick(:row, 0).convert(:uint8), 0),
@@ -331,7 +322,7 @@ test "projections that are stored together keep their own types, lengths and axe
 }
 
 test "a profile down the rows is blurred and then stretched over a plane" {
-  var machine = machine_with(Stack([(:row, 19), (:column, 40)], :uint8(List.filled(760, u8(1)))))
+  var machine = machine_with([(:row, 19), (:column, 40)], :uint8(List.filled(760, u8(1))))
   machine.put("profile", Stack([(:row, 20)], :uint16(List.filled_by(20, i => u16(i * i)))))
   profile = Recipe.input("profile")
   recipe = raw().add(profile.slice(:row, 0, 19).add(profile.slice(:row, 1)))

@@ -1,14 +1,7 @@
 // Filters and medians, as a user sees them.
 
 import stacks { Axis, Machine, Pixels, Recipe, Refusal, Stack }
-
-fn machine_with(axes: [(Axis, Int)], take pixels: Pixels) -> Machine {
-  var machine = Machine()
-  machine.put("raw", Stack(axes, pixels))
-  machine
-}
-
-fn raw() -> Recipe { Recipe.input("raw") }
+import ./helpers { machine_with, raw }
 
 fn line() -> Machine { machine_with([(:column, 5)], :uint8([10, 50, 20, 90, 30])) }
 

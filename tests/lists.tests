@@ -1,14 +1,7 @@
 // Lists of writes, as a user sees them.
 
 import stacks { Axis, Machine, Pixels, Reason, Recipe, Refusal, RefusedWrite, Stack }
-
-fn machine_with(axes: [(Axis, Int)], take pixels: Pixels) -> Machine {
-  var machine = Machine()
-  machine.put("raw", Stack(axes, pixels))
-  machine
-}
-
-fn raw() -> Recipe { Recipe.input("raw") }
+import ./helpers { machine_with, raw }
 
 fn mask() -> Recipe { Recipe.input("mask") }
 
