@@ -20,8 +20,8 @@ internal data Node {
   // A reduction's rank is odd, and higher than its operand's. So those of one rank don't depend on
   // each other, and can share a loop.
   rank: Size = 0,
-  // Whether it's a reduction along an axis that its operand has been filtered along.
-  follows_filter: Bool = false,
+  // Whether it's a reduction along an axis that its operand has been blurred along.
+  follows_blur: Bool = false,
   // Whether an earlier pass works it out. Until that's settled, a pass decides for itself whether
   // to store a reduction. It's only settled in a recipe that stores a filter or some arithmetic.
   is_stored: Bool = false,
@@ -407,7 +407,7 @@ internal spec fn differ_only_in_marks(a: [Node], b: [Node]) -> Bool {
   a.size == b.size and every i in 0..a.size {
     identical(a[i], Node {
       ..b[i],
-      follows_filter: a[i].follows_filter,
+      follows_blur: a[i].follows_blur,
       is_stored: a[i].is_stored,
       is_settled: a[i].is_settled,
     })

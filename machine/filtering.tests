@@ -26,7 +26,7 @@ test "a filtered pixel is that of its window, in any layout and whichever part i
   stack = lab.new_input(lengths, lab.any_type())
   view =
     lab.any_view(stack, if lab.below(2) == 0 { lengths } else { any_smaller(edit lab, lengths) })
-  filtered = lab.any_window(view)
+  filtered = lab.any_filter(view)
   expect gives_its_model(lab, filtered)
   part = lab.any_view(filtered, any_smaller(edit lab, view.expected.lengths))
   expect gives_its_model(lab, part)
@@ -36,7 +36,7 @@ test "so is one whose lines take several blocks, tiles and jobs" (seed: u32) {
   var lab = Lab(seed)
   lab.tune_for_blocks()
   lengths = [1, 1, 1 + lab.below(2), 1 + lab.below(18), 33 + lab.below(100)]
-  filtered = lab.any_window(lab.new_input(lengths, lab.any_type()))
+  filtered = lab.any_filter(lab.new_input(lengths, lab.any_type()))
   expect gives_its_model(lab, filtered)
 }
 

@@ -26,7 +26,7 @@ internal fn grain_of(node: Node, earlier: [Node], stacks: [Stack]) -> Strides {
 // outer loops.
 internal fn is_folded(node: Node, nodes: [Node], tuning: Tuning) -> Bool {
   :reduce(_, of, axis) = node.work else return false
-  node.follows_filter or goes_with_grain(nodes[of], axis, tuning)
+  node.follows_blur or goes_with_grain(nodes[of], axis, tuning)
 }
 
 // Whether a reduction's axis is the one that vector code should run along, because too few pixels

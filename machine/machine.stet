@@ -5,7 +5,7 @@ part lists
 import ./bounds { Bounds, bounds_of_type, can_hold }
 import ./check { Measurements, Node, are_sound, are_true, behind_views, check, stores_nothing }
 import ./evidence { Scope, evidence_for }
-import ./filters { with_filters_marked }
+import ./blurs { with_blurs_marked }
 import ./footprint { Footprint }
 import ./narrowing { with_windows_narrowed }
 import ./overlap { moves_with_every_loop }
@@ -153,7 +153,7 @@ fn Machine.nodes_of(self, recipe: Recipe, evidence: Measurements) -> List<Node> 
   }
 
   nodes = simplified(check(recipe, @names, @stacks, evidence), @stacks)
-  with_filters_marked(with_windows_narrowed(nodes, @stacks), @tuning)
+  with_blurs_marked(with_windows_narrowed(nodes, @stacks), @tuning)
 }
 
 // The nodes for a result of the recipe's own shape, with the steps that are stored marked.

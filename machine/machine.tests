@@ -49,20 +49,20 @@ test "so does a mean of a long line, however it's then used" (seed: u32) {
   }
 }
 
-test "so does a projection of a filter, along any axis" (seed: u32) {
+test "so does a projection of a blur, along any axis" (seed: u32) {
   var lab = Lab(seed)
   lab.machine.tuning.max_repeats = 1
   lab.machine.tuning.min_run = 1 + lab.below(4)
   lengths = [1, 1 + lab.below(3), 1, 2 + lab.below(7), 2 + lab.below(7)]
-  filtered = lab.any_filter(lengths, 1 + lab.below(2))
+  blurred = lab.any_blur(lengths, 1 + lab.below(2))
   for axis in [1, 3, 4] {
-    sample = lab.any_reduction(filtered, axis)
+    sample = lab.any_reduction(blurred, axis)
     widest: PixelType = if sample.expected.is_whole() { :int64 } else { :float32 }
     expect holds(lab.machine.run(sample.recipe, widest), sample.expected)
   }
 }
 
-test "so does a chain of filters that's cropped to a few pixels, in any layout" (seed: u32) {
+test "so does a chain of blurs that's cropped to a few pixels, in any layout" (seed: u32) {
   var lab = Lab(seed)
   lab.machine.tuning.max_growth = 0
   var lengths = [1; 5]
@@ -80,7 +80,7 @@ test "so does a chain of filters that's cropped to a few pixels, in any layout" 
     lengths[axis] -= 1
     var corner = [0; 5]
     corner[axis] = 1
-    chain = lab.any_combination(chain.window([0; 5], lengths), chain.window(corner, lengths))
+    chain = lab.any_combination(chain.box([0; 5], lengths), chain.box(corner, lengths))
   }
 
   sample = if lab.below(2) == 0 { chain } else { lab.any_reduction(chain, lab.below(5)) }
@@ -88,7 +88,7 @@ test "so does a chain of filters that's cropped to a few pixels, in any layout" 
   expect holds(lab.machine.run(sample.recipe, widest), sample.expected)
 }
 
-test "so does a chain of filters and samplings, whichever steps are stored" (seed: u32) {
+test "so does a chain of blurs and samplings, whichever steps are stored" (seed: u32) {
   var lab = Lab(seed)
   lab.tune_to_store()
   var lengths = changed(lab.any_lengths(), lab.below(5), 6)
@@ -114,8 +114,8 @@ test "so does a time-lapse that's worked out in slabs, which share some of their
   lab.tune_to_store()
   lab.machine.tuning.slab_bytes = 1 + lab.below(300)
   lengths = [2 + lab.below(3), 1 + lab.below(3), 1, 2 + lab.below(12), 2 + lab.below(3)]
-  flat = lab.any_filter(changed(lengths, [0, 0, 1][lab.below(3)], 1), 2)
-  sample = lab.any_combination(lab.any_filter(lengths, 2), flat).transpose(0, lab.below(5))
+  flat = lab.any_blur(changed(lengths, [0, 0, 1][lab.below(3)], 1), 2)
+  sample = lab.any_combination(lab.any_blur(lengths, 2), flat).transpose(0, lab.below(5))
   widest: PixelType = if sample.expected.is_whole() { :int64 } else { :float32 }
   expect holds(lab.machine.run(sample.recipe, widest), sample.expected)
 }
@@ -144,8 +144,8 @@ test "so does a box, in any order and with gaps between its terms" (seed: u32) {
   var corners = List.filled_by(9, i => [0, 0, 0, i / 3 * down, i % 3 * across])
   lab.rng.shuffle(edit corners)
 
-  var box = plane.window(corners[0], [1, 1, 1, 16, 36])
-  for corner in corners[1..] { box = box.add(plane.window(corner, [1, 1, 1, 16, 36])) }
+  var box = plane.box(corners[0], [1, 1, 1, 16, 36])
+  for corner in corners[1..] { box = box.add(plane.box(corner, [1, 1, 1, 16, 36])) }
   widest: PixelType = if box.expected.is_whole() { :int64 } else { :float32 }
   expect holds(lab.machine.run(box.recipe, widest), box.expected)
 }
@@ -289,7 +289,7 @@ test "so does a shift, a blur or a mirror image of lines that take several block
   expect writes_as_if_copied(edit lab, places, source.convert(pixel_type))
 }
 
-test "so does a write of filters of its own stack, whichever steps are stored" (seed: u32) {
+test "so does a write of blurs of its own stack, whichever steps are stored" (seed: u32) {
   var lab = Lab(seed)
   lab.tune_to_store()
   var lengths = changed(lab.any_lengths(), lab.below(5), 6)
@@ -315,11 +315,11 @@ test "so does a stack that's filtered onto itself, in whole or in part" (seed: u
   var lab = Lab(seed)
   (lengths, pixel_type) = (lab.any_lengths(), lab.any_type())
   stack = lab.new_input(lengths, pixel_type)
-  var inner = copy lengths, chain = lab.any_window(stack)
+  var inner = copy lengths, chain = lab.any_filter(stack)
   for edit length in inner { length -= lab.below(2) * lab.below(length) }
   for _ in 0..lab.below(3) {
     chain =
-      lab.any_window(if lab.below(2) == 0 { chain } else { lab.any_combination(stack, chain) })
+      lab.any_filter(if lab.below(2) == 0 { chain } else { lab.any_combination(stack, chain) })
   }
 
   var source = lab.any_view(chain, inner)
@@ -337,8 +337,8 @@ test "a shift by any distance near a block's is written in place, on several cor
   stack = lab.new_input([1, 4, 1, 3, 150], :uint16)
   (down, across) = (each(-1, 0, 1), each(-65, -32, -1, 1, 31, 33))
   inner = [1, 4, 1, 3 - down.abs(), 150 - across.abs()]
-  places = numbered(stack).window([0, 0, 0, max(down, 0), max(across, 0)], inner)
-  source = stack.window([0, 0, 0, max(-down, 0), max(-across, 0)], inner)
+  places = numbered(stack).box([0, 0, 0, max(down, 0), max(across, 0)], inner)
+  source = stack.box([0, 0, 0, max(-down, 0), max(-across, 0)], inner)
   expect lab.machine.cost_of_write(places.recipe, source.recipe).passes == 1
   expect writes_as_if_copied(edit lab, places, source)
 }

@@ -2,7 +2,7 @@
 
 import random
 import ./check { check }
-import ./filters { with_filters_marked }
+import ./blurs { with_blurs_marked }
 import ./plan { Plan, Target, plan }
 import ./recipe { Recipe }
 import ./stack { Stack }
@@ -20,7 +20,7 @@ fn plan_for(recipe: Recipe, shape: Shape, layout: [Int]) -> Plan {
   var stack = Stack { shape, strides: [0; axis_count], storage: :uint16([]) }, stride = 1
   for i in reverse layout { (stack.strides[i], stride) = (stride, stride * shape[i]) }
   names: List<Text> = ["raw"]
-  nodes = with_filters_marked(check(recipe, names, [stack]), Tuning {})
+  nodes = with_blurs_marked(check(recipe, names, [stack]), Tuning {})
   plan(nodes, [stack], Target.blank(nodes[nodes.size - 1].shape, :int32), Tuning {})
 }
 

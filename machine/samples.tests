@@ -162,8 +162,8 @@ pub fn Lab.any_sample(edit self, lengths: Point, depth: Int) -> Sample {
         },
       )
     }
-    10..=12 => @any_filter(lengths, depth)
-    13..=15 => @any_window(@any_sample(lengths, depth - 1))
+    10..=12 => @any_blur(lengths, depth)
+    13..=15 => @any_filter(@any_sample(lengths, depth - 1))
     else => {
       var smaller = lengths
       for _ in 0..@below(6) { smaller[@below(5)] = 1 }
@@ -211,8 +211,8 @@ pub fn Lab.any_factor(edit self, sample: Sample) -> Sample {
   }
 }
 
-// Combines a few shifted slices of one sample, as a blur does.
-pub fn Lab.any_filter(edit self, lengths: Point, depth: Int) -> Sample {
+// Combines a few shifted slices of one sample.
+pub fn Lab.any_blur(edit self, lengths: Point, depth: Int) -> Sample {
   var larger = lengths
   for _ in 0..2 {
     axis = @below(5)
@@ -231,7 +231,7 @@ pub fn Lab.any_filter(edit self, lengths: Point, depth: Int) -> Sample {
 }
 
 // Calls one of the filters that keep a sample's size.
-pub fn Lab.any_window(edit self, sample: Sample) -> Sample {
+pub fn Lab.any_filter(edit self, sample: Sample) -> Sample {
   var widths = [1; 5], axes = List.filled_by(5, i => i)
   @rng.shuffle(edit axes)
   if @below(2) == 0 { axes.sort_by(axis => sample.expected.lengths[axis] == 1) }
@@ -306,10 +306,10 @@ pub fn Lab.cropped(edit self, sample: Sample, lengths: Point) -> Sample {
 pub fn Lab.shifted(edit self, sample: Sample, lengths: Point) -> Sample {
   var corner = [0; 5]
   for axis, full in sample.expected.lengths { corner[axis] = @below(full - lengths[axis] + 1) }
-  sample.window(corner, lengths)
+  sample.box(corner, lengths)
 }
 
-pub fn Sample.window(self, corner: Point, lengths: Point) -> Sample {
+pub fn Sample.box(self, corner: Point, lengths: Point) -> Sample {
   var result = self
   for axis, from in corner {
     if lengths[axis] == @expected.lengths[axis] { continue }

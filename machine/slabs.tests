@@ -56,17 +56,17 @@ test "no slab takes more than the first" (seed: u32) {
   }
 }
 
-test "nor does one of filters whose steps are stored" (seed: u32) {
+test "nor does one of blurs whose steps are stored" (seed: u32) {
   var lab = Lab(seed)
   lab.tune_to_store()
   lab.machine.tuning.slab_bytes = 1 + lab.below(100)
-  recipe = lab.any_filter(changed(lab.any_lengths(), lab.below(5), 12), 3).recipe
+  recipe = lab.any_blur(changed(lab.any_lengths(), lab.below(5), 12), 3).recipe
   names = List.filled_by(lab.inputs.size, i => "stack {i}")
   stacks = names.filter_map(name => lab.machine.remove(name))
   expect first_is_largest(recipe, names, stacks, lab.machine.tuning)
 }
 
-test "nor does one of windows, which reach past the ends in some slabs and not in others" (
+test "nor does one of filters, which reach past the ends in some slabs and not in others" (
   seed: u32,
 ) {
   var lab = Lab(seed)
@@ -74,11 +74,11 @@ test "nor does one of windows, which reach past the ends in some slabs and not i
   lab.machine.tuning.slab_bytes = 1 + lab.below(100)
   axis = lab.below(5)
   var lengths = changed(changed([1; 5], lab.below(5), 2), axis, 20 + lab.below(30))
-  var chain = lab.any_window(lab.new_input(lengths, :uint8))
+  var chain = lab.any_filter(lab.new_input(lengths, :uint8))
   for _ in 0..1 + lab.below(3) {
     lengths[axis] -= lab.below(lengths[axis].ceil_div(2))
     filtered =
-      lab.any_window(lab.any_combination(lab.shifted(chain, lengths), lab.any_sample([1; 5], 0)))
+      lab.any_filter(lab.any_combination(lab.shifted(chain, lengths), lab.any_sample([1; 5], 0)))
     chain = lab.any_combination(filtered, lab.shifted(chain, lengths))
   }
 

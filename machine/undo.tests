@@ -32,7 +32,7 @@ fn any_write(edit lab: Lab, stacks: [Sample]) -> (Recipe, Recipe) {
     3 => part.add(number)
     4 => part.subtract(part.min_along(Axis.all[lab.below(5)]))
     5 => number.floor_divide(part)
-    6 => lab.any_view(lab.any_window(other), inner).recipe.add(number)
+    6 => lab.any_view(lab.any_filter(other), inner).recipe.add(number)
     7 => lab.shifted(other, inner).recipe.add(lab.shifted(other, inner).recipe)
     8 => part.add(other.recipe.max_along(:time).max_along(:row).pick(:column, 0))
     9 => return (if lab.below(4) == 0 { view.floor_divide(part) } else { view }, part)
@@ -73,9 +73,9 @@ test "one pixel that an earlier write leaves is noticed, wherever a recipe reads
   var inner = copy lengths
   for edit length in inner { length -= lab.below(2) * lab.below(length) }
   other = match lab.below(5) {
-    0 => lab.any_window(stack)
+    0 => lab.any_filter(stack)
     1 => lab.any_reduction(stack, lab.below(5))
-    2 => lab.any_window(lab.any_view(stack, inner))
+    2 => lab.any_filter(lab.any_view(stack, inner))
     else => stack
   }
 
@@ -113,7 +113,7 @@ fn any_neighbors(edit lab: Lab, part: Sample) -> Sample {
   other = if lab.below(3) == 0 {
     lab.any_reduction(part, lab.below(5))
   } else {
-    lab.any_window(part)
+    lab.any_filter(part)
   }
 
   if other.expected.is_whole() { other } else { other.convert(:int32) }
@@ -125,7 +125,7 @@ test "writes that each keep to their own slices need no copy, in any order" (see
   lengths = changed(lab.any_lengths(), axis, count * thickness)
   stack = new_dim_stack(edit lab, lengths)
   var writes = List.filled_by(count, i => {
-    slices = stack.window(changed([0; 5], axis, i * thickness), changed(lengths, axis, thickness))
+    slices = stack.box(changed([0; 5], axis, i * thickness), changed(lengths, axis, thickness))
     recipe = any_neighbors(edit lab, slices).recipe.subtract(slices.recipe).add(slices.recipe)
 
     // Windows that go past the ends of the slices take nothing from beyond them.

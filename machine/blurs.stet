@@ -1,4 +1,5 @@
-// Finds reductions along an axis that their operand has been filtered along, as by a blur.
+// Finds reductions along an axis that their operand has been blurred along. A blur combines shifted
+// slices of one step, and is no filter: those are in neighbors.stet and filtering.stet.
 //
 // A reduction's own loop takes one line at a time, so each line of a blur would be worked out again
 // for every line that reads it. Such a reduction is folded instead, in a pass whose tiles have
@@ -11,7 +12,7 @@ import ./part { Part }
 import ./shape { Axis, axis_count }
 import ./tuning { Tuning }
 
-pub fn with_filters_marked(take nodes: List<Node>, tuning: Tuning) -> List<Node> {
+pub fn with_blurs_marked(take nodes: List<Node>, tuning: Tuning) -> List<Node> {
   claim differ_only_in_marks(result, nodes)
   claim if has_no_reduction(nodes) { identical(result, nodes) }
 
@@ -19,15 +20,15 @@ pub fn with_filters_marked(take nodes: List<Node>, tuning: Tuning) -> List<Node>
   var marked = nodes
   for position in 0..marked.size {
     :reduce(_, of, axis) = marked[position].work else continue
-    marked[position].follows_filter =
-      offset[of][Int(axis)] and is_filtered_along(axis, marked[..of + 1], tuning)
+    marked[position].follows_blur =
+      offset[of][Int(axis)] and is_blurred_along(axis, marked[..of + 1], tuning)
   }
 
   marked
 }
 
 // For each node, the axes along which it reads something from other than its first position. No
-// other axis can be filtered, and that's far quicker to find out.
+// other axis can be blurred, and that's far quicker to find out.
 fn offset_axes(nodes: [Node]) -> List<[Bool; axis_count]> {
   var offset = List<[Bool; axis_count]>()
   for node in nodes {
@@ -48,7 +49,7 @@ fn offset_axes(nodes: [Node]) -> List<[Bool; axis_count]> {
 }
 
 // The operand is the last of the nodes. A reduction that goes with the grain is folded in any case.
-fn is_filtered_along(axis: Axis, nodes: [Node], tuning: Tuning) -> Bool {
+fn is_blurred_along(axis: Axis, nodes: [Node], tuning: Tuning) -> Bool {
   operand = nodes[nodes.size - 1]
   if operand.shape[Int(axis)] == 1 or goes_with_grain(operand, axis, tuning) { return false }
 

@@ -25,7 +25,7 @@ fn blurs(count: Int, width: Int) -> Recipe {
 fn plan_for(recipe: Recipe) -> Plan {
   names: List<Text> = ["raw"]
   stacks = [Stack([(:row, side), (:column, side)], :uint16(List.filled(side * side, u16(0))))]
-  nodes = with_filters_marked(check(recipe, names, stacks), Tuning {})
+  nodes = with_blurs_marked(check(recipe, names, stacks), Tuning {})
   plan(nodes, stacks, Target.blank(nodes[nodes.size - 1].shape, :int32), Tuning {})
 }
 
