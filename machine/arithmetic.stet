@@ -5,10 +5,10 @@ import ./bounds { Operator, can_hold, exact }
 import ./lane { Lane, reads_directly, takes_in }
 import ./pixel { Pixel, integers, widened }
 import ./stack { PixelType, Pixels }
-import ./window { Area, Window, fill_by, line }
+import ./raster { Area, Raster, fill_by, line }
 
 // Every `across` is 1, except that `b` may have 0, and so one number for each line.
-pub data Layout { a: Window, b: Window, to: Window, area: Area }
+pub data Layout { a: Raster, b: Raster, to: Raster, area: Area }
 
 // The operands have types that the lane reads directly. If `b` has one number for each line, it's
 // in the lane itself.
@@ -146,7 +146,7 @@ inline fn apply<T: Lane>(operator: Operator, edit out: [T], a: fn(Size) -> T, b:
   }
 }
 
-// Adds up windows of one array, in order. They're at these offsets from `layout.a`.
+// Adds up rasters of one array, in order. They're at these offsets from `layout.a`.
 pub fn sum<T: Lane>(pixels: Pixels, offsets: [Int], edit out: [T], layout: Layout) {
   claim if not T.is_float and layout.is_regular() {
     are_totals(T.pixel_type, integers(pixels), offsets, widened(out), layout, layout.area.height)

@@ -4,9 +4,9 @@ test "lines of any length are combined, with narrower operands or with a number 
   b: Pixels = :int32(List.filled_by(200, i => i32(1000 * i)))
   across = each(0, 1)
   layout = Layout {
-    a: Window { start: 100, across: 1, down: -100 },
-    b: Window { start: 3, across, down: 80 },
-    to: Window { start: 0, across: 1, down: width },
+    a: Raster { start: 100, across: 1, down: -100 },
+    b: Raster { start: 3, across, down: 80 },
+    to: Raster { start: 0, across: 1, down: width },
     area: Area { width, height: 2 },
   }
 
@@ -18,13 +18,13 @@ test "lines of any length are combined, with narrower operands or with a number 
   }
 }
 
-test "windows of one array are added up" {
+test "rasters of one array are added up" {
   width = each(1, 15, 16, 31, 32, 70, 128, 300)
-  from = Window { start: 5, across: 1, down: 400 }
+  from = Raster { start: 5, across: 1, down: 400 }
   layout = Layout {
     a: from,
     b: from,
-    to: Window { start: 0, across: 1, down: width },
+    to: Raster { start: 0, across: 1, down: width },
     area: Area { width, height: 2 },
   }
 

@@ -5,10 +5,10 @@ import ./bounds { Bounds, can_hold }
 import ./meaning { converted }
 import ./pixel { Pixel, integers, widened, wrong_type }
 import ./stack { PixelType, Pixels }
-import ./window { Area, Window, fill_by, line }
+import ./raster { Area, Raster, fill_by, line }
 
-// Both windows have an `across` of 1.
-pub simd fn convert<T: Pixel>(pixels: Pixels, from: Window, edit out: [T], to: Window, area: Area) {
+// Both rasters have an `across` of 1.
+pub simd fn convert<T: Pixel>(pixels: Pixels, from: Raster, edit out: [T], to: Raster, area: Area) {
   claim if not T.is_float
       and pixels is not :float32(_)
       and from.across == 1
@@ -31,8 +31,8 @@ pub simd fn convert<T: Pixel>(pixels: Pixels, from: Window, edit out: [T], to: W
   }
 }
 
-// Whether the type T can hold each of a window's integers. Its `across` is 1.
-pub simd fn fits<T: Pixel>(pixels: Pixels, from: Window, area: Area) -> Bool {
+// Whether the type T can hold each of a raster's integers. Its `across` is 1.
+pub simd fn fits<T: Pixel>(pixels: Pixels, from: Raster, area: Area) -> Bool {
   claim if not T.is_float and from.across == 1 and area.width > 0 and area.height > 0 {
     result == all_fit(integers(pixels), from, area.width, area.height, T.pixel_type)
   }
@@ -48,7 +48,7 @@ pub simd fn fits<T: Pixel>(pixels: Pixels, from: Window, area: Area) -> Bool {
 }
 
 // Whether the least and the greatest item come back the same from the type T.
-inline fn survive<A: Pixel + Ordered, T: Pixel>(items: [A], from: Window, area: Area) -> Bool {
+inline fn survive<A: Pixel + Ordered, T: Pixel>(items: [A], from: Raster, area: Area) -> Bool {
   spec is_covered = not T.is_float and from.across == 1 and area.width > 0 and area.height > 0
   spec all = widened(items)
 
@@ -81,8 +81,8 @@ inline fn survive<A: Pixel + Ordered, T: Pixel>(items: [A], from: Window, area: 
   [least, greatest].all(item => item.into<T>().into<A>() == item)
 }
 
-// The darkest and brightest of a window's integers. Its `across` is 1.
-pub simd fn extremes_of(pixels: Pixels, from: Window, area: Area) -> Bounds {
+// The darkest and brightest of a raster's integers. Its `across` is 1.
+pub simd fn extremes_of(pixels: Pixels, from: Raster, area: Area) -> Bounds {
   simd512.enable()
   match pixels {
     :uint8(items) => range_of(items, from, area)
@@ -93,7 +93,7 @@ pub simd fn extremes_of(pixels: Pixels, from: Window, area: Area) -> Bounds {
   }
 }
 
-inline fn range_of<A: Pixel + Ordered>(items: [A], from: Window, area: Area) -> Bounds {
+inline fn range_of<A: Pixel + Ordered>(items: [A], from: Raster, area: Area) -> Bounds {
   var least = items[from.start], greatest = least
   for y in 0..area.height {
     for item in line(items, from, y, area.width) {
@@ -106,9 +106,9 @@ inline fn range_of<A: Pixel + Ordered>(items: [A], from: Window, area: Area) -> 
 
 pub inline fn map<A: Plain, T: Plain>(
   items: [A],
-  from: Window,
+  from: Raster,
   edit out: [T],
-  to: Window,
+  to: Raster,
   area: Area,
   f: fn(A) -> T,
 ) {
@@ -143,7 +143,7 @@ pub inline fn map<A: Plain, T: Plain>(
 
 spec fn all_fit(
   pixels: [Int],
-  from: Window,
+  from: Raster,
   width: Int,
   height: Int,
   pixel_type: PixelType,
@@ -151,7 +151,7 @@ spec fn all_fit(
   every y in 0..height { line_fits(pixels, from, width, y, pixel_type) }
 }
 
-spec fn line_fits(pixels: [Int], from: Window, width: Int, y: Int, pixel_type: PixelType) -> Bool {
+spec fn line_fits(pixels: [Int], from: Raster, width: Int, y: Int, pixel_type: PixelType) -> Bool {
   every x in 0..width {
     pixels.get(from.at(x, y)) is some(n) and can_hold(pixel_type, n)
   }

@@ -7,7 +7,7 @@ import ./pass { Action, Constant, Extent, Operand, Register, Step, Task }
 import ./needs { tile_scope }
 import ./schedule { PerSide, side_count }
 import ./stack { PixelType }
-import ./window { block }
+import ./raster { block }
 
 // A tile of pixels, and the scope whose code gives them. It has a stride of 0 along a side where it
 // doesn't change, and so is worked out only once.

@@ -18,7 +18,7 @@ import ./sliding { add_windows, slide }
 import ./stack { Pixels }
 import ./tuning { Tuning }
 import ./view { compose }
-import ./window { Area, Window }
+import ./raster { Area, Raster }
 
 // Positions are counted as the pass's load counts them.
 pub data Filtering {
@@ -214,7 +214,7 @@ fn Tile.gathered(self, patch: Patch, first: PerLoop) -> Pixels {
 fn in_lane<T: Lane>(take pixels: Pixels) -> Pixels {
   if pixels.pixel_type() == T.pixel_type { return pixels }
   var converted = Pixels.blank(pixels.count(), T.pixel_type)
-  (all, area) = (Window { start: 0, across: 1, down: 0 }, Area { width: pixels.count(), height: 1 })
+  (all, area) = (Raster { start: 0, across: 1, down: 0 }, Area { width: pixels.count(), height: 1 })
   T.edit_items(edit converted, (edit items) => convert(pixels, all, edit items, all, area))
   converted
 }

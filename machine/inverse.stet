@@ -2,7 +2,7 @@
 // gives the same bits.
 
 import ./pixel { Pixel }
-import ./window { fill_by }
+import ./raster { fill_by }
 
 // Within these sizes, nothing below overflows or loses bits to being near zero.
 const smallest: F32 = 1e-10

@@ -5,7 +5,7 @@ import cpu/simd512
 import ./lane { Lane }
 import ./pixel { Pixel }
 import ./stack { Pixels }
-import ./window { fill_by }
+import ./raster { fill_by }
 
 // How many windows are worked on side by side.
 pub const abreast = 64

@@ -1,12 +1,12 @@
 // Copies a rectangle of pixels from any steps to any others.
 
 import cpu/simd512
-import ./window { Area, Window, block, fill_by, line }
+import ./raster { Area, Raster, block, fill_by, line }
 
 // The side of the squares in which a rectangle is transposed.
 pub const square = 16
 
-pub fn move<T: Plain>(items: [T], from: Window, edit out: [T], to: Window, area: Area) {
+pub fn move<T: Plain>(items: [T], from: Raster, edit out: [T], to: Raster, area: Area) {
   if min(area.width, area.height) >= square and from.across.abs() != to.across.abs() {
     if from.across.abs() == 1 and to.down.abs() == 1 {
       return transpose(items, from, edit out, to, area)
@@ -24,7 +24,7 @@ pub fn move<T: Plain>(items: [T], from: Window, edit out: [T], to: Window, area:
   }
 }
 
-fn move_forward<T: Plain>(items: [T], from: Window, edit out: [T], to: Window, area: Area) {
+fn move_forward<T: Plain>(items: [T], from: Raster, edit out: [T], to: Raster, area: Area) {
   if to.across == 1 {
     gather(items, from, edit out, to, area)
   } else if to.across == 2 and to.down == 1 and area.height == 2 and from.across == 1 {
@@ -36,7 +36,7 @@ fn move_forward<T: Plain>(items: [T], from: Window, edit out: [T], to: Window, a
 }
 
 // Only a constant step is vectorized. These are a mirror image, and up to four colors.
-simd fn gather<T: Plain>(items: [T], from: Window, edit out: [T], to: Window, area: Area) {
+simd fn gather<T: Plain>(items: [T], from: Raster, edit out: [T], to: Raster, area: Area) {
   simd512.enable()
   match from.across {
     0 => for y in 0..area.height {
@@ -56,9 +56,9 @@ simd fn gather<T: Plain>(items: [T], from: Window, edit out: [T], to: Window, ar
 inline fn gather_by<T: Plain>(
   step: Int,
   items: [T],
-  from: Window,
+  from: Raster,
   edit out: [T],
-  to: Window,
+  to: Raster,
   area: Area,
 ) {
   width = area.width
@@ -95,7 +95,7 @@ simd fn interleave<T: Plain>(even: [T], odd: [T], edit out: [T]) {
 }
 
 // The inner loop is the one with the shorter steps, unless it's too short to be worth it.
-fn move_singly<T: Plain>(items: [T], from: Window, edit out: [T], to: Window, area: Area) {
+fn move_singly<T: Plain>(items: [T], from: Raster, edit out: [T], to: Raster, area: Area) {
   if area.height >= 8 and from.down.abs() + to.down.abs() < from.across.abs() + to.across.abs() {
     move_by_lines(items, from.turned(), edit out, to.turned(), area.turned())
   } else {
@@ -103,7 +103,7 @@ fn move_singly<T: Plain>(items: [T], from: Window, edit out: [T], to: Window, ar
   }
 }
 
-fn move_by_lines<T: Plain>(items: [T], from: Window, edit out: [T], to: Window, area: Area) {
+fn move_by_lines<T: Plain>(items: [T], from: Raster, edit out: [T], to: Raster, area: Area) {
   for y in 0..area.height {
     (source, target) = (from.line_start(y), to.line_start(y))
     for x in 0..area.width {
@@ -113,7 +113,7 @@ fn move_by_lines<T: Plain>(items: [T], from: Window, edit out: [T], to: Window, 
 }
 
 // Copies lines that are sequential in `items` to columns that are sequential in `out`.
-fn transpose<T: Plain>(items: [T], from: Window, edit out: [T], to: Window, area: Area) {
+fn transpose<T: Plain>(items: [T], from: Raster, edit out: [T], to: Raster, area: Area) {
   var source = from, target = to
   if source.across < 0 {
     (source, target) = (source.mirrored(area), target.mirrored(area))
@@ -129,9 +129,9 @@ fn transpose<T: Plain>(items: [T], from: Window, edit out: [T], to: Window, area
 // The last square in each direction overlaps the one before it.
 simd fn transpose_squares<T: Plain>(
   items: [T],
-  from: Window,
+  from: Raster,
   edit out: [T],
-  to: Window,
+  to: Raster,
   area: Area,
 ) {
   simd512.enable()

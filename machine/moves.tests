@@ -1,17 +1,17 @@
-// Starts far enough in for the window to fit, whichever way it goes.
-fn placed(steps: (Int, Int), area: Area) -> Window {
+// Starts far enough in for the raster to fit, whichever way it goes.
+fn placed(steps: (Int, Int), area: Area) -> Raster {
   (across, down) = steps
-  Window {
+  Raster {
     start: max(-across * (area.width - 1), 0) + max(-down * (area.height - 1), 0),
     across,
     down,
   }
 }
 
-fn end_of(window: Window, area: Area) -> Int {
-  window.start
-    + max(window.across * (area.width - 1), 0)
-    + max(window.down * (area.height - 1), 0)
+fn end_of(raster: Raster, area: Area) -> Int {
+  raster.start
+    + max(raster.across * (area.width - 1), 0)
+    + max(raster.down * (area.height - 1), 0)
     + 1
 }
 

@@ -6,7 +6,7 @@ import ./jobs { Block }
 import ./moves { move }
 import ./nest { Access, PerLoop }
 import ./shape { axis_count }
-import ./window { Area, Window }
+import ./raster { Area, Raster }
 
 // Its loops lie in memory in this order, so its lines run along the last.
 pub data Patch { lengths: PerLoop, order: Nesting, strides: PerLoop }
@@ -88,7 +88,7 @@ fn Patch.pair_up(
   address: Int,
   strides: [Int],
   start: Int,
-  visit: fn(Window, Window, Area),
+  visit: fn(Raster, Raster, Area),
 ) {
   x = @order.last_where(i => lengths[i] > 1) else @order[0]
   y = all_loops.min_by(i => (i == x, lengths[i] == 1, strides[i] == 0, strides[i].abs()))
@@ -99,8 +99,8 @@ fn Patch.pair_up(
   in_patch = @offsets(others)
   for k, offset in offsets_in(others, strides, @order) {
     visit(
-      Window { start: address + offset, across: strides[x], down: strides[y] },
-      Window { start: start + in_patch[k], across: @strides[x], down: @strides[y] },
+      Raster { start: address + offset, across: strides[x], down: strides[y] },
+      Raster { start: start + in_patch[k], across: @strides[x], down: @strides[y] },
       Area { width: lengths[x], height: lengths[y] },
     )
   }

@@ -1,9 +1,9 @@
 import ./conversions { convert }
-import ./window { Area, Window }
+import ./raster { Area, Raster }
 
 fn converted<T: Pixel>(pixels: Pixels) -> List<T> {
   var out = List.filled(pixels.count(), T.of_uint16(0))
-  window = Window { start: 0, across: 1, down: 0 }
+  window = Raster { start: 0, across: 1, down: 0 }
   convert(pixels, window, edit out, window, Area { width: pixels.count(), height: 1 })
   out
 }

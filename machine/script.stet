@@ -4,9 +4,9 @@
 import ./arithmetic { Layout }
 import ./pass { Code, Fetch, Operand, Step, Task }
 import ./schedule { PerSide }
-import ./window { Area, Window, block }
+import ./raster { Area, Raster, block }
 
-// A rectangle of a task. Its windows start at offsets from their streams' addresses.
+// A rectangle of a task. Its rasters start at offsets from their streams' addresses.
 pub data Call { task: read Task, layout: Layout }
 
 pub type Cue =
@@ -80,9 +80,9 @@ fn pieces_of(task: Task, tile: PerSide) -> List<Layout> {
       for left in 0..width by part {
         corner = [left, top, layer]
         pieces.push(flattened(Layout {
-          a: window(task.a, corner),
-          b: window(task.b, corner),
-          to: window(task.to, corner),
+          a: raster(task.a, corner),
+          b: raster(task.b, corner),
+          to: raster(task.to, corner),
           area: Area { width: min(part, width - left), height: min(band, height - top) },
         }))
       }
@@ -92,10 +92,10 @@ fn pieces_of(task: Task, tile: PerSide) -> List<Layout> {
   pieces
 }
 
-fn window(operand: Operand, corner: PerSide) -> Window {
+fn raster(operand: Operand, corner: PerSide) -> Raster {
   strides = operand.strides
   start = operand.offset + corner[0] * strides[0] + corner[1] * strides[1] + corner[2] * strides[2]
-  Window { start, across: strides[0], down: strides[1] }
+  Raster { start, across: strides[0], down: strides[1] }
 }
 
 // Lines that lie end to end in every operand are one long line.

@@ -8,7 +8,7 @@ import ./pixel { Pixel, widened }
 import ./recipe { Reducer }
 import ./stack { Pixels }
 import ./totals { Reduction, reduce, round_sums }
-import ./window { Area, Window }
+import ./raster { Area, Raster }
 
 // The sum, darkest or brightest of the window that begins at each item, for as long as there's room
 // for one. Windows are made from their halves, so a width of 255 takes only 14 rounds.
@@ -75,10 +75,10 @@ pub fn add_windows<T: Lane>(
   count: Int,
 ) -> List<T> {
   var out = List.filled(pixels.count(), T.of_uint16(0))
-  totals = Window { start: 0, across: 1, down: 0 }
+  totals = Raster { start: 0, across: 1, down: 0 }
   for start in starts {
     var sums = Pixels.blank(length, :int64)
-    line = Window { start, across: 1, down: step }
+    line = Raster { start, across: 1, down: step }
     reduce(pixels, edit sums, Reduction {
       reducer: :sum_along,
       grouping: :by_pixel,

@@ -11,14 +11,14 @@ import ./lane { Lane, reads_directly }
 import ./pixel { Pixel }
 import ./recipe { Reducer }
 import ./stack { Pixels }
-import ./window { Area, Window, line }
+import ./raster { Area, Raster, line }
 
 // Whether each pixel has a total of its own, or each line has one.
 pub type Grouping = by_pixel | by_line
 
 // `from` has an `across` of 1, and so does `to` if there's a total for each pixel. If its `down` is
 // 0, every line goes into the same totals.
-pub data Reduction { reducer: Reducer, grouping: Grouping, from: Window, to: Window, area: Area }
+pub data Reduction { reducer: Reducer, grouping: Grouping, from: Raster, to: Raster, area: Area }
 
 // Has the result of taking in the pixels in order. The totals' lane can read them directly.
 pub fn reduce(pixels: Pixels, edit totals: Pixels, reduction: Reduction) {

@@ -1,6 +1,6 @@
 fn over_two_lines(reducer: Reducer, grouping: Grouping) -> Reduction {
-  lines = Window { start: 0, across: 1, down: 2 }
-  to = if grouping is :by_pixel { lines } else { Window { start: 0, across: 0, down: 1 } }
+  lines = Raster { start: 0, across: 1, down: 2 }
+  to = if grouping is :by_pixel { lines } else { Raster { start: 0, across: 0, down: 1 } }
   Reduction { reducer, grouping, from: lines, to, area: Area { width: 2, height: 2 } }
 }
 
@@ -17,7 +17,7 @@ test "a long line of floats folds as it would in order" (picks: [u8; 75]) {
   kinds = each(1..=7)
   items = picks.map(pick => choices[Int(pick) % kinds])
   start = choices[Int(picks[0]) / 2 % kinds]
-  window = Window { start: 0, across: 1, down: 0 }
+  raster = Raster { start: 0, across: 1, down: 0 }
   area = Area { width: items.size, height: 1 }
   reducer = each(Reducer.max_along, :min_along)
 
@@ -25,8 +25,8 @@ test "a long line of floats folds as it would in order" (picks: [u8; 75]) {
   reduce(:float32(items), edit totals, Reduction {
     reducer,
     grouping: :by_line,
-    from: window,
-    to: window,
+    from: raster,
+    to: raster,
     area,
   })
 
