@@ -3,7 +3,7 @@
 import ./arithmetic { can_sum, total_at }
 import ./bounds { Bounds, Operator, can_hold }
 import ./lane { lane_for, reads_directly, takes_in }
-import ./pass { Action, Constant, Extent, Operand, Register, Step, Task }
+import ./pass { Action, Constant, Extent, Operand, Register, Statement, Task }
 import ./needs { tile_scope }
 import ./schedule { PerSide, side_count }
 import ./stack { PixelType }
@@ -26,7 +26,7 @@ pub data Emitter {
   tile: PerSide,
   // The code of each scope. A task goes in the innermost one that has one of its operands, so work
   // that a loop doesn't change is done before that loop.
-  scopes: List<List<Step>>,
+  scopes: List<List<Statement>>,
   registers: List<Register> = [],
 }
 
@@ -75,7 +75,7 @@ pub fn Emitter.constant(edit self, constant: Constant, lane: PixelType) -> Held 
 }
 
 // The task covers the sides along which any of its operands changes.
-pub fn task(action: Action, to: Held, a: Held, b: Held) -> Step {
+pub fn task(action: Action, to: Held, a: Held, b: Held) -> Statement {
   (written, read) = (to.motion(), a.motion())
   var extents = [Extent { side: none }; side_count]
   for side in 0..side_count {
@@ -181,25 +181,25 @@ pub fn Emitter.sum(edit self, lane: PixelType, left: Held, right: Held, may_exte
 }
 
 // Takes a scope's finished code.
-pub fn Emitter.close(edit self, scope: Size) -> List<Step> {
-  var steps = List<Step>()
-  for step in @scopes[scope].take() {
-    if step is :task(sum) and sum.scope == scope and @separated(sum) is some(pair) {
-      steps.append(pair)
+pub fn Emitter.close(edit self, scope: Size) -> List<Statement> {
+  var statements = List<Statement>()
+  for statement in @scopes[scope].take() {
+    if statement is :task(sum) and sum.scope == scope and @separated(sum) is some(pair) {
+      statements.append(pair)
     } else {
-      steps.push(step)
+      statements.push(statement)
     }
   }
 
-  steps
+  statements
 }
 
 // Integers can be added in any order, so a box of them is added down its columns and then across.
 // That takes 6 terms for a box of 3 x 3, and 10 for one of 5 x 5.
-fn Emitter.separated(edit self, sum: Task) -> List<Step>? {
+fn Emitter.separated(edit self, sum: Task) -> List<Statement>? {
   // The second task adds up the first one's columns, which go far enough, and gets the same total.
-  claim if result is some(steps) {
-    steps is [:task(first), :task(second)]
+  claim if result is some(statements) {
+    statements is [:task(first), :task(second)]
       and sum.action is :sum(terms)
       and first.action is :sum(down)
       and second.action is :sum(across)

@@ -7,7 +7,7 @@ import ./emitter { Emitter, Held, Value, task }
 import ./lane { holds, lane_for, takes_in, wider }
 import ./needs { Answer, Need, Needs, scope_of, scope_of_loop, tile_scope }
 import ./nest { Access, Load, Nest }
-import ./pass { Code, Constant, Operand, Step, Task, first_load_stream, target_stream }
+import ./pass { Code, Constant, Operand, Statement, Task, first_load_stream, target_stream }
 import ./recipe { Reducer }
 import ./reuse { reuse_registers }
 import ./schedule { PerSide, Schedule }
@@ -75,8 +75,8 @@ pub fn lower(
   }
 
   reuse_registers(edit code)
-  for edit step in code.body {
-    if edit step is :task(task) { orient(edit task, loops.tile()) }
+  for edit statement in code.body {
+    if edit statement is :task(task) { orient(edit task, loops.tile()) }
   }
 
   code
@@ -289,7 +289,7 @@ fn Lowering.finish(edit self, bounds: Bounds?, pixel_type: PixelType) -> Code {
 // target.
 fn Lowering.fold(edit self, results: [Size], side: Size?, pixel_type: PixelType) -> Code {
   grouping: Grouping = if side == 0 { :by_line } else { :by_pixel }
-  var opening = List<Step>(), all_totals = List<Held>()
+  var opening = List<Statement>(), all_totals = List<Held>()
   for request, position in results {
     node = @nodes[position]
     :reduce(reducer, _, _) = node.work else panic("only a reduction is folded")

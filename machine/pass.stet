@@ -74,9 +74,10 @@ pub fn Task.least_band(self) -> Size {
   if @to.strides[0].abs() == 2 { 2 } else { 1 }
 }
 
-pub type Step =
+pub type Statement =
   | task(Task)
-  | repeat(Size, Size)  // Advances a counter, and goes back so many steps unless it's at its end.
+  // Advances a counter, and goes back so many statements unless it's at its end.
+  | repeat(Size, Size)
 
 // What one call of the vector code takes in a core's scripts, of which it has one for each size of
 // tile.
@@ -84,9 +85,9 @@ const call_bytes = 1024
 
 pub data Code {
   // These run before the first tile of the lines that are folded, and after the last.
-  opening: List<Step> = [],
-  closing: List<Step> = [],
-  body: List<Step>,
+  opening: List<Statement> = [],
+  closing: List<Statement> = [],
+  body: List<Statement>,
   registers: List<Register>,
   fetches: List<Fetch> = [],
 }
@@ -94,8 +95,8 @@ pub data Code {
 // About what a core takes for tiles of this size: its registers, and the calls for each layer of a
 // task after the first. Layers that have a margin aren't counted, since fewer would mean more work.
 pub fn Code.tile_bytes(self, tile: PerSide) -> Size {
-  layers = @body.sum(step => {
-    if step is :task(Task { extents, .. }) and extents[2].margin == 0 {
+  layers = @body.sum(statement => {
+    if statement is :task(Task { extents, .. }) and extents[2].margin == 0 {
       extents[2].length(tile) - 1
     } else {
       0
@@ -108,8 +109,8 @@ pub fn Code.tile_bytes(self, tile: PerSide) -> Size {
 // How far its tasks go beyond each side of a tile, on average.
 pub fn Code.mean_margins(self) -> [F64; side_count] {
   var means = [0.0; side_count]
-  for step in @body {
-    :task(task) = step else continue
+  for statement in @body {
+    :task(task) = statement else continue
     for extent in task.extents {
       if extent.side is some(side) { means[side] += F64(extent.margin) / F64(@body.size) }
     }
@@ -135,9 +136,9 @@ pub data Pass {
   filtering: Filtering? = none,
 }
 
-// The step that tests whether its values fit the target. Only those that store them come after it.
+// The statement that tests whether its values fit the target. Only those that store them follow it.
 pub fn Pass.fit_test(self) -> Size? {
-  @code.body.find_last_where(step => step is :task(task) and task.action is :test_fit)
+  @code.body.find_last_where(statement => statement is :task(task) and task.action is :test_fit)
 }
 
 // The same pass, but it measures the values that it would test, and has no target. What it would
@@ -151,8 +152,10 @@ pub fn Pass.measuring(self, written: Size?) -> Pass {
       if load.source is :target { load.source = :stack(stack) }
     }
 
-    for edit step in pass.code.body {
-      if edit step is :task(task) and task.a.source is :target { task.a.source = :stack(stack) }
+    for edit statement in pass.code.body {
+      if edit statement is :task(task) and task.a.source is :target {
+        task.a.source = :stack(stack)
+      }
     }
 
     for edit fetch in pass.code.fetches {

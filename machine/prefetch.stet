@@ -5,7 +5,7 @@
 import ./jobs { Block }
 import ./needs { scope_of, scope_of_loop, tile_scope }
 import ./nest { Access, Nest, Source }
-import ./pass { Code, Fetch, Step, Task, first_load_stream, target_stream }
+import ./pass { Code, Fetch, Statement, Task, first_load_stream, target_stream }
 import ./schedule { PerSide, Schedule, side_count }
 import ./stack { PixelType }
 import ./tuning { Tuning }
@@ -39,8 +39,8 @@ pub fn add_prefetches(
   if streams.is_empty() { return }
 
   var places = List.filled(scope_of_loop(nest.lengths.size), List<Size>())
-  for at, step in code.body {
-    if step is :task(task) { places[task.scope].push(at) }
+  for at, statement in code.body {
+    if statement is :task(task) { places[task.scope].push(at) }
   }
 
   var end = 0
@@ -152,13 +152,15 @@ fn cache_lines(stream: Stream, loops: Schedule) -> List<Int> {
   var sides = [0, 1, 2], first = 0, run = 1, starts: List<Int> = [0]
   sides.sort_by(side => strides[side].abs())
   for side in sides {
-    (stride, steps) = (strides[side].abs(), stream.box[side])
-    first += min(strides[side] * (steps - 1), 0)
+    (stride, length) = (strides[side].abs(), stream.box[side])
+    first += min(strides[side] * (length - 1), 0)
     if stride < run + per_line {
-      run += stride * (steps - 1)
+      run += stride * (length - 1)
     } else {
-      starts =
-        List.filled_by(steps * starts.size, i => i / starts.size * stride + starts[i % starts.size])
+      starts = List.filled_by(
+        length * starts.size,
+        i => i / starts.size * stride + starts[i % starts.size],
+      )
     }
   }
 
@@ -173,7 +175,7 @@ fn cache_lines(stream: Stream, loops: Schedule) -> List<Int> {
 
 // Divides some cache lines among the tasks at these places, by how long each takes.
 fn share_out(
-  edit body: [Step],
+  edit body: [Statement],
   places: [Size],
   first: Size,
   count: Size,
@@ -192,8 +194,8 @@ fn share_out(
   }
 }
 
-fn duration(step: Step, tile: PerSide) -> Int {
-  :task(task) = step else return 0
+fn duration(statement: Statement, tile: PerSide) -> Int {
+  :task(task) = statement else return 0
   var time = match task.action {
     :sum(offsets) => offsets.size.ceil_div(2)
     else => if task.is_slow() or task.least_band() > 2 { 4 } else { 1 }

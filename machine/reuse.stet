@@ -1,12 +1,12 @@
 // Lets values share registers, so that a long recipe still works in the first-level cache.
 
-import ./pass { Code, Operand, Register, Step }
+import ./pass { Code, Operand, Register, Statement }
 import ./stack { PixelType }
 
-// The steps of the body from which to which a register's value is needed.
+// The statements of the body from which to which a register's value is needed.
 data Life { born: Int, last_used: Int }
 
-// A shared register, and the last step that needs the value that it holds.
+// A shared register, and the last statement that needs the value that it holds.
 data Lease { slot: Size, until: Int }
 
 // Only registers of one lane and of like sizes are shared. Otherwise small values would come to
@@ -56,17 +56,17 @@ fn lives_of(code: Code) -> List<Life> {
     if register.constant is none { Life { born: code.body.size, last_used: -1 } } else { always }
   })
 
-  for step in code.opening + code.closing {
-    for_registers(step, n => { lives[n] = always })
+  for statement in code.opening + code.closing {
+    for_registers(statement, n => { lives[n] = always })
   }
 
-  for at, step in code.body {
-    for_registers(step, n => {
+  for at, statement in code.body {
+    for_registers(statement, n => {
       lives[n] = Life { born: min(lives[n].born, at), last_used: max(lives[n].last_used, at) }
     })
 
     // A value from before a loop is read again each time around.
-    :repeat(_, body_size) = step else continue
+    :repeat(_, body_size) = statement else continue
     for inner in code.body[at - body_size..at] {
       for_registers(inner, n => {
         if lives[n].born < at - body_size { lives[n].last_used = max(lives[n].last_used, at) }
@@ -77,16 +77,16 @@ fn lives_of(code: Code) -> List<Life> {
   lives
 }
 
-fn for_registers(step: Step, visit: fn(Size)) {
-  :task(task) = step else return
+fn for_registers(statement: Statement, visit: fn(Size)) {
+  :task(task) = statement else return
   for source in [task.to.source, task.a.source, task.b.source] {
     if source is :register(number) { visit(number) }
   }
 }
 
-fn rename(edit steps: [Step], names: [Int]) {
-  for edit step in steps {
-    if edit step is :task(task) {
+fn rename(edit statements: [Statement], names: [Int]) {
+  for edit statement in statements {
+    if edit statement is :task(task) {
       (task.to, task.a, task.b) =
         (renamed(task.to, names), renamed(task.a, names), renamed(task.b, names))
     }

@@ -2,7 +2,7 @@
 // the vector code.
 
 import ./arithmetic { Layout }
-import ./pass { Code, Fetch, Operand, Step, Task }
+import ./pass { Code, Fetch, Operand, Statement, Task }
 import ./schedule { PerSide }
 import ./raster { Area, Raster, block }
 
@@ -12,7 +12,7 @@ pub data Call { task: read Task, layout: Layout }
 pub type Cue =
   | call(Call)
   | fetch(read Fetch, [Int])  // Some of its offsets.
-  | repeat(Size, Size)        // The same as in a Step.
+  | repeat(Size, Size)        // The same as in a Statement.
 
 pub data Script { tile: PerSide, opening: List<Cue>, body: List<Cue>, closing: List<Cue> }
 
@@ -27,13 +27,13 @@ pub fn Script.new(code: Code, tile: PerSide) -> Script {
   }
 }
 
-fn cues_for(steps: [Step], fetches: [Fetch], tile: PerSide) -> List<Cue> {
-  from steps, fetches
+fn cues_for(statements: [Statement], fetches: [Fetch], tile: PerSide) -> List<Cue> {
+  from statements, fetches
 
   var cues = List<Cue>(), starts = List<Size>()
-  for at, step in steps {
+  for at, statement in statements {
     starts.push(cues.size)
-    match step {
+    match statement {
       :repeat(counter, body_size) => cues.push(:repeat(counter, cues.size - starts[at - body_size]))
       :task(task) => {
         (from, count) = (task.fetches.0, task.fetches.1 - task.fetches.0)

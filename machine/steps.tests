@@ -84,8 +84,8 @@ fn passes_of(recipe: Recipe, machine: Machine) -> List<Pass> {
 fn work_of(pass: Pass) -> Int {
   var tiles = 1, work = 0
   for i, length in pass.loops.lengths { tiles *= length.ceil_div(pass.loops.extents[i]) }
-  for step in pass.code.body {
-    :task(task) = step else continue
+  for statement in pass.code.body {
+    :task(task) = statement else continue
     var pixels = if task.action is :sum(terms) { terms.size } else { 2 }
     for extent in task.extents { pixels *= extent.length(pass.loops.tile()) }
     work += pixels * tiles
