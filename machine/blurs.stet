@@ -36,7 +36,7 @@ fn offset_axes(nodes: [Node]) -> List<[Bool; axis_count]> {
     match node.work {
       :input(_) | :integer(_) | :float(_) | :filter(_, _) => {}
       :view(of, view) => for i, track in view {
-        if track.step != 0 { axes[track.counter] = offset[of][i] or track.start != 0 }
+        if track.stride != 0 { axes[track.counter] = offset[of][i] or track.start != 0 }
       }
       :combine(_, a, b) => for i in 0..axis_count { axes[i] = offset[a][i] or offset[b][i] }
       :convert(of, _) | :reduce(_, of, _) => axes = offset[of]

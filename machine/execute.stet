@@ -193,7 +193,7 @@ inline fn Worker.look_past(edit self, corner: PerLoop, tiles: Grid, inner: Loop)
   claim tiles.is_next(corner, result)
 
   if tiles.next_along(inner, corner) is some(next) {
-    @look_along(inner, tiles.step(inner))
+    @look_along(inner, tiles.stride(inner))
     return next
   }
 

@@ -161,9 +161,9 @@ fn Tile.results<T: Lane>(self) -> List<T> {
     :float32 => pixels_of<i32, T>(@medians<i32>(nan_key))
   }
 
-  (pixels, step) = (@gathered(@patch, @first), @patch.strides[Int(axis)])
+  (pixels, stride) = (@gathered(@patch, @first), @patch.strides[Int(axis)])
   if not T.is_float or width == 1 or reducer is :max_along | :min_along {
-    return slide(reducer, T.items(in_lane<T>(pixels)), step, width)
+    return slide(reducer, T.items(in_lane<T>(pixels)), stride, width)
   }
 
   count = if reducer is :mean_along { width } else { 1 }
@@ -171,7 +171,7 @@ fn Tile.results<T: Lane>(self) -> List<T> {
     pixels,
     @patch.line_starts(@lengths),
     @lengths[@patch.across()],
-    step,
+    stride,
     width,
     count,
   )

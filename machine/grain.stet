@@ -32,10 +32,10 @@ internal fn is_folded(node: Node, nodes: [Node], tuning: Tuning) -> Bool {
 // Whether a reduction's axis is the one that vector code should run along, because too few pixels
 // lie side by side in memory before that axis takes a step.
 internal fn goes_with_grain(operand: Node, axis: Axis, tuning: Tuning) -> Bool {
-  step = operand.grain[Int(axis)].abs()
+  along = operand.grain[Int(axis)].abs()
   var side_by_side = 1
   for i, stride in operand.grain {
-    if i != Int(axis) and (step == 0 or 0 < stride.abs() < step) {
+    if i != Int(axis) and (along == 0 or 0 < stride.abs() < along) {
       side_by_side *= operand.shape[i]
     }
   }
@@ -45,7 +45,7 @@ internal fn goes_with_grain(operand: Node, axis: Axis, tuning: Tuning) -> Bool {
 
 fn seen_through(view: View, strides: Strides) -> Strides {
   var seen = [0; axis_count]
-  for i, track in view { seen[track.counter] += track.step * strides[i] }
+  for i, track in view { seen[track.counter] += track.stride * strides[i] }
   seen
 }
 

@@ -47,7 +47,7 @@ pub fn Grid.next(self, corner: PerLoop) -> PerLoop? {
     }
 
     proof steps_to_next_edge(self, i, corner[i])
-    next[i] += @step(i)
+    next[i] += @stride(i)
     if @from[i] <= next[i] < @to[i] { return next }
     next[i] = @start_of(i)
   }
@@ -61,12 +61,12 @@ pub inline fn Grid.next_along(self, inner: Loop, corner: PerLoop) -> PerLoop? {
   claim result is none or @is_next(corner, result)
 
   var next = corner
-  next[inner] += @step(inner)
+  next[inner] += @stride(inner)
   if @from[inner] <= next[inner] < @to[inner] { next } else { none }
 }
 
 // How far a loop's counter goes from one cell to the next.
-pub fn Grid.step(self, i: Loop) -> Int {
+pub fn Grid.stride(self, i: Loop) -> Int {
   if @orders[i] is :backward { -@extents[i] } else { @extents[i] }
 }
 
@@ -127,7 +127,7 @@ spec fn Grid.is_last(self, i: Loop, at: Int) -> Bool {
 proof fn steps_to_next_edge(grid: Grid, i: Loop, at: Int) {
   require grid.is_edge(i, at)
 
-  spec next = at + grid.step(i)
+  spec next = at + grid.stride(i)
   claim grid.is_edge(i, next) == (grid.from[i] <= next < grid.to[i])
   claim every edge: Int {
     if grid.is_edge(i, edge) and grid.is_ahead(i, at, edge) {

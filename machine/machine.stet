@@ -224,7 +224,7 @@ fn writable(nodes: [Node], stacks: [Stack], source: Shape) -> (Size, Target) fai
 
   // Several values would land on the same pixel.
   for i, length in shape {
-    if length > 1 and not view.any(track => track.step != 0 and track.counter == i) {
+    if length > 1 and not view.any(track => track.stride != 0 and track.counter == i) {
       fail :stretched_view(Axis.all[i])
     }
   }

@@ -207,10 +207,10 @@ test "however a stack lies and is sliced and turned, each tile is further on in 
     }
   }
 
-  // A tile's lines take the shortest steps of any loop that's long enough for vector code.
-  steps = load.access.strides
+  // A tile's lines have the shortest stride of any loop that's long enough for vector code.
+  strides = load.access.strides
   expect every i in 0..5 {
-    loops.lengths[i] < max(lab.machine.tuning.min_run, 2) or steps[loops.sides[0]] <= steps[i]
+    loops.lengths[i] < max(lab.machine.tuning.min_run, 2) or strides[loops.sides[0]] <= strides[i]
   }
 }
 

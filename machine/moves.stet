@@ -1,4 +1,4 @@
-// Copies a rectangle of pixels from any steps to any others.
+// Copies a rectangle of pixels from any strides to any others.
 
 import cpu/simd512
 import ./raster { Area, Raster, block, fill_by, line }
@@ -35,7 +35,7 @@ fn move_forward<T: Plain>(items: [T], from: Raster, edit out: [T], to: Raster, a
   }
 }
 
-// Only a constant step is vectorized. These are a mirror image, and up to four colors.
+// Only a constant stride is vectorized. These are a mirror image, and up to four colors.
 simd fn gather<T: Plain>(items: [T], from: Raster, edit out: [T], to: Raster, area: Area) {
   simd512.enable()
   match from.across {
@@ -54,7 +54,7 @@ simd fn gather<T: Plain>(items: [T], from: Raster, edit out: [T], to: Raster, ar
 }
 
 inline fn gather_by<T: Plain>(
-  step: Int,
+  stride: Int,
   items: [T],
   from: Raster,
   edit out: [T],
@@ -62,17 +62,17 @@ inline fn gather_by<T: Plain>(
   area: Area,
 ) {
   width = area.width
-  reach = step.abs() * (width - 1)
-  first = if step < 0 { reach } else { 0 }
+  reach = stride.abs() * (width - 1)
+  first = if stride < 0 { reach } else { 0 }
   if width == block {
     // The lines of a small crop are worth a loop of their own, which keeps more of them in flight.
-    span = step.abs() * (block - 1)
+    span = stride.abs() * (block - 1)
     var source_at = from.start - first, target_at = to.start
     for _ in 0..area.height {
       source = items[source_at..source_at + span + 1]
       edit target = out[target_at..target_at + block]
       for k in 0..block {
-        target[k] = source[if step < 0 { span + k * step } else { k * step }]
+        target[k] = source[if stride < 0 { span + k * stride } else { k * stride }]
       }
 
       (source_at, target_at) = (source_at + from.down, target_at + to.down)
@@ -83,7 +83,7 @@ inline fn gather_by<T: Plain>(
 
   for y in 0..area.height {
     source = items[from.line_start(y) - first..][..reach + 1]
-    fill_by(edit line(edit out, to, y, width), x => source[first + x * step])
+    fill_by(edit line(edit out, to, y, width), x => source[first + x * stride])
   }
 }
 
@@ -94,7 +94,7 @@ simd fn interleave<T: Plain>(even: [T], odd: [T], edit out: [T]) {
   for x in 0..even.size { (out[2 * x], out[2 * x + 1]) = (even[x], odd[x]) }
 }
 
-// The inner loop is the one with the shorter steps, unless it's too short to be worth it.
+// The inner loop is the one with the shorter strides, unless it's too short to be worth it.
 fn move_singly<T: Plain>(items: [T], from: Raster, edit out: [T], to: Raster, area: Area) {
   if area.height >= 8 and from.down.abs() + to.down.abs() < from.across.abs() + to.across.abs() {
     move_by_lines(items, from.turned(), edit out, to.turned(), area.turned())

@@ -1,6 +1,6 @@
 // Starts far enough in for the raster to fit, whichever way it goes.
-fn placed(steps: (Int, Int), area: Area) -> Raster {
-  (across, down) = steps
+fn placed(strides: (Int, Int), area: Area) -> Raster {
+  (across, down) = strides
   Raster {
     start: max(-across * (area.width - 1), 0) + max(-down * (area.height - 1), 0),
     across,
@@ -15,7 +15,7 @@ fn end_of(raster: Raster, area: Area) -> Int {
     + 1
 }
 
-test "a rectangle is copied from any steps to any others, and nothing else is touched" {
+test "a rectangle is copied from any strides to any others, and nothing else is touched" {
   area = each(
     Area { width: 3, height: 9 },
     Area { width: 32, height: 3 },

@@ -206,7 +206,7 @@ internal fn needs_of_filter(filter: Filter, of: Size, part: Part, nodes: [Node])
 pub fn filter_source(nodes: [Node], operand: Size) -> (Size, View) {
   all = whole(nodes[operand].shape)
   (position, view) = behind_views(nodes, operand, all)
-  is_dense = view.all(track => track.step.abs() <= 1)
+  is_dense = view.all(track => track.stride.abs() <= 1)
   if is_dense or nodes[position].work is :input(_) | :filter(_, _) {
     (position, view)
   } else {
@@ -241,7 +241,7 @@ fn Sweep.request(edit self, position: Size, region: Region) -> Size {
   (of, view) = behind_views(@nodes, position, stretched(@nodes[position].shape, region.view))
   var margins = [0; axis_count]
   for track in view {
-    if track.step != 0 and track.counter < axis_count {
+    if track.stride != 0 and track.counter < axis_count {
       margins[track.counter] = region.margins[track.counter]
     }
   }
@@ -308,7 +308,7 @@ fn Sweep.loop_for(edit self, rank: Size, scope: Size, length: Int) -> Size {
 
 fn with_loop(region: Region, axis: Axis, counter: Size) -> Region {
   var inside = region
-  inside.view[Int(axis)] = Track { start: 0, step: 1, counter }
+  inside.view[Int(axis)] = Track { start: 0, stride: 1, counter }
   inside
 }
 

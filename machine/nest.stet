@@ -16,7 +16,7 @@ pub type Source = stack(Size) | temporary(Size) | target | register(Size)
 // Where in memory an instruction's pixels are.
 pub data Array { source: Source, pixel_type: PixelType, offset: Int = 0, strides: Strides }
 
-// A view of memory: an offset, and a step for each of a pass's counters.
+// A view of memory: an offset, and a stride for each of a pass's counters.
 pub data Access { offset: Int, strides: List<Int> }
 
 pub data Load { source: Source, pixel_type: PixelType, region: Region, access: Access }
@@ -81,7 +81,7 @@ pub fn Array.access(self, view: View, counter_count: Size) -> Access {
   var access = Access { offset: @offset, strides: List.filled(counter_count, 0) }
   for i, track in view {
     access.offset += track.start * @strides[i]
-    access.strides[track.counter] += track.step * @strides[i]
+    access.strides[track.counter] += track.stride * @strides[i]
   }
 
   access

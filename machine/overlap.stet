@@ -41,12 +41,12 @@ pub fn orders_for(region: Region, written: View, lengths: [Int]) -> Orders {
     invariant every meeting: Meeting {
       if meeting.happens(region, written, lengths) {
         every done in 0..axis {
-          written[done].step == 0 or meeting.is_in_order(orders, written[done].counter)
+          written[done].stride == 0 or meeting.is_in_order(orders, written[done].counter)
         }
       }
     }
 
-    if track.step == 0 { continue }
+    if track.stride == 0 { continue }
     orders[track.counter] = order_along(region.view[axis], region.margins[track.counter], track)
   }
 
@@ -54,20 +54,20 @@ pub fn orders_for(region: Region, written: View, lengths: [Int]) -> Orders {
 }
 
 fn order_along(reading: Track, margin: Int, writing: Track) -> Order {
-  require writing.step != 0
+  require writing.stride != 0
 
   // If step j of the loop reads the index that step i writes, then j isn't run after i.
   claim every i: Int, j: Int, extra: Int {
     if 0 <= extra <= margin
-        and reading.start + reading.step * (j + extra) == writing.start + writing.step * i {
+        and reading.start + reading.stride * (j + extra) == writing.start + writing.stride * i {
       result.suits(j, i)
     }
   }
 
   claim result is :at_once or reading.counter == writing.counter
 
-  if reading.step != writing.step or reading.counter != writing.counter { return :at_once }
-  nearest = (reading.start - writing.start) / writing.step
+  if reading.stride != writing.stride or reading.counter != writing.counter { return :at_once }
+  nearest = (reading.start - writing.start) / writing.stride
   match (nearest < 0, nearest + margin > 0) {
     (false, false) => :any
     (false, true) => :forward
@@ -96,7 +96,7 @@ fn is_safe(region: Region, written: View, lengths: [Int]) -> Bool {
   for axis in 0..axis_count {
     if are_apart(
       region.view[axis],
-      region.steps(axis, lengths),
+      region.length_along(axis, lengths),
       written[axis],
       lengths[written[axis].counter],
     ) {
@@ -113,13 +113,13 @@ fn is_safe(region: Region, written: View, lengths: [Int]) -> Bool {
 fn are_apart(a: Track, a_steps: Int, b: Track, b_steps: Int) -> Bool {
   claim if result { never_meet(a, a_steps, b, b_steps) }
 
-  a_end = a.start + a.step * (a_steps - 1)
-  b_end = b.start + b.step * (b_steps - 1)
+  a_end = a.start + a.stride * (a_steps - 1)
+  b_end = b.start + b.stride * (b_steps - 1)
   if max(a.start, a_end) < min(b.start, b_end) or max(b.start, b_end) < min(a.start, a_end) {
     return true
   }
 
-  period = a.step.abs().gcd(b.step.abs())
+  period = a.stride.abs().gcd(b.stride.abs())
   if period <= 1 or (a.start - b.start) % period == 0 { return false }
   prove every i in 0..a_steps {
     every j in 0..b_steps { a.index(i) != b.index(j) }
@@ -154,7 +154,7 @@ pub spec fn Meeting.happens(self, region: Region, written: View, lengths: [Int])
     })
     and every axis in 0..axis_count {
       region.view[axis].at(@reader)
-          + region.view[axis].step * (@extra.get(region.view[axis].counter) else 0)
+          + region.view[axis].stride * (@extra.get(region.view[axis].counter) else 0)
         == written[axis].at(@writer)
     }
 }
@@ -176,7 +176,7 @@ pub spec fn are_safe(orders: Orders, region: Region, written: View, lengths: [In
 // So no two steps write the same pixel.
 pub spec fn moves_with_every_loop(written: View, lengths: [Int]) -> Bool {
   every counter in 0..min(axis_count, lengths.size) {
-    lengths[counter] == 1 or any track in written { track.step != 0 and track.counter == counter }
+    lengths[counter] == 1 or any track in written { track.stride != 0 and track.counter == counter }
   }
 }
 
@@ -218,12 +218,12 @@ proof fn clear_view_is_safe(axis: Int, region: Region, written: View, lengths: [
 }
 
 proof fn interleave(a: Track, i: Int, b: Track, j: Int, period: Int) {
-  require period > 1, a.step % period == 0, b.step % period == 0
+  require period > 1, a.stride % period == 0, b.stride % period == 0
   require (a.start - b.start) % period != 0
 
   claim a.index(i) != b.index(j)
 
-  (a_periods, b_periods) = (a.step / period, b.step / period)
-  prove a.step == a_periods * period and b.step == b_periods * period
-  prove b.step * j - a.step * i == (b_periods * j - a_periods * i) * period
+  (a_periods, b_periods) = (a.stride / period, b.stride / period)
+  prove a.stride == a_periods * period and b.stride == b_periods * period
+  prove b.stride * j - a.stride * i == (b_periods * j - a_periods * i) * period
 }

@@ -10,7 +10,7 @@ pub data Part { starts: [Int; axis_count] = [0; axis_count], shape: Shape }
 pub fn Part.around(region: Region, lengths: [Int]) -> Part {
   var part = Part { shape: [1; axis_count] }
   for axis, each in region.view {
-    reach = each.step * (region.steps(axis, lengths) - 1)
+    reach = each.stride * (region.length_along(axis, lengths) - 1)
     (part.starts[axis], part.shape[axis]) = (each.start + min(reach, 0), reach.abs() + 1)
   }
 

@@ -1,6 +1,6 @@
 // Where a rectangle of pixels lies in an array, and the loop that all the vector code shares.
 
-// `across` and `down` are the steps to the next pixel of a line and to the next line.
+// `across` and `down` are the strides to the next pixel of a line and to the next line.
 pub data Raster { start: Int, across: Int, down: Int }
 
 pub data Area { width: Size, height: Size }

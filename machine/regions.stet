@@ -27,7 +27,7 @@ data Cluster { origin: View, low: PerLoop, high: PerLoop }
 
 // How many steps a region takes along an axis, with its margin. `lengths` says how far each counter
 // goes.
-pub fn Region.steps(self, axis: Int, lengths: [Int]) -> Int {
+pub fn Region.length_along(self, axis: Int, lengths: [Int]) -> Int {
   counter = @view[axis].counter
   lengths[counter] + if counter < axis_count { @margins[counter] } else { 0 }
 }
@@ -115,13 +115,13 @@ fn cluster_of(region: Region, loops: [Int], lengths: [Int]) -> Cluster {
   var cluster = Cluster { origin: region.view, low: [0; axis_count], high: region.margins }
   for axis, edit track in cluster.origin {
     // Picks of neighboring pixels are shifts along a loop that takes one step.
-    if track.step == 0 and lengths[axis] == 1 and loops.has(axis) and region.margins[axis] == 0 {
-      track = Track { ..track, step: 1, counter: axis }
+    if track.stride == 0 and lengths[axis] == 1 and loops.has(axis) and region.margins[axis] == 0 {
+      track = Track { ..track, stride: 1, counter: axis }
     }
 
-    if track.step == 0 or not loops.has(track.counter) { continue }
-    first = track.start.floor_mod(track.step.abs())
-    steps = (track.start - first) / track.step
+    if track.stride == 0 or not loops.has(track.counter) { continue }
+    first = track.start.floor_mod(track.stride.abs())
+    steps = (track.start - first) / track.stride
     track.start = first
     cluster.low[track.counter] += steps
     cluster.high[track.counter] += steps
@@ -136,7 +136,7 @@ fn Cluster.region(self, lengths: [Int]) -> Region {
   var view = @origin
   for edit track in view {
     if track.counter >= axis_count { continue }
-    track.start += track.step * @low[track.counter]
+    track.start += track.stride * @low[track.counter]
     if lengths[track.counter] + margins[track.counter] == 1 { track = fixed_at(track.start) }
   }
 

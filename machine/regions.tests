@@ -3,10 +3,10 @@ import ./view { whole }
 const plane = [1, 1, 1, 100, 100]
 
 // A region of a plane, which starts at this row and column.
-fn at(row: Int, column: Int, column_step: Int = 1) -> Region {
+fn at(row: Int, column: Int, column_stride: Int = 1) -> Region {
   var view = whole([1, 1, 1, 100, 100])
   view[3].start = row
-  view[4] = Track { start: column, step: column_step, counter: 4 }
+  view[4] = Track { start: column, stride: column_stride, counter: 4 }
   Region { view }
 }
 

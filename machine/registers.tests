@@ -112,9 +112,9 @@ test "so do the blocks of large planes, whether they overlap or not" (seed: u32)
   set_time_limit(120s)
   var rng = random.new(seed)
   (side, kind) = ([64, 128, 200][rng.below(3)], rng.below(4))
-  (times, step) = (1 + rng.below(3), side - rng.below(2) * rng.below(side / 2))
+  (times, spacing) = (1 + rng.below(3), side - rng.below(2) * rng.below(side / 2))
   blocks = List.filled_by(times * 20 * 20, i => {
-    (t, y, x) = (i % times, i / times / 20 * step, i / times % 20 * step)
+    (t, y, x) = (i % times, i / times / 20 * spacing, i / times % 20 * spacing)
     plane = corrected(Recipe.input("raw").pick(:time, t), kind)
     plane.slice(:row, y, y + side).slice(:column, x, x + side)
   })

@@ -56,16 +56,16 @@ pub fn schedule(nest: Nest, tuning: Tuning) -> Schedule {
   }
 
   (lengths, orders) = merged_loops(nest, tuning)
-  steps = steps_through(largest_input(nest), nest.target)
+  strides = strides_through(largest_input(nest), nest.target)
   margins = nest.margins()
-  target_steps = nest.target.strides.map(stride => stride.abs())
+  target_strides = nest.target.strides.map(stride => stride.abs())
 
   // A fold comes last, so that one tile's totals are finished before the next are started.
   var nesting = all_loops
-  nesting.sort_by(i => (nest.fold == i, lengths[i] > 1, -steps[i], -target_steps[i]))
+  nesting.sort_by(i => (nest.fold == i, lengths[i] > 1, -strides[i], -target_strides[i]))
   across = all_loops
       .filter(i => lengths[i] + margins[i] >= tuning.min_run)
-      .min_by(i => (lengths[i] + margins[i] == 1, steps[i], target_steps[i]))
+      .min_by(i => (lengths[i] + margins[i] == 1, strides[i], target_strides[i]))
     else nesting.max_by(i => lengths[i])
     else panic("there are five loops")
 
@@ -263,22 +263,22 @@ fn largest_input(nest: Nest) -> Access {
   nest.loads.max_by(load => load.access.pixel_count(nest.lengths))?.access else nest.target
 }
 
-// The size of each loop's step through an array. A loop that it's stretched along gets the longest
-// step of those that the target has inside that loop, so it goes just outside them.
-fn steps_through(access: Access, target: Access) -> PerLoop {
+// The size of each loop's stride through an array. A loop that it's stretched along gets the
+// longest stride of those that the target has inside that loop, so it goes just outside them.
+fn strides_through(access: Access, target: Access) -> PerLoop {
   claim access.strides.size >= axis_count
   claim every i in 0..axis_count {
     result[i] >= 0 and (access.strides[i] == 0 or result[i] == access.strides[i].abs())
   }
 
-  var steps = [0; axis_count]
+  var strides = [0; axis_count]
   for i in 0..axis_count {
     inside = all_loops.filter(j => target.strides[j].abs() < target.strides[i].abs())
     longest = inside.map(j => access.strides[j].abs()).max() else 0
-    steps[i] = if access.strides[i] == 0 { longest } else { access.strides[i].abs() }
+    strides[i] = if access.strides[i] == 0 { longest } else { access.strides[i].abs() }
   }
 
-  steps
+  strides
 }
 
 // The loads, largest first, and then the target, unless a fold makes it small. One that's stretched
@@ -325,7 +325,7 @@ spec fn step_count(lengths: [Int]) -> Int {
   lengths[0] * lengths[1] * lengths[2] * lengths[3] * lengths[4]
 }
 
-// Of two loops that move through an array, the outer takes the longer steps, apart from a fold.
+// Of two loops that move through an array, the outer has the longer stride, apart from a fold.
 spec fn Schedule.follows(self, access: Access, fold: Loop?) -> Bool {
   every inner in 0..axis_count {
     every outer in 0..inner {

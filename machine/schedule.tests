@@ -18,15 +18,15 @@ fn pass_for(recipe: Recipe, axes: [(Axis, Int)]) -> Pass {
   passes.earlier.first()?.pass else passes.last
 }
 
-// The step that the first input takes in each loop that runs, outermost first.
-fn steps_read(pass: Pass, loops: Schedule) -> List<Int> {
+// The first input's stride in each loop that runs, outermost first.
+fn strides_read(pass: Pass, loops: Schedule) -> List<Int> {
   loops.nesting.filter(i => loops.lengths[i] > 1).map(i => pass.nest.loads[0].access.strides[i])
 }
 
 test "a stack that's read as it lies takes one loop" {
   pass = pass_for(Recipe.input("raw"), standard)
   loops = pass.loops
-  expect steps_read(pass, loops) == [1] and loops.extents[loops.sides[0]] == Tuning {}.tile_size
+  expect strides_read(pass, loops) == [1] and loops.extents[loops.sides[0]] == Tuning {}.tile_size
 }
 
 test "however a stack is laid out and turned, it's read in the order of its memory" {
@@ -35,7 +35,7 @@ test "however a stack is laid out and turned, it's read in the order of its memo
   (a, b) = (each(Axis.all), each(Axis.all))
   pass = pass_for(Recipe.input("raw").transpose(a, b).transpose(:depth, each(Axis.all)), axes)
   loops = pass.loops
-  expect steps_read(pass, loops).reversed().is_sorted()
+  expect strides_read(pass, loops).reversed().is_sorted()
   expect pass.nest.loads[0].access.strides[loops.sides[0]] == 1
 }
 
@@ -65,7 +65,7 @@ test "whichever axis is reduced, each line of a tile is read from consecutive pi
   loops = pass.loops
   expect (pass.nest.fold is not none) == (axis == axes[2].0)
   expect pass.nest.loads[0].access.strides[loops.sides[0]] == 1
-  expect steps_read(pass, loops).reversed().is_sorted()
+  expect strides_read(pass, loops).reversed().is_sorted()
 }
 
 test "a frame that's stretched over planes is used a strip at a time" {
@@ -78,7 +78,7 @@ test "a frame that's stretched over planes is used a strip at a time" {
 
 test "a turned stack is still read in order when it's stretched over three colors" {
   pass = pass_for(Recipe.input("raw").transpose(:row, :column).broadcast(:color, 3), standard)
-  expect steps_read(pass, pass.loops) == [5000, 0, 100, 1]
+  expect strides_read(pass, pass.loops) == [5000, 0, 100, 1]
   expect pass.nest.loads[0].access.strides[pass.loops.sides[0]] == 1
 }
 
@@ -93,7 +93,7 @@ test "a tile runs along the memory of every large input, however that's turned a
   nest = pass_for(recipe, axes).nest
   loops = schedule(nest, Tuning { strip_bytes: 100, tile_size: 16, min_width: 16 })
   for load in nest.loads {
-    shortest = load.access.strides.filter(step => step != 0).min()
+    shortest = load.access.strides.filter(stride => stride != 0).min()
     expect loops.sides.any(i => load.access.strides[i] == shortest and loops.extents[i] >= 16)
   }
 }

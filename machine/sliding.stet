@@ -1,4 +1,4 @@
-// The vector code of a filter along one axis, in which a window's pixels are `step` apart.
+// The vector code of a filter along one axis, in which a window's pixels are `stride` apart.
 
 import cpu/simd512
 import ./arithmetic { Layout, wraps_to }
@@ -12,38 +12,38 @@ import ./raster { Area, Raster }
 
 // The sum, darkest or brightest of the window that begins at each item, for as long as there's room
 // for one. Windows are made from their halves, so a width of 255 takes only 14 rounds.
-pub fn slide<T: Lane>(reducer: Reducer, items: [T], step: Size, width: Size) -> List<T> {
-  require 1 <= width, (width - 1) * step < items.size
+pub fn slide<T: Lane>(reducer: Reducer, items: [T], stride: Size, width: Size) -> List<T> {
+  require 1 <= width, (width - 1) * stride < items.size
   decreases width
 
-  claim result.size == items.size - (width - 1) * step
+  claim result.size == items.size - (width - 1) * stride
 
   // A sum of integers is the true one if the lane holds it, whatever becomes of its parts.
   claim if not T.is_float and reducer is :sum_along {
     every i in 0..result.size {
-      total = window_total(widened(items), i, step, width)
+      total = window_total(widened(items), i, stride, width)
       wraps_to(total, result[i])
         and (result[i].into<Int>() == total or not can_hold(T.pixel_type, total))
     }
   }
 
   if width == 1 { return copy items }
-  if width == 2 { return joined(reducer, items, items[step..]) }
+  if width == 2 { return joined(reducer, items, items[stride..]) }
   if width % 2 == 1 {
     // allow(deep-input): the width is halved at every other call.
-    return joined(reducer, slide(reducer, items, step, width - 1), items[(width - 1) * step..])
+    return joined(reducer, slide(reducer, items, stride, width - 1), items[(width - 1) * stride..])
   }
 
-  halves = slide(reducer, items, step, width / 2)
+  halves = slide(reducer, items, stride, width / 2)
   prove every i in 0..items.size {
-    window_total(widened(items), i, step, width)
-      == window_total(widened(items), i, step, width / 2)
-        + window_total(widened(items), i + width / 2 * step, step, width / 2)
+    window_total(widened(items), i, stride, width)
+      == window_total(widened(items), i, stride, width / 2)
+        + window_total(widened(items), i + width / 2 * stride, stride, width / 2)
   } by {
-    windows_join(widened(items), i, step, width / 2, width / 2)
+    windows_join(widened(items), i, stride, width / 2, width / 2)
   }
 
-  joined(reducer, halves, halves[width / 2 * step..])
+  joined(reducer, halves, halves[width / 2 * stride..])
 }
 
 simd fn joined<T: Lane>(reducer: Reducer, earlier: [T], later: [T]) -> List<T> {
@@ -70,7 +70,7 @@ pub fn add_windows<T: Lane>(
   pixels: Pixels,
   starts: [Int],
   length: Size,
-  step: Size,
+  stride: Size,
   width: Size,
   count: Int,
 ) -> List<T> {
@@ -78,7 +78,7 @@ pub fn add_windows<T: Lane>(
   totals = Raster { start: 0, across: 1, down: 0 }
   for start in starts {
     var sums = Pixels.blank(length, :int64)
-    line = Raster { start, across: 1, down: step }
+    line = Raster { start, across: 1, down: stride }
     reduce(pixels, edit sums, Reduction {
       reducer: :sum_along,
       grouping: :by_pixel,
@@ -94,19 +94,20 @@ pub fn add_windows<T: Lane>(
   out
 }
 
-spec fn window_total(items: [Int], at: Int, step: Int, width: Int) -> Int {
+spec fn window_total(items: [Int], at: Int, stride: Int, width: Int) -> Int {
   decreases max(width, 0)
 
   if width <= 0 { return 0 }
-  window_total(items, at, step, width - 1) + (items.get(at + (width - 1) * step) else 0)
+  window_total(items, at, stride, width - 1) + (items.get(at + (width - 1) * stride) else 0)
 }
 
-proof fn windows_join(items: [Int], at: Int, step: Int, first: Int, second: Int) {
+proof fn windows_join(items: [Int], at: Int, stride: Int, first: Int, second: Int) {
   require first >= 0, second >= 0
   decreases second
 
-  claim window_total(items, at, step, first + second)
-    == window_total(items, at, step, first) + window_total(items, at + first * step, step, second)
+  claim window_total(items, at, stride, first + second)
+    == window_total(items, at, stride, first)
+      + window_total(items, at + first * stride, stride, second)
 
-  if second > 0 { windows_join(items, at, step, first, second - 1) }
+  if second > 0 { windows_join(items, at, stride, first, second - 1) }
 }

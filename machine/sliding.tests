@@ -1,9 +1,9 @@
 test "a window of any width has the sum, darkest and brightest of its own pixels" (
   pixels: List<u8>,
   width: u8,
-  step: u8,
+  stride: u8,
 ) {
-  (count, gap) = (1 + Int(width), 1 + Int(step) % 3)
+  (count, gap) = (1 + Int(width), 1 + Int(stride) % 3)
   items = List.filled_by(pixels.size + count * gap, i => u16(pixels.get(i / 2) else u8(i % 251)))
   windows = List.filled_by(
     items.size - (count - 1) * gap,

@@ -102,7 +102,7 @@ fn shared_steps(nodes: [Node]) -> List<Bool> {
       :combine(_, a, b) => [a, b]
       :convert(of, _) | :filter(_, of) => [of, of]
       :reduce(_, of, axis) => {
-        view[Int(axis)] = Track { start: 0, step: 1, counter: axis_count }
+        view[Int(axis)] = Track { start: 0, stride: 1, counter: axis_count }
         [of, of]
       }
     }
@@ -242,7 +242,7 @@ fn pixels_in_tiles(need: Need, lengths: [Int], across: Int?, tuning: Tuning) -> 
   for i, margin in need.region.margins {
     tiles = F64(lengths[i].ceil_div(if across == i { tuning.tile_size } else { tuning.max_height }))
     is_still =
-      across == i and not need.region.view.any(track => track.step != 0 and track.counter == i)
+      across == i and not need.region.view.any(track => track.stride != 0 and track.counter == i)
     count *= if is_still { tiles } else { F64(lengths[i]) + tiles * F64(margin) }
   }
 

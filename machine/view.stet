@@ -7,18 +7,18 @@ import ./shape {
   Axis, Length, Shape, axis_count, check_stretch, checked_length, max_pixels, with_length,
 }
 
-// The index along one axis is start + step * (the counter of a loop). If the step is 0, so is the
-// loop's number, so that equal views compare equal.
-pub data Track { start: Int, step: Int, counter: Size }
+// The index along one axis is start + stride * (the counter of a loop). If the stride is 0, so is
+// the loop's number, so that equal views compare equal.
+pub data Track { start: Int, stride: Int, counter: Size }
 
 // A track for each of an array's axes. The first five counters are the axes of a result.
 pub type View = [Track; axis_count]
 
-pub fn fixed_at(index: Int) -> Track { Track { start: index, step: 0, counter: 0 } }
+pub fn fixed_at(index: Int) -> Track { Track { start: index, stride: 0, counter: 0 } }
 
 // A track that takes so many steps.
-pub fn track(start: Int, step: Int, counter: Size, length: Length) -> Track {
-  if length == 1 { fixed_at(start) } else { Track { start, step, counter } }
+pub fn track(start: Int, stride: Int, counter: Size, length: Length) -> Track {
+  if length == 1 { fixed_at(start) } else { Track { start, stride, counter } }
 }
 
 // The view of a whole array, as it is.
@@ -33,11 +33,11 @@ pub fn whole(shape: Shape) -> View {
 // Follows a track whose own counter moves along another track.
 fn Track.through(self, outer: Track) -> Track {
   claim every n: Int { result.index(n) == @index(outer.index(n)) }
-  claim result.step == 0 or result.counter == outer.counter
+  claim result.stride == 0 or result.counter == outer.counter
 
-  start = @start + @step * outer.start
-  step = @step * outer.step
-  if step == 0 { fixed_at(start) } else { Track { start, step, counter: outer.counter } }
+  start = @start + @stride * outer.start
+  stride = @stride * outer.stride
+  if stride == 0 { fixed_at(start) } else { Track { start, stride, counter: outer.counter } }
 }
 
 // If `inner` views an array, and `outer` views what that shows, returns the one view that does
@@ -110,9 +110,9 @@ internal fn rearranged(shape: Shape, how: Rearrangement) -> (Shape, View) fails 
   }
 }
 
-fn along(shape: Shape, axis: Axis, start: Int, step: Int, length: Length) -> (Shape, View) {
+fn along(shape: Shape, axis: Axis, start: Int, stride: Int, length: Length) -> (Shape, View) {
   var view = whole(shape)
-  view[Int(axis)] = track(start, step, Int(axis), length)
+  view[Int(axis)] = track(start, stride, Int(axis), length)
   (with_length(shape, axis, length), view)
 }
 
@@ -134,7 +134,7 @@ fn slice_length(axis: Axis, length: Length, span: Span) -> Length fails Reason {
   (to - span.from - 1) / span.step + 1
 }
 
-pub spec fn Track.index(self, count: Int) -> Int { @start + @step * count }
+pub spec fn Track.index(self, count: Int) -> Int { @start + @stride * count }
 
 // The index when the loops have come to these counters.
 pub spec fn Track.at(self, counters: [Int]) -> Int { @index(counters.get(@counter) else 0) }

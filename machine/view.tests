@@ -1,19 +1,19 @@
 const plane: Shape = [1, 1, 1, 10, 4]
 
-test "a slice of a flip is one offset and one step" {
+test "a slice of a flip is one offset and one stride" {
   (flipped, flip) = rearranged(plane, :flip(:row))
   (sliced, slice) = rearranged(flipped, :slice(:row, Span { from: 1, to: 8, step: 3 }))
   expect sliced == [1, 1, 1, 3, 4]
-  expect compose(flip, slice)[3] == Track { start: 8, step: -3, counter: 3 }
+  expect compose(flip, slice)[3] == Track { start: 8, stride: -3, counter: 3 }
 }
 
 test "transposing exchanges the counters" {
   (shape, view) = rearranged(plane, :transpose(:depth, :row))
   expect shape == [1, 10, 1, 1, 4]
-  expect view[1] == fixed_at(0) and view[3] == Track { start: 0, step: 1, counter: 1 }
+  expect view[1] == fixed_at(0) and view[3] == Track { start: 0, stride: 1, counter: 1 }
 }
 
-test "a broadcast axis has a step of zero" {
+test "a broadcast axis has a stride of zero" {
   (shape, view) = rearranged(plane, :broadcast(:time, 6))
   expect shape == [6, 1, 1, 10, 4] and view[0] == fixed_at(0)
   expect rearranged(plane, :broadcast(:row, 20)) fails :mismatch(:row, 10, 20)
