@@ -169,7 +169,7 @@ test "a pixel that's stretched over its own stack keeps its old value throughout
     == :uint16(List.filled_by(10_000, i => u16(i + 7)))
 }
 
-test "only a write that overlaps its input makes a copy" {
+test "a write makes no copy if it reads only its own pixels, or ones that are plainly apart" {
   machine = time_lapse()
   (green, red) = (raw().pick(:color, 0), raw().pick(:color, 1))
   expect machine.cost_of_write(green, green.subtract(red).convert(:uint8)) == one_pass

@@ -1,4 +1,5 @@
 import ./evidence { evidence_for }
+import ./machine { Machine }
 
 fn result_of(recipe: Recipe) -> Node {
   names: List<Text> = ["raw", "dark", "narrow", "counts"]
@@ -58,4 +59,35 @@ test "floats can't be floor-divided" {
 test "an array that no list could hold is refused" {
   huge = Recipe.integer(0).broadcast(:row, 1 << 30).broadcast(:column, 1 << 30)
   expect result_of(huge) fails Refusal { reason: :too_large, .. }
+}
+
+test "a refusal names the call that was made" {
+  var machine = Machine()
+  machine.put("ends", Stack([(:depth, 3)], :int64([Int.min_value(), 0, Int.max_value()])))
+  ends = Recipe.input("ends")
+  half = ends.slice(:depth, 1)
+  (call, recipe) = each(
+    ("input", Recipe.input("other")),
+    ("slice", ends.slice(:depth, 4)),
+    ("pick", ends.pick(:depth, 3)),
+    ("broadcast", ends.broadcast(:depth, 4)),
+    ("add", ends.add(ends)),
+    ("subtract", ends.subtract(ends)),
+    ("multiply", ends.multiply(ends)),
+    ("divide", ends.divide(half)),
+    ("floor_divide", ends.floor_divide(ends)),
+    ("at_least", ends.at_least(half)),
+    ("at_most", ends.at_most(half)),
+    ("above", ends.above(half)),
+    ("sum_along", ends.sum_along(:depth)),
+    ("mean_along", ends.mean_along(:depth)),
+    ("sum_filter", ends.sum_filter([(:row, 3)])),
+    ("mean_filter", ends.mean_filter([(:row, 3)])),
+    ("median_filter", ends.median_filter([(:row, 2)])),
+  )
+
+  // It's the same when the recipe is a part of another.
+  for whole in [recipe, ends.mean_along(:row).at_least(recipe)] {
+    expect machine.cost(whole) fails Refusal { operation, .. } and operation == call
+  }
 }

@@ -50,7 +50,7 @@ fn any_correction(edit rng: random.Rng, t: Int) -> Recipe {
   recipe
 }
 
-test "correcting one time point doesn't look at the others" (seed: u32) {
+test "correcting one time point doesn't measure the others" (seed: u32) {
   var rng = random.new(seed)
   var machine = any_machine(edit rng, 1)
   recipe = any_correction(edit rng, 0)
@@ -59,7 +59,7 @@ test "correcting one time point doesn't look at the others" (seed: u32) {
   expect machine.marked(recipe).nodes.map(node => node.bounds) == before
 }
 
-test "so a list of such corrections needs no more memory than its writes" (seed: u32) {
+test "a list that corrects each time point needs no more memory than its writes" (seed: u32) {
   var rng = random.new(seed)
   var machine = any_machine(edit rng, 1)
   writes = List.filled_by(times, t => {
@@ -117,7 +117,7 @@ fn scaled(t: Int, gain: Int) -> (Recipe, Recipe) {
   (copy frame, frame.multiply(Recipe.integer(gain)).floor_divide(Recipe.input("flat")))
 }
 
-test "so the darkest is named if no pixel of the input could fit, and otherwise the brightest" {
+test "a refusal names the darkest if no pixel of the input could fit, and otherwise the brightest" {
   var machine = dim_machine()
   (view, recipe) = scaled(1, 100)
   expect machine.write(view, recipe) fails Refusal { reason: :does_not_fit(_, 1000), .. }

@@ -32,7 +32,9 @@ test "a filtered pixel is that of its window, in any layout and whichever part i
   expect gives_its_model(lab, part)
 }
 
-test "so is one whose lines take several blocks, tiles and jobs" (seed: u32) {
+test "a filtered pixel is that of its window if lines take several blocks, tiles and jobs" (
+  seed: u32,
+) {
   var lab = Lab(seed)
   lab.tune_for_blocks()
   lengths = [1, 1, 1 + lab.below(2), 1 + lab.below(18), 33 + lab.below(100)]

@@ -43,7 +43,7 @@ test "an array is held until its last reader, and that doesn't grow with the tim
     == Cost { passes: 6, temporary_bytes: 3 * plane_bytes }
 }
 
-test "nor do other recipes whose time points are worked out apart" {
+test "what filters hold doesn't grow with time points that are worked out apart" {
   (clean, flat) = (raw().subtract(Recipe.input("flat")), opened(Recipe.input("flat"), 5))
   recipe = each(
     clean.mean_filter(square(51)),
@@ -60,7 +60,7 @@ test "nor do other recipes whose time points are worked out apart" {
 }
 
 // Time is then the last axis to be cut, so the slabs have other shapes, but are as small.
-test "nor does one whose time points end up as columns" {
+test "what filters hold doesn't grow with time points that end up as columns" {
   recipe = opened(raw().subtract(Recipe.input("flat")), 2).transpose(:time, :column)
   expect time_lapse(each(256, 100_000)).cost(recipe).temporary_bytes <= 2 * plane_bytes
 }

@@ -14,7 +14,7 @@ test "a recipe gives what its instructions give one at a time" (seed: u32) {
   }
 }
 
-test "so does one over planes that are large enough for the vector code" (seed: u32) {
+test "a recipe matches the model on planes that are large enough for the vector code" (seed: u32) {
   var lab = Lab(seed)
   lab.machine.tuning = Tuning {}
   sample = lab.any_sample([1, 1, 1 + lab.below(2), 16 + lab.below(3), 31 + lab.below(5)], 2)
@@ -22,7 +22,7 @@ test "so does one over planes that are large enough for the vector code" (seed: 
   expect holds(lab.machine.run(sample.recipe, widest), sample.expected)
 }
 
-test "so does one whose lines take several blocks, tiles and jobs" (seed: u32) {
+test "a recipe matches the model on lines that take several blocks, tiles and jobs" (seed: u32) {
   var lab = Lab(seed)
   lab.tune_for_blocks()
   sample = lab.any_sample([1, 1, 1 + lab.below(2), 1 + lab.below(18), 33 + lab.below(100)], 2)
@@ -30,7 +30,7 @@ test "so does one whose lines take several blocks, tiles and jobs" (seed: u32) {
   expect holds(lab.machine.run(sample.recipe, widest), sample.expected)
 }
 
-test "so does a mean of a long line, however it's then used" (seed: u32) {
+test "a mean of a long line matches the model, however it's then used" (seed: u32) {
   var lab = Lab(seed)
   axis = lab.below(5)
   lengths = changed([1, 1, 1, 2, 2], axis, 1 + lab.below(300))
@@ -49,7 +49,7 @@ test "so does a mean of a long line, however it's then used" (seed: u32) {
   }
 }
 
-test "so does a projection of a blur, along any axis" (seed: u32) {
+test "a projection of a blur matches the model, along any axis" (seed: u32) {
   var lab = Lab(seed)
   lab.machine.tuning.max_repeats = 1
   lab.machine.tuning.min_run = 1 + lab.below(4)
@@ -62,7 +62,9 @@ test "so does a projection of a blur, along any axis" (seed: u32) {
   }
 }
 
-test "so does a chain of blurs that's cropped to a few pixels, in any layout" (seed: u32) {
+test "a chain of blurs that's cropped to a few pixels matches the model, in any layout" (
+  seed: u32,
+) {
   var lab = Lab(seed)
   lab.machine.tuning.max_growth = 0
   var lengths = [1; 5]
@@ -88,7 +90,7 @@ test "so does a chain of blurs that's cropped to a few pixels, in any layout" (s
   expect holds(lab.machine.run(sample.recipe, widest), sample.expected)
 }
 
-test "so does a chain of blurs and samplings, whichever steps are stored" (seed: u32) {
+test "a chain of blurs and samplings matches the model, whichever steps are stored" (seed: u32) {
   var lab = Lab(seed)
   lab.tune_to_store()
   var lengths = changed(lab.any_lengths(), lab.below(5), 6)
@@ -107,9 +109,7 @@ test "so does a chain of blurs and samplings, whichever steps are stored" (seed:
   expect holds(lab.machine.run(chain.recipe, widest), chain.expected)
 }
 
-test "so does a time-lapse that's worked out in slabs, which share some of their steps" (
-  seed: u32,
-) {
+test "a time-lapse matches the model if its slabs share some of their steps" (seed: u32) {
   var lab = Lab(seed)
   lab.tune_to_store()
   lab.machine.tuning.slab_bytes = 1 + lab.below(300)
@@ -120,7 +120,7 @@ test "so does a time-lapse that's worked out in slabs, which share some of their
   expect holds(lab.machine.run(sample.recipe, widest), sample.expected)
 }
 
-test "so does a sum of shifted slices, whose parts are used again" (seed: u32) {
+test "a sum of shifted slices matches the model if its parts are used again" (seed: u32) {
   var lab = Lab(seed)
   lab.machine.tuning = Tuning { min_run: 2, min_direct: 1 + lab.below(12) }
   (plane, inner) = (lab.new_input([1, 1, 1, 5, 9], lab.any_type()), [1, 1, 1, 3, 6])
@@ -136,7 +136,7 @@ test "so does a sum of shifted slices, whose parts are used again" (seed: u32) {
   expect holds(lab.machine.run(sample.recipe, widest), sample.expected)
 }
 
-test "so does a box, in any order and with gaps between its terms" (seed: u32) {
+test "a box sum matches the model, in any order and with gaps between its terms" (seed: u32) {
   var lab = Lab(seed)
   lab.machine.tuning = Tuning { min_direct: 1 + lab.below(60) }
   plane = lab.new_input([1, 1, 1, 20, 42], lab.any_type())
@@ -150,7 +150,7 @@ test "so does a box, in any order and with gaps between its terms" (seed: u32) {
   expect holds(lab.machine.run(box.recipe, widest), box.expected)
 }
 
-test "so do projections of different types that share a pass" (seed: u32) {
+test "projections of different types match the model if they share a pass" (seed: u32) {
   var lab = Lab(seed)
   lab.machine.tuning.min_run = 2
   line = lab.new_input([1, 1, 1, 1, 9], lab.any_type())
@@ -180,7 +180,7 @@ test "a zero has the sign that it would have had, beside a constant" {
   }
 }
 
-test "integers are stored unchanged, or else refused" (seed: u32) {
+test "a run stores its integers unchanged, or else is refused" (seed: u32) {
   var lab = Lab(seed)
   sample = lab.any_sample(lab.any_lengths(), 2)
   pixel_type = each(PixelType.uint8, :uint16, :int32)
@@ -194,7 +194,7 @@ test "integers are stored unchanged, or else refused" (seed: u32) {
   }
 }
 
-test "so are those of a write, which may be stretched or read its own stack" (seed: u32) {
+test "a write stores its integers or is refused, even if it's stretched or overlaps" (seed: u32) {
   var lab = Lab(seed)
   lengths = lab.any_lengths()
   pixel_type = each(PixelType.uint8, :uint16)
@@ -265,7 +265,7 @@ test "a write acts as if its input had been copied first, and changes only its v
   expect writes_as_if_copied(edit lab, places, source.convert(pixel_type))
 }
 
-test "so does a shift, a blur or a mirror image of lines that take several blocks" (seed: u32) {
+test "a shift, a blur or a mirror image of long lines acts as if they had been copied" (seed: u32) {
   var lab = Lab(seed)
   lab.tune_for_blocks()
   lengths = [1, 1 + lab.below(2), 1 + lab.below(2), 2 + lab.below(20), 33 + lab.below(110)]
@@ -289,7 +289,9 @@ test "so does a shift, a blur or a mirror image of lines that take several block
   expect writes_as_if_copied(edit lab, places, source.convert(pixel_type))
 }
 
-test "so does a write of blurs of its own stack, whichever steps are stored" (seed: u32) {
+test "blurring a stack onto itself acts as if it was copied, whichever steps are stored" (
+  seed: u32,
+) {
   var lab = Lab(seed)
   lab.tune_to_store()
   var lengths = changed(lab.any_lengths(), lab.below(5), 6)
@@ -311,7 +313,7 @@ test "so does a write of blurs of its own stack, whichever steps are stored" (se
   expect writes_as_if_copied(edit lab, places, chain.convert(pixel_type))
 }
 
-test "so does a stack that's filtered onto itself, in whole or in part" (seed: u32) {
+test "filtering a stack onto itself acts as if it was copied, in whole or in part" (seed: u32) {
   var lab = Lab(seed)
   (lengths, pixel_type) = (lab.any_lengths(), lab.any_type())
   stack = lab.new_input(lengths, pixel_type)
@@ -343,7 +345,7 @@ test "a shift by any distance near a block's is written in place, on several cor
   expect writes_as_if_copied(edit lab, places, source)
 }
 
-test "so does each write of a list, which finds what those before it left" (seed: u32) {
+test "each write of a list acts on a copy of what those before it left" (seed: u32) {
   var lab = Lab(seed)
   lengths = lab.any_lengths()
   types = List.filled_by(2, _ => lab.any_type())

@@ -77,7 +77,7 @@ test "views and arithmetic take no more memory for a longer time-lapse" (seed: u
   expect 0 <= unreported_by_run(recipe, 12) < unreported_by_run(recipe, 6) + side * side
 }
 
-test "nor do projections and writes, beyond the arrays that their cost reports" (seed: u32) {
+test "projections and writes take no more for a longer time-lapse, beyond their cost" (seed: u32) {
   var rng = random.new(seed)
   recipe = any_recipe(edit rng, 1 + rng.below(3), true).convert(:uint8)
   expect 0 <= unreported_by_run(recipe, 12) < unreported_by_run(recipe, 6) + side * side
@@ -129,7 +129,7 @@ fn unreported_by_fitting(seed: u32, times: Int) -> i128 {
 }
 
 // What a cost leaves out may take a few numbers for each line, but not a byte for each pixel.
-test "nor does finding out whether values fit" (seed: u32) {
+test "finding out whether values fit takes no more for a longer time-lapse" (seed: u32) {
   expect unreported_by_fitting(seed, 8) < max(unreported_by_fitting(seed, 4), 0) + 4 * 16 * 24 * 40
 }
 
@@ -156,7 +156,7 @@ test "a run is refused exactly when its result and its cost are over the limit" 
   expect holds(lab.machine.run(sample.recipe, widest), sample.expected)
 }
 
-test "so is a write, for its cost alone" (seed: u32) {
+test "a write is refused exactly when its cost is over the limit" (seed: u32) {
   var lab = Lab(seed)
   (lengths, pixel_type) = (lab.any_lengths(), lab.any_type())
   stack = lab.new_input(lengths, pixel_type)
@@ -214,7 +214,7 @@ test "however a stack lies and is sliced and turned, each tile is further on in 
   }
 }
 
-test "so is each tile that a filter or a median reads" (seed: u32) {
+test "each tile that a filter or a median reads is further on in its stack" (seed: u32) {
   var lab = Lab(seed)
   var full = [0; 5]
   for edit length in full { length = 2 + lab.below(3) }

@@ -95,7 +95,7 @@ test "the frames of a time-lapse take few tiles, however they're aligned and com
 }
 
 // Each core lays the code out in cues, which take over 100 bytes each.
-test "and their code is laid out in few cues" (seed: u32) {
+test "the code for those frames is laid out in few cues, and prefetches little" (seed: u32) {
   set_time_limit(120s)
   var rng = random.new(seed)
   (total, shape) = any_frames(edit rng)
@@ -108,7 +108,7 @@ test "and their code is laid out in few cues" (seed: u32) {
 // What README.md allows a core, if views that lie side by side share a tile with wide margins.
 const with_margins = 64 << 20
 
-test "so do the blocks of large planes, whether they overlap or not" (seed: u32) {
+test "the blocks of large planes take few tiles, whether they overlap or not" (seed: u32) {
   set_time_limit(120s)
   var rng = random.new(seed)
   (side, kind) = ([64, 128, 200][rng.below(3)], rng.below(4))
@@ -123,7 +123,7 @@ test "so do the blocks of large planes, whether they overlap or not" (seed: u32)
   expect register_bytes(any_total(edit rng, blocks), shape, any_layout(edit rng)) <= with_margins
 }
 
-test "so does a plane of any size that's folded onto itself again and again" (seed: u32) {
+test "a plane of any size that's folded onto itself again and again takes few tiles" (seed: u32) {
   var rng = random.new(seed), recipe = corrected(Recipe.input("raw"), rng.below(4))
   shape: Shape = [1, 1, 1, 1 << (8 + rng.below(8)), 1 << (8 + rng.below(8))]
   (smallest, overlap) = (1 << rng.below(8), rng.below(2))

@@ -56,7 +56,7 @@ test "no slab takes more than the first" (seed: u32) {
   }
 }
 
-test "nor does one of blurs whose steps are stored" (seed: u32) {
+test "no slab of blurs whose steps are stored takes more than the first" (seed: u32) {
   var lab = Lab(seed)
   lab.tune_to_store()
   lab.machine.tuning.slab_bytes = 1 + lab.below(100)
@@ -66,7 +66,7 @@ test "nor does one of blurs whose steps are stored" (seed: u32) {
   expect first_is_largest(recipe, names, stacks, lab.machine.tuning)
 }
 
-test "nor does one of filters, which reach past the ends in some slabs and not in others" (
+test "no slab of filters takes more than the first, though only some reach past the ends" (
   seed: u32,
 ) {
   var lab = Lab(seed)
@@ -93,7 +93,7 @@ test "a slab is several times as thick as a window that's read from a stack" {
   expect slab_bytes(Recipe.input("raw").max_filter([(:time, 9)])) == List.filled(5, i128(800))
 }
 
-test "nor does one that reads two planes of a projection, which drift apart" {
+test "no slab takes more than the first if it reads two planes of a projection that drift apart" {
   names: List<Text> = ["raw"]
   stacks = [Stack([(:depth, 5), (:column, 100)], :uint8(List.filled(500, u8(0))))]
   brightest = Recipe.input("raw").max_along(:column)

@@ -177,7 +177,7 @@ test "six blurs of a volume store under 300 MB, for one time point or for eight"
   expect cost.passes == 6 and cost.temporary_bytes < 300_000_000
 }
 
-test "so do they in any order of the axes, though that stores sums of 32 bits" {
+test "six blurs store under 300 MB in any order of the axes, though some sums take 32 bits" {
   axes = each([Axis.column, :row, :depth], [Axis.row, :depth, :column])
   cost = machine_with(volume).cost(repeated(:blur(axes, 9), 6, volume))
   expect cost.temporary_bytes < 300_000_000
@@ -212,7 +212,7 @@ test "what a run stores doesn't grow with time points that are worked out apart"
   expect many == few
 }
 
-test "nor for any chain of treatments, with a mean background taken off" (seed: u32) {
+test "any chain of treatments, less a mean background, stores one time point at most" (seed: u32) {
   var rng = random.new(seed), recipe = raw()
   var shape = if rng.below(2) == 0 { copy volume } else { copy plane }
   shape[0] = 1_000_000

@@ -63,7 +63,7 @@ test "a write fits if the pixels that it finds do, though the first ones wouldn'
     == :uint8([0, 120, 30, 240, 60])
 }
 
-test "so a divisor may be made safe by an earlier write, or unsafe" {
+test "a divisor may be made safe by an earlier write, or unsafe" {
   divide = (raw(), raw().floor_divide(mask()))
   expect line_after([(mask(), Recipe.integer(10)), divide]) == :uint8([1, 5, 2, 9, 3])
 
@@ -233,7 +233,7 @@ test "a write's temporary arrays count together with the copies" {
   expect bytes_for([fill(columns(0, 1)), (raw(), plus(1)), (raw(), brightest)]) == 5
 }
 
-test "nor is a write in doubt if it reads only beyond what earlier ones have written" {
+test "a write isn't in doubt if it reads only beyond what earlier ones have written" {
   brighten = List.filled_by(5, x => (columns(x, x), columns(x, x).add(Recipe.integer(1))))
   expect bytes_for(brighten) == 0
   expect bytes_for(brighten.reversed()) == 0

@@ -3,7 +3,6 @@
 import random
 import ./machine { Machine }
 import ./recipe { Recipe }
-import ./refusal { Refusal }
 import ./shape { Axis }
 import ./stack { PixelType, Stack }
 
@@ -99,35 +98,4 @@ test "a filter reaches past the ends of the longest axis that there can be" {
   expect machine.cost(twice) succeeds
   expect machine.cost(twice.slice(:row, 0, 2).add(twice.flip(:row).slice(:row, 0, 2))) succeeds
   expect machine.run(twice.pick(:row, each(0, (1 << 48) - 1)), :int32).at() == 7.0 * 255.0
-}
-
-test "a refusal names the call that was made" {
-  var machine = Machine()
-  machine.put("ends", Stack([(:depth, 3)], :int64([Int.min_value(), 0, Int.max_value()])))
-  ends = Recipe.input("ends")
-  half = ends.slice(:depth, 1)
-  (call, recipe) = each(
-    ("input", Recipe.input("other")),
-    ("slice", ends.slice(:depth, 4)),
-    ("pick", ends.pick(:depth, 3)),
-    ("broadcast", ends.broadcast(:depth, 4)),
-    ("add", ends.add(ends)),
-    ("subtract", ends.subtract(ends)),
-    ("multiply", ends.multiply(ends)),
-    ("divide", ends.divide(half)),
-    ("floor_divide", ends.floor_divide(ends)),
-    ("at_least", ends.at_least(half)),
-    ("at_most", ends.at_most(half)),
-    ("above", ends.above(half)),
-    ("sum_along", ends.sum_along(:depth)),
-    ("mean_along", ends.mean_along(:depth)),
-    ("sum_filter", ends.sum_filter([(:row, 3)])),
-    ("mean_filter", ends.mean_filter([(:row, 3)])),
-    ("median_filter", ends.median_filter([(:row, 2)])),
-  )
-
-  // It's the same when the recipe is a part of another.
-  for whole in [recipe, ends.mean_along(:row).at_least(recipe)] {
-    expect machine.cost(whole) fails Refusal { operation, .. } and operation == call
-  }
 }
