@@ -1,5 +1,6 @@
 import ./check { check }
 import ./plan { Plan, Target, plan }
+import ./planning { code_of }
 import ./recipe { Recipe }
 import ./stack { Stack }
 
@@ -31,11 +32,11 @@ fn plan_for(recipe: Recipe) -> Plan {
 
 test "a chain of blurs is worked out once, whichever way it's projected" {
   blurred = blurs(10, 5)
-  tasks = plan_for(blurred).last.code.body.size
+  tasks = code_of(plan_for(blurred).last).body.size
   axis = each(Axis.row, :column)
   [stage] = plan_for(each(blurred.max_along(axis), blurred.sum_along(axis))).earlier
     else panic("the projection is stored")
-  expect stage.pass.nest.loads.size == 1 and stage.pass.code.body.size <= tasks + 1
+  expect stage.pass.nest.loads.size == 1 and code_of(stage.pass).body.size <= tasks + 1
 
   // Its lines still run along memory.
   expect stage.pass.loops.sides[0] == Int(Axis.column)
@@ -49,7 +50,7 @@ test "a projection of a narrow blur takes no temporary array" {
 test "a small crop of a chain of blurs takes no more code than the whole plane" {
   blurred = blurs(5, 5)
   crop = blurred.slice(:row, 100, 108).slice(:column, 100, 108)
-  expect plan_for(crop).last.code.body.size <= plan_for(blurred).last.code.body.size + 1
+  expect code_of(plan_for(crop).last).body.size <= code_of(plan_for(blurred).last).body.size + 1
 }
 
 test "a blur is found behind a transpose, and only along its own axis" {

@@ -9,7 +9,7 @@ import ./jobs { Block, Job, even_groups }
 import ./lane { Lane }
 import ./moves { move }
 import ./nest { PerLoop, Source }
-import ./pass { Constant, Fetch, Pass, Register, Task, first_load_stream, target_stream }
+import ./pass { Code, Constant, Fetch, Pass, Register, Task, first_load_stream, target_stream }
 import ./pixel { Pixel }
 import ./schedule { Strips, side_count }
 import ./script { Call, Cue, Script }
@@ -50,9 +50,10 @@ pub fn execute(pass: Pass, memory: Memory, edit target: Pixels) -> Bool {
 
 // Runs a pass that measures, and returns its darkest and brightest value.
 pub fn measure(pass: Pass, memory: Memory) -> Bounds {
+  :code(code) = pass.method else panic("a filter's array is sure to hold its values")
   by_job = parallel.map(pass.jobs, job => {
     var nowhere = List<u8>()
-    run_code(job, pass, memory, edit nowhere).1
+    run_code(code, job, pass, memory, edit nowhere).1
   })
 
   var all: Bounds? = none
@@ -92,21 +93,28 @@ fn run_jobs<T: Lane>(jobs: [Job], base: Int, pass: Pass, memory: Memory, edit it
 }
 
 fn run_job<T: Lane>(job: Job, pass: Pass, memory: Memory, edit stretch: [T]) -> Bool {
-  if pass.filtering is some(filtering) {
-    filtering.run(job, pass, memory.pixels(pass.nest.loads[0].source), edit stretch)
-    return true
+  match pass.method {
+    :code(code) => run_code(code, job, pass, memory, edit stretch).0
+    :filter(filtering) => {
+      filtering.run(job, pass, memory.pixels(pass.nest.loads[0].source), edit stretch)
+      true
+    }
   }
-
-  run_code(job, pass, memory, edit stretch).0
 }
 
 // Returns whether the values that it tested fit, and the extremes of those that it measured.
-fn run_code<T: Lane>(job: Job, pass: Pass, memory: Memory, edit stretch: [T]) -> (Bool, Bounds?) {
+fn run_code<T: Lane>(
+  code: Code,
+  job: Job,
+  pass: Pass,
+  memory: Memory,
+  edit stretch: [T],
+) -> (Bool, Bounds?) {
   var worker = Worker {
     pass,
     memory,
     base: job.start,
-    registers: pass.code.registers.map(register => new_register(register)),
+    registers: code.registers.map(register => new_register(register)),
     addresses: List.filled(first_load_stream + pass.nest.loads.size, 0),
     upcoming: List.filled(first_load_stream + pass.nest.loads.size, 0),
     counters: List.filled(pass.nest.lengths.size, 0),
@@ -120,7 +128,9 @@ fn run_code<T: Lane>(job: Job, pass: Pass, memory: Memory, edit stretch: [T]) ->
       [block]
     }
 
-    for strip in strips { worker.run_block(strip, pass, edit scripts, edit stretch) }
+    for strip in strips {
+      worker.run_block(strip, pass, code, edit scripts, edit stretch)
+    }
   }
 
   (worker.all_fit, worker.extremes)
@@ -149,10 +159,11 @@ fn Worker.run_block<T: Lane>(
   edit self,
   block: Block,
   pass: Pass,
+  code: Code,
   edit scripts: List<Script>,
   edit stretch: [T],
 ) {
-  from pass
+  from code
 
   tiles = block.tiles(pass.loops)
   inner = tiles.innermost()
@@ -170,7 +181,7 @@ fn Worker.run_block<T: Lane>(
 
     for side, i in pass.loops.sides { tile[side] = tiles.length(corner, i) }
     known = scripts.find_where(script => script.tile == tile)
-    if known is none { scripts.push(Script(pass.code, tile)) }
+    if known is none { scripts.push(Script(code, tile)) }
     script = scripts[known else scripts.size - 1]
     (is_first, is_last) = if pass.nest.fold is some(fold) {
       (corner[fold] == 0, corner[fold] + tiles.extents[fold] >= block.to[fold])

@@ -9,7 +9,7 @@ import ./medians { Rank, keys_of, long_medians, medians, nan_key, pixels_of }
 import ./neighbors { Filter }
 import ./nest { Access, Nest, PerLoop }
 import ./part { Part }
-import ./pass { Code, Pass }
+import ./pass { Pass }
 import ./patch { Patch }
 import ./regions { Region }
 import ./schedule { Schedule, schedule }
@@ -99,7 +99,7 @@ pub fn filter_pass(
     jobs = jobs_of(nest, loops, Tuning { ..tuning, max_jobs: min(tuning.max_jobs, few_cores) })
   }
 
-  Pass { nest, loops, jobs, code: Code { body: [], registers: [] }, filtering }
+  Pass { nest, loops, jobs, method: :filter(filtering) }
 }
 
 // A tile grows toward the usual shape and then beyond it, for as long as its patch is small enough.

@@ -91,7 +91,9 @@ fn windows_of(recipe: Recipe, lab: Lab) -> List<PerLoop?> {
   nodes = lab.machine.marked(recipe).nodes
   stacks = [copy lab.machine.get("stack 0") else panic("it was put there")]
   target = Target.blank(nodes[nodes.size - 1].shape, :float32)
-  plan(nodes, stacks, target, lab.machine.tuning).earlier.map(stage => stage.pass.filtering?.widths)
+  plan(nodes, stacks, target, lab.machine.tuning).earlier.map(stage => {
+    if stage.pass.method is :filter(filtering) { some(filtering.widths) } else { none }
+  })
 }
 
 test "a median, darkest or brightest does no more for widths along axes of length 1" (seed: u32) {

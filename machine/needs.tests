@@ -4,6 +4,7 @@ import random
 import ./check { check }
 import ./blurs { with_blurs_marked }
 import ./plan { Plan, Target, plan }
+import ./planning { code_of }
 import ./recipe { Recipe }
 import ./stack { Stack }
 
@@ -44,7 +45,7 @@ test "blurs along any two axes share their work, in any layout, crop or projecti
   for axis in axes[..rng.below(4)] { recipe = recipe.sum_along(axis) }
 
   steps = plan_for(recipe, shape, layout)
-  tasks = steps.earlier.sum(stage => stage.pass.code.body.size) + steps.last.code.body.size
+  tasks = steps.earlier.sum(stage => code_of(stage.pass).body.size) + code_of(steps.last).body.size
   expect tasks <= recipe.code.size
 }
 
@@ -56,7 +57,7 @@ fn tile_bytes(gaps: [Int]) -> Int {
     side -= 4 * gap
   }
 
-  registers = plan_for(recipe, [1, 1, 1, 4096, 4096], [0, 1, 2, 3, 4]).last.code.registers
+  registers = code_of(plan_for(recipe, [1, 1, 1, 4096, 4096], [0, 1, 2, 3, 4]).last).registers
   registers.sum(register => register.size * register.lane.bytes)
 }
 

@@ -1,4 +1,4 @@
-// A pass is one nest of loops, with the code that it runs on each tile.
+// A pass is one nest of loops, with the code or the filter that it runs on each tile.
 
 import ./bounds { Operator }
 import ./filtering { Filtering }
@@ -127,40 +127,27 @@ pub fn Code.allowed_bytes(self, tuning: Tuning) -> Count {
 
 fn Register.bytes(self) -> Int { @size * @lane.bytes }
 
-// A filter's pass has no code.
-pub data Pass {
-  nest: Nest,
-  loops: Schedule,
-  jobs: List<Job>,
-  code: Code,
-  filtering: Filtering? = none,
-}
+// How a pass works out each tile.
+pub type Method = code(Code) | filter(Filtering)
 
-// The statement that tests whether its values fit the target. Only those that store them follow it.
-pub fn Pass.fit_test(self) -> Size? {
-  @code.body.find_last_where(statement => statement is :task(task) and task.action is :test_fit)
+pub data Pass { nest: Nest, loops: Schedule, jobs: List<Job>, method: Method }
+
+// Whether it gives integers that might not fit its target.
+pub fn Pass.tests_fit(self) -> Bool { @method is :code(code) and code.fit_test() is not none }
+
+// The statement that tests whether the values fit. Only those that store them follow it.
+fn Code.fit_test(self) -> Size? {
+  @body.find_last_where(statement => statement is :task(task) and task.action is :test_fit)
 }
 
 // The same pass, but it measures the values that it would test, and has no target. What it would
 // read from that, it reads from the stack at position `written`.
 pub fn Pass.measuring(self, written: Size?) -> Pass {
   var pass = copy self
-  pass.code.body.truncate((@fit_test() else panic("its values might not fit")) + 1)
-  if edit pass.code.body.last() is some(:task(test)) { test.action = :measure }
-  if written is some(stack) {
-    for edit load in pass.nest.loads {
-      if load.source is :target { load.source = :stack(stack) }
-    }
-
-    for edit statement in pass.code.body {
-      if edit statement is :task(task) and task.a.source is :target {
-        task.a.source = :stack(stack)
-      }
-    }
-
-    for edit fetch in pass.code.fetches {
-      if fetch.source is :target and fetch.stream != target_stream { fetch.source = :stack(stack) }
-    }
+  if edit pass.method is :code(code) {
+    code.body.truncate((code.fit_test() else panic("its values might not fit")) + 1)
+    if edit code.body.last() is some(:task(test)) { test.action = :measure }
+    if written is some(stack) { read_target_from(stack, edit code, edit pass.nest) }
   }
 
   // Values that are stretched along a loop only have to be seen once.
@@ -173,6 +160,20 @@ pub fn Pass.measuring(self, written: Size?) -> Pass {
   }
 
   pass
+}
+
+fn read_target_from(stack: Size, edit code: Code, edit nest: Nest) {
+  for edit load in nest.loads {
+    if load.source is :target { load.source = :stack(stack) }
+  }
+
+  for edit statement in code.body {
+    if edit statement is :task(task) and task.a.source is :target { task.a.source = :stack(stack) }
+  }
+
+  for edit fetch in code.fetches {
+    if fetch.source is :target and fetch.stream != target_stream { fetch.source = :stack(stack) }
+  }
 }
 
 // The numbers of the temporary arrays that it reads.

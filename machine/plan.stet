@@ -356,12 +356,12 @@ fn pass_of(
   }
 
   add_prefetches(edit code, nest, loops, jobs[0].blocks[0], target.pixel_type, tuning)
-  Pass { jobs, nest, loops, code }
+  Pass { jobs, nest, loops, method: :code(code) }
 }
 
 pub fn Stage.bytes(self) -> i128 { i128(@target.pixel_count()) * @target.pixel_type.bytes }
 
-pub fn Plan.has_filter(self) -> Bool { @earlier.any(stage => stage.pass.filtering is not none) }
+pub fn Plan.has_filter(self) -> Bool { @earlier.any(stage => stage.pass.method is :filter(_)) }
 
 pub fn Plan.temporary_bytes(self) -> i128 { peak_bytes(self, _ => true) }
 
@@ -381,9 +381,10 @@ fn pass_may_read(pass: Pass, footprints: [Footprint], written: Size) -> Bool {
     }
 
     // A filter's loops follow its result, so they don't say how far its windows reach.
-    footprints[stack].meets(
-      pass.filtering?.covered else Part.around(load.region, pass.nest.lengths)
-    )
+    footprints[stack].meets(match pass.method {
+      :code(_) => Part.around(load.region, pass.nest.lengths)
+      :filter(filtering) => filtering.covered
+    })
   })
 }
 
@@ -407,7 +408,7 @@ pub fn Plan.extremes(
   written: Size? = none,
 ) -> Bounds {
   // A write that finishes its result in a temporary array tests it there.
-  count = @earlier.find_where(stage => stage.pass.fit_test() is not none) else @earlier.size
+  count = @earlier.find_where(stage => stage.pass.tests_fit()) else @earlier.size
   last = (@earlier.get(count)?.pass else @last).measuring(written)
   trial = Plan { earlier: copy @earlier[..count], last }
   trial.with_arrays(stacks, edit kept, memory => measure(trial.last, memory))

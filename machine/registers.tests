@@ -4,6 +4,7 @@ import random
 import ./machine { Machine }
 import ./pass { Pass }
 import ./plan { Target, plan }
+import ./planning { code_of }
 import ./recipe { Recipe }
 import ./script { Script }
 import ./shape { Axis, Shape, axis_count }
@@ -30,7 +31,7 @@ fn passes_of(recipe: Recipe, shape: Shape, layout: [Int]) -> List<Pass> {
 // The most that one core's registers take in any pass.
 fn register_bytes(recipe: Recipe, shape: Shape, layout: [Int]) -> Int {
   passes = passes_of(recipe, shape, layout)
-  passes.map(pass => pass.code.registers.sum(each => each.size * each.lane.bytes)).max() else 0
+  passes.map(pass => code_of(pass).registers.sum(each => each.size * each.lane.bytes)).max() else 0
 }
 
 fn any_layout(edit rng: random.Rng) -> List<Int> {
@@ -100,8 +101,9 @@ test "the code for those frames is laid out in few cues, and prefetches little" 
   var rng = random.new(seed)
   (total, shape) = any_frames(edit rng)
   for pass in passes_of(total, shape, any_layout(edit rng)) {
-    expect Script(pass.code, pass.loops.tile()).body.size <= 20_000 + 16 * pass.code.body.size
-    expect pass.code.fetches.sum(fetch => fetch.offsets.size) <= 1 << 17
+    expect Script(code_of(pass), pass.loops.tile()).body.size
+      <= 20_000 + 16 * code_of(pass).body.size
+    expect code_of(pass).fetches.sum(fetch => fetch.offsets.size) <= 1 << 17
   }
 }
 

@@ -1,5 +1,6 @@
 import ./check { check }
 import ./plan { Target, plan }
+import ./planning { code_of }
 import ./recipe { Recipe }
 import ./stack { Stack }
 import ./tuning { Tuning }
@@ -12,5 +13,6 @@ test "a long chain of arithmetic takes two registers" {
   names: List<Text> = ["raw"]
   stacks = [Stack([(:column, 2)], :uint16([1, 2]))]
   target = Target.blank(stacks[0].shape, :int32)
-  expect plan(check(recipe, names, stacks), stacks, target, Tuning {}).last.code.registers.size == 2
+  expect code_of(plan(check(recipe, names, stacks), stacks, target, Tuning {}).last).registers.size
+    == 2
 }

@@ -180,7 +180,7 @@ fn overlap_of(one: i128, all: i128, length: Int) -> (i128, i128) { (one * length
 
 // It's 0 for a pass that isn't a filter's.
 fn pixels_read(stage: Stage) -> i128 {
-  filtering = stage.pass.filtering else return 0
+  :filter(filtering) = stage.pass.method else return 0
   var count = i128(1)
   for i, width in filtering.widths { count *= stage.target.shape[i] + width - 1 }
   count

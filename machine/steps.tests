@@ -4,6 +4,7 @@ import random
 import ./machine { Cost, Machine }
 import ./pass { Pass }
 import ./plan { Plan, Target, plan }
+import ./planning { code_of }
 import ./recipe { Recipe }
 import ./shape { Axis, Shape, axis_count, with_length }
 import ./stack { Stack }
@@ -84,7 +85,7 @@ fn passes_of(recipe: Recipe, machine: Machine) -> List<Pass> {
 fn work_of(pass: Pass) -> Int {
   var tiles = 1, work = 0
   for i, length in pass.loops.lengths { tiles *= length.ceil_div(pass.loops.extents[i]) }
-  for statement in pass.code.body {
+  for statement in code_of(pass).body {
     :task(task) = statement else continue
     var pixels = if task.action is :sum(terms) { terms.size } else { 2 }
     for extent in task.extents { pixels *= extent.length(pass.loops.tile()) }
@@ -110,10 +111,10 @@ test "any chain of treatments takes about the work of its stages, and little cod
   passes = passes_of(recipe, whole)
   expect passes.sum(pass => work_of(pass)) <= 8 * staged_work
   for pass in passes {
-    expect pass.code.body.size <= 50_000
+    expect code_of(pass).body.size <= 50_000
 
     // A stage of the volume would hold two arrays of 64 MiB.
-    expect pass.code.registers.sum(register => register.size * register.lane.bytes) <= 128 << 20
+    expect code_of(pass).registers.sum(register => register.size * register.lane.bytes) <= 128 << 20
   }
 }
 
