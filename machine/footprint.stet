@@ -2,6 +2,8 @@
 // them along any one axis, as another time point is, has no pixel in common with any of those.
 
 import ./part { Part }
+import ./pass { Pass }
+import ./plan { Plan }
 import ./shape { axis_count }
 
 // From a position, up to but not including another.
@@ -32,5 +34,28 @@ pub fn Footprint.meets(self, part: Part) -> Bool {
   [0, 1, 2, 3, 4].all(i => {
     next = @spans[i].partition_point(span => span.to <= part.starts[i])
     @spans[i].get(next) is some(span) and span.from < part.starts[i] + part.shape[i]
+  })
+}
+
+// Returns false only if a write into the stack at `written` reads nothing of these footprints.
+// There's one for each stack.
+pub fn may_read(plan: Plan, footprints: [Footprint], written: Size) -> Bool {
+  pass_may_read(plan.last, footprints, written)
+    or plan.earlier.any(stage => pass_may_read(stage.pass, footprints, written))
+}
+
+fn pass_may_read(pass: Pass, footprints: [Footprint], written: Size) -> Bool {
+  pass.nest.loads.any(load => {
+    stack = match load.source {
+      :stack(position) => position
+      :target => written
+      :temporary(_) | :register(_) => return false
+    }
+
+    // A filter's loops follow its result, so they don't say how far its windows reach.
+    footprints[stack].meets(match pass.method {
+      :code(_) => Part.around(load.region, pass.nest.lengths)
+      :filter(filtering) => filtering.covered
+    })
   })
 }

@@ -94,7 +94,7 @@ fn Machine.judge_ahead(
   is_unsure = may_not_fit(planned.root, @stacks[planned.written].storage.pixel_type())
   {
     @check_limit("write", planned.steps.temporary_bytes())
-    if is_unsure and planned.steps.may_read(changed, planned.written) { return false }
+    if is_unsure and may_read(planned.steps, changed, planned.written) { return false }
     @check_write_fits(recipe, planned)
   } catch refusal {
     // The numbers in these refusals can turn on any input that might be measured.

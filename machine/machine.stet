@@ -6,7 +6,7 @@ import ./bounds { Bounds, bounds_of_type, can_hold }
 import ./check { Measurements, Node, are_sound, are_true, behind_views, check, stores_nothing }
 import ./evidence { Scope, evidence_for }
 import ./blurs { with_blurs_marked }
-import ./footprint { Footprint }
+import ./footprint { Footprint, may_read }
 import ./narrowing { with_windows_narrowed }
 import ./overlap { moves_with_every_loop }
 import ./part { Part }

@@ -10,7 +10,6 @@ import ./recipe { Reducer }
 import ./schedule { PerSide, Schedule, side_count }
 import ./stack { PixelType }
 import ./totals { Grouping }
-import ./tuning { Count, Tuning }
 
 pub type Constant = integer(Int) | float(F32)
 
@@ -119,13 +118,7 @@ pub fn Code.mean_margins(self) -> [F64; side_count] {
   means
 }
 
-// A chain of blurs has a few registers that are large for the sake of their margins.
-pub fn Code.allowed_bytes(self, tuning: Tuning) -> Count {
-  few = 8 * (@registers.map(register => register.bytes()).max() else 0)
-  min(max(few, tuning.tile_bytes), tuning.max_tile_bytes)
-}
-
-fn Register.bytes(self) -> Int { @size * @lane.bytes }
+pub fn Register.bytes(self) -> Int { @size * @lane.bytes }
 
 // How a pass works out each tile.
 pub type Method = code(Code) | filter(Filtering)

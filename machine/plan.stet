@@ -3,22 +3,19 @@
 
 import ./bounds { Bounds }
 import ./check { Node, from_the_top, stores_nothing }
+import ./compile { code_pass }
 import ./execute { Memory, execute, measure }
 import ./filtering { filter_pass }
-import ./footprint { Footprint }
 import ./grain { is_folded }
 import ./grid { Loop }
-import ./jobs { are_shares_of, fitted_to, is_shared_well, jobs_of }
+import ./jobs { is_shared_well }
 import ./lane { holds, lane_for, wider }
 import ./lifetimes { last_readers, peak_bytes, unfilled }
-import ./lower { lower }
 import ./needs { Needs, needs_of, needs_of_filter }
 import ./nest { Array, Load, Nest, PerLoop }
 import ./overlap { any_orders, moves_with_every_loop }
 import ./part { Part }
 import ./pass { Pass }
-import ./prefetch { add_prefetches }
-import ./schedule { Schedule, schedule }
 import ./shape { Axis, Shape, axis_count }
 import ./stack { PixelType, Pixels, Stack, Strides, standard_strides }
 import ./tuning { Tuning }
@@ -90,7 +87,14 @@ pub fn plan_with(
   claim if stores_nothing(nodes) { result.earlier.is_empty() }
 
   planner = Planner(nodes, stacks, needs, tuning)
-  last = pass_of(nodes, [nodes.size - 1], needs, planner.nest(needs, target), target, tuning)
+  last = code_pass(
+    nodes,
+    [nodes.size - 1],
+    needs,
+    planner.nest(needs, target),
+    target.pixel_type,
+    tuning,
+  )
   Plan { earlier: take planner.earlier, last }
 }
 
@@ -118,7 +122,7 @@ pub fn plan_write(
   var nest = planner.nest(needs, target)
   nest.write_in_place(written, target.view)
 
-  direct = pass_of(nodes, [nodes.size - 1], needs, nest, target, tuning)
+  direct = code_pass(nodes, [nodes.size - 1], needs, nest, target.pixel_type, tuning)
   if nest.orders == any_orders
       or direct.loops.keeps_orders() and is_shared_well(direct.jobs, nest, tuning) {
     return Plan { earlier: take planner.earlier, last: direct }
@@ -139,7 +143,14 @@ pub fn plan_write(
   contents = Contents { positions: [nodes.size - 1], part: Part { shape: root.shape } }
   Plan {
     earlier: earlier + [Stage { contents, target: temporary, pass: last }],
-    last: pass_of(copier.nodes, [0], copied, copier.nest(copied, target), target, tuning),
+    last: code_pass(
+      copier.nodes,
+      [0],
+      copied,
+      copier.nest(copied, target),
+      target.pixel_type,
+      tuning,
+    ),
   }
 }
 
@@ -202,7 +213,7 @@ fn Planner.pass_for(self, stored: Stored, target: Target) -> Pass {
   if @nodes[positions[0]].work is :filter(filter, of) {
     filter_pass(filter, @nodes[of].shape, part, nest, @tuning)
   } else {
-    pass_of(@nodes, positions, needs, nest, target, @tuning)
+    code_pass(@nodes, positions, needs, nest, target.pixel_type, @tuning)
   }
 }
 
@@ -324,69 +335,11 @@ fn Planner.nest(self, needs: Needs, target: Target) -> Nest {
   }
 }
 
-fn pass_of(
-  nodes: [Node],
-  results: [Size],
-  needs: Needs,
-  take nest: Nest,
-  target: Target,
-  tuning: Tuning,
-) -> Pass {
-  claim result.nest == nest and are_shares_of(result.jobs, result.nest, result.loops)
-
-  uncut = schedule(nest, tuning)
-  jobs = jobs_of(nest, uncut, tuning)
-  var loops = fitted_to(uncut, jobs)
-  var code = lower(nodes, results, needs, nest, loops, target.pixel_type, tuning)
-
-  // Each value that waits to be read holds a tile, and a long recipe may have thousands.
-  allowed = code.allowed_bytes(tuning)
-  var bytes = code.tile_bytes(loops.tile())
-  while bytes > allowed {
-    decreases bytes
-
-    halvings = ((bytes - 1) / allowed).bit_width()
-    smaller = loops.with_smaller_tiles(halvings, code.mean_margins(), tuning)
-    leaner = lower(nodes, results, needs, nest, smaller, target.pixel_type, tuning)
-    fewer = leaner.tile_bytes(smaller.tile())
-
-    // What's left is mostly margins, which a smaller tile would only work out more often.
-    if fewer >= bytes - bytes / 4 { break }
-    (loops, code, bytes) = (smaller, leaner, fewer)
-  }
-
-  add_prefetches(edit code, nest, loops, jobs[0].blocks[0], target.pixel_type, tuning)
-  Pass { jobs, nest, loops, method: :code(code) }
-}
-
 pub fn Stage.bytes(self) -> i128 { i128(@target.pixel_count()) * @target.pixel_type.bytes }
 
 pub fn Plan.has_filter(self) -> Bool { @earlier.any(stage => stage.pass.method is :filter(_)) }
 
 pub fn Plan.temporary_bytes(self) -> i128 { peak_bytes(self, _ => true) }
-
-// Returns false only if a write into the stack at `written` reads nothing of these footprints.
-// There's one for each stack.
-pub fn Plan.may_read(self, footprints: [Footprint], written: Size) -> Bool {
-  pass_may_read(@last, footprints, written)
-    or @earlier.any(stage => pass_may_read(stage.pass, footprints, written))
-}
-
-fn pass_may_read(pass: Pass, footprints: [Footprint], written: Size) -> Bool {
-  pass.nest.loads.any(load => {
-    stack = match load.source {
-      :stack(position) => position
-      :target => written
-      :temporary(_) | :register(_) => return false
-    }
-
-    // A filter's loops follow its result, so they don't say how far its windows reach.
-    footprints[stack].meets(match pass.method {
-      :code(_) => Part.around(load.region, pass.nest.lengths)
-      :filter(filtering) => filtering.covered
-    })
-  })
-}
 
 // Returns false, and leaves the result unfinished, if an integer doesn't fit its pixel type. `kept`
 // has the temporary arrays that the slab before held on to, and is left with those of this one.
