@@ -1,5 +1,5 @@
 import ./check { check }
-import ./plan { Plan, Target, plan }
+import ./plan { Plan, Target, plan_part }
 import ./planning { code_of }
 import ./recipe { Recipe }
 import ./stack { Stack }
@@ -27,7 +27,7 @@ fn plan_for(recipe: Recipe) -> Plan {
   names: List<Text> = ["raw"]
   stacks = [Stack([(:row, side), (:column, side)], :uint16(List.filled(side * side, u16(0))))]
   nodes = with_blurs_marked(check(recipe, names, stacks), Tuning {})
-  plan(nodes, stacks, Target.blank(nodes[nodes.size - 1].shape, :int32), Tuning {})
+  plan_part(nodes, stacks, Target.blank(nodes[nodes.size - 1].shape, :int32), Tuning {})
 }
 
 test "a chain of blurs is worked out once, whichever way it's projected" {

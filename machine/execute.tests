@@ -1,5 +1,5 @@
 import ./check { check }
-import ./plan { Target, plan }
+import ./plan { Target, plan_part }
 import ./recipe { Recipe }
 import ./tuning { Tuning }
 
@@ -15,7 +15,7 @@ test "jobs of uneven sizes all store their pixels, and any can find one that doe
   names: List<Text> = ["raw"]
   stacks = [Stack([(:column, 20)], :uint16(pixels))]
   target = Target.blank(stacks[0].shape, :uint8)
-  var pass = plan(check(Recipe.input("raw"), names, stacks), stacks, target, Tuning {}).last
+  var pass = plan_part(check(Recipe.input("raw"), names, stacks), stacks, target, Tuning {}).last
   pass.jobs = [job(0, 3), job(3, 20)]
 
   var result = Pixels.blank(20, :uint8)

@@ -1,7 +1,7 @@
 import random
 import ./machine { Machine }
 import ./model { changed }
-import ./plan { Target, plan }
+import ./plan { Target, plan_part }
 import ./recipe { Recipe }
 import ./samples { Lab, Sample, holds }
 import ./shape { Axis }
@@ -91,7 +91,7 @@ fn windows_of(recipe: Recipe, lab: Lab) -> List<PerLoop?> {
   nodes = lab.machine.marked(recipe).nodes
   stacks = [copy lab.machine.get("stack 0") else panic("it was put there")]
   target = Target.blank(nodes[nodes.size - 1].shape, :float32)
-  plan(nodes, stacks, target, lab.machine.tuning).earlier.map(stage => {
+  plan_part(nodes, stacks, target, lab.machine.tuning).earlier.map(stage => {
     if stage.pass.method is :filter(filtering) { some(filtering.widths) } else { none }
   })
 }

@@ -93,8 +93,8 @@ fn Machine.judge_ahead(
   planned = @write_plan(view, recipe, evidence)
   is_unsure = may_not_fit(planned.root, @stacks[planned.written].storage.pixel_type())
   {
-    @check_limit("write", planned.steps.temporary_bytes())
-    if is_unsure and may_read(planned.steps, changed, planned.written) { return false }
+    @check_limit("write", planned.plan.temporary_bytes())
+    if is_unsure and may_read(planned.plan, changed, planned.written) { return false }
     @check_write_fits(recipe, planned)
   } catch refusal {
     // The numbers in these refusals can turn on any input that might be measured.
@@ -166,7 +166,7 @@ fn Machine.try_out(edit self, view: Recipe, recipe: Recipe, to_copy: Place?, edi
   claim undo.bytes == old undo.bytes or undo.bytes <= @memory_limit
 
   planned = @write_plan(view, recipe, @evidence(recipe))
-  bytes = planned.steps.temporary_bytes()
+  bytes = planned.plan.temporary_bytes()
   @check_limit("write", bytes)
 
   // The earlier copies are held while its values are looked at, but its own isn't needed yet.

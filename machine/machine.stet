@@ -34,7 +34,7 @@ pub type Machine {
   claim are_true(@measured, @stacks)
 
 // A write that has been planned: its result, the position of its stack, and what it was judged by.
-data Write { root: Node, written: Size, steps: Plan, evidence: Measurements }
+data Write { root: Node, written: Size, plan: Plan, evidence: Measurements }
 
 pub fn Machine.new() -> Machine { Machine { names: [], stacks: [] } }
 
@@ -66,20 +66,20 @@ pub fn Machine.run(self, recipe: Recipe, pixel_type: PixelType) -> Stack fails R
 
   Marked { nodes, needs } = @marked(recipe)
   root = nodes[nodes.size - 1]
-  (slab, steps) = first_slab(needs, nodes, @stacks, pixel_type, @tuning)
-  @check_limit("run", bytes_of(root.shape, pixel_type) + steps.temporary_bytes())
+  (slab, plan) = first_slab(needs, nodes, @stacks, pixel_type, @tuning)
+  @check_limit("run", bytes_of(root.shape, pixel_type) + plan.temporary_bytes())
 
   // Values are tested as they're stored. But a result that's larger than its inputs might not fit
   // in memory, and that mustn't end the program if it's going to be refused anyway.
   is_modest =
     standard_strides(root.shape)[0] * root.shape[0] <= @stacks.sum(stack => stack.storage.count())
   if root.bounds is none or not is_modest {
-    @check_fit("run", recipe, root, pixel_type, () => @extremes(nodes, slab, steps, pixel_type))
+    @check_fit("run", recipe, root, pixel_type, () => @extremes(nodes, slab, plan, pixel_type))
   }
 
-  if @evaluate(nodes, slab, steps, pixel_type) is some(result) { return result }
+  if @evaluate(nodes, slab, plan, pixel_type) is some(result) { return result }
 
-  @check_fit("run", recipe, root, pixel_type, () => @extremes(nodes, slab, steps, pixel_type))
+  @check_fit("run", recipe, root, pixel_type, () => @extremes(nodes, slab, plan, pixel_type))
   panic("some value didn't fit, so the darkest or the brightest doesn't")
 }
 
@@ -102,7 +102,7 @@ pub fn Machine.write(edit self, view: Recipe, recipe: Recipe) fails Refusal {
   }
 
   planned = @write_plan(view, recipe, @evidence(recipe))
-  @check_limit("write", planned.steps.temporary_bytes())
+  @check_limit("write", planned.plan.temporary_bytes())
   @check_write_fits(recipe, planned)
   @make(planned)
 }
@@ -112,7 +112,7 @@ fn Machine.make(edit self, planned: Write) {
 
   for stack, bounds in planned.evidence { @measured[stack] = bounds }
   @measured.swap_remove(planned.written)
-  planned.steps.write(edit @stacks, planned.written)
+  planned.plan.write(edit @stacks, planned.written)
 }
 
 // What running a recipe takes, beyond its result and a few tiles for each core.
@@ -126,8 +126,8 @@ pub fn Machine.cost(self, recipe: Recipe) -> Cost fails Refusal {
   claim if succeeds and @is_straight(recipe) { result == Cost { passes: 1, temporary_bytes: 0 } }
 
   Marked { nodes, needs } = @marked(recipe)
-  (_, steps) = first_slab(needs, nodes, @stacks, temporary_type(nodes[nodes.size - 1]), @tuning)
-  cost_of(steps)
+  (_, plan) = first_slab(needs, nodes, @stacks, temporary_type(nodes[nodes.size - 1]), @tuning)
+  cost_of(plan)
 }
 
 // The same for `write`.
@@ -135,7 +135,7 @@ pub fn Machine.cost_of_write(self, view: Recipe, recipe: Recipe) -> Cost fails R
   claim terminates
   claim if succeeds and @is_straight(recipe) { result.passes <= 2 }
 
-  cost_of(@write_plan(view, recipe, @evidence(recipe)).steps)
+  cost_of(@write_plan(view, recipe, @evidence(recipe)).plan)
 }
 
 fn Machine.evidence(self, recipe: Recipe, scope: Scope = :useful) -> Measurements {
@@ -173,8 +173,8 @@ fn Machine.write_plan(self, view: Recipe, recipe: Recipe, take evidence: Measure
   root = unmarked[unmarked.size - 1]
   (written, target) = @target_of(view, root)
   Marked { nodes, needs } = with_steps_marked(unmarked, target.shape, @tuning)
-  steps = plan_write(needs, nodes, @stacks, written, target, @tuning)
-  Write { root, written, steps, evidence }
+  plan = plan_write(needs, nodes, @stacks, written, target, @tuning)
+  Write { root, written, plan, evidence }
 }
 
 fn Machine.check_limit(self, operation: Str, needed: i128) fails Refusal {
@@ -183,8 +183,8 @@ fn Machine.check_limit(self, operation: Str, needed: i128) fails Refusal {
   }
 }
 
-fn cost_of(steps: Plan) -> Cost {
-  Cost { passes: steps.earlier.size + 1, temporary_bytes: steps.temporary_bytes() }
+fn cost_of(plan: Plan) -> Cost {
+  Cost { passes: plan.earlier.size + 1, temporary_bytes: plan.temporary_bytes() }
 }
 
 // Returns the position of the stack that's viewed, and the pixels to write.
@@ -277,20 +277,14 @@ fn Machine.check_fit(
 fn Machine.check_write_fits(self, recipe: Recipe, planned: Write) fails Refusal {
   @check_fit("write", recipe, planned.root, @stacks[planned.written].storage.pixel_type(), () => {
     var kept = Map<Contents, Pixels>()
-    planned.steps.extremes(@stacks, edit kept, planned.written)
+    planned.plan.extremes(@stacks, edit kept, planned.written)
   })
 }
 
 // Takes a run's first slab and its plan.
-fn Machine.extremes(
-  self,
-  nodes: [Node],
-  first: Part,
-  steps: Plan,
-  pixel_type: PixelType,
-) -> Bounds {
+fn Machine.extremes(self, nodes: [Node], first: Part, plan: Plan, pixel_type: PixelType) -> Bounds {
   var found: Bounds? = none, kept = Map<Contents, Pixels>()
-  _ = for_each_slab(first, steps, nodes, @stacks, pixel_type, @tuning, each => {
+  _ = for_each_slab(first, plan, nodes, @stacks, pixel_type, @tuning, each => {
     found = each.extremes(@stacks, edit kept).joined(found)
     true
   })
@@ -299,19 +293,13 @@ fn Machine.extremes(
 }
 
 // Takes the first slab and its plan. Returns none if an integer doesn't fit the pixel type.
-fn Machine.evaluate(
-  self,
-  nodes: [Node],
-  first: Part,
-  steps: Plan,
-  pixel_type: PixelType,
-) -> Stack? {
+fn Machine.evaluate(self, nodes: [Node], first: Part, plan: Plan, pixel_type: PixelType) -> Stack? {
   claim if result is some(stack) { stack.shape == nodes[nodes.size - 1].shape }
 
   var result = Stack.blank(nodes[nodes.size - 1].shape, pixel_type), kept = Map<Contents, Pixels>()
   fits = for_each_slab(
     first,
-    steps,
+    plan,
     nodes,
     @stacks,
     pixel_type,

@@ -4,7 +4,7 @@ import random
 import sim
 import ./check { check }
 import ./machine { Machine }
-import ./plan { Target, plan }
+import ./plan { Target, plan_part }
 import ./recipe { Recipe }
 import ./refusal { Refusal }
 import ./samples { Lab, holds }
@@ -196,7 +196,7 @@ test "however a stack lies and is sliced and turned, each tile is further on in 
   stacks = [lab.machine.remove("stack 0") else panic("it was put there")]
   nodes = check(view.recipe.multiply(Recipe.integer(3)), names, stacks)
   target = Target.blank(nodes[nodes.size - 1].shape, :int32)
-  pass = plan(nodes, stacks, target, lab.machine.tuning).last
+  pass = plan_part(nodes, stacks, target, lab.machine.tuning).last
   (loops, [load]) = (pass.loops, pass.nest.loads) else panic("there's one input")
   for block in pass.jobs.flat_map(job => job.blocks) {
     tiles = block.tiles(loops)
@@ -226,8 +226,8 @@ test "each tile that a filter or a median reads is further on in its stack" (see
   ).nodes
   stacks = [lab.machine.remove("stack 0") else panic("it was put there")]
   target = Target.blank(nodes[nodes.size - 1].shape, :int32)
-  [stage] =
-    plan(nodes, stacks, target, lab.machine.tuning).earlier else panic("the stack isn't copied")
+  [stage] = plan_part(nodes, stacks, target, lab.machine.tuning).earlier
+    else panic("the stack isn't copied")
   access = stage.pass.nest.loads[0].access
   for block in stage.pass.jobs.flat_map(job => job.blocks) {
     tiles = block.tiles(stage.pass.loops)

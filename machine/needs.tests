@@ -3,7 +3,7 @@
 import random
 import ./check { check }
 import ./blurs { with_blurs_marked }
-import ./plan { Plan, Target, plan }
+import ./plan { Plan, Target, plan_part }
 import ./planning { code_of }
 import ./recipe { Recipe }
 import ./stack { Stack }
@@ -22,7 +22,7 @@ fn plan_for(recipe: Recipe, shape: Shape, layout: [Int]) -> Plan {
   for i in reverse layout { (stack.strides[i], stride) = (stride, stride * shape[i]) }
   names: List<Text> = ["raw"]
   nodes = with_blurs_marked(check(recipe, names, [stack]), Tuning {})
-  plan(nodes, [stack], Target.blank(nodes[nodes.size - 1].shape, :int32), Tuning {})
+  plan_part(nodes, [stack], Target.blank(nodes[nodes.size - 1].shape, :int32), Tuning {})
 }
 
 test "blurs along any two axes share their work, in any layout, crop or projection" (seed: u32) {
@@ -44,8 +44,8 @@ test "blurs along any two axes share their work, in any layout, crop or projecti
   rng.shuffle(edit axes)
   for axis in axes[..rng.below(4)] { recipe = recipe.sum_along(axis) }
 
-  steps = plan_for(recipe, shape, layout)
-  tasks = steps.earlier.sum(stage => code_of(stage.pass).body.size) + code_of(steps.last).body.size
+  plan = plan_for(recipe, shape, layout)
+  tasks = plan.earlier.sum(stage => code_of(stage.pass).body.size) + code_of(plan.last).body.size
   expect tasks <= recipe.code.size
 }
 

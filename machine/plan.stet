@@ -63,7 +63,7 @@ pub fn temporary_type(node: Node) -> PixelType {
 }
 
 // The target gets the part of the result that begins at `starts`.
-pub fn plan(
+pub fn plan_part(
   nodes: [Node],
   stacks: [Stack],
   target: Target,
@@ -132,7 +132,7 @@ pub fn plan_write(
   // than the view.
   root = nodes[nodes.size - 1]
   temporary = Target.blank(root.shape, target.pixel_type)
-  Plan { earlier, last } = plan(nodes, stacks, temporary, tuning)
+  Plan { earlier, last } = plan_part(nodes, stacks, temporary, tuning)
   copier = Planner {
     nodes: [Node { ..root, work: :input(0), rank: 0 }],
     tuning,

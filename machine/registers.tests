@@ -3,7 +3,7 @@
 import random
 import ./machine { Machine }
 import ./pass { Pass }
-import ./plan { Target, plan }
+import ./plan { Target, plan_part }
 import ./planning { code_of }
 import ./recipe { Recipe }
 import ./script { Script }
@@ -24,8 +24,8 @@ fn passes_of(recipe: Recipe, shape: Shape, layout: [Int]) -> List<Pass> {
   var machine = Machine()
   for i, name in ["raw", "flat"] { machine.put(name, copy stacks[i]) }
   nodes = machine.marked(recipe).nodes
-  steps = plan(nodes, stacks, Target.blank(nodes[nodes.size - 1].shape, :float32), Tuning {})
-  steps.earlier.map(stage => stage.pass) + [steps.last]
+  plan = plan_part(nodes, stacks, Target.blank(nodes[nodes.size - 1].shape, :float32), Tuning {})
+  plan.earlier.map(stage => stage.pass) + [plan.last]
 }
 
 // The most that one core's registers take in any pass.

@@ -1,5 +1,5 @@
 import ./check { check }
-import ./plan { Target, plan }
+import ./plan { Target, plan_part }
 import ./planning { code_of }
 import ./recipe { Recipe }
 import ./stack { Stack }
@@ -13,6 +13,7 @@ test "a long chain of arithmetic takes two registers" {
   names: List<Text> = ["raw"]
   stacks = [Stack([(:column, 2)], :uint16([1, 2]))]
   target = Target.blank(stacks[0].shape, :int32)
-  expect code_of(plan(check(recipe, names, stacks), stacks, target, Tuning {}).last).registers.size
-    == 2
+  expect code_of(
+    plan_part(check(recipe, names, stacks), stacks, target, Tuning {}).last
+  ).registers.size == 2
 }

@@ -1,6 +1,6 @@
 import ./check { check }
 import ./pass { Pass }
-import ./plan { Target, plan }
+import ./plan { Target, plan_part }
 import ./recipe { Recipe }
 import ./shape { Axis }
 import ./stack { Stack }
@@ -14,7 +14,7 @@ fn pass_for(recipe: Recipe, axes: [(Axis, Int)]) -> Pass {
   nodes = check(recipe, names, stacks)
   root = nodes[nodes.size - 1]
   target = Target.blank(root.shape, :int32)
-  passes = plan(nodes, stacks, target, Tuning {})
+  passes = plan_part(nodes, stacks, target, Tuning {})
   passes.earlier.first()?.pass else passes.last
 }
 

@@ -8,7 +8,7 @@ import ./lifetimes { peak_bytes }
 import ./needs { Needs }
 import ./nest { PerLoop }
 import ./part { Part }
-import ./plan { Contents, Plan, Stage, Target, plan, plan_with }
+import ./plan { Contents, Plan, Stage, Target, plan_part, plan_with }
 import ./shape { Shape, axis_count }
 import ./stack { PixelType, Stack }
 import ./tuning { Tuning }
@@ -34,14 +34,14 @@ pub fn first_slab(
 
   shape = nodes[nodes.size - 1].shape
   var slab = Part { shape }
-  var steps = plan_with(needs, nodes, stacks, Target.blank(shape, pixel_type), tuning)
+  var plan = plan_with(needs, nodes, stacks, Target.blank(shape, pixel_type), tuning)
   has_steps = nodes.any(node => node.is_stored)
 
   // The arrays that are kept from one slab to the next. Cutting one would have it filled again.
   var kept = List<Contents>(), sharing = Map<List<Size>, Int>()
   for axis in 0..if has_steps { axis_count } else { axis_count - 1 } {
     length = shape[axis]
-    if steps.temporary_bytes() <= tuning.slab_bytes { break }
+    if plan.temporary_bytes() <= tuning.slab_bytes { break }
     if length == 1 { continue }
 
     // The slices have to be alike, or a later slab could take more than the first.
@@ -50,7 +50,7 @@ pub fn first_slab(
     )
     if slices.any(slice => stored_by(slice) != stored_by(slices[0])) { continue }
 
-    cut = cut_for(slices[0], steps, length, has_steps, tuning) else continue
+    cut = cut_for(slices[0], plan, length, has_steps, tuning) else continue
     if not kept.all(contents => cut.kept.has(contents)) { continue }
 
     // Only columns that aren't next to each other in memory are worth parting.
@@ -60,19 +60,19 @@ pub fn first_slab(
     if thickness >= length { continue }
 
     thick = plan_slab(slab.with_range(axis, 0, thickness), nodes, stacks, pixel_type, tuning)
-    if steps.has_filter() and reaches_both_ends(thick, slices[0], steps) { continue }
+    if plan.has_filter() and reaches_both_ends(thick, slices[0], plan) { continue }
     (slab.shape[axis], kept) = (thickness, cut.kept)
     for contents in kept { sharing.increment(contents.positions) }
-    steps = with_sharing(thick, sharing)
+    plan = with_sharing(thick, sharing)
   }
 
-  (slab, steps)
+  (slab, plan)
 }
 
 // Calls `visit` with the plan for each slab, from the first, for as long as it returns true.
 pub fn for_each_slab(
   first: Part,
-  steps: Plan,
+  plan: Plan,
   nodes: [Node],
   stacks: [Stack],
   pixel_type: PixelType,
@@ -80,10 +80,10 @@ pub fn for_each_slab(
   visit: fn(Plan) -> Bool,
 ) -> Bool {
   shape = nodes[nodes.size - 1].shape
-  if not visit(steps) { return false }
+  if not visit(plan) { return false }
   slabs = Grid { from: [0; axis_count], to: per_loop(shape), extents: per_loop(first.shape) }
 
-  sharing = Map.of(steps.earlier, stage => (stage.contents.positions, stage.sharing))
+  sharing = Map.of(plan.earlier, stage => (stage.contents.positions, stage.sharing))
   var slab = Part { starts: slabs.first(), shape }
   while slabs.next(slab.starts) is some(starts) {
     invariant slabs.is_cell(slab.starts)
@@ -114,17 +114,23 @@ fn plan_slab(
   tuning: Tuning,
 ) -> Plan {
   whole = Target.blank(nodes[nodes.size - 1].shape, pixel_type)
-  plan(nodes, stacks, Target { ..whole, shape: slab.shape, view: slab.view() }, tuning, slab.starts)
+  plan_part(
+    nodes,
+    stacks,
+    Target { ..whole, shape: slab.shape, view: slab.view() },
+    tuning,
+    slab.starts,
+  )
 }
 
 // Says of each array how widely it's shared, given that for the instructions that it holds.
-fn with_sharing(take steps: Plan, sharing: Map<List<Size>, Int>) -> Plan {
-  var marked = steps
+fn with_sharing(take plan: Plan, sharing: Map<List<Size>, Int>) -> Plan {
+  var marked = plan
   for edit stage in marked.earlier { stage.sharing = sharing.get(stage.contents.positions) else 0 }
   marked
 }
 
-fn stored_by(steps: Plan) -> List<Target> { steps.earlier.map(stage => stage.target) }
+fn stored_by(plan: Plan) -> List<Target> { plan.earlier.map(stage => stage.target) }
 
 // Whether a slab's windows reach all along some axis of an array, though a slice's don't. That
 // array then stays put while others move, so the slabs needn't be alike as the slices are.

@@ -10,10 +10,10 @@ import ./steps { Marked, with_steps_marked }
 fn slab_costs(recipe: Recipe, names: [Text], stacks: [Stack], tuning: Tuning) -> List<(Int, i128)> {
   checked = check(recipe, names, stacks, evidence_for(recipe, names, stacks, Map(), :useful))
   Marked { nodes, needs } = with_steps_marked(checked, checked[checked.size - 1].shape, tuning)
-  (first, first_steps) = first_slab(needs, nodes, stacks, :float32, tuning)
+  (first, first_plan) = first_slab(needs, nodes, stacks, :float32, tuning)
   var costs = List<(Int, i128)>()
-  _ = for_each_slab(first, first_steps, nodes, stacks, :float32, tuning, steps => {
-    costs.push((steps.earlier.size + 1, steps.temporary_bytes()))
+  _ = for_each_slab(first, first_plan, nodes, stacks, :float32, tuning, plan => {
+    costs.push((plan.earlier.size + 1, plan.temporary_bytes()))
     true
   })
 
@@ -115,13 +115,13 @@ test "a step that every slab needs is worked out only once" {
 
   Marked { nodes, needs } =
     with_steps_marked(check(moving.add(still), names, stacks), lapse.shape, tuning)
-  (first, first_steps) = first_slab(needs, nodes, stacks, :uint16, tuning)
-  expect first.shape == [1, 1, 1, 1, 2] and first_steps.earlier.size == 2
+  (first, first_plan) = first_slab(needs, nodes, stacks, :uint16, tuning)
+  expect first.shape == [1, 1, 1, 1, 2] and first_plan.earlier.size == 2
 
   // After the first slab, the flat field is blank.
   var result = Pixels.blank(6, :uint16), kept = Map<Contents, Pixels>()
-  expect for_each_slab(first, first_steps, nodes, stacks, :uint16, tuning, steps => {
-    steps.run(if kept.is_empty() { stacks } else { blanked }, edit kept, edit result)
+  expect for_each_slab(first, first_plan, nodes, stacks, :uint16, tuning, plan => {
+    plan.run(if kept.is_empty() { stacks } else { blanked }, edit kept, edit result)
   })
 
   expect result == :uint16([206, 206, 214, 214, 222, 222]) and kept.size == 2

@@ -3,7 +3,7 @@
 import random
 import ./machine { Cost, Machine }
 import ./pass { Pass }
-import ./plan { Plan, Target, plan }
+import ./plan { Plan, Target, plan_part }
 import ./planning { code_of }
 import ./recipe { Recipe }
 import ./shape { Axis, Shape, axis_count, with_length }
@@ -77,7 +77,7 @@ fn passes_of(recipe: Recipe, machine: Machine) -> List<Pass> {
   nodes = machine.marked(recipe).nodes
   stack = machine.get("raw") else panic("it was put there")
   Plan { earlier, last } =
-    plan(nodes, [stack], Target.blank(nodes[nodes.size - 1].shape, :uint16), Tuning {})
+    plan_part(nodes, [stack], Target.blank(nodes[nodes.size - 1].shape, :uint16), Tuning {})
   earlier.map(stage => stage.pass) + [last]
 }
 

@@ -3,7 +3,7 @@
 import ./bounds { bounds_of_type }
 import ./check { Node, placed }
 import ./part { Part }
-import ./plan { Contents, Target, plan }
+import ./plan { Contents, Target, plan_part }
 import ./regions { Region }
 import ./stack { Pixels, Stack, bytes_of }
 import ./tuning { Tuning }
@@ -81,7 +81,7 @@ fn copy_view(source: [Stack], view: View, target: Target, edit storage: Pixels, 
   input = placed(Node { work: :input(0), shape: source[0].shape, bounds }, [], source)
   shown = placed(Node { work: :view(0, view), shape: target.shape, bounds }, [input], source)
   var kept = Map<Contents, Pixels>()
-  if not plan([input, shown], source, target, tuning).run(source, edit kept, edit storage) {
+  if not plan_part([input, shown], source, target, tuning).run(source, edit kept, edit storage) {
     panic("the pixel type is the same")
   }
 }
