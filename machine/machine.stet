@@ -10,13 +10,14 @@ import ./footprint { Footprint, may_read }
 import ./narrowing { with_windows_narrowed }
 import ./overlap { moves_with_every_loop }
 import ./part { Part }
-import ./plan { Contents, Plan, Target, plan_write, temporary_type }
+import ./plan { Plan, Target, plan_write, temporary_type }
 import ./recipe { Recipe }
 import ./refusal { Reason, Refusal, RefusedWrite }
+import ./runner { extremes_of_slab, extremes_of_write, run_slab, run_write }
 import ./shape { Axis, Shape, axis_count, check_stretch, single_pixel }
 import ./simplify { simplified }
 import ./slabs { first_slab, for_each_slab }
-import ./stack { PixelType, Pixels, Stack, bytes_of, standard_strides }
+import ./stack { PixelType, Stack, bytes_of, standard_strides }
 import ./steps { Marked, reads_each_step_one_way, with_steps_marked }
 import ./tuning { Tuning }
 import ./undo { Place, Undo, places_to_copy }
@@ -112,7 +113,7 @@ fn Machine.make(edit self, planned: Write) {
 
   for stack, bounds in planned.evidence { @measured[stack] = bounds }
   @measured.swap_remove(planned.written)
-  planned.plan.write(edit @stacks, planned.written)
+  run_write(planned.plan, edit @stacks, planned.written)
 }
 
 // What running a recipe takes, beyond its result and a few tiles for each core.
@@ -276,16 +277,15 @@ fn Machine.check_fit(
 
 fn Machine.check_write_fits(self, recipe: Recipe, planned: Write) fails Refusal {
   @check_fit("write", recipe, planned.root, @stacks[planned.written].storage.pixel_type(), () => {
-    var kept = Map<Contents, Pixels>()
-    planned.plan.extremes(@stacks, edit kept, planned.written)
+    extremes_of_write(planned.plan, @stacks, planned.written)
   })
 }
 
 // Takes a run's first slab and its plan.
 fn Machine.extremes(self, nodes: [Node], first: Part, plan: Plan, pixel_type: PixelType) -> Bounds {
-  var found: Bounds? = none, kept = Map<Contents, Pixels>()
-  _ = for_each_slab(first, plan, nodes, @stacks, pixel_type, @tuning, each => {
-    found = each.extremes(@stacks, edit kept).joined(found)
+  var found: Bounds? = none
+  _ = for_each_slab(first, plan, nodes, @stacks, pixel_type, @tuning, (each, edit kept) => {
+    found = extremes_of_slab(each, @stacks, edit kept).joined(found)
     true
   })
 
@@ -296,7 +296,7 @@ fn Machine.extremes(self, nodes: [Node], first: Part, plan: Plan, pixel_type: Pi
 fn Machine.evaluate(self, nodes: [Node], first: Part, plan: Plan, pixel_type: PixelType) -> Stack? {
   claim if result is some(stack) { stack.shape == nodes[nodes.size - 1].shape }
 
-  var result = Stack.blank(nodes[nodes.size - 1].shape, pixel_type), kept = Map<Contents, Pixels>()
+  var result = Stack.blank(nodes[nodes.size - 1].shape, pixel_type)
   fits = for_each_slab(
     first,
     plan,
@@ -304,7 +304,7 @@ fn Machine.evaluate(self, nodes: [Node], first: Part, plan: Plan, pixel_type: Pi
     @stacks,
     pixel_type,
     @tuning,
-    each => each.run(@stacks, edit kept, edit result.storage),
+    (each, edit kept) => run_slab(each, @stacks, edit kept, edit result.storage),
   )
   if fits { result } else { none }
 }

@@ -1,23 +1,21 @@
-// All the passes that a recipe takes. There's just one, unless some filters, reductions or steps of
-// arithmetic are stored, or a write overlaps its own input.
+// Plans the passes that a recipe takes. There's just one, unless some filters, reductions or steps
+// of arithmetic are stored, or a write overlaps its own input.
 
-import ./bounds { Bounds }
 import ./check { Node, from_the_top, stores_nothing }
 import ./compile { code_pass }
-import ./execute { Memory, execute, measure }
 import ./filtering { filter_pass }
 import ./grain { is_folded }
 import ./grid { Loop }
 import ./jobs { is_shared_well }
 import ./lane { holds, lane_for, wider }
-import ./lifetimes { last_readers, peak_bytes, unfilled }
+import ./lifetimes { peak_bytes }
 import ./needs { Needs, needs_of, needs_of_filter }
 import ./nest { Array, Load, Nest, PerLoop }
 import ./overlap { any_orders, moves_with_every_loop }
 import ./part { Part }
 import ./pass { Pass }
 import ./shape { Axis, Shape, axis_count }
-import ./stack { PixelType, Pixels, Stack, Strides, standard_strides }
+import ./stack { PixelType, Stack, Strides, standard_strides }
 import ./tuning { Tuning }
 import ./view { View, whole }
 
@@ -340,86 +338,3 @@ pub fn Stage.bytes(self) -> i128 { i128(@target.pixel_count()) * @target.pixel_t
 pub fn Plan.has_filter(self) -> Bool { @earlier.any(stage => stage.pass.method is :filter(_)) }
 
 pub fn Plan.temporary_bytes(self) -> i128 { peak_bytes(self, _ => true) }
-
-// Returns false, and leaves the result unfinished, if an integer doesn't fit its pixel type. `kept`
-// has the temporary arrays that the slab before held on to, and is left with those of this one.
-pub fn Plan.run(
-  self,
-  stacks: [Stack],
-  edit kept: Map<Contents, Pixels>,
-  edit result: Pixels,
-) -> Bool {
-  @with_arrays(stacks, edit kept, memory => execute(@last, memory, edit result))
-}
-
-// The darkest and brightest of the integers that it would store, if they might not fit. It takes no
-// array that storing them wouldn't. `written` is the stack that a write's plan is for.
-pub fn Plan.extremes(
-  self,
-  stacks: [Stack],
-  edit kept: Map<Contents, Pixels>,
-  written: Size? = none,
-) -> Bounds {
-  // A write that finishes its result in a temporary array tests it there.
-  count = @earlier.find_where(stage => stage.pass.tests_fit()) else @earlier.size
-  last = (@earlier.get(count)?.pass else @last).measuring(written)
-  trial = Plan { earlier: copy @earlier[..count], last }
-  trial.with_arrays(stacks, edit kept, memory => measure(trial.last, memory))
-}
-
-// Fills the temporary arrays, and lends them to the last pass.
-fn Plan.with_arrays<T: Plain>(
-  self,
-  stacks: [Stack],
-  edit kept: Map<Contents, Pixels>,
-  run_last: fn(Memory) -> T,
-) -> T {
-  kept.retain((contents, _) => @earlier.any(stage => stage.contents == contents))
-  temporaries = @run_earlier(stacks, replace(edit kept, Map()))
-  outcome = run_last(Memory { stacks, temporaries })
-  readers = last_readers(self)
-  for i, array in take temporaries {
-    if readers[i] is none { kept[@earlier[i].contents] = array }
-  }
-
-  outcome
-}
-
-pub fn Plan.write(self, edit stacks: [Stack], written: Size) {
-  claim stacks.size == (old stacks).size
-  claim every i in 0..stacks.size {
-    identical(stacks[i], Stack { ..(old stacks)[i], storage: stacks[i].storage })
-      and (i == written or identical(stacks[i], (old stacks)[i]))
-  }
-
-  temporaries = @run_earlier(stacks, Map())
-
-  // The pixels are lent to the last pass as its target, which is also how it reads them.
-  var pixels = replace(edit stacks[written].storage, :uint8([]))
-  store(@last, Memory { stacks, temporaries }, edit pixels)
-  stacks[written].storage = pixels
-}
-
-// An array that's ready isn't filled again, and one that has been dropped is left empty.
-fn Plan.run_earlier(self, stacks: [Stack], take ready: Map<Contents, Pixels>) -> List<Pixels> {
-  var temporaries = List<Pixels>()
-  (is_needed, readers) = (unfilled(self, stage => ready.has(stage.contents)), last_readers(self))
-  for number, stage in @earlier {
-    var array = ready.swap_remove(stage.contents) else :uint8([])
-    if is_needed[number] {
-      array = Pixels.blank(stage.target.pixel_count(), stage.target.pixel_type)
-      store(stage.pass, Memory { stacks, temporaries }, edit array)
-    }
-
-    temporaries.push(array)
-    for i in stage.pass.temporaries() {
-      if readers[i] == number { temporaries[i] = :uint8([]) }
-    }
-  }
-
-  temporaries
-}
-
-fn store(pass: Pass, memory: Memory, edit target: Pixels) {
-  if not execute(pass, memory, edit target) { panic("the values are known to fit") }
-}

@@ -9,6 +9,7 @@ import ./needs { Needs }
 import ./nest { PerLoop }
 import ./part { Part }
 import ./plan { Contents, Plan, Stage, Target, plan_part, plan_with }
+import ./runner { Kept }
 import ./shape { Shape, axis_count }
 import ./stack { PixelType, Stack }
 import ./tuning { Tuning }
@@ -69,7 +70,8 @@ pub fn first_slab(
   (slab, plan)
 }
 
-// Calls `visit` with the plan for each slab, from the first, for as long as it returns true.
+// Calls `visit` with the plan for each slab, from the first, for as long as it returns true. It
+// hands on the arrays that are kept from one to the next.
 pub fn for_each_slab(
   first: Part,
   plan: Plan,
@@ -77,10 +79,11 @@ pub fn for_each_slab(
   stacks: [Stack],
   pixel_type: PixelType,
   tuning: Tuning,
-  visit: fn(Plan) -> Bool,
+  visit: fn(Plan, edit Kept) -> Bool,
 ) -> Bool {
   shape = nodes[nodes.size - 1].shape
-  if not visit(plan) { return false }
+  var kept = Kept()
+  if not visit(plan, edit kept) { return false }
   slabs = Grid { from: [0; axis_count], to: per_loop(shape), extents: per_loop(first.shape) }
 
   sharing = Map.of(plan.earlier, stage => (stage.contents.positions, stage.sharing))
@@ -98,7 +101,7 @@ pub fn for_each_slab(
     slab.starts = starts
     for i in 0..axis_count { slab.shape[i] = slabs.length(starts, i) }
     planned = plan_slab(slab, nodes, stacks, pixel_type, tuning)
-    if not visit(with_sharing(planned, sharing)) { return false }
+    if not visit(with_sharing(planned, sharing), edit kept) { return false }
   }
 
   true

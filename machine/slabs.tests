@@ -2,6 +2,7 @@ import ./check { check }
 import ./evidence { evidence_for }
 import ./model { changed }
 import ./recipe { Recipe }
+import ./runner { run_slab }
 import ./samples { Lab, holds }
 import ./stack { Pixels }
 import ./steps { Marked, with_steps_marked }
@@ -12,7 +13,7 @@ fn slab_costs(recipe: Recipe, names: [Text], stacks: [Stack], tuning: Tuning) ->
   Marked { nodes, needs } = with_steps_marked(checked, checked[checked.size - 1].shape, tuning)
   (first, first_plan) = first_slab(needs, nodes, stacks, :float32, tuning)
   var costs = List<(Int, i128)>()
-  _ = for_each_slab(first, first_plan, nodes, stacks, :float32, tuning, plan => {
+  _ = for_each_slab(first, first_plan, nodes, stacks, :float32, tuning, (plan, edit _kept) => {
     costs.push((plan.earlier.size + 1, plan.temporary_bytes()))
     true
   })
@@ -119,10 +120,13 @@ test "a step that every slab needs is worked out only once" {
   expect first.shape == [1, 1, 1, 1, 2] and first_plan.earlier.size == 2
 
   // After the first slab, the flat field is blank.
-  var result = Pixels.blank(6, :uint16), kept = Map<Contents, Pixels>()
-  expect for_each_slab(first, first_plan, nodes, stacks, :uint16, tuning, plan => {
-    plan.run(if kept.is_empty() { stacks } else { blanked }, edit kept, edit result)
+  var result = Pixels.blank(6, :uint16), held = 0
+  expect for_each_slab(first, first_plan, nodes, stacks, :uint16, tuning, (plan, edit kept) => {
+    source = if kept.is_empty() { stacks } else { blanked }
+    fits = run_slab(plan, source, edit kept, edit result)
+    held = kept.size
+    fits
   })
 
-  expect result == :uint16([206, 206, 214, 214, 222, 222]) and kept.size == 2
+  expect result == :uint16([206, 206, 214, 214, 222, 222]) and held == 2
 }

@@ -3,8 +3,9 @@
 import ./bounds { bounds_of_type }
 import ./check { Node, placed }
 import ./part { Part }
-import ./plan { Contents, Target, plan_part }
+import ./plan { Target, plan_part }
 import ./regions { Region }
+import ./runner { run_into }
 import ./stack { Pixels, Stack, bytes_of }
 import ./tuning { Tuning }
 import ./view { View, whole }
@@ -80,10 +81,7 @@ fn copy_view(source: [Stack], view: View, target: Target, edit storage: Pixels, 
   bounds = bounds_of_type(target.pixel_type)
   input = placed(Node { work: :input(0), shape: source[0].shape, bounds }, [], source)
   shown = placed(Node { work: :view(0, view), shape: target.shape, bounds }, [input], source)
-  var kept = Map<Contents, Pixels>()
-  if not plan_part([input, shown], source, target, tuning).run(source, edit kept, edit storage) {
-    panic("the pixel type is the same")
-  }
+  run_into(plan_part([input, shown], source, target, tuning), source, edit storage)
 }
 
 pub spec fn Undo.has_copy_from(self, stack: Int) -> Bool {
