@@ -54,9 +54,9 @@ test "correcting one time point doesn't measure the others" (seed: u32) {
   var rng = random.new(seed)
   var machine = any_machine(edit rng, 1)
   recipe = any_correction(edit rng, 0)
-  before = machine.marked(recipe).nodes.map(node => node.bounds)
+  before = machine.plan_uncut(recipe).nodes.map(node => node.bounds)
   machine.write(Recipe.input("raw").slice(:time, 1), Recipe.integer(255))
-  expect machine.marked(recipe).nodes.map(node => node.bounds) == before
+  expect machine.plan_uncut(recipe).nodes.map(node => node.bounds) == before
 }
 
 test "a list that corrects each time point needs no more memory than its writes" (seed: u32) {

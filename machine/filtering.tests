@@ -88,7 +88,7 @@ test "pixels outside a window play no part, even NaN or huge ones" (seed: u32) {
 
 // The windows of each pass that works out a whole recipe over the lab's one stack.
 fn windows_of(recipe: Recipe, lab: Lab) -> List<PerLoop?> {
-  nodes = lab.machine.marked(recipe).nodes
+  nodes = lab.machine.plan_uncut(recipe).nodes
   stacks = [copy lab.machine.get("stack 0") else panic("it was put there")]
   target = Target.blank(nodes[nodes.size - 1].shape, :float32)
   plan_part(nodes, stacks, target, lab.machine.tuning).earlier.map(stage => {

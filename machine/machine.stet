@@ -9,14 +9,13 @@ import ./blurs { with_blurs_marked }
 import ./footprint { Footprint, may_read }
 import ./narrowing { with_windows_narrowed }
 import ./overlap { moves_with_every_loop }
-import ./part { Part }
 import ./plan { Plan, Target, plan_write, temporary_type }
 import ./recipe { Recipe }
 import ./refusal { Reason, Refusal, RefusedWrite }
-import ./runner { extremes_of_slab, extremes_of_write, run_slab, run_write }
+import ./runner { extremes_of_write, run_write }
 import ./shape { Axis, Shape, axis_count, check_stretch, single_pixel }
 import ./simplify { simplified }
-import ./slabs { first_slab, for_each_slab }
+import ./slabs { Run }
 import ./stack { PixelType, Stack, bytes_of, standard_strides }
 import ./steps { Marked, reads_each_step_one_way, with_steps_marked }
 import ./tuning { Tuning }
@@ -25,7 +24,7 @@ import ./view { whole }
 
 pub type Machine {
   names: List<Text>,
-  stacks: List<Stack>,
+  internal readonly stacks: List<Stack>,
   // What writes have found out about stacks that haven't changed since.
   measured: Measurements = Map(),
   // The most bytes that one call may need for its result and its temporary arrays.
@@ -65,22 +64,21 @@ pub fn Machine.remove(edit self, name: Str) -> Stack? {
 pub fn Machine.run(self, recipe: Recipe, pixel_type: PixelType) -> Stack fails Refusal {
   claim if succeeds { bytes_of(result.shape, pixel_type) <= @memory_limit }
 
-  Marked { nodes, needs } = @marked(recipe)
-  root = nodes[nodes.size - 1]
-  (slab, plan) = first_slab(needs, nodes, @stacks, pixel_type, @tuning)
-  @check_limit("run", bytes_of(root.shape, pixel_type) + plan.temporary_bytes())
+  planned = @plan_run(recipe, pixel_type)
+  root = planned.root()
+  @check_limit("run", bytes_of(root.shape, pixel_type) + planned.plan.temporary_bytes())
 
   // Values are tested as they're stored. But a result that's larger than its inputs might not fit
   // in memory, and that mustn't end the program if it's going to be refused anyway.
   is_modest =
     standard_strides(root.shape)[0] * root.shape[0] <= @stacks.sum(stack => stack.storage.count())
   if root.bounds is none or not is_modest {
-    @check_fit("run", recipe, root, pixel_type, () => @extremes(nodes, slab, plan, pixel_type))
+    @check_fit("run", recipe, root, pixel_type, () => planned.extremes(@stacks, @tuning))
   }
 
-  if @evaluate(nodes, slab, plan, pixel_type) is some(result) { return result }
+  if planned.evaluate(@stacks, @tuning) is some(result) { return result }
 
-  @check_fit("run", recipe, root, pixel_type, () => @extremes(nodes, slab, plan, pixel_type))
+  @check_fit("run", recipe, root, pixel_type, () => planned.extremes(@stacks, @tuning))
   panic("some value didn't fit, so the darkest or the brightest doesn't")
 }
 
@@ -126,9 +124,7 @@ pub fn Machine.cost(self, recipe: Recipe) -> Cost fails Refusal {
   claim terminates
   claim if succeeds and @is_straight(recipe) { result == Cost { passes: 1, temporary_bytes: 0 } }
 
-  Marked { nodes, needs } = @marked(recipe)
-  (_, plan) = first_slab(needs, nodes, @stacks, temporary_type(nodes[nodes.size - 1]), @tuning)
-  cost_of(plan)
+  cost_of(@plan_run(recipe).plan)
 }
 
 // The same for `write`.
@@ -157,13 +153,26 @@ fn Machine.nodes_of(self, recipe: Recipe, evidence: Measurements) -> List<Node> 
   with_blurs_marked(with_windows_narrowed(nodes, @stacks), @tuning)
 }
 
-// The nodes for a result of the recipe's own shape, with the steps that are stored marked.
-internal fn Machine.marked(self, recipe: Recipe) -> Marked fails Refusal {
-  claim if succeeds and @is_straight(recipe) { stores_nothing(result.nodes) }
+// What `run` carries out. If no pixel type is given, it takes one that holds the result.
+internal fn Machine.plan_run(self, recipe: Recipe, pixel_type: PixelType? = none) -> Run
+    fails Refusal {
+  claim if succeeds and @is_straight(recipe) { result.plan.earlier.is_empty() }
 
-  nodes = @nodes_of(recipe, @evidence(recipe))
-  shape = nodes[nodes.size - 1].shape
-  with_steps_marked(nodes, shape, @tuning)
+  @plan_uncut(recipe, pixel_type).in_slabs(@stacks, @tuning)
+}
+
+// The same, before the result is cut into slabs.
+internal fn Machine.plan_uncut(self, recipe: Recipe, pixel_type: PixelType? = none) -> Run
+    fails Refusal {
+  claim if succeeds and @is_straight(recipe) {
+    stores_nothing(result.nodes) and result.plan.earlier.is_empty()
+  }
+
+  unmarked = @nodes_of(recipe, @evidence(recipe))
+  shape = unmarked[unmarked.size - 1].shape
+  Marked { nodes, needs } = with_steps_marked(unmarked, shape, @tuning)
+  stored_as = pixel_type else temporary_type(nodes[nodes.size - 1])
+  Run.uncut(nodes, needs, @stacks, stored_as, @tuning)
 }
 
 fn Machine.write_plan(self, view: Recipe, recipe: Recipe, take evidence: Measurements) -> Write
@@ -279,34 +288,6 @@ fn Machine.check_write_fits(self, recipe: Recipe, planned: Write) fails Refusal 
   @check_fit("write", recipe, planned.root, @stacks[planned.written].storage.pixel_type(), () => {
     extremes_of_write(planned.plan, @stacks, planned.written)
   })
-}
-
-// Takes a run's first slab and its plan.
-fn Machine.extremes(self, nodes: [Node], first: Part, plan: Plan, pixel_type: PixelType) -> Bounds {
-  var found: Bounds? = none
-  _ = for_each_slab(first, plan, nodes, @stacks, pixel_type, @tuning, (each, edit kept) => {
-    found = extremes_of_slab(each, @stacks, edit kept).joined(found)
-    true
-  })
-
-  found else panic("there's a slab")
-}
-
-// Takes the first slab and its plan. Returns none if an integer doesn't fit the pixel type.
-fn Machine.evaluate(self, nodes: [Node], first: Part, plan: Plan, pixel_type: PixelType) -> Stack? {
-  claim if result is some(stack) { stack.shape == nodes[nodes.size - 1].shape }
-
-  var result = Stack.blank(nodes[nodes.size - 1].shape, pixel_type)
-  fits = for_each_slab(
-    first,
-    plan,
-    nodes,
-    @stacks,
-    pixel_type,
-    @tuning,
-    (each, edit kept) => run_slab(each, @stacks, edit kept, edit result.storage),
-  )
-  if fits { result } else { none }
 }
 
 // It has no reduction or filter, and no step of its arithmetic is read through more than one view.

@@ -221,7 +221,7 @@ test "each tile that a filter or a median reads is further on in its stack" (see
   view = lab.new_input(full, :uint8).transpose(lab.below(5), lab.below(5)).recipe
   axis = Axis.all[lab.below(5)]
   widths = [(axis, 3)]
-  nodes = lab.machine.marked(
+  nodes = lab.machine.plan_uncut(
     each(view.sum_filter(widths), view.median_filter(widths), view.median_along(axis))
   ).nodes
   stacks = [lab.machine.remove("stack 0") else panic("it was put there")]

@@ -23,7 +23,7 @@ fn passes_of(recipe: Recipe, shape: Shape, layout: [Int]) -> List<Pass> {
   stacks = [stack_of(shape, layout), stack_of([1, 1, 1, shape[3], shape[4]], layout)]
   var machine = Machine()
   for i, name in ["raw", "flat"] { machine.put(name, copy stacks[i]) }
-  nodes = machine.marked(recipe).nodes
+  nodes = machine.plan_uncut(recipe).nodes
   plan = plan_part(nodes, stacks, Target.blank(nodes[nodes.size - 1].shape, :float32), Tuning {})
   plan.earlier.map(stage => stage.pass) + [plan.last]
 }

@@ -2,6 +2,7 @@
 // and takes little more work. A mean over time is then stored for a plane or two, and not for them
 // all.
 
+import ./bounds { Bounds }
 import ./check { Node, stores_nothing }
 import ./grid { Grid }
 import ./lifetimes { peak_bytes }
@@ -9,7 +10,7 @@ import ./needs { Needs }
 import ./nest { PerLoop }
 import ./part { Part }
 import ./plan { Contents, Plan, Stage, Target, plan_part, plan_with }
-import ./runner { Kept }
+import ./runner { Kept, extremes_of_slab, run_slab }
 import ./shape { Shape, axis_count }
 import ./stack { PixelType, Stack }
 import ./tuning { Tuning }
@@ -17,76 +18,106 @@ import ./tuning { Tuning }
 // How many slices of an axis make a slab, and the arrays that are the same for every slab.
 data Cut { thickness: Int, kept: List<Contents> }
 
-// Returns the first slab, which is the largest, and its plan. The needs are for the whole result.
-pub fn first_slab(
+// A recipe that's ready to run: the first slab of its result, which is the largest, and the plan
+// for that. The others are planned as they come.
+pub data Run { nodes: List<Node>, pixel_type: PixelType, first: Part, plan: Plan }
+
+// Its one slab is the whole result, which is what the needs are for.
+pub fn Run.uncut(
+  take nodes: List<Node>,
   needs: Needs,
-  nodes: [Node],
   stacks: [Stack],
   pixel_type: PixelType,
   tuning: Tuning,
-) -> (Part, Plan) {
-  claim every i in 0..axis_count {
-    result.0.starts[i] == 0 and result.0.shape[i] <= nodes[nodes.size - 1].shape[i]
-  }
-
-  claim if stores_nothing(nodes) {
-    result.1.earlier.is_empty() and result.0.shape == nodes[nodes.size - 1].shape
-  }
+) -> Run {
+  claim result.first == Part { shape: nodes[nodes.size - 1].shape }
+  claim if stores_nothing(nodes) { result.plan.earlier.is_empty() }
 
   shape = nodes[nodes.size - 1].shape
-  var slab = Part { shape }
-  var plan = plan_with(needs, nodes, stacks, Target.blank(shape, pixel_type), tuning)
-  has_steps = nodes.any(node => node.is_stored)
+  plan = plan_with(needs, nodes, stacks, Target.blank(shape, pixel_type), tuning)
+  Run { nodes, pixel_type, first: Part { shape }, plan }
+}
+
+pub fn Run.root(self) -> Node { @nodes[@nodes.size - 1] }
+
+// Cuts the result along each axis for which that's worth it.
+pub fn Run.in_slabs(take self, stacks: [Stack], tuning: Tuning) -> Run {
+  claim result.first.starts == @first.starts
+  claim every i in 0..axis_count { result.first.shape[i] <= @first.shape[i] }
+  claim if @plan.earlier.is_empty() { result.plan.earlier.is_empty() and result.first == @first }
+
+  var run = self
+  has_steps = run.nodes.any(node => node.is_stored)
 
   // The arrays that are kept from one slab to the next. Cutting one would have it filled again.
   var kept = List<Contents>(), sharing = Map<List<Size>, Int>()
   for axis in 0..if has_steps { axis_count } else { axis_count - 1 } {
-    length = shape[axis]
-    if plan.temporary_bytes() <= tuning.slab_bytes { break }
+    length = run.first.shape[axis]
+    if run.plan.temporary_bytes() <= tuning.slab_bytes { break }
     if length == 1 { continue }
 
     // The slices have to be alike, or a later slab could take more than the first.
     slices = [0, length / 2, length - 1].map(
-      at => plan_slab(slab.with_range(axis, at, 1), nodes, stacks, pixel_type, tuning)
+      at => run.plan_slab(run.first.with_range(axis, at, 1), stacks, tuning)
     )
     if slices.any(slice => stored_by(slice) != stored_by(slices[0])) { continue }
 
-    cut = cut_for(slices[0], plan, length, has_steps, tuning) else continue
+    cut = cut_for(slices[0], run.plan, length, has_steps, tuning) else continue
     if not kept.all(contents => cut.kept.has(contents)) { continue }
 
     // Only columns that aren't next to each other in memory are worth parting.
-    spacing = max(nodes[nodes.size - 1].grain[axis].abs(), 1)
+    spacing = max(run.root().grain[axis].abs(), 1)
     thickness =
       max(cut.thickness, if axis == axis_count - 1 { tuning.tile_size / spacing } else { 1 })
     if thickness >= length { continue }
 
-    thick = plan_slab(slab.with_range(axis, 0, thickness), nodes, stacks, pixel_type, tuning)
-    if plan.has_filter() and reaches_both_ends(thick, slices[0], plan) { continue }
-    (slab.shape[axis], kept) = (thickness, cut.kept)
+    thick = run.plan_slab(run.first.with_range(axis, 0, thickness), stacks, tuning)
+    if run.plan.has_filter() and reaches_both_ends(thick, slices[0], run.plan) { continue }
+    (run.first.shape[axis], kept) = (thickness, cut.kept)
     for contents in kept { sharing.increment(contents.positions) }
-    plan = with_sharing(thick, sharing)
+    run.plan = with_sharing(thick, sharing)
   }
 
-  (slab, plan)
+  run
+}
+
+// Returns none if an integer doesn't fit the pixel type.
+pub fn Run.evaluate(self, stacks: [Stack], tuning: Tuning) -> Stack? {
+  claim if result is some(stack) { stack.shape == @root().shape }
+
+  var result = Stack.blank(@root().shape, @pixel_type)
+  fits = @for_each_slab(stacks, tuning, (plan, edit kept) => {
+    run_slab(plan, stacks, edit kept, edit result.storage)
+  })
+
+  if fits { result } else { none }
+}
+
+// The darkest and brightest integers of the result, if they might not fit the pixel type.
+pub fn Run.extremes(self, stacks: [Stack], tuning: Tuning) -> Bounds {
+  var found: Bounds? = none
+  _ = @for_each_slab(stacks, tuning, (plan, edit kept) => {
+    found = extremes_of_slab(plan, stacks, edit kept).joined(found)
+    true
+  })
+
+  found else panic("there's a slab")
 }
 
 // Calls `visit` with the plan for each slab, from the first, for as long as it returns true. It
 // hands on the arrays that are kept from one to the next.
-pub fn for_each_slab(
-  first: Part,
-  plan: Plan,
-  nodes: [Node],
+fn Run.for_each_slab(
+  self,
   stacks: [Stack],
-  pixel_type: PixelType,
   tuning: Tuning,
   visit: fn(Plan, edit Kept) -> Bool,
 ) -> Bool {
-  shape = nodes[nodes.size - 1].shape
+  shape = @root().shape
   var kept = Kept()
-  if not visit(plan, edit kept) { return false }
-  slabs = Grid { from: [0; axis_count], to: per_loop(shape), extents: per_loop(first.shape) }
+  if not visit(@plan, edit kept) { return false }
+  slabs = Grid { from: [0; axis_count], to: per_loop(shape), extents: per_loop(@first.shape) }
 
-  sharing = Map.of(plan.earlier, stage => (stage.contents.positions, stage.sharing))
+  sharing = Map.of(@plan.earlier, stage => (stage.contents.positions, stage.sharing))
   var slab = Part { starts: slabs.first(), shape }
   while slabs.next(slab.starts) is some(starts) {
     invariant slabs.is_cell(slab.starts)
@@ -100,7 +131,7 @@ pub fn for_each_slab(
 
     slab.starts = starts
     for i in 0..axis_count { slab.shape[i] = slabs.length(starts, i) }
-    planned = plan_slab(slab, nodes, stacks, pixel_type, tuning)
+    planned = @plan_slab(slab, stacks, tuning)
     if not visit(with_sharing(planned, sharing), edit kept) { return false }
   }
 
@@ -109,21 +140,10 @@ pub fn for_each_slab(
 
 fn per_loop(shape: Shape) -> PerLoop { [shape[0], shape[1], shape[2], shape[3], shape[4]] }
 
-fn plan_slab(
-  slab: Part,
-  nodes: [Node],
-  stacks: [Stack],
-  pixel_type: PixelType,
-  tuning: Tuning,
-) -> Plan {
-  whole = Target.blank(nodes[nodes.size - 1].shape, pixel_type)
-  plan_part(
-    nodes,
-    stacks,
-    Target { ..whole, shape: slab.shape, view: slab.view() },
-    tuning,
-    slab.starts,
-  )
+fn Run.plan_slab(self, slab: Part, stacks: [Stack], tuning: Tuning) -> Plan {
+  whole = Target.blank(@root().shape, @pixel_type)
+  target = Target { ..whole, shape: slab.shape, view: slab.view() }
+  plan_part(@nodes, stacks, target, tuning, slab.starts)
 }
 
 // Says of each array how widely it's shared, given that for the instructions that it holds.

@@ -1,19 +1,14 @@
-import ./check { check }
-import ./evidence { evidence_for }
+import ./machine { Machine }
 import ./model { changed }
 import ./recipe { Recipe }
-import ./runner { run_slab }
 import ./samples { Lab, holds }
 import ./stack { Pixels }
-import ./steps { Marked, with_steps_marked }
 
-// The passes and the bytes of temporary arrays that each slab takes.
-fn slab_costs(recipe: Recipe, names: [Text], stacks: [Stack], tuning: Tuning) -> List<(Int, i128)> {
-  checked = check(recipe, names, stacks, evidence_for(recipe, names, stacks, Map(), :useful))
-  Marked { nodes, needs } = with_steps_marked(checked, checked[checked.size - 1].shape, tuning)
-  (first, first_plan) = first_slab(needs, nodes, stacks, :float32, tuning)
+// The passes and the bytes of temporary arrays that each slab of a run takes.
+fn slab_costs(recipe: Recipe, machine: Machine) -> List<(Int, i128)> {
   var costs = List<(Int, i128)>()
-  _ = for_each_slab(first, first_plan, nodes, stacks, :float32, tuning, (plan, edit _kept) => {
+  run = machine.plan_run(recipe, :float32)
+  _ = run.for_each_slab(machine.stacks, machine.tuning, (plan, edit _kept) => {
     costs.push((plan.earlier.size + 1, plan.temporary_bytes()))
     true
   })
@@ -21,11 +16,17 @@ fn slab_costs(recipe: Recipe, names: [Text], stacks: [Stack], tuning: Tuning) ->
   costs
 }
 
+fn machine_with(take raw: Stack, slab_bytes: Int) -> Machine {
+  var machine = Machine()
+  machine.tuning.slab_bytes = slab_bytes
+  machine.put("raw", raw)
+  machine
+}
+
 // The bytes that each slab takes, over a stack of 8 time points and 5 planes.
 fn slab_bytes(recipe: Recipe) -> List<i128> {
-  names: List<Text> = ["raw"]
-  stacks = [Stack([(:time, 8), (:depth, 5), (:column, 100)], :uint8(List.filled(4000, u8(0))))]
-  slab_costs(recipe, names, stacks, Tuning { slab_bytes: 900 }).map(cost => cost.1)
+  stack = Stack([(:time, 8), (:depth, 5), (:column, 100)], :uint8(List.filled(4000, u8(0))))
+  slab_costs(recipe, machine_with(stack, 900)).map(cost => cost.1)
 }
 
 test "a mean over time is stored a few planes at a time" {
@@ -41,8 +42,8 @@ test "there's one slab if each would store the same pixels again" {
 
 // Whether no slab takes more passes or bytes than the first, which is the one that `cost`
 // describes.
-fn first_is_largest(recipe: Recipe, names: [Text], stacks: [Stack], tuning: Tuning) -> Bool {
-  costs = slab_costs(recipe, names, stacks, tuning)
+fn first_is_largest(recipe: Recipe, machine: Machine) -> Bool {
+  costs = slab_costs(recipe, machine)
   costs.all(((passes, bytes)) => passes <= costs[0].0 and bytes <= costs[0].1)
 }
 
@@ -50,11 +51,7 @@ test "no slab takes more than the first" (seed: u32) {
   var lab = Lab(seed)
   lab.machine.tuning.slab_bytes = 1 + lab.below(100)
   recipes = List.filled_by(6, depth => lab.any_sample(lab.any_lengths(), depth).recipe)
-  names = List.filled_by(lab.inputs.size, i => "stack {i}")
-  stacks = names.filter_map(name => lab.machine.remove(name))
-  for recipe in recipes {
-    expect first_is_largest(recipe, names, stacks, lab.machine.tuning)
-  }
+  for recipe in recipes { expect first_is_largest(recipe, lab.machine) }
 }
 
 test "no slab of blurs whose steps are stored takes more than the first" (seed: u32) {
@@ -62,9 +59,7 @@ test "no slab of blurs whose steps are stored takes more than the first" (seed: 
   lab.tune_to_store()
   lab.machine.tuning.slab_bytes = 1 + lab.below(100)
   recipe = lab.any_blur(changed(lab.any_lengths(), lab.below(5), 12), 3).recipe
-  names = List.filled_by(lab.inputs.size, i => "stack {i}")
-  stacks = names.filter_map(name => lab.machine.remove(name))
-  expect first_is_largest(recipe, names, stacks, lab.machine.tuning)
+  expect first_is_largest(recipe, lab.machine)
 }
 
 test "no slab of filters takes more than the first, though only some reach past the ends" (
@@ -84,9 +79,7 @@ test "no slab of filters takes more than the first, though only some reach past 
   }
 
   expect holds(lab.machine.run(chain.recipe, :float32), chain.expected.convert("float32"))
-  names = List.filled_by(lab.inputs.size, i => "stack {i}")
-  stacks = names.filter_map(name => lab.machine.remove(name))
-  expect first_is_largest(chain.recipe, names, stacks, lab.machine.tuning)
+  expect first_is_largest(chain.recipe, lab.machine)
 }
 
 test "a slab is several times as thick as a window that's read from a stack" {
@@ -95,16 +88,14 @@ test "a slab is several times as thick as a window that's read from a stack" {
 }
 
 test "no slab takes more than the first if it reads two planes of a projection that drift apart" {
-  names: List<Text> = ["raw"]
-  stacks = [Stack([(:depth, 5), (:column, 100)], :uint8(List.filled(500, u8(0))))]
+  stack = Stack([(:depth, 5), (:column, 100)], :uint8(List.filled(500, u8(0))))
   brightest = Recipe.input("raw").max_along(:column)
   recipe = brightest.slice(:depth, 0, 4, 3).add(brightest.slice(:depth, 0, 5, 4))
-  expect first_is_largest(recipe, names, stacks, Tuning { slab_bytes: 4 })
+  expect first_is_largest(recipe, machine_with(stack, 4))
 }
 
 test "a step that every slab needs is worked out only once" {
   names: List<Text> = ["lapse", "flat"]
-  tuning = Tuning { max_slowdown: 1, min_saving: 1, slab_bytes: 1 }
   lapse = Stack([(:time, 3), (:column, 2)], :uint8([1, 2, 3, 4, 5, 6]))
   [stacks, blanked] = [100, 0].map(n => [lapse, Stack([(:column, 2)], :uint8([u8(n), 0]))])
     else panic("there are two")
@@ -114,14 +105,15 @@ test "a step that every slab needs is worked out only once" {
     step.add(step.flip(:column))
   }) else panic("there are two")
 
-  Marked { nodes, needs } =
-    with_steps_marked(check(moving.add(still), names, stacks), lapse.shape, tuning)
-  (first, first_plan) = first_slab(needs, nodes, stacks, :uint16, tuning)
-  expect first.shape == [1, 1, 1, 1, 2] and first_plan.earlier.size == 2
+  var machine = Machine()
+  machine.tuning = Tuning { max_slowdown: 1, min_saving: 1, slab_bytes: 1 }
+  for i, name in names { machine.put(name, copy stacks[i]) }
+  run = machine.plan_run(moving.add(still), :uint16)
+  expect run.first.shape == [1, 1, 1, 1, 2] and run.plan.earlier.size == 2
 
   // After the first slab, the flat field is blank.
   var result = Pixels.blank(6, :uint16), held = 0
-  expect for_each_slab(first, first_plan, nodes, stacks, :uint16, tuning, (plan, edit kept) => {
+  expect run.for_each_slab(stacks, machine.tuning, (plan, edit kept) => {
     source = if kept.is_empty() { stacks } else { blanked }
     fits = run_slab(plan, source, edit kept, edit result)
     held = kept.size

@@ -74,7 +74,7 @@ fn any_treatment(edit rng: random.Rng, shape: Shape) -> Treatment {
 }
 
 fn passes_of(recipe: Recipe, machine: Machine) -> List<Pass> {
-  nodes = machine.marked(recipe).nodes
+  nodes = machine.plan_uncut(recipe).nodes
   stack = machine.get("raw") else panic("it was put there")
   Plan { earlier, last } =
     plan_part(nodes, [stack], Target.blank(nodes[nodes.size - 1].shape, :uint16), Tuning {})
