@@ -44,19 +44,19 @@ const exact_floats = Bounds { low: -(1 << 24), high: 1 << 24 }
 internal type Measurements = Map<Size, Bounds>
 
 // Returns a node for each instruction. `names` has the name of each of the stacks. One that isn't
-// in the evidence may hold any pixel of its type.
+// measured may hold any pixel of its type.
 internal fn check(
   recipe: Recipe,
   names: [Text],
   stacks: [Stack],
-  evidence: Measurements = Map(),
+  measured: Measurements = Map(),
 ) -> List<Node> fails Refusal {
-  proved require are_true(evidence, stacks)
+  proved require are_true(measured, stacks)
   claim if succeeds {
     are_sound(result, stacks) and are_made_from(recipe.code, result, names)
   }
 
-  (nodes, refused) = check_until_refused(recipe, names, stacks, evidence)
+  (nodes, refused) = check_until_refused(recipe, names, stacks, measured)
   reason = refused else return nodes
   fail Refusal { operation: recipe.operation(recipe.code[nodes.size]), reason }
 }
@@ -66,16 +66,16 @@ internal fn check_until_refused(
   recipe: Recipe,
   names: [Text],
   stacks: [Stack],
-  evidence: Measurements,
+  measured: Measurements,
 ) -> (List<Node>, Reason?) {
-  proved require are_true(evidence, stacks)
+  proved require are_true(measured, stacks)
   claim if result.1 is none {
     are_sound(result.0, stacks) and are_made_from(recipe.code, result.0, names)
   }
 
   var nodes = List<Node>()
   for instruction in recipe.code {
-    node = checked(instruction, nodes, evidence, names, stacks) catch reason {
+    node = checked(instruction, nodes, measured, names, stacks) catch reason {
       return (nodes, reason)
     }
 
@@ -88,18 +88,18 @@ internal fn check_until_refused(
 fn checked(
   instruction: Instruction,
   earlier: [Node],
-  evidence: Measurements,
+  measured: Measurements,
   names: [Text],
   stacks: [Stack],
 ) -> Node fails Reason {
-  proved require are_true(evidence, stacks)
+  proved require are_true(measured, stacks)
   claim if succeeds { is_sound(result, earlier, stacks) }
   claim if succeeds { is_made_from(instruction, result, earlier, names) }
 
   node = match instruction {
     :input(name) => {
       position = names.find(name) else fail :unknown_stack(name)
-      input(position, stacks[position], evidence)
+      input(position, stacks[position], measured)
     }
     :integer(n) => integer(n)
     :float(bits) => Node { work: :float(F32.from_bits(bits)), shape: single_pixel, bounds: none }
@@ -214,8 +214,8 @@ fn filtered(called: Filter, of: Size, operand: Node) -> Node fails Reason {
   Node { work: :filter(filter, of), shape, bounds }
 }
 
-fn input(position: Size, stack: Stack, evidence: Measurements) -> Node {
-  bounds = evidence.get(position) else bounds_of_type(stack.storage.pixel_type())
+fn input(position: Size, stack: Stack, measured: Measurements) -> Node {
+  bounds = measured.get(position) else bounds_of_type(stack.storage.pixel_type())
   Node { work: :input(position), shape: stack.shape, bounds }
 }
 

@@ -1,4 +1,4 @@
-import ./evidence { evidence_for }
+import ./measuring { measurements_for }
 import ./machine { Machine }
 
 fn result_of(recipe: Recipe) -> Node {
@@ -10,8 +10,8 @@ fn result_of(recipe: Recipe) -> Node {
     Stack([(:column, 2)], :int64([-5, 1 << 40])),
   ]
 
-  evidence = evidence_for(recipe, names, stacks, Map(), :useful)
-  check(recipe, names, stacks, evidence).last() else panic("a recipe has an instruction")
+  measured = measurements_for(recipe, names, stacks, Map(), :useful)
+  check(recipe, names, stacks, measured).last() else panic("a recipe has an instruction")
 }
 
 fn refusal_of(recipe: Recipe) -> Text {

@@ -48,8 +48,8 @@ pub fn execute(pass: Pass, memory: Memory, edit target: Pixels) -> Bool {
   }
 }
 
-// Runs a pass that measures, and returns its darkest and brightest value.
-pub fn measure(pass: Pass, memory: Memory) -> Bounds {
+// Runs a pass from `Pass.for_extremes`, and returns its darkest and brightest value.
+pub fn find_extremes(pass: Pass, memory: Memory) -> Bounds {
   :code(code) = pass.method else panic("a filter's array is sure to hold its values")
   by_job = parallel.map(pass.jobs, job => {
     var nowhere = List<u8>()
@@ -102,7 +102,7 @@ fn run_job<T: Lane>(job: Job, pass: Pass, memory: Memory, edit stretch: [T]) -> 
   }
 }
 
-// Returns whether the values that it tested fit, and the extremes of those that it measured.
+// Returns whether the values that it tested fit, and the extremes of those that it noted.
 fn run_code<T: Lane>(
   code: Code,
   job: Job,
@@ -301,7 +301,7 @@ inline fn Worker.perform<T: Lane>(edit self, task: Task, layout: Layout, edit st
     return
   }
 
-  if task.action is :measure {
+  if task.action is :note_extremes {
     @extremes = extremes_of(@pixels(task.a.source), layout.a, layout.area).joined(@extremes)
     return
   }
@@ -340,7 +340,7 @@ inline fn Worker.compute<T: Lane>(self, task: Task, layout: Layout, edit out: [T
     :divide_sums(count) => divide_sums(a, count, edit out, layout)
     :combine(operator) => combine(operator, a, @pixels(task.b.source), edit out, layout)
     :sum(offsets) => sum(a, offsets, edit out, layout)
-    :reduce(_, _) | :test_fit | :measure => panic("these give no pixels")
+    :reduce(_, _) | :test_fit | :note_extremes => panic("these give no pixels")
   }
 }
 

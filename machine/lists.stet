@@ -30,7 +30,7 @@ pub fn Machine.write_all(edit self, writes: [(Recipe, Recipe)]) fails RefusedWri
   forecast = @forecast(writes)
   @settle(writes, forecast)
   for (view, recipe) in writes[(forecast.last_in_doubt else 0)..] {
-    planned = @write_plan(view, recipe, @evidence(recipe)) catch _ { panic("it has been accepted") }
+    planned = @write_plan(view, recipe, @measure(recipe)) catch _ { panic("it has been accepted") }
     @make(planned)
   }
 }
@@ -40,9 +40,9 @@ fn Machine.forecast(self, writes: [(Recipe, Recipe)]) -> Forecast {
   claim every place in result.places { @is_named_in(writes, place.stack) }
 
   var forecast = Forecast {}, changed = List.filled(@stacks.size, Footprint())
-  var known = copy @measured
+  var remembered = copy @remembered
   for position, (view, recipe) in writes {
-    is_judged = @judge_ahead(view, recipe, changed, edit known) catch refusal {
+    is_judged = @judge_ahead(view, recipe, changed, edit remembered) catch refusal {
       forecast.refused = RefusedWrite { position, refusal }
       return forecast
     }
@@ -72,25 +72,19 @@ fn Machine.place_of(self, view: Recipe) -> Place? {
 
 // Returns false if the verdict may turn on pixels that will have changed by then. `changed` has the
 // footprint of those, for each stack. Pixels count only where a stack has to be measured, or where
-// the result might not fit. What's measured is added to `known`.
+// the result might not fit. What's measured is added to `remembered`.
 fn Machine.judge_ahead(
   self,
   view: Recipe,
   recipe: Recipe,
   changed: [Footprint],
-  edit known: Measurements,
+  edit remembered: Measurements,
 ) -> Bool fails Refusal {
-  proved require are_true(known, @stacks)
-  claim are_true(known, @stacks)
+  proved require are_true(remembered, @stacks)
+  claim are_true(remembered, @stacks)
 
-  needed = @learn(recipe, :needed, edit known)
-  for stack in needed.keys() + @learn(view, :needed, edit known).keys() {
-    if not changed[stack].is_empty() { return false }
-  }
-
-  var evidence = if needed.is_empty() { copy needed } else { @learn(recipe, :useful, edit known) }
-  evidence.retain((stack, _) => changed[stack].is_empty())
-  planned = @write_plan(view, recipe, evidence)
+  measured = @measure_ahead(view, recipe, changed, edit remembered) else return false
+  planned = @write_plan(view, recipe, measured)
   is_unsure = may_not_fit(planned.root, @stacks[planned.written].storage.pixel_type())
   {
     @check_limit("write", planned.plan.temporary_bytes())
@@ -98,20 +92,36 @@ fn Machine.judge_ahead(
     @check_write_fits(recipe, planned)
   } catch refusal {
     // The numbers in these refusals can turn on any input that might be measured.
-    if not needed.is_empty() and @names_any(recipe, changed) { return false }
+    if not planned.measured.is_empty() and @names_any(recipe, changed) { return false }
     fail refusal
   }
 
   true
 }
 
-fn Machine.learn(self, recipe: Recipe, scope: Scope, edit known: Measurements) -> Measurements {
-  proved require are_true(known, @stacks)
-  claim are_true(known, @stacks) and are_true(result, @stacks)
+// What a write is judged by ahead of its turn, or none if it needs a stack that will have changed.
+fn Machine.measure_ahead(
+  self,
+  view: Recipe,
+  recipe: Recipe,
+  changed: [Footprint],
+  edit remembered: Measurements,
+) -> Measurements? {
+  proved require are_true(remembered, @stacks)
+  claim are_true(remembered, @stacks)
+  claim if result is some(measured) { are_true(measured, @stacks) }
 
-  evidence = evidence_for(recipe, @names, @stacks, known, scope)
-  for stack, bounds in evidence { known[stack] = bounds }
-  evidence
+  needed = measurements_for(recipe, @names, @stacks, remembered, :needed)
+  remember(edit remembered, needed)
+  for stack in needed.keys() + measurements_for(view, @names, @stacks, remembered, :needed).keys() {
+    if not changed[stack].is_empty() { return none }
+  }
+
+  if needed.is_empty() { return needed }
+  var useful = measurements_for(recipe, @names, @stacks, remembered, :useful)
+  remember(edit remembered, useful)
+  useful.retain((stack, _) => changed[stack].is_empty())
+  useful
 }
 
 fn Machine.names_any(self, recipe: Recipe, changed: [Footprint]) -> Bool {
@@ -149,7 +159,7 @@ fn Machine.settle(edit self, writes: [(Recipe, Recipe)], forecast: Forecast) fai
   }
 
   first = refused else return
-  if forecast.last_in_doubt is not none { @measured.clear() }
+  if forecast.last_in_doubt is not none { @remembered.clear() }
   undo.restore(edit @stacks, @tuning)
   fail first
 }
@@ -165,7 +175,7 @@ fn Machine.try_out(edit self, view: Recipe, recipe: Recipe, to_copy: Place?, edi
   // The copies never outgrow the limit.
   claim undo.bytes == old undo.bytes or undo.bytes <= @memory_limit
 
-  planned = @write_plan(view, recipe, @evidence(recipe))
+  planned = @write_plan(view, recipe, @measure(recipe))
   bytes = planned.plan.temporary_bytes()
   @check_limit("write", bytes)
 

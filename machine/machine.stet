@@ -4,7 +4,7 @@ part lists
 
 import ./bounds { Bounds, bounds_of_type, can_hold }
 import ./check { Measurements, Node, are_sound, are_true, behind_views, check, stores_nothing }
-import ./evidence { Scope, evidence_for }
+import ./measuring { Scope, measurements_for, remember }
 import ./blurs { with_blurs_marked }
 import ./footprint { Footprint, may_read }
 import ./narrowing { with_windows_narrowed }
@@ -25,23 +25,23 @@ import ./view { whole }
 pub type Machine {
   names: List<Text>,
   internal readonly stacks: List<Stack>,
-  // What writes have found out about stacks that haven't changed since.
-  measured: Measurements = Map(),
+  // What writes have measured of stacks that haven't changed since.
+  remembered: Measurements = Map(),
   // The most bytes that one call may need for its result and its temporary arrays.
   pub memory_limit: Int = 16 << 30,
   internal tuning: Tuning = Tuning {},
 } where names.size == stacks.size
-  claim are_true(@measured, @stacks)
+  claim are_true(@remembered, @stacks)
 
 // A write that has been planned: its result, the position of its stack, and what it was judged by.
-data Write { root: Node, written: Size, plan: Plan, evidence: Measurements }
+data Write { root: Node, written: Size, plan: Plan, measured: Measurements }
 
 pub fn Machine.new() -> Machine { Machine { names: [], stacks: [] } }
 
 // Gives the machine a stack, in place of any that had this name.
 pub fn Machine.put(edit self, name: Str, take stack: Stack) {
   if @names.find(name) is some(position) {
-    @measured.swap_remove(position)
+    @remembered.swap_remove(position)
     @stacks[position] = stack
   } else {
     @names.push(name)
@@ -53,7 +53,7 @@ pub fn Machine.get(self, name: Str) -> read Stack? { @stacks[try @names.find(nam
 
 pub fn Machine.remove(edit self, name: Str) -> Stack? {
   position = try @names.find(name)
-  @measured.clear()
+  @remembered.clear()
   @names.remove(position)
   @stacks.remove(position)
 }
@@ -100,17 +100,17 @@ pub fn Machine.write(edit self, view: Recipe, recipe: Recipe) fails Refusal {
       and (view.code.has(:input(@names[i])) or identical(stack, (old @stacks)[i]))
   }
 
-  planned = @write_plan(view, recipe, @evidence(recipe))
+  planned = @write_plan(view, recipe, @measure(recipe))
   @check_limit("write", planned.plan.temporary_bytes())
   @check_write_fits(recipe, planned)
   @make(planned)
 }
 
 fn Machine.make(edit self, planned: Write) {
-  proved require are_true(planned.evidence, @stacks)
+  proved require are_true(planned.measured, @stacks)
 
-  for stack, bounds in planned.evidence { @measured[stack] = bounds }
-  @measured.swap_remove(planned.written)
+  remember(edit @remembered, planned.measured)
+  @remembered.swap_remove(planned.written)
   run_write(planned.plan, edit @stacks, planned.written)
 }
 
@@ -132,24 +132,24 @@ pub fn Machine.cost_of_write(self, view: Recipe, recipe: Recipe) -> Cost fails R
   claim terminates
   claim if succeeds and @is_straight(recipe) { result.passes <= 2 }
 
-  cost_of(@write_plan(view, recipe, @evidence(recipe)).plan)
+  cost_of(@write_plan(view, recipe, @measure(recipe)).plan)
 }
 
-fn Machine.evidence(self, recipe: Recipe, scope: Scope = :useful) -> Measurements {
+fn Machine.measure(self, recipe: Recipe, scope: Scope = :useful) -> Measurements {
   claim are_true(result, @stacks)
 
-  evidence_for(recipe, @names, @stacks, @measured, scope)
+  measurements_for(recipe, @names, @stacks, @remembered, scope)
 }
 
-fn Machine.nodes_of(self, recipe: Recipe, evidence: Measurements) -> List<Node> fails Refusal {
-  proved require are_true(evidence, @stacks)
+fn Machine.nodes_of(self, recipe: Recipe, measured: Measurements) -> List<Node> fails Refusal {
+  proved require are_true(measured, @stacks)
   claim if succeeds { are_sound(result, @stacks) }
   claim if succeeds and recipe.never_reduces() { stores_nothing(result) }
-  claim if recipe.never_reduces() and check(recipe, @names, @stacks, evidence) returns nodes {
+  claim if recipe.never_reduces() and check(recipe, @names, @stacks, measured) returns nodes {
     succeeds and identical(result, nodes)
   }
 
-  nodes = simplified(check(recipe, @names, @stacks, evidence), @stacks)
+  nodes = simplified(check(recipe, @names, @stacks, measured), @stacks)
   with_blurs_marked(with_windows_narrowed(nodes, @stacks), @tuning)
 }
 
@@ -168,23 +168,23 @@ internal fn Machine.plan_uncut(self, recipe: Recipe, pixel_type: PixelType? = no
     stores_nothing(result.nodes) and result.plan.earlier.is_empty()
   }
 
-  unmarked = @nodes_of(recipe, @evidence(recipe))
+  unmarked = @nodes_of(recipe, @measure(recipe))
   shape = unmarked[unmarked.size - 1].shape
   Marked { nodes, needs } = with_steps_marked(unmarked, shape, @tuning)
   stored_as = pixel_type else temporary_type(nodes[nodes.size - 1])
   Run.uncut(nodes, needs, @stacks, stored_as, @tuning)
 }
 
-fn Machine.write_plan(self, view: Recipe, recipe: Recipe, take evidence: Measurements) -> Write
+fn Machine.write_plan(self, view: Recipe, recipe: Recipe, take measured: Measurements) -> Write
     fails Refusal {
-  proved require are_true(evidence, @stacks)
+  proved require are_true(measured, @stacks)
 
-  unmarked = @nodes_of(recipe, evidence)
+  unmarked = @nodes_of(recipe, measured)
   root = unmarked[unmarked.size - 1]
   (written, target) = @target_of(view, root)
   Marked { nodes, needs } = with_steps_marked(unmarked, target.shape, @tuning)
   plan = plan_write(needs, nodes, @stacks, written, target, @tuning)
-  Write { root, written, plan, evidence }
+  Write { root, written, plan, measured }
 }
 
 fn Machine.check_limit(self, operation: Str, needed: i128) fails Refusal {
@@ -207,7 +207,7 @@ fn Machine.target_of(self, view: Recipe, source: Node) -> (Size, Target) fails R
     moves_with_every_loop(result.1.view, result.1.shape.map(n => Int(n)))
   }
 
-  nodes = check(view, @names, @stacks, @evidence(view, :needed))
+  nodes = check(view, @names, @stacks, @measure(view, :needed))
   writable(nodes, @stacks, source.shape) catch reason {
     fail Refusal { operation: "write", reason }
   }
@@ -277,7 +277,7 @@ fn Machine.check_fit(
   if limits.includes(found) { return }
 
   // If every value is too bright, the one that's named goes by the bounds from all of the inputs.
-  whole = check(recipe, @names, @stacks, @evidence(recipe, :all)).last()?.bounds
+  whole = check(recipe, @names, @stacks, @measure(recipe, :all)).last()?.bounds
     else panic("measuring leaves integers as they are")
   is_darkest = [whole.low, found.low].all(low => not limits.low <= low <= limits.high)
   value = if is_darkest { found.low } else { found.high }
@@ -293,6 +293,6 @@ fn Machine.check_write_fits(self, recipe: Recipe, planned: Write) fails Refusal 
 // It has no reduction or filter, and no step of its arithmetic is read through more than one view.
 spec fn Machine.is_straight(self, recipe: Recipe) -> Bool {
   recipe.never_reduces()
-    and @nodes_of(recipe, @evidence(recipe)) returns nodes
+    and @nodes_of(recipe, @measure(recipe)) returns nodes
     and reads_each_step_one_way(nodes)
 }

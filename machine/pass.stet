@@ -39,7 +39,7 @@ pub type Action =
   | round_sums(Int)   // Divides sums of floats by a count, and rounds them to 32 bits.
   | divide_sums(Int)  // The same for sums of integers.
   | test_fit          // Tests whether the target's type can hold some integers, and writes nothing.
-  | measure           // Notes their darkest and brightest instead.
+  | note_extremes     // Notes their darkest and brightest instead.
   | combine(Operator)
   | sum(List<Int>)  // Adds up the tiles at these offsets from its operand.
   | reduce(Reducer, Grouping)
@@ -133,13 +133,13 @@ fn Code.fit_test(self) -> Size? {
   @body.find_last_where(statement => statement is :task(task) and task.action is :test_fit)
 }
 
-// The same pass, but it measures the values that it would test, and has no target. What it would
-// read from that, it reads from the stack at position `written`.
-pub fn Pass.measuring(self, written: Size?) -> Pass {
+// The same pass, but it finds the extremes of the values that it would test, and has no target.
+// What it would read from that, it reads from the stack at position `written`.
+pub fn Pass.for_extremes(self, written: Size?) -> Pass {
   var pass = copy self
   if edit pass.method is :code(code) {
     code.body.truncate((code.fit_test() else panic("its values might not fit")) + 1)
-    if edit code.body.last() is some(:task(test)) { test.action = :measure }
+    if edit code.body.last() is some(:task(test)) { test.action = :note_extremes }
     if written is some(stack) { read_target_from(stack, edit code, edit pass.nest) }
   }
 

@@ -1,7 +1,7 @@
 // Carries out a plan: it fills the temporary arrays in order, and then runs the last pass.
 
 import ./bounds { Bounds }
-import ./execute { Memory, execute, measure }
+import ./execute { Memory, execute, find_extremes }
 import ./lifetimes { last_readers, unfilled }
 import ./pass { Pass }
 import ./plan { Contents, Plan }
@@ -18,13 +18,13 @@ pub fn run_slab(plan: Plan, stacks: [Stack], edit kept: Kept, edit result: Pixel
 // The darkest and brightest of the integers that a slab would store, if they might not fit.
 pub fn extremes_of_slab(plan: Plan, stacks: [Stack], edit kept: Kept) -> Bounds {
   trial = trial_of(plan, none)
-  with_arrays(trial, stacks, edit kept, memory => measure(trial.last, memory))
+  with_arrays(trial, stacks, edit kept, memory => find_extremes(trial.last, memory))
 }
 
 // The same for a write into the stack at position `written`.
 pub fn extremes_of_write(plan: Plan, stacks: [Stack], written: Size) -> Bounds {
   trial = trial_of(plan, written)
-  measure(trial.last, Memory { stacks, temporaries: run_earlier(trial, stacks) })
+  find_extremes(trial.last, Memory { stacks, temporaries: run_earlier(trial, stacks) })
 }
 
 // The values have to be known to fit.
@@ -53,7 +53,7 @@ pub fn run_into(plan: Plan, stacks: [Stack], edit target: Pixels) {
 fn trial_of(plan: Plan, written: Size?) -> Plan {
   // A write that finishes its result in a temporary array tests it there.
   count = plan.earlier.find_where(stage => stage.pass.tests_fit()) else plan.earlier.size
-  last = (plan.earlier.get(count)?.pass else plan.last).measuring(written)
+  last = (plan.earlier.get(count)?.pass else plan.last).for_extremes(written)
   Plan { earlier: copy plan.earlier[..count], last }
 }
 

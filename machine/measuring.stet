@@ -1,4 +1,6 @@
-// Chooses the stacks whose darkest and brightest pixels a recipe is judged by.
+// Measures stacks, which is to find their darkest and brightest pixels, and chooses the ones that a
+// recipe is judged by. The darkest and brightest of a result are its extremes, and aren't found
+// here.
 //
 // If pixel types can't show that a recipe is safe, its verdict is that of measuring every input.
 // But that reads them whole, and one write may touch little of a stack. Measuring only narrows
@@ -19,47 +21,63 @@ pub type Scope = needed | useful | all
 // Each round checks the recipe again, so one that's still in doubt then has every input measured.
 const max_rounds = 8
 
-// Those that are `known` aren't measured again.
-pub fn evidence_for(
+// Those that are `remembered` aren't measured again.
+pub fn measurements_for(
   recipe: Recipe,
   names: [Text],
   stacks: [Stack],
-  known: Measurements,
+  remembered: Measurements,
   scope: Scope,
 ) -> Measurements {
-  proved require are_true(known, stacks)
+  proved require are_true(remembered, stacks)
   claim are_true(result, stacks)
 
-  var evidence = Measurements()
+  var measured = Measurements()
   for _ in 0..max_rounds {
-    (nodes, reason) = check_until_refused(recipe, names, stacks, evidence)
+    (nodes, reason) = check_until_refused(recipe, names, stacks, measured)
     if reason is none {
-      if evidence.is_empty() or scope is :needed { return evidence }
+      if measured.is_empty() or scope is :needed { return measured }
       if scope is :all { break }
-      measure(edit evidence, mostly_read(nodes, stacks), stacks, known)
-      return evidence
+      measure_each(edit measured, mostly_read(nodes, stacks), stacks, remembered)
+      return measured
     }
 
     // The smallest go first, and are often enough.
     suspects = pixels_read(nodes, operands_in_doubt(recipe.code[nodes.size], reason))
       .keys()
-      .filter(stack => not evidence.has(stack) and stacks[stack].storage is not :float32(_))
-    least = suspects.map(stack => stacks[stack].storage.count()).min() else return evidence
+      .filter(stack => not measured.has(stack) and stacks[stack].storage is not :float32(_))
+    least = suspects.map(stack => stacks[stack].storage.count()).min() else return measured
     smallest = suspects.filter(stack => stacks[stack].storage.count() == least)
-    measure(edit evidence, smallest, stacks, known)
+    measure_each(edit measured, smallest, stacks, remembered)
   }
 
-  measure(edit evidence, recipe.inputs().filter_map(name => names.find(name)), stacks, known)
-  evidence
+  measure_each(
+    edit measured,
+    recipe.inputs().filter_map(name => names.find(name)),
+    stacks,
+    remembered,
+  )
+  measured
 }
 
-fn measure(edit evidence: Measurements, positions: [Size], stacks: [Stack], known: Measurements) {
-  proved require are_true(evidence, stacks) and are_true(known, stacks)
-  claim are_true(evidence, stacks)
+// Keeps some measurements for as long as their stacks don't change.
+pub inline fn remember(edit remembered: Measurements, measured: Measurements) {
+  for stack, bounds in measured { remembered[stack] = bounds }
+}
+
+fn measure_each(
+  edit measured: Measurements,
+  positions: [Size],
+  stacks: [Stack],
+  remembered: Measurements,
+) {
+  proved require are_true(measured, stacks) and are_true(remembered, stacks)
+  claim are_true(measured, stacks)
 
   for stack in positions {
-    if evidence.has(stack) { continue }
-    evidence[stack] = known.get(stack) else measured_bounds(stacks[stack].storage) else continue
+    if measured.has(stack) { continue }
+    measured[stack] =
+      remembered.get(stack) else measured_bounds(stacks[stack].storage) else continue
   }
 }
 

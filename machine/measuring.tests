@@ -71,8 +71,8 @@ test "a list that corrects each time point needs no more memory than its writes"
   expect machine.write_all(writes) succeeds
 }
 
-fn verdict(recipe: Recipe, names: [Text], stacks: [Stack], evidence: Measurements) -> Refusal? {
-  _ = check(recipe, names, stacks, evidence) catch refusal { return refusal }
+fn verdict(recipe: Recipe, names: [Text], stacks: [Stack], measured: Measurements) -> Refusal? {
+  _ = check(recipe, names, stacks, measured) catch refusal { return refusal }
   none
 }
 
@@ -97,9 +97,9 @@ test "any recipe is judged as if all of its inputs had been measured" (seed: u32
       else => a.floor_divide(b)
     }
 
-    evidence = evidence_for(recipe, names, stacks, Map(), [Scope.needed, :useful][rng.below(2)])
+    measured = measurements_for(recipe, names, stacks, Map(), [Scope.needed, :useful][rng.below(2)])
     refusal = verdict(recipe, names, stacks, all)
-    expect verdict(recipe, names, stacks, evidence) == refusal
+    expect verdict(recipe, names, stacks, measured) == refusal
     if refusal is none { recipes.push(recipe) }
   }
 }
