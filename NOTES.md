@@ -1,5 +1,10 @@
 # Notes
 
+## Open questions about the spec
+- **If every value of a result is too bright, may its refusal always name the brightest?** I took it
+  not to, since every refusal has to stay as it was. So in just that case the recipe is checked once
+  more, with all of its inputs measured, to choose between the darkest and the brightest.
+
 ## Rules that must always hold
 - My integer results, a filter's too, are the exact ones that I'd get by running each instruction by
   itself. None ever wraps around.

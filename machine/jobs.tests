@@ -1,18 +1,14 @@
-import ./check { check }
-import ./plan { Target, plan_write }
+import ./machine { Machine }
 import ./recipe { Recipe }
 import ./stack { Stack }
-import ./steps { Marked, with_steps_marked }
 
 // The stretches of a stack of 4 planes, each with 2 colors of 100 pixels, that jobs take in order
 // to write its first color.
 fn stretches(recipe: Recipe) -> List<(Int, Int)> {
-  names: List<Text> = ["raw"]
-  stacks = [Stack([(:depth, 4), (:color, 2), (:column, 100)], :uint8(List.filled(800, u8(0))))]
-  target = Target { ..Target.blank([1, 4, 1, 1, 100], :uint8), strides: stacks[0].strides }
-  tuning = Tuning { tile_size: 100, min_width: 1, job_size: 100 }
-  Marked { nodes, needs } = with_steps_marked(check(recipe, names, stacks), target.shape, tuning)
-  pass = plan_write(needs, nodes, stacks, 0, target, tuning).last
+  var machine = Machine()
+  machine.tuning = Tuning { tile_size: 100, min_width: 1, job_size: 100 }
+  machine.put("raw", Stack.blank([1, 4, 2, 1, 100], :uint8))
+  pass = machine.plan_write(Recipe.input("raw").pick(:color, 0), recipe).plan.last
   pass.jobs.map(job => (job.start, job.end))
 }
 

@@ -30,7 +30,7 @@ pub fn Machine.write_all(edit self, writes: [(Recipe, Recipe)]) fails RefusedWri
   forecast = @forecast(writes)
   @settle(writes, forecast)
   for (view, recipe) in writes[(forecast.last_in_doubt else 0)..] {
-    planned = @write_plan(view, recipe, @measure(recipe)) catch _ { panic("it has been accepted") }
+    planned = @plan_write(view, recipe) catch _ { panic("it has been accepted") }
     @make(planned)
   }
 }
@@ -68,70 +68,6 @@ fn Machine.place_of(self, view: Recipe) -> Place? {
   }
 
   Place { stack, target }
-}
-
-// Returns false if the verdict may turn on pixels that will have changed by then. `changed` has the
-// footprint of those, for each stack. Pixels count only where a stack has to be measured, or where
-// the result might not fit. What's measured is added to `remembered`.
-fn Machine.judge_ahead(
-  self,
-  view: Recipe,
-  recipe: Recipe,
-  changed: [Footprint],
-  edit remembered: Measurements,
-) -> Bool fails Refusal {
-  proved require are_true(remembered, @stacks)
-  claim are_true(remembered, @stacks)
-
-  measured = @measure_ahead(view, recipe, changed, edit remembered) else return false
-  planned = @write_plan(view, recipe, measured)
-  is_unsure = may_not_fit(planned.root, @stacks[planned.written].storage.pixel_type())
-  {
-    @check_limit("write", planned.plan.temporary_bytes())
-    if is_unsure and may_read(planned.plan, changed, planned.written) { return false }
-    @check_write_fits(recipe, planned)
-  } catch refusal {
-    // The numbers in these refusals can turn on any input that might be measured.
-    if not planned.measured.is_empty() and @names_any(recipe, changed) { return false }
-    fail refusal
-  }
-
-  true
-}
-
-// What a write is judged by ahead of its turn, or none if it needs a stack that will have changed.
-fn Machine.measure_ahead(
-  self,
-  view: Recipe,
-  recipe: Recipe,
-  changed: [Footprint],
-  edit remembered: Measurements,
-) -> Measurements? {
-  proved require are_true(remembered, @stacks)
-  claim are_true(remembered, @stacks)
-  claim if result is some(measured) { are_true(measured, @stacks) }
-
-  needed = measurements_for(recipe, @names, @stacks, remembered, :needed)
-  remember(edit remembered, needed)
-  for stack in needed.keys() + measurements_for(view, @names, @stacks, remembered, :needed).keys() {
-    if not changed[stack].is_empty() { return none }
-  }
-
-  if needed.is_empty() { return needed }
-  var useful = measurements_for(recipe, @names, @stacks, remembered, :useful)
-  remember(edit remembered, useful)
-  useful.retain((stack, _) => changed[stack].is_empty())
-  useful
-}
-
-fn Machine.names_any(self, recipe: Recipe, changed: [Footprint]) -> Bool {
-  recipe.inputs().any(name => @names.find(name) is some(stack) and not changed[stack].is_empty())
-}
-
-fn may_not_fit(root: Node, pixel_type: PixelType) -> Bool {
-  root.bounds is some(bounds)
-    and bounds_of_type(pixel_type) is some(limits)
-    and not limits.includes(bounds)
 }
 
 // Makes the writes before the last one that's in doubt, after which the rest are sure to be
@@ -175,16 +111,12 @@ fn Machine.try_out(edit self, view: Recipe, recipe: Recipe, to_copy: Place?, edi
   // The copies never outgrow the limit.
   claim undo.bytes == old undo.bytes or undo.bytes <= @memory_limit
 
-  planned = @write_plan(view, recipe, @measure(recipe))
-  bytes = planned.plan.temporary_bytes()
-  @check_limit("write", bytes)
+  planned = @plan_write(view, recipe)
+  @judge(recipe, planned, undo.bytes)
 
-  // The earlier copies are held while its values are looked at, but its own isn't needed yet.
-  @check_limit("write_all", bytes + undo.bytes)
-  @check_write_fits(recipe, planned)
-
+  // Its own copy isn't needed until it has been accepted.
   place = to_copy else return
-  @check_limit("write_all", bytes + undo.bytes_with(place))
+  @check_limit("write_all", planned.plan.temporary_bytes() + undo.bytes_with(place))
   undo.save(place, @stacks, @tuning)
   @make(planned)
 }

@@ -1,6 +1,6 @@
 // The machine, which holds named stacks and runs recipes over them.
 
-part lists
+part judging, lists
 
 import ./bounds { Bounds, bounds_of_type, can_hold }
 import ./check { Measurements, Node, are_sound, are_true, behind_views, check, stores_nothing }
@@ -32,9 +32,6 @@ pub type Machine {
   internal tuning: Tuning = Tuning {},
 } where names.size == stacks.size
   claim are_true(@remembered, @stacks)
-
-// A write that has been planned: its result, the position of its stack, and what it was judged by.
-data Write { root: Node, written: Size, plan: Plan, measured: Measurements }
 
 pub fn Machine.new() -> Machine { Machine { names: [], stacks: [] } }
 
@@ -100,9 +97,8 @@ pub fn Machine.write(edit self, view: Recipe, recipe: Recipe) fails Refusal {
       and (view.code.has(:input(@names[i])) or identical(stack, (old @stacks)[i]))
   }
 
-  planned = @write_plan(view, recipe, @measure(recipe))
-  @check_limit("write", planned.plan.temporary_bytes())
-  @check_write_fits(recipe, planned)
+  planned = @plan_write(view, recipe)
+  @judge(recipe, planned)
   @make(planned)
 }
 
@@ -132,7 +128,7 @@ pub fn Machine.cost_of_write(self, view: Recipe, recipe: Recipe) -> Cost fails R
   claim terminates
   claim if succeeds and @is_straight(recipe) { result.passes <= 2 }
 
-  cost_of(@write_plan(view, recipe, @measure(recipe)).plan)
+  cost_of(@plan_write(view, recipe).plan)
 }
 
 fn Machine.measure(self, recipe: Recipe, scope: Scope = :useful) -> Measurements {
@@ -175,119 +171,8 @@ internal fn Machine.plan_uncut(self, recipe: Recipe, pixel_type: PixelType? = no
   Run.uncut(nodes, needs, @stacks, stored_as, @tuning)
 }
 
-fn Machine.write_plan(self, view: Recipe, recipe: Recipe, take measured: Measurements) -> Write
-    fails Refusal {
-  proved require are_true(measured, @stacks)
-
-  unmarked = @nodes_of(recipe, measured)
-  root = unmarked[unmarked.size - 1]
-  (written, target) = @target_of(view, root)
-  Marked { nodes, needs } = with_steps_marked(unmarked, target.shape, @tuning)
-  plan = plan_write(needs, nodes, @stacks, written, target, @tuning)
-  Write { root, written, plan, measured }
-}
-
-fn Machine.check_limit(self, operation: Str, needed: i128) fails Refusal {
-  if needed > @memory_limit {
-    fail Refusal { operation, reason: :over_limit(needed, @memory_limit) }
-  }
-}
-
 fn cost_of(plan: Plan) -> Cost {
   Cost { passes: plan.earlier.size + 1, temporary_bytes: plan.temporary_bytes() }
-}
-
-// Returns the position of the stack that's viewed, and the pixels to write.
-fn Machine.target_of(self, view: Recipe, source: Node) -> (Size, Target) fails Refusal {
-  claim if succeeds {
-    result.0 < @names.size and view.code.has(:input(@names[result.0]))
-  }
-
-  claim if succeeds {
-    moves_with_every_loop(result.1.view, result.1.shape.map(n => Int(n)))
-  }
-
-  nodes = check(view, @names, @stacks, @measure(view, :needed))
-  writable(nodes, @stacks, source.shape) catch reason {
-    fail Refusal { operation: "write", reason }
-  }
-}
-
-fn writable(nodes: [Node], stacks: [Stack], source: Shape) -> (Size, Target) fails Reason {
-  claim if succeeds {
-    any node in nodes { node.work == :input(result.0) }
-  }
-
-  claim if succeeds {
-    moves_with_every_loop(result.1.view, result.1.shape.map(n => Int(n)))
-  }
-
-  // The recipe is stretched to fit the view, and never the view to fit the recipe.
-  claim if succeeds {
-    result.1.shape == nodes[nodes.size - 1].shape
-      and every i in 0..axis_count { source[i] == result.1.shape[i] or source[i] == 1 }
-  }
-
-  shape = nodes[nodes.size - 1].shape
-  (position, view) = behind_views(nodes, nodes.size - 1, whole(shape))
-  :input(written) = nodes[position].work else fail :not_a_view
-
-  // Several values would land on the same pixel.
-  for i, length in shape {
-    if length > 1 and not view.any(track => track.stride != 0 and track.counter == i) {
-      fail :stretched_view(Axis.all[i])
-    }
-  }
-
-  check_stretch(source, shape)
-  stack = stacks[written]
-  (written, Target { shape, view, strides: stack.strides, pixel_type: stack.storage.pixel_type() })
-}
-
-// Where the bounds leave room for doubt, this finds the actual extremes before anything is stored.
-fn Machine.check_fit(
-  self,
-  operation: Str,
-  recipe: Recipe,
-  root: Node,
-  pixel_type: PixelType,
-  extremes: pure fn() -> Bounds,
-) fails Refusal {
-  claim if pixel_type is :float32 { succeeds }
-
-  // At each end, either the bound fits or the value that was found does.
-  claim if succeeds and pixel_type is not :float32 {
-    root.bounds is some(bounds)
-      and (can_hold(pixel_type, bounds.low) or can_hold(pixel_type, extremes().low))
-      and (can_hold(pixel_type, bounds.high) or can_hold(pixel_type, extremes().high))
-  }
-
-  // A result is never refused for its bounds alone.
-  claim if root.bounds is not none
-      and extremes() returns found
-      and can_hold(pixel_type, found.low)
-      and can_hold(pixel_type, found.high) {
-    succeeds
-  }
-
-  limits = bounds_of_type(pixel_type) else return
-  bounds = root.bounds else fail Refusal { operation, reason: :needs_integers }
-  if limits.includes(bounds) { return }
-  found = extremes()
-  if limits.includes(found) { return }
-
-  // If every value is too bright, the one that's named goes by the bounds from all of the inputs.
-  whole = check(recipe, @names, @stacks, @measure(recipe, :all)).last()?.bounds
-    else panic("measuring leaves integers as they are")
-  is_darkest = [whole.low, found.low].all(low => not limits.low <= low <= limits.high)
-  value = if is_darkest { found.low } else { found.high }
-  fail Refusal { operation, reason: :does_not_fit(pixel_type, value) }
-}
-
-fn Machine.check_write_fits(self, recipe: Recipe, planned: Write) fails Refusal {
-  @check_fit("write", recipe, planned.root, @stacks[planned.written].storage.pixel_type(), () => {
-    extremes_of_write(planned.plan, @stacks, planned.written)
-  })
 }
 
 // It has no reduction or filter, and no step of its arithmetic is read through more than one view.

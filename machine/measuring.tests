@@ -161,3 +161,13 @@ test "what a write has measured is forgotten when that stack changes" {
 
   expect machine.write(view, recipe) fails Refusal { reason: :may_divide_by_less_than_one, .. }
 }
+
+test "a refusal names the brightest if some values fit, unless any is too dark" {
+  var machine = dim_machine()
+  (view, recipe) = scaled(0, 22)
+  expect machine.write(view, recipe) fails Refusal { reason: :does_not_fit(_, 264), .. }
+
+  (_, wide) = scaled(0, 200)
+  both = wide.subtract(Recipe.integer(2001))
+  expect machine.write(view, both) fails Refusal { reason: :does_not_fit(_, -1), .. }
+}
