@@ -1,15 +1,11 @@
 // Corrects each of 256 time points of 1024 × 1024 by a write of its own, and checks their pixels,
-// time and memory. The gate builds it without vector code, so the limits in seconds are only
-// applied if it's given the argument "timed", which needs `stet build`.
+// time and memory. With the argument "timed", the gains may take only a second.
 
 import stacks { Axis, Machine, Recipe, Stack }
-import unix
+import ./support/checks { Wrong, check_memory, check_promised_time }
 
 const times = 256
 const side = 1024
-const megabyte = 1_000_000
-
-data Wrong { title: Text, what: Text }
 
 fn main() {
   var machine = Machine()
@@ -20,10 +16,8 @@ fn main() {
   held = trial(edit machine, "held", gains((copy flat).at_least(Recipe.integer(1))), true)
   for (title, is_list) in [("gains in a loop", false), ("gains in a list", true)] {
     spent = trial(edit machine, title, gains(flat), is_list)
-    if spent > 1s + held * 3 or Env.args().first() == "timed" and spent >= 1s {
-      fail Wrong { title, what: "time" }
-    }
-
+    if spent > 1s + held * 3 { fail Wrong { title, what: "time" } }
+    check_promised_time(title, spent, 1s)
     check_pixels(machine, title, i => i % 4093 * (1000 + i / (side * side)) / flat_at(i))
   }
 
@@ -76,10 +70,8 @@ fn trial(edit machine: Machine, title: Str, writes: [(Recipe, Recipe)], is_list:
   }
 
   spent = Clock.monotonic() - start
-  :ok(_, _, peak) = unix.Process.resource_usage() else panic("a process can see its own memory")
-  beyond = peak - 2 * (times + 1) * side * side
-  Console.print("{title}: {spent.ms()} ms, {beyond / megabyte} MB beyond the stacks")
-  if beyond >= 50 * megabyte { fail Wrong { title, what: "memory" } }
+  Console.print("{title}: {spent.ms()} ms")
+  check_memory(title, 2 * (times + 1) * side * side)
   spent
 }
 

@@ -1,19 +1,17 @@
 // Runs filters and medians on all cores over planes of 1024 × 1024, and checks their pixels, time
-// and memory. Its argument is the number of time points. The gate builds it without vector code and
-// takes 3, so the limits on time are only applied to the full 64, which needs `stet build`.
+// and memory. It takes 3 time points, or with the argument "timed" the 64 that its limits are for.
 
 import stacks { Axis, Machine, PixelType, Recipe, Stack }
-import unix
+import ./support/checks {
+  Wrong, check_memory, check_promised_time, is_timed, megabyte, time_points,
+}
 
 const side = 1024
-const megabyte = 1_000_000
-
-data Wrong { title: Text, what: Text }
 
 type Bench { machine: Machine, times: Int }
 
 fn main() {
-  times = Env.args().first()?.to_int() else 3
+  times = time_points(if is_timed() { 64 } else { 3 })
   var bench = Bench { machine: Machine(), times }
   pixels = List.filled_by(times * side * side, i => u16(noise(i)))
   bench.machine.put("raw", Stack([(:time, times), (:row, side), (:column, side)], :uint16(pixels)))
@@ -81,17 +79,14 @@ fn Bench.trial(self, title: Str, recipe: Recipe, pixel_type: PixelType, limit: D
   spent = Clock.monotonic() - start
 
   reported = Int(@machine.cost(recipe).temporary_bytes)
-  hidden = peak_bytes() - @times * side * side * (2 + pixel_type.bytes) - reported
-  Console.print(
-    "{title.pad_end(20)}{spent.ms()} ms, {reported / megabyte} MB and {hidden / megabyte} more"
-  )
+  Console.print("{title}: {spent.ms()} ms, and {reported / megabyte} MB of temporary arrays")
+  check_memory(title, @times * side * side * (2 + pixel_type.bytes) + reported)
   if Axis.all.map(axis => Int(result.length(axis))) != [@times, 1, 1, side, side] {
     fail Wrong { title, what: "shape" }
   }
 
   if reported >= 50 * megabyte { fail Wrong { title, what: "cost" } }
-  if hidden >= 50 * megabyte { fail Wrong { title, what: "memory" } }
-  if @times == 64 and spent >= limit { fail Wrong { title, what: "time" } }
+  check_promised_time(title, spent, limit)
   result
 }
 
@@ -161,9 +156,4 @@ fn Bench.try_chain_in_stages(edit self) {
   }
 
   @expect_staged("20 filters", result)
-}
-
-fn peak_bytes() -> Int {
-  :ok(_, _, peak) = unix.Process.resource_usage() else panic("a process can see its own memory")
-  peak
 }

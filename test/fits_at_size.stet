@@ -1,16 +1,13 @@
 // Writes and runs a box sum that isn't sure to fit its pixel type, on all cores, and checks the
-// memory that finding out takes. Its argument is the number of time points. The gate builds it
-// without vector code, and takes 8.
+// memory that finding out takes. It takes 8 time points, unless it's given a number.
 
 import stacks { Axis, Machine, Recipe, Refusal, Stack }
-import unix
+import ./support/checks { Wrong, check_memory, megabyte, time_points }
 
-const megabyte = 1_000_000
-
-data Wrong { title: Text, what: Text }
+const spare = 100 * megabyte
 
 fn main() {
-  times = Env.args().first()?.to_int() else 8
+  times = time_points(8)
   (count, out_count) = (times * 32 * 512 * 512, times * 28 * 504 * 504)
   var machine = Machine()
   machine.put("raw", Stack(axes(times, 32, 512), :uint16(List.filled_by(count, i => u16(i % 101)))))
@@ -22,7 +19,7 @@ fn main() {
     fail Wrong { title: "run", what: "refusal" }
   }
 
-  check_memory("run", 2 * count + out_count + Int(machine.cost(sums).temporary_bytes))
+  check_memory("run", 2 * count + out_count + Int(machine.cost(sums).temporary_bytes), spare)
 
   machine.memory_limit = 1 << 20
   out = Recipe.input("out")
@@ -35,7 +32,7 @@ fn main() {
       machine.write_all([(copy out, copy sums)])
     }
 
-    check_memory(title, 2 * (count + out_count))
+    check_memory(title, 2 * (count + out_count), spare)
     if machine.get("out")?.at() != 18_108.0 { fail Wrong { title, what: "pixels" } }
   }
 }
@@ -54,10 +51,4 @@ fn blurred(recipe: Recipe, axis: Axis, width: Int, length: Int) -> Recipe {
 fn refusal_of_run(machine: Machine, recipe: Recipe) -> Refusal? {
   _ = machine.run(recipe, :uint8) catch refusal { return refusal }
   none
-}
-
-fn check_memory(title: Str, held: Int) {
-  :ok(_, _, peak) = unix.Process.resource_usage() else panic("a process can see its own memory")
-  Console.print("{title}: {(peak - held) / megabyte} MB beyond the stacks")
-  if peak - held >= 100 * megabyte { fail Wrong { title, what: "memory" } }
 }

@@ -1,15 +1,12 @@
 // Undoes the drift of 256 time points of 1024 × 1024 in one call, and checks its pixels, time and
-// memory. The gate builds it without vector code, so the limit on time is only applied if it's
-// given the argument "timed", which needs `stet build`.
+// memory. With the argument "timed", that may take only a second.
 
 import stacks { Machine, Recipe, RefusedWrite, Stack }
-import unix
+import ./support/checks { Wrong, check_memory, check_promised_time }
 
 const times = 256
 const side = 1024
-const megabyte = 1_000_000
-
-data Wrong { title: Text, what: Text }
+const stack_bytes = 2 * times * side * side
 
 fn main() {
   var machine = Machine()
@@ -19,14 +16,14 @@ fn main() {
 
   // A mistake at the end of the list is found without a copy of what comes before it.
   expect_refused(edit machine, "mistake", drift + [(raw().pick(:time, 0), raw())])
-  check_memory("mistake", 0)
+  check_memory("mistake", stack_bytes)
 
   start = Clock.monotonic()
   machine.write_all(drift)
   spent = Clock.monotonic() - start
   Console.print("drift: {spent.ms()} ms")
-  if Env.args().first() == "timed" and spent >= 1s { fail Wrong { title: "drift", what: "time" } }
-  check_memory("drift", 0)
+  check_promised_time("drift", spent, 1s)
+  check_memory("drift", stack_bytes)
   check_pixels(machine, "drift")
 
   // These might not fit, but each reads a time point that no earlier one has written.
@@ -35,14 +32,14 @@ fn main() {
     (raw().pick(:time, t), raw().pick(:time, t).subtract(Recipe.input("dark")))
   }))
 
-  check_memory("dark frame", 0)
+  check_memory("dark frame", stack_bytes)
 
   // Only the pixels that earlier writes leave show that this one doesn't fit.
   too_bright = (raw().pick(:time, 1), raw().pick(:time, 1).multiply(Recipe.integer(17)))
   expect_refused(edit machine, "undo 4", drift[..4] + [too_bright])
-  check_memory("undo 4", 4 * 2 * side * side)
+  check_memory("undo 4", stack_bytes + 4 * 2 * side * side)
   expect_refused(edit machine, "undo all", drift + drift[..100] + [too_bright])
-  check_memory("undo all", times * 2 * side * side)
+  check_memory("undo all", 2 * stack_bytes)
   check_pixels(machine, "undo")
 }
 
@@ -87,12 +84,4 @@ fn check_pixels(machine: Machine, title: Str) {
       }
     }
   }
-}
-
-// Only the peak of memory can be read, so the calls that take less go first.
-fn check_memory(title: Str, copied: Int) {
-  :ok(_, _, peak) = unix.Process.resource_usage() else panic("a process can see its own memory")
-  beyond = peak - 2 * times * side * side
-  Console.print("{title}: {beyond / megabyte} MB beyond the stack")
-  if beyond >= copied + 50 * megabyte { fail Wrong { title, what: "memory" } }
 }

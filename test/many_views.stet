@@ -1,15 +1,12 @@
 // Times recipes that read one stack through many thousands of views.
 
 import stacks { Machine, Recipe, Refusal, Stack }
+import ./support/checks { Wrong }
 
 const side = 2048
 
 // Ways to add two views of a line, neither of which can share the other's work.
 type Doubling = odd_and_even | halves | far_shift
-
-data Wrong { title: Text }
-
-data Slow { title: Text }
 
 fn main() {
   try_binning()
@@ -43,7 +40,9 @@ fn try_binning() {
   var machine = planes(2)
   result = limited("binning", 10s, () => machine.run(binned(8), :uint16))
   for _ in 0..8 { machine.put("raw", machine.run(binned(1), :uint16)) }
-  if machine.get("raw")?.pixels() != result.pixels() { fail Wrong { title: "binning" } }
+  if machine.get("raw")?.pixels() != result.pixels() {
+    fail Wrong { title: "binning", what: "pixels" }
+  }
 }
 
 // A view takes some microseconds to plan and run, however many others there are.
@@ -71,7 +70,7 @@ fn try_views(doubling: Doubling) {
   _ = limited("planning {doubling.name}", limit, () => machine.cost(recipe))
   result = limited("running {doubling.name}", limit, () => machine.run(short, :int32))
   if result.pixels() != :int32(List.filled(256, i32(1 << steps))) {
-    fail Wrong { title: doubling.name }
+    fail Wrong { title: doubling.name, what: "pixels" }
   }
 }
 
@@ -90,7 +89,7 @@ fn try_scattered_views() {
   result = limited("running scattered", 200us * (1 << steps), () => machine.run(short, :int32))
   if machine.cost(short).passes != 1
       or result.pixels() != :int32(List.filled(256, i32(1 << steps))) {
-    fail Wrong { title: "scattered" }
+    fail Wrong { title: "scattered", what: "passes or pixels" }
   }
 }
 
@@ -99,6 +98,6 @@ fn limited<T>(title: Str, limit: Duration, work: fn() -> T fails Refusal) -> T {
   result = work()
   spent = Clock.monotonic() - start
   Console.print("{title.pad_end(24)}{spent.ms()} ms")
-  if spent > limit { fail Slow { title } }
+  if spent > limit { fail Wrong { title, what: "time" } }
   result
 }

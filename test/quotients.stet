@@ -4,13 +4,12 @@
 
 import parallel
 import /machine/inverse { quotient }
+import ./support/checks { Wrong }
 
 const least = 1 << 23
 
 // How far x * 2^24 or x * 2^25 may be from an odd multiple of the divisor.
 const nearness = 8
-
-data Wrong { x: Int, divisor: Int }
 
 fn main() {
   counts = parallel.filled_by(least / 1024, k => {
@@ -37,7 +36,10 @@ simd fn try_divisor(divisor: Int) -> Int fails Wrong {
     for gap in -nearness..=nearness {
       if gap == 0 or gap % (1 << twos) != 0 { continue }
       for x in least + ((gap >> twos) * unit - least).floor_mod(odd)..2 * least by odd {
-        if quotient(F32(x), y, 1.0 / y) != F32(x) / y { fail Wrong { x, divisor } }
+        if quotient(F32(x), y, 1.0 / y) != F32(x) / y {
+          fail Wrong { title: "{x} / {divisor}", what: "quotient" }
+        }
+
         count += 1
       }
     }

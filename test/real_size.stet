@@ -1,13 +1,12 @@
 // Runs recipes on all cores over a stack of real size, times them, and compares every pixel with a
-// plain formula. Its argument is the number of time points, each of which takes 32 MB.
+// plain formula. It takes 2 time points of 32 MB each, unless it's given a number.
 
 import stacks { Axis, Machine, PixelType, Recipe, Stack }
+import ./support/checks { Wrong, time_points }
 
 const planes = 32
 const side = 512
 const area = side * side
-
-data Wrong { title: Text }
 
 // Noise of 12 bits, as a camera might give.
 fn raw_at(t: Int, z: Int, c: Int, y: Int, x: Int) -> Int {
@@ -19,7 +18,7 @@ fn dark_at(y: Int, x: Int) -> Int { noise(y * side + x) / 32 }
 fn noise(n: Int) -> Int { Int((u32.wrap(n) *% 2_654_435_761) >> 20) }
 
 fn main() {
-  times = Env.args().first()?.to_int() else 2
+  times = time_points(2)
   for is_interleaved in [false, true] {
     layout = if is_interleaved { "interleaved" } else { "in planes" }
     Console.print("{(times * planes * 2 * area).with_commas()} pixels, with the colors {layout}")
@@ -271,7 +270,7 @@ fn compare(title: Str, stack: Stack, formula: fn(Int, Int, Int, Int, Int) -> F64
         for y in 0..stack.length(:row) {
           for x in 0..stack.length(:column) {
             if stack.at(t, z, c, y, x)?.bits() != formula(t, z, c, y, x).bits() {
-              fail Wrong { title }
+              fail Wrong { title, what: "pixels" }
             }
           }
         }

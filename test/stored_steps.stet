@@ -2,11 +2,7 @@
 // the same work in stages.
 
 import stacks { Axis, Machine, PixelType, Recipe, Refusal, Stack }
-import unix
-
-const megabyte = 1_000_000
-
-data Wrong { title: Text, what: Text }
+import ./support/checks { Wrong, check_memory, megabyte, peak_bytes }
 
 // A recipe that has been run whole.
 data Trial { title: Text, result: Stack, spent: Duration }
@@ -139,12 +135,9 @@ fn trial(
 
   reported = Int(machine.cost(recipe).temporary_bytes)
   held = 2 * (machine.get("raw")?.pixels().count() else panic("it was put there"))
-  hidden = peak_bytes() - held - result.pixels().count() * pixel_type.bytes - reported
-  Console.print(
-    "{title.pad_end(20)}{spent.ms()} ms, {reported / megabyte} MB and {hidden / megabyte} more"
-  )
+  Console.print("{title}: {spent.ms()} ms, and {reported / megabyte} MB of temporary arrays")
+  check_memory(title, held + result.pixels().count() * pixel_type.bytes + reported)
   if reported >= max_megabytes * megabyte { fail Wrong { title, what: "cost" } }
-  if hidden >= 50 * megabyte { fail Wrong { title, what: "memory" } }
   Trial { title, result, spent }
 }
 
@@ -156,9 +149,4 @@ fn Trial.compare(self, staged: Stack, staged_time: Duration) {
   }
 
   if @spent > 1s + staged_time * 5 { fail Wrong { title: @title, what: "time" } }
-}
-
-fn peak_bytes() -> Int {
-  :ok(_, _, peak) = unix.Process.resource_usage() else panic("a process can see its own memory")
-  peak
 }

@@ -1,17 +1,15 @@
-// Adds up many views of a corrected stack on all cores, and checks their pixels and memory. Its
-// argument is the number of time points. The gate builds it without vector code, and takes 200.
+// Adds up many views of a corrected stack on all cores, and checks their pixels and memory. It
+// takes 200 time points, unless it's given a number.
 
 import stacks { Axis, Machine, Recipe, Stack }
-import unix
+import ./support/checks { Wrong, check_memory, megabyte, time_points }
 
-const megabyte = 1_000_000
-
-data Wrong { title: Text, what: Text }
+const spare = 100 * megabyte
 
 fn main() {
   // Only the peak of memory can be read, so the smaller stacks go first.
   try_blocks()
-  try_frames(Env.args().first()?.to_int() else 200)
+  try_frames(time_points(200))
 }
 
 // The pixel at address i is `base + i % period`.
@@ -40,7 +38,7 @@ fn try_blocks() {
   clean = raw().subtract(Recipe.integer(100)).divide(Recipe.input("flat"))
   sum = sum_of(64 * 64, i => crop(copy clean, i / 64 * 128, i % 64 * 128, 128))
   result = machine.run(sum, :float32)
-  check_memory("blocks", 2 * 2 * 8192 * 8192)
+  check_memory("blocks", 2 * 2 * 8192 * 8192, spare)
   if result.at() != F64(F32(617.1134)) { fail Wrong { title: "blocks", what: "pixels" } }
 }
 
@@ -63,7 +61,7 @@ fn try_frames(times: Int) {
   sum = aligned_sum(times, t => corrected(raw()).pick(:time, t))
   result = machine.run(sum, :float32)
   machine.write(Recipe.input("out"), sum)
-  check_memory("frames", 2 * (times + 2) * 1024 * 1024 + 2 * 4 * 984 * 984)
+  check_memory("frames", 2 * (times + 2) * 1024 * 1024 + 2 * 4 * 984 * 984, spare)
 
   picked_first = machine.run(aligned_sum(times, t => corrected(raw().pick(:time, t))), :float32)
   if result.pixels() != picked_first.pixels()
@@ -71,10 +69,4 @@ fn try_frames(times: Int) {
       or times == 1000 and result.at() != F64(F32(152.16798)) {
     fail Wrong { title: "frames", what: "pixels" }
   }
-}
-
-fn check_memory(title: Str, held: Int) {
-  :ok(_, _, peak) = unix.Process.resource_usage() else panic("a process can see its own memory")
-  Console.print("{title}: {(peak - held) / megabyte} MB beyond the stacks")
-  if peak - held >= 100 * megabyte { fail Wrong { title, what: "memory" } }
 }
