@@ -1,15 +1,16 @@
 // Corrects each of 256 time points of 1024 × 1024 by a write of its own, and checks their pixels,
 // time and memory. With the argument "timed", the gains may take only a second.
 
-import stacks { Axis, Machine, Recipe, Stack }
+import stacks { Machine, Recipe }
 import ./support/checks { Wrong, check_memory, check_promised_time }
+import ./support/samples { lapse, ramp, raw }
 
 const times = 256
 const side = 1024
 
 fn main() {
   var machine = Machine()
-  machine.put("flat", ramp(1, 900, 200))
+  machine.put("flat", ramp(lapse(1, side), 900, 200))
   flat = Recipe.input("flat")
 
   // Holding the divisor changes no pixel, and spares finding out whether it's safe.
@@ -30,12 +31,6 @@ fn main() {
   check_pixels(machine, "backgrounds", i => i % 4093 - darkest_around(i))
 }
 
-// The pixel at address i is `base + i % period`.
-fn ramp(count: Int, base: Int, period: Int) -> Stack {
-  axes: [(Axis, Int); 3] = [(:time, count), (:row, side), (:column, side)]
-  Stack(axes, :uint16(List.filled_by(count * side * side, i => u16(base + i % period))))
-}
-
 fn flat_at(address: Int) -> Int { 900 + address % (side * side) % 200 }
 
 fn darkest_around(address: Int) -> Int {
@@ -50,7 +45,7 @@ fn darkest_around(address: Int) -> Int {
   darkest
 }
 
-fn frame(t: Int) -> Recipe { Recipe.input("raw").pick(:time, t) }
+fn frame(t: Int) -> Recipe { raw().pick(:time, t) }
 
 fn gains(divisor: Recipe) -> List<(Recipe, Recipe)> {
   List.filled_by(times, t => {
@@ -61,7 +56,7 @@ fn gains(divisor: Recipe) -> List<(Recipe, Recipe)> {
 // Makes the writes on a fresh stack, and returns how long they took.
 fn trial(edit machine: Machine, title: Str, writes: [(Recipe, Recipe)], is_list: Bool) -> Duration {
   _ = machine.remove("raw")
-  machine.put("raw", ramp(times, 0, 4093))
+  machine.put("raw", ramp(lapse(times, side), 0, 4093))
   start = Clock.monotonic()
   if is_list {
     machine.write_all(writes)

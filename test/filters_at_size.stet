@@ -5,6 +5,7 @@ import stacks { Axis, Machine, PixelType, Recipe, Stack }
 import ./support/checks {
   Wrong, check_memory, check_promised_time, is_timed, megabyte, time_points,
 }
+import ./support/samples { lapse, noise, noisy_machine, raw, square }
 
 const side = 1024
 
@@ -12,9 +13,7 @@ type Bench { machine: Machine, times: Int }
 
 fn main() {
   times = time_points(if is_timed() { 64 } else { 3 })
-  var bench = Bench { machine: Machine(), times }
-  pixels = List.filled_by(times * side * side, i => u16(noise(i)))
-  bench.machine.put("raw", Stack([(:time, times), (:row, side), (:column, side)], :uint16(pixels)))
+  var bench = Bench { machine: noisy_machine(lapse(times, side)), times }
 
   // Only the peak of memory can be read, so the smaller results go first.
   for (width, limit) in [(3, 300ms), (5, 1500ms)] {
@@ -39,12 +38,6 @@ fn main() {
   bench.try_chain_in_stages()
 }
 
-// Noise of 12 bits, as a camera might give.
-fn noise(n: Int) -> Int {
-  mixed = u32.wrap(n) *% 2_654_435_761
-  Int(((mixed ^ (mixed >> 15)) *% 2_246_822_519) >> 20)
-}
-
 fn raw_at(t: Int, y: Int, x: Int) -> Int {
   noise((t * side + y.clamp(0, side - 1)) * side + x.clamp(0, side - 1))
 }
@@ -57,10 +50,6 @@ fn window(t: Int, y: Int, x: Int, width: Int) -> List<Int> {
 }
 
 fn median_of(values: [Int]) -> Int { values.sorted()[(values.size - 1) / 2] }
-
-fn raw() -> Recipe { Recipe.input("raw") }
-
-fn square(width: Int) -> List<(Axis, Int)> { [(:row, width), (:column, width)] }
 
 fn without_background(recipe: Recipe) -> Recipe {
   clean = recipe.median_filter(square(3))

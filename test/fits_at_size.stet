@@ -3,6 +3,7 @@
 
 import stacks { Axis, Machine, Recipe, Refusal, Stack }
 import ./support/checks { Wrong, check_memory, megabyte, time_points }
+import ./support/samples { ramp, raw, shifted_sum }
 
 const spare = 100 * megabyte
 
@@ -10,9 +11,9 @@ fn main() {
   times = time_points(8)
   (count, out_count) = (times * 32 * 512 * 512, times * 28 * 504 * 504)
   var machine = Machine()
-  machine.put("raw", Stack(axes(times, 32, 512), :uint16(List.filled_by(count, i => u16(i % 101)))))
-  sums =
-    blurred(blurred(blurred(Recipe.input("raw"), :column, 9, 512), :row, 9, 512), :depth, 5, 32)
+  machine.put("raw", ramp(axes(times, 32, 512), 0, 101))
+  planes = shifted_sum(shifted_sum(raw(), :column, 512, 9), :row, 512, 9)
+  sums = shifted_sum(planes, :depth, 32, 5)
 
   // Only the peak of memory can be read, so the run goes first, with its smaller result.
   if refusal_of_run(machine, sums)?.reason != :does_not_fit(:uint8, 22_591) {
@@ -39,13 +40,6 @@ fn main() {
 
 fn axes(times: Int, planes: Int, side: Int) -> List<(Axis, Int)> {
   [(:time, times), (:depth, planes), (:row, side), (:column, side)]
-}
-
-fn blurred(recipe: Recipe, axis: Axis, width: Int, length: Int) -> Recipe {
-  terms = List.filled_by(width, i => (copy recipe).slice(axis, i, length - width + 1 + i))
-  var sum = copy terms[0]
-  for term in terms[1..] { sum = sum.add(term) }
-  sum
 }
 
 fn refusal_of_run(machine: Machine, recipe: Recipe) -> Refusal? {

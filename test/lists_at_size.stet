@@ -3,15 +3,14 @@
 
 import stacks { Machine, Recipe, RefusedWrite, Stack }
 import ./support/checks { Wrong, check_memory, check_promised_time }
+import ./support/samples { lapse, noise, noisy_machine, raw }
 
 const times = 256
 const side = 1024
 const stack_bytes = 2 * times * side * side
 
 fn main() {
-  var machine = Machine()
-  pixels = List.filled_by(times * side * side, i => noise(i))
-  machine.put("raw", Stack([(:time, times), (:row, side), (:column, side)], :uint16(pixels)))
+  var machine = noisy_machine(lapse(times, side))
   drift = List.filled_by(times - 1, i => moved(i + 1))
 
   // A mistake at the end of the list is found without a copy of what comes before it.
@@ -42,13 +41,6 @@ fn main() {
   check_memory("undo all", 2 * stack_bytes)
   check_pixels(machine, "undo")
 }
-
-fn noise(n: Int) -> u16 {
-  mixed = u32.wrap(n) *% 2_654_435_761
-  u16(((mixed ^ (mixed >> 15)) *% 2_246_822_519) >> 20)
-}
-
-fn raw() -> Recipe { Recipe.input("raw") }
 
 fn distance(t: Int) -> Int {
   if t == 0 { 0 } else { 1 + t % 16 }

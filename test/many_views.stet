@@ -2,6 +2,7 @@
 
 import stacks { Machine, Recipe, Refusal, Stack }
 import ./support/checks { Wrong }
+import ./support/samples { binned, noisy_machine, raw }
 
 const side = 2048
 
@@ -14,32 +15,12 @@ fn main() {
   try_scattered_views()
 }
 
-fn planes(count: Int) -> Machine {
-  pixels = List.filled_by(count * side * side, i => u16((u32.wrap(i) *% 2_654_435_761) >> 20))
-  var machine = Machine()
-  machine.put("raw", Stack([(:depth, count), (:row, side), (:column, side)], :uint16(pixels)))
-  machine
-}
-
-// Each step takes the mean of 2 x 2 pixels, and so has four times the views.
-fn binned(steps: Int) -> Recipe {
-  var recipe = Recipe.input("raw")
-  for _ in 0..steps {
-    var sum = Recipe.integer(0)
-    for i in 0..4 {
-      sum = sum.add((copy recipe).slice(:row, i / 2, step: 2).slice(:column, i % 2, step: 2))
-    }
-
-    recipe = sum.floor_divide(Recipe.integer(4))
-  }
-
-  recipe
-}
-
+// Each binning has four times the views of the one before.
 fn try_binning() {
-  var machine = planes(2)
-  result = limited("binning", 10s, () => machine.run(binned(8), :uint16))
-  for _ in 0..8 { machine.put("raw", machine.run(binned(1), :uint16)) }
+  var machine = noisy_machine([(:depth, 2), (:row, side), (:column, side)]), recipe = raw()
+  for _ in 0..8 { recipe = binned(recipe) }
+  result = limited("binning", 10s, () => machine.run(recipe, :uint16))
+  for _ in 0..8 { machine.put("raw", machine.run(binned(raw()), :uint16)) }
   if machine.get("raw")?.pixels() != result.pixels() {
     fail Wrong { title: "binning", what: "pixels" }
   }

@@ -3,19 +3,17 @@
 
 import stacks { Axis, Machine, PixelType, Recipe, Stack }
 import ./support/checks { Wrong, time_points }
+import ./support/samples { noise, noisy, shifted_sum }
 
 const planes = 32
 const side = 512
 const area = side * side
 
-// Noise of 12 bits, as a camera might give.
 fn raw_at(t: Int, z: Int, c: Int, y: Int, x: Int) -> Int {
   noise(((t * planes + z) * 2 + c) * area + y * side + x)
 }
 
 fn dark_at(y: Int, x: Int) -> Int { noise(y * side + x) / 32 }
-
-fn noise(n: Int) -> Int { Int((u32.wrap(n) *% 2_654_435_761) >> 20) }
 
 fn main() {
   times = time_points(2)
@@ -44,9 +42,7 @@ fn time_lapse(times: Int, is_interleaved: Bool) -> Stack {
   plane: List<(Axis, Int)> = [(:row, side), (:column, side)]
   colors: List<(Axis, Int)> = [(:color, 2)]
   count = times * planes * 2 * area
-  if not is_interleaved {
-    return Stack(volumes + colors + plane, :uint16(List.filled_by(count, i => u16(noise(i)))))
-  }
+  if not is_interleaved { return noisy(volumes + colors + plane) }
 
   pixels = List.filled_by(count, i => u16(raw_at(0, i / (2 * area), i % 2, 0, i / 2 % area)))
   Stack(volumes + plane + colors, :uint16(pixels))
@@ -158,11 +154,7 @@ fn try_blurs(machine: Machine) {
     F64(total / 3.0)
   })
 
-  var tall = raw.slice(:row, 0, side - 6)
-  for i in 1..7 {
-    tall = tall.add(Recipe.input("raw").slice(:row, i, side - 6 + i))
-  }
-
+  tall = shifted_sum(raw, :row, side, 7)
   try_run("blur and side view", machine, tall.max_along(:row), :int32, (t, z, c, _, x) => {
     var best = 0
     for y in 0..side - 6 {
@@ -174,8 +166,7 @@ fn try_blurs(machine: Machine) {
 }
 
 fn mean_of_three(recipe: Recipe, axis: Axis) -> Recipe {
-  terms = [0, 1, 2].map(i => recipe.slice(axis, i, side - 2 + i))
-  terms[0].add(terms[1]).add(terms[2]).divide(Recipe.integer(3))
+  shifted_sum(recipe, axis, side, 3).divide(Recipe.integer(3))
 }
 
 fn try_rearrangements(machine: Machine) {

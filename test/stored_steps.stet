@@ -3,6 +3,7 @@
 
 import stacks { Axis, Machine, PixelType, Recipe, Refusal, Stack }
 import ./support/checks { Wrong, check_memory, megabyte, peak_bytes }
+import ./support/samples { binned, blurred, noisy_machine, raw }
 
 // A recipe that has been run whole.
 data Trial { title: Text, result: Stack, spent: Duration }
@@ -11,38 +12,6 @@ fn main() {
   // Only the peak of memory can be read, so the smaller stack goes first.
   try_plane()
   try_volume()
-}
-
-fn machine_with(axes: [(Axis, Int)], count: Int) -> Machine {
-  pixels = List.filled_by(count, i => u16((u32.wrap(i) *% 2_654_435_761) >> 20))
-  var machine = Machine()
-  machine.put("raw", Stack(axes, :uint16(pixels)))
-  machine
-}
-
-fn raw() -> Recipe { Recipe.input("raw") }
-
-fn sum_of(terms: [Recipe]) -> Recipe {
-  var sum = terms[0]
-  for term in terms[1..] { sum = sum.add(term) }
-  sum
-}
-
-fn binned(recipe: Recipe) -> Recipe {
-  corners =
-    List.filled_by(4, i => recipe.slice(:row, i / 2, step: 2).slice(:column, i % 2, step: 2))
-  sum_of(corners).floor_divide(Recipe.integer(4))
-}
-
-// A box blur of a stack that had these lengths, and has already had so many.
-fn blurred(recipe: Recipe, axes: [(Axis, Int)], width: Int, done: Int) -> Recipe {
-  var sum = recipe
-  for (axis, length) in axes {
-    kept = length - (done + 1) * (width - 1)
-    sum = sum_of(List.filled_by(width, i => sum.slice(axis, i, i + kept)))
-  }
-
-  sum.floor_divide(Recipe.integer(width.pow(axes.size)))
 }
 
 // So many steps as one recipe.
@@ -71,7 +40,7 @@ fn every_64th(recipe: Recipe) -> Recipe { recipe.slice(:row, step: 64).slice(:co
 
 fn try_plane() {
   axes: [(Axis, Int); 2] = [(:row, 2048), (:column, 2048)]
-  var machine = machine_with(axes, 2048 * 2048)
+  var machine = noisy_machine(axes)
   smooth = chain(10, (recipe, done) => blurred(recipe, axes, 17, done))
   bins = trial("ten binnings", machine, chain(10, (recipe, _) => binned(recipe)), :uint16, 50)
   sparse = trial("every 64th pixel", machine, every_64th(smooth), :uint16, 50)
@@ -91,7 +60,7 @@ fn try_plane() {
 
 fn try_volume() {
   axes: [(Axis, Int); 3] = [(:depth, 128), (:row, 512), (:column, 512)]
-  var machine = machine_with(axes, 128 * 512 * 512)
+  var machine = noisy_machine(axes)
   smooth = chain(6, (recipe, done) => blurred(recipe, axes, 9, done))
   volume = trial("six blurs in 3-D", machine, smooth, :uint16, 300)
   try_refusal(machine, axes)

@@ -1,8 +1,9 @@
 // Adds up many views of a corrected stack on all cores, and checks their pixels and memory. It
 // takes 200 time points, unless it's given a number.
 
-import stacks { Axis, Machine, Recipe, Stack }
+import stacks { Machine, Recipe, Stack }
 import ./support/checks { Wrong, check_memory, megabyte, time_points }
+import ./support/samples { lapse, ramp, raw, sum_of }
 
 const spare = 100 * megabyte
 
@@ -12,18 +13,9 @@ fn main() {
   try_frames(time_points(200))
 }
 
-// The pixel at address i is `base + i % period`.
-fn ramp(times: Int, side: Int, base: Int, period: Int) -> Stack {
-  axes: [(Axis, Int); 3] = [(:time, times), (:row, side), (:column, side)]
-  Stack(axes, :uint16(List.filled_by(times * side * side, i => u16(base + i % period))))
-}
-
-fn raw() -> Recipe { Recipe.input("raw") }
-
-fn sum_of(count: Int, term: fn(Int) -> Recipe) -> Recipe {
-  var sum = Recipe.integer(0)
-  for i in 0..count { sum = sum.add(term(i)) }
-  sum
+// Adds so many terms to 0, as a user's loop would.
+fn total(count: Int, term: fn(Int) -> Recipe) -> Recipe {
+  sum_of([Recipe.integer(0)].list() + List.filled_by(count, i => term(i)))
 }
 
 fn crop(take recipe: Recipe, row: Int, column: Int, side: Int) -> Recipe {
@@ -33,10 +25,10 @@ fn crop(take recipe: Recipe, row: Int, column: Int, side: Int) -> Recipe {
 fn try_blocks() {
   var machine = Machine()
   machine.memory_limit = 16 << 20
-  machine.put("raw", ramp(1, 8192, 200, 101))
-  machine.put("flat", ramp(1, 8192, 900, 199))
+  machine.put("raw", ramp(lapse(1, 8192), 200, 101))
+  machine.put("flat", ramp(lapse(1, 8192), 900, 199))
   clean = raw().subtract(Recipe.integer(100)).divide(Recipe.input("flat"))
-  sum = sum_of(64 * 64, i => crop(copy clean, i / 64 * 128, i % 64 * 128, 128))
+  sum = total(64 * 64, i => crop(copy clean, i / 64 * 128, i % 64 * 128, 128))
   result = machine.run(sum, :float32)
   check_memory("blocks", 2 * 2 * 8192 * 8192, spare)
   if result.at() != F64(F32(617.1134)) { fail Wrong { title: "blocks", what: "pixels" } }
@@ -47,15 +39,15 @@ fn corrected(take recipe: Recipe) -> Recipe {
 }
 
 fn aligned_sum(times: Int, frame: fn(Int) -> Recipe) -> Recipe {
-  sum_of(times, t => crop(frame(t), 40 * t / times, 20 * t / times, 984))
+  total(times, t => crop(frame(t), 40 * t / times, 20 * t / times, 984))
 }
 
 fn try_frames(times: Int) {
   var machine = Machine()
   machine.memory_limit = 16 << 20
-  machine.put("raw", ramp(times, 1024, 200, 101))
-  machine.put("dark", ramp(1, 1024, 90, 21))
-  machine.put("flat", ramp(1, 1024, 900, 199))
+  machine.put("raw", ramp(lapse(times, 1024), 200, 101))
+  machine.put("dark", ramp(lapse(1, 1024), 90, 21))
+  machine.put("flat", ramp(lapse(1, 1024), 900, 199))
   machine.put("out", Stack([(:row, 984), (:column, 984)], :float32(List.filled(984 * 984, F32(0)))))
 
   sum = aligned_sum(times, t => corrected(raw()).pick(:time, t))
