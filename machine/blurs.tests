@@ -1,8 +1,7 @@
-import ./check { check }
-import ./plan { Plan, Target, plan_part }
-import ./planning { code_of }
+import /test/support/samples { blurred }
+import ./machine { Machine }
+import ./planning { code_of, hollow_machine }
 import ./recipe { Recipe }
-import ./stack { Stack }
 
 const side = 200
 
@@ -10,54 +9,47 @@ const side = 200
 fn blurs(count: Int, width: Int) -> Recipe {
   var recipe = Recipe.input("raw")
   for done in 0..count {
-    kept = side - (done + 1) * (width - 1)
-    for axis in [Axis.column, :row] {
-      terms = List.filled_by(width, i => recipe.slice(axis, i, i + kept))
-      recipe = terms[0]
-      for term in terms[1..] { recipe = recipe.add(term) }
-    }
-
-    recipe = recipe.floor_divide(Recipe.integer(width * width))
+    recipe = blurred(recipe, [(:column, side), (:row, side)], width, done)
   }
 
   recipe
 }
 
-fn plan_for(recipe: Recipe) -> Plan {
-  names: List<Text> = ["raw"]
-  stacks = [Stack([(:row, side), (:column, side)], :uint16(List.filled(side * side, u16(0))))]
-  nodes = with_blurs_marked(check(recipe, names, stacks), Tuning {})
-  plan_part(nodes, stacks, Target.blank(nodes[nodes.size - 1].shape, :int32), Tuning {})
+fn plane() -> Machine { hollow_machine([1, 1, 1, side, side]) }
+
+// The size of the code for a recipe that takes one pass.
+fn statements_for(recipe: Recipe) -> Int {
+  plan = plane().plan_run(recipe, :int32).plan
+  expect plan.earlier.is_empty()
+  code_of(plan.last).body.size
 }
 
 test "a chain of blurs is worked out once, whichever way it's projected" {
-  blurred = blurs(10, 5)
-  tasks = code_of(plan_for(blurred).last).body.size
-  axis = each(Axis.row, :column)
-  [stage] = plan_for(each(blurred.max_along(axis), blurred.sum_along(axis))).earlier
-    else panic("the projection is stored")
-  expect stage.pass.nest.loads.size == 1 and code_of(stage.pass).body.size <= tasks + 1
+  (smooth, axis) = (blurs(10, 5), each(Axis.row, :column))
+
+  // A projection is one more statement, but the last division waits until the brightest is found.
+  (projected, more) = each((smooth.max_along(axis), 0), (smooth.sum_along(axis), 1))
+  [stage] = plane().plan_run(projected, :int32).plan.earlier else panic("the projection is stored")
+  expect stage.pass.nest.loads.size == 1
+  expect code_of(stage.pass).body.size <= statements_for(smooth) + more
 
   // Its lines still run along memory.
   expect stage.pass.loops.sides[0] == Int(Axis.column)
 }
 
 test "a projection of a narrow blur takes no temporary array" {
-  expect plan_for(blurs(1, 4).max_along(:row)).earlier.is_empty()
-  expect plan_for(blurs(1, 5).max_along(:row)).temporary_bytes() == 4 * (side - 4)
+  expect plane().cost(blurs(1, 4).max_along(:row)).passes == 1
+  expect plane().cost(blurs(1, 5).max_along(:row)).temporary_bytes == 4 * (side - 4)
 }
 
 test "a small crop of a chain of blurs takes no more code than the whole plane" {
-  blurred = blurs(5, 5)
-  crop = blurred.slice(:row, 100, 108).slice(:column, 100, 108)
-  expect code_of(plan_for(crop).last).body.size <= code_of(plan_for(blurred).last).body.size + 1
+  smooth = blurs(5, 5)
+  crop = smooth.slice(:row, 100, 108).slice(:column, 100, 108)
+  expect statements_for(crop) <= statements_for(smooth) + 1
 }
 
 test "a blur is found behind a transpose, and only along its own axis" {
-  blurred = blurs(1, 5).pick(:column, 7).transpose(:row, :depth).broadcast(:time, 2)
-  names: List<Text> = ["raw"]
-  nodes = check(blurred, names, [
-    Stack([(:row, side), (:column, side)], :uint8(List.filled(side * side, u8(0)))),
-  ])
+  smooth = blurs(1, 5).pick(:column, 7).transpose(:row, :depth).broadcast(:time, 2)
+  nodes = plane().plan_run(smooth).nodes
   expect offset_axes(nodes).last() == [false, true, false, false, false]
 }

@@ -1,7 +1,5 @@
-import ./check { check }
-import ./plan { Target, plan_part }
+import ./planning { machine_of }
 import ./recipe { Recipe }
-import ./tuning { Tuning }
 
 fn job(start: Int, end: Int) -> Job {
   Job { blocks: [Block { from: [0, 0, 0, 0, start], to: [1, 1, 1, 1, end] }], start, end }
@@ -12,13 +10,12 @@ test "jobs of uneven sizes all store their pixels, and any can find one that doe
   too_bright: Int? = each(none, 0, 19)
   if too_bright is some(at) { pixels[at] = 256 }
 
-  names: List<Text> = ["raw"]
-  stacks = [Stack([(:column, 20)], :uint16(pixels))]
-  target = Target.blank(stacks[0].shape, :uint8)
-  var pass = plan_part(check(Recipe.input("raw"), names, stacks), stacks, target, Tuning {}).last
+  machine = machine_of(Stack([(:column, 20)], :uint16(pixels)))
+  var pass = machine.plan_run(Recipe.input("raw"), :uint8).plan.last
   pass.jobs = [job(0, 3), job(3, 20)]
 
   var result = Pixels.blank(20, :uint8)
-  expect execute(pass, Memory { stacks, temporaries: [] }, edit result) == (too_bright is none)
+  memory = Memory { stacks: machine.stacks, temporaries: [] }
+  expect execute(pass, memory, edit result) == (too_bright is none)
   expect too_bright is not none or result == :uint8(List.filled(20, u8(7)))
 }

@@ -1,7 +1,6 @@
 import random
 import ./machine { Machine }
 import ./model { changed }
-import ./plan { Target, plan_part }
 import ./recipe { Recipe }
 import ./samples { Lab, Sample, holds }
 import ./shape { Axis }
@@ -88,10 +87,7 @@ test "pixels outside a window play no part, even NaN or huge ones" (seed: u32) {
 
 // The windows of each pass that works out a whole recipe over the lab's one stack.
 fn windows_of(recipe: Recipe, lab: Lab) -> List<PerLoop?> {
-  nodes = lab.machine.plan_uncut(recipe).nodes
-  stacks = [copy lab.machine.get("stack 0") else panic("it was put there")]
-  target = Target.blank(nodes[nodes.size - 1].shape, :float32)
-  plan_part(nodes, stacks, target, lab.machine.tuning).earlier.map(stage => {
+  lab.machine.plan_uncut(recipe, :float32).plan.earlier.map(stage => {
     if stage.pass.method is :filter(filtering) { some(filtering.widths) } else { none }
   })
 }

@@ -1,26 +1,19 @@
 import sim
+import /test/support/samples { raw, square }
 import ./machine { Cost, Machine }
+import ./planning { hollow_machine, hollow_stack }
 import ./recipe { Recipe }
-import ./shape { Axis, Shape }
-import ./stack { Stack, standard_strides }
+import ./shape { Axis }
+import ./stack { Stack }
 import ./tuning { Tuning }
 
 const plane_bytes = 2 * 1024 * 1024
 
-// Planning reads no pixel, so the stacks are given none.
 fn time_lapse(times: Int) -> Machine {
-  var machine = Machine()
-  for (name, length) in [("raw", times), ("flat", 1)] {
-    shape: Shape = [length, 1, 1, 1024, 1024]
-    machine.put(name, Stack { shape, strides: standard_strides(shape), storage: :uint16([]) })
-  }
-
+  var machine = hollow_machine([times, 1, 1, 1024, 1024])
+  machine.put("flat", hollow_stack([1, 1, 1, 1024, 1024]))
   machine
 }
-
-fn raw() -> Recipe { Recipe.input("raw") }
-
-fn square(width: Int) -> List<(Axis, Int)> { [(:row, width), (:column, width)] }
 
 fn opened(recipe: Recipe, count: Int) -> Recipe {
   var chain = recipe

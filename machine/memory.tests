@@ -2,9 +2,8 @@
 
 import random
 import sim
-import ./check { check }
+import /test/support/samples as support { shifted_sum }
 import ./machine { Machine }
-import ./plan { Target, plan_part }
 import ./recipe { Recipe }
 import ./refusal { Refusal }
 import ./samples { Lab, holds }
@@ -91,10 +90,8 @@ fn any_wide_recipe(edit rng: random.Rng, edit shape: Shape) -> Recipe {
   rng.shuffle(edit axes)
   for axis in axes {
     width = 1 + rng.below(9)
+    recipe = shifted_sum(recipe, axis, shape[Int(axis)], width)
     shape[Int(axis)] -= width - 1
-    terms = List.filled_by(width, i => (copy recipe).slice(axis, i, i + shape[Int(axis)]))
-    recipe = copy terms[0]
-    for term in terms[1..] { recipe = recipe.add(term) }
     if rng.below(8) == 0 {
       recipe = (copy recipe).add(recipe.max_along(axes[rng.below(3)]))
     }
@@ -192,11 +189,7 @@ test "however a stack lies and is sliced and turned, each tile is further on in 
     view = lab.cropped(view, lengths).transpose(lab.below(5), lab.below(5))
   }
 
-  names: List<Text> = ["stack 0"]
-  stacks = [lab.machine.remove("stack 0") else panic("it was put there")]
-  nodes = check(view.recipe.multiply(Recipe.integer(3)), names, stacks)
-  target = Target.blank(nodes[nodes.size - 1].shape, :int32)
-  pass = plan_part(nodes, stacks, target, lab.machine.tuning).last
+  pass = lab.machine.plan_run(view.recipe.multiply(Recipe.integer(3)), :int32).plan.last
   (loops, [load]) = (pass.loops, pass.nest.loads) else panic("there's one input")
   for block in pass.jobs.flat_map(job => job.blocks) {
     tiles = block.tiles(loops)
@@ -221,13 +214,8 @@ test "each tile that a filter or a median reads is further on in its stack" (see
   view = lab.new_input(full, :uint8).transpose(lab.below(5), lab.below(5)).recipe
   axis = Axis.all[lab.below(5)]
   widths = [(axis, 3)]
-  nodes = lab.machine.plan_uncut(
-    each(view.sum_filter(widths), view.median_filter(widths), view.median_along(axis))
-  ).nodes
-  stacks = [lab.machine.remove("stack 0") else panic("it was put there")]
-  target = Target.blank(nodes[nodes.size - 1].shape, :int32)
-  [stage] = plan_part(nodes, stacks, target, lab.machine.tuning).earlier
-    else panic("the stack isn't copied")
+  recipe = each(view.sum_filter(widths), view.median_filter(widths), view.median_along(axis))
+  [stage] = lab.machine.plan_uncut(recipe, :int32).plan.earlier else panic("the stack isn't copied")
   access = stage.pass.nest.loads[0].access
   for block in stage.pass.jobs.flat_map(job => job.blocks) {
     tiles = block.tiles(stage.pass.loops)

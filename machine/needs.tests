@@ -1,39 +1,35 @@
 // Shifted slices share their work, whatever is done with the result.
 
 import random
-import ./check { check }
-import ./blurs { with_blurs_marked }
-import ./plan { Plan, Target, plan_part }
-import ./planning { code_of }
+import /test/support/samples { shifted_sum }
+import ./machine { Machine }
+import ./plan { Plan }
+import ./planning { code_of, hollow_machine, passes_of, register_bytes, usual_layout }
 import ./recipe { Recipe }
-import ./stack { Stack }
 
-// Adds up five slices, which are so many pixels apart.
-fn blurred(recipe: Recipe, axis: Axis, length: Int, gap: Int) -> Recipe {
-  terms = List.filled_by(5, i => recipe.slice(axis, i * gap, length - (4 - i) * gap))
-  var sum = terms[0]
-  for term in terms[1..] { sum = sum.add(term) }
-  sum.floor_divide(Recipe.integer(5))
+// The mean of five slices, which are so many pixels apart.
+fn mean_of_five(recipe: Recipe, axis: Axis, length: Int, gap: Int) -> Recipe {
+  shifted_sum(recipe, axis, length, 5, gap).floor_divide(Recipe.integer(5))
 }
 
-// Planning reads no pixel, so the stack is given none.
-fn plan_for(recipe: Recipe, shape: Shape, layout: [Int]) -> Plan {
-  var stack = Stack { shape, strides: [0; axis_count], storage: :uint16([]) }, stride = 1
-  for i in reverse layout { (stack.strides[i], stride) = (stride, stride * shape[i]) }
-  names: List<Text> = ["raw"]
-  nodes = with_blurs_marked(check(recipe, names, [stack]), Tuning {})
-  plan_part(nodes, [stack], Target.blank(nodes[nodes.size - 1].shape, :int32), Tuning {})
+// Storing steps would hide work that isn't shared, so the machine is made to find that too slow.
+fn plan_without_stored_steps(take machine: Machine, recipe: Recipe) -> Plan {
+  var tuned = machine
+  tuned.tuning.max_slowdown = 1 << 30
+  run = tuned.plan_uncut(recipe, :int32)
+  expect not run.nodes.any(node => node.is_stored)
+  run.plan
 }
 
 test "blurs along any two axes share their work, in any layout, crop or projection" (seed: u32) {
-  var rng = random.new(seed), layout = [0, 1, 2, 3, 4], axes = copy Axis.all
+  var rng = random.new(seed), layout = usual_layout, axes = copy Axis.all
   rng.shuffle(edit layout)
   rng.shuffle(edit axes)
   var shape: Shape = [1; axis_count], recipe = Recipe.input("raw")
   for edit length in shape { length = [1, 3, 40][rng.below(3)] }
   for axis in axes[..2] { shape[Int(axis)] = 100 }
   for done in 0..6 {
-    for axis in axes[..2] { recipe = blurred(recipe, axis, 100 - 4 * done, 1) }
+    for axis in axes[..2] { recipe = mean_of_five(recipe, axis, 100 - 4 * done, 1) }
   }
 
   for axis in axes[..2] {
@@ -44,21 +40,22 @@ test "blurs along any two axes share their work, in any layout, crop or projecti
   rng.shuffle(edit axes)
   for axis in axes[..rng.below(4)] { recipe = recipe.sum_along(axis) }
 
-  plan = plan_for(recipe, shape, layout)
-  tasks = plan.earlier.sum(stage => code_of(stage.pass).body.size) + code_of(plan.last).body.size
-  expect tasks <= recipe.code.size
+  plan = plan_without_stored_steps(hollow_machine(shape, layout), recipe)
+  expect passes_of(plan).sum(pass => code_of(pass).body.size) <= recipe.code.size
 }
 
 // The bytes of one core's tiles, for blurs of a plane whose slices are these distances apart.
 fn tile_bytes(gaps: [Int]) -> Int {
   var recipe = Recipe.input("raw"), side = 4096
   for gap in gaps {
-    recipe = blurred(blurred(recipe, :column, side, gap), :row, side, gap)
+    recipe = mean_of_five(mean_of_five(recipe, :column, side, gap), :row, side, gap)
     side -= 4 * gap
   }
 
-  registers = code_of(plan_for(recipe, [1, 1, 1, 4096, 4096], [0, 1, 2, 3, 4]).last).registers
-  registers.sum(register => register.size * register.lane.bytes)
+  // Nor may it store a step for having too many views.
+  var machine = hollow_machine([1, 1, 1, 4096, 4096])
+  machine.tuning.few_needs = 1 << 30
+  register_bytes(plan_without_stored_steps(machine, recipe).last)
 }
 
 test "eight scales of a wavelet transform take less memory than their plane" {

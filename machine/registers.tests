@@ -1,41 +1,26 @@
 // The cost leaves out each core's tiles, so they have to stay small whatever a recipe reads.
 
 import random
-import ./machine { Machine }
 import ./pass { Pass }
-import ./plan { Target, plan_part }
-import ./planning { code_of }
+import ./planning { code_of, hollow_machine, hollow_stack, passes_of, register_bytes, usual_layout }
 import ./recipe { Recipe }
 import ./script { Script }
-import ./shape { Axis, Shape, axis_count }
-import ./stack { Stack }
-import ./tuning { Tuning }
+import ./shape { Axis, Shape }
 
-// Planning reads no pixel, so the stack is given none.
-fn stack_of(shape: Shape, layout: [Int]) -> Stack {
-  var stack = Stack { shape, strides: [0; axis_count], storage: :uint16([]) }, stride = 1
-  for i in reverse layout { (stack.strides[i], stride) = (stride, stride * shape[i]) }
-  stack
-}
-
-// The passes of a recipe over a stack "raw" and a plane "flat".
-fn passes_of(recipe: Recipe, shape: Shape, layout: [Int]) -> List<Pass> {
-  stacks = [stack_of(shape, layout), stack_of([1, 1, 1, shape[3], shape[4]], layout)]
-  var machine = Machine()
-  for i, name in ["raw", "flat"] { machine.put(name, copy stacks[i]) }
-  nodes = machine.plan_uncut(recipe).nodes
-  plan = plan_part(nodes, stacks, Target.blank(nodes[nodes.size - 1].shape, :float32), Tuning {})
-  plan.earlier.map(stage => stage.pass) + [plan.last]
+// The passes for the whole result of a recipe, over a stack "raw" and a plane "flat".
+fn passes_over(recipe: Recipe, shape: Shape, layout: [Int]) -> List<Pass> {
+  var machine = hollow_machine(shape, layout)
+  machine.put("flat", hollow_stack([1, 1, 1, shape[3], shape[4]], layout))
+  passes_of(machine.plan_uncut(recipe, :float32).plan)
 }
 
 // The most that one core's registers take in any pass.
-fn register_bytes(recipe: Recipe, shape: Shape, layout: [Int]) -> Int {
-  passes = passes_of(recipe, shape, layout)
-  passes.map(pass => code_of(pass).registers.sum(each => each.size * each.lane.bytes)).max() else 0
+fn most_bytes(recipe: Recipe, shape: Shape, layout: [Int]) -> Int {
+  passes_over(recipe, shape, layout).map(pass => register_bytes(pass)).max() else 0
 }
 
 fn any_layout(edit rng: random.Rng) -> List<Int> {
-  var layout: List<Int> = [0, 1, 2, 3, 4]
+  var layout: List<Int> = usual_layout.list()
   if rng.below(3) == 0 { rng.shuffle(edit layout) }
   layout
 }
@@ -92,7 +77,7 @@ test "the frames of a time-lapse take few tiles, however they're aligned and com
   set_time_limit(120s)
   var rng = random.new(seed)
   (total, shape) = any_frames(edit rng)
-  expect register_bytes(total, shape, any_layout(edit rng)) <= 16 << 20
+  expect most_bytes(total, shape, any_layout(edit rng)) <= 16 << 20
 }
 
 // Each core lays the code out in cues, which take over 100 bytes each.
@@ -100,7 +85,7 @@ test "the code for those frames is laid out in few cues, and prefetches little" 
   set_time_limit(120s)
   var rng = random.new(seed)
   (total, shape) = any_frames(edit rng)
-  for pass in passes_of(total, shape, any_layout(edit rng)) {
+  for pass in passes_over(total, shape, any_layout(edit rng)) {
     expect Script(code_of(pass), pass.loops.tile()).body.size
       <= 20_000 + 16 * code_of(pass).body.size
     expect code_of(pass).fetches.sum(fetch => fetch.offsets.size) <= 1 << 17
@@ -122,7 +107,7 @@ test "the blocks of large planes take few tiles, whether they overlap or not" (s
   })
 
   shape: Shape = [times, 1, 1, 4096, 4096]
-  expect register_bytes(any_total(edit rng, blocks), shape, any_layout(edit rng)) <= with_margins
+  expect most_bytes(any_total(edit rng, blocks), shape, any_layout(edit rng)) <= with_margins
 }
 
 test "a plane of any size that's folded onto itself again and again takes few tiles" (seed: u32) {
@@ -137,5 +122,5 @@ test "a plane of any size that's folded onto itself again and again takes few ti
     left[Int(axis)] = kept
   }
 
-  expect register_bytes(recipe, shape, any_layout(edit rng)) <= with_margins
+  expect most_bytes(recipe, shape, any_layout(edit rng)) <= with_margins
 }

@@ -1,5 +1,6 @@
 import ./machine { Machine }
 import ./model { changed }
+import ./planning { machine_of }
 import ./recipe { Recipe }
 import ./samples { Lab, holds }
 import ./stack { Pixels }
@@ -17,9 +18,8 @@ fn slab_costs(recipe: Recipe, machine: Machine) -> List<(Int, i128)> {
 }
 
 fn machine_with(take raw: Stack, slab_bytes: Int) -> Machine {
-  var machine = Machine()
+  var machine = machine_of(raw)
   machine.tuning.slab_bytes = slab_bytes
-  machine.put("raw", raw)
   machine
 }
 

@@ -1,54 +1,27 @@
 // A long recipe takes about what it takes in stages.
 
 import random
-import ./machine { Cost, Machine }
+import /test/support/samples { binned, blurred, raw, sum_of }
+import ./machine { Cost }
 import ./pass { Pass }
-import ./plan { Plan, Target, plan_part }
-import ./planning { code_of }
+import ./planning { code_of, hollow_machine, hollow_stack, passes_of, register_bytes, usual_layout }
 import ./recipe { Recipe }
-import ./shape { Axis, Shape, axis_count, with_length }
-import ./stack { Stack }
-import ./tuning { Tuning }
+import ./shape { Axis, Shape, with_length }
 
 // The things that staff do one after another.
 type Treatment = blur(List<Axis>, Int) | bin | sample(Int) | mirror | normalize | scale
-
-// Planning reads no pixel, so the stack is given none.
-fn machine_with(shape: Shape, layout: [Int] = [0, 1, 2, 3, 4]) -> Machine {
-  var stack = Stack { shape, strides: [0; axis_count], storage: :uint16([]) }, stride = 1
-  for i in reverse layout { (stack.strides[i], stride) = (stride, stride * shape[i]) }
-  var machine = Machine()
-  machine.put("raw", stack)
-  machine
-}
-
-fn raw() -> Recipe { Recipe.input("raw") }
-
-fn sum_of(terms: [Recipe]) -> Recipe {
-  var sum = terms[0]
-  for term in terms[1..] { sum = sum.add(term) }
-  sum
-}
 
 // Changes the shape to that of the result.
 fn treated(recipe: Recipe, treatment: Treatment, edit shape: Shape) -> Recipe {
   match treatment {
     :blur(axes, width) => {
-      var sum = recipe
-      for axis in axes {
-        shape[Int(axis)] -= width - 1
-        sum = sum_of(List.filled_by(width, i => sum.slice(axis, i, i + shape[Int(axis)])))
-      }
-
-      sum.floor_divide(Recipe.integer(width.pow(axes.size)))
+      smooth = blurred(recipe, axes.map(axis => (axis, Int(shape[Int(axis)]))), width)
+      for axis in axes { shape[Int(axis)] -= width - 1 }
+      smooth
     }
     :bin => {
       (shape[3], shape[4]) = (shape[3] / 2, shape[4] / 2)
-      corners = List.filled_by(4, i => {
-        recipe.slice(:row, i / 2, 2 * shape[3], 2).slice(:column, i % 2, 2 * shape[4], 2)
-      })
-
-      sum_of(corners).floor_divide(Recipe.integer(4))
+      binned(recipe, 2 * shape[3], 2 * shape[4])
     }
     :sample(step) => {
       (shape[3], shape[4]) = (shape[3].ceil_div(step), shape[4].ceil_div(step))
@@ -73,14 +46,6 @@ fn any_treatment(edit rng: random.Rng, shape: Shape) -> Treatment {
   }
 }
 
-fn passes_of(recipe: Recipe, machine: Machine) -> List<Pass> {
-  nodes = machine.plan_uncut(recipe).nodes
-  stack = machine.get("raw") else panic("it was put there")
-  Plan { earlier, last } =
-    plan_part(nodes, [stack], Target.blank(nodes[nodes.size - 1].shape, :uint16), Tuning {})
-  earlier.map(stage => stage.pass) + [last]
-}
-
 // How many pixels a pass's tasks read, over all of its tiles.
 fn work_of(pass: Pass) -> Int {
   var tiles = 1, work = 0
@@ -96,25 +61,25 @@ fn work_of(pass: Pass) -> Int {
 }
 
 test "any chain of treatments takes about the work of its stages, and little code" (seed: u32) {
-  var rng = random.new(seed), layout = [0, 1, 2, 3, 4], recipe = raw(), staged_work = 0
+  var rng = random.new(seed), layout = usual_layout, recipe = raw(), staged_work = 0
   if rng.below(3) == 0 { rng.shuffle(edit layout) }
   var shape: Shape = if rng.below(2) == 0 { [1, 128, 1, 512, 512] } else { [1, 1, 2, 2048, 2048] }
-  whole = machine_with(shape, layout)
+  whole = hollow_machine(shape, layout)
   for _ in 0..1 + rng.below(9) {
-    (treatment, machine) = (any_treatment(edit rng, shape), machine_with(shape, layout))
+    (treatment, machine) = (any_treatment(edit rng, shape), hollow_machine(shape, layout))
     var same = copy shape
-    staged_work += passes_of(treated(raw(), treatment, edit same), machine)
-      .sum(pass => work_of(pass))
+    stage = machine.plan_uncut(treated(raw(), treatment, edit same), :uint16).plan
+    staged_work += passes_of(stage).sum(pass => work_of(pass))
     recipe = treated(recipe, treatment, edit shape)
   }
 
-  passes = passes_of(recipe, whole)
+  passes = passes_of(whole.plan_uncut(recipe, :uint16).plan)
   expect passes.sum(pass => work_of(pass)) <= 8 * staged_work
   for pass in passes {
     expect code_of(pass).body.size <= 50_000
 
     // A stage of the volume would hold two arrays of 64 MiB.
-    expect code_of(pass).registers.sum(register => register.size * register.lane.bytes) <= 128 << 20
+    expect register_bytes(pass) <= 128 << 20
   }
 }
 
@@ -149,45 +114,42 @@ test "recipes that run well in one pass store nothing" {
     ),
   )
 
-  expect machine_with(shape).cost(recipe) == Cost { passes: 1, temporary_bytes: 0 }
+  expect hollow_machine(shape).cost(recipe) == Cost { passes: 1, temporary_bytes: 0 }
 }
 
 test "each step that's stored is counted, with its pass" {
-  (machine, second) = (machine_with(volume), blurs_in_3d(2))
+  (machine, second) = (hollow_machine(volume), blurs_in_3d(2))
   first_blur = Cost { passes: 2, temporary_bytes: 2 * 120 * 504 * 504 }
   view = raw().slice(:depth, 8, 120).slice(:row, 8, 504).slice(:column, 8, 504)
   expect machine.cost_of_write(view, second) == first_blur
   expect machine.cost(second).passes == 2
 
   smooth = ten_blurs()
-  expect machine_with(plane).cost(smooth.divide(smooth.pick(:row, 900).pick(:column, 900)))
+  expect hollow_machine(plane).cost(smooth.divide(smooth.pick(:row, 900).pick(:column, 900)))
     == Cost { passes: 2, temporary_bytes: 2 * 1888 * 1888 }
 }
 
 test "blurs that a write stretches over many time points are stored" {
-  var machine = machine_with(plane)
-  machine.put(
-    "lapse",
-    machine_with([100, 1, 1, 1888, 1888]).remove("raw") else panic("it was put there"),
-  )
+  var machine = hollow_machine(plane)
+  machine.put("lapse", hollow_stack([100, 1, 1, 1888, 1888]))
   expect machine.cost_of_write(Recipe.input("lapse"), ten_blurs()).passes == 2
 }
 
 test "six blurs of a volume store under 300 MB, for one time point or for eight" {
-  cost = machine_with([each(1, 8), 128, 1, 512, 512]).cost(blurs_in_3d(6))
+  cost = hollow_machine([each(1, 8), 128, 1, 512, 512]).cost(blurs_in_3d(6))
   expect cost.passes == 6 and cost.temporary_bytes < 300_000_000
 }
 
 test "six blurs store under 300 MB in any order of the axes, though some sums take 32 bits" {
   axes = each([Axis.column, :row, :depth], [Axis.row, :depth, :column])
-  cost = machine_with(volume).cost(repeated(:blur(axes, 9), 6, volume))
+  cost = hollow_machine(volume).cost(repeated(:blur(axes, 9), 6, volume))
   expect cost.temporary_bytes < 300_000_000
 }
 
 test "a volume's steps are stored a band of rows at a time" {
   [short, tall] = [512, 5000].map(rows => {
     shape: Shape = [1, 128, 1, rows, 512]
-    machine_with(shape).cost(repeated(:blur([:depth, :row, :column], 9), 6, shape))
+    hollow_machine(shape).cost(repeated(:blur([:depth, :row, :column], 9), 6, shape))
   }) else panic("there are two")
 
   expect tall == short
@@ -205,8 +167,8 @@ test "what a run stores doesn't grow with time points that are worked out apart"
   )
 
   [few, many] = [8, 10_000].map(times => {
-    var machine = machine_with([times, 128, 1, 512, 512])
-    machine.put("first", machine_with(volume).remove("raw") else panic("it was put there"))
+    var machine = hollow_machine([times, 128, 1, 512, 512])
+    machine.put("first", hollow_stack(volume))
     machine.cost(recipe)
   }) else panic("there are two")
 
@@ -217,7 +179,7 @@ test "any chain of treatments, less a mean background, stores one time point at 
   var rng = random.new(seed), recipe = raw()
   var shape = if rng.below(2) == 0 { copy volume } else { copy plane }
   shape[0] = 1_000_000
-  machine = machine_with(shape)
+  machine = hollow_machine(shape)
   for _ in 0..2 + rng.below(6) {
     recipe = treated(recipe, any_treatment(edit rng, with_length(shape, :time, 1)), edit shape)
     if rng.below(3) > 0 { continue }
