@@ -7,7 +7,7 @@
 
 import ./check { Node, differ_only_in_marks, has_no_reduction }
 import ./grain { goes_with_grain }
-import ./needs { needs_of }
+import ./needs { Goal, needs_of }
 import ./part { Part }
 import ./shape { Axis, axis_count }
 import ./tuning { Tuning }
@@ -55,6 +55,6 @@ fn is_blurred_along(axis: Axis, nodes: [Node], tuning: Tuning) -> Bool {
 
   // No step has been stored yet, so there may be far too many needs to look at them all.
   limit = tuning.max_growth * nodes.size + tuning.few_needs
-  needs = needs_of(nodes, [nodes.size - 1], Part { shape: operand.shape }, false, tuning, limit)
+  needs = needs_of(nodes, Goal.of_result(nodes, Part { shape: operand.shape }), tuning, limit)
   needs.items.any(need => need.region.margins[Int(axis)] >= tuning.max_repeats)
 }

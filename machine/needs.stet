@@ -9,10 +9,18 @@ import ./grain { is_folded }
 import ./neighbors { Filter }
 import ./nest { PerLoop }
 import ./part { Part }
-import ./regions { Region, max_shifted, merge, nearest_loops }
+import ./regions { Region, any_margin, max_shifted, merge, nearest_loops }
 import ./shape { Axis, Shape, axis_count }
 import ./tuning { Tuning }
 import ./view { Track, View, compose, stretched, whole }
+
+// What a pass works out: a part of the nodes at some positions, which are stretched to fit it.
+pub data Goal {
+  results: List<Size>,
+  part: Part,
+  // Whether this is the pass that stores them, and so mustn't load them as other passes do.
+  is_stored: Bool = false,
+}
 
 // An instruction that's worked out, or else loaded, in one region.
 pub data Need {
@@ -44,6 +52,8 @@ data Request { number: Size, region: Region }
 type Sweep {
   nodes: [Node],
   tuning: Tuning,
+  // Views only share a tile if that takes no wider a margin than this.
+  max_margin: Size,
   // The instruction that the pass stores, and so works out in any case.
   stored: Size?,
   needs: Needs,
@@ -69,20 +79,17 @@ pub fn scope_of(view: View) -> Size {
   scope
 }
 
-// The results are a part of the nodes at some positions, which are stretched to fit it. If
-// `is_stored`, the pass is the one that stores them, so it works them out in any case. If it
-// returns more needs than the limit, it stopped there and left the rest of the requests unanswered.
-pub fn needs_of(
-  nodes: [Node],
-  results: [Size],
-  part: Part,
-  is_stored: Bool,
-  tuning: Tuning,
-  limit: Int = Int.max_value(),
-) -> Needs {
-  claim result.are_for(part.shape)
+// A part of the recipe's own result, which is its last node.
+pub fn Goal.of_result(nodes: [Node], part: Part) -> Goal {
+  Goal { results: [nodes.size - 1], part }
+}
 
-  widest = shared_needs(nodes, results, part, is_stored, tuning, limit)
+// If it returns more needs than the limit, it stopped there and left the rest of the requests
+// unanswered.
+pub fn needs_of(nodes: [Node], goal: Goal, tuning: Tuning, limit: Int = Int.max_value()) -> Needs {
+  claim result.are_for(goal.part.shape)
+
+  widest = shared_needs(nodes, goal, any_margin, tuning, limit)
   if widest.items.size > limit or widest.has_room(nodes, tuning) { return widest }
 
   // No tile is smaller than its margins, so fewer views have to share them.
@@ -92,8 +99,7 @@ pub fn needs_of(
     decreases margin
 
     margin /= 4
-    narrow = Tuning { ..tuning, max_margin: margin }
-    needs = shared_needs(nodes, results, part, is_stored, narrow, most)
+    needs = shared_needs(nodes, goal, margin, tuning, most)
     if needs.items.size > limit { return needs }
     if needs.items.size > most { break }
     if needs.has_room(nodes, tuning) { return needs }
@@ -155,20 +161,15 @@ fn Need.requests(self) -> List<Size> {
   numbers
 }
 
-fn shared_needs(
-  nodes: [Node],
-  results: [Size],
-  part: Part,
-  is_stored: Bool,
-  tuning: Tuning,
-  limit: Int,
-) -> Needs {
-  claim result.are_for(part.shape)
+fn shared_needs(nodes: [Node], goal: Goal, max_margin: Size, tuning: Tuning, limit: Int) -> Needs {
+  claim result.are_for(goal.part.shape)
 
+  Goal { results, part, is_stored } = goal
   shape = part.shape
   var start = Sweep {
     nodes,
     tuning,
+    max_margin,
     stored: if is_stored { results[0] } else { none },
     needs: Needs { lengths: shape.map(n => Int(n)) },
     waiting: List.filled(nodes.size, []),
@@ -258,7 +259,7 @@ fn Sweep.answer(edit self, position: Size, shiftable: [Int]) {
 
   first = @needs.items.size
   (regions, placings) =
-    merge(requests.map(request => request.region), shiftable, @needs.lengths, @tuning)
+    merge(requests.map(request => request.region), shiftable, @needs.lengths, @max_margin, @tuning)
   for region in regions { @needs.items.push(Need { position, region }) }
   for i, placing in placings {
     edit answer = @needs.answers[requests[i].number]

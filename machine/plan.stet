@@ -9,7 +9,7 @@ import ./grid { Loop }
 import ./jobs { is_shared_well }
 import ./lane { holds, lane_for, wider }
 import ./lifetimes { peak_bytes }
-import ./needs { Needs, needs_of, needs_of_filter }
+import ./needs { Goal, Needs, needs_of, needs_of_filter }
 import ./nest { Array, Load, Nest, PerLoop }
 import ./overlap { any_orders, moves_with_every_loop }
 import ./part { Part }
@@ -70,7 +70,7 @@ pub fn plan_part(
 ) -> Plan {
   claim if stores_nothing(nodes) { result.earlier.is_empty() }
 
-  needs = needs_of(nodes, [nodes.size - 1], Part { starts, shape: target.shape }, false, tuning)
+  needs = needs_of(nodes, Goal.of_result(nodes, Part { starts, shape: target.shape }), tuning)
   plan_with(needs, nodes, stacks, target, tuning)
 }
 
@@ -137,7 +137,8 @@ pub fn plan_write(
     arrays: [temporary.array(earlier.size)],
   }
 
-  copied = needs_of(copier.nodes, [0], Part { shape: target.shape }, false, tuning)
+  copied =
+    needs_of(copier.nodes, Goal.of_result(copier.nodes, Part { shape: target.shape }), tuning)
   contents = Contents { positions: [nodes.size - 1], part: Part { shape: root.shape } }
   Plan {
     earlier: earlier + [Stage { contents, target: temporary, pass: last }],
@@ -161,10 +162,7 @@ fn Planner.new(nodes: [Node], stacks: [Stack], needs: Needs, tuning: Tuning) -> 
 
   // Only these are ever read from a temporary array.
   if not nodes.any(node => node.is_stored or node.work is :reduce(_, _, _)) { return planner }
-  stages = stored_for(nodes, needs, tuning, (results, part, is_stored) => {
-    needs_of(nodes, results, part, is_stored, tuning)
-  })
-
+  stages = stored_for(nodes, needs, tuning, goal => needs_of(nodes, goal, tuning))
   for stored in reverse stages { planner.add_stage(stored) }
   planner
 }
@@ -185,14 +183,9 @@ fn Planner.add_stage(edit self, stored: Stored) {
   } else {
     var place = copy inside
     for i, start in part.starts { place.starts[i] -= start }
-    filled = stage_for(
-      @nodes,
-      positions[0],
-      inside,
-      positions,
-      @tuning,
-      (results, box, is_stored) => { needs_of(@nodes, results, box, is_stored, @tuning) },
-    )
+    filled = stage_for(@nodes, positions[0], inside, positions, @tuning, goal => {
+      needs_of(@nodes, goal, @tuning)
+    })
 
     @pass_for(filled, Target { ..target, shape: place.shape, view: place.view() })
   }
@@ -216,12 +209,12 @@ fn Planner.pass_for(self, stored: Stored, target: Target) -> Pass {
 }
 
 // The instructions that a pass reads from temporary arrays, and those that they read, last first.
-// `needs_for` takes what `needs_of` does, for each of their passes.
+// `needs_for` says what each of their passes needs.
 pub fn stored_for(
   nodes: [Node],
   needs: Needs,
   tuning: Tuning,
-  needs_for: fn([Size], Part, Bool) -> Needs,
+  needs_for: fn(Goal) -> Needs,
 ) -> List<Stored> {
   var wanted = List<Part?>.filled(nodes.size, none), stored = List<Stored>()
   mark_loaded(needs, nodes, edit wanted)
@@ -249,13 +242,13 @@ fn stage_for(
   part: Part,
   others: [Size],
   tuning: Tuning,
-  needs_for: fn([Size], Part, Bool) -> Needs,
+  needs_for: fn(Goal) -> Needs,
 ) -> Stored {
   if not is_folded(nodes[position], nodes, tuning) {
     needs = if nodes[position].work is :filter(filter, of) {
       needs_of_filter(filter, of, part, nodes)
     } else {
-      needs_for([position], part, true)
+      needs_for(Goal { results: [position], part, is_stored: true })
     }
 
     return Stored { positions: [position], part, needs, fold: none }
@@ -272,7 +265,8 @@ fn stage_for(
 
   operands = positions.map(other => reduced_by(nodes[other]).0)
   lines = part.with_range(Int(axis), 0, nodes[of].shape[Int(axis)])
-  Stored { positions, part, needs: needs_for(operands, lines, false), fold: Int(axis) }
+  needs = needs_for(Goal { results: operands, part: lines })
+  Stored { positions, part, needs, fold: Int(axis) }
 }
 
 fn reduced_by(node: Node) -> (Size, Axis) {

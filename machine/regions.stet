@@ -2,7 +2,7 @@
 // slightly larger tile serves them all, so the work is done once and not once for each.
 
 import ./nest { PerLoop }
-import ./shape { Shape, axis_count }
+import ./shape { Shape, axis_count, max_pixels }
 import ./stack { Strides }
 import ./tuning { Tuning }
 import ./view { Track, View, fixed_at }
@@ -10,6 +10,9 @@ import ./view { Track, View, fixed_at }
 // How many loops may have margins. Those have to be sides of a tile, which has one more for its
 // lines.
 pub const max_shifted = 2
+
+// No axis is longer than this, so as a limit on margins it allows any.
+pub const any_margin = max_pixels
 
 // How many clusters a view is compared with, so that thousands of views don't each meet all the
 // rest.
@@ -41,22 +44,24 @@ pub fn nearest_loops(grain: Strides, shape: Shape, tuning: Tuning) -> List<Int> 
 }
 
 // Returns regions that hold all the wanted ones, and where each of those is. They have margins only
-// along these loops. `lengths` says how far each counter goes.
+// along these loops, and aren't joined into one wider than `max_margin`. `lengths` says how far
+// each counter goes.
 pub fn merge(
   wanted: [Region],
   loops: [Int],
   lengths: [Int],
+  max_margin: Size,
   tuning: Tuning,
 ) -> (List<Region>, List<Placing>) {
   if wanted.size == 1 { return (wanted, [Placing { region: 0 }]) }
 
   singles = wanted.map(region => cluster_of(region, loops, lengths))
   var clusters = copy singles, homes = List.filled_by(singles.size, i => Size(i))
-  join_near(edit clusters, edit homes, lengths, tuning.max_shift, tuning)
+  join_near(edit clusters, edit homes, lengths, tuning.max_shift, max_margin)
 
   // Each view takes a whole tile, however large that turns out to be. So many are judged by that.
   if clusters.size > tuning.max_views {
-    join_near(edit clusters, edit homes, lengths, tuning.max_height, tuning)
+    join_near(edit clusters, edit homes, lengths, tuning.max_height, max_margin)
   }
 
   placings = List.filled_by(wanted.size, i => {
@@ -73,7 +78,7 @@ fn join_near(
   edit homes: [Size],
   lengths: [Int],
   side: Int,
-  tuning: Tuning,
+  max_margin: Size,
 ) {
   tile = lengths[..axis_count].map(length => min(length, side))
 
@@ -81,7 +86,7 @@ fn join_near(
   while clusters.size > 1 {
     decreases clusters.size
 
-    (fewer, moved_to) = gathered(clusters, tile, tuning.max_margin)
+    (fewer, moved_to) = gathered(clusters, tile, max_margin)
     if fewer.size >= clusters.size { return }
     clusters = fewer
     for edit home in homes { home = moved_to[home] }

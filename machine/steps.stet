@@ -5,7 +5,7 @@
 // It chooses for the whole result, so that every slab stores the same instructions.
 
 import ./check { Node, behind_views, differ_only_in_marks }
-import ./needs { Need, Needs, filter_source, needs_of }
+import ./needs { Goal, Need, Needs, filter_source, needs_of }
 import ./part { Part }
 import ./plan { stored_for }
 import ./regions { nearest_loops }
@@ -34,9 +34,9 @@ pub fn with_steps_marked(take nodes: List<Node>, shape: Shape, tuning: Tuning) -
   claim differ_only_in_marks(result.nodes, nodes) and result.needs.are_for(shape)
   claim if reads_each_step_one_way(nodes) { identical(result.nodes, nodes) }
 
-  (shared, last) = (shared_steps(nodes), [Size(nodes.size - 1)])
+  (shared, last) = (shared_steps(nodes), Goal.of_result(nodes, Part { shape }))
   if not shared.has(true) and not nodes.any(node => node.work is :filter(_, _)) {
-    needs = needs_of(nodes, last, Part { shape }, false, tuning)
+    needs = needs_of(nodes, last, tuning)
     return Marked { nodes, needs }
   }
 
@@ -54,10 +54,9 @@ pub fn with_steps_marked(take nodes: List<Node>, shape: Shape, tuning: Tuning) -
     invariant differ_only_in_marks(marked, nodes)
 
     count = marked.count(node => node.is_stored)
-    needs = mark_for_pass(edit marked, shared, last, Part { shape }, false, tuning)
-    stages = stored_for(nodes, needs, tuning, (results, part, is_stored) => {
-      mark_for_pass(edit marked, shared, results, part, is_stored, tuning)
-    })
+    needs = mark_for_pass(edit marked, shared, last, tuning)
+    stages =
+      stored_for(nodes, needs, tuning, goal => { mark_for_pass(edit marked, shared, goal, tuning) })
 
     if not marked.any(node => node.is_stored) { return Marked { nodes: marked, needs } }
 
@@ -133,23 +132,16 @@ fn is_leaf(node: Node) -> Bool { node.work is :input(_) | :integer(_) | :float(_
 
 // Marks steps until one pass is worth running as it is, and returns what it then needs. It looks at
 // only a few of those at first, since there may be millions.
-fn mark_for_pass(
-  edit nodes: [Node],
-  shared: [Bool],
-  results: [Size],
-  part: Part,
-  is_stored: Bool,
-  tuning: Tuning,
-) -> Needs {
-  claim differ_only_in_marks(nodes, old nodes) and result.are_for(part.shape)
+fn mark_for_pass(edit nodes: [Node], shared: [Bool], goal: Goal, tuning: Tuning) -> Needs {
+  claim differ_only_in_marks(nodes, old nodes) and result.are_for(goal.part.shape)
 
-  across = nearest_loops(nodes[results[0]].grain, part.shape, tuning).first()
+  across = nearest_loops(nodes[goal.results[0]].grain, goal.part.shape, tuning).first()
   var extra = tuning.few_needs
 
   // Each round marks a step or looks further.
   for _ in 0..nodes.size + tuning.max_needs.bit_width() {
     limit = tuning.max_growth * nodes.size + extra
-    needs = needs_of(nodes, results, part, is_stored, tuning, limit)
+    needs = needs_of(nodes, goal, tuning, limit)
     (savings, time) = savings_in(needs, nodes, shared, across, tuning)
     var chosen = worth_making(savings, time, tuning)
     if chosen.is_empty() {
@@ -166,7 +158,7 @@ fn mark_for_pass(
     for position in chosen { nodes[position].is_stored = true }
   }
 
-  needs_of(nodes, results, part, is_stored, tuning)
+  needs_of(nodes, goal, tuning)
 }
 
 // The steps that save time, if they'd save most of the pass's.

@@ -23,9 +23,7 @@ pub data Tuning {
   max_height: Count = 128,
   // If an instruction still has more views than this, those up to `max_height` apart share too.
   max_views: Count = 16,
-  // The widest margin. A pass narrows it if its margins would hold more than so many pixels at
-  // once.
-  max_margin: Size = 1 << 48,
+  // A pass narrows its margins if they would hold more than so many pixels at once.
   margin_pixels: Count = 1 << 22,
   // Tiles are made smaller if they would take a core more bytes than this. A few registers that are
   // large for the sake of their margins may take more, up to the second limit.
