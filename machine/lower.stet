@@ -140,19 +140,20 @@ fn Lowering.load(edit self, number: Size) -> Value {
 
 fn Lowering.emit(edit self, need: Need) -> Value {
   spec planned = (old @nodes)[need.position]
-  spec first = (old self).value(need.operands[0])
-  spec second = (old self).value(need.operands[1])
+  spec first = (old self).value(need.operand(0))
 
   // Integer arithmetic is given a register that holds its bounds, unless it only adds to 0.
   claim if planned.work is :combine(operator, _, _)
       and operator is not :divide_sum
       and planned.bounds is some(bounds)
       and first.lane() is not :float32
-      and second.lane() is not :float32 {
+      and (old self).value(need.operand(1)).lane() is not :float32 {
     result is :held(held)
         and @emitter.has_register_for(held, held.lane)
         and holds(held.lane, bounds)
-      or operator is :add and first == :constant(:integer(0)) and result == second
+      or operator is :add
+        and first == :constant(:integer(0))
+        and result == (old self).value(need.operand(1))
   }
 
   // A conversion is only left out if it would change nothing.
@@ -167,14 +168,12 @@ fn Lowering.emit(edit self, need: Need) -> Value {
     :integer(n) => :constant(:integer(n))
     :float(x) => :constant(:float(x))
     :combine(:divide_sum, _, _) => {
-      (:held(sums), :constant(:integer(count))) = (
-        @value(need.operands[0]),
-        @value(need.operands[1]),
-      ) else panic("a mean divides a sum by a length")
+      (:held(sums), :constant(:integer(count))) = (@value(need.operand(0)), @value(need.operand(1)))
+        else panic("a mean divides a sum by a length")
       :held(@emitter.apply(:divide_sums(count), sums, :float32, sums.motion()))
     }
     :combine(operator, _, _) => {
-      (left, right) = (@value(need.operands[0]), @value(need.operands[1]))
+      (left, right) = (@value(need.operand(0)), @value(need.operand(1)))
       lane = wider(lane_for(node.bounds), wider(left.lane(), right.lane()))
       if operator is :add and @sum(need, lane, left, right) is some(sum) { return sum }
       combined = @emitter.combine(operator, lane, left, right)
@@ -184,7 +183,7 @@ fn Lowering.emit(edit self, need: Need) -> Value {
       :held(if is_float_mask { @emitter.in_lane(:held(combined), :uint16) } else { combined })
     }
     :convert(of, pixel_type) => {
-      value = @value(need.operands[0])
+      value = @value(need.operand(0))
       if fits(@nodes[of].bounds, pixel_type) and wider(value.lane(), pixel_type) == pixel_type {
         value
       } else {
@@ -201,10 +200,11 @@ fn Lowering.sum(edit self, need: Need, lane: PixelType, left: Value, right: Valu
 
   if lane is not :float32 and left == :constant(:integer(0)) { return right }
   (:held(a), :held(b)) = (left, right) else return none
-  earlier = @needs.items[@needs.answers[need.operands[0]].need]
+  earlier = @needs.items[@needs.answers[need.operand(0)].need]
   may_extend = earlier.readers == 1
+    and not earlier.is_loaded
     and @nodes[earlier.position].work is :combine(:add, _, _)
-    and @value(earlier.operands[0]) != :constant(:integer(0))
+    and @value(earlier.operand(0)) != :constant(:integer(0))
   :held(try @emitter.sum(lane, a, b, may_extend))
 }
 
@@ -216,11 +216,11 @@ fn fits(bounds: Bounds?, pixel_type: PixelType) -> Bool {
 
 // Adds a reduction to its loop, and returns its totals.
 fn Lowering.reduce(edit self, reducer: Reducer, bounds: Bounds?, need: Need) -> Held {
-  claim if bounds is some(range) and (old self).value(need.operands[0]).lane() is not :float32 {
+  claim if bounds is some(range) and (old self).value(need.operand(0)).lane() is not :float32 {
     @emitter.has_register_for(result, result.lane) and holds(result.lane, range)
   }
 
-  (each, start) = @prepare(reducer, bounds, @value(need.operands[0]))
+  (each, start) = @prepare(reducer, bounds, @value(need.operand(0)))
   inside = Held { ..each, scope: scope_of_loop(need.counter) }
   edit emitter = @emitter
   totals = emitter.new_register(start.lane, each.motion(), scope_of(need.region.view))

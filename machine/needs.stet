@@ -29,11 +29,13 @@ pub data Need {
   is_loaded: Bool = false,
   // How many requests it answers.
   readers: Size = 0,
-  // The numbers of its requests for its operands.
-  operands: [Size; 2] = [0, 0],
+  // It makes a request for each operand, unless it's loaded. They're numbered from..to.
+  requests: Requests = Requests { from: 0, to: 0 },
   // The counter of a reduction's loop.
   counter: Size = 0,
 }
+
+pub data Requests { from: Size, to: Size }
 
 // The need that answers a request, and the part of it that was asked for.
 pub data Answer { need: Size = 0, shift: PerLoop = [0; axis_count], margins: PerLoop }
@@ -117,7 +119,7 @@ pub fn Needs.in_order(self, nodes: [Node]) -> List<Size> {
   for place, need in @items {
     has_others = [place - 1, place + 1].any(other => @items.get(other)?.position == need.position)
     if not has_others { due[place] = place }
-    for request in need.requests() {
+    for request in need.requests.from..need.requests.to {
       operand = @answers[request].need
       due[operand] = max(due[operand], due[place])
     }
@@ -134,9 +136,10 @@ fn Needs.has_room(self, nodes: [Node], tuning: Tuning) -> Bool {
   if @items.sum(need => need.margin_pixels(tuning)) <= most { return true }
   var unread = @items.map(need => need.readers), held = 0.0
   for next in @in_order(nodes) {
-    held += @items[next].margin_pixels(tuning)
+    need = @items[next]
+    held += need.margin_pixels(tuning)
     if held > most { return false }
-    for request in @items[next].requests() {
+    for request in need.requests.from..need.requests.to {
       place = @answers[request].need
       unread[place] -= 1
       if unread[place] == 0 { held -= @items[place].margin_pixels(tuning) }
@@ -154,11 +157,11 @@ fn Need.margin_pixels(self, tuning: Tuning) -> F64 {
   max(count - max(F64(tuning.tile_size), side * side), 0.0)
 }
 
-// The first request is for a result, so it's never an operand's.
-fn Need.requests(self) -> List<Size> {
-  var numbers = @operands.filter(number => number != 0)
-  numbers.dedup()
-  numbers
+// The number of its request for its first or its second operand.
+pub fn Need.operand(self, which: Size) -> Size {
+  require @requests.from + which < @requests.to
+
+  @requests.from + which
 }
 
 fn shared_needs(nodes: [Node], goal: Goal, max_margin: Size, tuning: Tuning, limit: Int) -> Needs {
@@ -176,7 +179,7 @@ fn shared_needs(nodes: [Node], goal: Goal, max_margin: Size, tuning: Tuning, lim
     work: [part.pixel_count()],
   }
 
-  for result in results { _ = start.request(result, Region { view: part.view() }) }
+  for result in results { start.request(result, Region { view: part.view() }) }
   nearest = nearest_loops(nodes[results[0]].grain, shape, tuning)
   var sweep = copy start
   if sweep.run(nearest, tuning.max_growth * nodes.size) { return take sweep.needs }
@@ -237,8 +240,8 @@ fn Sweep.run(edit self, shiftable: [Int], max_needs: Int) -> ignorable Bool {
   true
 }
 
-// No need is ever for a rearrangement.
-fn Sweep.request(edit self, position: Size, region: Region) -> Size {
+// Requests are numbered in the order that they're made. No need is ever for a rearrangement.
+fn Sweep.request(edit self, position: Size, region: Region) {
   (of, view) = behind_views(@nodes, position, stretched(@nodes[position].shape, region.view))
   var margins = [0; axis_count]
   for track in view {
@@ -250,7 +253,6 @@ fn Sweep.request(edit self, position: Size, region: Region) -> Size {
   number = @needs.answers.size
   @needs.answers.push(Answer { margins })
   @waiting[of].push(Request { number, region: Region { view, margins } })
-  number
 }
 
 fn Sweep.answer(edit self, position: Size, shiftable: [Int]) {
@@ -283,18 +285,21 @@ fn Sweep.is_in_memory(self, node: Node, needed: [Need]) -> Bool {
 }
 
 fn Sweep.with_operands(edit self, need: Need) -> Need {
-  region = need.region
+  (region, from) = (need.region, @needs.answers.size)
+  var counter = need.counter
   work = @nodes[need.position].work
   match work {
-    :input(_) | :integer(_) | :float(_) | :view(_, _) | :filter(_, _) => need
-    :combine(_, a, b) => Need { ..need, operands: [@request(a, region), @request(b, region)] }
-    :convert(of, _) => Need { ..need, operands: [@request(of, region); 2] }
+    :input(_) | :integer(_) | :float(_) | :view(_, _) | :filter(_, _) => {}
+    :combine(_, a, b) => for of in [a, b] { @request(of, region) }
+    :convert(of, _) => @request(of, region)
     :reduce(_, of, axis) => {
       counter =
         @loop_for(@nodes[need.position].rank, scope_of(region.view), @nodes[of].shape[Int(axis)])
-      Need { ..need, operands: [@request(of, with_loop(region, axis, counter)); 2], counter }
+      @request(of, with_loop(region, axis, counter))
     }
   }
+
+  Need { ..need, requests: Requests { from, to: @needs.answers.size }, counter }
 }
 
 fn Sweep.loop_for(edit self, rank: Size, scope: Size, length: Int) -> Size {

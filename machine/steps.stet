@@ -211,7 +211,7 @@ fn savings_in(
     }
 
     savings[saving].time += merged - once
-    for request in views[0].operands {
+    for request in views[0].requests.from..views[0].requests.to {
       readers[needs.items[needs.answers[request].need].position] = Reader {
         saving,
         views: views.size,
@@ -224,8 +224,9 @@ fn savings_in(
 
 // Whether a need adds on a shifted part of a larger tile.
 fn is_term(need: Need, node: Node, needs: Needs) -> Bool {
-  answer = needs.answers[need.operands[1]]
-  node.work is :combine(:add, _, _) and answer.margins != needs.items[answer.need].region.margins
+  if node.work is not :combine(:add, _, _) { return false }
+  answer = needs.answers[need.operand(1)]
+  answer.margins != needs.items[answer.need].region.margins
 }
 
 // How many pixels a need works out, over all the tiles and with their margins.
