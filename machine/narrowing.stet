@@ -1,7 +1,7 @@
 // Along an axis of length 1, a window only repeats its pixels, and each as often as the next. That
 // changes no median, darkest or brightest, so those are worked out without it.
 
-import ./check { Node, are_sound, behind_views, has_no_reduction, placed }
+import ./check { Node, Work, are_sound, behind_views, has_no_reduction, placed }
 import ./stack { Stack }
 import ./view { whole }
 
@@ -20,38 +20,48 @@ pub fn with_windows_narrowed(take nodes: List<Node>, stacks: [Stack]) -> List<No
       narrow[i].shape == nodes[i].shape and narrow[i].bounds == nodes[i].bounds
     }
 
-    // One pass is left of a call's filters, since the steps around it count on being stored.
-    has_other = nodes.get(position + 1)?.work is some(:filter(_, next)) and next == position
-      or node.work is :filter(_, of) and is_filtered(narrow, of)
-    narrow.push(placed(narrowed(node, has_other), narrow, stacks))
+    work = narrowed(node, is_beside_filter(position, nodes, narrow))
+    narrow.push(placed(Node { ..node, work }, narrow, stacks))
   }
 
   narrow
 }
 
-fn is_filtered(nodes: [Node], position: Size) -> Bool {
-  nodes[behind_views(nodes, position, whole(nodes[position].shape)).0].work is :filter(_, _)
+// Whether the filter at a position has another right beside it, from the same call or not. That's
+// its operand, if that is still a filter in `narrow`, or else the very next node, if that filters
+// it.
+//
+// The steps that go into a filter and read it count on its being stored. So of a row of filters
+// that change nothing, all but the last can be left out, and the last too if an earlier one
+// remains. A filter that reads this one from further on isn't looked for, and doing so would change
+// some costs.
+fn is_beside_filter(position: Size, nodes: [Node], narrow: [Node]) -> Bool {
+  :filter(_, of) = nodes[position].work else return false
+  if nodes.get(position + 1)?.work is some(:filter(_, operand)) and operand == position {
+    return true
+  }
+
+  (source, _) = behind_views(narrow, of, whole(narrow[of].shape))
+  narrow[source].work is :filter(_, _)
 }
 
-fn narrowed(node: Node, may_skip: Bool) -> Node {
+// A darkest or brightest that changes nothing becomes a view if it's beside another filter, and
+// otherwise keeps its pass.
+fn narrowed(node: Node, is_beside: Bool) -> Work {
   match node.work {
     :filter(:sliding(reducer, axis, _), of)
-      if reducer is :max_along | :min_along and node.shape[Int(axis)] == 1 => Node {
-        ..node,
-        work: if may_skip {
-          :view(of, whole(node.shape))
-        } else {
-          :filter(:sliding(reducer, axis, 1), of)
-        },
-      }
+        if reducer is :max_along | :min_along and node.shape[Int(axis)] == 1 => {
+      if is_beside { return :view(of, whole(node.shape)) }
+      :filter(:sliding(reducer, axis, 1), of)
+    }
     :filter(:median(listed), of) => {
       var widths = listed
       for i, length in node.shape {
         if length == 1 { widths[i] = 1 }
       }
 
-      Node { ..node, work: :filter(:median(widths), of) }
+      :filter(:median(widths), of)
     }
-    else => node
+    else => node.work
   }
 }
