@@ -3,8 +3,8 @@
 import ./grid { Loop, Nesting, all_loops }
 import ./nest { Access, Nest, PerLoop }
 import ./overlap { Order, Orders }
-import ./regions { max_shifted }
 import ./shape { axis_count }
+import ./tiling { Tiling }
 import ./tuning { Tuning }
 
 // A tile is a box. Its lines run along the first of its sides.
@@ -57,78 +57,35 @@ pub fn schedule(nest: Nest, tuning: Tuning) -> Schedule {
 
   (lengths, orders) = merged_loops(nest, tuning)
   strides = strides_through(largest_input(nest), nest.target)
+  nesting = nesting_of(nest, lengths, strides)
   margins = nest.margins()
-  target_strides = nest.target.strides.map(stride => stride.abs())
 
-  // A fold comes last, so that one tile's totals are finished before the next are started.
-  var nesting = all_loops
-  nesting.sort_by(i => (nest.fold == i, lengths[i] > 1, -strides[i], -target_strides[i]))
+  // Lines run along the loop that's nearest to sequential, of those that suit vector code.
   across = all_loops
       .filter(i => lengths[i] + margins[i] >= tuning.min_run)
-      .min_by(i => (lengths[i] + margins[i] == 1, strides[i], target_strides[i]))
+      .min_by(i => (lengths[i] + margins[i] == 1, strides[i], nest.target.strides[i].abs()))
     else nesting.max_by(i => lengths[i])
     else panic("there are five loops")
 
-  // The work in a margin is done twice, so the tile is made large beside it.
-  var sides: List<Loop> = [across], extents = [1; axis_count], lines = 1
-  for i, margin in margins {
-    if margin == 0 or i == across { continue }
-    sides.push(i)
-    extents[i] = min(lengths[i], min(tuning.margin_ratio * margin, tuning.max_height))
-  }
+  var tiling = Tiling(across, lengths, margins)
+  tiling.cover_margins(tuning)
+  tiling.cover_streams(nest, tuning)
+  tiling.choose_width(orders[across], tuning)
+  tiling.thin_third_side(tuning)
+  tiling.fill_with_lines(nest, nesting, tuning)
 
-  // If a stream is sequential along some other loop, tiles cover that one too. Otherwise each cache
-  // line would be fetched for the sake of one pixel.
-  for stream in streams_of(nest, lengths, tuning) {
-    if stream.strides[across] == 0 { continue }
-    if fastest_loop(stream, lengths) is some(i) and not sides.has(i) and sides.size < side_count {
-      sides.push(i)
-      extents[i] = min(lengths[i], max(tuning.turned_height / lines, tuning.min_run))
-      lines *= extents[i]
-    }
-  }
-
-  width = max(
-    tuning.tile_size / lines,
-    max(tuning.min_width, min(tuning.margin_ratio * margins[across], tuning.tile_size)),
-  )
-  extents[across] =
-    min(lengths[across], if orders[across] is :at_once { tuning.max_line } else { width })
-
-  // A tile that's large on two sides is kept thin on the third.
-  if margins.count(margin => margin > 0) == max_shifted {
-    for i in sides {
-      if margins[i] == 0 { extents[i] = min(extents[i], tuning.min_run) }
-    }
-  }
-
-  // If its lines are short, a tile has more of them.
-  for i in reverse nesting {
-    if sides.size < side_count { sides.push_unique(i) }
-  }
-
-  // A fold has totals to start and store for each tile, so a simple one takes several lines at
-  // once.
-  size = if nest.fold is not none and lines == 1 { 4 * tuning.tile_size } else { tuning.tile_size }
-  for i in sides[1..] {
-    var others = 1
-    for other in sides {
-      if other != i { others *= extents[other] + margins[other] }
-    }
-
-    extents[i] = max(extents[i], min(lengths[i], size / others))
-  }
-
-  loops = Schedule {
-    lengths,
-    nesting,
-    margins,
-    orders,
-    sides: [sides[0], sides[1], sides[2]],
-    extents,
-  }
-
+  sides = [tiling.sides[0], tiling.sides[1], tiling.sides[2]]
+  loops = Schedule { lengths, nesting, margins, orders, sides, extents: tiling.extents }
   Schedule { ..loops, strips: strips_of(nest, loops, tuning) }
+}
+
+// The longest of these strides goes outermost. A fold comes last, so that one tile's totals are
+// finished before the next are started.
+inline fn nesting_of(nest: Nest, lengths: PerLoop, strides: PerLoop) -> Nesting {
+  target_strides = nest.target.strides.map(stride => stride.abs())
+  var nesting = all_loops
+  nesting.sort_by(i => (nest.fold == i, lengths[i] > 1, -strides[i], -target_strides[i]))
+  nesting
 }
 
 // Halves a tile up to so many times, each time on the side where its margins add the least work.
@@ -279,26 +236,6 @@ fn strides_through(access: Access, target: Access) -> PerLoop {
   }
 
   strides
-}
-
-// The loads, largest first, and then the target, unless a fold makes it small. One that's stretched
-// is left out if it can stay in the cache.
-fn streams_of(nest: Nest, lengths: PerLoop, tuning: Tuning) -> List<Access> {
-  var streams = nest.loads.filter_map(load => {
-    is_stretched = all_loops.any(i => lengths[i] > 1 and load.access.strides[i] == 0)
-    bytes = load.access.pixel_count(nest.lengths) * load.pixel_type.bytes
-    if is_stretched and bytes <= tuning.strip_bytes { none } else { some(load.access) }
-  })
-
-  streams.sort_by(access => -access.pixel_count(nest.lengths))
-  if nest.fold is none { streams.push(nest.target) }
-  streams
-}
-
-fn fastest_loop(access: Access, lengths: PerLoop) -> Loop? {
-  all_loops
-    .filter(i => lengths[i] > 1 and access.strides[i] != 0)
-    .min_by(i => access.strides[i].abs())
 }
 
 // Whether each loop that has to be done at once is one line of a tile.
