@@ -4,7 +4,7 @@
 import ./part { Part }
 import ./pass { Pass }
 import ./plan { Plan }
-import ./shape { axis_count }
+import ./shape { all_axes, axis_count }
 
 // From a position, up to but not including another.
 data Span { from: Int, to: Int }
@@ -31,7 +31,7 @@ pub fn Footprint.add(edit self, part: Part) {
 }
 
 pub fn Footprint.meets(self, part: Part) -> Bool {
-  [0, 1, 2, 3, 4].all(i => {
+  all_axes.all(i => {
     next = @spans[i].partition_point(span => span.to <= part.starts[i])
     @spans[i].get(next) is some(span) and span.from < part.starts[i] + part.shape[i]
   })

@@ -6,6 +6,7 @@
 
 import ./check { Node, behind_views, from_the_top }
 import ./grain { is_folded }
+import ./grid { all_loops }
 import ./neighbors { Filter }
 import ./nest { PerLoop }
 import ./part { Part }
@@ -186,7 +187,7 @@ fn shared_needs(nodes: [Node], goal: Goal, max_margin: Size, tuning: Tuning, lim
 
   // Views are multiplying, so see which loops they're shifted along, and share the best of those.
   sweep = copy start
-  sweep.run([0, 1, 2, 3, 4], limit)
+  sweep.run(all_loops, limit)
   shifted = sweep.needs.shifted_loops(nearest, tuning)
   if shifted.size <= max_shifted { return take sweep.needs }
 
@@ -226,7 +227,7 @@ fn Needs.shifted_loops(self, nearest: [Int], tuning: Tuning) -> List<Int> {
     @items.sum(need => F64(need.region.margins[i])) * F64(weight)
   })
 
-  [0, 1, 2, 3, 4].filter(i => savings[i] > 0.0).sorted_by(i => -savings[i])
+  all_loops.filter(i => savings[i] > 0.0).sorted_by(i => -savings[i])
 }
 
 // Answers every request, with margins along these loops. Returns false, and stops, once there are

@@ -14,7 +14,7 @@ import ./nest { Array, Load, Nest, PerLoop }
 import ./overlap { any_orders, moves_with_every_loop }
 import ./part { Part }
 import ./pass { Pass }
-import ./shape { Axis, Shape, axis_count }
+import ./shape { Axis, Shape, all_axes, axis_count }
 import ./stack { PixelType, Stack, Strides, standard_strides }
 import ./tuning { Tuning }
 import ./view { View, whole }
@@ -190,7 +190,7 @@ fn Planner.add_stage(edit self, stored: Stored) {
     @pass_for(filled, Target { ..target, shape: place.shape, view: place.view() })
   }
 
-  origin = [0, 1, 2, 3, 4].sum(i => part.starts[i] * target.strides[i])
+  origin = all_axes.sum(i => part.starts[i] * target.strides[i])
   for i, position in positions {
     @arrays[position] = Array { ..target.array(@earlier.size), offset: i - origin }
   }

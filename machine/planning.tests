@@ -7,11 +7,11 @@
 import ./machine { Machine }
 import ./pass { Code, Pass }
 import ./plan { Plan }
-import ./shape { Shape, axis_count }
+import ./shape { Shape, all_axes, axis_count }
 import ./stack { Stack }
 
 // The axes as they lie in memory, with the one that changes fastest last.
-pub const usual_layout: [Int; axis_count] = [0, 1, 2, 3, 4]
+pub const usual_layout = all_axes
 
 // Planning reads no pixel, so this stack of 16 bits is given none.
 pub fn hollow_stack(shape: Shape, layout: [Int] = usual_layout) -> Stack {

@@ -2,6 +2,7 @@
 // arithmetic runs. The processor doesn't look that far ahead by itself, and it stalls if it's asked
 // for more than a few cache lines at once.
 
+import ./grid { all_loops }
 import ./jobs { Block }
 import ./needs { scope_of, scope_of_loop, tile_scope }
 import ./nest { Access, Nest, Source }
@@ -89,7 +90,7 @@ fn streams_of(
   for i, load in nest.loads {
     if not is_far_flung(load.access, load.pixel_type, nest, tuning) { continue }
     count = load.access.pixel_count(nest.lengths)
-    is_repeated = [0, 1, 2, 3, 4].any(
+    is_repeated = all_loops.any(
       k => load.access.strides[k] == 0 and block.to[k] - block.from[k] > loops.extents[k]
     )
     if count <= largest / 4

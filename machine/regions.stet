@@ -1,6 +1,7 @@
 // Finds views of an instruction that are only shifted by a few pixels, as those of a blur are. One
 // slightly larger tile serves them all, so the work is done once and not once for each.
 
+import ./grid { all_loops }
 import ./nest { PerLoop }
 import ./shape { Shape, axis_count, max_pixels }
 import ./stack { Strides }
@@ -37,7 +38,7 @@ pub fn Region.length_along(self, axis: Int, lengths: [Int]) -> Int {
 
 // The loops whose margins cost least, which are the two that are nearest to sequential in memory.
 pub fn nearest_loops(grain: Strides, shape: Shape, tuning: Tuning) -> List<Int> {
-  var loops = [0, 1, 2, 3, 4].filter(i => grain[i] != 0 and shape[i] >= tuning.min_run)
+  var loops = all_loops.filter(i => grain[i] != 0 and shape[i] >= tuning.min_run)
   loops.sort_by(i => grain[i].abs())
   loops.truncate(max_shifted)
   loops

@@ -4,7 +4,7 @@ import random
 import ./machine { Machine }
 import ./model { Array, Number, Point, changed, converted, points, swapped }
 import ./recipe { Recipe }
-import ./shape { Axis }
+import ./shape { Axis, all_axes }
 import ./stack { PixelType, Pixels, Stack }
 import ./tuning { Tuning }
 
@@ -92,7 +92,7 @@ pub fn Lab.any_lengths(edit self) -> Point {
 
 // Adds a stack to the machine, with its axes in any order in memory.
 pub fn Lab.new_input(edit self, lengths: Point, pixel_type: PixelType) -> Sample {
-  var numbers = List<Number>(), order = [0, 1, 2, 3, 4]
+  var numbers = List<Number>(), order = all_axes
   for _ in points(lengths) { numbers.push(converted(@any_number(), pixel_type.name)) }
   expected = Array { lengths, numbers }
   if @below(2) == 0 { @rng.shuffle(edit order) }
@@ -257,7 +257,7 @@ pub fn Lab.any_filter(edit self, sample: Sample) -> Sample {
 // A slice of a sample, perhaps flipped and transposed, that has these lengths.
 pub fn Lab.any_view(edit self, sample: Sample, lengths: Point) -> Sample {
   turned = sample.transpose(@below(5), @below(5))
-  fits = [0, 1, 2, 3, 4].all(i => turned.expected.lengths[i] >= lengths[i])
+  fits = all_axes.all(i => turned.expected.lengths[i] >= lengths[i])
   view = @cropped(if fits { turned } else { sample }, lengths)
   if @below(2) == 0 { view } else { view.flip(@below(5)) }
 }
@@ -277,8 +277,7 @@ pub fn constant(number: Number) -> Sample {
 fn Lab.any_leaf(edit self, lengths: Point) -> Sample {
   if lengths == [1; 5] and @below(2) == 0 { return @any_constant() }
 
-  roomy =
-    @inputs.first_where(input => [0, 1, 2, 3, 4].all(i => input.expected.lengths[i] >= lengths[i]))
+  roomy = @inputs.first_where(input => all_axes.all(i => input.expected.lengths[i] >= lengths[i]))
   if roomy is some(input) and @below(3) > 0 { return @cropped(input, lengths) }
   @new_input(lengths, @any_type())
 }
@@ -410,7 +409,7 @@ fn pixels_of(numbers: [Number], pixel_type: PixelType) -> Pixels {
 pub fn holds(stack: Stack, expected: Array) -> Bool {
   if Axis.all.any(axis => stack.length(axis) != expected.lengths[Int(axis)]) { return false }
   points(expected.lengths).all(point => {
-    address = [0, 1, 2, 3, 4].sum(axis => point[axis] * stack.strides[axis])
+    address = all_axes.sum(axis => point[axis] * stack.strides[axis])
     match (stack.pixels(), expected.at(point)) {
       (:uint8(items), :whole(n)) => items[address] == n
       (:uint16(items), :whole(n)) => items[address] == n

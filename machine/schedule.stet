@@ -244,9 +244,7 @@ pub fn Schedule.keeps_orders(self) -> Bool {
     every i in 0..axis_count { @orders[i] is not :at_once or @lengths[i] <= @extents[i] }
   }
 
-  [0, 1, 2, 3, 4].all(
-    i => @orders[i] is not :at_once or i == @sides[0] and @extents[i] == @lengths[i]
-  )
+  all_loops.all(i => @orders[i] is not :at_once or i == @sides[0] and @extents[i] == @lengths[i])
 }
 
 // The loops take as many steps as the nest's do, and none of its orders is lost.

@@ -7,6 +7,9 @@ pub type Axis = time | depth | color | row | column
 
 pub const axis_count = 5
 
+// The numbers of the axes, in the order that Axis lists them.
+pub const all_axes: [Int; axis_count] = [0, 1, 2, 3, 4]
+
 // No list can hold more items than this.
 pub const max_pixels = 1 << 48
 
