@@ -47,6 +47,12 @@
 - If a result doesn't fit its pixel type, the refusal names its darkest value if that's too dark, and
   otherwise its brightest. But if every value is too bright, and the recipe's lower bound is outside
   the pixel type too, it names the darkest.
+- A call that has to measure takes only the stacks behind the divisor or step in question, smallest
+  first, and then any that it reads at least half of. That can narrow its temporary arrays.
+- A median, darkest or brightest takes no longer for a width along an axis of length 1. A sum or a
+  mean does. An axis with a width of 1 is left alone, so a zero keeps its sign.
+- A temporary array holds only the box around the part that's read. If a run works in parts, `cost`
+  describes the first, which is the largest.
 - An array of more than 2^48 pixels is refused.
 - Reading in order is done a tile at a time, by the layout of the largest input. A flipped axis is
   read backward, and so is one that a shift in place moves forward along. A projection reads the same

@@ -202,7 +202,7 @@ test "a median of such pixels is exact" {
   expect integers(huge(), raw().median_filter(across(3))) == [1 << 62, 1 << 62]
 }
 
-test "README.md's recipes remove a hot pixel, and leave a cell without its background" {
+test "a median removes a hot pixel, and a local background is taken from a cell" {
   // The background is 100, a cell of 3 × 3 is 50 brighter, and two other pixels stand out.
   var pixels = List.filled(20 * 20, u16(100))
   for i in 0..9 { pixels[(5 + i / 3) * 20 + 5 + i % 3] = 150 }

@@ -277,7 +277,7 @@ test "a gain for each time point needs no copy, unless its flat field might be 0
   expect machine.get("raw")?.pixels() == :uint16([139, 166, 278, 166, 418, 166])
 }
 
-// From README.md.
+// Each time point has moved down and to the right by its own amounts, which may be negative.
 fn undoing(drifts: [(Int, Int)], height: Int, width: Int) -> List<(Recipe, Recipe)> {
   var writes = List<(Recipe, Recipe)>()
   for t, (down, right) in drifts {
@@ -306,4 +306,16 @@ test "drift in any direction is undone" {
   var machine = machine_with([(:time, 4), (:row, 5), (:column, 9)], :uint8(pixels))
   machine.write_all(undoing(drifts, 5, 9))
   expect machine.get("raw")?.pixels() == :uint8(still)
+}
+
+test "README.md's list undoes a drift of one column for each time point" {
+  (count, width) = (3, 4)
+  var machine =
+    machine_with([(:time, count), (:column, width)], :uint8([9, 1, 2, 3, 4, 9, 1, 2, 5, 4, 9, 1]))
+  machine.write_all(List.filled_by(count, t => {
+    frame = Recipe.input("raw").pick(:time, t)
+    (frame.slice(:column, 0, width - t), frame.slice(:column, t))
+  }))
+
+  expect machine.get("raw")?.pixels() == :uint8([9, 1, 2, 3, 9, 1, 2, 2, 9, 1, 9, 1])
 }
