@@ -4,8 +4,8 @@ import cpu/simd512
 import ./bounds { Operator, can_hold, exact }
 import ./lane { Lane, reads_directly, takes_in }
 import ./pixel { Pixel, integers, widened }
-import ./stack { PixelType, Pixels }
 import ./raster { Area, Raster, fill_by, line }
+import ./stack { PixelType, Pixels }
 
 // Every `across` is 1, except that `b` may have 0, and so one number for each line.
 pub data Layout { a: Raster, b: Raster, to: Raster, area: Area }

@@ -1,5 +1,5 @@
-import ./measuring { measurements_for }
 import ./machine { Machine }
+import ./measuring { measurements_for }
 
 fn result_of(recipe: Recipe) -> Node {
   names: List<Text> = ["raw", "dark", "narrow", "counts"]

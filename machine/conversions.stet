@@ -4,8 +4,8 @@ import cpu/simd512
 import ./bounds { Bounds, can_hold }
 import ./meaning { converted }
 import ./pixel { Pixel, integers, widened, wrong_type }
-import ./stack { PixelType, Pixels }
 import ./raster { Area, Raster, fill_by, line }
+import ./stack { PixelType, Pixels }
 
 // Both rasters have an `across` of 1.
 pub simd fn convert<T: Pixel>(pixels: Pixels, from: Raster, edit out: [T], to: Raster, area: Area) {

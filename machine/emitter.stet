@@ -3,11 +3,11 @@
 import ./arithmetic { can_sum, total_at }
 import ./bounds { Bounds, Operator, can_hold }
 import ./lane { lane_for, reads_directly, takes_in }
-import ./pass { Action, Constant, Extent, Operand, Register, Statement, Task }
 import ./needs { tile_scope }
+import ./pass { Action, Constant, Extent, Operand, Register, Statement, Task }
+import ./raster { block }
 import ./schedule { PerSide, side_count }
 import ./stack { PixelType }
-import ./raster { block }
 
 // A tile of pixels, and the scope whose code gives them. It has a stride of 0 along a side where it
 // doesn't change, and so is worked out only once.

@@ -11,6 +11,7 @@ import ./nest { Access, Nest, PerLoop }
 import ./part { Part }
 import ./pass { Pass }
 import ./patch { Patch }
+import ./raster { Area, Raster }
 import ./regions { Region }
 import ./schedule { Schedule, schedule }
 import ./shape { Shape, axis_count }
@@ -18,7 +19,6 @@ import ./sliding { add_windows, slide }
 import ./stack { Pixels }
 import ./tuning { Tuning }
 import ./view { compose }
-import ./raster { Area, Raster }
 
 // Positions are counted as the pass's load counts them.
 pub data Filtering {

@@ -2,11 +2,11 @@
 
 part judging, lists
 
+import ./blurs { with_blurs_marked }
 import ./bounds { Bounds, bounds_of_type, can_hold }
 import ./check { Measurements, Node, are_sound, are_true, behind_views, check, stores_nothing }
-import ./measuring { Scope, measurements_for, remember }
-import ./blurs { with_blurs_marked }
 import ./footprint { Footprint, may_read }
+import ./measuring { Scope, measurements_for, remember }
 import ./narrowing { with_windows_narrowed }
 import ./overlap { moves_with_every_loop }
 import ./plan { Plan, Target, plan_write, temporary_type }

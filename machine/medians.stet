@@ -4,8 +4,8 @@
 import cpu/simd512
 import ./lane { Lane }
 import ./pixel { Pixel }
-import ./stack { Pixels }
 import ./raster { fill_by }
+import ./stack { Pixels }
 
 // How many windows are worked on side by side.
 pub const abreast = 64

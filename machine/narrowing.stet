@@ -27,14 +27,11 @@ pub fn with_windows_narrowed(take nodes: List<Node>, stacks: [Stack]) -> List<No
   narrow
 }
 
-// Whether the filter at a position has another right beside it, from the same call or not. That's
-// its operand, if that is still a filter in `narrow`, or else the very next node, if that filters
-// it.
+// Whether the filter at a position has another right beside it, from the same call or not. Either
+// the very next node filters it, or its own operand is still a filter in `narrow`.
 //
-// The steps that go into a filter and read it count on its being stored. So of a row of filters
-// that change nothing, all but the last can be left out, and the last too if an earlier one
-// remains. A filter that reads this one from further on isn't looked for, and doing so would change
-// some costs.
+// The steps around a row of filters count on an array being stored, so one of the row has to stay.
+// A filter that reads this one from further on isn't looked for, and that would change some costs.
 fn is_beside_filter(position: Size, nodes: [Node], narrow: [Node]) -> Bool {
   :filter(_, of) = nodes[position].work else return false
   if nodes.get(position + 1)?.work is some(:filter(_, operand)) and operand == position {

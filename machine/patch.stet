@@ -5,8 +5,8 @@ import ./grid { Loop, Nesting, all_loops }
 import ./jobs { Block }
 import ./moves { move }
 import ./nest { Access, PerLoop }
-import ./shape { axis_count }
 import ./raster { Area, Raster }
+import ./shape { axis_count }
 
 // Its loops lie in memory in this order, so its lines run along the last.
 pub data Patch { lengths: PerLoop, order: Nesting, strides: PerLoop }

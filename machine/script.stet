@@ -3,8 +3,8 @@
 
 import ./arithmetic { Layout }
 import ./pass { Code, Fetch, Operand, Statement, Task }
-import ./schedule { PerSide }
 import ./raster { Area, Raster, block }
+import ./schedule { PerSide }
 
 // A rectangle of a task. Its rasters start at offsets from their streams' addresses.
 pub data Call { task: read Task, layout: Layout }

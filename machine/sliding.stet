@@ -5,10 +5,10 @@ import ./arithmetic { Layout, wraps_to }
 import ./bounds { can_hold }
 import ./lane { Lane }
 import ./pixel { Pixel, widened }
+import ./raster { Area, Raster }
 import ./recipe { Reducer }
 import ./stack { Pixels }
 import ./totals { Reduction, reduce, round_sums }
-import ./raster { Area, Raster }
 
 // The sum, darkest or brightest of the window that begins at each item, for as long as there's room
 // for one. Windows are made from their halves, so a width of 255 takes only 14 rounds.

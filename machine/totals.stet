@@ -9,9 +9,9 @@ import ./conversions { map }
 import ./inverse { wide_quotient }
 import ./lane { Lane, reads_directly }
 import ./pixel { Pixel }
+import ./raster { Area, Raster, line }
 import ./recipe { Reducer }
 import ./stack { Pixels }
-import ./raster { Area, Raster, line }
 
 // Whether each pixel has a total of its own, or each line has one.
 pub type Grouping = by_pixel | by_line
